@@ -39,3 +39,7 @@ pub fn Canvas.fingerprint(self) -> Fingerprint {
 
   Fingerprint.of_bands(@shape, bands)
 }
+
+pub fn Canvas.file(self) -> List<u8> {
+  concat(["P5\n{@shape.width} {@shape.height}\n255\n", @pixels])
+}

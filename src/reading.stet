@@ -1,0 +1,59 @@
+// Reads a picture file once, a strip of rows at a time, and keeps only its fingerprint.
+
+import io
+import ./band { Tile }
+import ./fingerprint { Fingerprint }
+import ./frame { Content }
+import ./grid
+import ./picture { Damage, Header }
+
+// A strip of this size stays in the processor's cache while its tiles are measured.
+const strip_bytes = 128 * 1024
+
+// Fails if the file can't be read. If it can, but isn't a whole picture, that's its content.
+pub fn read_content(path: Path) -> Content fails io.Error {
+  file = io.open(path)
+  file.fail_if_changed(() => {
+    Content.readable(read_fingerprint(file)) catch Damage(damage) { Content.damaged(damage) }
+  })
+}
+
+fn read_fingerprint(file: io.File) -> Fingerprint {
+  file_size = file.size()
+  header = read_header(file, file_size)
+  header.check_file_size(file_size)
+
+  var bands = List<List<Tile>>()
+  for part in 0..grid.part_count(header.shape.height) { bands.push(read_band(file, header, part)) }
+  Fingerprint.of_bands(header.shape, bands)
+}
+
+// Comments can make a header any length, so this reads more until it's complete.
+fn read_header(file: io.File, file_size: Size) -> Header {
+  var start = List<u8>()
+  loop {
+    more = min(max(start.size, 32), file_size - start.size)
+    start.append(file.read_exact(start.size, more) else fail file.error(:changed))
+    return picture.parse_header(start) catch damage {
+      if damage is :header_cut and start.size < file_size { continue }
+      fail damage
+    }
+  }
+}
+
+fn read_band(file: io.File, header: Header, part: Int) -> List<Tile> {
+  rows = grid.part_span(header.shape.height, part)
+  row_bytes = header.shape.row_bytes()
+  strip_rows = min(strip_bytes.ceil_div(row_bytes), rows.size())
+  var scanner = band.Scanner(header.shape), buffer = List.filled(strip_rows * row_bytes, u8(0))
+  for row in rows.start..rows.end by strip_rows {
+    edit strip = buffer[..min(strip_rows, rows.end - row) * row_bytes]
+    if file.read_at(header.size + row * row_bytes, edit strip) < strip.size {
+      fail file.error(:changed)
+    }
+
+    scanner.add(strip)
+  }
+
+  scanner.finish()
+}
