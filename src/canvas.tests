@@ -2,6 +2,7 @@
 
 import ./band
 import ./fingerprint { Fingerprint }
+import ./frame { Frame, FrameNumber }
 import ./grid
 import ./picture { Shape, Side }
 
@@ -42,4 +43,8 @@ pub fn Canvas.fingerprint(self) -> Fingerprint {
 
 pub fn Canvas.file(self) -> List<u8> {
   concat(["P5\n{@shape.width} {@shape.height}\n255\n", @pixels])
+}
+
+pub fn Canvas.frame(self, number: FrameNumber) -> Frame {
+  Frame { number, content: :readable(@fingerprint()) }
 }
