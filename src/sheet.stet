@@ -1,0 +1,47 @@
+// The sheet of intended holds. Each line gives the first and last frame of one hold, by the
+// approved delivery's numbers:
+//
+//   # Scene 12
+//   10-15  # she stares at the door
+
+must not panic
+
+import ./frame { FrameNumber }
+
+pub data Hold { first: FrameNumber, last: FrameNumber } where first <= last
+
+Hold is Shown {
+  fn text(self) -> Text { "{@first}-{@last}" }
+}
+
+pub fn Hold.covers(self, number: FrameNumber) -> Bool { @first <= number <= @last }
+pub fn Hold.length(self) -> Int { @last - @first + 1 }
+
+pub data BadLine { line_number: Int }
+
+BadLine is Shown {
+  fn text(self) -> Text {
+    "line {@line_number}: expected a hold's first and last frame, as in 10-15"
+  }
+}
+
+// A line that can't be read fails the whole sheet, or its hold would be reported as a repeat.
+pub fn parse(text: Str) -> List<Hold> fails BadLine {
+  var holds = List<Hold>()
+
+  // Some editors begin a file with a byte-order mark.
+  for index, line in text.trim_prefix("\u{feff}").lines() {
+    (entry, _comment) = line.cut('#')
+    if entry.is_blank() { continue }
+    holds.push(parse_hold(entry) else fail BadLine { line_number: index + 1 })
+  }
+
+  holds
+}
+
+fn parse_hold(entry: Str) -> Hold? {
+  (before, some(after)) = entry.cut('-') else return none
+  first = try frame.parse_number(before.trim())
+  last = try frame.parse_number(after.trim())
+  if first <= last { Hold { first, last } } else { none }
+}
