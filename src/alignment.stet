@@ -1,0 +1,173 @@
+// Lays two sequences side by side at the least cost. It knows nothing of pictures.
+//
+// This is Gotoh's edit distance, with a swap of neighbors as one more step. Only a band around the
+// diagonal is searched, and it's widened until no path outside it could be as cheap, so the answer
+// is always that of a full search.
+
+pub const gap_cost = 1024  // This is for each frame that has nothing across from it.
+pub const swap_cost = 1024
+
+// Starting a gap costs extra, so that noise doesn't break one gap into several.
+pub const opening_cost = 256
+
+// A gap that the files' numbers show too costs nothing to start, and this for each frame.
+pub const known_gap_cost = 896
+
+// There's an item for each frame. If its number is missing from the other delivery, the item is the
+// position there at which that number belongs.
+pub data Slots { approved: List<Size?>, new: List<Size?> }
+
+// Where a new frame stands among the approved ones.
+pub type Place = between | across(Size) | swapped(Size)
+
+// Returns each new frame's place. `pair_cost` takes an approved and a new position, and mustn't be
+// negative. Where paths tie, as inside a hold, a gap comes as late as it can.
+pub fn align(slots: Slots, pair_cost: fn(Size, Size) -> Int) -> List<Place> {
+  align_from(slots, 8, pair_cost)
+}
+
+fn align_from(slots: Slots, first_margin: Size, pair_cost: fn(Size, Size) -> Int) -> List<Place> {
+  require first_margin >= 1
+
+  widest = min(slots.approved.size, slots.new.size)
+  unavoidable_gaps = (slots.approved.size - slots.new.size).abs()
+  var margin = min(first_margin, widest)
+  loop {
+    var row = Row(slots, margin), checkpoints = List<Row>()
+    for block in reverse blocks(slots) {
+      checkpoints.push(row)
+      for i in reverse block.start..block.end { row.move_up(slots, i, pair_cost) }
+    }
+
+    // A path that reaches the band's edge has a gap for each step out, and for each step back.
+    cost = row.cells[row.index(0, 0)].best
+    enough = (cost / known_gap_cost - unavoidable_gaps) / 2 + 1
+    if margin >= min(enough, widest) { return walk(slots, checkpoints, pair_cost) }
+    margin = min(min(4 * margin, enough), widest)
+  }
+}
+
+type Step = pair | swap | drop | add
+
+// The cheapest way on from a cell, and whether a gap that passes through it should go on.
+data Choice { step: Step = :pair, keep_dropping: Bool = false, keep_adding: Bool = false }
+
+// This is above any real cost, and a few of them can be added without overflow.
+const unreachable = 1 << 60
+
+// Cell (i, j) has the costs of aligning the approved frames from i with the new frames from j.
+data Cell {
+  best: Int = unreachable,
+  next_best: Int = unreachable,  // This is the best of cell (i + 1, j + 1).
+  dropping: Int = unreachable,   // This is the best that drops i, in a gap that's already open.
+  pair: Int = unreachable,       // This is the cost of i against j alone.
+}
+
+// The band's cells for one approved frame, by diagonal, with an unreachable cell at each end.
+data Row { lowest: Int, cells: List<Cell>, choices: List<Choice> }
+
+fn Row.new(slots: Slots, margin: Int) -> Row {
+  growth = slots.new.size - slots.approved.size
+  size = growth.abs() + 2 * margin + 3
+  Row {
+    lowest: min(growth, 0) - margin,
+    cells: List.filled(size, Cell {}),
+    choices: List.filled(size, Choice {}),
+  }
+}
+
+fn Row.index(self, i: Int, j: Int) -> Int { j - i - @lowest + 1 }
+
+// Turns row i + 1 into row i, from right to left. So the cells up to k still hold the row below.
+fn Row.move_up(edit self, slots: Slots, i: Size, pair_cost: fn(Size, Size) -> Int) {
+  (n, m) = (slots.approved.size, slots.new.size)
+  var adding = unreachable
+  for j in reverse max(i + @lowest, 0)..min(i + @lowest + @cells.size - 2, m + 1) {
+    k = @index(i, j)
+    (below, diagonal, right) = (@cells[k - 1], @cells[k], @cells[k + 1])
+    var cell = Cell { best: if i == n and j == m { 0 } else { unreachable } }, choice = Choice {}
+
+    if i < n and j < m {
+      cell.pair = pair_cost(i, j)
+      cell.next_best = diagonal.best
+      cell.best = cell.pair + diagonal.best
+      swapping = swap_cost + below.pair + right.pair + diagonal.next_best
+      if swapping < cell.best { (cell.best, choice.step) = (swapping, :swap) }
+    }
+
+    if i < n {
+      (opening, each_frame) = gap_costs(slots.approved[i] == j)
+      choice.keep_dropping = below.dropping <= below.best and i + 1 < n
+      cell.dropping = each_frame + min(below.dropping, below.best)
+      if opening + cell.dropping < cell.best {
+        (cell.best, choice.step) = (opening + cell.dropping, :drop)
+      }
+    }
+
+    if j < m {
+      (opening, each_frame) = gap_costs(slots.new[j] == i)
+      choice.keep_adding = adding <= right.best and j + 1 < m
+      adding = each_frame + min(adding, right.best)
+      if opening + adding < cell.best { (cell.best, choice.step) = (opening + adding, :add) }
+    }
+
+    (@cells[k], @choices[k]) = (cell, choice)
+  }
+}
+
+fn gap_costs(is_known: Bool) -> (Int, Int) {
+  if is_known { (0, known_gap_cost) } else { (opening_cost, gap_cost) }
+}
+
+data Block { start: Size, end: Size }
+
+// Keeping every row's choices would take n * m of memory for unrelated deliveries. So the search
+// keeps one row for each block, and the walk works out a block's choices again when it gets there.
+fn blocks(slots: Slots) -> List<Block> {
+  row_count = slots.approved.size + 1
+  size = (8 * row_count).isqrt()
+  List.filled_by(row_count.ceil_div(size), at => {
+    Block { start: at * size, end: min((at + 1) * size, row_count) }
+  })
+}
+
+// Follows the cheapest path from the start. The last checkpoint is the row below the first block.
+fn walk(
+  slots: Slots,
+  take checkpoints: List<Row>,
+  pair_cost: fn(Size, Size) -> Int,
+) -> List<Place> {
+  var places = List<Place>(), i: Size = 0, open_gap: Step? = none
+  for block in blocks(slots) {
+    var row = checkpoints.pop() else panic("each block has a checkpoint")
+    var choices = List<List<Choice>>()
+    for at in reverse block.start..block.end {
+      row.move_up(slots, at, pair_cost)
+      choices.push(row.choices)
+    }
+
+    while i < block.end and places.size < slots.new.size {
+      choice = choices[block.end - 1 - i][row.index(i, places.size)]
+      match open_gap else choice.step {
+        :pair => {
+          places.push(:across(i))
+          i += 1
+        }
+        :swap => {
+          places.extend([:swapped(i + 1), :swapped(i)])
+          i += 2
+        }
+        :drop => {
+          open_gap = if choice.keep_dropping { :drop } else { none }
+          i += 1
+        }
+        :add => {
+          open_gap = if choice.keep_adding { :add } else { none }
+          places.push(:between)
+        }
+      }
+    }
+  }
+
+  places
+}
