@@ -1,0 +1,28 @@
+// What the frame numbers say by themselves. Frames are matched by their pictures, but only the
+// numbers can tell which frame of a hold is missing.
+
+import ./alignment { Slots }
+import ./frame { Frame }
+
+// Returns what was added to every number, as when a shot is delivered from 1001 and not from 1. A
+// delivery that only lacks its first files isn't renumbered, since no more numbers would agree.
+pub fn shift(approved: [Frame], new: [Frame]) -> Int {
+  if approved.is_empty() or new.is_empty() { return 0 }
+  candidate = new[0].number - approved[0].number
+  missing_count = missing(approved, new, 0).count(slot => slot is not none)
+  shifted_missing_count = missing(approved, new, candidate).count(slot => slot is not none)
+  if shifted_missing_count < missing_count { candidate } else { 0 }
+}
+
+pub fn slots(approved: [Frame], new: [Frame]) -> Slots {
+  added = shift(approved, new)
+  Slots { approved: missing(approved, new, added), new: missing(new, approved, -added) }
+}
+
+// For each frame whose number plus `added` isn't among the others, gives where it would go.
+fn missing(frames: [Frame], others: [Frame], added: Int) -> List<Size?> {
+  frames.map(frame => {
+    at = others.partition_point(other => other.number < frame.number + added)
+    if others.get(at)?.number == frame.number + added { none } else { Size(at) }
+  })
+}
