@@ -1,0 +1,75 @@
+// Says which approved frames a new frame may be matched with.
+//
+// A frame only fits the best kind of match that it has anywhere. So an exact copy of one approved
+// frame is never taken for a changed version of the next, however little the drawing has moved.
+
+import ./alignment
+import ./frame { Frame }
+import ./likeness { Likeness }
+
+pub type Pairing {
+  pub readonly approved: [Frame],
+  pub readonly new: [Frame],
+  best: List<Likeness>,  // This has an item for each new frame.
+}
+
+pub fn Pairing.of(approved: [Frame], new: [Frame]) -> Pairing {
+  checksums = Set.of(approved.filter_map(checksum_of))
+  best = List.filled_by(new.size, j => {
+    if checksum_of(new[j]) is some(checksum) and checksums.has(checksum) {
+      return Likeness.identical
+    }
+
+    twin = nearest(approved.size, j, i => likeness.of_frames(approved[i], new[j]) is :alike)
+    if twin is not none { Likeness.alike } else { Likeness.different }
+  })
+
+  Pairing { approved, new, best }
+}
+
+// Whether new frame j looks like no approved frame.
+pub fn Pairing.is_stranger(self, j: Size) -> Bool { @best[j] is :different }
+
+// Whether new frame j shows approved frame i, as faithfully as it shows any.
+pub fn Pairing.fits(self, i: Size, j: Size) -> Bool {
+  match @best[j] {
+    :identical => checksum_of(@approved[i]) == checksum_of(@new[j])
+    :alike => likeness.of_frames(@approved[i], @new[j]) is :alike
+    :different => false
+  }
+}
+
+// Two frames that can't be a match cost as much as two gaps, but don't have to open them.
+pub const mismatch_cost = 2 * alignment.gap_cost
+
+// This is dearer than a gap, so that a frame that fits is worth stepping aside for.
+const corrupted_cost = alignment.gap_cost + alignment.opening_cost + 20
+
+// Returns less than `mismatch_cost` if the frames can be matched where they stand. Besides a frame
+// that fits, that's a stranger, as the corrupted version of the frame in whose place it is.
+pub fn Pairing.cost(self, i: Size, j: Size) -> Int {
+  unreadable_cost = corrupted_cost + likeness.distance_limit
+  :readable(approved) = @approved[i].content else return unreadable_cost
+  :readable(new) = @new[j].content else return unreadable_cost
+  match @best[j] {
+    :different => corrupted_cost + likeness.distance(approved, new)
+    _ if not @fits(i, j) => mismatch_cost
+    :identical => 0
+    :alike => likeness.distance(approved, new)
+  }
+}
+
+// Returns the position below `count` that passes the test and is nearest to `from`.
+pub fn nearest(count: Size, from: Size, test: fn(Size) -> Bool) -> Size? {
+  start = min(from, count)
+  for reach in 0..max(start, count - start) {
+    if start + reach < count and test(start + reach) { return start + reach }
+    if reach < start and test(start - reach - 1) { return start - reach - 1 }
+  }
+
+  none
+}
+
+fn checksum_of(frame: Frame) -> u64? {
+  if frame.content is :readable(print) { print.checksum } else { none }
+}

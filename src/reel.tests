@@ -1,0 +1,31 @@
+// Writes a delivery as a string, with a character for each frame number:
+//
+//   a to p   sixteen drawings, each unlike the others
+//   A to P   the same drawings with noise, which is different at each frame number
+//   x y z    pictures that are nothing like the drawings
+//   !        a file that's cut short
+//   _        no file
+
+import ./canvas { Canvas }
+import ./frame { Frame }
+
+pub fn picture(letter: u8, number: Int) -> Canvas {
+  if letter is 'x'..='z' { return Canvas(200 + 10 * (letter - 'x')) }
+  index = Int(letter.lower_ascii() - 'a')
+  drawing = Canvas(100).lit(index % 4 * 8, index / 4 * 8, 8, 8, 80)
+  if letter is 'a'..='z' { drawing } else { drawing.lit(number % 32, number / 32 % 32, 1, 1, 1) }
+}
+
+pub fn frames(letters: Str, first_number: Int = 1) -> List<Frame> {
+  var reel = List<Frame>()
+  for at, letter in letters.bytes {
+    number = first_number + at
+    match letter {
+      '_' => {}
+      '!' => reel.push(Frame { number, content: :damaged(:pixels_cut) })
+      else => reel.push(picture(letter, number).frame(number))
+    }
+  }
+
+  reel
+}
