@@ -5,7 +5,10 @@
 // is always that of a full search.
 
 pub const gap_cost = 1024  // This is for each frame that has nothing across from it.
-pub const swap_cost = 1024
+
+// A swap costs less than the two gaps that would also explain it. But with two gaps, it has to cost
+// more than two mismatches, or abc against cba would be a swap and a move.
+pub const swap_cost = 1664
 
 // Starting a gap costs extra, so that noise doesn't break one gap into several.
 pub const opening_cost = 256

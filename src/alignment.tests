@@ -51,7 +51,7 @@ fn plain_cost(slots: Slots, pair: fn(Size, Size) -> Int) -> Int {
       var ways = List<Int>()
       if i < n and j < m { ways.push(pair(i, j) + best[i + 1][j + 1]) }
       if i + 1 < n and j + 1 < m {
-        ways.push(1024 + pair(i + 1, j) + pair(i, j + 1) + best[i + 2][j + 2])
+        ways.push(1664 + pair(i + 1, j) + pair(i, j + 1) + best[i + 2][j + 2])
       }
 
       for end in i + 1..=n {

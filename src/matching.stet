@@ -1,0 +1,121 @@
+// Matches new frames with approved ones, one to one.
+
+import ./alignment { Place }
+import ./likeness
+import ./numbering
+import ./pairing { Pairing }
+
+// A `swapped` frame has changed places with another, and a `moved` one is out of order by itself.
+pub type Order = in_order | swapped | moved
+
+pub data Match { approved: Size, order: Order }
+
+// `of_new` has each new frame's match, and `of_approved` has each approved frame's new position.
+pub type Matching { pub readonly of_new: List<Match?>, pub readonly of_approved: List<Size?> }
+  // The two lists say the same thing, so no frame is matched twice.
+  claim every j, found in @of_new {
+    if found is some(m) {
+      m.approved < @of_approved.size and @of_approved[m.approved] == j
+    }
+  }
+  claim every i, found in @of_approved {
+    if found is some(j) {
+      j < @of_new.size and @of_new[j] is some(m) and m.approved == i
+    }
+  }
+
+pub fn Matching.of(frames: Pairing) -> Matching {
+  claim result.of_new.size == frames.new.size, result.of_approved.size == frames.approved.size
+
+  slots = numbering.slots(frames.approved, frames.new)
+  places = alignment.align(slots, (i, j) => frames.cost(i, j))
+  var matching = Matching {
+    of_new: List.filled(frames.new.size, none),
+    of_approved: List.filled(frames.approved.size, none),
+  }
+
+  matching.link_in_place(frames, places)
+  matching.link_distant_swaps(frames, places)
+  matching.link_moved(frames)
+  matching
+}
+
+fn Matching.link(edit self, i: Size, j: Size, order: Order) {
+  require @of_approved[i] is none, @of_new[j] is none
+
+  @of_approved[i] = j
+  @of_new[j] = Match { approved: i, order }
+}
+
+fn Matching.link_in_place(edit self, frames: Pairing, places: [Place]) {
+  for j, place in places {
+    match place {
+      :across(i) => if frames.cost(i, j) < pairing.mismatch_cost { @link(i, j, :in_order) }
+      :swapped(i) => @link(i, j, :swapped)
+      :between => {}
+    }
+  }
+}
+
+// Links two frames that each stand in the other's place.
+fn Matching.link_distant_swaps(edit self, frames: Pairing, places: [Place]) {
+  var misplaced = List<(Size, Size)>()
+  for j, place in places {
+    if place is :across(i) and @of_new[j] is none { misplaced.push((i, j)) }
+  }
+
+  for at, (i, j) in misplaced {
+    if @of_new[j] is not none { continue }
+    for (other_i, other_j) in misplaced[at + 1..] {
+      if @of_new[other_j] is none and frames.fits(other_i, j) and frames.fits(i, other_j) {
+        @link(other_i, j, :swapped)
+        @link(i, other_j, :swapped)
+        break
+      }
+    }
+  }
+}
+
+// Links each frame that shows an approved frame which would otherwise count as dropped. One that
+// repeats its neighbor is left alone: in a cycle, that drawing may well be dropped somewhere else.
+fn Matching.link_moved(edit self, frames: Pairing) {
+  var expected: Size = 0  // Frames tend to move together, so the search starts after the last.
+  for j, neighbors in @neighbors() {
+    if @of_new[j] is not none or frames.is_stranger(j) { continue }
+    if neighbors.any(neighbor => neighbor.is_repeated_by(frames, j)) { continue }
+    i = pairing.nearest(@of_approved.size, expected, i => {
+      @of_approved[i] is none and frames.fits(i, j)
+    }) else continue
+
+    @link(i, j, :moved)
+    expected = i + 1
+  }
+}
+
+// A matched pair of frames.
+pub data Neighbor { approved: Size, new: Size }
+
+pub fn Neighbor.is_repeated_by(self, frames: Pairing, j: Size) -> Bool {
+  if frames.is_stranger(j) {
+    likeness.of_frames(frames.new[@new], frames.new[j]) is not :different
+  } else {
+    frames.fits(@approved, j)
+  }
+}
+
+// For each new frame, gives the nearest matched one before it and the nearest after it, if any.
+pub fn Matching.neighbors(self) -> List<List<Neighbor>> {
+  var found = List.filled(@of_new.size, List<Neighbor>())
+  var before: Neighbor? = none, after: Neighbor? = none
+  for j, matched in @of_new {
+    if before is some(neighbor) { found[j].push(neighbor) }
+    if matched is some(m) { before = Neighbor { approved: m.approved, new: j } }
+  }
+
+  for j, matched in reverse @of_new {
+    if after is some(neighbor) { found[j].push(neighbor) }
+    if matched is some(m) { after = Neighbor { approved: m.approved, new: j } }
+  }
+
+  found
+}
