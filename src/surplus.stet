@@ -1,0 +1,87 @@
+// Explains the new frames that have no match, with the help of the hold sheet.
+
+import ./frame { Frame }
+import ./likeness
+import ./matching { Neighbor }
+import ./pairing { Pairing }
+import ./sheet { Hold }
+
+// Each Size is the position of the approved frame that's shown again.
+pub type Surplus =
+  | repeated(Size)    // an accidental repeat
+  | held(Size, Hold)  // one more frame of a hold that's on the sheet
+  | stray(Size)       // a held drawing, away from its hold
+  | extra             // like no approved frame
+
+pub spec fn is_listed(frame: Frame, holds: [Hold]) -> Bool {
+  any hold in holds { hold.first <= frame.number <= hold.last }
+}
+
+// Returns the hold that each approved frame is part of. That takes in exact copies on either side
+// of the listed frames, since nothing can tell which of those a new frame repeats.
+pub fn holds_by_frame(approved: [Frame], holds: [Hold]) -> List<Hold?> {
+  claim result.size == approved.size
+  claim every i, frame in approved {
+    if is_listed(frame, holds) { result[i] is not none }
+  }
+
+  var found: List<Hold?> =
+    approved.map(frame => holds.first_where(hold => hold.covers(frame.number)))
+  for i in 1..approved.size {
+    if found[i] is none and is_copy(approved[i - 1], approved[i]) { found[i] = found[i - 1] }
+  }
+
+  for i in reverse 1..approved.size {
+    if found[i - 1] is none and is_copy(approved[i - 1], approved[i]) { found[i - 1] = found[i] }
+  }
+
+  found
+}
+
+fn is_copy(a: Frame, b: Frame) -> Bool { likeness.of_frames(a, b) is :identical }
+
+// Explains new frame j, given the matched frames on either side of it.
+pub fn explain(frames: Pairing, holds: [Hold?], neighbors: [Neighbor], j: Size) -> Surplus {
+  claim if result is :repeated(i) { i < holds.size and holds[i] is none }
+
+  i = source(frames, holds, neighbors, j) else return :extra
+  hold = holds[i] else return :repeated(i)
+  if neighbors.any(neighbor => holds[neighbor.approved] == hold) {
+    :held(i, hold)
+  } else {
+    :stray(i)
+  }
+}
+
+// Returns the approved frame that new frame j shows again. If it looks like the frames on both
+// sides, one that's in a hold gets the benefit of the doubt.
+fn source(frames: Pairing, holds: [Hold?], neighbors: [Neighbor], j: Size) -> Size? {
+  repeated = neighbors.filter(neighbor => neighbor.is_repeated_by(frames, j))
+  held = repeated.first_where(neighbor => holds[neighbor.approved] is not none)
+  if (held else repeated.first()) is some(neighbor) { return neighbor.approved }
+  if frames.is_stranger(j) { return none }
+
+  // A hold with grain may be lengthened by looping its frames, so a neighbor's hold comes first.
+  from = neighbors.first()?.approved else 0
+  in_hold = pairing.nearest(holds.size, from, i => {
+    holds[i] is not none
+      and neighbors.any(neighbor => holds[neighbor.approved] == holds[i])
+      and frames.fits(i, j)
+  })
+
+  in_hold else pairing.nearest(holds.size, from, i => frames.fits(i, j))
+}
+
+// For each new frame, counts the frames for which its drawing stays on screen within one hold.
+// `holds` has each new frame's hold.
+pub fn screen_times(new: [Frame], holds: [Hold?]) -> List<Int> {
+  var times = List<Int>()
+  for end in 1..=new.size {
+    stays = end < new.size
+      and holds[end] == holds[end - 1]
+      and likeness.of_frames(new[end - 1], new[end]) is not :different
+    if not stays { times.grow_to(end, end - times.size) }
+  }
+
+  times
+}

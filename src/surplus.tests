@@ -1,0 +1,61 @@
+import ./matching { Matching }
+import ./reel
+
+fn explained(approved: [Frame], new: [Frame], sheet_text: Str) -> Text {
+  frames = Pairing.of(approved, new)
+  matches = Matching.of(frames)
+  holds = holds_by_frame(approved, sheet.parse(sheet_text))
+  var words = List<Text>()
+  for j, neighbors in matches.neighbors() {
+    if matches.of_new[j] is not none { continue }
+    words.push(match explain(frames, holds, neighbors, j) {
+      :repeated(i) => "repeated {approved[i].number}"
+      :held(_, hold) => "held {hold}"
+      :stray(i) => "stray {approved[i].number}"
+      :extra => "extra"
+    })
+  }
+
+  words.join(", ")
+}
+
+fn surplus_of(approved: Str, new: Str, sheet_text: Str = "") -> Text {
+  explained(reel.frames(approved), reel.frames(new), sheet_text)
+}
+
+test "a repeat is accidental unless the sheet lists it" {
+  expect surplus_of("abc", each("abbc", "ABBC")) == "repeated 2"
+  expect surplus_of("abc", each("abbc", "ABBC"), "2-3") == "held 2-3"
+  expect surplus_of("abc", "aabbcc", "2-2") == "repeated 1, held 2-2, repeated 3"
+}
+
+test "a hold follows its drawing after a slip" {
+  expect surplus_of("abcde", "cddde", "4-6") == "held 4-6, held 4-6"
+}
+
+test "a hold takes in the copies beside it" {
+  expect surplus_of("abbbbc", "abbbbbc", each("2-3", "3-4")).starts_with("held")
+}
+
+test "a held drawing that was repainted or interrupted is still held" {
+  expect surplus_of("abc", "axxc", "2-3") == "held 2-3"
+  expect surplus_of("abc", "abxbc", "2-4") == "extra, held 2-4"
+}
+
+test "a grainy hold that's lengthened by looping is held" {
+  approved = reel.frames("aBBBc")
+  new = [0, 1, 2, 3, 1, 2, 4].map(i => approved[i])
+  renumbered = List.filled_by(new.size, j => Frame { ..new[j], number: j + 1 })
+  expect explained(approved, renumbered, "2-4") == "held 2-4, held 2-4"
+}
+
+test "a drawing that comes back later" {
+  expect surplus_of("abcd", "abcad") == "repeated 1"
+  expect surplus_of("abcd", "abcad", "1-1") == "stray 1"
+}
+
+test "screen time ends with the drawing, or with its hold" {
+  (first, second) = (Hold { first: 1, last: 4 }, Hold { first: 5, last: 6 })
+  expect screen_times(reel.frames("aAabbb"), [first, first, first, first, second, second])
+    == [3, 3, 3, 1, 2, 2]
+}
