@@ -1,0 +1,88 @@
+import random
+import ./reel
+
+// With so few drawings, random deliveries are full of holds, cycles and ties.
+table Picture | letter: Str {
+  a           | "a"
+  b           | "b"
+  c           | "c"
+  noisy_a     | "A"
+  noisy_b     | "B"
+  stranger    | "x"
+  damaged     | "!"
+  missing     | "_"
+}
+
+type Pictures = List<Picture> where it.size <= 14
+
+fn frames_of(pictures: [Picture]) -> List<Frame> {
+  reel.frames(pictures.map(picture => picture.letter).join(""))
+}
+
+test "dropped frames are listed where they should have been" {
+  entries = check(reel.frames("abcde"), reel.frames("bbd"), [])
+  expect entries.map(entry => (entry.approved(), entry.new_position()))
+    == [(none, 0), (0, none), (1, 1), (2, none), (3, 2), (4, none)]
+}
+
+test "a hold passes at the sheet's length, and no other" {
+  length = each(2..6)
+  new = reel.frames("a" + "b".repeat(length) + "c")
+  entries = check(reel.frames("abc"), new, [Hold { first: 2, last: 5 }])
+  expect entries.any(entry => entry.is_fault()) == (length != 4)
+}
+
+test "with no sheet, only the same pictures in the same order pass" (
+  before: Pictures,
+  after: Pictures,
+  is_unchanged: Bool,
+) {
+  approved = frames_of(before)
+  new = if is_unchanged { approved } else { frames_of(after) }
+  is_same = approved.map(frame => frame.content) == new.map(frame => frame.content)
+    and new.all(frame => frame.content is :readable(_))
+  expect check(approved, new, []).any(entry => entry.is_fault()) == not is_same
+}
+
+test "the order of each pair is true, and no copy is called corrupted" (
+  before: Pictures,
+  after: Pictures,
+) {
+  (approved, new) = (frames_of(before), frames_of(after))
+  pairs = check(approved, new, []).filter_map(entry => if entry is :matched(p) { p } else { none })
+  expect pairs.filter(pair => pair.order is :in_order).map(pair => pair.approved).is_sorted()
+  for pair in pairs {
+    if pair.order is not :in_order {
+      expect pairs.any(other => (other.approved < pair.approved) != (other.new < pair.new))
+    }
+
+    if pair.likeness is :different and approved[pair.approved].content is :readable(_) {
+      expect approved.all(frame => likeness.of_frames(frame, new[pair.new]) is :different)
+    }
+  }
+}
+
+// This starts from what the animator did, and not from how frames are matched.
+test "lengthening listed holds never makes a repeat, whatever is dropped" (
+  seed: u16,
+  is_noisy: Bool,
+) {
+  var rng = random.new(seed), before = "", after = "", holds = List<Hold>()
+  for drawing in "abcdefgh".chars {
+    length = 1 + rng.below(3)
+    var new_length = rng.below(length + 1)
+    if rng.below(2) == 0 {
+      holds.push(Hold { first: before.size + 1, last: before.size + length })
+      new_length = rng.below(7)
+    }
+
+    before.add("{drawing}".repeat(length))
+    after.add("{drawing}".repeat(new_length))
+  }
+
+  new = reel.frames(if is_noisy { after.upper_ascii() } else { after })
+  for entry in check(reel.frames(before), new, holds) {
+    if entry is :unmatched(frame) { expect frame.reason is :held(_, _) }
+    if entry is :matched(pair) { expect pair.order is :in_order }
+  }
+}
