@@ -30,18 +30,16 @@ pub fn Entry.new_position(self) -> Size? {
   }
 }
 
-// Whether this is a frame that lengthens a hold to just what the sheet asks for.
-pub fn Entry.is_intended_hold(self) -> Bool {
-  self is :unmatched(frame)
-    and frame.reason is :held(_, hold)
-    and frame.screen_time == hold.length()
+// Whether this frame lengthens a hold to just what the sheet asks for.
+pub fn Unmatched.is_intended(self) -> Bool {
+  @reason is :held(_, hold) and @screen_time == hold.length()
 }
 
 pub fn Entry.is_fault(self) -> Bool {
   match self {
     :matched(pair) => pair.likeness is not :identical or pair.order is not :in_order
     :dropped(_) => true
-    :unmatched(_) => not @is_intended_hold()
+    :unmatched(frame) => not frame.is_intended()
   }
 }
 

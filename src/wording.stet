@@ -1,0 +1,123 @@
+// Puts the verdict on one frame into words.
+
+import ./continuity { Entry, Pair, Unmatched }
+import ./fingerprint { Fingerprint }
+import ./frame { Frame }
+import ./picture { Shape }
+import ./regions { Region }
+
+// The summary counts these, in this order.
+pub type Finding =
+  | dropped
+  | repeated
+  | swapped
+  | moved
+  | corrupted
+  | extra
+  | mistimed
+  | alike
+  | held
+  | identical
+
+// A frame can have two findings, such as `swapped` and `alike`.
+pub data Verdict { findings: List<Finding>, details: List<Text> }
+
+Verdict is Shown {
+  fn text(self) -> Text {
+    names = @findings.map(finding => finding.name).join(", ")
+    if @details.is_empty() { names } else { "{names}: {@details.join("; ")}" }
+  }
+}
+
+pub fn verdict(entry: Entry, approved: [Frame], new: [Frame]) -> Verdict {
+  claim result.findings.has(:identical) == (entry is :matched(pair) and pair.likeness is :identical)
+  claim result.findings.has(:repeated)
+    == (entry is :unmatched(frame) and frame.reason is :repeated(_))
+
+  match entry {
+    :matched(pair) => Verdict {
+      findings: pair_findings(pair),
+      details: if pair.likeness is :identical {
+        []
+      } else {
+        differences(approved[pair.approved], new[pair.new])
+      },
+    }
+    :dropped(i) => Verdict { findings: [:dropped], details: damage("approved", approved[i]) }
+    :unmatched(frame) => unmatched_verdict(frame, approved, new)
+  }
+}
+
+fn pair_findings(pair: Pair) -> List<Finding> {
+  look: Finding = match pair.likeness {
+    :identical => :identical
+    :alike => :alike
+    :different => :corrupted
+  }
+
+  match pair.order {
+    :in_order => [look]
+    :swapped => [:swapped, look]
+    :moved => [:moved, look]
+  }
+}
+
+fn unmatched_verdict(frame: Unmatched, approved: [Frame], new: [Frame]) -> Verdict {
+  match frame.reason {
+    :repeated(i) => brief(:repeated, "shows approved {approved[i].number} again")
+    :held(_, hold) if frame.is_intended() => brief(:held, "hold {hold}, as the sheet intends")
+    :held(_, hold) => brief(
+      :mistimed,
+      "hold {hold} stays for {frame.screen_time.with_noun("frame", "frames")}, not {hold.length()}",
+    )
+    :stray(i) => brief(:extra, "shows approved {approved[i].number} away from its hold")
+    :extra => Verdict { findings: [:extra], details: damage("new", new[frame.new]) }
+  }
+}
+
+fn brief(finding: Finding, detail: Str) -> Verdict {
+  Verdict { findings: [finding], details: [detail] }
+}
+
+fn damage(side: Str, frame: Frame) -> List<Text> {
+  match frame.content {
+    :readable(_) => []
+    :damaged(damage) => ["can't read the {side} frame, as {damage.description}"]
+  }
+}
+
+fn differences(approved: Frame, new: Frame) -> List<Text> {
+  if approved.content is :readable(before) and new.content is :readable(after) {
+    changes(before, after)
+  } else {
+    damage("approved", approved) + damage("new", new)
+  }
+}
+
+fn changes(approved: Fingerprint, new: Fingerprint) -> List<Text> {
+  visible = regions.visibly_changed(approved, new)
+  var details = List<Text>()
+  if not visible.is_empty() {
+    details.push("looks different {location(visible, new.shape)}")
+  }
+
+  if approved.shape != new.shape {
+    details.push("is {new.shape}, and was {approved.shape}")
+    return details
+  }
+
+  // A cell's checksum is shorter than the frame's, so once in 2^32 times it misses the change.
+  exact = regions.exactly_changed(approved, new)
+  if exact.is_empty() {
+    details.push("pixels differ")
+  } else if exact != visible {
+    details.push("pixels differ {location(exact, new.shape)}")
+  }
+
+  details
+}
+
+fn location(changed: [Region], shape: Shape) -> Text {
+  if changed.any(region => region.is_all_of(shape)) { return "across the frame" }
+  "at " + changed.map(region => "{region}").join(", ")
+}

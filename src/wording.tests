@@ -1,0 +1,40 @@
+import ./canvas { Canvas }
+import ./reel
+import ./sheet
+
+fn worded(approved: [Frame], new: [Frame], sheet_text: Str = "") -> List<Text> {
+  entries = continuity.check(approved, new, sheet.parse(sheet_text))
+  entries.map(entry => "{verdict(entry, approved, new)}")
+}
+
+fn change_to(new: Canvas) -> Text { worded([Canvas(100).frame(1)], [new.frame(1)]).join("\n") }
+
+test "a changed picture says where it has changed" {
+  flat = Canvas(100)
+  expect change_to(flat) == "identical"
+  expect change_to(flat.lit(3, 4, 1, 1, 1)) == "alike: pixels differ at x 2-3 y 4-5"
+  expect change_to(flat.lit(2, 4, 2, 2, 9).lit(20, 4, 4, 2, 9))
+    == "corrupted: looks different at x 2-3 y 4-5, x 20-23 y 4-5"
+  expect change_to(Canvas(101).lit(2, 4, 2, 2, 9))
+    == "corrupted: looks different at x 2-3 y 4-5; pixels differ across the frame"
+  expect change_to(Canvas(100, 64, 48)) == "alike: is 64x48 gray/255, and was 32x32 gray/255"
+}
+
+test "a damaged file is named wherever it is" {
+  cut = "frame, as the file ends before its last pixel"
+  expect worded(reel.frames("!a!b"), reel.frames("a!b!")) == [
+    "dropped: can't read the approved {cut}",
+    "identical",
+    "corrupted: can't read the approved {cut}; can't read the new {cut}",
+    "identical",
+    "extra: can't read the new {cut}",
+  ]
+}
+
+test "a listed hold is never worded as a repeat" {
+  (approved, new) = (reel.frames("abc"), reel.frames("aabca"))
+  expect worded(approved, new)[1] == "repeated: shows approved 1 again"
+  expect worded(approved, new, "1-2")[1] == "held: hold 1-2, as the sheet intends"
+  expect worded(approved, new, "1-1")[1] == "mistimed: hold 1-1 stays for 2 frames, not 1"
+  expect worded(approved, new, "1-1")[4] == "extra: shows approved 1 away from its hold"
+}
