@@ -1,0 +1,36 @@
+// Finds the stretches of the new delivery that play early or late, going by the frame numbers.
+
+import ./continuity { Entry }
+import ./frame { Frame, FrameNumber }
+
+// The approved frames from `first` to `last` come `delay` frames late, or early if it's negative.
+// That's intended if it all comes from holds that were lengthened as the sheet asks.
+pub data Slip { first: FrameNumber, last: FrameNumber, delay: Int, is_intended: Bool }
+
+// `shift` is what renumbering added to every frame's number, which isn't a slip.
+pub fn find(entries: [Entry], approved: [Frame], new: [Frame], shift: Int) -> List<Slip> {
+  var stretches = List<Slip>(), frames_held = 0
+  for entry in entries {
+    if entry is :unmatched(frame) and frame.is_intended() { frames_held += 1 }
+    :matched(pair) = entry else continue
+    if pair.order is not :in_order { continue }
+
+    number = approved[pair.approved].number
+    delay = new[pair.new].number - number - shift
+    (delay_before, was_intended) = match stretches.last() {
+      some(stretch) => (stretch.delay, stretch.is_intended)
+      none => (0, true)
+    }
+
+    if delay == delay_before and not stretches.is_empty() {
+      stretches[stretches.size - 1].last = number
+    } else {
+      is_intended = delay == 0 or (was_intended and delay == delay_before + frames_held)
+      stretches.push(Slip { first: number, last: number, delay, is_intended })
+    }
+
+    frames_held = 0
+  }
+
+  stretches.filter(stretch => stretch.delay != 0)
+}
