@@ -1,23 +1,5 @@
 import random
-import ./reel
-
-// With so few drawings, random deliveries are full of holds, cycles and ties.
-table Picture | letter: Str {
-  a           | "a"
-  b           | "b"
-  c           | "c"
-  noisy_a     | "A"
-  noisy_b     | "B"
-  stranger    | "x"
-  damaged     | "!"
-  missing     | "_"
-}
-
-type Pictures = List<Picture> where it.size <= 14
-
-fn frames_of(pictures: [Picture]) -> List<Frame> {
-  reel.frames(pictures.map(picture => picture.letter).join(""))
-}
+import ./reel { Pictures, frames_of }
 
 test "dropped frames are listed where they should have been" {
   entries = check(reel.frames("abcde"), reel.frames("bbd"), [])

@@ -29,3 +29,21 @@ pub fn frames(letters: Str, first_number: Int = 1) -> List<Frame> {
 
   reel
 }
+
+// With so few drawings, random deliveries are full of holds, cycles and ties.
+pub table Picture | letter: Str {
+  a               | "a"
+  b               | "b"
+  c               | "c"
+  noisy_a         | "A"
+  noisy_b         | "B"
+  stranger        | "x"
+  damaged         | "!"
+  missing         | "_"
+}
+
+pub type Pictures = List<Picture> where it.size <= 14
+
+pub fn frames_of(pictures: [Picture]) -> List<Frame> {
+  frames(pictures.map(picture => picture.letter).join(""))
+}

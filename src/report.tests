@@ -1,0 +1,81 @@
+import ./reel
+
+fn report_of(approved: Str, new: Str, sheet_text: Str = "", first_number: Int = 1) -> Report {
+  Report.of(reel.frames(approved), reel.frames(new, first_number), sheet.parse(sheet_text))
+}
+
+test "a report with one of each fault" {
+  expect report_of("abcdefghijklmn", "abdeefhgixkLmn") == Report {
+    has_passed: false,
+    text: """
+      APPROVED  NEW    RESULT
+      1-2       1-2    identical
+      3         -      dropped
+      4-5       3-4    identical
+      -         5      repeated: shows approved 5 again
+      6         6      identical
+      8         7      swapped, identical
+      7         8      swapped, identical
+      9         9      identical
+      10        10     corrupted: looks different across the frame
+      11        11     identical
+      12        12     alike: pixels differ at x 12-13 y 0-1
+      13-14     13-14  identical
+
+      slip: 1 frame early at approved 4-5
+
+      approved frames: 14 (13 matched, 1 unmatched)
+      new frames: 14 (13 matched, 1 unmatched)
+      FAIL: 1 dropped, 1 repeated, 2 swapped, 1 corrupted, 1 alike, 11 identical, 1 slip
+
+      """,
+  }
+}
+
+test "renumbering and a listed hold pass" {
+  expect report_of("abc", "abbbc", "2-4", 1001) == Report {
+    has_passed: true,
+    text: """
+      APPROVED  NEW        RESULT
+      1-2       1001-1002  identical
+      -         1003-1004  held: hold 2-4, as the sheet intends
+      3         1005       identical
+
+      renumbered: the new numbers start 1000 higher
+      slip: 2 frames late at approved 3, as the sheet intends
+
+      approved frames: 3 (3 matched, 0 unmatched)
+      new frames: 5 (3 matched, 2 unmatched)
+      PASS: 2 held, 3 identical
+
+      """,
+  }
+}
+
+test "a slip alone fails" { expect not report_of("abcd", "ab_cd").has_passed }
+
+// Returns the frame numbers that one column of a printed table names, with its ranges spelled out.
+fn numbers_in_column(text: Str, column: Int, frames: [Frame]) -> List<FrameNumber> {
+  var numbers = List<FrameNumber>()
+  for line in text.cut_text("\n\n").0.lines()[1..] {
+    range = line.words().list()[column]
+    if range == "-" { continue }
+    (before, after) = range.cut('-')
+    first = before.to_int() else panic("a range starts with a number")
+    last = (after else before).to_int() else panic("a range ends with a number")
+    numbers.extend(frames.map(frame => frame.number).filter(number => first <= number <= last))
+  }
+
+  numbers
+}
+
+test "the printed table names every frame once" (
+  before: reel.Pictures,
+  after: reel.Pictures,
+  has_hold: Bool,
+) {
+  (approved, new) = (reel.frames_of(before), reel.frames_of(after))
+  text = Report.of(approved, new, if has_hold { [Hold { first: 2, last: 4 }] } else { [] }).text
+  expect numbers_in_column(text, 0, approved).sorted() == approved.map(frame => frame.number)
+  expect numbers_in_column(text, 1, new) == new.map(frame => frame.number)
+}
