@@ -3,14 +3,23 @@ import io
 import system
 import ./delivery { Listing }
 import ./frame { Frame }
+import ./report { Report }
+import ./sheet { Hold }
 
 // Checks the continuity of rendered frames. A delivery is a folder of numbered PPM or PGM files.
 data Options { command: Command }
 
 type Command =
+  // check a new delivery against the approved one
+  | compare(approved: cli.File, new: cli.File, Compare)
   | list(folder: cli.File)  // print each frame's checksum and perceptual hash
 
+data Compare {
+  holds: cli.File?,  // the sheet of intended holds, with a line such as 10-15 for each
+}
+
 Options is cli.Cli { command as "COMMAND" }
+Compare is cli.Cli { holds as "--holds SHEET" }
 
 const exit_passed: u8 = 0
 const exit_faults: u8 = 1
@@ -45,8 +54,36 @@ fn list(folder: cli.File) -> u8 {
   if frames.all(frame => frame.content is :readable(_)) { exit_passed } else { exit_faults }
 }
 
+fn read_sheet(file: cli.File) -> List<Hold> {
+  sheet.parse(io.read(file.path()).utf8_lossy()) catch sheet.BadLine(problem) {
+    fail Trouble { message: "{file.text()}: {problem}" }
+  }
+}
+
+fn compare(approved_folder: cli.File, new_folder: cli.File, options: Compare) -> u8 {
+  // Mistakes in the sheet and the names are found first, as the frames may take minutes to read.
+  holds = if options.holds is some(file) { read_sheet(file) } else { List<Hold>() }
+  approved = open_delivery(approved_folder)
+  new = open_delivery(new_folder)
+  for hold in holds {
+    if not approved.frames.any(file => hold.covers(file.number)) {
+      say("hold {hold} has no frame in the approved delivery")
+    }
+  }
+
+  result = Report.of(
+    approved.read_frames(approved_folder.path()),
+    new.read_frames(new_folder.path()),
+    holds,
+  )
+
+  io.write_stdout(result.text)
+  if result.has_passed { exit_passed } else { exit_faults }
+}
+
 fn run(command: Command) -> u8 {
   match command {
+    :compare(approved, new, options) => compare(approved, new, options)
     :list(folder) => list(folder)
   }
 }

@@ -1,6 +1,7 @@
 // These tests run the real main on a simulated machine.
-import server/scenarios { CommandResult, run_command, write_file }
+import server/scenarios { CommandResult, run_command, start_command, write_file }
 import ./canvas { Canvas }
+import ./reel
 
 fn with_tool(scene: fn()) { scenarios.run(main, autostart: false, scene) }
 
@@ -71,5 +72,62 @@ test "a folder that isn't a delivery is refused, and other files are mentioned" 
 
     write_file("a/01.pgm", Canvas(7).file())
     expect run_command("list a") == refused("a: 01.pgm and 1.pgm have the same frame number")
+  })
+}
+
+fn deliver(folder: Str, letters: Str) {
+  for at, letter in letters.bytes {
+    write_file("{folder}/shot.{(at + 1).zero_pad(4)}.pgm", reel.picture(letter, at + 1).file())
+  }
+}
+
+test "compare passes a hold only if it's on the sheet" with scenarios {
+  with_tool(() => {
+    deliver("a", "abc")
+    deliver("b", "abbc")
+    write_file("holds", "2-3  # a beat\n")
+    expect run_command("compare a b") == CommandResult {
+      exit_code: 1,
+      stdout: """
+        APPROVED  NEW  RESULT
+        1-2       1-2  identical
+        -         3    repeated: shows approved 2 again
+        3         4    identical
+
+        slip: 1 frame late at approved 3
+
+        approved frames: 3 (3 matched, 0 unmatched)
+        new frames: 4 (3 matched, 1 unmatched)
+        FAIL: 1 repeated, 3 identical, 1 slip
+
+        """,
+    }
+
+    held = run_command("compare a b --holds holds")
+    expect held.exit_code == 0 and held.stdout.ends_with("PASS: 1 held, 3 identical\n")
+  })
+}
+
+test "a sheet that's missing or wrong stops the check, and an unused hold is mentioned"
+    with scenarios {
+  with_tool(() => {
+    deliver("a", "ab")
+    expect run_command("compare a a --holds holds") == refused("holds: no such file or folder")
+    write_file("holds", "1-2\nten\n")
+    expect run_command("compare a a --holds holds")
+      == refused("holds: line 2: expected a hold's first and last frame, as in 10-15")
+    write_file("holds", "1001-1002\n")
+    result = run_command("compare a a --holds holds")
+    expect result.exit_code == 0
+    expect result.stderr == "framecheck: hold 1001-1002 has no frame in the approved delivery\n"
+  })
+}
+
+test "a report that can't be written isn't a pass" with scenarios {
+  with_tool(() => {
+    deliver("a", "ab")
+    process = start_command("compare a a")
+    process.close_output()
+    expect process.wait_for_exit(1m) == 2
   })
 }
