@@ -1,5 +1,6 @@
 // Reads a picture file once, a strip of rows at a time, and keeps only its fingerprint.
 
+import cores
 import io
 import ./band { Tile }
 import ./fingerprint { Fingerprint }
@@ -9,6 +10,9 @@ import ./picture { Damage, Header }
 
 // A strip of this size stays in the processor's cache while its tiles are measured.
 const strip_bytes = 128 * 1024
+
+// A smaller file is read faster by one core.
+const parallel_bytes = 1024 * 1024
 
 // Fails if the file can't be read. If it can, but isn't a whole picture, that's its content.
 pub fn read_content(path: Path) -> Content fails io.Error {
@@ -23,8 +27,14 @@ fn read_fingerprint(file: io.File) -> Fingerprint {
   header = read_header(file, file_size)
   header.check_file_size(file_size)
 
-  var bands = List<List<Tile>>()
-  for part in 0..grid.part_count(header.shape.height) { bands.push(read_band(file, header, part)) }
+  // The cores share out the bands of one frame, and never work on two frames at once.
+  parts = List.filled_by(grid.part_count(header.shape.height), part => part)
+  bands = if file_size >= parallel_bytes {
+    cores.map(parts, part => read_band(file, header, part))
+  } else {
+    parts.map(part => read_band(file, header, part))
+  }
+
   Fingerprint.of_bands(header.shape, bands)
 }
 
