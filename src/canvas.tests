@@ -2,9 +2,10 @@
 
 import ./band
 import ./fingerprint { Fingerprint }
-import ./frame { Frame, FrameNumber }
+import ./frame { Frame }
 import ./grid
 import ./picture { Shape, Side }
+import ./frame_number
 
 pub data Canvas { shape: Shape, pixels: List<u8> }
 
@@ -45,6 +46,6 @@ pub fn Canvas.file(self) -> List<u8> {
   concat(["P5\n{@shape.width} {@shape.height}\n255\n", @pixels])
 }
 
-pub fn Canvas.frame(self, number: FrameNumber) -> Frame {
+pub fn Canvas.frame(self, number: frame_number.FrameNumber) -> Frame {
   Frame { number, content: :readable(@fingerprint()) }
 }

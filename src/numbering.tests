@@ -1,6 +1,7 @@
-import ./frame { FrameNumber }
+import ./frame
+import ./frame_number
 
-fn numbered(numbers: [FrameNumber]) -> List<Frame> {
+fn numbered(numbers: [frame_number.FrameNumber]) -> List<Frame> {
   numbers.map(number => Frame { number, content: :damaged(:empty) })
 }
 

@@ -1,11 +1,12 @@
 // Compares two deliveries, and lays out the result for a person to read.
 
 import ./continuity { Entry }
-import ./frame { Frame, FrameNumber }
+import ./frame { Frame }
 import ./numbering
 import ./sheet { Hold }
 import ./slips { Slip }
 import ./wording { Finding, Verdict }
+import ./frame_number
 
 pub data Report { text: Text, has_passed: Bool }
 
@@ -76,7 +77,7 @@ fn cell(frames: [Frame], start: Size?, count: Int) -> Text {
   number_range(frames[at].number, frames[at + count - 1].number)
 }
 
-fn number_range(first: FrameNumber, last: FrameNumber) -> Text {
+fn number_range(first: frame_number.FrameNumber, last: frame_number.FrameNumber) -> Text {
   if first == last { "{first}" } else { "{first}-{last}" }
 }
 
