@@ -43,28 +43,40 @@ pub fn Entry.is_fault(self) -> Bool {
   }
 }
 
+// A hold listed on the sheet is never reported as an accidental repeat.
+spec fn respects_holds(entry: Entry, approved: [Frame], holds: [Hold]) -> Bool {
+  if entry is :unmatched(frame) and frame.reason is :repeated(i) {
+    i < approved.size and not surplus.is_listed(approved[i], holds)
+  } else {
+    true
+  }
+}
+
+// A pair is called identical exactly when both frames are readable and have the same checksum.
+spec fn respects_checksums(entry: Entry, approved: [Frame], new: [Frame]) -> Bool {
+  :matched(pair) = entry else return true
+  pair.approved < approved.size
+    and pair.new < new.size
+    and (pair.likeness is :identical)
+      == likeness.have_same_checksum(approved[pair.approved], new[pair.new])
+}
+
+spec fn approved_mentions(entries: [Entry], i: Int) -> Int {
+  entries.count(entry => entry.approved() == i)
+}
+
+spec fn new_mentions(entries: [Entry], j: Int) -> Int {
+  entries.count(entry => entry.new_position() == j)
+}
+
 // The entries are in the new delivery's order, with each dropped frame where it should have been.
 pub fn check(approved: [Frame], new: [Frame], holds: [Hold]) -> List<Entry> {
-  // A hold listed on the sheet is never reported as an accidental repeat.
-  claim every entry in result {
-    if entry is :unmatched(frame) and frame.reason is :repeated(i) {
-      i < approved.size and not surplus.is_listed(approved[i], holds)
-    }
-  }
+  claim every entry in result { respects_holds(entry, approved, holds) }
+  claim every entry in result { respects_checksums(entry, approved, new) }
 
   // Every frame in both deliveries is matched or listed as unmatched exactly once.
-  claim every i in 0..approved.size { result.count(entry => entry.approved() == i) == 1 }
-  claim every j in 0..new.size { result.count(entry => entry.new_position() == j) == 1 }
-
-  // A pair is called identical exactly when both frames are readable and have the same checksum.
-  claim every entry in result {
-    if entry is :matched(pair) {
-      pair.approved < approved.size
-        and pair.new < new.size
-        and (pair.likeness is :identical)
-          == likeness.have_same_checksum(approved[pair.approved], new[pair.new])
-    }
-  }
+  claim every i in 0..approved.size { approved_mentions(result, i) == 1 }
+  claim every j in 0..new.size { new_mentions(result, j) == 1 }
 
   frames = Pairing.of(approved, new)
   matches = Matching.of(frames)
@@ -74,6 +86,14 @@ pub fn check(approved: [Frame], new: [Frame], holds: [Hold]) -> List<Entry> {
 
   var entries = List<Entry>(), passed: Size = 0
   for j, found in matches.of_new {
+    invariant passed <= approved.size
+    invariant every entry in entries { respects_holds(entry, approved, holds) }
+    invariant every entry in entries { respects_checksums(entry, approved, new) }
+    invariant every k in 0..new.size { new_mentions(entries, k) == Int(k < j) }
+    invariant every i, partner in matches.of_approved {
+      approved_mentions(entries, i) == Int(if partner is some(k) { k < j } else { i < passed })
+    }
+
     if found is some(m) {
       if m.order is :in_order and m.approved > passed {
         add_dropped(edit entries, matches, passed, m.approved)
@@ -98,12 +118,37 @@ pub fn check(approved: [Frame], new: [Frame], holds: [Hold]) -> List<Entry> {
 }
 
 fn add_dropped(edit entries: List<Entry>, matches: Matching, start: Size, end: Size) {
+  require start <= end <= matches.of_approved.size
+  claim every entry in entries { entry is :dropped(_) or (old entries).has(entry) }
+  claim every j in 0..matches.of_new.size {
+    new_mentions(entries, j) == new_mentions(old entries, j)
+  }
+
+  claim every i, partner in matches.of_approved {
+    approved_mentions(entries, i)
+      == approved_mentions(old entries, i) + Int(partner is none and start <= i < end)
+  }
+
   for i in start..end {
+    invariant every entry in entries { entry is :dropped(_) or (old entries).has(entry) }
+    invariant every j in 0..matches.of_new.size {
+      new_mentions(entries, j) == new_mentions(old entries, j)
+    }
+
+    invariant every k, partner in matches.of_approved {
+      approved_mentions(entries, k)
+        == approved_mentions(old entries, k) + Int(partner is none and start <= k < i)
+    }
+
     if matches.of_approved[i] is none { entries.push(:dropped(i)) }
   }
 }
 
 fn unmatched_reasons(frames: Pairing, matches: Matching, holds: [Hold?]) -> List<Surplus?> {
+  claim every reason in result {
+    if reason is some(:repeated(i)) { i < holds.size and holds[i] is none }
+  }
+
   var reasons = List<Surplus?>()
   for j, neighbors in matches.neighbors() {
     reasons.push(
