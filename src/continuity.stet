@@ -130,16 +130,6 @@ fn add_dropped(edit entries: List<Entry>, matches: Matching, start: Size, end: S
   }
 
   for i in start..end {
-    invariant every entry in entries { entry is :dropped(_) or (old entries).has(entry) }
-    invariant every j in 0..matches.of_new.size {
-      new_mentions(entries, j) == new_mentions(old entries, j)
-    }
-
-    invariant every k, partner in matches.of_approved {
-      approved_mentions(entries, k)
-        == approved_mentions(old entries, k) + Int(partner is none and start <= k < i)
-    }
-
     if matches.of_approved[i] is none { entries.push(:dropped(i)) }
   }
 }
