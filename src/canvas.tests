@@ -5,7 +5,7 @@ import ./fingerprint { Fingerprint }
 import ./frame { Frame }
 import ./grid
 import ./picture { Shape, Side }
-import ./frame_number
+import ./frame_number { FrameNumber }
 
 pub data Canvas { shape: Shape, pixels: List<u8> }
 
@@ -46,6 +46,6 @@ pub fn Canvas.file(self) -> List<u8> {
   concat(["P5\n{@shape.width} {@shape.height}\n255\n", @pixels])
 }
 
-pub fn Canvas.frame(self, number: frame_number.FrameNumber) -> Frame {
+pub fn Canvas.frame(self, number: FrameNumber) -> Frame {
   Frame { number, content: :readable(@fingerprint()) }
 }

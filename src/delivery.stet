@@ -3,9 +3,9 @@
 import io
 import ./frame { Frame }
 import ./reading
-import ./frame_number
+import ./frame_number { FrameNumber }
 
-pub data FrameFile { number: frame_number.FrameNumber, name: Text }
+pub data FrameFile { number: FrameNumber, name: Text }
 
 // The frames are in the order of their numbers. `skipped` has the names that aren't pictures.
 pub data Listing { frames: List<FrameFile>, skipped: List<Text> }
@@ -61,8 +61,8 @@ fn is_picture_name(name: Str) -> Bool {
 }
 
 // The last run of digits is the frame number, as in sc12_v3.0045.ppm.
-fn number_in(name: Str) -> frame_number.FrameNumber? {
+fn number_in(name: Str) -> FrameNumber? {
   end = 1 + (try name.bytes.find_last_where(byte => byte.is_digit()))
   start = 1 + (name.bytes[..end].find_last_where(byte => not byte.is_digit()) else -1)
-  frame_number.parse_number(name[start..end])
+  frame_number.parse(name[start..end])
 }

@@ -1,7 +1,7 @@
 import ./frame
-import ./frame_number
+import ./frame_number { FrameNumber }
 
-fn numbered(numbers: [frame_number.FrameNumber]) -> List<Frame> {
+fn numbered(numbers: [FrameNumber]) -> List<Frame> {
   numbers.map(number => Frame { number, content: :damaged(:empty) })
 }
 

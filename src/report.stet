@@ -6,7 +6,7 @@ import ./numbering
 import ./sheet { Hold }
 import ./slips { Slip }
 import ./wording { Finding, Verdict }
-import ./frame_number
+import ./frame_number { FrameNumber }
 
 pub data Report { text: Text, has_passed: Bool }
 
@@ -77,7 +77,7 @@ fn cell(frames: [Frame], start: Size?, count: Int) -> Text {
   number_range(frames[at].number, frames[at + count - 1].number)
 }
 
-fn number_range(first: frame_number.FrameNumber, last: frame_number.FrameNumber) -> Text {
+fn number_range(first: FrameNumber, last: FrameNumber) -> Text {
   if first == last { "{first}" } else { "{first}-{last}" }
 }
 

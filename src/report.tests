@@ -1,5 +1,5 @@
 import ./reel
-import ./frame_number
+import ./frame_number { FrameNumber }
 
 fn report_of(approved: Str, new: Str, sheet_text: Str = "", first_number: Int = 1) -> Report {
   Report.of(reel.frames(approved), reel.frames(new, first_number), sheet.parse(sheet_text))
@@ -56,8 +56,8 @@ test "renumbering and a listed hold pass" {
 test "a slip alone fails" { expect not report_of("abcd", "ab_cd").has_passed }
 
 // Returns the frame numbers that one column of a printed table names, with its ranges spelled out.
-fn numbers_in_column(text: Str, column: Int, frames: [Frame]) -> List<frame_number.FrameNumber> {
-  var numbers = List<frame_number.FrameNumber>()
+fn numbers_in_column(text: Str, column: Int, frames: [Frame]) -> List<FrameNumber> {
+  var numbers = List<FrameNumber>()
   for line in text.cut_text("\n\n").0.lines()[1..] {
     range = line.words().list()[column]
     if range == "-" { continue }

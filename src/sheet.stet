@@ -6,16 +6,15 @@
 
 must not panic
 
-import ./frame_number
+import ./frame_number { FrameNumber }
 
-pub data Hold { first: frame_number.FrameNumber, last: frame_number.FrameNumber }
-  where first <= last
+pub data Hold { first: FrameNumber, last: FrameNumber } where first <= last
 
 Hold is Shown {
   fn text(self) -> Text { "{@first}-{@last}" }
 }
 
-pub fn Hold.covers(self, number: frame_number.FrameNumber) -> Bool { @first <= number <= @last }
+pub fn Hold.covers(self, number: FrameNumber) -> Bool { @first <= number <= @last }
 pub fn Hold.length(self) -> Int { @last - @first + 1 }
 
 pub data BadLine { line_number: Int }
@@ -42,7 +41,7 @@ pub fn parse(text: Str) -> List<Hold> fails BadLine {
 
 fn parse_hold(entry: Str) -> Hold? {
   (before, some(after)) = entry.cut('-') else return none
-  first = try frame_number.parse_number(before.trim())
-  last = try frame_number.parse_number(after.trim())
+  first = try frame_number.parse(before.trim())
+  last = try frame_number.parse(after.trim())
   if first <= last { Hold { first, last } } else { none }
 }

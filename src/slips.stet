@@ -2,16 +2,11 @@
 
 import ./continuity { Entry }
 import ./frame { Frame }
-import ./frame_number
+import ./frame_number { FrameNumber }
 
 // The approved frames from `first` to `last` come `delay` frames late, or early if it's negative.
 // That's intended if it all comes from holds that were lengthened as the sheet asks.
-pub data Slip {
-  first: frame_number.FrameNumber,
-  last: frame_number.FrameNumber,
-  delay: Int,
-  is_intended: Bool,
-}
+pub data Slip { first: FrameNumber, last: FrameNumber, delay: Int, is_intended: Bool }
 
 // `shift` is what renumbering added to every frame's number, which isn't a slip.
 pub fn find(entries: [Entry], approved: [Frame], new: [Frame], shift: Int) -> List<Slip> {
