@@ -2,6 +2,7 @@
 
 import ./continuity { Entry }
 import ./frame { Frame }
+import ./likeness
 import ./numbering
 import ./sheet { Hold }
 import ./slips { Slip }
@@ -11,6 +12,13 @@ import ./frame_number { FrameNumber }
 pub data Report { text: Text, has_passed: Bool }
 
 pub fn Report.of(approved: [Frame], new: [Frame], holds: [Hold]) -> Report {
+  // A delivery that has lost or changed an approved picture never passes, whatever the sheet says.
+  claim if result.has_passed {
+    every wanted in approved {
+      any given in new { likeness.have_same_checksum(wanted, given) }
+    }
+  }
+
   entries = continuity.check(approved, new, holds)
   shift = numbering.shift(approved, new)
   found_slips = slips.find(entries, approved, new, shift)
