@@ -13,11 +13,11 @@ pub const swap_cost = 1664
 // Starting a gap costs extra, so that noise doesn't break one gap into several.
 pub const opening_cost = 256
 
-// A gap that the files' numbers show too costs nothing to start, and this for each frame.
+// A frame that's left out at its slot costs only this, and opens its gap for free.
 pub const known_gap_cost = 896
 
-// There's an item for each frame. If its number is missing from the other delivery, the item is the
-// position there at which that number belongs.
+// There's an item for each frame. If the other delivery's numbers have a gap that starts with this
+// frame's, the item is that gap's position there.
 pub data Slots { approved: List<Size?>, new: List<Size?> }
 
 // Where a new frame stands among the approved ones.

@@ -68,3 +68,12 @@ test "lengthening listed holds never makes a repeat, whatever is dropped" (
     if entry is :matched(pair) { expect pair.order is :in_order }
   }
 }
+
+test "a long gap just before the end of a shot is found where it is" {
+  held =
+    check(reel.frames("abc"), reel.frames("a".repeat(100) + "bc"), [Hold { first: 1, last: 100 }])
+  expect not held.any(entry => entry.is_fault())
+
+  cut = check(reel.frames("a" + "x".repeat(100) + "bc"), reel.frames("abc"), [])
+  expect cut.count(entry => entry.is_fault()) == 100
+}

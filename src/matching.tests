@@ -55,4 +55,5 @@ test "a repeat in a cycle isn't taken for the frame that was dropped earlier" {
 
 test "the numbers say which frames of a hold are missing" {
   expect_matched("abbbbbbc", "ab_b_bbc", "1 2 4 6 7 8")
+  expect_matched("abbbbbbbc", "a__bb__bc", "1 4 5 8 9")
 }

@@ -16,7 +16,20 @@ pub fn shift(approved: [Frame], new: [Frame]) -> Int {
 
 pub fn slots(approved: [Frame], new: [Frame]) -> Slots {
   added = shift(approved, new)
-  Slots { approved: missing(approved, new, added), new: missing(new, approved, -added) }
+  Slots {
+    approved: first_of_each_gap(missing(approved, new, added)),
+    new: first_of_each_gap(missing(new, approved, -added)),
+  }
+}
+
+// A slot makes a gap cheaper. If every frame of a long gap had one, that would outweigh the
+// pictures, and pull a long hold or cut to the end of the shot, where its numbers are missing.
+fn first_of_each_gap(slots: [Size?]) -> List<Size?> {
+  List.filled_by(slots.size, at => if at > 0 and slots[at - 1] == slots[at] {
+    none
+  } else {
+    slots[at]
+  })
 }
 
 // For each frame whose number plus `added` isn't among the others, gives where it would go.
