@@ -80,7 +80,7 @@ pub fn check(approved: [Frame], new: [Frame], holds: [Hold]) -> List<Entry> {
 
   frames = Pairing.of(approved, new)
   matches = Matching.of(frames)
-  approved_holds = surplus.holds_by_frame(approved, holds)
+  approved_holds = surplus.holds_by_frame(approved, holds, matches)
   reasons = unmatched_reasons(frames, matches, approved_holds)
   screen_times = surplus.screen_times(new, holds_in_new(matches, reasons, approved_holds))
 

@@ -77,3 +77,20 @@ test "a long gap just before the end of a shot is found where it is" {
   cut = check(reel.frames("a" + "x".repeat(100) + "bc"), reel.frames("abc"), [])
   expect cut.count(entry => entry.is_fault()) == 100
 }
+
+test "a cycle passes if each drawing stays for as long as the sheet says" (seed: u16) {
+  var rng = random.new(seed), before = "", after = "", holds = List<Hold>(), drawing = 0
+  for number in 1..=1 + rng.below(10) {
+    drawing = (drawing + 1 + rng.below(2)) % 3
+    letter = "abc"[drawing..drawing + 1]
+    length = [1, 2, 2, 3, 30][rng.below(5)]
+    if length > 1 {
+      holds.push(Hold { first: number, last: number + length - 1 })
+    }
+
+    before.add(letter)
+    after.add(letter.repeat(length))
+  }
+
+  expect not check(reel.frames(before), reel.frames(after), holds).any(entry => entry.is_fault())
+}

@@ -2,7 +2,7 @@
 
 import ./frame { Frame }
 import ./likeness
-import ./matching { Neighbor }
+import ./matching { Matching, Neighbor }
 import ./pairing { Pairing }
 import ./sheet { Hold }
 
@@ -17,22 +17,27 @@ pub spec fn is_listed(frame: Frame, holds: [Hold]) -> Bool {
   any hold in holds { hold.first <= frame.number <= hold.last }
 }
 
-// Returns the hold that each approved frame is part of. That takes in exact copies on either side
-// of the listed frames, since nothing can tell which of those a new frame repeats.
-pub fn holds_by_frame(approved: [Frame], holds: [Hold]) -> List<Hold?> {
+// Returns the hold that each approved frame is part of. Where holds overlap, that's the one that
+// starts last. A hold also takes in the exact copies that play just before or after it, since
+// nothing can tell which of those a new frame repeats.
+pub fn holds_by_frame(approved: [Frame], holds: [Hold], matches: Matching) -> List<Hold?> {
   claim result.size == approved.size
   claim every i, frame in approved {
     if is_listed(frame, holds) { result[i] is not none }
   }
 
-  var found: List<Hold?> =
-    approved.map(frame => holds.first_where(hold => hold.covers(frame.number)))
-  for i in 1..approved.size {
-    if found[i] is none and is_copy(approved[i - 1], approved[i]) { found[i] = found[i - 1] }
-  }
+  var found: List<Hold?> = approved.map(frame => {
+    holds.filter(hold => hold.covers(frame.number)).max_by(hold => hold.first)
+  })
 
-  for i in reverse 1..approved.size {
-    if found[i - 1] is none and is_copy(approved[i - 1], approved[i]) { found[i - 1] = found[i] }
+  playing = List
+    .filled_by(approved.size, i => i)
+    .filter(i => matches.of_approved[i] is not none or found[i] is not none)
+  for order in [playing, playing.reversed()] {
+    for at in 1..order.size {
+      (from, to) = (order[at - 1], order[at])
+      if found[to] is none and is_copy(approved[from], approved[to]) { found[to] = found[from] }
+    }
   }
 
   found

@@ -1,10 +1,9 @@
-import ./matching { Matching }
 import ./reel
 
 fn explained(approved: [Frame], new: [Frame], sheet_text: Str) -> Text {
   frames = Pairing.of(approved, new)
   matches = Matching.of(frames)
-  holds = holds_by_frame(approved, sheet.parse(sheet_text))
+  holds = holds_by_frame(approved, sheet.parse(sheet_text), matches)
   var words = List<Text>()
   for j, neighbors in matches.neighbors() {
     if matches.of_new[j] is not none { continue }
@@ -35,6 +34,10 @@ test "a hold follows its drawing after a slip" {
 
 test "a hold takes in the copies beside it" {
   expect surplus_of("abbbbc", "abbbbbc", each("2-3", "3-4")).starts_with("held")
+}
+
+test "a hold takes in a copy that a dropped frame leaves beside it" {
+  expect surplus_of("abac", "aaaaac", "1-1") == "held 1-1, held 1-1, held 1-1"
 }
 
 test "a held drawing that was repainted or interrupted is still held" {
