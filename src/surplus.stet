@@ -10,7 +10,7 @@ import ./sheet { Hold }
 pub type Surplus =
   | repeated(Size)    // an accidental repeat
   | held(Size, Hold)  // one more frame of a hold that's on the sheet
-  | stray(Size)       // a held drawing, away from its hold
+  | stray(Size)       // a listed frame, but away from its hold, or not the drawing that's held
   | extra             // like no approved frame
 
 pub spec fn is_listed(frame: Frame, holds: [Hold]) -> Bool {
@@ -51,11 +51,15 @@ pub fn explain(frames: Pairing, holds: [Hold?], neighbors: [Neighbor], j: Size) 
 
   i = source(frames, holds, neighbors, j) else return :extra
   hold = holds[i] else return :repeated(i)
-  if neighbors.any(neighbor => holds[neighbor.approved] == hold) {
-    :held(i, hold)
-  } else {
-    :stray(i)
-  }
+  is_in_place = neighbors.any(neighbor => holds[neighbor.approved] == hold)
+  if is_in_place and is_drawing_of(hold, frames.approved, i) { :held(i, hold) } else { :stray(i) }
+}
+
+// If the approved delivery doesn't have the hold yet, the hold's numbers also cover the drawings
+// that come next. The sheet only asks for the first to stay.
+fn is_drawing_of(hold: Hold, approved: [Frame], i: Size) -> Bool {
+  first = approved.partition_point(frame => frame.number < hold.first)
+  first == i or likeness.of_frames(approved[first], approved[i]) is not :different
 }
 
 // Returns the approved frame that new frame j shows again. If it looks like the frames on both

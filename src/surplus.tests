@@ -52,6 +52,10 @@ test "a grainy hold that's lengthened by looping is held" {
   expect explained(approved, renumbered, "2-4") == "held 2-4, held 2-4"
 }
 
+test "a hold doesn't excuse the next drawing" {
+  expect surplus_of("abcd", "abccd", "2-3") == "stray 3"
+}
+
 test "a drawing that comes back later" {
   expect surplus_of("abcd", "abcad") == "repeated 1"
   expect surplus_of("abcd", "abcad", "1-1") == "stray 1"

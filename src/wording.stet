@@ -70,7 +70,7 @@ fn unmatched_verdict(frame: Unmatched, approved: [Frame], new: [Frame]) -> Verdi
       :mistimed,
       "hold {hold} stays for {frame.screen_time.with_noun("frame", "frames")}, not {hold.length()}",
     )
-    :stray(i) => brief(:extra, "shows approved {approved[i].number} away from its hold")
+    :stray(i) => brief(:extra, "shows approved {approved[i].number} where no hold asks for it")
     :extra => Verdict { findings: [:extra], details: damage("new", new[frame.new]) }
   }
 }

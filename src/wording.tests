@@ -36,5 +36,5 @@ test "a listed hold is never worded as a repeat" {
   expect worded(approved, new)[1] == "repeated: shows approved 1 again"
   expect worded(approved, new, "1-2")[1] == "held: hold 1-2, as the sheet intends"
   expect worded(approved, new, "1-1")[1] == "mistimed: hold 1-1 stays for 2 frames, not 1"
-  expect worded(approved, new, "1-1")[4] == "extra: shows approved 1 away from its hold"
+  expect worded(approved, new, "1-1")[4] == "extra: shows approved 1 where no hold asks for it"
 }
