@@ -18,3 +18,25 @@
 4. A delivery with a dropped, repeated, swapped or corrupted frame never passes.
 5. A damaged picture is reported, and never crashes the check or hides the other frames.
 6. Each picture is read once, and no more than one frame is in memory at a time.
+
+## Other rules
+- A folder with no pictures, a picture with no number, or two with the same number stops the check.
+  So does a file that can't be opened or changes as it's read, or a link that leaves its folder.
+- Hidden files are ignored. Other files that aren't pictures are skipped, with a warning.
+- A file with bytes after its last pixel is damaged. `list` exits with 1 if any frame is damaged.
+- A sheet with a line that can't be read stops the check. A hold that covers no approved frame gets
+  a warning.
+- Where holds overlap, a frame belongs to the one that starts last. A hold also takes in exact
+  copies that play just before or after it.
+- A hold's length on screen is its run of frames that each look like the one before. It's only
+  checked if frames were added to the hold, since a shortened hold shows up as dropped frames.
+- If a listed frame is shown again away from its hold, or isn't the hold's first drawing, it's
+  `extra`.
+- Inside a hold, missing file numbers say which frames were dropped. With none, it's the last ones,
+  or in a noisy render those that fit worst.
+- A copy or lookalike of some approved frame is never called corrupted, unless the approved frame in
+  its place can't be read. So a frozen frame is a repeat and a drop.
+- A frame that's both corrupted and out of order is a drop and an extra. If every frame is visibly
+  changed, as by a new grade, swaps are only reported as corrupted frames.
+- Slips go by frame number, so a missing file alone isn't one, and a jump in the numbers is. A new
+  first number counts as renumbering, which passes, if that makes more of the numbers agree.
