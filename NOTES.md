@@ -1,6 +1,9 @@
 # Notes
 
 ## Open questions about the spec
+None.
+
+## Settled by the owner
 - **Whose frame numbers does the hold sheet use?** The approved delivery's, so that a slip earlier
   in the new delivery can't move a hold off its drawing.
 - **What if a listed hold runs longer than the sheet says?** It's still never called a repeat, but
