@@ -131,3 +131,77 @@ test "a report that can't be written isn't a pass" with scenarios {
     expect process.wait_for_exit(1m) == 2
   })
 }
+
+// Each word of a delivery is one frame's two pixels, or __ for a number with no file.
+fn expect_comparison(approved: Str, new: Str, sheet_text: Str, expected: CommandResult) {
+  with_tool(() => {
+    for (folder, frames) in [("approved", approved), ("new", new)] {
+      for at, pixels in frames.words().list() {
+        if pixels != "__" { write_file("{folder}/{at + 1}.pgm", "P5 2 1 255\n{pixels}") }
+      }
+    }
+
+    write_file("holds", sheet_text)
+    expect run_command("compare approved new --holds holds") == expected
+  })
+}
+
+test "a blemished frame of a hold fails" with scenarios {
+  expect_comparison("(( PP xx", "(( PP PQ PP xx", "2-4", CommandResult {
+    exit_code: 1,
+    stdout: """
+      APPROVED  NEW  RESULT
+      1-2       1-2  identical
+      -         3    held, alike: hold 2-4, as the sheet intends; pixels differ at x 1-1 y 0-0
+      -         4    held: hold 2-4, as the sheet intends
+      3         5    identical
+
+      slip: 2 frames late at approved 3, as the sheet intends
+
+      approved frames: 3 (3 matched, 0 unmatched)
+      new frames: 5 (3 matched, 2 unmatched)
+      FAIL: 1 alike, 2 held, 3 identical
+
+      """,
+  })
+}
+
+test "the added frame of a repainted hold is corrupted too" with scenarios {
+  expect_comparison("(( PP xx", "(( Pd Pd xx", "2-3", CommandResult {
+    exit_code: 1,
+    stdout: """
+      APPROVED  NEW  RESULT
+      1         1    identical
+      2         2    corrupted: looks different at x 1-1 y 0-0
+      -         3    held, corrupted: hold 2-3, as the sheet intends; looks different at x 1-1 y 0-0
+      3         4    identical
+
+      slip: 1 frame late at approved 3, as the sheet intends
+
+      approved frames: 3 (3 matched, 0 unmatched)
+      new frames: 4 (3 matched, 1 unmatched)
+      FAIL: 2 corrupted, 1 held, 2 identical
+
+      """,
+  })
+}
+
+test "the added frame of a hold that's rendered again is only alike" with scenarios {
+  expect_comparison("(( PP PP xx", "(( PQ PQ PQ xx", "2-4", CommandResult {
+    exit_code: 1,
+    stdout: """
+      APPROVED  NEW  RESULT
+      1         1    identical
+      2-3       2-3  alike: pixels differ at x 1-1 y 0-0
+      -         4    held, alike: hold 2-4, as the sheet intends; pixels differ at x 1-1 y 0-0
+      4         5    identical
+
+      slip: 1 frame late at approved 4, as the sheet intends
+
+      approved frames: 4 (4 matched, 0 unmatched)
+      new frames: 5 (4 matched, 1 unmatched)
+      FAIL: 3 alike, 1 held, 2 identical
+
+      """,
+  })
+}
