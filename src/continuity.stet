@@ -61,6 +61,20 @@ spec fn respects_checksums(entry: Entry, approved: [Frame], new: [Frame]) -> Boo
       == likeness.have_same_checksum(approved[pair.approved], new[pair.new])
 }
 
+// The new frame is an exact copy of the approved frame that it's matched with, or of the drawing
+// of a hold that's on the sheet.
+spec fn is_exact_copy(entry: Entry, approved: [Frame], new: [Frame], holds: [Hold]) -> Bool {
+  match entry {
+    :matched(pair) => likeness.have_same_checksum(approved[pair.approved], new[pair.new])
+    :dropped(_) => false
+    :unmatched(frame) => frame.reason is :held(drawing, hold)
+      and holds.has(hold)
+      and surplus.is_start_of(hold, approved, drawing)
+      and frame.new < new.size
+      and likeness.have_same_checksum(approved[drawing], new[frame.new])
+  }
+}
+
 spec fn approved_mentions(entries: [Entry], i: Int) -> Int {
   entries.count(entry => entry.approved() == i)
 }
@@ -73,6 +87,9 @@ spec fn new_mentions(entries: [Entry], j: Int) -> Int {
 pub fn check(approved: [Frame], new: [Frame], holds: [Hold]) -> List<Entry> {
   claim every entry in result { respects_holds(entry, approved, holds) }
   claim every entry in result { respects_checksums(entry, approved, new) }
+  claim every entry in result {
+    entry.is_fault() or is_exact_copy(entry, approved, new, holds)
+  }
 
   // Every frame in both deliveries is matched or listed as unmatched exactly once.
   claim every i in 0..approved.size { approved_mentions(result, i) == 1 }

@@ -19,6 +19,13 @@ pub fn Report.of(approved: [Frame], new: [Frame], holds: [Hold]) -> Report {
     }
   }
 
+  // Nor does one with a picture that nobody approved.
+  claim if result.has_passed {
+    every given in new {
+      any wanted in approved { likeness.have_same_checksum(wanted, given) }
+    }
+  }
+
   entries = continuity.check(approved, new, holds)
   shift = numbering.shift(approved, new)
   found_slips = slips.find(entries, approved, new, shift)

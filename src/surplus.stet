@@ -17,6 +17,13 @@ pub spec fn is_listed(frame: Frame, holds: [Hold]) -> Bool {
   any hold in holds { hold.first <= frame.number <= hold.last }
 }
 
+// Approved frame i is the one at which the numbers reach the hold's first.
+pub spec fn is_start_of(hold: Hold, approved: [Frame], i: Size) -> Bool {
+  i < approved.size
+    and approved[i].number >= hold.first
+    and (i == 0 or approved[i - 1].number < hold.first)
+}
+
 // Returns the hold that each approved frame is part of. Where holds overlap, that's the one that
 // starts last. A hold also takes in the exact copies that play just before or after it, since
 // nothing can tell which of those a new frame repeats.
