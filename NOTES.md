@@ -21,6 +21,8 @@ None.
 4. A delivery with a dropped, repeated, swapped or corrupted frame never passes.
 5. A damaged picture is reported, and never crashes the check or hides the other frames.
 6. Each picture is read once, and no more than one frame is in memory at a time.
+7. In a delivery that passes, every new frame is an exact copy of the approved frame that it's
+   matched with, or of the drawing that it holds.
 
 ## Other rules
 - A folder with no pictures, a picture with no number, or two with the same number stops the check.

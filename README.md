@@ -44,7 +44,7 @@ It exits with 0 for PASS, 1 for FAIL, and 2 if it couldn't make the check.
   approved frame 40 stays on screen for four frames. `#` starts a comment.
 
 ## What it reports
-Only `identical` and `held` frames pass, and only slips that the sheet intends.
+Only frames that read just `identical` or `held` pass, and only slips that the sheet intends.
 
 | Result | Meaning |
 |-|-|
@@ -54,7 +54,9 @@ Only `identical` and `held` frames pass, and only slips that the sheet intends.
 | swapped, moved | Out of order: it has traded places with another frame, or moved by itself |
 | dropped | An approved frame with no match |
 | repeated | An approved frame shown again, with no hold on the sheet |
-| held, mistimed | An added frame of a listed hold, which now has the sheet's length, or doesn't |
+| held | An added frame of a listed hold, which now has the sheet's length |
+| held, alike; held, corrupted | A held frame without the drawing's checksum. It fails, but counts toward the hold's length |
+| mistimed | An added frame of a listed hold that has another length |
 | extra | Any other new frame with no match |
 
 Frames are matched by their pictures, so a delivery may be renumbered or rendered again. Regions

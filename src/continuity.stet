@@ -30,16 +30,17 @@ pub fn Entry.new_position(self) -> Size? {
   }
 }
 
-// Whether this frame lengthens a hold to just what the sheet asks for.
+// Whether this frame lengthens a hold to just what the sheet asks for. It may still be blemished.
 pub fn Unmatched.is_intended(self) -> Bool {
-  @reason is :held(_, hold) and @screen_time == hold.length()
+  @reason is :held(held) and @screen_time == held.hold.length()
 }
 
 pub fn Entry.is_fault(self) -> Bool {
   match self {
     :matched(pair) => pair.likeness is not :identical or pair.order is not :in_order
     :dropped(_) => true
-    :unmatched(frame) => not frame.is_intended()
+    :unmatched(frame) =>
+      not (frame.is_intended() and frame.reason is :held(held) and held.likeness is :identical)
   }
 }
 
@@ -67,11 +68,9 @@ spec fn is_exact_copy(entry: Entry, approved: [Frame], new: [Frame], holds: [Hol
   match entry {
     :matched(pair) => likeness.have_same_checksum(approved[pair.approved], new[pair.new])
     :dropped(_) => false
-    :unmatched(frame) => frame.reason is :held(drawing, hold)
-      and holds.has(hold)
-      and surplus.is_start_of(hold, approved, drawing)
-      and frame.new < new.size
-      and likeness.have_same_checksum(approved[drawing], new[frame.new])
+    :unmatched(frame) => frame.reason is :held(held)
+      and holds.has(held.hold)
+      and surplus.copies_drawing(held, approved, new, frame.new)
   }
 }
 
@@ -106,6 +105,10 @@ pub fn check(approved: [Frame], new: [Frame], holds: [Hold]) -> List<Entry> {
     invariant passed <= approved.size
     invariant every entry in entries { respects_holds(entry, approved, holds) }
     invariant every entry in entries { respects_checksums(entry, approved, new) }
+    invariant every entry in entries {
+      entry.is_fault() or is_exact_copy(entry, approved, new, holds)
+    }
+
     invariant every k in 0..new.size { new_mentions(entries, k) == Int(k < j) }
     invariant every i, partner in matches.of_approved {
       approved_mentions(entries, i) == Int(if partner is some(k) { k < j } else { i < passed })
@@ -156,6 +159,12 @@ fn unmatched_reasons(frames: Pairing, matches: Matching, holds: [Hold?]) -> List
     if reason is some(:repeated(i)) { i < holds.size and holds[i] is none }
   }
 
+  claim every j, reason in result {
+    if reason is some(:held(held)) and held.likeness is :identical {
+      holds.has(held.hold) and surplus.copies_drawing(held, frames.approved, frames.new, j)
+    }
+  }
+
   var reasons = List<Surplus?>()
   for j, neighbors in matches.neighbors() {
     reasons.push(
@@ -169,6 +178,6 @@ fn unmatched_reasons(frames: Pairing, matches: Matching, holds: [Hold?]) -> List
 fn holds_in_new(matches: Matching, reasons: [Surplus?], approved_holds: [Hold?]) -> List<Hold?> {
   List.filled_by(reasons.size, j => {
     if matches.of_new[j] is some(m) { return approved_holds[m.approved] }
-    if reasons[j] is some(:held(_, hold)) { hold } else { none }
+    if reasons[j] is some(:held(held)) { held.hold } else { none }
   })
 }

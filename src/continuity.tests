@@ -64,7 +64,7 @@ test "lengthening listed holds never makes a repeat, whatever is dropped" (
 
   new = reel.frames(if is_noisy { after.upper_ascii() } else { after })
   for entry in check(reel.frames(before), new, holds) {
-    if entry is :unmatched(frame) { expect frame.reason is :held(_, _) }
+    if entry is :unmatched(frame) { expect frame.reason is :held(_) }
     if entry is :matched(pair) { expect pair.order is :in_order }
   }
 }

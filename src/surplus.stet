@@ -1,27 +1,33 @@
 // Explains the new frames that have no match, with the help of the hold sheet.
 
 import ./frame { Frame }
-import ./likeness
+import ./likeness { Likeness }
 import ./matching { Matching, Neighbor }
 import ./pairing { Pairing }
 import ./sheet { Hold }
 
+// `drawing` is the position of the hold's first approved frame, and `likeness` compares the new
+// frame with that one.
+pub data Held { hold: Hold, drawing: Size, likeness: Likeness }
+
 // Each Size is the position of the approved frame that's shown again.
 pub type Surplus =
-  | repeated(Size)    // an accidental repeat
-  | held(Size, Hold)  // one more frame of a hold that's on the sheet
-  | stray(Size)       // a listed frame, but away from its hold, or not the drawing that's held
-  | extra             // like no approved frame
+  | repeated(Size)  // an accidental repeat
+  | held(Held)      // one more frame of a hold that's on the sheet
+  | stray(Size)     // a listed frame, but away from its hold, or not the drawing that's held
+  | extra           // like no approved frame
 
 pub spec fn is_listed(frame: Frame, holds: [Hold]) -> Bool {
   any hold in holds { hold.first <= frame.number <= hold.last }
 }
 
-// Approved frame i is the one at which the numbers reach the hold's first.
-pub spec fn is_start_of(hold: Hold, approved: [Frame], i: Size) -> Bool {
-  i < approved.size
-    and approved[i].number >= hold.first
-    and (i == 0 or approved[i - 1].number < hold.first)
+// New frame j is an exact copy of the approved frame at which the numbers reach the hold's first.
+pub spec fn copies_drawing(held: Held, approved: [Frame], new: [Frame], j: Int) -> Bool {
+  held.drawing < approved.size
+    and approved[held.drawing].number >= held.hold.first
+    and (held.drawing == 0 or approved[held.drawing - 1].number < held.hold.first)
+    and 0 <= j < new.size
+    and likeness.have_same_checksum(approved[held.drawing], new[j])
 }
 
 // Returns the hold that each approved frame is part of. Where holds overlap, that's the one that
@@ -31,6 +37,10 @@ pub fn holds_by_frame(approved: [Frame], holds: [Hold], matches: Matching) -> Li
   claim result.size == approved.size
   claim every i, frame in approved {
     if is_listed(frame, holds) { result[i] is not none }
+  }
+
+  claim every listed in result {
+    if listed is some(hold) { holds.has(hold) }
   }
 
   var found: List<Hold?> = approved.map(frame => {
@@ -55,18 +65,30 @@ fn is_copy(a: Frame, b: Frame) -> Bool { likeness.of_frames(a, b) is :identical 
 // Explains new frame j, given the matched frames on either side of it.
 pub fn explain(frames: Pairing, holds: [Hold?], neighbors: [Neighbor], j: Size) -> Surplus {
   claim if result is :repeated(i) { i < holds.size and holds[i] is none }
+  claim if result is :held(held) {
+    holds.has(held.hold)
+      and (held.likeness is :identical) == copies_drawing(held, frames.approved, frames.new, j)
+  }
 
   i = source(frames, holds, neighbors, j) else return :extra
   hold = holds[i] else return :repeated(i)
   is_in_place = neighbors.any(neighbor => holds[neighbor.approved] == hold)
-  if is_in_place and is_drawing_of(hold, frames.approved, i) { :held(i, hold) } else { :stray(i) }
+  drawing = drawing_of(hold, frames.approved)
+  is_drawing = i == drawing
+    or likeness.of_frames(frames.approved[drawing], frames.approved[i]) is not :different
+  if not is_in_place or not is_drawing { return :stray(i) }
+
+  :held(Held {
+    hold,
+    drawing,
+    likeness: likeness.of_frames(frames.approved[drawing], frames.new[j]),
+  })
 }
 
 // If the approved delivery doesn't have the hold yet, the hold's numbers also cover the drawings
 // that come next. The sheet only asks for the first to stay.
-fn is_drawing_of(hold: Hold, approved: [Frame], i: Size) -> Bool {
-  first = approved.partition_point(frame => frame.number < hold.first)
-  first == i or likeness.of_frames(approved[first], approved[i]) is not :different
+fn drawing_of(hold: Hold, approved: [Frame]) -> Size {
+  approved.partition_point(frame => frame.number < hold.first)
 }
 
 // Returns the approved frame that new frame j shows again. If it looks like the frames on both

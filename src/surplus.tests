@@ -9,7 +9,7 @@ fn explained(approved: [Frame], new: [Frame], sheet_text: Str) -> Text {
     if matches.of_new[j] is not none { continue }
     words.push(match explain(frames, holds, neighbors, j) {
       :repeated(i) => "repeated {approved[i].number}"
-      :held(_, hold) => "held {hold}"
+      :held(held) => "held {held.hold}"
       :stray(i) => "stray {approved[i].number}"
       :extra => "extra"
     })

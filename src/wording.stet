@@ -5,6 +5,7 @@ import ./fingerprint { Fingerprint }
 import ./frame { Frame }
 import ./picture { Shape }
 import ./regions { Region }
+import ./surplus { Held }
 
 // The summary counts these, in this order.
 pub type Finding =
@@ -65,14 +66,25 @@ fn pair_findings(pair: Pair) -> List<Finding> {
 fn unmatched_verdict(frame: Unmatched, approved: [Frame], new: [Frame]) -> Verdict {
   match frame.reason {
     :repeated(i) => brief(:repeated, "shows approved {approved[i].number} again")
-    :held(_, hold) if frame.is_intended() => brief(:held, "hold {hold}, as the sheet intends")
-    :held(_, hold) => brief(
+    :held(held) if frame.is_intended() => held_verdict(held, approved[held.drawing], new[frame.new])
+    :held(Held { hold, .. }) => brief(
       :mistimed,
       "hold {hold} stays for {frame.screen_time.with_noun("frame", "frames")}, not {hold.length()}",
     )
     :stray(i) => brief(:extra, "shows approved {approved[i].number} where no hold asks for it")
     :extra => Verdict { findings: [:extra], details: damage("new", new[frame.new]) }
   }
+}
+
+fn held_verdict(held: Held, drawing: Frame, new: Frame) -> Verdict {
+  intended: List<Text> = ["hold {held.hold}, as the sheet intends"]
+  blemish: Finding = match held.likeness {
+    :identical => return Verdict { findings: [:held], details: intended }
+    :alike => :alike
+    :different => :corrupted
+  }
+
+  Verdict { findings: [:held, blemish], details: intended + differences(drawing, new) }
 }
 
 fn brief(finding: Finding, detail: Str) -> Verdict {

@@ -38,3 +38,13 @@ test "a listed hold is never worded as a repeat" {
   expect worded(approved, new, "1-1")[1] == "mistimed: hold 1-1 stays for 2 frames, not 1"
   expect worded(approved, new, "1-1")[4] == "extra: shows approved 1 where no hold asks for it"
 }
+
+test "a held frame is compared with the drawing, and a mistimed one isn't" {
+  (approved, new) = (reel.frames("abc"), reel.frames("abBc"))
+  expect worded(approved, new, "2-3")[2]
+    == "held, alike: hold 2-3, as the sheet intends; pixels differ at x 2-3 y 0-1"
+  expect worded(approved, new, "2-4")[2] == "mistimed: hold 2-4 stays for 2 frames, not 3"
+  expect worded(reel.frames("a!c"), reel.frames("abbc"), "2-3")[2]
+    == "held, corrupted: hold 2-3, as the sheet intends; "
+      + "can't read the approved frame, as the file ends before its last pixel"
+}

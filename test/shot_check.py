@@ -83,7 +83,7 @@ expect_lines(lines, [
     "2401 3005 swapped, alike: pixels differ across the frame",
     "2801-2850 - dropped",
     "renumbered: the new numbers start 1000 higher",
-    "FAIL: 51 dropped, 1 repeated, 4 swapped, 1 corrupted, 2948 alike, 4 held, 2 slips",
+    "FAIL: 51 dropped, 1 repeated, 4 swapped, 1 corrupted, 2952 alike, 4 held, 2 slips",
 ])
 
 # After a new grade no frame even looks alike, but the timing can still be followed.
@@ -94,5 +94,5 @@ assert code == 1
 expect_lines(lines, [
     "101 - dropped",
     "2801-2850 - dropped",
-    "FAIL: 51 dropped, 1 repeated, 2949 corrupted, 4 held, 2 slips",
+    "FAIL: 51 dropped, 1 repeated, 2953 corrupted, 4 held, 2 slips",
 ])
