@@ -205,3 +205,19 @@ test "the added frame of a hold that's rendered again is only alike" with scenar
       """,
   })
 }
+
+test "a closing hold that skips a number is mistimed" with scenarios {
+  expect_comparison("(( PP xx", "(( PP xx __ xx xx", "3-5", CommandResult {
+    exit_code: 1,
+    stdout: """
+      APPROVED  NEW  RESULT
+      1-3       1-3  identical
+      -         5-6  mistimed: hold 3-5 has no new frame 4
+
+      approved frames: 3 (3 matched, 0 unmatched)
+      new frames: 5 (3 matched, 2 unmatched)
+      FAIL: 2 mistimed, 3 identical
+
+      """,
+  })
+}
