@@ -48,3 +48,33 @@ test "a held frame is compared with the drawing, and a mistimed one isn't" {
     == "held, corrupted: hold 2-3, as the sheet intends; "
       + "can't read the approved frame, as the file ends before its last pixel"
 }
+
+// How many numbers are skipped before each frame that's added to a hold.
+type Skip = Int where 0 <= it <= 2
+type Skips = List<Skip> where 1 <= it.size <= 5
+
+test "wherever it is, a hold needs the sheet's count of frames, on consecutive numbers" (
+  skips: Skips,
+  opens_shot: Bool,
+  closes_shot: Bool,
+  is_renumbered: Bool,
+  is_count_right: Bool,
+) {
+  (lead, tail) = (if opens_shot { "" } else { "a" }, if closes_shot { "" } else { "c" })
+  first_number = if is_renumbered { 1001 } else { 1 }
+  on_screen = "b" + skips.map(skip => "_".repeat(skip) + "b").join("")
+  count = skips.size + 1
+  listed = if is_count_right { count } else { count + 1 }
+  hold = "{lead.size + 1}-{lead.size + listed}"
+  expected = if not is_count_right {
+    "mistimed: hold {hold} stays for {count} frames, not {listed}"
+  } else if on_screen.find('_') is some(at) {
+    "mistimed: hold {hold} has no new frame {first_number + lead.size + at}"
+  } else {
+    "held: hold {hold}, as the sheet intends"
+  }
+
+  new = reel.frames("{lead}{on_screen}{tail}", first_number)
+  added = worded(reel.frames("{lead}b{tail}"), new, hold).filter(words => words != "identical")
+  expect added == List.filled(skips.size, expected)
+}
