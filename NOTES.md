@@ -23,6 +23,8 @@ None.
 6. Each picture is read once, and no more than one frame is in memory at a time.
 7. In a delivery that passes, every new frame is an exact copy of the approved frame that it's
    matched with, or of the drawing that it holds.
+8. A lengthened hold only passes if its drawing is on just as many consecutive frame numbers as the
+   sheet says.
 
 ## Other rules
 - A folder with no pictures, a picture with no number, or two with the same number stops the check.
@@ -35,6 +37,8 @@ None.
   copies that play just before or after it.
 - A hold's length on screen is its run of frames that each look like the one before. It's only
   checked if frames were added to the hold, since a shortened hold shows up as dropped frames.
+- A mistimed hold with the right count of frames names the first number that it skips, in the new
+  delivery's numbering. With the wrong count, it only gives the count.
 - If a listed frame is shown again away from its hold, or isn't the hold's first drawing, it's
   `extra`.
 - Inside a hold, missing file numbers say which frames were dropped. With none, it's the last ones,

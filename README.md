@@ -56,7 +56,7 @@ Only frames that read just `identical` or `held` pass, and only slips that the s
 | repeated | An approved frame shown again, with no hold on the sheet |
 | held | An added frame of a listed hold, which now has the sheet's length |
 | held, alike; held, corrupted | A held frame without the drawing's checksum. It fails, but counts toward the hold's length |
-| mistimed | An added frame of a listed hold that has another length |
+| mistimed | An added frame of a listed hold that has another length, or skips a frame number |
 | extra | Any other new frame with no match |
 
 Frames are matched by their pictures, so a delivery may be renumbered or rendered again. Regions

@@ -5,12 +5,12 @@ import ./likeness { Likeness }
 import ./matching { Matching, Order }
 import ./pairing { Pairing }
 import ./sheet { Hold }
-import ./surplus { Surplus }
+import ./surplus { ScreenTime, Surplus }
 
 pub data Pair { approved: Size, new: Size, likeness: Likeness, order: Order }
 
-// `screen_time` is the number of frames for which the drawing stays, if it's part of a hold.
-pub data Unmatched { new: Size, reason: Surplus, screen_time: Int }
+// `screen_time` says how long the drawing stays, if it's part of a hold.
+pub data Unmatched { new: Size, reason: Surplus, screen_time: ScreenTime }
 
 pub type Entry = matched(Pair) | dropped(Size) | unmatched(Unmatched)
 
@@ -32,7 +32,7 @@ pub fn Entry.new_position(self) -> Size? {
 
 // Whether this frame lengthens a hold to just what the sheet asks for. It may still be blemished.
 pub fn Unmatched.is_intended(self) -> Bool {
-  @reason is :held(held) and @screen_time == held.hold.length()
+  @reason is :held(held) and @screen_time.timing(held.hold) is :as_listed
 }
 
 pub fn Entry.is_fault(self) -> Bool {

@@ -1,6 +1,7 @@
 // Explains the new frames that have no match, with the help of the hold sheet.
 
 import ./frame { Frame }
+import ./frame_number { FrameNumber }
 import ./likeness { Likeness }
 import ./matching { Matching, Neighbor }
 import ./pairing { Pairing }
@@ -110,16 +111,38 @@ fn source(frames: Pairing, holds: [Hold?], neighbors: [Neighbor], j: Size) -> Si
   in_hold else pairing.nearest(holds.size, from, i => frames.fits(i, j))
 }
 
-// For each new frame, counts the frames for which its drawing stays on screen within one hold.
-// `holds` has each new frame's hold.
-pub fn screen_times(new: [Frame], holds: [Hold?]) -> List<Int> {
-  var times = List<Int>()
+// The run of new frames for which a drawing stays on screen within one hold.
+pub data ScreenTime { frame_count: Size, first_skipped: FrameNumber? }
+
+pub type Timing = as_listed | wrong_count(Size) | skips(FrameNumber)
+
+pub fn ScreenTime.timing(self, hold: Hold) -> Timing {
+  if @frame_count != hold.length() { return :wrong_count(@frame_count) }
+  if @first_skipped is some(number) { return :skips(number) }
+  :as_listed
+}
+
+// Returns the screen time that each new frame is part of. `holds` has each new frame's hold.
+pub fn screen_times(new: [Frame], holds: [Hold?]) -> List<ScreenTime> {
+  var times = List<ScreenTime>()
   for end in 1..=new.size {
     stays = end < new.size
       and holds[end] == holds[end - 1]
       and likeness.of_frames(new[end - 1], new[end]) is not :different
-    if not stays { times.grow_to(end, end - times.size) }
+    if stays { continue }
+
+    run = new[times.size..end]
+    times.grow_to(end, ScreenTime { frame_count: run.size, first_skipped: first_skipped(run) })
   }
 
   times
+}
+
+fn first_skipped(run: [Frame]) -> FrameNumber? {
+  for at in 1..run.size {
+    next = run[at - 1].number + 1
+    if run[at].number > next { return next }
+  }
+
+  none
 }

@@ -63,6 +63,6 @@ test "a drawing that comes back later" {
 
 test "screen time ends with the drawing, or with its hold" {
   (first, second) = (Hold { first: 1, last: 4 }, Hold { first: 5, last: 6 })
-  expect screen_times(reel.frames("aAabbb"), [first, first, first, first, second, second])
-    == [3, 3, 3, 1, 2, 2]
+  times = screen_times(reel.frames("aAabbb"), [first, first, first, first, second, second])
+  expect times.map(time => time.frame_count) == [3, 3, 3, 1, 2, 2]
 }

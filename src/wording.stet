@@ -66,11 +66,14 @@ fn pair_findings(pair: Pair) -> List<Finding> {
 fn unmatched_verdict(frame: Unmatched, approved: [Frame], new: [Frame]) -> Verdict {
   match frame.reason {
     :repeated(i) => brief(:repeated, "shows approved {approved[i].number} again")
-    :held(held) if frame.is_intended() => held_verdict(held, approved[held.drawing], new[frame.new])
-    :held(Held { hold, .. }) => brief(
-      :mistimed,
-      "hold {hold} stays for {frame.screen_time.with_noun("frame", "frames")}, not {hold.length()}",
-    )
+    :held(held) => match frame.screen_time.timing(held.hold) {
+      :as_listed => held_verdict(held, approved[held.drawing], new[frame.new])
+      :wrong_count(count) => brief(
+        :mistimed,
+        "hold {held.hold} stays for {count.with_noun("frame", "frames")}, not {held.hold.length()}",
+      )
+      :skips(number) => brief(:mistimed, "hold {held.hold} has no new frame {number}")
+    }
     :stray(i) => brief(:extra, "shows approved {approved[i].number} where no hold asks for it")
     :extra => Verdict { findings: [:extra], details: damage("new", new[frame.new]) }
   }
