@@ -78,3 +78,11 @@ test "wherever it is, a hold needs the sheet's count of frames, on consecutive n
   added = worded(reel.frames("{lead}b{tail}"), new, hold).filter(words => words != "identical")
   expect added == List.filled(skips.size, expected)
 }
+
+test "a hold can't play after the next drawing" {
+  approved = reel.frames("abcd")
+  expect worded(approved, reel.frames("abcbbbd"), "2-4")[3]
+    == "extra: shows approved 2 where no hold asks for it"
+  expect worded(approved, reel.frames("abcbbd"), "2-4")[3]
+    == "mistimed: hold 2-4 stays for 2 frames, not 3"
+}
