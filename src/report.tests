@@ -1,3 +1,4 @@
+import random
 import ./reel
 import ./frame_number { FrameNumber }
 
@@ -79,4 +80,41 @@ test "the printed table names every frame once" (
   text = Report.of(approved, new, if has_hold { [Hold { first: 2, last: 4 }] } else { [] }).text
   expect numbers_in_column(text, 0, approved).sorted() == approved.map(frame => frame.number)
   expect numbers_in_column(text, 1, new) == new.map(frame => frame.number)
+}
+
+// A short shot, its sheet, and a new delivery, with a letter for each frame.
+data Retake { approved: Text, new: Text, holds: List<Hold> }
+
+// Adds a run of frames for each hold, often of the wrong drawing, place or length.
+fn random_retake(edit rng: random.Rng) -> Retake {
+  drawings = "abc"
+  var approved = "", holds = List<Hold>()
+  for _ in 0..2 + rng.below(5) { approved.push(drawings[rng.below(drawings.size)]) }
+
+  var new = approved
+  for _ in 0..1 + rng.below(2) {
+    (start, length) = (rng.below(approved.size), 1 + rng.below(4))
+    holds.push(Hold { first: start + 1, last: start + length })
+    shown = if rng.below(3) == 0 { rng.below(approved.size) } else { start }
+    place = min(start + rng.below(length + 1), new.size)
+    new.insert(place, approved[shown..shown + 1].repeat(length - rng.below(2)))
+  }
+
+  Retake { approved, new, holds }
+}
+
+fn passing_retakes(seed: u16) -> List<Retake> {
+  var rng = random.new(seed)
+  List.filled_by(50, _ => random_retake(edit rng)).filter(retake => {
+    Report.of(reel.frames(retake.approved), reel.frames(retake.new), retake.holds).has_passed
+  })
+}
+
+// Splits a delivery wherever the drawing changes.
+fn exposures(letters: Str) -> List<[u8]> { letters.bytes.chunks_by(letter => letter) }
+
+test "whatever the sheet says, a delivery that passes plays the same drawings in turn" (seed: u16) {
+  for retake in passing_retakes(seed) {
+    expect exposures(retake.new).map(run => run[0]) == exposures(retake.approved).map(run => run[0])
+  }
 }
