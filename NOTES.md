@@ -40,7 +40,7 @@ None.
 - A mistimed hold with the right count of frames names the first number that it skips, in the new
   delivery's numbering. With the wrong count, it only gives the count.
 - If a listed frame is shown again away from its hold, or isn't the hold's first drawing, it's
-  `extra`.
+  `extra`. So is a run of just the sheet's length that another drawing cuts off from its hold.
 - Inside a hold, missing file numbers say which frames were dropped. With none, it's the last ones,
   or in a noisy render those that fit worst.
 - A copy or lookalike of some approved frame is never called corrupted, unless the approved frame in

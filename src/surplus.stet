@@ -74,11 +74,9 @@ pub fn explain(frames: Pairing, holds: [Hold?], neighbors: [Neighbor], j: Size) 
   i = source(frames, holds, neighbors, j) else return :extra
   hold = holds[i] else return :repeated(i)
   is_in_place = neighbors.any(neighbor => holds[neighbor.approved] == hold)
-  drawing = drawing_of(hold, frames.approved)
-  is_drawing = i == drawing
-    or likeness.of_frames(frames.approved[drawing], frames.approved[i]) is not :different
-  if not is_in_place or not is_drawing { return :stray(i) }
+  if not is_in_place or not looks_like_drawing(hold, frames.approved, i) { return :stray(i) }
 
+  drawing = drawing_of(hold, frames.approved)
   :held(Held {
     hold,
     drawing,
@@ -90,6 +88,11 @@ pub fn explain(frames: Pairing, holds: [Hold?], neighbors: [Neighbor], j: Size) 
 // that come next. The sheet only asks for the first to stay.
 fn drawing_of(hold: Hold, approved: [Frame]) -> Size {
   approved.partition_point(frame => frame.number < hold.first)
+}
+
+pub fn looks_like_drawing(hold: Hold, approved: [Frame], i: Size) -> Bool {
+  drawing = drawing_of(hold, approved)
+  i == drawing or likeness.of_frames(approved[drawing], approved[i]) is not :different
 }
 
 // Returns the approved frame that new frame j shows again. If it looks like the frames on both
@@ -112,18 +115,20 @@ fn source(frames: Pairing, holds: [Hold?], neighbors: [Neighbor], j: Size) -> Si
 }
 
 // The run of new frames for which a drawing stays on screen within one hold.
-pub data ScreenTime { frame_count: Size, first_skipped: FrameNumber? }
+pub data ScreenTime { frame_count: Size, first_skipped: FrameNumber?, is_cut_off: Bool }
 
-pub type Timing = as_listed | wrong_count(Size) | skips(FrameNumber)
+pub type Timing = as_listed | wrong_count(Size) | skips(FrameNumber) | cut_off
 
 pub fn ScreenTime.timing(self, hold: Hold) -> Timing {
   if @frame_count != hold.length() { return :wrong_count(@frame_count) }
   if @first_skipped is some(number) { return :skips(number) }
-  :as_listed
+  if @is_cut_off { :cut_off } else { :as_listed }
 }
 
-// Returns the screen time that each new frame is part of. `holds` has each new frame's hold.
-pub fn screen_times(new: [Frame], holds: [Hold?]) -> List<ScreenTime> {
+// Returns the screen time that each new frame is part of. For each new frame, `holds` has the hold
+// whose drawing it shows.
+pub fn screen_times(new: [Frame], holds: [Hold?], matches: Matching) -> List<ScreenTime> {
+  cut_off = cut_off_frames(holds, matches)
   var times = List<ScreenTime>()
   for end in 1..=new.size {
     stays = end < new.size
@@ -132,7 +137,11 @@ pub fn screen_times(new: [Frame], holds: [Hold?]) -> List<ScreenTime> {
     if stays { continue }
 
     run = new[times.size..end]
-    times.grow_to(end, ScreenTime { frame_count: run.size, first_skipped: first_skipped(run) })
+    times.grow_to(end, ScreenTime {
+      frame_count: run.size,
+      first_skipped: first_skipped(run),
+      is_cut_off: cut_off.has(end - 1),
+    })
   }
 
   times
@@ -145,4 +154,18 @@ fn first_skipped(run: [Frame]) -> FrameNumber? {
   }
 
   none
+}
+
+// Returns the added frames that another drawing parts from the matched frames of their hold. A
+// frame that's neither matched nor in a hold doesn't part them, since it's a fault by itself.
+fn cut_off_frames(holds: [Hold?], matches: Matching) -> Set<Int> {
+  playing = List
+    .filled_by(holds.size, j => j)
+    .filter(j => matches.of_new[j] is not none or holds[j] is not none)
+  var found = Set<Int>()
+  for stretch in playing.chunks_by(j => holds[j]) {
+    if stretch.all(j => matches.of_new[j] is none) { found.extend(stretch) }
+  }
+
+  found
 }

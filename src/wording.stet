@@ -73,8 +73,9 @@ fn unmatched_verdict(frame: Unmatched, approved: [Frame], new: [Frame]) -> Verdi
         "hold {held.hold} stays for {count.with_noun("frame", "frames")}, not {held.hold.length()}",
       )
       :skips(number) => brief(:mistimed, "hold {held.hold} has no new frame {number}")
+      :cut_off => stray_verdict(approved[held.drawing])
     }
-    :stray(i) => brief(:extra, "shows approved {approved[i].number} where no hold asks for it")
+    :stray(i) => stray_verdict(approved[i])
     :extra => Verdict { findings: [:extra], details: damage("new", new[frame.new]) }
   }
 }
@@ -88,6 +89,10 @@ fn held_verdict(held: Held, drawing: Frame, new: Frame) -> Verdict {
   }
 
   Verdict { findings: [:held, blemish], details: intended + differences(drawing, new) }
+}
+
+fn stray_verdict(shown: Frame) -> Verdict {
+  brief(:extra, "shows approved {shown.number} where no hold asks for it")
 }
 
 fn brief(finding: Finding, detail: Str) -> Verdict {
