@@ -221,3 +221,60 @@ test "a closing hold that skips a number is mistimed" with scenarios {
       """,
   })
 }
+
+test "slow motion doesn't make up for a short hold" with scenarios {
+  expect_comparison("(( PP PQ xx", "(( PP PP PQ xx", "2-4", CommandResult {
+    exit_code: 1,
+    stdout: """
+      APPROVED  NEW  RESULT
+      1-2       1-2  identical
+      -         3    mistimed: hold 2-4 stays for 2 frames, not 3
+      3-4       4-5  identical
+
+      slip: 1 frame late at approved 3-4
+
+      approved frames: 4 (4 matched, 0 unmatched)
+      new frames: 5 (4 matched, 1 unmatched)
+      FAIL: 1 mistimed, 4 identical, 1 slip
+
+      """,
+  })
+}
+
+test "a hold doesn't excuse a repeat of a slow frame" with scenarios {
+  expect_comparison("(( PP PQ xx", "(( PP PQ PQ xx", "2-4", CommandResult {
+    exit_code: 1,
+    stdout: """
+      APPROVED  NEW  RESULT
+      1-3       1-3  identical
+      -         4    extra: shows approved 3 where no hold asks for it
+      4         5    identical
+
+      slip: 1 frame late at approved 4
+
+      approved frames: 4 (4 matched, 0 unmatched)
+      new frames: 5 (4 matched, 1 unmatched)
+      FAIL: 1 extra, 4 identical, 1 slip
+
+      """,
+  })
+}
+
+test "a right hold passes before slow motion" with scenarios {
+  expect_comparison("(( PP PQ PR xx", "(( PP PP PP PQ PR xx", "2-4", CommandResult {
+    exit_code: 0,
+    stdout: """
+      APPROVED  NEW  RESULT
+      1-2       1-2  identical
+      -         3-4  held: hold 2-4, as the sheet intends
+      3-5       5-7  identical
+
+      slip: 2 frames late at approved 3-5, as the sheet intends
+
+      approved frames: 5 (5 matched, 0 unmatched)
+      new frames: 7 (5 matched, 2 unmatched)
+      PASS: 2 held, 5 identical
+
+      """,
+  })
+}
