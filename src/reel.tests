@@ -2,6 +2,7 @@
 //
 //   a to p   sixteen drawings, each unlike the others
 //   A to P   the same drawings with noise, which is different at each frame number
+//   1 to 9   slow motion: nine more drawings, which look like b and like each other
 //   x y z    pictures that are nothing like the drawings
 //   !        a file that's cut short
 //   _        no file
@@ -11,6 +12,7 @@ import ./frame { Frame }
 
 pub fn picture(letter: u8, number: Int) -> Canvas {
   if letter is 'x'..='z' { return Canvas(200 + 10 * (letter - 'x')) }
+  if letter is '1'..='9' { return picture('b', number).lit(letter - '0', 31, 1, 1, 1) }
   index = Int(letter.lower_ascii() - 'a')
   drawing = Canvas(100).lit(index % 4 * 8, index / 4 * 8, 8, 8, 80)
   if letter is 'a'..='z' { drawing } else { drawing.lit(number % 32, number / 32 % 32, 1, 1, 1) }

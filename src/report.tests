@@ -85,6 +85,8 @@ test "the printed table names every frame once" (
 // A short shot, its sheet, and a new delivery, with a letter for each frame.
 data Retake { approved: Text, new: Text, holds: List<Hold> }
 
+fn Retake.report(self) -> Report { Report.of(reel.frames(@approved), reel.frames(@new), @holds) }
+
 // Adds a run of frames for each hold, often of the wrong drawing, place or length.
 fn random_retake(edit rng: random.Rng) -> Retake {
   drawings = "abc"
@@ -105,9 +107,7 @@ fn random_retake(edit rng: random.Rng) -> Retake {
 
 fn passing_retakes(seed: u16) -> List<Retake> {
   var rng = random.new(seed)
-  List.filled_by(50, _ => random_retake(edit rng)).filter(retake => {
-    Report.of(reel.frames(retake.approved), reel.frames(retake.new), retake.holds).has_passed
-  })
+  List.filled_by(50, _ => random_retake(edit rng)).filter(retake => retake.report().has_passed)
 }
 
 // Splits a delivery wherever the drawing changes.
@@ -118,3 +118,14 @@ test "whatever the sheet says, a delivery that passes plays the same drawings in
     expect exposures(retake.new).map(run => run[0]) == exposures(retake.approved).map(run => run[0])
   }
 }
+
+test "the report is the same however little the drawings differ" (seed: u16) {
+  var rng = random.new(seed)
+  for _ in 0..20 {
+    retake = random_retake(edit rng)
+    slow = Retake { ..retake, approved: slowed(retake.approved), new: slowed(retake.new) }
+    expect slow.report() == retake.report()
+  }
+}
+
+fn slowed(letters: Str) -> Text { letters.replace("a", "1").replace("c", "2") }
