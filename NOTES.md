@@ -35,8 +35,11 @@ None.
   a warning.
 - Where holds overlap, a frame belongs to the one that starts last. A hold also takes in exact
   copies that play just before or after it.
-- A hold's length on screen is its run of frames that each look like the one before. It's only
-  checked if frames were added to the hold, since a shortened hold shows up as dropped frames.
+- A hold's length on screen is its run of frames that each look like the one before. A frame that's
+  matched with another drawing, or is an exact copy of one, ends the run. An approved frame that
+  can't be read doesn't count as another drawing.
+- The length is only checked if frames were added to the hold, since a shortened hold shows up as
+  dropped frames.
 - A mistimed hold with the right count of frames names the first number that it skips, in the new
   delivery's numbering. With the wrong count, it only gives the count.
 - If a listed frame is shown again away from its hold, or isn't the hold's first drawing, it's

@@ -43,6 +43,12 @@ It exits with 0 for PASS, 1 for FAIL, and 2 if it couldn't make the check.
 - **The hold sheet** is optional, and has a line for each hold. `40-43` means that the drawing at
   approved frame 40 stays on screen for four frames. `#` starts a comment.
 
+The held drawing is the first approved frame that the hold covers, with its exact copies. Pictures
+can't tell grain from slow motion, so an approved frame with another checksum is another drawing,
+however alike. A new frame that's matched with that one, or is an exact copy of it, isn't part of
+the hold's length. This has a limit: **a grainy hold that's lengthened by looping its frames
+fails,** as `mistimed` or `extra`, though never as `repeated`.
+
 ## What it reports
 Only frames that read just `identical` or `held` pass, and only slips that the sheet intends.
 

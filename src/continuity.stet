@@ -184,8 +184,7 @@ fn holds_in_new(
 ) -> List<Hold?> {
   List.filled_by(reasons.size, j => {
     if matches.of_new[j] is some(m) {
-      hold = try approved_holds[m.approved]
-      return if surplus.looks_like_drawing(hold, frames.approved, m.approved) { hold } else { none }
+      return surplus.hold_of_match(frames, approved_holds, m.approved, j)
     }
 
     if reasons[j] is some(:held(held)) { held.hold } else { none }

@@ -30,6 +30,9 @@ pub fn Pairing.of(approved: [Frame], new: [Frame]) -> Pairing {
 // Whether new frame j looks like no approved frame.
 pub fn Pairing.is_stranger(self, j: Size) -> Bool { @best[j] is :different }
 
+// Whether new frame j is an exact copy of some approved frame.
+pub fn Pairing.is_copy(self, j: Size) -> Bool { @best[j] is :identical }
+
 // Whether new frame j shows approved frame i, as faithfully as it shows any.
 pub fn Pairing.fits(self, i: Size, j: Size) -> Bool {
   match @best[j] {

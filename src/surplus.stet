@@ -74,9 +74,13 @@ pub fn explain(frames: Pairing, holds: [Hold?], neighbors: [Neighbor], j: Size) 
   i = source(frames, holds, neighbors, j) else return :extra
   hold = holds[i] else return :repeated(i)
   is_in_place = neighbors.any(neighbor => holds[neighbor.approved] == hold)
-  if not is_in_place or not looks_like_drawing(hold, frames.approved, i) { return :stray(i) }
-
   drawing = drawing_of(hold, frames.approved)
+  looks_like_drawing = i == drawing
+    or likeness.of_frames(frames.approved[drawing], frames.approved[i]) is not :different
+  if not is_in_place or not looks_like_drawing or copies_another_drawing(frames, drawing, j) {
+    return :stray(i)
+  }
+
   :held(Held {
     hold,
     drawing,
@@ -90,9 +94,23 @@ fn drawing_of(hold: Hold, approved: [Frame]) -> Size {
   approved.partition_point(frame => frame.number < hold.first)
 }
 
-pub fn looks_like_drawing(hold: Hold, approved: [Frame], i: Size) -> Bool {
-  drawing = drawing_of(hold, approved)
-  i == drawing or likeness.of_frames(approved[drawing], approved[i]) is not :different
+// Pictures can't tell grain from slow motion, so an approved frame with another checksum is another
+// drawing, however alike. One that can't be read has no checksum, and may be the same.
+fn is_another_drawing(drawing: Frame, frame: Frame) -> Bool {
+  drawing.content is :readable(a) and frame.content is :readable(b) and a.checksum != b.checksum
+}
+
+fn copies_another_drawing(frames: Pairing, drawing: Size, j: Size) -> Bool {
+  frames.is_copy(j) and is_another_drawing(frames.approved[drawing], frames.new[j])
+}
+
+// Returns the hold whose length new frame j counts toward, given that it's matched with frame i.
+pub fn hold_of_match(frames: Pairing, holds: [Hold?], i: Size, j: Size) -> Hold? {
+  hold = try holds[i]
+  drawing = drawing_of(hold, frames.approved)
+  shows_another = is_another_drawing(frames.approved[drawing], frames.approved[i])
+    or copies_another_drawing(frames, drawing, j)
+  if shows_another { none } else { hold }
 }
 
 // Returns the approved frame that new frame j shows again. If it looks like the frames on both

@@ -1,3 +1,4 @@
+import ./continuity
 import ./reel
 
 fn explained(approved: [Frame], new: [Frame], sheet_text: Str) -> Text {
@@ -45,11 +46,13 @@ test "a held drawing that was repainted or interrupted is still held" {
   expect surplus_of("abc", "abxbc", "2-4") == "extra, held 2-4"
 }
 
-test "a grainy hold that's lengthened by looping is held" {
+test "a grainy hold that's lengthened by looping fails, but isn't a repeat" {
   approved = reel.frames("aBBBc")
   new = [0, 1, 2, 3, 1, 2, 4].map(i => approved[i])
   renumbered = List.filled_by(new.size, j => Frame { ..new[j], number: j + 1 })
-  expect explained(approved, renumbered, "2-4") == "held 2-4, held 2-4"
+  expect explained(approved, renumbered, "2-4") == "held 2-4, stray 3"
+  entries = continuity.check(approved, renumbered, [Hold { first: 2, last: each(4, 6) }])
+  expect entries.count(entry => entry.is_fault()) == 2
 }
 
 test "a hold doesn't excuse the next drawing" {

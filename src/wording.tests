@@ -86,3 +86,16 @@ test "a hold can't play after the next drawing" {
   expect worded(approved, reel.frames("abcbbd"), "2-4")[3]
     == "mistimed: hold 2-4 stays for 2 frames, not 3"
 }
+
+test "a blemished frame before slow motion counts toward the hold" {
+  expect worded(reel.frames("ab12c"), reel.frames("abbB12c"), "2-4")[3]
+    == "held, alike: hold 2-4, as the sheet intends; pixels differ at x 4-5 y 0-1"
+}
+
+test "an unreadable approved frame doesn't end a hold, unless another drawing takes its place" {
+  approved = reel.frames("ab!b1c")
+  expect worded(approved, reel.frames("abbbb1c"), "2-5")[4]
+    == "held: hold 2-5, as the sheet intends"
+  expect worded(approved, reel.frames("ab1bb1c"), "2-5")[4]
+    == "mistimed: hold 2-5 stays for 2 frames, not 4"
+}
