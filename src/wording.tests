@@ -99,3 +99,11 @@ test "an unreadable approved frame doesn't end a hold, unless another drawing ta
   expect worded(approved, reel.frames("ab1bb1c"), "2-5")[4]
     == "mistimed: hold 2-5 stays for 2 frames, not 4"
 }
+
+test "a hold takes in a copy that an earlier hold's numbers cover" {
+  (approved, sheet_text) = (reel.frames("abbc"), "1-2\n3-5")
+  expect worded(approved, reel.frames("abbbbc"), sheet_text)[3]
+    == "mistimed: hold 3-5 stays for 4 frames, not 3"
+  expect worded(approved, reel.frames("abbbc"), sheet_text)[3]
+    == "held: hold 3-5, as the sheet intends"
+}
