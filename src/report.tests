@@ -87,16 +87,18 @@ data Retake { approved: Text, new: Text, holds: List<Hold> }
 
 fn Retake.report(self) -> Report { Report.of(reel.frames(@approved), reel.frames(@new), @holds) }
 
-// Adds a run of frames for each hold, often of the wrong drawing, place or length.
+// Adds a run of frames for some of the holds, often of the wrong drawing, place or length.
 fn random_retake(edit rng: random.Rng) -> Retake {
   drawings = "abc"
   var approved = "", holds = List<Hold>()
   for _ in 0..2 + rng.below(5) { approved.push(drawings[rng.below(drawings.size)]) }
 
   var new = approved
-  for _ in 0..1 + rng.below(2) {
+  for _ in 0..1 + rng.below(3) {
     (start, length) = (rng.below(approved.size), 1 + rng.below(4))
     holds.push(Hold { first: start + 1, last: start + length })
+    if holds.size > 1 and rng.below(3) > 0 { continue }
+
     shown = if rng.below(3) == 0 { rng.below(approved.size) } else { start }
     place = min(start + rng.below(length + 1), new.size)
     new.insert(place, approved[shown..shown + 1].repeat(length - rng.below(2)))
@@ -107,7 +109,7 @@ fn random_retake(edit rng: random.Rng) -> Retake {
 
 fn passing_retakes(seed: u16) -> List<Retake> {
   var rng = random.new(seed)
-  List.filled_by(50, _ => random_retake(edit rng)).filter(retake => retake.report().has_passed)
+  List.filled_by(100, _ => random_retake(edit rng)).filter(retake => retake.report().has_passed)
 }
 
 // Splits a delivery wherever the drawing changes.
@@ -129,3 +131,23 @@ test "the report is the same however little the drawings differ" (seed: u16) {
 }
 
 fn slowed(letters: Str) -> Text { letters.replace("a", "1").replace("c", "2") }
+
+test "a lengthened drawing only passes if it stays for as long as its hold says" (seed: u16) {
+  for retake in passing_retakes(seed) {
+    var first = 1
+    for at, approved in exposures(retake.approved) {
+      length = exposures(retake.new)[at].size
+      holds = retake.holds.filter(hold => {
+        covers_some = hold.first < first + approved.size and hold.last >= first
+        covers_some and retake.approved[hold.first - 1] == approved[0]
+      })
+
+      first += approved.size
+      if length == approved.size { continue }
+
+      // Two holds on one drawing share its frames between them.
+      expect holds.any(hold => hold.length() <= length)
+      if holds is [hold] { expect length == hold.length() }
+    }
+  }
+}
