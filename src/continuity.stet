@@ -98,7 +98,7 @@ pub fn check(approved: [Frame], new: [Frame], holds: [Hold]) -> List<Entry> {
   matches = Matching.of(frames)
   approved_holds = surplus.holds_by_frame(approved, holds, matches)
   reasons = unmatched_reasons(frames, matches, approved_holds)
-  new_holds = holds_in_new(frames, matches, reasons, approved_holds)
+  new_holds = surplus.holds_in_new(frames, matches, reasons, approved_holds)
   screen_times = surplus.screen_times(new, new_holds, matches)
 
   var entries = List<Entry>(), passed: Size = 0
@@ -174,19 +174,4 @@ fn unmatched_reasons(frames: Pairing, matches: Matching, holds: [Hold?]) -> List
   }
 
   reasons
-}
-
-fn holds_in_new(
-  frames: Pairing,
-  matches: Matching,
-  reasons: [Surplus?],
-  approved_holds: [Hold?],
-) -> List<Hold?> {
-  List.filled_by(reasons.size, j => {
-    if matches.of_new[j] is some(m) {
-      return surplus.hold_of_match(frames, approved_holds, m.approved, j)
-    }
-
-    if reasons[j] is some(:held(held)) { held.hold } else { none }
-  })
 }

@@ -104,15 +104,6 @@ fn copies_another_drawing(frames: Pairing, drawing: Size, j: Size) -> Bool {
   frames.is_copy(j) and is_another_drawing(frames.approved[drawing], frames.new[j])
 }
 
-// Returns the hold whose length new frame j counts toward, given that it's matched with frame i.
-pub fn hold_of_match(frames: Pairing, holds: [Hold?], i: Size, j: Size) -> Hold? {
-  hold = try holds[i]
-  drawing = drawing_of(hold, frames.approved)
-  shows_another = is_another_drawing(frames.approved[drawing], frames.approved[i])
-    or copies_another_drawing(frames, drawing, j)
-  if shows_another { none } else { hold }
-}
-
 // Returns the approved frame that new frame j shows again. If it looks like the frames on both
 // sides, one that's in a hold gets the benefit of the doubt.
 fn source(frames: Pairing, holds: [Hold?], neighbors: [Neighbor], j: Size) -> Size? {
@@ -132,6 +123,40 @@ fn source(frames: Pairing, holds: [Hold?], neighbors: [Neighbor], j: Size) -> Si
   in_hold else pairing.nearest(holds.size, from, i => frames.fits(i, j))
 }
 
+// Returns the hold whose length each new frame counts toward. `holds` has each approved frame's.
+pub fn holds_in_new(
+  frames: Pairing,
+  matches: Matching,
+  reasons: [Surplus?],
+  holds: [Hold?],
+) -> List<Hold?> {
+  var found: List<Hold?> = List.filled_by(reasons.size, j => {
+    if matches.of_new[j] is some(m) { return hold_of_match(frames, holds, m.approved, j) }
+    if reasons[j] is some(:held(held)) { held.hold } else { none }
+  })
+
+  // A copy of the drawing beside its hold counts, even if a hold of another drawing covers it.
+  positions = List.filled_by(found.size, j => j)
+  for order in [positions, positions.reversed()] {
+    for at in 1..order.size {
+      (from, to) = (order[at - 1], order[at])
+      (some(hold), none, some(m)) = (found[from], found[to], matches.of_new[to]) else continue
+      drawing = drawing_of(hold, frames.approved)
+      if is_copy(frames.approved[drawing], frames.approved[m.approved]) { found[to] = hold }
+    }
+  }
+
+  found
+}
+
+fn hold_of_match(frames: Pairing, holds: [Hold?], i: Size, j: Size) -> Hold? {
+  hold = try holds[i]
+  drawing = drawing_of(hold, frames.approved)
+  shows_another = is_another_drawing(frames.approved[drawing], frames.approved[i])
+    or copies_another_drawing(frames, drawing, j)
+  if shows_another { none } else { hold }
+}
+
 // The run of new frames for which a drawing stays on screen within one hold.
 pub data ScreenTime { frame_count: Size, first_skipped: FrameNumber?, is_cut_off: Bool }
 
@@ -143,8 +168,7 @@ pub fn ScreenTime.timing(self, hold: Hold) -> Timing {
   if @is_cut_off { :cut_off } else { :as_listed }
 }
 
-// Returns the screen time that each new frame is part of. For each new frame, `holds` has the hold
-// whose drawing it shows.
+// Returns the screen time that each new frame is part of. `holds` has each new frame's hold.
 pub fn screen_times(new: [Frame], holds: [Hold?], matches: Matching) -> List<ScreenTime> {
   cut_off = cut_off_frames(holds, matches)
   var times = List<ScreenTime>()
