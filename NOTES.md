@@ -1,7 +1,11 @@
 # Notes
 
 ## Open questions about the spec
-None.
+- **If a drawing comes back within its hold's numbers, may the later copy be the one that's held?**
+  Today it may, since the held drawing includes its exact copies. With approved `b c b` and hold
+  `1-3`, new `b c b b b` passes.
+- **What if two holds are on the same run of one drawing?** Today each is measured on its own share
+  of the frames, and only if frames were added to it. So `2-3` and `4-6` pass on five frames.
 
 ## Settled by the owner
 - **Whose frame numbers does the hold sheet use?** The approved delivery's, so that a slip earlier

@@ -81,13 +81,18 @@ Proved, for any fingerprints and any holds:
   only tested.
 - A matched pair is called identical exactly when both frames are readable and their checksums are
   equal.
-- A delivery only passes if it has a frame with each approved frame's checksum.
+- A delivery only passes if it has a frame with each approved frame's checksum, and no frame with
+  any other.
+- A new frame's verdict is a fault unless it's an exact copy of the approved frame that it's matched
+  with, or of the drawing of a hold on the sheet. Working out which hold is only tested.
 - No bytes can crash the parser of picture headers or of the sheet.
 
 Only tested:
 - The tile checksums and brightness, and the alignment's cost, each against a plain version.
 - That repeats, swaps and slips fail a delivery, and that faults and regions get the right names,
   on generated deliveries and on a shot of 3,000 frames that's copied, rendered again and regraded.
+- That a lengthened hold passes at the sheet's length, in its place and on consecutive numbers, and
+  not otherwise, however little the drawings around it differ.
 - That damaged pictures are reported, and that large ones are read once and never held whole.
 
 The checksum is built on the 64-bit xxHash. It catches accidents, not deliberate forgery.
