@@ -38,8 +38,8 @@
 - A sheet with a line that can't be read stops the check. A hold that covers no approved frame gets
   a warning.
 - Where holds overlap, a frame belongs to the one that starts last. A hold also takes in exact
-  copies that play just before or after it. If a hold of another drawing covers those, they stay
-  with that one, but still count toward this one's length.
+  copies that play just before or after it. It takes copies of its own drawing even if a hold of
+  another drawing covers them.
 - A hold's length on screen is its run of frames that each look like the one before. A frame that's
   matched with another drawing, or is an exact copy of one, ends the run. An approved frame that
   can't be read doesn't count as another drawing.

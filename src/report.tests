@@ -151,3 +151,9 @@ test "a lengthened drawing only passes if it stays for as long as its hold says"
     }
   }
 }
+
+test "two right holds pass, though the first one's numbers cover a copy of the second's drawing" {
+  expect report_of("abbc", "aabbbc", "1-2\n3-5").has_passed
+  expect report_of("abbbc", "aabbbbc", "1-2\n4-7").has_passed
+  expect not report_of("abbc", "aabbbbc", "1-2\n3-5").has_passed
+}

@@ -33,7 +33,8 @@ pub spec fn copies_drawing(held: Held, approved: [Frame], new: [Frame], j: Int) 
 
 // Returns the hold that each approved frame is part of. Where holds overlap, that's the one that
 // starts last. A hold also takes in the exact copies that play just before or after it, since
-// nothing can tell which of those a new frame repeats.
+// nothing can tell which of those a new frame repeats. It takes copies of its own drawing even from
+// a hold of another.
 pub fn holds_by_frame(approved: [Frame], holds: [Hold], matches: Matching) -> List<Hold?> {
   claim result.size == approved.size
   claim every i, frame in approved {
@@ -54,7 +55,10 @@ pub fn holds_by_frame(approved: [Frame], holds: [Hold], matches: Matching) -> Li
   for order in [playing, playing.reversed()] {
     for at in 1..order.size {
       (from, to) = (order[at - 1], order[at])
-      if found[to] is none and is_copy(approved[from], approved[to]) { found[to] = found[from] }
+      if not is_copy(approved[from], approved[to]) { continue }
+      takes_over = is_hold_of(found[from], approved, approved[to])
+        and not is_hold_of(found[to], approved, approved[to])
+      if found[to] is none or takes_over { found[to] = found[from] }
     }
   }
 
@@ -62,6 +66,11 @@ pub fn holds_by_frame(approved: [Frame], holds: [Hold], matches: Matching) -> Li
 }
 
 fn is_copy(a: Frame, b: Frame) -> Bool { likeness.of_frames(a, b) is :identical }
+
+// Whether there's a hold, and the frame is an exact copy of its drawing.
+fn is_hold_of(listed: Hold?, approved: [Frame], frame: Frame) -> Bool {
+  listed is some(hold) and is_copy(approved[drawing_of(hold, approved)], frame)
+}
 
 // Explains new frame j, given the matched frames on either side of it.
 pub fn explain(frames: Pairing, holds: [Hold?], neighbors: [Neighbor], j: Size) -> Surplus {
@@ -135,7 +144,7 @@ pub fn holds_in_new(
     if reasons[j] is some(:held(held)) { held.hold } else { none }
   })
 
-  // A copy of the drawing beside its hold counts, even if a hold of another drawing covers it.
+  // A copy of the drawing counts too if a drop or a move leaves it beside the hold.
   positions = List.filled_by(found.size, j => j)
   for order in [positions, positions.reversed()] {
     for at in 1..order.size {
