@@ -114,11 +114,16 @@ fn copies_another_drawing(frames: Pairing, drawing: Size, j: Size) -> Bool {
 }
 
 // Returns the approved frame that new frame j shows again. If it looks like the frames on both
-// sides, one that's in a hold gets the benefit of the doubt.
+// sides, one that's in a hold gets the benefit of the doubt, and above all in a hold of this
+// drawing.
 fn source(frames: Pairing, holds: [Hold?], neighbors: [Neighbor], j: Size) -> Size? {
   repeated = neighbors.filter(neighbor => neighbor.is_repeated_by(frames, j))
-  held = repeated.first_where(neighbor => holds[neighbor.approved] is not none)
-  if (held else repeated.first()) is some(neighbor) { return neighbor.approved }
+  held = repeated.first_where(neighbor => {
+    is_hold_of(holds[neighbor.approved], frames.approved, frames.new[j])
+  })
+
+  listed = repeated.first_where(neighbor => holds[neighbor.approved] is not none)
+  if (held else listed else repeated.first()) is some(neighbor) { return neighbor.approved }
   if frames.is_stranger(j) { return none }
 
   // A hold with grain may be lengthened by looping its frames, so a neighbor's hold comes first.

@@ -107,3 +107,8 @@ test "a hold takes in a copy that an earlier hold's numbers cover" {
   expect worded(approved, reel.frames("abbbc"), sheet_text)[3]
     == "held: hold 3-5, as the sheet intends"
 }
+
+test "a copy counts toward a hold if a dropped frame of another hold leaves it there" {
+  expect worded(reel.frames("abcbd"), reel.frames("abbbd"), "1-3\n4-5")
+    .has("mistimed: hold 4-5 stays for 3 frames, not 2")
+}
