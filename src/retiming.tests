@@ -1,0 +1,73 @@
+// Tries every small way to lengthen the drawings of a shot, against a plain reading of the sheet.
+
+import ./frame { Frame }
+import ./reel
+import ./report { Report }
+import ./sheet { Hold }
+
+// Returns whether a drawing that was approved on the frames from `first` to `last` may stay for
+// `length` frames, or none if that's one of the open questions in NOTES.md.
+fn may_stay(shot: Str, holds: [Hold], first: Int, last: Int, length: Int) -> Bool? {
+  if length == last - first + 1 { return true }
+  own = holds.filter(hold => {
+    hold.first <= last and hold.last >= first and shot[hold.first - 1] == shot[first - 1]
+  })
+
+  match own {
+    [] => false
+    [hold] if hold.first >= first => length == hold.last - hold.first + 1
+    else => none
+  }
+}
+
+data Retiming { letters: Text, should_pass: Bool }
+
+// Adds up to two frames to each drawing, in every combination.
+fn retimings(shot: Str, holds: [Hold]) -> List<Retiming> {
+  var found: List<Retiming> = [Retiming { letters: "", should_pass: true }], first = 1
+  for run in shot.bytes.chunks_by(letter => letter) {
+    var longer = List<Retiming>()
+    for length in run.size..=run.size + 2 {
+      is_right = may_stay(shot, holds, first, first + run.size - 1, length) else continue
+      longer.append(found.map(start => Retiming {
+        letters: start.letters + shot[first - 1..first].repeat(length),
+        should_pass: start.should_pass and is_right,
+      }))
+    }
+
+    found = longer
+    first += run.size
+  }
+
+  found
+}
+
+// Returns every sheet of up to two holds, of two or three frames each.
+fn sheets(frame_count: Int) -> List<List<Hold>> {
+  holds = List.filled_by(2 * frame_count, k => Hold { first: k / 2 + 1, last: k / 2 + 2 + k % 2 })
+  var found: List<List<Hold>> = [[]]
+  for at, hold in holds {
+    found.push([hold])
+    for earlier in holds[..at] { found.push([hold, earlier]) }
+  }
+
+  found
+}
+
+// This is `reel.frames`, without drawing each picture again.
+fn delivery_of(letters: Str, drawings: [Frame]) -> List<Frame> {
+  List.filled_by(letters.size, at => Frame { ..drawings[letters[at] - 'a'], number: at + 1 })
+}
+
+test "a retimed shot passes exactly when the sheet asks for each longer drawing" {
+  shot = each("a", "aa", "ab", "aab", "aba", "abb", "abc", "aabb", "abaa", "abab", "abbb", "abbc")
+  drawings = reel.frames("abc")
+  approved = delivery_of(shot, drawings)
+  for holds in sheets(shot.size) {
+    for retiming in retimings(shot, holds) {
+      has_passed = Report.of(approved, delivery_of(retiming.letters, drawings), holds).has_passed
+      expect (holds, retiming.letters, has_passed)
+        == (holds, retiming.letters, retiming.should_pass)
+    }
+  }
+}
