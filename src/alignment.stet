@@ -23,14 +23,26 @@ pub data Slots { approved: List<Size?>, new: List<Size?> }
 // Where a new frame stands among the approved ones.
 pub type Place = between | across(Size) | swapped(Size)
 
+// The frames that stand across from each other are in the same order on both sides.
+pub spec fn never_cross(places: [Place]) -> Bool {
+  every k, later in places {
+    every j in 0..k {
+      if places[j] is :across(a) and later is :across(b) { a < b }
+    }
+  }
+}
+
 // Returns each new frame's place. `pair_cost` takes an approved and a new position, and mustn't be
 // negative. Where paths tie, as inside a hold, a gap comes as late as it can.
 pub fn align(slots: Slots, pair_cost: fn(Size, Size) -> Int) -> List<Place> {
+  claim never_cross(result)
+
   align_from(slots, 8, pair_cost)
 }
 
 fn align_from(slots: Slots, first_margin: Size, pair_cost: fn(Size, Size) -> Int) -> List<Place> {
   require first_margin >= 1
+  claim never_cross(result)
 
   widest = min(slots.approved.size, slots.new.size)
   unavoidable_gaps = (slots.approved.size - slots.new.size).abs()
@@ -140,6 +152,8 @@ fn walk(
   take checkpoints: List<Row>,
   pair_cost: fn(Size, Size) -> Int,
 ) -> List<Place> {
+  claim never_cross(result)
+
   var places = List<Place>(), i: Size = 0, open_gap: Step? = none
   for block in blocks(slots) {
     var row = checkpoints.pop() else panic("each block has a checkpoint")

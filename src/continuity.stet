@@ -4,6 +4,7 @@ import ./frame { Frame }
 import ./likeness { Likeness }
 import ./matching { Matching, Order }
 import ./pairing { Pairing }
+import ./passing
 import ./sheet { Hold }
 import ./surplus { ScreenTime, Surplus }
 
@@ -74,6 +75,18 @@ spec fn is_exact_copy(entry: Entry, approved: [Frame], new: [Frame], holds: [Hol
   }
 }
 
+// If both entries are pairs that are called in order, neither has overtaken the other.
+spec fn keep_order(first: Entry, second: Entry) -> Bool {
+  (:matched(a), :matched(b)) = (first, second) else return true
+  a.order is not :in_order
+    or b.order is not :in_order
+    or (a.approved < b.approved) == (a.new < b.new)
+}
+
+pub spec fn has_no_fault(entries: [Entry]) -> Bool {
+  every entry in entries { not entry.is_fault() }
+}
+
 spec fn approved_mentions(entries: [Entry], i: Int) -> Int {
   entries.count(entry => entry.approved() == i)
 }
@@ -94,22 +107,63 @@ pub fn check(approved: [Frame], new: [Frame], holds: [Hold]) -> List<Entry> {
   claim every i in 0..approved.size { approved_mentions(result, i) == 1 }
   claim every j in 0..new.size { new_mentions(result, j) == 1 }
 
+  claim every first in result {
+    every second in result { keep_order(first, second) }
+  }
+
+  claim if has_no_fault(result) {
+    any places: List<Size> { passing.plays_in_order(approved, new, places) }
+  }
+
   frames = Pairing.of(approved, new)
   matches = Matching.of(frames)
   approved_holds = surplus.holds_by_frame(approved, holds, matches)
   reasons = unmatched_reasons(frames, matches, approved_holds)
   new_holds = surplus.holds_in_new(frames, matches, reasons, approved_holds)
   screen_times = surplus.screen_times(new, new_holds, matches)
+  entries = list_entries(frames, matches, reasons, screen_times)
+  prove if has_no_fault(entries) { passing.plays_in_order(approved, new, matches.places()) }
+  entries
+}
 
+// The entry says just what was found out about its frames.
+spec fn records(
+  entry: Entry,
+  frames: Pairing,
+  matches: Matching,
+  reasons: [Surplus?],
+  screen_times: [ScreenTime],
+) -> Bool {
+  match entry {
+    :matched(pair) => pair.new < matches.of_new.size
+      and matches.of_new[pair.new] is some(m)
+      and (m.approved, m.order) == (pair.approved, pair.order)
+      and respects_checksums(entry, frames.approved, frames.new)
+    :dropped(i) => i < matches.of_approved.size and matches.of_approved[i] is none
+    :unmatched(frame) => frame.new < min(matches.of_new.size, min(reasons.size, screen_times.size))
+      and matches.of_new[frame.new] is none
+      and reasons[frame.new] == frame.reason
+      and screen_times[frame.new] == frame.screen_time
+  }
+}
+
+fn list_entries(
+  frames: Pairing,
+  matches: Matching,
+  reasons: [Surplus?],
+  screen_times: [ScreenTime],
+) -> List<Entry> {
+  proved require matches.is_of(frames)
+  claim every entry in result { records(entry, frames, matches, reasons, screen_times) }
+  claim every i in 0..frames.approved.size { approved_mentions(result, i) == 1 }
+  claim every j in 0..frames.new.size { new_mentions(result, j) == 1 }
+  claim if has_no_fault(result) { matches.is_faithful(frames) }
+
+  (approved, new) = (frames.approved, frames.new)
   var entries = List<Entry>(), passed: Size = 0
   for j, found in matches.of_new {
     invariant passed <= approved.size
-    invariant every entry in entries { respects_holds(entry, approved, holds) }
-    invariant every entry in entries { respects_checksums(entry, approved, new) }
-    invariant every entry in entries {
-      entry.is_fault() or is_exact_copy(entry, approved, new, holds)
-    }
-
+    invariant every entry in entries { records(entry, frames, matches, reasons, screen_times) }
     invariant every k in 0..new.size { new_mentions(entries, k) == Int(k < j) }
     invariant every i, partner in matches.of_approved {
       approved_mentions(entries, i) == Int(if partner is some(k) { k < j } else { i < passed })

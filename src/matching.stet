@@ -23,9 +23,38 @@ pub type Matching { pub readonly of_new: List<Match?>, pub readonly of_approved:
       j < @of_new.size and @of_new[j] is some(m) and m.approved == i
     }
   }
+  // The matches that are called in order really are.
+  claim every k, second in @of_new {
+    every j in 0..k {
+      if in_order_match(@of_new[j]) is some(a) and in_order_match(second) is some(b) { a < b }
+    }
+  }
+
+pub spec fn in_order_match(found: Match?) -> Size? {
+  if found is some(m) and m.order is :in_order { m.approved } else { none }
+}
+
+pub spec fn Matching.is_of(self, frames: Pairing) -> Bool {
+  @of_new.size == frames.new.size and @of_approved.size == frames.approved.size
+}
+
+// Every approved frame is matched, in order, with an exact copy.
+pub spec fn Matching.is_faithful(self, frames: Pairing) -> Bool {
+  @is_of(frames)
+    and (every found in @of_approved { found is not none })
+    and every j, found in @of_new {
+      if found is some(m) {
+        m.order is :in_order
+          and likeness.have_same_checksum(frames.approved[m.approved], frames.new[j])
+      }
+    }
+}
+
+// Each approved frame's new position, if they all have one.
+pub spec fn Matching.places(self) -> [Size] { @of_approved.map(found => found else 0) }
 
 pub fn Matching.of(frames: Pairing) -> Matching {
-  claim result.of_new.size == frames.new.size, result.of_approved.size == frames.approved.size
+  claim result.is_of(frames)
 
   slots = numbering.slots(frames.approved, frames.new)
   places = alignment.align(slots, (i, j) => frames.cost(i, j))
@@ -42,13 +71,22 @@ pub fn Matching.of(frames: Pairing) -> Matching {
 
 fn Matching.link(edit self, i: Size, j: Size, order: Order) {
   require @of_approved[i] is none, @of_new[j] is none
+  proved require every k, found in @of_new {
+    if order is :in_order and in_order_match(found) is some(earlier) { k < j and earlier < i }
+  }
 
   @of_approved[i] = j
   @of_new[j] = Match { approved: i, order }
 }
 
 fn Matching.link_in_place(edit self, frames: Pairing, places: [Place]) {
+  proved require alignment.never_cross(places), every found in @of_new { found is none }
+
   for j, place in places {
+    invariant every k, found in @of_new {
+      if in_order_match(found) is some(i) { k < j and places[k] == :across(i) }
+    }
+
     match place {
       :across(i) => if frames.cost(i, j) < pairing.mismatch_cost { @link(i, j, :in_order) }
       :swapped(i) => @link(i, j, :swapped)

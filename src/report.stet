@@ -4,6 +4,7 @@ import ./continuity { Entry }
 import ./frame { Frame }
 import ./likeness
 import ./numbering
+import ./passing
 import ./sheet { Hold }
 import ./slips { Slip }
 import ./wording { Finding, Verdict }
@@ -24,6 +25,11 @@ pub fn Report.of(approved: [Frame], new: [Frame], holds: [Hold]) -> Report {
     every given in new {
       any wanted in approved { likeness.have_same_checksum(wanted, given) }
     }
+  }
+
+  // Nor one that has lost one of two equal frames, or changed the order.
+  claim if result.has_passed {
+    any places: List<Size> { passing.plays_in_order(approved, new, places) }
   }
 
   entries = continuity.check(approved, new, holds)
