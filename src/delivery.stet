@@ -7,8 +7,12 @@ import ./frame_number { FrameNumber }
 
 pub data FrameFile { number: FrameNumber, name: Text }
 
-// The frames are in the order of their numbers. `skipped` has the names that aren't pictures.
-pub data Listing { frames: List<FrameFile>, skipped: List<Text> }
+// `skipped` has the names that aren't pictures.
+pub type Listing { pub readonly frames: List<FrameFile>, pub readonly skipped: List<Text> }
+  // The frames go by their numbers, and no two share one.
+  claim every at, later in @frames {
+    every earlier in 0..at { @frames[earlier].number < later.number }
+  }
 
 pub type BadListing = no_frames | no_number(Text) | same_number(Text, Text)
 
@@ -23,6 +27,15 @@ BadListing is Shown {
 }
 
 pub fn Listing.of(names: [Text]) -> Listing fails BadListing {
+  // No picture is left out, unless it's hidden.
+  claim if succeeds {
+    every name in names {
+      if is_picture_name(name) and not name.starts_with(".") {
+        any file in result.frames { file.name == name }
+      }
+    }
+  }
+
   var frames = List<FrameFile>(), skipped = List<Text>()
   for name in names {
     if name.starts_with(".") { continue }  // A Mac puts a ._ file beside each one that it copies.
@@ -45,6 +58,14 @@ pub fn Listing.of(names: [Text]) -> Listing fails BadListing {
 }
 
 pub fn Listing.read_frames(self, folder: Path) -> List<Frame> fails io.Error {
+  // Each file becomes a frame, even if it's damaged, and there's one reading for each.
+  claim if succeeds {
+    result.size == @frames.size and every at, file in @frames { result[at].number == file.number }
+  }
+
+  claim if succeeds { reading.read_content.calls.size == @frames.size }
+  claim if succeeds { frame.numbers_rise(result) }
+
   var frames = List<Frame>()
   for file in @frames {
     frames.push(Frame {

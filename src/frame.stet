@@ -5,3 +5,10 @@ import ./frame_number { FrameNumber }
 // A damaged file is still a frame of its delivery, and keeps its place.
 pub type Content = readable(Fingerprint) | damaged(Damage)
 pub data Frame { number: FrameNumber, content: Content }
+
+// A delivery's frames go by their numbers, and no two share one.
+pub spec fn numbers_rise(frames: [Frame]) -> Bool {
+  every at, later in frames {
+    every earlier in 0..at { frames[earlier].number < later.number }
+  }
+}

@@ -61,6 +61,13 @@ fn read_sheet(file: cli.File) -> List<Hold> {
 }
 
 fn compare(approved_folder: cli.File, new_folder: cli.File, options: Compare) -> u8 {
+  // What's printed is the report, and the exit code is its verdict.
+  claim if succeeds {
+    any Report.of(_, _, _) returned made {
+      io.printed() == made.text.bytes and result == if made.has_passed { 0 } else { 1 }
+    }
+  }
+
   // Mistakes in the sheet and the names are found first, as the frames may take minutes to read.
   holds = if options.holds is some(file) { read_sheet(file) } else { List<Hold>() }
   approved = open_delivery(approved_folder)
@@ -71,14 +78,14 @@ fn compare(approved_folder: cli.File, new_folder: cli.File, options: Compare) ->
     }
   }
 
-  result = Report.of(
+  outcome = Report.of(
     approved.read_frames(approved_folder.path()),
     new.read_frames(new_folder.path()),
     holds,
   )
 
-  io.write_stdout(result.text)
-  if result.has_passed { exit_passed } else { exit_faults }
+  io.write_stdout(outcome.text)
+  if outcome.has_passed { exit_passed } else { exit_faults }
 }
 
 fn run(command: Command) -> u8 {

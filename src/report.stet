@@ -13,6 +13,8 @@ import ./frame_number { FrameNumber }
 pub data Report { text: Text, has_passed: Bool }
 
 pub fn Report.of(approved: [Frame], new: [Frame], holds: [Hold]) -> Report {
+  proved require frame.numbers_rise(approved), frame.numbers_rise(new)
+
   // A delivery that has lost or changed an approved picture never passes, whatever the sheet says.
   claim if result.has_passed {
     every wanted in approved {
