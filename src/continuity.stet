@@ -1,5 +1,7 @@
 // Gives the verdict on every frame of both deliveries. Frames are named by their positions.
 
+part proofs/continuity
+
 import ./frame { Frame }
 import ./likeness { Likeness }
 import ./matching { Matching, Order }
@@ -97,6 +99,7 @@ spec fn new_mentions(entries: [Entry], j: Int) -> Int {
 
 // The entries are in the new delivery's order, with each dropped frame where it should have been.
 pub fn check(approved: [Frame], new: [Frame], holds: [Hold]) -> List<Entry> {
+  proved require frame.numbers_rise(approved), frame.numbers_rise(new)
   claim every entry in result { respects_holds(entry, approved, holds) }
   claim every entry in result { respects_checksums(entry, approved, new) }
   claim every entry in result {
@@ -112,7 +115,7 @@ pub fn check(approved: [Frame], new: [Frame], holds: [Hold]) -> List<Entry> {
   }
 
   claim if has_no_fault(result) {
-    any places: List<Size> { passing.plays_in_order(approved, new, places) }
+    any places: List<Size> { passing.is_faithful(approved, new, holds, places) }
   }
 
   frames = Pairing.of(approved, new)
@@ -122,7 +125,19 @@ pub fn check(approved: [Frame], new: [Frame], holds: [Hold]) -> List<Entry> {
   new_holds = surplus.holds_in_new(frames, matches, reasons, approved_holds)
   screen_times = surplus.screen_times(new, new_holds, matches)
   entries = list_entries(frames, matches, reasons, screen_times)
-  prove if has_no_fault(entries) { passing.plays_in_order(approved, new, matches.places()) }
+  prove if has_no_fault(entries) {
+    passing.is_faithful(approved, new, holds, matches.places())
+  } by {
+    prove surplus.only_adds_copies(frames, matches, reasons, approved_holds)
+    prove every j, found in matches.of_new {
+      if found is none and reasons[j] is some(:held(held)) {
+        passing.is_timed(held.hold, j, approved, new, holds)
+      }
+    } by {
+      run_is_timed(frames, holds, approved_holds, new_holds, screen_times[j], j)
+    }
+  }
+
   entries
 }
 
@@ -147,6 +162,21 @@ spec fn records(
   }
 }
 
+// Each unmatched frame is an exact copy in a hold, which was measured at the sheet's length.
+spec fn are_all_intended(
+  matches: Matching,
+  reasons: [Surplus?],
+  screen_times: [ScreenTime],
+) -> Bool {
+  every j, found in matches.of_new {
+    found is not none
+      or (j < min(reasons.size, screen_times.size)
+        and reasons[j] is some(:held(held))
+        and held.likeness is :identical
+        and screen_times[j].timing(held.hold) is :as_listed)
+  }
+}
+
 fn list_entries(
   frames: Pairing,
   matches: Matching,
@@ -158,6 +188,7 @@ fn list_entries(
   claim every i in 0..frames.approved.size { approved_mentions(result, i) == 1 }
   claim every j in 0..frames.new.size { new_mentions(result, j) == 1 }
   claim if has_no_fault(result) { matches.is_faithful(frames) }
+  claim if has_no_fault(result) { are_all_intended(matches, reasons, screen_times) }
 
   (approved, new) = (frames.approved, frames.new)
   var entries = List<Entry>(), passed: Size = 0
@@ -210,13 +241,17 @@ fn add_dropped(edit entries: List<Entry>, matches: Matching, start: Size, end: S
 }
 
 fn unmatched_reasons(frames: Pairing, matches: Matching, holds: [Hold?]) -> List<Surplus?> {
+  proved require surplus.are_holds_of(holds, frames.approved), matches.is_of(frames)
+  claim result.size == matches.of_new.size
   claim every reason in result {
     if reason is some(:repeated(i)) { i < holds.size and holds[i] is none }
   }
 
   claim every j, reason in result {
     if reason is some(:held(held)) and held.likeness is :identical {
-      holds.has(held.hold) and surplus.copies_drawing(held, frames.approved, frames.new, j)
+      holds.has(held.hold)
+        and surplus.copies_drawing(held, frames.approved, frames.new, j)
+        and passing.shows_drawing(frames.new[j], held.hold, frames.approved)
     }
   }
 

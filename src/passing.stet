@@ -3,6 +3,7 @@
 
 import ./frame { Frame }
 import ./likeness { have_same_checksum }
+import ./sheet { Hold }
 
 // Approved frame i plays unchanged at position `places[i]` of the new delivery. Each has a place of
 // its own, and they keep their order. So no frame is dropped, swapped or corrupted.
@@ -12,4 +13,51 @@ pub spec fn plays_in_order(approved: [Frame], new: [Frame], places: [Size]) -> B
     and every i, j in places {
       every earlier in 0..i { places[earlier] < j }
     }
+}
+
+// A hold's drawing is the first approved frame that it covers.
+pub spec fn drawing(hold: Hold, approved: [Frame]) -> Int? {
+  approved.find_where(frame => hold.first <= frame.number <= hold.last)
+}
+
+pub spec fn shows_drawing(frame: Frame, hold: Hold, approved: [Frame]) -> Bool {
+  drawing(hold, approved) is some(i) and have_same_checksum(approved[i], frame)
+}
+
+// The frames from `start` up to `end` skip no number.
+pub spec fn are_consecutive(frames: [Frame], start: Int, end: Int) -> Bool {
+  0 <= start < end <= frames.size
+    and every k in start + 1..end { frames[k].number == frames[k - 1].number + 1 }
+}
+
+// From `start`, the hold's drawing is on as many consecutive numbers as the sheet says.
+pub spec fn fills(hold: Hold, start: Int, approved: [Frame], new: [Frame]) -> Bool {
+  end = start + hold.last - hold.first + 1
+  are_consecutive(new, start, end)
+    and every k in start..end { shows_drawing(new[k], hold, approved) }
+}
+
+// The hold's drawing isn't on new frame k, unless another hold on the sheet is of that drawing too.
+pub spec fn is_over(hold: Hold, k: Int, approved: [Frame], new: [Frame], holds: [Hold]) -> Bool {
+  frame = new.get(k) else return true
+  not shows_drawing(frame, hold, approved)
+    or any other in holds { other != hold and shows_drawing(frame, other, approved) }
+}
+
+// New frame j is part of a run of the hold's drawing that's just as long as the sheet says.
+pub spec fn is_timed(hold: Hold, j: Int, approved: [Frame], new: [Frame], holds: [Hold]) -> Bool {
+  length = hold.last - hold.first + 1
+  any start in 0..=j {
+    j < start + length
+      and fills(hold, start, approved, new)
+      and is_over(hold, start - 1, approved, new, holds)
+      and is_over(hold, start + length, approved, new, holds)
+  }
+}
+
+// The new delivery is the approved one, apart from holds that are lengthened as the sheet says.
+pub spec fn is_faithful(approved: [Frame], new: [Frame], holds: [Hold], places: [Size]) -> Bool {
+  plays_in_order(approved, new, places) and every j in 0..new.size {
+    places.has(j) or any hold in holds { is_timed(hold, j, approved, new, holds) }
+  }
 }

@@ -29,9 +29,10 @@ pub fn Report.of(approved: [Frame], new: [Frame], holds: [Hold]) -> Report {
     }
   }
 
-  // Nor one that has lost one of two equal frames, or changed the order.
+  // Nor one that has lost one of two equal frames, changed the order, or added a frame that
+  // no hold asks for.
   claim if result.has_passed {
-    any places: List<Size> { passing.plays_in_order(approved, new, places) }
+    any places: List<Size> { passing.is_faithful(approved, new, holds, places) }
   }
 
   entries = continuity.check(approved, new, holds)

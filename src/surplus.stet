@@ -1,10 +1,11 @@
 // Explains the new frames that have no match, with the help of the hold sheet.
 
-import ./frame { Frame }
+import ./frame { Frame, numbers_rise }
 import ./frame_number { FrameNumber }
 import ./likeness { Likeness }
 import ./matching { Matching, Neighbor }
 import ./pairing { Pairing }
+import ./passing
 import ./sheet { Hold }
 
 // `drawing` is the position of the hold's first approved frame, and `likeness` compares the new
@@ -20,6 +21,10 @@ pub type Surplus =
 
 pub spec fn is_listed(frame: Frame, holds: [Hold]) -> Bool {
   any hold in holds { hold.first <= frame.number <= hold.last }
+}
+
+pub spec fn has_drawing(hold: Hold, approved: [Frame]) -> Bool {
+  any frame in approved { hold.first <= frame.number <= hold.last }
 }
 
 // New frame j is an exact copy of the approved frame at which the numbers reach the hold's first.
@@ -42,7 +47,7 @@ pub fn holds_by_frame(approved: [Frame], holds: [Hold], matches: Matching) -> Li
   }
 
   claim every listed in result {
-    if listed is some(hold) { holds.has(hold) }
+    if listed is some(hold) { holds.has(hold) and has_drawing(hold, approved) }
   }
 
   var found: List<Hold?> = approved.map(frame => {
@@ -69,15 +74,32 @@ fn is_copy(a: Frame, b: Frame) -> Bool { likeness.of_frames(a, b) is :identical 
 
 // Whether there's a hold, and the frame is an exact copy of its drawing.
 fn is_hold_of(listed: Hold?, approved: [Frame], frame: Frame) -> Bool {
+  claim if listed is some(hold) and numbers_rise(approved) and has_drawing(hold, approved) {
+    result == passing.shows_drawing(frame, hold, approved)
+  }
+
   listed is some(hold) and is_copy(approved[drawing_of(hold, approved)], frame)
+}
+
+// `holds` has an item for each approved frame, and each hold in it has a drawing.
+pub spec fn are_holds_of(holds: [Hold?], approved: [Frame]) -> Bool {
+  numbers_rise(approved) and holds.size == approved.size and every listed in holds {
+    if listed is some(hold) { has_drawing(hold, approved) }
+  }
 }
 
 // Explains new frame j, given the matched frames on either side of it.
 pub fn explain(frames: Pairing, holds: [Hold?], neighbors: [Neighbor], j: Size) -> Surplus {
+  proved require are_holds_of(holds, frames.approved)
   claim if result is :repeated(i) { i < holds.size and holds[i] is none }
   claim if result is :held(held) {
     holds.has(held.hold)
       and (held.likeness is :identical) == copies_drawing(held, frames.approved, frames.new, j)
+  }
+
+  claim if result is :held(held) {
+    (held.likeness is :identical)
+      == passing.shows_drawing(frames.new[j], held.hold, frames.approved)
   }
 
   i = source(frames, holds, neighbors, j) else return :extra
@@ -100,6 +122,10 @@ pub fn explain(frames: Pairing, holds: [Hold?], neighbors: [Neighbor], j: Size) 
 // If the approved delivery doesn't have the hold yet, the hold's numbers also cover the drawings
 // that come next. The sheet only asks for the first to stay.
 fn drawing_of(hold: Hold, approved: [Frame]) -> Size {
+  claim if numbers_rise(approved) and has_drawing(hold, approved) {
+    passing.drawing(hold, approved) == result
+  }
+
   approved.partition_point(frame => frame.number < hold.first)
 }
 
@@ -137,6 +163,41 @@ fn source(frames: Pairing, holds: [Hold?], neighbors: [Neighbor], j: Size) -> Si
   in_hold else pairing.nearest(holds.size, from, i => frames.fits(i, j))
 }
 
+// The approved frames are all there, and each added frame is an exact copy of a hold's drawing.
+pub spec fn only_adds_copies(
+  frames: Pairing,
+  matches: Matching,
+  reasons: [Surplus?],
+  holds: [Hold?],
+) -> Bool {
+  matches.is_faithful(frames)
+    and reasons.size == frames.new.size
+    and every j, found in matches.of_new {
+      found is not none
+        or (reasons[j] is some(:held(held))
+          and holds.has(held.hold)
+          and passing.shows_drawing(frames.new[j], held.hold, frames.approved))
+    }
+}
+
+// A frame only counts toward a hold whose drawing it shows.
+pub spec fn counts_copies(counted: [Hold?], frames: Pairing, holds: [Hold?]) -> Bool {
+  counted.size == frames.new.size and every j, toward in counted {
+    if toward is some(hold) {
+      holds.has(hold) and passing.shows_drawing(frames.new[j], hold, frames.approved)
+    }
+  }
+}
+
+// If a frame counts toward a hold, an exact copy beside it counts toward one too.
+pub spec fn leaves_no_copy(counted: [Hold?], new: [Frame]) -> Bool {
+  counted.size == new.size and every j in 1..new.size {
+    if likeness.have_same_checksum(new[j - 1], new[j]) {
+      (counted[j - 1] is none) == (counted[j] is none)
+    }
+  }
+}
+
 // Returns the hold whose length each new frame counts toward. `holds` has each approved frame's.
 pub fn holds_in_new(
   frames: Pairing,
@@ -144,26 +205,91 @@ pub fn holds_in_new(
   reasons: [Surplus?],
   holds: [Hold?],
 ) -> List<Hold?> {
+  proved require are_holds_of(holds, frames.approved)
+  proved require matches.is_of(frames), reasons.size == frames.new.size
+  claim result.size == reasons.size
+  claim if only_adds_copies(frames, matches, reasons, holds) {
+    counts_copies(result, frames, holds)
+  }
+
+  claim every j, reason in reasons {
+    if matches.of_new[j] is none and reason is some(:held(held)) { result[j] == held.hold }
+  }
+
+  claim if only_adds_copies(frames, matches, reasons, holds) { leaves_no_copy(result, frames.new) }
+
   var found: List<Hold?> = List.filled_by(reasons.size, j => {
     if matches.of_new[j] is some(m) { return hold_of_match(frames, holds, m.approved, j) }
     if reasons[j] is some(:held(held)) { held.hold } else { none }
   })
 
   // A copy of the drawing counts too if a drop or a move leaves it beside the hold.
-  positions = List.filled_by(found.size, j => j)
-  for order in [positions, positions.reversed()] {
-    for at in 1..order.size {
-      (from, to) = (order[at - 1], order[at])
-      (some(hold), none, some(m)) = (found[from], found[to], matches.of_new[to]) else continue
-      drawing = drawing_of(hold, frames.approved)
-      if is_copy(frames.approved[drawing], frames.approved[m.approved]) { found[to] = hold }
+  spec is_clean = only_adds_copies(frames, matches, reasons, holds)
+  spec own = found
+  prove if is_clean {
+    every i, frame in frames.approved {
+      matches.of_approved[i] is not none and frame.content is :readable(_)
     }
+  }
+
+  for j in 1..found.size {
+    invariant keeps(own, found)
+    invariant if is_clean { counts_copies(found, frames, holds) }
+    invariant if is_clean {
+      every k in 1..min(j, found.size) {
+        if likeness.have_same_checksum(frames.new[k - 1], frames.new[k])
+            and found[k - 1] is not none {
+          found[k] is not none
+        }
+      }
+    }
+
+    if found[j] is none and joins(found[j - 1], frames, matches, j) { found[j] = found[j - 1] }
+  }
+
+  for j in reverse 1..found.size {
+    invariant keeps(own, found)
+    invariant if is_clean { counts_copies(found, frames, holds) }
+    invariant if is_clean {
+      every k in 1..found.size {
+        if likeness.have_same_checksum(frames.new[k - 1], frames.new[k])
+            and found[k - 1] is not none {
+          found[k] is not none
+        }
+      }
+    }
+
+    invariant if is_clean {
+      every k in max(j, 1)..found.size {
+        if likeness.have_same_checksum(frames.new[k - 1], frames.new[k]) and found[k] is not none {
+          found[k - 1] is not none
+        }
+      }
+    }
+
+    if found[j - 1] is none and joins(found[j], frames, matches, j - 1) { found[j - 1] = found[j] }
   }
 
   found
 }
 
+spec fn keeps(before: [Hold?], after: [Hold?]) -> Bool {
+  before.size == after.size and every j, hold in before { hold is none or after[j] == hold }
+}
+
+// Whether new frame j is matched with an exact copy of the hold's drawing.
+fn joins(hold: Hold?, frames: Pairing, matches: Matching, j: Size) -> Bool {
+  matches.of_new[j] is some(m) and is_hold_of(hold, frames.approved, frames.approved[m.approved])
+}
+
 fn hold_of_match(frames: Pairing, holds: [Hold?], i: Size, j: Size) -> Hold? {
+  proved require are_holds_of(holds, frames.approved), j < frames.new.size
+  claim result is none or result == holds[i]
+  claim if result is some(hold) and likeness.have_same_checksum(frames.approved[i], frames.new[j]) {
+    passing.shows_drawing(frames.new[j], hold, frames.approved)
+      or any frame in frames.approved { frame.content is :damaged(_) }
+  }
+
   hold = try holds[i]
   drawing = drawing_of(hold, frames.approved)
   shows_another = is_another_drawing(frames.approved[drawing], frames.approved[i])
@@ -182,11 +308,44 @@ pub fn ScreenTime.timing(self, hold: Hold) -> Timing {
   if @is_cut_off { :cut_off } else { :as_listed }
 }
 
+// Frame k looks like the one before it, and counts toward the same hold.
+pub spec fn continues(new: [Frame], holds: [Hold?], k: Int) -> Bool {
+  0 < k < min(new.size, holds.size)
+    and holds[k] == holds[k - 1]
+    and likeness.of_frames(new[k - 1], new[k]) is not :different
+}
+
+// `time` is the true measure of a whole run of frames, which begins at `start`.
+pub spec fn measures(time: ScreenTime, start: Int, new: [Frame], holds: [Hold?]) -> Bool {
+  end = start + time.frame_count
+  0 <= start < end <= new.size
+    and not continues(new, holds, start)
+    and (every k in start + 1..end { continues(new, holds, k) })
+    and not continues(new, holds, end)
+    and (time.first_skipped is none) == passing.are_consecutive(new, start, end)
+}
+
 // Returns the screen time that each new frame is part of. `holds` has each new frame's hold.
 pub fn screen_times(new: [Frame], holds: [Hold?], matches: Matching) -> List<ScreenTime> {
+  proved require numbers_rise(new), holds.size == new.size
+  claim result.size == new.size
+  claim every j, time in result {
+    any start in 0..=j {
+      j < start + time.frame_count and measures(time, start, new, holds)
+    }
+  }
+
   cut_off = cut_off_frames(holds, matches)
   var times = List<ScreenTime>()
-  for end in 1..=new.size {
+  for end in 1..new.size + 1 {
+    invariant times.size < end and not continues(new, holds, times.size)
+    invariant every k in times.size + 1..end { continues(new, holds, k) }
+    invariant every j, time in times {
+      any start in 0..=j {
+        j < start + time.frame_count and measures(time, start, new, holds)
+      }
+    }
+
     stays = end < new.size
       and holds[end] == holds[end - 1]
       and likeness.of_frames(new[end - 1], new[end]) is not :different
@@ -204,6 +363,8 @@ pub fn screen_times(new: [Frame], holds: [Hold?], matches: Matching) -> List<Scr
 }
 
 fn first_skipped(run: [Frame]) -> FrameNumber? {
+  claim (result is none) == every at in 1..run.size { run[at].number <= run[at - 1].number + 1 }
+
   for at in 1..run.size {
     next = run[at - 1].number + 1
     if run[at].number > next { return next }
