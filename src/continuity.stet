@@ -4,7 +4,7 @@ part proofs/continuity
 
 import ./frame { Frame }
 import ./likeness { Likeness }
-import ./matching { Matching, Order }
+import ./matching { Matching, Neighbor, Order }
 import ./pairing { Pairing }
 import ./passing
 import ./sheet { Hold }
@@ -56,6 +56,45 @@ spec fn respects_holds(entry: Entry, approved: [Frame], holds: [Hold]) -> Bool {
   }
 }
 
+// A repeat is an exact copy of the approved frame that it names. Or it's a copy of none, and looks
+// like that frame or like its match.
+spec fn names_its_source(entry: Entry, entries: [Entry], approved: [Frame], new: [Frame]) -> Bool {
+  :unmatched(added) = entry else return true
+  :repeated(i) = added.reason else return true
+  (some(shown), some(frame)) = (approved.get(i), new.get(added.new)) else return false
+  if pairing.has_copy(approved, frame) { return likeness.have_same_checksum(shown, frame) }
+  likeness.of_frames(shown, frame) is not :different or any other in entries {
+    other is :matched(pair)
+      and pair.approved == i
+      and pair.new < new.size
+      and likeness.of_frames(new[pair.new], frame) is not :different
+  }
+}
+
+// New frame j is an exact copy of a listed frame, and no matched frame plays between the two.
+spec fn extends_hold(
+  j: Int,
+  entries: [Entry],
+  approved: [Frame],
+  new: [Frame],
+  holds: [Hold],
+) -> Bool {
+  any entry in entries {
+    entry is :matched(pair)
+      and pair.approved < approved.size
+      and 0 <= j < new.size
+      and surplus.is_listed(approved[pair.approved], holds)
+      and likeness.have_same_checksum(approved[pair.approved], new[j])
+      and is_next_match(pair, j, entries)
+  }
+}
+
+spec fn is_next_match(pair: Pair, j: Int, entries: [Entry]) -> Bool {
+  not any entry in entries {
+    entry is :matched(other) and min(pair.new, j) < other.new < max(pair.new, j)
+  }
+}
+
 // A pair is called identical exactly when both frames are readable and have the same checksum.
 spec fn respects_checksums(entry: Entry, approved: [Frame], new: [Frame]) -> Bool {
   :matched(pair) = entry else return true
@@ -101,6 +140,15 @@ spec fn new_mentions(entries: [Entry], j: Int) -> Int {
 pub fn check(approved: [Frame], new: [Frame], holds: [Hold]) -> List<Entry> {
   proved require frame.numbers_rise(approved), frame.numbers_rise(new)
   claim every entry in result { respects_holds(entry, approved, holds) }
+  claim every entry in result { names_its_source(entry, result, approved, new) }
+
+  // Nor can a hold be passed off as a repeat of some unlisted frame with the same picture.
+  claim every entry in result {
+    if entry is :unmatched(added) and added.reason is :repeated(_) {
+      not extends_hold(added.new, result, approved, new, holds)
+    }
+  }
+
   claim every entry in result { respects_checksums(entry, approved, new) }
   claim every entry in result {
     entry.is_fault() or is_exact_copy(entry, approved, new, holds)
@@ -121,10 +169,32 @@ pub fn check(approved: [Frame], new: [Frame], holds: [Hold]) -> List<Entry> {
   frames = Pairing.of(approved, new)
   matches = Matching.of(frames)
   approved_holds = surplus.holds_by_frame(approved, holds, matches)
-  reasons = unmatched_reasons(frames, matches, approved_holds)
+  neighbors = matches.neighbors()
+  reasons = unmatched_reasons(frames, matches, neighbors, approved_holds)
   new_holds = surplus.holds_in_new(frames, matches, reasons, approved_holds)
   screen_times = surplus.screen_times(new, new_holds, matches)
   entries = list_entries(frames, matches, reasons, screen_times)
+  proof order_is_kept(entries, matches)
+  prove every entry in entries {
+    if entry is :unmatched(added) and added.reason is :repeated(_) {
+      names_its_source(entry, entries, approved, new)
+        and not extends_hold(added.new, entries, approved, new, holds)
+    }
+  } by {
+    if entry is :unmatched(added) and added.reason is :repeated(i) {
+      repeat_is_accident(
+        entries,
+        frames,
+        holds,
+        matches,
+        approved_holds,
+        neighbors[added.new],
+        added,
+        i,
+      )
+    }
+  }
+
   prove if has_no_fault(entries) {
     passing.is_faithful(approved, new, holds, matches.places())
   } by {
@@ -162,6 +232,21 @@ spec fn records(
   }
 }
 
+// The entries have all of the matches, and no others.
+spec fn lists_matches(entries: [Entry], matches: Matching) -> Bool {
+  (every entry in entries {
+    if entry is :matched(pair) {
+      pair.new < matches.of_new.size
+        and matches.of_new[pair.new] is some(m)
+        and m.approved == pair.approved
+        and m.order == pair.order
+    }
+  })
+    and every j, found in matches.of_new {
+      found is none or any entry in entries { entry is :matched(pair) and pair.new == j }
+    }
+}
+
 // Each unmatched frame is an exact copy in a hold, which was measured at the sheet's length.
 spec fn are_all_intended(
   matches: Matching,
@@ -187,6 +272,7 @@ fn list_entries(
   claim every entry in result { records(entry, frames, matches, reasons, screen_times) }
   claim every i in 0..frames.approved.size { approved_mentions(result, i) == 1 }
   claim every j in 0..frames.new.size { new_mentions(result, j) == 1 }
+  claim lists_matches(result, matches)
   claim if has_no_fault(result) { matches.is_faithful(frames) }
   claim if has_no_fault(result) { are_all_intended(matches, reasons, screen_times) }
 
@@ -240,9 +326,14 @@ fn add_dropped(edit entries: List<Entry>, matches: Matching, start: Size, end: S
   }
 }
 
-fn unmatched_reasons(frames: Pairing, matches: Matching, holds: [Hold?]) -> List<Surplus?> {
-  proved require surplus.are_holds_of(holds, frames.approved), matches.is_of(frames)
-  claim result.size == matches.of_new.size
+fn unmatched_reasons(
+  frames: Pairing,
+  matches: Matching,
+  neighbors: [List<Neighbor>],
+  holds: [Hold?],
+) -> List<Surplus?> {
+  proved require surplus.are_holds_of(holds, frames.approved), neighbors.size == frames.new.size
+  claim result.size == neighbors.size
   claim every reason in result {
     if reason is some(:repeated(i)) { i < holds.size and holds[i] is none }
   }
@@ -255,10 +346,14 @@ fn unmatched_reasons(frames: Pairing, matches: Matching, holds: [Hold?]) -> List
     }
   }
 
+  claim every j, reason in result {
+    if reason is some(:repeated(i)) { surplus.is_accident(frames, holds, neighbors[j], i, j) }
+  }
+
   var reasons = List<Surplus?>()
-  for j, neighbors in matches.neighbors() {
+  for j, beside in neighbors {
     reasons.push(
-      if matches.of_new[j] is none { surplus.explain(frames, holds, neighbors, j) } else { none }
+      if matches.of_new[j] is none { surplus.explain(frames, holds, beside, j) } else { none }
     )
   }
 

@@ -141,16 +141,57 @@ pub fn Neighbor.is_repeated_by(self, frames: Pairing, j: Size) -> Bool {
   }
 }
 
+// The pair is matched, and no matched frame plays between it and new frame j.
+pub spec fn Matching.is_beside(self, pair: Neighbor, j: Int) -> Bool {
+  pair.new < @of_new.size
+    and 0 <= j < @of_new.size
+    and pair.new != j
+    and @of_new[pair.new] is some(m)
+    and m.approved == pair.approved
+    and every k in min(pair.new, j) + 1..max(pair.new, j) { @of_new[k] is none }
+}
+
+pub spec fn Matching.are_neighbors(self, pairs: [Neighbor], j: Int) -> Bool {
+  every pair: Neighbor { pairs.has(pair) == @is_beside(pair, j) }
+}
+
 // For each new frame, gives the nearest matched one before it and the nearest after it, if any.
 pub fn Matching.neighbors(self) -> List<List<Neighbor>> {
+  claim result.size == @of_new.size
+  claim every j, pairs in result { @are_neighbors(pairs, j) }
+
   var found = List.filled(@of_new.size, List<Neighbor>())
   var before: Neighbor? = none, after: Neighbor? = none
   for j, matched in @of_new {
+    invariant found.size == @of_new.size
+    invariant if before is some(pair) {
+      pair.new < j and @of_new[pair.new]?.approved == pair.approved
+    }
+
+    invariant every k in (before?.new else -1) + 1..j { @of_new[k] is none }
+    invariant every k, pairs in found {
+      every pair: Neighbor {
+        pairs.has(pair) == (pair.new < k < j and @is_beside(pair, k))
+      }
+    }
+
     if before is some(neighbor) { found[j].push(neighbor) }
     if matched is some(m) { before = Neighbor { approved: m.approved, new: j } }
   }
 
   for j, matched in reverse @of_new {
+    invariant found.size == @of_new.size
+    invariant if after is some(pair) {
+      j <= pair.new < @of_new.size and @of_new[pair.new]?.approved == pair.approved
+    }
+
+    invariant every k in j..(after?.new else @of_new.size) { @of_new[k] is none }
+    invariant every k, pairs in found {
+      every pair: Neighbor {
+        pairs.has(pair) == ((pair.new < k or j <= k) and @is_beside(pair, k))
+      }
+    }
+
     if after is some(neighbor) { found[j].push(neighbor) }
     if matched is some(m) { after = Neighbor { approved: m.approved, new: j } }
   }

@@ -12,8 +12,16 @@ pub type Pairing {
   pub readonly new: [Frame],
   best: List<Likeness>,  // This has an item for each new frame.
 }
+  claim @best.size == @new.size
+  claim every j, frame in @new { (@best[j] is :identical) == has_copy(@approved, frame) }
+
+pub spec fn has_copy(frames: [Frame], frame: Frame) -> Bool {
+  any other in frames { likeness.have_same_checksum(other, frame) }
+}
 
 pub fn Pairing.of(approved: [Frame], new: [Frame]) -> Pairing {
+  claim identical(result.approved, approved), identical(result.new, new)
+
   checksums = Set.of(approved.filter_map(checksum_of))
   best = List.filled_by(new.size, j => {
     if checksum_of(new[j]) is some(checksum) and checksums.has(checksum) {
@@ -35,6 +43,11 @@ pub fn Pairing.is_copy(self, j: Size) -> Bool { @best[j] is :identical }
 
 // Whether new frame j shows approved frame i, as faithfully as it shows any.
 pub fn Pairing.fits(self, i: Size, j: Size) -> Bool {
+  claim if result { likeness.of_frames(@approved[i], @new[j]) is not :different }
+  claim if has_copy(@approved, @new[j]) {
+    result == likeness.have_same_checksum(@approved[i], @new[j])
+  }
+
   match @best[j] {
     :identical => checksum_of(@approved[i]) == checksum_of(@new[j])
     :alike => likeness.of_frames(@approved[i], @new[j]) is :alike

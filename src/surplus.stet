@@ -88,10 +88,45 @@ pub spec fn are_holds_of(holds: [Hold?], approved: [Frame]) -> Bool {
   }
 }
 
+// New frame j is an exact copy of approved frame i. Or it's a copy of none, and looks like i or
+// like the neighbor that's matched with i.
+pub spec fn shows_again(frames: Pairing, neighbors: [Neighbor], i: Int, j: Int) -> Bool {
+  (some(shown), some(frame)) = (frames.approved.get(i), frames.new.get(j)) else return false
+  if pairing.has_copy(frames.approved, frame) { return likeness.have_same_checksum(shown, frame) }
+  likeness.of_frames(shown, frame) is not :different or any pair in neighbors {
+    pair.approved == i
+      and pair.new < frames.new.size
+      and likeness.of_frames(frames.new[pair.new], frame) is not :different
+  }
+}
+
+// New frame j is an exact copy of the approved frame of this pair.
+pub spec fn copies(frames: Pairing, pair: Neighbor, j: Int) -> Bool {
+  pair.approved < frames.approved.size
+    and 0 <= j < frames.new.size
+    and likeness.have_same_checksum(frames.approved[pair.approved], frames.new[j])
+}
+
+// The frame that's named is really shown again, and new frame j copies no listed frame beside it.
+pub spec fn is_accident(
+  frames: Pairing,
+  holds: [Hold?],
+  neighbors: [Neighbor],
+  i: Int,
+  j: Int,
+) -> Bool {
+  holds.size == frames.approved.size
+    and shows_again(frames, neighbors, i, j)
+    and every pair in neighbors {
+      if copies(frames, pair, j) { holds[pair.approved] is none }
+    }
+}
+
 // Explains new frame j, given the matched frames on either side of it.
 pub fn explain(frames: Pairing, holds: [Hold?], neighbors: [Neighbor], j: Size) -> Surplus {
-  proved require are_holds_of(holds, frames.approved)
+  proved require are_holds_of(holds, frames.approved), j < frames.new.size
   claim if result is :repeated(i) { i < holds.size and holds[i] is none }
+  claim if result is :repeated(i) { is_accident(frames, holds, neighbors, i, j) }
   claim if result is :held(held) {
     holds.has(held.hold)
       and (held.likeness is :identical) == copies_drawing(held, frames.approved, frames.new, j)
@@ -143,6 +178,14 @@ fn copies_another_drawing(frames: Pairing, drawing: Size, j: Size) -> Bool {
 // sides, one that's in a hold gets the benefit of the doubt, and above all in a hold of this
 // drawing.
 fn source(frames: Pairing, holds: [Hold?], neighbors: [Neighbor], j: Size) -> Size? {
+  proved require are_holds_of(holds, frames.approved), j < frames.new.size
+  claim if result is some(i) { shows_again(frames, neighbors, i, j) }
+  claim every pair in neighbors {
+    if copies(frames, pair, j) and holds[pair.approved] is not none {
+      result is some(i) and holds[i] is not none
+    }
+  }
+
   repeated = neighbors.filter(neighbor => neighbor.is_repeated_by(frames, j))
   held = repeated.first_where(neighbor => {
     is_hold_of(holds[neighbor.approved], frames.approved, frames.new[j])

@@ -38,3 +38,40 @@ proof fn run_is_timed(
     prove passing.is_over(hold, start + time.frame_count, approved, new, holds)
   }
 }
+
+proof fn order_is_kept(entries: [Entry], matches: Matching) {
+  require lists_matches(entries, matches)
+  claim every first in entries {
+    every second in entries { keep_order(first, second) }
+  }
+}
+
+proof fn repeat_is_accident(
+  entries: [Entry],
+  frames: Pairing,
+  holds: [Hold],
+  matches: Matching,
+  approved_holds: [Hold?],
+  neighbors: [Neighbor],
+  added: Unmatched,
+  i: Size,
+) {
+  require matches.is_of(frames), lists_matches(entries, matches)
+  require added.new < frames.new.size,
+    matches.of_new[added.new] is none,
+    added.reason == :repeated(i)
+  require matches.are_neighbors(neighbors, added.new)
+  require surplus.is_accident(frames, approved_holds, neighbors, i, added.new)
+  require every at, frame in frames.approved {
+    if surplus.is_listed(frame, holds) { approved_holds[at] is not none }
+  }
+
+  claim names_its_source(:unmatched(added), entries, frames.approved, frames.new)
+  claim not extends_hold(added.new, entries, frames.approved, frames.new, holds)
+
+  prove every entry in entries {
+    if entry is :matched(pair) and is_next_match(pair, added.new, entries) {
+      matches.is_beside(Neighbor { approved: pair.approved, new: pair.new }, added.new)
+    }
+  }
+}
