@@ -370,12 +370,16 @@ pub spec fn measures(time: ScreenTime, start: Int, new: [Frame], holds: [Hold?])
 
 // Returns the screen time that each new frame is part of. `holds` has each new frame's hold.
 pub fn screen_times(new: [Frame], holds: [Hold?], matches: Matching) -> List<ScreenTime> {
-  proved require numbers_rise(new), holds.size == new.size
+  proved require numbers_rise(new), holds.size == new.size, matches.of_new.size == new.size
   claim result.size == new.size
   claim every j, time in result {
     any start in 0..=j {
       j < start + time.frame_count and measures(time, start, new, holds)
     }
+  }
+
+  claim every j, time in result {
+    holds[j] is none or time.is_cut_off == not is_joined(j, holds, matches)
   }
 
   cut_off = cut_off_frames(holds, matches)
@@ -389,16 +393,29 @@ pub fn screen_times(new: [Frame], holds: [Hold?], matches: Matching) -> List<Scr
       }
     }
 
+    invariant every j, time in times {
+      holds[j] is none or time.is_cut_off == not is_joined(j, holds, matches)
+    }
+
     stays = end < new.size
       and holds[end] == holds[end - 1]
       and likeness.of_frames(new[end - 1], new[end]) is not :different
     if stays { continue }
 
+    prove every k in times.size + 1..end {
+      is_joined(k, holds, matches) == is_joined(k - 1, holds, matches)
+    }
+
+    prove every k in times.size..end {
+      holds[k] == holds[times.size]
+        and is_joined(k, holds, matches) == is_joined(times.size, holds, matches)
+    }
+
     run = new[times.size..end]
     times.grow_to(end, ScreenTime {
       frame_count: run.size,
       first_skipped: first_skipped(run),
-      is_cut_off: cut_off.has(end - 1),
+      is_cut_off: cut_off[end - 1],
     })
   }
 
@@ -416,16 +433,69 @@ fn first_skipped(run: [Frame]) -> FrameNumber? {
   none
 }
 
-// Returns the added frames that another drawing parts from the matched frames of their hold. A
-// frame that's neither matched nor in a hold doesn't part them, since it's a fault by itself.
-fn cut_off_frames(holds: [Hold?], matches: Matching) -> Set<Int> {
-  playing = List
-    .filled_by(holds.size, j => j)
-    .filter(j => matches.of_new[j] is not none or holds[j] is not none)
-  var found = Set<Int>()
-  for stretch in playing.chunks_by(j => holds[j]) {
-    if stretch.all(j => matches.of_new[j] is none) { found.extend(stretch) }
+// Frame k parts a hold's frames if it's matched or held, and doesn't count toward that hold. Any
+// other frame is a fault by itself.
+spec fn parts(k: Int, hold: Hold?, holds: [Hold?], matches: Matching) -> Bool {
+  0 <= k < min(holds.size, matches.of_new.size)
+    and holds[k] != hold
+    and (holds[k] is not none or matches.of_new[k] is not none)
+}
+
+// Nothing parts new frame j from some matched frame of its hold.
+pub spec fn is_joined(j: Int, holds: [Hold?], matches: Matching) -> Bool {
+  0 <= j < holds.size and any k, found in matches.of_new {
+    found is not none
+      and every at in min(j, k)..=max(j, k) { not parts(at, holds[j], holds, matches) }
+  }
+}
+
+// Says of each frame in a hold whether another drawing parts it from that hold's matched frames.
+fn cut_off_frames(holds: [Hold?], matches: Matching) -> List<Bool> {
+  proved require holds.size == matches.of_new.size
+  claim result.size == holds.size
+  claim every j, is_cut_off in result {
+    holds[j] is none or is_cut_off == not is_joined(j, holds, matches)
   }
 
+  var found = List<Bool>(), current: Hold? = none, anchor: Size? = none
+  for j, hold in holds {
+    invariant found.size <= j
+    invariant found.size == 0 or (found.size < j and holds[found.size] == current)
+    invariant every k in found.size..j { not parts(k, current, holds, matches) }
+    invariant every k in 0..found.size {
+      matches.of_new[k] is none or any at in k..found.size { parts(at, current, holds, matches) }
+    }
+
+    invariant current is none or (found.size < j and holds[found.size] == current)
+    invariant found.size == 0 or current is not none or anchor is not none
+    invariant if anchor is some(k) {
+      found.size <= k < j and matches.of_new[k] is not none
+    } else {
+      every k in found.size..j { matches.of_new[k] is none }
+    }
+
+    invariant every k, is_cut_off in found {
+      holds[k] is none or is_cut_off == not is_joined(k, holds, matches)
+    }
+
+    is_matched = matches.of_new[j] is not none
+    if hold != current and (is_matched or hold is not none) {
+      prove parts(j, current, holds, matches)
+      prove every k in found.size..j {
+        holds[k] is none or (anchor is none) == not is_joined(k, holds, matches)
+      }
+
+      found.grow_to(j, anchor is none)
+      (current, anchor) = (hold, none)
+    }
+
+    if is_matched { anchor = j }
+  }
+
+  prove every k in found.size..holds.size {
+    holds[k] is none or (anchor is none) == not is_joined(k, holds, matches)
+  }
+
+  found.grow_to(holds.size, anchor is none)
   found
 }
