@@ -1,12 +1,12 @@
 // Gives the verdict on every frame of both deliveries. Frames are named by their positions.
 
-part proofs/continuity
+part proofs/continuity, proofs/turns
 
 import ./frame { Frame }
 import ./likeness { Likeness }
 import ./matching { Matching, Neighbor, Order }
 import ./pairing { Pairing }
-import ./passing
+import ./passing { turn }
 import ./sheet { Hold }
 import ./surplus { ScreenTime, Surplus }
 
@@ -199,9 +199,23 @@ pub fn check(approved: [Frame], new: [Frame], holds: [Hold]) -> List<Entry> {
     passing.is_faithful(approved, new, holds, matches.places())
   } by {
     prove surplus.only_adds_copies(frames, matches, reasons, approved_holds)
+    prove every j, found in matches.of_new { shares_turn(j, new, matches) } by {
+      if found is none {
+        joined_frame_shares_turn(frames, matches, approved_holds, new_holds, j)
+      }
+    }
+
+    prove every j, found in matches.of_new { found is none or matches.places().has(j) }
+    prove adds_no_turn(frames, matches)
+    turns_are_kept(frames, matches, approved_holds, neighbors, reasons)
+    prove passing.plays_in_order(approved, new, matches.places())
+    prove passing.keeps_turns(approved, new, matches.places())
+    prove surplus.are_in_place(new_holds, new, approved)
     prove every j, found in matches.of_new {
       if found is none and reasons[j] is some(:held(held)) {
-        passing.is_timed(held.hold, j, approved, new, holds)
+        holds.has(held.hold)
+          and passing.belongs(j, held.hold, approved, new)
+          and passing.is_timed(held.hold, j, approved, new, holds)
       }
     } by {
       run_is_timed(frames, holds, approved_holds, new_holds, screen_times[j], j)
@@ -348,6 +362,12 @@ fn unmatched_reasons(
 
   claim every j, reason in result {
     if reason is some(:repeated(i)) { surplus.is_accident(frames, holds, neighbors[j], i, j) }
+  }
+
+  claim every j, reason in result {
+    if reason is some(:held(held)) {
+      surplus.follows_neighbor(frames, holds, neighbors[j], held.hold, j)
+    }
   }
 
   var reasons = List<Surplus?>()

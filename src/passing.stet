@@ -24,6 +24,31 @@ pub spec fn shows_drawing(frame: Frame, hold: Hold, approved: [Frame]) -> Bool {
   drawing(hold, approved) is some(i) and have_same_checksum(approved[i], frame)
 }
 
+// A turn is a run of exact copies. This counts the turns that end before the frame at `at`.
+pub spec fn turn(frames: [Frame], at: Int) -> Int {
+  if at <= 0 or at >= frames.size { return 0 }
+  turn(frames, at - 1) + Int(not have_same_checksum(frames[at - 1], frames[at]))
+}
+
+// No drawing is cut in between the approved ones.
+pub spec fn keeps_turns(approved: [Frame], new: [Frame], places: [Size]) -> Bool {
+  every i, j in places { turn(new, j) == turn(approved, i) }
+}
+
+// The hold covers a frame of this turn of the approved delivery.
+pub spec fn covers_turn(hold: Hold, wanted: Int, approved: [Frame]) -> Bool {
+  any i, frame in approved {
+    hold.first <= frame.number <= hold.last and turn(approved, i) == wanted
+  }
+}
+
+// New frame j shows the hold's drawing, at the point of the shot where the sheet puts the hold.
+pub spec fn belongs(j: Int, hold: Hold, approved: [Frame], new: [Frame]) -> Bool {
+  new.get(j) is some(frame)
+    and shows_drawing(frame, hold, approved)
+    and covers_turn(hold, turn(new, j), approved)
+}
+
 // The frames from `start` up to `end` skip no number.
 pub spec fn are_consecutive(frames: [Frame], start: Int, end: Int) -> Bool {
   0 <= start < end <= frames.size
@@ -37,11 +62,11 @@ pub spec fn fills(hold: Hold, start: Int, approved: [Frame], new: [Frame]) -> Bo
     and every k in start..end { shows_drawing(new[k], hold, approved) }
 }
 
-// The hold's drawing isn't on new frame k, unless another hold on the sheet is of that drawing too.
+// The hold's drawing isn't on new frame k, unless that belongs to another hold on the sheet.
 pub spec fn is_over(hold: Hold, k: Int, approved: [Frame], new: [Frame], holds: [Hold]) -> Bool {
   frame = new.get(k) else return true
   not shows_drawing(frame, hold, approved)
-    or any other in holds { other != hold and shows_drawing(frame, other, approved) }
+    or any other in holds { other != hold and belongs(k, other, approved, new) }
 }
 
 // New frame j is part of a run of the hold's drawing that's just as long as the sheet says.
@@ -57,7 +82,11 @@ pub spec fn is_timed(hold: Hold, j: Int, approved: [Frame], new: [Frame], holds:
 
 // The new delivery is the approved one, apart from holds that are lengthened as the sheet says.
 pub spec fn is_faithful(approved: [Frame], new: [Frame], holds: [Hold], places: [Size]) -> Bool {
-  plays_in_order(approved, new, places) and every j in 0..new.size {
-    places.has(j) or any hold in holds { is_timed(hold, j, approved, new, holds) }
-  }
+  plays_in_order(approved, new, places)
+    and keeps_turns(approved, new, places)
+    and every j in 0..new.size {
+      places.has(j) or any hold in holds {
+        belongs(j, hold, approved, new) and is_timed(hold, j, approved, new, holds)
+      }
+    }
 }

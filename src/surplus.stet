@@ -5,7 +5,7 @@ import ./frame_number { FrameNumber }
 import ./likeness { Likeness }
 import ./matching { Matching, Neighbor }
 import ./pairing { Pairing }
-import ./passing
+import ./passing { turn }
 import ./sheet { Hold }
 
 // `drawing` is the position of the hold's first approved frame, and `likeness` compares the new
@@ -36,11 +36,19 @@ pub spec fn copies_drawing(held: Held, approved: [Frame], new: [Frame], j: Int) 
     and likeness.have_same_checksum(approved[held.drawing], new[j])
 }
 
+// Each of these frames is in a turn that its hold covers.
+pub spec fn are_in_place(holds: [Hold?], frames: [Frame], approved: [Frame]) -> Bool {
+  every at, listed in holds {
+    if listed is some(hold) { passing.covers_turn(hold, turn(frames, at), approved) }
+  }
+}
+
 // Returns the hold that each approved frame is part of. Where holds overlap, that's the one that
 // starts last. A hold also takes in the exact copies that play just before or after it, since
 // nothing can tell which of those a new frame repeats. It takes copies of its own drawing even from
 // a hold of another.
 pub fn holds_by_frame(approved: [Frame], holds: [Hold], matches: Matching) -> List<Hold?> {
+  proved require matches.of_approved.size == approved.size
   claim result.size == approved.size
   claim every i, frame in approved {
     if is_listed(frame, holds) { result[i] is not none }
@@ -50,6 +58,8 @@ pub fn holds_by_frame(approved: [Frame], holds: [Hold], matches: Matching) -> Li
     if listed is some(hold) { holds.has(hold) and has_drawing(hold, approved) }
   }
 
+  claim if not matches.of_approved.has(none) { are_in_place(result, approved, approved) }
+
   var found: List<Hold?> = approved.map(frame => {
     holds.filter(hold => hold.covers(frame.number)).max_by(hold => hold.first)
   })
@@ -57,10 +67,23 @@ pub fn holds_by_frame(approved: [Frame], holds: [Hold], matches: Matching) -> Li
   playing = List
     .filled_by(approved.size, i => i)
     .filter(i => matches.of_approved[i] is not none or found[i] is not none)
+  spec is_whole = not matches.of_approved.has(none)
+  prove if is_whole {
+    playing.size == approved.size and every at, i in playing { i == at }
+  }
+
   for order in [playing, playing.reversed()] {
+    invariant if is_whole { are_in_place(found, approved, approved) }
+
     for at in 1..order.size {
+      invariant if is_whole { are_in_place(found, approved, approved) }
+
       (from, to) = (order[at - 1], order[at])
       if not is_copy(approved[from], approved[to]) { continue }
+      prove if is_whole {
+        (from - to).abs() == 1 and turn(approved, from) == turn(approved, to)
+      }
+
       takes_over = is_hold_of(found[from], approved, approved[to])
         and not is_hold_of(found[to], approved, approved[to])
       if found[to] is none or takes_over { found[to] = found[from] }
@@ -122,11 +145,25 @@ pub spec fn is_accident(
     }
 }
 
+// If new frame j is an exact copy of any neighbor, one that it copies is in this hold.
+pub spec fn follows_neighbor(
+  frames: Pairing,
+  holds: [Hold?],
+  neighbors: [Neighbor],
+  hold: Hold,
+  j: Int,
+) -> Bool {
+  holds.size == frames.approved.size
+    and ((every pair in neighbors { not copies(frames, pair, j) })
+      or any pair in neighbors { copies(frames, pair, j) and holds[pair.approved] == hold })
+}
+
 // Explains new frame j, given the matched frames on either side of it.
 pub fn explain(frames: Pairing, holds: [Hold?], neighbors: [Neighbor], j: Size) -> Surplus {
   proved require are_holds_of(holds, frames.approved), j < frames.new.size
   claim if result is :repeated(i) { i < holds.size and holds[i] is none }
   claim if result is :repeated(i) { is_accident(frames, holds, neighbors, i, j) }
+  claim if result is :held(held) { follows_neighbor(frames, holds, neighbors, held.hold, j) }
   claim if result is :held(held) {
     holds.has(held.hold)
       and (held.likeness is :identical) == copies_drawing(held, frames.approved, frames.new, j)
@@ -186,6 +223,10 @@ fn source(frames: Pairing, holds: [Hold?], neighbors: [Neighbor], j: Size) -> Si
     }
   }
 
+  claim if any pair in neighbors { copies(frames, pair, j) } {
+    any pair in neighbors { copies(frames, pair, j) and result == pair.approved }
+  }
+
   repeated = neighbors.filter(neighbor => neighbor.is_repeated_by(frames, j))
   held = repeated.first_where(neighbor => {
     is_hold_of(holds[neighbor.approved], frames.approved, frames.new[j])
@@ -241,6 +282,18 @@ pub spec fn leaves_no_copy(counted: [Hold?], new: [Frame]) -> Bool {
   }
 }
 
+// Each matched frame has kept its turn, and each held one is in a turn that its hold covers.
+pub spec fn starts_in_place(frames: Pairing, matches: Matching, reasons: [Surplus?]) -> Bool {
+  reasons.size == matches.of_new.size and every j, found in matches.of_new {
+    if found is some(m) {
+      turn(frames.new, j) == turn(frames.approved, m.approved)
+    } else {
+      reasons[j] is some(:held(held))
+        and passing.covers_turn(held.hold, turn(frames.new, j), frames.approved)
+    }
+  }
+}
+
 // Returns the hold whose length each new frame counts toward. `holds` has each approved frame's.
 pub fn holds_in_new(
   frames: Pairing,
@@ -250,16 +303,19 @@ pub fn holds_in_new(
 ) -> List<Hold?> {
   proved require are_holds_of(holds, frames.approved)
   proved require matches.is_of(frames), reasons.size == frames.new.size
+  spec is_clean = only_adds_copies(frames, matches, reasons, holds)
+  spec is_placed = is_clean
+    and starts_in_place(frames, matches, reasons)
+    and are_in_place(holds, frames.approved, frames.approved)
   claim result.size == reasons.size
-  claim if only_adds_copies(frames, matches, reasons, holds) {
-    counts_copies(result, frames, holds)
-  }
+  claim if is_placed { are_in_place(result, frames.new, frames.approved) }
+  claim if is_clean { counts_copies(result, frames, holds) }
 
   claim every j, reason in reasons {
     if matches.of_new[j] is none and reason is some(:held(held)) { result[j] == held.hold }
   }
 
-  claim if only_adds_copies(frames, matches, reasons, holds) { leaves_no_copy(result, frames.new) }
+  claim if is_clean { leaves_no_copy(result, frames.new) }
 
   var found: List<Hold?> = List.filled_by(reasons.size, j => {
     if matches.of_new[j] is some(m) { return hold_of_match(frames, holds, m.approved, j) }
@@ -267,7 +323,6 @@ pub fn holds_in_new(
   })
 
   // A copy of the drawing counts too if a drop or a move leaves it beside the hold.
-  spec is_clean = only_adds_copies(frames, matches, reasons, holds)
   spec own = found
   prove if is_clean {
     every i, frame in frames.approved {
@@ -277,6 +332,7 @@ pub fn holds_in_new(
 
   for j in 1..found.size {
     invariant keeps(own, found)
+    invariant if is_placed { are_in_place(found, frames.new, frames.approved) }
     invariant if is_clean { counts_copies(found, frames, holds) }
     invariant if is_clean {
       every k in 1..min(j, found.size) {
@@ -292,6 +348,7 @@ pub fn holds_in_new(
 
   for j in reverse 1..found.size {
     invariant keeps(own, found)
+    invariant if is_placed { are_in_place(found, frames.new, frames.approved) }
     invariant if is_clean { counts_copies(found, frames, holds) }
     invariant if is_clean {
       every k in 1..found.size {
@@ -435,7 +492,7 @@ fn first_skipped(run: [Frame]) -> FrameNumber? {
 
 // Frame k parts a hold's frames if it's matched or held, and doesn't count toward that hold. Any
 // other frame is a fault by itself.
-spec fn parts(k: Int, hold: Hold?, holds: [Hold?], matches: Matching) -> Bool {
+pub spec fn parts(k: Int, hold: Hold?, holds: [Hold?], matches: Matching) -> Bool {
   0 <= k < min(holds.size, matches.of_new.size)
     and holds[k] != hold
     and (holds[k] is not none or matches.of_new[k] is not none)

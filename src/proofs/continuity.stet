@@ -15,6 +15,7 @@ proof fn run_is_timed(
 
   require surplus.counts_copies(new_holds, frames, approved_holds)
   require surplus.leaves_no_copy(new_holds, frames.new)
+  require surplus.are_in_place(new_holds, frames.new, frames.approved)
   require 0 <= j < new_holds.size
   require any start in 0..=j {
     j < start + time.frame_count and surplus.measures(time, start, frames.new, new_holds)
