@@ -1,12 +1,13 @@
 // Gives the verdict on every frame of both deliveries. Frames are named by their positions.
 
-part proofs/continuity, proofs/turns
+part proofs/continuity
 
+import ./evidence { Evidence }
 import ./frame { Frame }
 import ./likeness { Likeness }
 import ./matching { Matching, Neighbor, Order }
-import ./pairing { Pairing }
-import ./passing { turn }
+import ./pairing
+import ./passing
 import ./sheet { Hold }
 import ./surplus { ScreenTime, Surplus }
 
@@ -71,21 +72,22 @@ spec fn names_its_source(entry: Entry, entries: [Entry], approved: [Frame], new:
   }
 }
 
-// New frame j is an exact copy of a listed frame, and no matched frame plays between the two.
-spec fn extends_hold(
-  j: Int,
+// A frame is called a repeat, though it's an exact copy of a listed frame that's matched next to
+// it.
+spec fn hides_hold(
+  entry: Entry,
   entries: [Entry],
   approved: [Frame],
   new: [Frame],
   holds: [Hold],
 ) -> Bool {
-  any entry in entries {
-    entry is :matched(pair)
+  :unmatched(added) = entry else return false
+  added.reason is :repeated(_) and added.new < new.size and any other in entries {
+    other is :matched(pair)
       and pair.approved < approved.size
-      and 0 <= j < new.size
       and surplus.is_listed(approved[pair.approved], holds)
-      and likeness.have_same_checksum(approved[pair.approved], new[j])
-      and is_next_match(pair, j, entries)
+      and likeness.have_same_checksum(approved[pair.approved], new[added.new])
+      and is_next_match(pair, added.new, entries)
   }
 }
 
@@ -143,12 +145,7 @@ pub fn check(approved: [Frame], new: [Frame], holds: [Hold]) -> List<Entry> {
   claim every entry in result { names_its_source(entry, result, approved, new) }
 
   // Nor can a hold be passed off as a repeat of some unlisted frame with the same picture.
-  claim every entry in result {
-    if entry is :unmatched(added) and added.reason is :repeated(_) {
-      not extends_hold(added.new, result, approved, new, holds)
-    }
-  }
-
+  claim every entry in result { not hides_hold(entry, result, approved, new, holds) }
   claim every entry in result { respects_checksums(entry, approved, new) }
   claim every entry in result {
     entry.is_fault() or is_exact_copy(entry, approved, new, holds)
@@ -166,83 +163,37 @@ pub fn check(approved: [Frame], new: [Frame], holds: [Hold]) -> List<Entry> {
     any places: List<Size> { passing.is_faithful(approved, new, holds, places) }
   }
 
-  frames = Pairing.of(approved, new)
-  matches = Matching.of(frames)
-  approved_holds = surplus.holds_by_frame(approved, holds, matches)
-  neighbors = matches.neighbors()
-  reasons = unmatched_reasons(frames, matches, neighbors, approved_holds)
-  new_holds = surplus.holds_in_new(frames, matches, reasons, approved_holds)
-  screen_times = surplus.screen_times(new, new_holds, matches)
-  entries = list_entries(frames, matches, reasons, screen_times)
-  proof order_is_kept(entries, matches)
+  facts = Evidence.of(approved, new, holds)
+  entries = list_entries(facts)
+  proof order_is_kept(entries, facts.matches)
   prove every entry in entries {
-    if entry is :unmatched(added) and added.reason is :repeated(_) {
-      names_its_source(entry, entries, approved, new)
-        and not extends_hold(added.new, entries, approved, new, holds)
-    }
+    names_its_source(entry, entries, approved, new)
+      and not hides_hold(entry, entries, approved, new, holds)
   } by {
-    if entry is :unmatched(added) and added.reason is :repeated(i) {
-      repeat_is_accident(
-        entries,
-        frames,
-        holds,
-        matches,
-        approved_holds,
-        neighbors[added.new],
-        added,
-        i,
-      )
-    }
+    repeat_is_accident(entry, entries, facts)
   }
 
   prove if has_no_fault(entries) {
-    passing.is_faithful(approved, new, holds, matches.places())
+    passing.is_faithful(approved, new, holds, facts.matches.places())
   } by {
-    prove surplus.only_adds_copies(frames, matches, reasons, approved_holds)
-    prove every j, found in matches.of_new { shares_turn(j, new, matches) } by {
-      if found is none {
-        joined_frame_shares_turn(frames, matches, approved_holds, new_holds, j)
-      }
-    }
-
-    prove every j, found in matches.of_new { found is none or matches.places().has(j) }
-    prove adds_no_turn(frames, matches)
-    turns_are_kept(frames, matches, approved_holds, neighbors, reasons)
-    prove passing.plays_in_order(approved, new, matches.places())
-    prove passing.keeps_turns(approved, new, matches.places())
-    prove surplus.are_in_place(new_holds, new, approved)
-    prove every j, found in matches.of_new {
-      if found is none and reasons[j] is some(:held(held)) {
-        holds.has(held.hold)
-          and passing.belongs(j, held.hold, approved, new)
-          and passing.is_timed(held.hold, j, approved, new, holds)
-      }
-    } by {
-      run_is_timed(frames, holds, approved_holds, new_holds, screen_times[j], j)
-    }
+    evidence.clean_is_faithful(facts)
   }
 
   entries
 }
 
 // The entry says just what was found out about its frames.
-spec fn records(
-  entry: Entry,
-  frames: Pairing,
-  matches: Matching,
-  reasons: [Surplus?],
-  screen_times: [ScreenTime],
-) -> Bool {
+spec fn records(entry: Entry, facts: Evidence) -> Bool {
+  (approved, new, matches) = (facts.frames.approved, facts.frames.new, facts.matches)
   match entry {
-    :matched(pair) => pair.new < matches.of_new.size
+    :matched(pair) => respects_checksums(entry, approved, new)
       and matches.of_new[pair.new] is some(m)
       and (m.approved, m.order) == (pair.approved, pair.order)
-      and respects_checksums(entry, frames.approved, frames.new)
-    :dropped(i) => i < matches.of_approved.size and matches.of_approved[i] is none
-    :unmatched(frame) => frame.new < min(matches.of_new.size, min(reasons.size, screen_times.size))
+    :dropped(i) => i < approved.size and matches.of_approved[i] is none
+    :unmatched(frame) => frame.new < new.size
       and matches.of_new[frame.new] is none
-      and reasons[frame.new] == frame.reason
-      and screen_times[frame.new] == frame.screen_time
+      and facts.reasons[frame.new] == frame.reason
+      and facts.screen_times[frame.new] == frame.screen_time
   }
 }
 
@@ -261,40 +212,19 @@ spec fn lists_matches(entries: [Entry], matches: Matching) -> Bool {
     }
 }
 
-// Each unmatched frame is an exact copy in a hold, which was measured at the sheet's length.
-spec fn are_all_intended(
-  matches: Matching,
-  reasons: [Surplus?],
-  screen_times: [ScreenTime],
-) -> Bool {
-  every j, found in matches.of_new {
-    found is not none
-      or (j < min(reasons.size, screen_times.size)
-        and reasons[j] is some(:held(held))
-        and held.likeness is :identical
-        and screen_times[j].timing(held.hold) is :as_listed)
-  }
-}
+fn list_entries(facts: Evidence) -> List<Entry> {
+  claim every entry in result { records(entry, facts) }
+  claim every i in 0..facts.frames.approved.size { approved_mentions(result, i) == 1 }
+  claim every j in 0..facts.frames.new.size { new_mentions(result, j) == 1 }
+  claim lists_matches(result, facts.matches)
+  claim if has_no_fault(result) { facts.is_clean() }
 
-fn list_entries(
-  frames: Pairing,
-  matches: Matching,
-  reasons: [Surplus?],
-  screen_times: [ScreenTime],
-) -> List<Entry> {
-  proved require matches.is_of(frames)
-  claim every entry in result { records(entry, frames, matches, reasons, screen_times) }
-  claim every i in 0..frames.approved.size { approved_mentions(result, i) == 1 }
-  claim every j in 0..frames.new.size { new_mentions(result, j) == 1 }
-  claim lists_matches(result, matches)
-  claim if has_no_fault(result) { matches.is_faithful(frames) }
-  claim if has_no_fault(result) { are_all_intended(matches, reasons, screen_times) }
-
-  (approved, new) = (frames.approved, frames.new)
+  (approved, new) = (facts.frames.approved, facts.frames.new)
+  matches = facts.matches
   var entries = List<Entry>(), passed: Size = 0
   for j, found in matches.of_new {
     invariant passed <= approved.size
-    invariant every entry in entries { records(entry, frames, matches, reasons, screen_times) }
+    invariant every entry in entries { records(entry, facts) }
     invariant every k in 0..new.size { new_mentions(entries, k) == Int(k < j) }
     invariant every i, partner in matches.of_approved {
       approved_mentions(entries, i) == Int(if partner is some(k) { k < j } else { i < passed })
@@ -314,8 +244,8 @@ fn list_entries(
         order: m.order,
       }))
     } else {
-      reason = reasons[j] else panic("each unmatched frame has a reason")
-      entries.push(:unmatched(Unmatched { new: j, reason, screen_time: screen_times[j] }))
+      reason = facts.reasons[j] else panic("each unmatched frame has a reason")
+      entries.push(:unmatched(Unmatched { new: j, reason, screen_time: facts.screen_times[j] }))
     }
   }
 
@@ -338,44 +268,4 @@ fn add_dropped(edit entries: List<Entry>, matches: Matching, start: Size, end: S
   for i in start..end {
     if matches.of_approved[i] is none { entries.push(:dropped(i)) }
   }
-}
-
-fn unmatched_reasons(
-  frames: Pairing,
-  matches: Matching,
-  neighbors: [List<Neighbor>],
-  holds: [Hold?],
-) -> List<Surplus?> {
-  proved require surplus.are_holds_of(holds, frames.approved), neighbors.size == frames.new.size
-  claim result.size == neighbors.size
-  claim every reason in result {
-    if reason is some(:repeated(i)) { i < holds.size and holds[i] is none }
-  }
-
-  claim every j, reason in result {
-    if reason is some(:held(held)) and held.likeness is :identical {
-      holds.has(held.hold)
-        and surplus.copies_drawing(held, frames.approved, frames.new, j)
-        and passing.shows_drawing(frames.new[j], held.hold, frames.approved)
-    }
-  }
-
-  claim every j, reason in result {
-    if reason is some(:repeated(i)) { surplus.is_accident(frames, holds, neighbors[j], i, j) }
-  }
-
-  claim every j, reason in result {
-    if reason is some(:held(held)) {
-      surplus.follows_neighbor(frames, holds, neighbors[j], held.hold, j)
-    }
-  }
-
-  var reasons = List<Surplus?>()
-  for j, beside in neighbors {
-    reasons.push(
-      if matches.of_new[j] is none { surplus.explain(frames, holds, beside, j) } else { none }
-    )
-  }
-
-  reasons
 }

@@ -43,22 +43,31 @@ pub spec fn are_in_place(holds: [Hold?], frames: [Frame], approved: [Frame]) -> 
   }
 }
 
+// Every listed frame has a hold, and every hold is from the sheet. If nothing is dropped, a hold
+// stays within the turns that it covers.
+pub spec fn follows_sheet(
+  found: [Hold?],
+  approved: [Frame],
+  holds: [Hold],
+  matches: Matching,
+) -> Bool {
+  are_holds_of(found, approved)
+    and (every i, frame in approved {
+      if is_listed(frame, holds) { found[i] is not none }
+    })
+    and (every listed in found {
+      if listed is some(hold) { holds.has(hold) }
+    })
+    and (matches.of_approved.has(none) or are_in_place(found, approved, approved))
+}
+
 // Returns the hold that each approved frame is part of. Where holds overlap, that's the one that
 // starts last. A hold also takes in the exact copies that play just before or after it, since
 // nothing can tell which of those a new frame repeats. It takes copies of its own drawing even from
 // a hold of another.
 pub fn holds_by_frame(approved: [Frame], holds: [Hold], matches: Matching) -> List<Hold?> {
-  proved require matches.of_approved.size == approved.size
-  claim result.size == approved.size
-  claim every i, frame in approved {
-    if is_listed(frame, holds) { result[i] is not none }
-  }
-
-  claim every listed in result {
-    if listed is some(hold) { holds.has(hold) and has_drawing(hold, approved) }
-  }
-
-  claim if not matches.of_approved.has(none) { are_in_place(result, approved, approved) }
+  proved require numbers_rise(approved), matches.of_approved.size == approved.size
+  claim follows_sheet(result, approved, holds, matches)
 
   var found: List<Hold?> = approved.map(frame => {
     holds.filter(hold => hold.covers(frame.number)).max_by(hold => hold.first)
@@ -158,21 +167,30 @@ pub spec fn follows_neighbor(
       or any pair in neighbors { copies(frames, pair, j) and holds[pair.approved] == hold })
 }
 
+// What each reason says of new frame j.
+pub spec fn explains(
+  reason: Surplus,
+  frames: Pairing,
+  holds: [Hold?],
+  neighbors: [Neighbor],
+  j: Int,
+) -> Bool {
+  frame = frames.new.get(j) else return false
+  match reason {
+    :repeated(i) =>
+      i < holds.size and holds[i] is none and is_accident(frames, holds, neighbors, i, j)
+    :held(held) => holds.has(held.hold)
+      and follows_neighbor(frames, holds, neighbors, held.hold, j)
+      and (held.likeness is :identical) == copies_drawing(held, frames.approved, frames.new, j)
+      and (held.likeness is :identical) == passing.shows_drawing(frame, held.hold, frames.approved)
+    :stray(_) | :extra => true
+  }
+}
+
 // Explains new frame j, given the matched frames on either side of it.
 pub fn explain(frames: Pairing, holds: [Hold?], neighbors: [Neighbor], j: Size) -> Surplus {
   proved require are_holds_of(holds, frames.approved), j < frames.new.size
-  claim if result is :repeated(i) { i < holds.size and holds[i] is none }
-  claim if result is :repeated(i) { is_accident(frames, holds, neighbors, i, j) }
-  claim if result is :held(held) { follows_neighbor(frames, holds, neighbors, held.hold, j) }
-  claim if result is :held(held) {
-    holds.has(held.hold)
-      and (held.likeness is :identical) == copies_drawing(held, frames.approved, frames.new, j)
-  }
-
-  claim if result is :held(held) {
-    (held.likeness is :identical)
-      == passing.shows_drawing(frames.new[j], held.hold, frames.approved)
-  }
+  claim explains(result, frames, holds, neighbors, j)
 
   i = source(frames, holds, neighbors, j) else return :extra
   hold = holds[i] else return :repeated(i)
@@ -294,6 +312,29 @@ pub spec fn starts_in_place(frames: Pairing, matches: Matching, reasons: [Surplu
   }
 }
 
+// A held frame counts toward its hold. The rest is only said of a delivery that could pass.
+pub spec fn are_counted(
+  counted: [Hold?],
+  frames: Pairing,
+  matches: Matching,
+  reasons: [Surplus?],
+  holds: [Hold?],
+) -> Bool {
+  counted.size == reasons.size == matches.of_new.size
+    and (every j, reason in reasons {
+      if matches.of_new[j] is none and reason is some(:held(held)) { counted[j] == held.hold }
+    })
+    and if only_adds_copies(frames, matches, reasons, holds) {
+      is_placed = starts_in_place(frames, matches, reasons)
+        and are_in_place(holds, frames.approved, frames.approved)
+      counts_copies(counted, frames, holds)
+        and leaves_no_copy(counted, frames.new)
+        and (not is_placed or are_in_place(counted, frames.new, frames.approved))
+    } else {
+      true
+    }
+}
+
 // Returns the hold whose length each new frame counts toward. `holds` has each approved frame's.
 pub fn holds_in_new(
   frames: Pairing,
@@ -303,20 +344,12 @@ pub fn holds_in_new(
 ) -> List<Hold?> {
   proved require are_holds_of(holds, frames.approved)
   proved require matches.is_of(frames), reasons.size == frames.new.size
+  claim are_counted(result, frames, matches, reasons, holds)
+
   spec is_clean = only_adds_copies(frames, matches, reasons, holds)
   spec is_placed = is_clean
     and starts_in_place(frames, matches, reasons)
     and are_in_place(holds, frames.approved, frames.approved)
-  claim result.size == reasons.size
-  claim if is_placed { are_in_place(result, frames.new, frames.approved) }
-  claim if is_clean { counts_copies(result, frames, holds) }
-
-  claim every j, reason in reasons {
-    if matches.of_new[j] is none and reason is some(:held(held)) { result[j] == held.hold }
-  }
-
-  claim if is_clean { leaves_no_copy(result, frames.new) }
-
   var found: List<Hold?> = List.filled_by(reasons.size, j => {
     if matches.of_new[j] is some(m) { return hold_of_match(frames, holds, m.approved, j) }
     if reasons[j] is some(:held(held)) { held.hold } else { none }
@@ -425,34 +458,32 @@ pub spec fn measures(time: ScreenTime, start: Int, new: [Frame], holds: [Hold?])
     and (time.first_skipped is none) == passing.are_consecutive(new, start, end)
 }
 
+pub spec fn is_time_of(
+  time: ScreenTime,
+  j: Int,
+  new: [Frame],
+  holds: [Hold?],
+  matches: Matching,
+) -> Bool {
+  0 <= j < holds.size
+    and (holds[j] is none or time.is_cut_off == not is_joined(j, holds, matches))
+    and any start in 0..=j {
+      j < start + time.frame_count and measures(time, start, new, holds)
+    }
+}
+
 // Returns the screen time that each new frame is part of. `holds` has each new frame's hold.
 pub fn screen_times(new: [Frame], holds: [Hold?], matches: Matching) -> List<ScreenTime> {
   proved require numbers_rise(new), holds.size == new.size, matches.of_new.size == new.size
   claim result.size == new.size
-  claim every j, time in result {
-    any start in 0..=j {
-      j < start + time.frame_count and measures(time, start, new, holds)
-    }
-  }
-
-  claim every j, time in result {
-    holds[j] is none or time.is_cut_off == not is_joined(j, holds, matches)
-  }
+  claim every j, time in result { is_time_of(time, j, new, holds, matches) }
 
   cut_off = cut_off_frames(holds, matches)
   var times = List<ScreenTime>()
   for end in 1..new.size + 1 {
     invariant times.size < end and not continues(new, holds, times.size)
     invariant every k in times.size + 1..end { continues(new, holds, k) }
-    invariant every j, time in times {
-      any start in 0..=j {
-        j < start + time.frame_count and measures(time, start, new, holds)
-      }
-    }
-
-    invariant every j, time in times {
-      holds[j] is none or time.is_cut_off == not is_joined(j, holds, matches)
-    }
+    invariant every j, time in times { is_time_of(time, j, new, holds, matches) }
 
     stays = end < new.size
       and holds[end] == holds[end - 1]

@@ -1,6 +1,6 @@
-// The steps from what the check has found to the turn of each frame, in a delivery that passes.
+// Shows that with clean evidence, both deliveries have the same turns, and each hold is in its own.
 
-part of continuity
+part of evidence
 
 spec fn are_readable(frames: [Frame]) -> Bool {
   every frame in frames { frame.content is :readable(_) }
@@ -18,56 +18,49 @@ proof fn turns_compare(frames: [Frame], a: Int, b: Int) {
 }
 
 // New frame j is in the same turn as a matched one.
-spec fn shares_turn(j: Int, new: [Frame], matches: Matching) -> Bool {
-  any k, found in matches.of_new { found is not none and turn(new, k) == turn(new, j) }
+spec fn shares_turn(facts: Evidence, j: Int) -> Bool {
+  new = facts.frames.new
+  any k, found in facts.matches.of_new { found is not none and turn(new, k) == turn(new, j) }
 }
 
-spec fn adds_no_turn(frames: Pairing, matches: Matching) -> Bool {
-  matches.is_faithful(frames)
-    and are_readable(frames.new)
-    and every j in 0..frames.new.size { shares_turn(j, frames.new, matches) }
+spec fn adds_no_turn(facts: Evidence) -> Bool {
+  facts.matches.is_faithful(facts.frames)
+    and are_readable(facts.frames.new)
+    and every j in 0..facts.frames.new.size { shares_turn(facts, j) }
 }
 
-proof fn joined_frame_shares_turn(
-  frames: Pairing,
-  matches: Matching,
-  approved_holds: [Hold?],
-  new_holds: [Hold?],
-  j: Int,
-) {
-  require matches.is_of(frames), surplus.counts_copies(new_holds, frames, approved_holds)
-  require every k, found in matches.of_new { found is not none or new_holds[k] is not none }
-  require surplus.is_joined(j, new_holds, matches), new_holds[j] is not none
-  claim shares_turn(j, frames.new, matches)
+proof fn joined_frame_shares_turn(facts: Evidence, j: Int) {
+  require surplus.only_adds_copies(facts.frames, facts.matches, facts.reasons, facts.approved_holds)
+  require surplus.is_joined(j, facts.new_holds, facts.matches), facts.new_holds[j] is not none
+  claim shares_turn(facts, j)
 
-  prove every k in 0..new_holds.size {
-    if every at in min(j, k)..=max(j, k) {
-      not surplus.parts(at, new_holds[j], new_holds, matches)
-    } {
-      turn(frames.new, k) == turn(frames.new, j)
+  (new, holds) = (facts.frames.new, facts.new_holds)
+  prove every k, found in facts.matches.of_new { found is not none or holds[k] is not none }
+  prove every k in 0..holds.size {
+    if every at in min(j, k)..=max(j, k) { not surplus.parts(at, holds[j], holds, facts.matches) } {
+      turn(new, k) == turn(new, j)
     }
   } by {
-    prove every at in min(j, k)..=max(j, k) { new_holds[at] == new_holds[j] }
-    prove every at in min(j, k) + 1..=max(j, k) {
-      likeness.have_same_checksum(frames.new[at - 1], frames.new[at])
-    }
-
-    prove every at in min(j, k)..=max(j, k) { turn(frames.new, at) == turn(frames.new, min(j, k)) }
+    (low, high) = (min(j, k), max(j, k))
+    prove every at in low..=high { holds[at] == holds[j] }
+    prove every at in low + 1..=high { likeness.have_same_checksum(new[at - 1], new[at]) }
+    prove every at in low..=high { turn(new, at) == turn(new, low) }
   }
 }
 
 // The drawing changes at most once across unmatched frames.
-proof fn gap_has_no_turn(frames: Pairing, matches: Matching, a: Int, b: Int) {
-  require adds_no_turn(frames, matches), 0 <= a < b < frames.new.size
-  require every k in a + 1..b { matches.of_new[k] is none }
-  claim turn(frames.new, b)
-    == turn(frames.new, a) + Int(not likeness.have_same_checksum(frames.new[a], frames.new[b]))
+proof fn gap_has_no_turn(facts: Evidence, a: Int, b: Int) {
+  spec new = facts.frames.new
 
-  new = frames.new
+  require adds_no_turn(facts), 0 <= a < b < new.size
+  require every k in a + 1..b { facts.matches.of_new[k] is none }
+
+  claim turn(new, b) == turn(new, a) + Int(not likeness.have_same_checksum(new[a], new[b]))
+
   prove every k in 0..=a { turn(new, k) <= turn(new, a) } by { turns_compare(new, k, a) }
   prove every k in b..new.size { turn(new, b) <= turn(new, k) } by { turns_compare(new, b, k) }
   prove every k in a..=b {
-    shares_turn(k, new, matches) and (turn(new, k) <= turn(new, a) or turn(new, b) <= turn(new, k))
+    shares_turn(facts, k) and (turn(new, k) <= turn(new, a) or turn(new, b) <= turn(new, k))
   }
 
   if turn(new, b) > turn(new, a) + 1 {
@@ -77,119 +70,100 @@ proof fn gap_has_no_turn(frames: Pairing, matches: Matching, a: Int, b: Int) {
   turns_compare(new, a, b)
 }
 
-proof fn match_keeps_turn(frames: Pairing, matches: Matching, i: Int) {
-  require adds_no_turn(frames, matches), 0 <= i < frames.approved.size
-  claim matches.of_approved[i] is some(j) and turn(frames.new, j) == turn(frames.approved, i)
+proof fn match_keeps_turn(facts: Evidence, i: Int) {
+  spec new = facts.frames.new
 
-  j = matches.of_approved[i] else return
+  require adds_no_turn(facts), 0 <= i < facts.frames.approved.size
+
+  claim facts.matches.of_approved[i] is some(j) and turn(new, j) == turn(facts.frames.approved, i)
+
+  j = facts.matches.of_approved[i] else return
   if i == 0 {
-    prove every k in 0..j { matches.of_new[k] is none }
-    prove every k in j..frames.new.size { turn(frames.new, j) <= turn(frames.new, k) } by {
-      turns_compare(frames.new, j, k)
-    }
-
-    prove shares_turn(0, frames.new, matches)
-    turns_compare(frames.new, 0, j)
-  } else if matches.of_approved[i - 1] is some(before) {
-    match_keeps_turn(frames, matches, i - 1)
-    gap_has_no_turn(frames, matches, before, j)
+    prove every k in 0..j { facts.matches.of_new[k] is none }
+    prove every k in j..new.size { turn(new, j) <= turn(new, k) } by { turns_compare(new, j, k) }
+    prove shares_turn(facts, 0)
+    turns_compare(new, 0, j)
+  } else if facts.matches.of_approved[i - 1] is some(before) {
+    match_keeps_turn(facts, i - 1)
+    gap_has_no_turn(facts, before, j)
   }
 }
 
 // On the way from j to a matched frame of the same turn, the first match is an exact copy.
-proof fn has_copied_neighbor(
-  frames: Pairing,
-  matches: Matching,
-  neighbors: [Neighbor],
-  j: Int,
-  k: Int,
-) {
+proof fn has_copied_neighbor(facts: Evidence, j: Int, k: Int) {
+  spec new = facts.frames.new
+
   decreases (j - k).abs()
-  require adds_no_turn(frames, matches), matches.are_neighbors(neighbors, j)
-  require 0 <= j < frames.new.size, matches.of_new[j] is none
-  require 0 <= k < frames.new.size, matches.of_new[k] is not none
-  require turn(frames.new, k) == turn(frames.new, j)
-  claim any pair in neighbors { surplus.copies(frames, pair, j) }
+  require adds_no_turn(facts), turn(new, k) == turn(new, j)
+  require 0 <= j < new.size, facts.matches.of_new[j] is none
+  require 0 <= k < new.size, facts.matches.of_new[k] is not none
+
+  claim any pair in facts.neighbors[j] { surplus.copies(facts.frames, pair, j) }
 
   (low, high) = (min(j, k), max(j, k))
-  turns_compare(frames.new, low, high)
-  if matches.of_new[low + 1..high].find_where(found => found is not none) is some(at) {
-    turns_compare(frames.new, low, low + 1 + at)
-    turns_compare(frames.new, low + 1 + at, high)
-    has_copied_neighbor(frames, matches, neighbors, j, low + 1 + at)
-  } else if matches.of_new[k] is some(m) {
+  turns_compare(new, low, high)
+  if facts.matches.of_new[low + 1..high].find_where(found => found is not none) is some(at) {
+    turns_compare(new, low, low + 1 + at)
+    turns_compare(new, low + 1 + at, high)
+    has_copied_neighbor(facts, j, low + 1 + at)
+  } else if facts.matches.of_new[k] is some(m) {
     pair = Neighbor { approved: m.approved, new: k }
-    prove matches.is_beside(pair, j) and neighbors.has(pair) and surplus.copies(frames, pair, j)
+    prove facts.matches.is_beside(pair, j) and facts.neighbors[j].has(pair)
+    prove surplus.copies(facts.frames, pair, j)
   }
 }
 
-proof fn held_frame_is_in_place(
-  frames: Pairing,
-  matches: Matching,
-  approved_holds: [Hold?],
-  neighbors: [Neighbor],
-  hold: Hold,
-  j: Int,
-) {
-  require adds_no_turn(frames, matches), matches.are_neighbors(neighbors, j)
-  require 0 <= j < frames.new.size, matches.of_new[j] is none
-  require surplus.are_in_place(approved_holds, frames.approved, frames.approved)
-  require surplus.follows_neighbor(frames, approved_holds, neighbors, hold, j)
-  claim passing.covers_turn(hold, turn(frames.new, j), frames.approved)
+proof fn held_frame_is_in_place(facts: Evidence, j: Int) {
+  spec new = facts.frames.new
 
-  prove shares_turn(j, frames.new, matches)
-  prove every k, found in matches.of_new {
-    if found is not none and turn(frames.new, k) == turn(frames.new, j) {
-      any pair in neighbors { surplus.copies(frames, pair, j) }
-    }
-  } by {
-    has_copied_neighbor(frames, matches, neighbors, j, k)
+  require adds_no_turn(facts), 0 <= j < new.size, facts.matches.of_new[j] is none
+
+  claim if facts.reasons[j] is some(:held(held)) {
+    passing.covers_turn(held.hold, turn(new, j), facts.frames.approved)
   }
 
-  prove every pair in neighbors {
-    if surplus.copies(frames, pair, j) {
-      turn(frames.approved, pair.approved) == turn(frames.new, j)
+  prove shares_turn(facts, j)
+  prove every k, found in facts.matches.of_new {
+    if found is not none and turn(new, k) == turn(new, j) {
+      any pair in facts.neighbors[j] { surplus.copies(facts.frames, pair, j) }
     }
   } by {
-    prove matches.is_beside(pair, j)
-    gap_has_no_turn(frames, matches, min(pair.new, j), max(pair.new, j))
-    match_keeps_turn(frames, matches, pair.approved)
+    has_copied_neighbor(facts, j, k)
+  }
+
+  prove every pair in facts.neighbors[j] {
+    if surplus.copies(facts.frames, pair, j) {
+      turn(facts.frames.approved, pair.approved) == turn(new, j)
+    }
+  } by {
+    prove facts.matches.is_beside(pair, j)
+    gap_has_no_turn(facts, min(pair.new, j), max(pair.new, j))
+    match_keeps_turn(facts, pair.approved)
   }
 }
 
-proof fn turns_are_kept(
-  frames: Pairing,
-  matches: Matching,
-  approved_holds: [Hold?],
-  neighbors: [List<Neighbor>],
-  reasons: [Surplus?],
-) {
-  require adds_no_turn(frames, matches),
-    surplus.only_adds_copies(frames, matches, reasons, approved_holds)
-  require surplus.are_in_place(approved_holds, frames.approved, frames.approved)
-  require neighbors.size == reasons.size,
-    every j, pairs in neighbors { matches.are_neighbors(pairs, j) }
-  require every j, reason in reasons {
-    if reason is some(:held(held)) {
-      surplus.follows_neighbor(frames, approved_holds, neighbors[j], held.hold, j)
-    }
+proof fn turns_are_kept(facts: Evidence) {
+  require facts.is_clean()
+  claim surplus.starts_in_place(facts.frames, facts.matches, facts.reasons)
+
+  (approved, new) = (facts.frames.approved, facts.frames.new)
+  prove surplus.only_adds_copies(facts.frames, facts.matches, facts.reasons, facts.approved_holds)
+  prove every j, found in facts.matches.of_new { shares_turn(facts, j) } by {
+    if found is none { joined_frame_shares_turn(facts, j) }
   }
 
-  claim surplus.starts_in_place(frames, matches, reasons)
-
-  prove every j, found in matches.of_new {
-    if found is some(m) { turn(frames.new, j) == turn(frames.approved, m.approved) }
+  prove adds_no_turn(facts)
+  prove every j, found in facts.matches.of_new {
+    if found is some(m) { turn(new, j) == turn(approved, m.approved) }
   } by {
-    if found is some(m) { match_keeps_turn(frames, matches, m.approved) }
+    if found is some(m) { match_keeps_turn(facts, m.approved) }
   }
 
-  prove every j, reason in reasons {
-    if matches.of_new[j] is none and reason is some(:held(held)) {
-      passing.covers_turn(held.hold, turn(frames.new, j), frames.approved)
+  prove every j, reason in facts.reasons {
+    if facts.matches.of_new[j] is none and reason is some(:held(held)) {
+      passing.covers_turn(held.hold, turn(new, j), approved)
     }
   } by {
-    if reason is some(:held(held)) {
-      held_frame_is_in_place(frames, matches, approved_holds, neighbors[j], held.hold, j)
-    }
+    held_frame_is_in_place(facts, j)
   }
 }

@@ -1,0 +1,75 @@
+// Gathers what each stage of the check finds out about the frames.
+
+part proofs/turns, proofs/pass
+
+import ./frame { Frame }
+import ./likeness
+import ./matching { Matching, Neighbor }
+import ./pairing { Pairing }
+import ./passing { turn }
+import ./sheet { Hold }
+import ./surplus { ScreenTime, Surplus }
+
+pub type Evidence {
+  pub readonly frames: Pairing,
+  pub readonly holds: [Hold],
+  pub readonly matches: Matching,
+  pub readonly approved_holds: List<Hold?>,
+
+  // The rest have an item for each new frame.
+  pub readonly neighbors: List<List<Neighbor>>,
+  pub readonly reasons: List<Surplus?>,
+  pub readonly new_holds: List<Hold?>,
+  pub readonly screen_times: List<ScreenTime>,
+}
+  // These carry each stage's claims to the lemmas that put them together.
+  claim @matches.is_of(@frames)
+  claim surplus.follows_sheet(@approved_holds, @frames.approved, @holds, @matches)
+  claim @neighbors.size == @reasons.size == @screen_times.size == @frames.new.size
+  claim every j, pairs in @neighbors { @matches.are_neighbors(pairs, j) }
+  claim every j, found in @reasons {
+    if found is some(reason) {
+      surplus.explains(reason, @frames, @approved_holds, @neighbors[j], j)
+    } else {
+      @matches.of_new[j] is not none
+    }
+  }
+  claim surplus.are_counted(@new_holds, @frames, @matches, @reasons, @approved_holds)
+  claim every j, time in @screen_times {
+    surplus.is_time_of(time, j, @frames.new, @new_holds, @matches)
+  }
+
+pub fn Evidence.of(approved: [Frame], new: [Frame], holds: [Hold]) -> Evidence {
+  proved require frame.numbers_rise(approved), frame.numbers_rise(new)
+  claim identical((result.frames.approved, result.frames.new, result.holds), (approved, new, holds))
+
+  frames = Pairing.of(approved, new)
+  matches = Matching.of(frames)
+  approved_holds = surplus.holds_by_frame(approved, holds, matches)
+  neighbors = matches.neighbors()
+  reasons: List<Surplus?> = List.filled_by(new.size, j => {
+    if matches.of_new[j] is none {
+      surplus.explain(frames, approved_holds, neighbors[j], j)
+    } else {
+      none
+    }
+  })
+
+  new_holds = surplus.holds_in_new(frames, matches, reasons, approved_holds)
+  screen_times = surplus.screen_times(new, new_holds, matches)
+  Evidence { frames, holds, matches, approved_holds, neighbors, reasons, new_holds, screen_times }
+}
+
+// New frame j is an exact copy in a hold, which was measured at the sheet's length.
+pub spec fn Evidence.excuses(self, j: Int) -> Bool {
+  0 <= j < @reasons.size
+    and @reasons[j] is some(:held(held))
+    and held.likeness is :identical
+    and @screen_times[j].timing(held.hold) is :as_listed
+}
+
+// Nothing was found against any frame.
+pub spec fn Evidence.is_clean(self) -> Bool {
+  @matches.is_faithful(@frames)
+    and every j, found in @matches.of_new { found is not none or @excuses(j) }
+}

@@ -1,0 +1,57 @@
+// Shows that clean evidence means what passing.stet says of a pass.
+
+part of evidence
+
+pub proof fn clean_is_faithful(facts: Evidence) {
+  require facts.is_clean()
+  claim passing.is_faithful(
+    facts.frames.approved,
+    facts.frames.new,
+    facts.holds,
+    facts.matches.places(),
+  )
+
+  (approved, new, matches) = (facts.frames.approved, facts.frames.new, facts.matches)
+  prove surplus.only_adds_copies(facts.frames, matches, facts.reasons, facts.approved_holds)
+  turns_are_kept(facts)
+  prove passing.plays_in_order(approved, new, matches.places())
+  prove passing.keeps_turns(approved, new, matches.places())
+  prove surplus.are_in_place(facts.new_holds, new, approved)
+  prove every j, found in matches.of_new { found is none or matches.places().has(j) }
+  prove every j, found in matches.of_new {
+    if found is none and facts.reasons[j] is some(:held(held)) {
+      facts.holds.has(held.hold)
+        and passing.belongs(j, held.hold, approved, new)
+        and passing.is_timed(held.hold, j, approved, new, facts.holds)
+    }
+  } by {
+    run_is_timed(facts, j)
+  }
+}
+
+// Where holds are made of exact copies, a run that measures right is right.
+proof fn run_is_timed(facts: Evidence, j: Int) {
+  require surplus.only_adds_copies(facts.frames, facts.matches, facts.reasons, facts.approved_holds)
+  require surplus.are_in_place(facts.new_holds, facts.frames.new, facts.frames.approved)
+  require 0 <= j < facts.frames.new.size
+  claim if facts.new_holds[j] is some(hold) and facts.screen_times[j].timing(hold) is :as_listed {
+    passing.is_timed(hold, j, facts.frames.approved, facts.frames.new, facts.holds)
+  }
+
+  (approved, new, time) = (facts.frames.approved, facts.frames.new, facts.screen_times[j])
+  hold = facts.new_holds[j] else return
+  if time.timing(hold) is not :as_listed { return }
+  prove every start in 0..=j {
+    if j < start + time.frame_count and surplus.measures(time, start, new, facts.new_holds) {
+      passing.is_timed(hold, j, approved, new, facts.holds)
+    }
+  } by {
+    prove every k in start..start + time.frame_count {
+      facts.new_holds[k] == facts.new_holds[start]
+    }
+
+    prove passing.fills(hold, start, approved, new)
+    prove passing.is_over(hold, start - 1, approved, new, facts.holds)
+    prove passing.is_over(hold, start + time.frame_count, approved, new, facts.holds)
+  }
+}
