@@ -9,12 +9,13 @@ import ./matching { Matching, Neighbor, Order }
 import ./pairing
 import ./passing
 import ./sheet { Hold }
-import ./surplus { ScreenTime, Surplus }
+import ./surplus { Surplus }
+import ./hold_length
 
 pub data Pair { approved: Size, new: Size, likeness: Likeness, order: Order }
 
 // `screen_time` says how long the drawing stays, if it's part of a hold.
-pub data Unmatched { new: Size, reason: Surplus, screen_time: ScreenTime }
+pub data Unmatched { new: Size, reason: Surplus, screen_time: hold_length.ScreenTime }
 
 pub type Entry = matched(Pair) | dropped(Size) | unmatched(Unmatched)
 

@@ -8,7 +8,8 @@ import ./matching { Matching, Neighbor }
 import ./pairing { Pairing }
 import ./passing { turn }
 import ./sheet { Hold }
-import ./surplus { ScreenTime, Surplus }
+import ./surplus { Surplus }
+import ./hold_length
 
 pub type Evidence {
   pub readonly frames: Pairing,
@@ -20,7 +21,7 @@ pub type Evidence {
   pub readonly neighbors: List<List<Neighbor>>,
   pub readonly reasons: List<Surplus?>,
   pub readonly new_holds: List<Hold?>,
-  pub readonly screen_times: List<ScreenTime>,
+  pub readonly screen_times: List<hold_length.ScreenTime>,
 }
   // These carry each stage's claims to the lemmas that put them together.
   claim @matches.is_of(@frames)
@@ -34,9 +35,9 @@ pub type Evidence {
       @matches.of_new[j] is not none
     }
   }
-  claim surplus.are_counted(@new_holds, @frames, @matches, @reasons, @approved_holds)
+  claim hold_length.are_counted(@new_holds, @frames, @matches, @reasons, @approved_holds)
   claim every j, time in @screen_times {
-    surplus.is_time_of(time, j, @frames.new, @new_holds, @matches)
+    hold_length.is_time_of(time, j, @frames.new, @new_holds, @matches)
   }
 
 pub fn Evidence.of(approved: [Frame], new: [Frame], holds: [Hold]) -> Evidence {
@@ -55,8 +56,8 @@ pub fn Evidence.of(approved: [Frame], new: [Frame], holds: [Hold]) -> Evidence {
     }
   })
 
-  new_holds = surplus.holds_in_new(frames, matches, reasons, approved_holds)
-  screen_times = surplus.screen_times(new, new_holds, matches)
+  new_holds = hold_length.holds_in_new(frames, matches, reasons, approved_holds)
+  screen_times = hold_length.screen_times(new, new_holds, matches)
   Evidence { frames, holds, matches, approved_holds, neighbors, reasons, new_holds, screen_times }
 }
 

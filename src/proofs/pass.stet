@@ -2,6 +2,8 @@
 
 part of evidence
 
+import ../hold_length
+
 pub proof fn clean_is_faithful(facts: Evidence) {
   require facts.is_clean()
   claim passing.is_faithful(
@@ -12,7 +14,7 @@ pub proof fn clean_is_faithful(facts: Evidence) {
   )
 
   (approved, new, matches) = (facts.frames.approved, facts.frames.new, facts.matches)
-  prove surplus.only_adds_copies(facts.frames, matches, facts.reasons, facts.approved_holds)
+  prove hold_length.only_adds_copies(facts.frames, matches, facts.reasons, facts.approved_holds)
   turns_are_kept(facts)
   prove passing.plays_in_order(approved, new, matches.places())
   prove passing.keeps_turns(approved, new, matches.places())
@@ -31,7 +33,9 @@ pub proof fn clean_is_faithful(facts: Evidence) {
 
 // Where holds are made of exact copies, a run that measures right is right.
 proof fn run_is_timed(facts: Evidence, j: Int) {
-  require surplus.only_adds_copies(facts.frames, facts.matches, facts.reasons, facts.approved_holds)
+  require hold_length.only_adds_copies(
+    facts.frames, facts.matches, facts.reasons, facts.approved_holds,
+  )
   require surplus.are_in_place(facts.new_holds, facts.frames.new, facts.frames.approved)
   require 0 <= j < facts.frames.new.size
   claim if facts.new_holds[j] is some(hold) and facts.screen_times[j].timing(hold) is :as_listed {
@@ -42,7 +46,7 @@ proof fn run_is_timed(facts: Evidence, j: Int) {
   hold = facts.new_holds[j] else return
   if time.timing(hold) is not :as_listed { return }
   prove every start in 0..=j {
-    if j < start + time.frame_count and surplus.measures(time, start, new, facts.new_holds) {
+    if j < start + time.frame_count and hold_length.measures(time, start, new, facts.new_holds) {
       passing.is_timed(hold, j, approved, new, facts.holds)
     }
   } by {

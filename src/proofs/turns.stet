@@ -2,6 +2,8 @@
 
 part of evidence
 
+import ../hold_length
+
 spec fn are_readable(frames: [Frame]) -> Bool {
   every frame in frames { frame.content is :readable(_) }
 }
@@ -30,14 +32,18 @@ spec fn adds_no_turn(facts: Evidence) -> Bool {
 }
 
 proof fn joined_frame_shares_turn(facts: Evidence, j: Int) {
-  require surplus.only_adds_copies(facts.frames, facts.matches, facts.reasons, facts.approved_holds)
-  require surplus.is_joined(j, facts.new_holds, facts.matches), facts.new_holds[j] is not none
+  require hold_length.only_adds_copies(
+    facts.frames, facts.matches, facts.reasons, facts.approved_holds,
+  )
+  require hold_length.is_joined(j, facts.new_holds, facts.matches), facts.new_holds[j] is not none
   claim shares_turn(facts, j)
 
   (new, holds) = (facts.frames.new, facts.new_holds)
   prove every k, found in facts.matches.of_new { found is not none or holds[k] is not none }
   prove every k in 0..holds.size {
-    if every at in min(j, k)..=max(j, k) { not surplus.parts(at, holds[j], holds, facts.matches) } {
+    if every at in min(j, k)..=max(j, k) {
+      not hold_length.parts(at, holds[j], holds, facts.matches)
+    } {
       turn(new, k) == turn(new, j)
     }
   } by {
@@ -144,10 +150,12 @@ proof fn held_frame_is_in_place(facts: Evidence, j: Int) {
 
 proof fn turns_are_kept(facts: Evidence) {
   require facts.is_clean()
-  claim surplus.starts_in_place(facts.frames, facts.matches, facts.reasons)
+  claim hold_length.starts_in_place(facts.frames, facts.matches, facts.reasons)
 
   (approved, new) = (facts.frames.approved, facts.frames.new)
-  prove surplus.only_adds_copies(facts.frames, facts.matches, facts.reasons, facts.approved_holds)
+  prove hold_length.only_adds_copies(
+    facts.frames, facts.matches, facts.reasons, facts.approved_holds,
+  )
   prove every j, found in facts.matches.of_new { shares_turn(facts, j) } by {
     if found is none { joined_frame_shares_turn(facts, j) }
   }
