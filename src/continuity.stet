@@ -98,6 +98,39 @@ spec fn is_next_match(pair: Pair, j: Int, entries: [Entry]) -> Bool {
   }
 }
 
+// At least one frame of this run is matched, and only with approved frames that the hold owns.
+spec fn is_matched_with(
+  hold: Hold,
+  start: Int,
+  entries: [Entry],
+  approved: [Frame],
+  holds: [Hold],
+) -> Bool {
+  end = start + hold.last - hold.first + 1
+  (any entry in entries { entry is :matched(pair) and start <= pair.new < end })
+    and every entry in entries {
+      if entry is :matched(pair) and start <= pair.new < end {
+        approved.get(pair.approved) is some(frame) and passing.owns(hold, frame, approved, holds)
+      }
+    }
+}
+
+// The entry is of an added frame, in a hold that's on screen just as the sheet says.
+spec fn is_rightly_held(
+  entry: Entry,
+  entries: [Entry],
+  approved: [Frame],
+  new: [Frame],
+  holds: [Hold],
+) -> Bool {
+  entry is :unmatched(added) and any hold in holds {
+    any start in added.new - (hold.last - hold.first)..=added.new {
+      passing.is_right_run(hold, start, approved, new, holds)
+        and is_matched_with(hold, start, entries, approved, holds)
+    }
+  }
+}
+
 // A pair is called identical exactly when both frames are readable and have the same checksum.
 spec fn respects_checksums(entry: Entry, approved: [Frame], new: [Frame]) -> Bool {
   :matched(pair) = entry else return true
@@ -147,6 +180,12 @@ pub fn check(approved: [Frame], new: [Frame], holds: [Hold]) -> List<Entry> {
 
   // Nor can a hold be passed off as a repeat of some unlisted frame with the same picture.
   claim every entry in result { not hides_hold(entry, result, approved, new, holds) }
+
+  // Nor is a right hold called extra, or mistimed.
+  claim every entry in result {
+    if is_rightly_held(entry, result, approved, new, holds) { not entry.is_fault() }
+  }
+
   claim every entry in result { respects_checksums(entry, approved, new) }
   claim every entry in result {
     entry.is_fault() or is_exact_copy(entry, approved, new, holds)
@@ -172,6 +211,12 @@ pub fn check(approved: [Frame], new: [Frame], holds: [Hold]) -> List<Entry> {
       and not hides_hold(entry, entries, approved, new, holds)
   } by {
     repeat_is_accident(entry, entries, facts)
+  }
+
+  prove every entry in entries {
+    if is_rightly_held(entry, entries, approved, new, holds) { not entry.is_fault() }
+  } by {
+    right_hold_is_no_fault(entry, entries, facts)
   }
 
   prove if has_no_fault(entries) {

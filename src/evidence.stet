@@ -1,6 +1,6 @@
 // Gathers what each stage of the check finds out about the frames.
 
-part proofs/turns, proofs/pass
+part proofs/turns, proofs/pass, proofs/right_hold
 
 import ./frame { Frame }
 import ./likeness

@@ -56,7 +56,8 @@ pub spec fn starts_in_place(frames: Pairing, matches: Matching, reasons: [Surplu
   }
 }
 
-// A held frame counts toward its hold. The rest is only said of a delivery that could pass.
+// A held frame counts toward its hold, as does an exact match of a frame with the hold's drawing.
+// The rest is only said of a delivery that could pass.
 pub spec fn are_counted(
   counted: [Hold?],
   frames: Pairing,
@@ -64,9 +65,19 @@ pub spec fn are_counted(
   reasons: [Surplus?],
   holds: [Hold?],
 ) -> Bool {
-  counted.size == reasons.size == matches.of_new.size
+  matches.is_of(frames)
+    and holds.size == frames.approved.size
+    and counted.size == reasons.size == frames.new.size
     and (every j, reason in reasons {
       if matches.of_new[j] is none and reason is some(:held(held)) { counted[j] == held.hold }
+    })
+    and (every j, found in matches.of_new {
+      if found is some(m)
+          and holds[m.approved] is some(hold)
+          and likeness.have_same_checksum(frames.approved[m.approved], frames.new[j])
+          and passing.shows_drawing(frames.new[j], hold, frames.approved) {
+        counted[j] == hold
+      }
     })
     and if only_adds_copies(frames, matches, reasons, holds) {
       is_placed = starts_in_place(frames, matches, reasons)

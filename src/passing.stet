@@ -1,5 +1,5 @@
-// Says what a pass guarantees, from the frames and the sheet alone. Only claims use this module,
-// and it calls none of the code that makes the check.
+// Says what a pass guarantees, and what has to pass, from the frames and the sheet alone. Only
+// claims use this module, and it calls none of the code that matches frames or measures holds.
 
 import ./frame { Frame }
 import ./likeness { have_same_checksum }
@@ -88,5 +88,34 @@ pub spec fn is_faithful(approved: [Frame], new: [Frame], holds: [Hold], places: 
       places.has(j) or any hold in holds {
         belongs(j, hold, approved, new) and is_timed(hold, j, approved, new, holds)
       }
+    }
+}
+
+// The approved frame is a copy of the hold's drawing, and of the holds that cover it, this one
+// starts last.
+pub spec fn owns(hold: Hold, frame: Frame, approved: [Frame], holds: [Hold]) -> Bool {
+  hold.first <= frame.number <= hold.last
+    and shows_drawing(frame, hold, approved)
+    and every other in holds {
+      other == hold or not (hold.first <= other.first <= frame.number <= other.last)
+    }
+}
+
+// From `start`, the hold is on screen just as the sheet says, and nothing makes that hard to tell:
+// the frames on either side look different, and no other hold is of the same drawing.
+pub spec fn is_right_run(
+  hold: Hold,
+  start: Int,
+  approved: [Frame],
+  new: [Frame],
+  holds: [Hold],
+) -> Bool {
+  end = start + hold.last - hold.first + 1
+  holds.has(hold)
+    and fills(hold, start, approved, new)
+    and (start == 0 or likeness.of_frames(new[start - 1], new[start]) is :different)
+    and (end == new.size or likeness.of_frames(new[end - 1], new[end]) is :different)
+    and every other in holds {
+      other == hold or not shows_drawing(new[start], other, approved)
     }
 }

@@ -57,6 +57,11 @@ pub spec fn follows_sheet(
     and (every listed in found {
       if listed is some(hold) { holds.has(hold) }
     })
+    and (every i, frame in approved {
+      every hold in holds {
+        if passing.owns(hold, frame, approved, holds) { found[i] == hold }
+      }
+    })
     and (matches.of_approved.has(none) or are_in_place(found, approved, approved))
 }
 
@@ -166,6 +171,20 @@ pub spec fn follows_neighbor(
       or any pair in neighbors { copies(frames, pair, j) and holds[pair.approved] == hold })
 }
 
+// New frame j is an exact copy of a neighbor, and of the drawing of that neighbor's hold.
+pub spec fn is_beside_its_hold(
+  frames: Pairing,
+  holds: [Hold?],
+  neighbors: [Neighbor],
+  j: Int,
+) -> Bool {
+  holds.size == frames.approved.size and any pair in neighbors {
+    copies(frames, pair, j)
+      and holds[pair.approved] is some(hold)
+      and passing.shows_drawing(frames.new[j], hold, frames.approved)
+  }
+}
+
 // What each reason says of new frame j.
 pub spec fn explains(
   reason: Surplus,
@@ -175,6 +194,8 @@ pub spec fn explains(
   j: Int,
 ) -> Bool {
   frame = frames.new.get(j) else return false
+  is_exactly_held = reason is :held(exact) and exact.likeness is :identical
+  if is_beside_its_hold(frames, holds, neighbors, j) and not is_exactly_held { return false }
   match reason {
     :repeated(i) =>
       i < holds.size and holds[i] is none and is_accident(frames, holds, neighbors, i, j)
@@ -242,6 +263,12 @@ fn source(frames: Pairing, holds: [Hold?], neighbors: [Neighbor], j: Size) -> Si
 
   claim if any pair in neighbors { copies(frames, pair, j) } {
     any pair in neighbors { copies(frames, pair, j) and result == pair.approved }
+  }
+
+  claim if is_beside_its_hold(frames, holds, neighbors, j) {
+    result is some(i)
+      and holds[i] is some(hold)
+      and passing.shows_drawing(frames.new[j], hold, frames.approved)
   }
 
   repeated = neighbors.filter(neighbor => neighbor.is_repeated_by(frames, j))

@@ -35,6 +35,9 @@ pub fn verdict(entry: Entry, approved: [Frame], new: [Frame]) -> Verdict {
   claim result.findings.has(:repeated)
     == (entry is :unmatched(frame) and frame.reason is :repeated(_))
 
+  // The frames that pass are those that read just `identical` or just `held`.
+  claim entry.is_fault() == (result.findings is not [:identical] | [:held])
+
   match entry {
     :matched(pair) => Verdict {
       findings: pair_findings(pair),

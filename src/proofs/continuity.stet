@@ -29,3 +29,25 @@ proof fn repeat_is_accident(entry: Entry, entries: [Entry], facts: Evidence) {
     }
   }
 }
+
+proof fn right_hold_is_no_fault(entry: Entry, entries: [Entry], facts: Evidence) {
+  spec approved = facts.frames.approved
+
+  require records(entry, facts), lists_matches(entries, facts.matches)
+
+  claim if is_rightly_held(entry, entries, approved, facts.frames.new, facts.holds) {
+    not entry.is_fault()
+  }
+
+  :unmatched(added) = entry else return
+  prove every hold in facts.holds {
+    every start in added.new - (hold.last - hold.first)..=added.new {
+      if passing.is_right_run(hold, start, approved, facts.frames.new, facts.holds)
+          and is_matched_with(hold, start, entries, approved, facts.holds) {
+        facts.excuses(added.new)
+      }
+    }
+  } by {
+    evidence.right_run_is_excused(facts, hold, start, added.new)
+  }
+}
