@@ -164,12 +164,19 @@ pub spec fn has_no_fault(entries: [Entry]) -> Bool {
   every entry in entries { not entry.is_fault() }
 }
 
-spec fn approved_mentions(entries: [Entry], i: Int) -> Int {
+pub spec fn approved_mentions(entries: [Entry], i: Int) -> Int {
   entries.count(entry => entry.approved() == i)
 }
 
-spec fn new_mentions(entries: [Entry], j: Int) -> Int {
+pub spec fn new_mentions(entries: [Entry], j: Int) -> Int {
   entries.count(entry => entry.new_position() == j)
+}
+
+// The matched and the unmatched frames add up to each delivery's count.
+pub spec fn adds_up(entries: [Entry], approved_count: Int, new_count: Int) -> Bool {
+  pairs = entries.count(entry => entry is :matched(_))
+  pairs + entries.count(entry => entry is :dropped(_)) == approved_count
+    and pairs + entries.count(entry => entry is :unmatched(_)) == new_count
 }
 
 // The entries are in the new delivery's order, with each dropped frame where it should have been.
@@ -194,6 +201,7 @@ pub fn check(approved: [Frame], new: [Frame], holds: [Hold]) -> List<Entry> {
   // Every frame in both deliveries is matched or listed as unmatched exactly once.
   claim every i in 0..approved.size { approved_mentions(result, i) == 1 }
   claim every j in 0..new.size { new_mentions(result, j) == 1 }
+  claim adds_up(result, approved.size, new.size)
 
   claim every first in result {
     every second in result { keep_order(first, second) }
@@ -205,6 +213,7 @@ pub fn check(approved: [Frame], new: [Frame], holds: [Hold]) -> List<Entry> {
 
   facts = Evidence.of(approved, new, holds)
   entries = list_entries(facts)
+  proof mentions_add_up(entries, facts)
   proof order_is_kept(entries, facts.matches)
   prove every entry in entries {
     names_its_source(entry, entries, approved, new)

@@ -35,6 +35,20 @@ pub fn Report.of(approved: [Frame], new: [Frame], holds: [Hold]) -> Report {
     any places: List<Size> { passing.is_faithful(approved, new, holds, places) }
   }
 
+  // The report begins with a table that has every frame of both deliveries in exactly one row.
+  claim any table: Text {
+    result.text.starts_with(table) and any runs: List<Run> {
+      is_table_of(table, runs, approved, new) and has_each_frame_once(runs, approved, new)
+    }
+  }
+
+  // Its totals add up to the two deliveries' counts, and the verdict comes next.
+  claim any pairs: Int {
+    result.text.contains(
+      totals_text(pairs, approved.size, new.size) + if result.has_passed { "PASS" } else { "FAIL" }
+    )
+  }
+
   entries = continuity.check(approved, new, holds)
   shift = numbering.shift(approved, new)
   found_slips = slips.find(entries, approved, new, shift)
@@ -42,22 +56,71 @@ pub fn Report.of(approved: [Frame], new: [Frame], holds: [Hold]) -> Report {
   has_passed =
     not entries.any(entry => entry.is_fault()) and found_slips.all(slip => slip.is_intended)
 
-  sections = [
-    frame_table(runs, approved, new),
-    timing_lines(shift, found_slips),
-    totals(entries, approved.size, new.size),
-  ]
-
-  text = sections.filter(section => not section.is_empty()).join("\n")
-  Report { text: text + last_line(has_passed, runs, found_slips), has_passed }
+  rows = frame_table(runs, approved, new)
+  timing = timing_lines(shift, found_slips)
+  counts = totals(entries, approved.size, new.size)
+  details = if timing.is_empty() { "{rows}\n" } else { "{rows}\n{timing}\n" }
+  text = "{details}{counts}{last_line(has_passed, runs, found_slips)}"
+  prove text.starts_with(rows),
+    appears_at(text, counts + if has_passed { "PASS" } else { "FAIL" }, details.size)
+  Report { text, has_passed }
 }
 
 // Frames that follow each other in their deliveries and have the same verdict share a row.
 data Run { approved: Size?, new: Size?, count: Int, verdict: Verdict }
 
+// Whether `count` positions from `start` include this one.
+spec fn spans(start: Size?, count: Int, at: Int) -> Bool {
+  start is some(first) and first <= at < first + count
+}
+
+spec fn has_each_frame_once(runs: [Run], approved: [Frame], new: [Frame]) -> Bool {
+  (every i in 0..approved.size { runs.count(run => spans(run.approved, run.count, i)) == 1 })
+    and every j in 0..new.size { runs.count(run => spans(run.new, run.count, j)) == 1 }
+}
+
+// The run has the entry's frames, across from each other, and no others in their place.
+spec fn has_entry(run: Run, entry: Entry) -> Bool {
+  any k in 0..run.count {
+    is_at(entry.approved(), run.approved, k) and is_at(entry.new_position(), run.new, k)
+  }
+}
+
+spec fn is_at(position: Size?, start: Size?, k: Int) -> Bool {
+  if start is some(first) { position is some(at) and at == first + k } else { position is none }
+}
+
 fn runs_of(entries: [Entry], approved: [Frame], new: [Frame]) -> List<Run> {
+  claim every i in 0..approved.size {
+    result.count(run => spans(run.approved, run.count, i))
+      == continuity.approved_mentions(entries, i)
+  }
+
+  claim every j in 0..new.size {
+    result.count(run => spans(run.new, run.count, j)) == continuity.new_mentions(entries, j)
+  }
+
+  claim every run in result { run.count >= 1 }
+
+  // A frame only shares a row that has its own verdict.
+  claim every entry in entries {
+    any run in result {
+      has_entry(run, entry) and run.verdict == wording.verdict(entry, approved, new)
+    }
+  }
+
   var runs = List<Run>()
-  for entry in entries {
+  for done, entry in entries {
+    invariant every run in runs { run.count >= 1 }
+    invariant every i in 0..approved.size {
+      runs.count(run => spans(run.approved, run.count, i))
+        == continuity.approved_mentions(entries[..done], i)
+    }
+
+    invariant every j in 0..new.size {
+      runs.count(run => spans(run.new, run.count, j)) == continuity.new_mentions(entries[..done], j)
+    }
+
     verdict = wording.verdict(entry, approved, new)
     if edit runs.last() is some(run) {
       if run.verdict == verdict
@@ -74,9 +137,44 @@ fn runs_of(entries: [Entry], approved: [Frame], new: [Frame]) -> List<Run> {
   runs
 }
 
+// A cell has the numbers of a run's first and last frames, or just one if they're the same.
+spec fn is_cell_of(text: Str, frames: [Frame], start: Size?, count: Int) -> Bool {
+  at = start else return text == "-"
+  (some(first), some(last)) =
+    (frames.get(at)?.number, frames.get(at + count - 1)?.number) else return false
+  text == if first == last { "{first}" } else { "{first}-{last}" }
+}
+
+type Row = (Text, Text, Text)
+
+spec fn lines_of(rows: [Row], widths: (Int, Int)) -> [u8] {
+  rows.flat_map(
+    row => row.0.pad_end(widths.0) + "  " + row.1.pad_end(widths.1) + "  " + row.2 + "\n"
+  )
+}
+
+// After the heading, there's one row for each run.
+spec fn are_rows_of(rows: [Row], runs: [Run], approved: [Frame], new: [Frame]) -> Bool {
+  rows.size == runs.size + 1 and every at, run in runs {
+    is_cell_of(rows[at + 1].0, approved, run.approved, run.count)
+      and is_cell_of(rows[at + 1].1, new, run.new, run.count)
+  }
+}
+
+spec fn is_table_of(text: Str, runs: [Run], approved: [Frame], new: [Frame]) -> Bool {
+  any rows: List<Row> {
+    are_rows_of(rows, runs, approved, new)
+      and any widths: (Int, Int) { text.bytes == lines_of(rows, widths) }
+  }
+}
+
 fn frame_table(runs: [Run], approved: [Frame], new: [Frame]) -> Text {
-  var rows: List<(Text, Text, Text)> = [("APPROVED", "NEW", "RESULT")]
-  for run in runs {
+  claim is_table_of(result, runs, approved, new)
+
+  var rows: List<Row> = [("APPROVED", "NEW", "RESULT")]
+  for done, run in runs {
+    invariant are_rows_of(rows, runs[..done], approved, new)
+
     rows.push(
       (cell(approved, run.approved, run.count), cell(new, run.new, run.count), "{run.verdict}")
     )
@@ -93,10 +191,13 @@ fn frame_table(runs: [Run], approved: [Frame], new: [Frame]) -> Text {
     text.add("{left.pad_end(approved_width)}  {middle.pad_end(new_width)}  {verdict}\n")
   }
 
+  prove text.bytes == lines_of(rows, (approved_width, new_width))
   text
 }
 
 fn cell(frames: [Frame], start: Size?, count: Int) -> Text {
+  claim is_cell_of(result, frames, start, count)
+
   at = start else return "-"
   number_range(frames[at].number, frames[at + count - 1].number)
 }
@@ -125,7 +226,16 @@ fn timing_lines(shift: Int, found_slips: [Slip]) -> Text {
   text
 }
 
+spec fn totals_text(pairs: Int, approved_count: Int, new_count: Int) -> [u8] {
+  "approved frames: {approved_count} ({pairs} matched, {approved_count - pairs} unmatched)\n"
+    + "new frames: {new_count} ({pairs} matched, {new_count - pairs} unmatched)\n"
+}
+
 fn totals(entries: [Entry], approved_count: Size, new_count: Size) -> Text {
+  proved require continuity.adds_up(entries, approved_count, new_count)
+  claim result
+    == totals_text(entries.count(entry => entry is :matched(_)), approved_count, new_count)
+
   matched = entries.count(entry => entry is :matched(_))
   dropped = entries.count(entry => entry is :dropped(_))
   unmatched = entries.count(entry => entry is :unmatched(_))
@@ -134,6 +244,8 @@ fn totals(entries: [Entry], approved_count: Size, new_count: Size) -> Text {
 }
 
 fn last_line(has_passed: Bool, runs: [Run], found_slips: [Slip]) -> Text {
+  claim result.starts_with(if has_passed { "PASS" } else { "FAIL" })
+
   var counts = List<Text>()
   for finding in Finding.all {
     count = runs.sum(run => if run.verdict.findings.has(finding) { run.count } else { 0 })

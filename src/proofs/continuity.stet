@@ -51,3 +51,45 @@ proof fn right_hold_is_no_fault(entry: Entry, entries: [Entry], facts: Evidence)
     evidence.right_run_is_excused(facts, hold, start, added.new)
   }
 }
+
+spec fn approved_below(entries: [Entry], end: Int) -> Int {
+  entries.count(entry => entry.approved() is some(i) and i < end)
+}
+
+spec fn new_below(entries: [Entry], end: Int) -> Int {
+  entries.count(entry => entry.new_position() is some(j) and j < end)
+}
+
+proof fn one_more_position(entries: [Entry], at: Int) {
+  claim approved_below(entries, at + 1)
+    == approved_below(entries, at) + approved_mentions(entries, at)
+  claim new_below(entries, at + 1) == new_below(entries, at) + new_mentions(entries, at)
+}
+
+proof fn positions_are_counted(entries: [Entry], n: Int, m: Int) {
+  decreases n + m
+  require n >= 0, every i in 0..n { approved_mentions(entries, i) == 1 }
+  require m >= 0, every j in 0..m { new_mentions(entries, j) == 1 }
+  claim approved_below(entries, n) == n, new_below(entries, m) == m
+
+  if n > 0 {
+    positions_are_counted(entries, n - 1, m)
+    one_more_position(entries, n - 1)
+  } else if m > 0 {
+    positions_are_counted(entries, n, m - 1)
+    one_more_position(entries, m - 1)
+  }
+}
+
+proof fn mentions_add_up(entries: [Entry], facts: Evidence) {
+  spec n = facts.frames.approved.size
+  spec m = facts.frames.new.size
+
+  require every entry in entries { records(entry, facts) }
+  require every i in 0..n { approved_mentions(entries, i) == 1 }
+  require every j in 0..m { new_mentions(entries, j) == 1 }
+
+  claim adds_up(entries, n, m)
+
+  positions_are_counted(entries, n, m)
+}
