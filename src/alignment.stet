@@ -20,6 +20,8 @@ pub const known_gap_cost = 896
 // frame's, the item is that gap's position there.
 pub data Slots { approved: List<Size?>, new: List<Size?> }
 
+pub type Cost = Int where it >= 0
+
 // Where a new frame stands among the approved ones.
 pub type Place = between | across(Size) | swapped(Size)
 
@@ -32,32 +34,55 @@ pub spec fn never_cross(places: [Place]) -> Bool {
   }
 }
 
-// Returns each new frame's place. `pair_cost` takes an approved and a new position, and mustn't be
-// negative. Where paths tie, as inside a hold, a gap comes as late as it can.
-pub fn align(slots: Slots, pair_cost: fn(Size, Size) -> Int) -> List<Place> {
+// Each frame costs nothing against the one in the same position.
+pub spec fn is_free(slots: Slots, pair_cost: fn(Size, Size) -> Cost) -> Bool {
+  slots.approved.size == slots.new.size and every i in 0..slots.new.size { pair_cost(i, i) == 0 }
+}
+
+pub spec fn is_diagonal(places: [Place]) -> Bool {
+  every j, place in places { place is :across(i) and i == j }
+}
+
+// Returns each new frame's place. `pair_cost` takes an approved and a new position. Where paths
+// tie, as inside a hold, a gap comes as late as it can.
+pub fn align(slots: Slots, pair_cost: fn(Size, Size) -> Cost) -> List<Place> {
   claim never_cross(result)
+  claim if is_free(slots, pair_cost) { result.size == slots.new.size and is_diagonal(result) }
 
   align_from(slots, 8, pair_cost)
 }
 
-fn align_from(slots: Slots, first_margin: Size, pair_cost: fn(Size, Size) -> Int) -> List<Place> {
+fn align_from(slots: Slots, first_margin: Size, pair_cost: fn(Size, Size) -> Cost) -> List<Place> {
   require first_margin >= 1
   claim never_cross(result)
+  claim if is_free(slots, pair_cost) { result.size == slots.new.size and is_diagonal(result) }
 
   widest = min(slots.approved.size, slots.new.size)
   unavoidable_gaps = (slots.approved.size - slots.new.size).abs()
+  parts = blocks(slots)
   var margin = min(first_margin, widest)
   loop {
     var row = Row(slots, margin), checkpoints = List<Row>()
-    for block in reverse blocks(slots) {
+    for at, block in reverse parts {
+      invariant checkpoints.size == parts.size - at
+      invariant if is_free(slots, pair_cost) {
+        row.is_sound() and (at == parts.size or row.is_free()) and are_free(checkpoints)
+      }
+
       checkpoints.push(row)
-      for i in reverse block.start..block.end { row.move_up(slots, i, pair_cost) }
+      for i in reverse block.start..block.end {
+        invariant if is_free(slots, pair_cost) {
+          row.is_sound() and (i > slots.approved.size or row.is_free())
+        }
+
+        row.move_up(slots, i, pair_cost)
+      }
     }
 
     // A path that reaches the band's edge has a gap for each step out, and for each step back.
     cost = row.cells[row.index(0, 0)].best
     enough = (cost / known_gap_cost - unavoidable_gaps) / 2 + 1
-    if margin >= min(enough, widest) { return walk(slots, checkpoints, pair_cost) }
+    if margin >= min(enough, widest) { return walk(slots, parts, checkpoints, pair_cost) }
     margin = min(min(4 * margin, enough), widest)
   }
 }
@@ -93,11 +118,43 @@ fn Row.new(slots: Slots, margin: Int) -> Row {
 
 fn Row.index(self, i: Int, j: Int) -> Int { j - i - @lowest + 1 }
 
+// The band takes in the main diagonal, and no cost is negative.
+spec fn Row.is_sound(self) -> Bool {
+  @lowest <= 0
+    and 3 - @lowest <= @cells.size
+    and @choices.size == @cells.size
+    and every cell in @cells {
+      cell.best >= 0 and cell.next_best >= 0 and cell.dropping >= 0 and cell.pair >= 0
+    }
+}
+
+// From this row on, the main diagonal costs nothing, and it's the way that's chosen.
+spec fn Row.is_free(self) -> Bool {
+  @cells.get(1 - @lowest)?.best == 0 and @choices.get(1 - @lowest)?.step == :pair
+}
+
+// The first checkpoint is below the last row, so it has no costs yet.
+spec fn are_free(checkpoints: [Row]) -> Bool {
+  every at, row in checkpoints { row.is_sound() and (at == 0 or row.is_free()) }
+}
+
 // Turns row i + 1 into row i, from right to left. So the cells up to k still hold the row below.
-fn Row.move_up(edit self, slots: Slots, i: Size, pair_cost: fn(Size, Size) -> Int) {
+fn Row.move_up(edit self, slots: Slots, i: Size, pair_cost: fn(Size, Size) -> Cost) {
+  spec is_ready = is_free(slots, pair_cost)
+    and (old self).is_sound()
+    and i <= slots.approved.size
+    and (i == slots.approved.size or (old self).is_free())
+  claim @lowest == old @lowest
+  claim if is_ready { @is_sound() and @is_free() }
+
   (n, m) = (slots.approved.size, slots.new.size)
   var adding = unreachable
   for j in reverse max(i + @lowest, 0)..min(i + @lowest + @cells.size - 2, m + 1) {
+    invariant @lowest == old @lowest and @cells.size == old @cells.size
+    invariant if is_ready {
+      @is_sound() and adding >= 0 and ((i == n and j > i) or @is_free())
+    }
+
     k = @index(i, j)
     (below, diagonal, right) = (@cells[k - 1], @cells[k], @cells[k + 1])
     var cell = Cell { best: if i == n and j == m { 0 } else { unreachable } }, choice = Choice {}
@@ -136,9 +193,19 @@ fn gap_costs(is_known: Bool) -> (Int, Int) {
 
 data Block { start: Size, end: Size }
 
+// The blocks cover every row once, in order.
+spec fn cover_rows(parts: [Block], slots: Slots) -> Bool {
+  parts.first()?.start == 0
+    and parts.last()?.end == slots.approved.size + 1
+    and (every at in 1..parts.size { parts[at].start == parts[at - 1].end })
+    and every block in parts { block.start < block.end <= slots.approved.size + 1 }
+}
+
 // Keeping every row's choices would take n * m of memory for unrelated deliveries. So the search
 // keeps one row for each block, and the walk works out a block's choices again when it gets there.
 fn blocks(slots: Slots) -> List<Block> {
+  claim cover_rows(result, slots)
+
   row_count = slots.approved.size + 1
   size = (8 * row_count).isqrt()
   List.filled_by(row_count.ceil_div(size), at => {
@@ -149,21 +216,48 @@ fn blocks(slots: Slots) -> List<Block> {
 // Follows the cheapest path from the start. The last checkpoint is the row below the first block.
 fn walk(
   slots: Slots,
+  parts: [Block],
   take checkpoints: List<Row>,
-  pair_cost: fn(Size, Size) -> Int,
+  pair_cost: fn(Size, Size) -> Cost,
 ) -> List<Place> {
+  proved require cover_rows(parts, slots), checkpoints.size == parts.size
+  spec is_unchanged = is_free(slots, pair_cost) and are_free(old checkpoints)
   claim never_cross(result)
+  claim if is_unchanged { result.size == slots.new.size and is_diagonal(result) }
 
   var places = List<Place>(), i: Size = 0, open_gap: Step? = none
-  for block in blocks(slots) {
+  for done, block in parts {
+    invariant checkpoints.size == parts.size - done
+    invariant if is_unchanged {
+      are_free(checkpoints)
+        and is_diagonal(places)
+        and open_gap is none
+        and i == places.size
+        and i == if done == 0 { 0 } else { min(parts[done - 1].end, slots.new.size) }
+    }
+
     var row = checkpoints.pop() else panic("each block has a checkpoint")
     var choices = List<List<Choice>>()
     for at in reverse block.start..block.end {
+      invariant choices.size == block.end - at
+      invariant if is_unchanged {
+        row.is_sound()
+          and (at > slots.approved.size or row.is_free())
+          and every kept in choices { kept.get(1 - row.lowest)?.step == :pair }
+      }
+
       row.move_up(slots, at, pair_cost)
       choices.push(row.choices)
     }
 
     while i < block.end and places.size < slots.new.size {
+      invariant if is_unchanged {
+        is_diagonal(places)
+          and open_gap is none
+          and i == places.size
+          and i <= min(block.end, slots.new.size)
+      }
+
       choice = choices[block.end - 1 - i][row.index(i, places.size)]
       match open_gap else choice.step {
         :pair => {

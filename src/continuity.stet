@@ -160,6 +160,10 @@ spec fn keep_order(first: Entry, second: Entry) -> Bool {
     or (a.approved < b.approved) == (a.new < b.new)
 }
 
+pub spec fn is_unchanged(entry: Entry) -> Bool {
+  entry is :matched(pair) and pair.approved == pair.new and not entry.is_fault()
+}
+
 pub spec fn has_no_fault(entries: [Entry]) -> Bool {
   every entry in entries { not entry.is_fault() }
 }
@@ -211,9 +215,19 @@ pub fn check(approved: [Frame], new: [Frame], holds: [Hold]) -> List<Entry> {
     any places: List<Size> { passing.is_faithful(approved, new, holds, places) }
   }
 
+  claim if passing.are_same(approved, new) {
+    every entry in result { is_unchanged(entry) }
+  }
+
   facts = Evidence.of(approved, new, holds)
   entries = list_entries(facts)
   proof mentions_add_up(entries, facts)
+  prove if passing.are_same(approved, new) {
+    every entry in entries { is_unchanged(entry) }
+  } by {
+    same_frames_are_paired(entries, facts)
+  }
+
   proof order_is_kept(entries, facts.matches)
   prove every entry in entries {
     names_its_source(entry, entries, approved, new)

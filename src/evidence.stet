@@ -25,6 +25,7 @@ pub type Evidence {
 }
   // These carry each stage's claims to the lemmas that put them together.
   claim @matches.is_of(@frames)
+  claim if passing.are_same(@frames.approved, @frames.new) { @matches.is_diagonal() }
   claim surplus.follows_sheet(@approved_holds, @frames.approved, @holds, @matches)
   claim @neighbors.size == @reasons.size == @screen_times.size == @frames.new.size
   claim every j, pairs in @neighbors { @matches.are_neighbors(pairs, j) }

@@ -4,6 +4,7 @@ import ./alignment { Place }
 import ./likeness
 import ./numbering
 import ./pairing { Pairing }
+import ./passing
 
 // A `swapped` frame has changed places with another, and a `moved` one is out of order by itself.
 pub type Order = in_order | swapped | moved
@@ -50,11 +51,17 @@ pub spec fn Matching.is_faithful(self, frames: Pairing) -> Bool {
     }
 }
 
+// Each new frame is matched, in order, with the approved frame in the same position.
+pub spec fn Matching.is_diagonal(self) -> Bool {
+  every j, found in @of_new { in_order_match(found) == j }
+}
+
 // Each approved frame's new position, if they all have one.
 pub spec fn Matching.places(self) -> [Size] { @of_approved.map(found => found else 0) }
 
 pub fn Matching.of(frames: Pairing) -> Matching {
   claim result.is_of(frames)
+  claim if passing.are_same(frames.approved, frames.new) { result.is_diagonal() }
 
   slots = numbering.slots(frames.approved, frames.new)
   places = alignment.align(slots, (i, j) => frames.cost(i, j))
@@ -81,10 +88,19 @@ fn Matching.link(edit self, i: Size, j: Size, order: Order) {
 
 fn Matching.link_in_place(edit self, frames: Pairing, places: [Place]) {
   proved require alignment.never_cross(places), every found in @of_new { found is none }
+  spec is_unchanged = passing.are_same(frames.approved, frames.new)
+    and alignment.is_diagonal(places)
+    and places.size == frames.new.size
+    and (old self).is_of(frames)
+  claim if is_unchanged { @is_diagonal() }
 
   for j, place in places {
     invariant every k, found in @of_new {
       if in_order_match(found) is some(i) { k < j and places[k] == :across(i) }
+    }
+
+    invariant if is_unchanged {
+      @is_of(frames) and every k in 0..j { in_order_match(@of_new[k]) == k }
     }
 
     match place {
@@ -97,6 +113,8 @@ fn Matching.link_in_place(edit self, frames: Pairing, places: [Place]) {
 
 // Links two frames that each stand in the other's place.
 fn Matching.link_distant_swaps(edit self, frames: Pairing, places: [Place]) {
+  claim if (old self).is_diagonal() { @is_diagonal() }
+
   var misplaced = List<(Size, Size)>()
   for j, place in places {
     if place is :across(i) and @of_new[j] is none { misplaced.push((i, j)) }
@@ -117,6 +135,8 @@ fn Matching.link_distant_swaps(edit self, frames: Pairing, places: [Place]) {
 // Links each frame that shows an approved frame which would otherwise count as dropped. One that
 // repeats its neighbor is left alone: in a cycle, that drawing may well be dropped somewhere else.
 fn Matching.link_moved(edit self, frames: Pairing) {
+  claim if (old self).is_diagonal() { @is_diagonal() }
+
   var expected: Size = 0  // Frames tend to move together, so the search starts after the last.
   for j, neighbors in @neighbors() {
     if @of_new[j] is not none or frames.is_stranger(j) { continue }

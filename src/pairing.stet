@@ -63,7 +63,13 @@ const corrupted_cost = alignment.gap_cost + alignment.opening_cost + 20
 
 // Returns less than `mismatch_cost` if the frames can be matched where they stand. Besides a frame
 // that fits, that's a stranger, as the corrupted version of the frame in whose place it is.
-pub fn Pairing.cost(self, i: Size, j: Size) -> Int {
+pub fn Pairing.cost(self, i: Size, j: Size) -> alignment.Cost {
+  claim if i < @approved.size
+      and j < @new.size
+      and likeness.have_same_checksum(@approved[i], @new[j]) {
+    result == 0
+  }
+
   unreadable_cost = corrupted_cost + likeness.distance_limit
   :readable(approved) = @approved[i].content else return unreadable_cost
   :readable(new) = @new[j].content else return unreadable_cost

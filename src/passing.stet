@@ -5,6 +5,11 @@ import ./frame { Frame }
 import ./likeness { have_same_checksum }
 import ./sheet { Hold }
 
+// The two deliveries have the same pictures in the same order, and all of them can be read.
+pub spec fn are_same(approved: [Frame], new: [Frame]) -> Bool {
+  approved.size == new.size and every i, frame in approved { have_same_checksum(frame, new[i]) }
+}
+
 // Approved frame i plays unchanged at position `places[i]` of the new delivery. Each has a place of
 // its own, and they keep their order. So no frame is dropped, swapped or corrupted.
 pub spec fn plays_in_order(approved: [Frame], new: [Frame], places: [Size]) -> Bool {

@@ -93,3 +93,13 @@ proof fn mentions_add_up(entries: [Entry], facts: Evidence) {
 
   positions_are_counted(entries, n, m)
 }
+
+proof fn same_frames_are_paired(entries: [Entry], facts: Evidence) {
+  require passing.are_same(facts.frames.approved, facts.frames.new)
+  require every entry in entries { records(entry, facts) }
+  claim every entry in entries { is_unchanged(entry) }
+
+  prove every j, found in facts.matches.of_new {
+    found is some(m) and m.approved == j and facts.matches.of_approved[j] == j
+  }
+}
