@@ -219,6 +219,8 @@ pub fn check(approved: [Frame], new: [Frame], holds: [Hold]) -> List<Entry> {
     every entry in result { is_unchanged(entry) }
   }
 
+  claim if holds.is_empty() and has_no_fault(result) { passing.are_same(approved, new) }
+
   facts = Evidence.of(approved, new, holds)
   entries = list_entries(facts)
   proof mentions_add_up(entries, facts)
@@ -246,6 +248,10 @@ pub fn check(approved: [Frame], new: [Frame], holds: [Hold]) -> List<Entry> {
     passing.is_faithful(approved, new, holds, facts.matches.places())
   } by {
     evidence.clean_is_faithful(facts)
+  }
+
+  prove if holds.is_empty() and has_no_fault(entries) { passing.are_same(approved, new) } by {
+    nothing_added(approved, new, facts.matches.places())
   }
 
   entries

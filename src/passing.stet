@@ -10,6 +10,13 @@ pub spec fn are_same(approved: [Frame], new: [Frame]) -> Bool {
   approved.size == new.size and every i, frame in approved { have_same_checksum(frame, new[i]) }
 }
 
+// The two deliveries have the same frame numbers, apart from where they start.
+pub spec fn have_same_timing(approved: [Frame], new: [Frame]) -> Bool {
+  approved.size == new.size and every i, frame in approved {
+    new[i].number - new[0].number == frame.number - approved[0].number
+  }
+}
+
 // Approved frame i plays unchanged at position `places[i]` of the new delivery. Each has a place of
 // its own, and they keep their order. So no frame is dropped, swapped or corrupted.
 pub spec fn plays_in_order(approved: [Frame], new: [Frame], places: [Size]) -> Bool {

@@ -35,6 +35,11 @@ pub fn Report.of(approved: [Frame], new: [Frame], holds: [Hold]) -> Report {
     any places: List<Size> { passing.is_faithful(approved, new, holds, places) }
   }
 
+  // An unchanged delivery always passes, even if it's renumbered. With no sheet, no other does.
+  spec is_unchanged = passing.are_same(approved, new) and passing.have_same_timing(approved, new)
+  claim if is_unchanged { result.has_passed }
+  claim if holds.is_empty() and result.has_passed { is_unchanged }
+
   // The report begins with a table that has every frame of both deliveries in exactly one row.
   claim any table: Text {
     result.text.starts_with(table) and any runs: List<Run> {
@@ -55,6 +60,15 @@ pub fn Report.of(approved: [Frame], new: [Frame], holds: [Hold]) -> Report {
   runs = runs_of(entries, approved, new)
   has_passed =
     not entries.any(entry => entry.is_fault()) and found_slips.all(slip => slip.is_intended)
+
+  prove if is_unchanged { slips.are_on_time(entries, approved, new, shift) }
+  prove if holds.is_empty() and has_passed { is_unchanged } by {
+    prove passing.are_same(approved, new)
+    prove found_slips.is_empty()
+    prove every i, frame in approved {
+      continuity.approved_mentions(entries, i) == 1 and new[i].number == frame.number + shift
+    }
+  }
 
   rows = frame_table(runs, approved, new)
   timing = timing_lines(shift, found_slips)

@@ -8,10 +8,35 @@ import ./frame_number { FrameNumber }
 // That's intended if it all comes from holds that were lengthened as the sheet asks.
 pub data Slip { first: FrameNumber, last: FrameNumber, delay: Int, is_intended: Bool }
 
+// No pair that's in order plays early or late.
+pub spec fn are_on_time(entries: [Entry], approved: [Frame], new: [Frame], shift: Int) -> Bool {
+  every entry in entries {
+    if entry is :matched(pair) and pair.order is :in_order {
+      pair.approved < approved.size
+        and pair.new < new.size
+        and new[pair.new].number == approved[pair.approved].number + shift
+    }
+  }
+}
+
 // `shift` is what renumbering added to every frame's number, which isn't a slip.
 pub fn find(entries: [Entry], approved: [Frame], new: [Frame], shift: Int) -> List<Slip> {
+  claim result.is_empty() == are_on_time(entries, approved, new, shift)
+
+  // Only added frames can excuse a slip.
+  claim if not any entry in entries { entry is :unmatched(_) } {
+    every slip in result { not slip.is_intended }
+  }
+
   var stretches = List<Slip>(), frames_held = 0
-  for entry in entries {
+  for done, entry in entries {
+    invariant (every stretch in stretches { stretch.delay == 0 })
+      == are_on_time(entries[..done], approved, new, shift)
+    invariant if not any other in entries { other is :unmatched(_) } {
+      frames_held == 0
+        and every stretch in stretches { stretch.is_intended == (stretch.delay == 0) }
+    }
+
     if entry is :unmatched(frame) and frame.is_intended() { frames_held += 1 }
     :matched(pair) = entry else continue
     if pair.order is not :in_order { continue }
