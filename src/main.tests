@@ -1,4 +1,5 @@
 // These tests run the real main on a simulated machine.
+import sim
 import server/scenarios { CommandResult, run_command, start_command, write_file }
 import ./canvas { Canvas }
 import ./reel
@@ -72,6 +73,9 @@ test "a folder that isn't a delivery is refused, and other files are mentioned" 
 
     write_file("a/01.pgm", Canvas(7).file())
     expect run_command("list a") == refused("a: 01.pgm and 1.pgm have the same frame number")
+    write_file("a/slate.pgm", Canvas(7).file())
+    expect run_command("list a")
+      == refused("a: slate.pgm needs a frame number of up to 18 digits in its name")
   })
 }
 
@@ -129,6 +133,48 @@ test "a report that can't be written isn't a pass" with scenarios {
     process = start_command("compare a a")
     process.close_output()
     expect process.wait_for_exit(1m) == 2
+  })
+}
+
+test "a file that's cut or changed at any byte fails, and doesn't hide the others" with scenarios {
+  whole = each("P5 2 2 255\nabcd", "P6 1 1 32767\naabbcc")
+  with_tool(() => {
+    deliver("a", "abc")
+    deliver("b", "abc")
+    write_file("a/shot.0002.pgm", whole)
+    for at in 0..whole.size {
+      for damaged in [whole[..at] + "", whole[..at] + "9" + whole[at + 1..]] {
+        write_file("b/shot.0002.pgm", damaged)
+        result = run_command("compare a b")
+        expect (result.exit_code, result.stderr) == (1, "")
+        expect result.stdout.lines().last()
+          is some("FAIL: 1 corrupted, 2 identical" | "FAIL: 1 alike, 2 identical")
+      }
+    }
+  })
+}
+
+test "a picture that's rewritten as it's read is never taken for a mix of both" with scenarios {
+  (before, after) = (Canvas(7, 2, 3), Canvas(90, 2, each(2, 3)))
+  with_tool(() => {
+    var outcomes = List<CommandResult>()
+    for operation in 1..=30 {
+      write_file("a/1.pgm", before.file())
+      (result, _) = sim.pause_at_file_operation(
+        operation,
+        1m,
+        () => run_command("list a"),
+        _ => write_file("a/1.pgm", after.file()),
+      )
+
+      outcomes.push_unique(result)
+    }
+
+    expect outcomes == [
+      CommandResult { stdout: listed(1, after) },
+      refused("a/1.pgm: it has changed since it was read"),
+      CommandResult { stdout: listed(1, before) },
+    ]
   })
 }
 

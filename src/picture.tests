@@ -23,6 +23,7 @@ test "what isn't a raw picture is refused" {
     each(
       "P51 1 255\n",
       "P5 0 1 255\n",
+      "P5 1 0 255\n",
       "P5 1 -1 255\n",
       "P5 1 1 0\n",
       "P5 1 1 65536\n",

@@ -20,6 +20,13 @@ test "a changed picture says where it has changed" {
   expect change_to(Canvas(100, 64, 48)) == "alike: is 64x48 gray/255, and was 32x32 gray/255"
 }
 
+test "a picture with another checksum isn't identical, even if no cell shows the change" {
+  flat = Canvas(100)
+  print = flat.fingerprint()
+  twin = Frame { number: 1, content: :readable(Fingerprint { ..print, checksum: ~print.checksum }) }
+  expect worded([flat.frame(1)], [twin]) == ["alike: pixels differ"]
+}
+
 test "a damaged file is named wherever it is" {
   cut = "frame, as the file ends before its last pixel"
   expect worded(reel.frames("!a!b"), reel.frames("a!b!")) == [

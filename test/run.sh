@@ -29,6 +29,12 @@ expect_exit 0 list linked
 [ "$(wc -l < out)" -eq 2 ]
 [ "$(cut -d ' ' -f 2- out | uniq | wc -l)" -eq 1 ]
 
+# A link out of the folder could pass off the approved frame as the new one.
+mkdir borrowed
+ln -s ../linked/1.ppm borrowed/1.ppm
+expect_exit 2 compare linked borrowed
+expect_text err borrowed/1.ppm
+
 # A pipe with a frame's name is refused, and isn't waited for.
 mkdir piped
 mkfifo piped/1.ppm
