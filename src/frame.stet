@@ -6,6 +6,10 @@ import ./frame_number { FrameNumber }
 pub type Content = readable(Fingerprint) | damaged(Damage)
 pub data Frame { number: FrameNumber, content: Content }
 
+pub fn Frame.checksum(self) -> u64? {
+  if @content is :readable(print) { print.checksum } else { none }
+}
+
 // A delivery's frames go by their numbers, and no two share one.
 pub spec fn numbers_rise(frames: [Frame]) -> Bool {
   every at, later in frames {

@@ -6,13 +6,16 @@
 import ./alignment
 import ./frame { Frame }
 import ./likeness { Likeness }
+import ./retiming { Turns }
 
 pub type Pairing {
   pub readonly approved: [Frame],
   pub readonly new: [Frame],
   best: List<Likeness>,  // This has an item for each new frame.
+  turns: Turns?,
 }
   claim @best.size == @new.size
+  claim @turns is none or @new.size > @approved.size
   claim every j, frame in @new { (@best[j] is :identical) == has_copy(@approved, frame) }
 
 pub spec fn has_copy(frames: [Frame], frame: Frame) -> Bool {
@@ -22,17 +25,15 @@ pub spec fn has_copy(frames: [Frame], frame: Frame) -> Bool {
 pub fn Pairing.of(approved: [Frame], new: [Frame]) -> Pairing {
   claim identical(result.approved, approved), identical(result.new, new)
 
-  checksums = Set.of(approved.filter_map(checksum_of))
+  checksums = Set.of(approved.filter_map(frame => frame.checksum()))
   best = List.filled_by(new.size, j => {
-    if checksum_of(new[j]) is some(checksum) and checksums.has(checksum) {
-      return Likeness.identical
-    }
+    if new[j].checksum() is some(checksum) and checksums.has(checksum) { return Likeness.identical }
 
     twin = nearest(approved.size, j, i => likeness.of_frames(approved[i], new[j]) is :alike)
     if twin is not none { Likeness.alike } else { Likeness.different }
   })
 
-  Pairing { approved, new, best }
+  Pairing { approved, new, best, turns: Turns.of(approved, new) }
 }
 
 // Whether new frame j looks like no approved frame.
@@ -49,7 +50,7 @@ pub fn Pairing.fits(self, i: Size, j: Size) -> Bool {
   }
 
   match @best[j] {
-    :identical => checksum_of(@approved[i]) == checksum_of(@new[j])
+    :identical => @approved[i].checksum() == @new[j].checksum()
     :alike => likeness.of_frames(@approved[i], @new[j]) is :alike
     :different => false
   }
@@ -64,8 +65,7 @@ const corrupted_cost = alignment.gap_cost + alignment.opening_cost + 20
 // Returns less than `mismatch_cost` if the frames can be matched where they stand. Besides a frame
 // that fits, that's a stranger, as the corrupted version of the frame in whose place it is.
 pub fn Pairing.cost(self, i: Size, j: Size) -> alignment.Cost {
-  claim if i < @approved.size
-      and j < @new.size
+  claim if max(i, j) < @approved.size == @new.size
       and likeness.have_same_checksum(@approved[i], @new[j]) {
     result == 0
   }
@@ -76,9 +76,15 @@ pub fn Pairing.cost(self, i: Size, j: Size) -> alignment.Cost {
   match @best[j] {
     :different => corrupted_cost + likeness.distance(approved, new)
     _ if not @fits(i, j) => mismatch_cost
-    :identical => 0
+    :identical => if @is_out_of_turn(i, j) { mismatch_cost } else { 0 }
     :alike => likeness.distance(approved, new)
   }
+}
+
+// If drawings have only been lengthened, each frame belongs with its own turn. In a cycle, slipping
+// to another could save so many gaps that it would pay for a swap that isn't there.
+fn Pairing.is_out_of_turn(self, i: Size, j: Size) -> Bool {
+  @turns is some(turns) and turns.approved[i] != turns.new[j]
 }
 
 // Returns the position below `count` that passes the test and is nearest to `from`.
@@ -90,8 +96,4 @@ pub fn nearest(count: Size, from: Size, test: fn(Size) -> Bool) -> Size? {
   }
 
   none
-}
-
-fn checksum_of(frame: Frame) -> u64? {
-  if frame.content is :readable(print) { print.checksum } else { none }
 }

@@ -1,9 +1,16 @@
-// Tries every small way to lengthen the drawings of a shot, against a plain reading of the sheet.
+// Lengthens the drawings of a shot, and compares the verdict with a plain reading of the sheet.
 
-import ./frame { Frame }
+import random
 import ./reel
 import ./report { Report }
 import ./sheet { Hold }
+
+test "only a delivery that just lengthens drawings has turns" {
+  approved = reel.frames("abba")
+  expect Turns.of(approved, reel.frames("aabbba"))
+    == Turns { approved: [0, 1, 1, 2], new: [0, 0, 1, 1, 1, 2] }
+  expect Turns.of(approved, reel.frames(each("abba", "aaaba", "aabbc", "aabbab", "aabb!"))) is none
+}
 
 // Returns whether a drawing that was approved on the frames from `first` to `last` may stay for
 // `length` frames, or none if that's one of the open questions in NOTES.md.
@@ -70,4 +77,38 @@ test "a retimed shot passes exactly when the sheet asks for each longer drawing"
         == (holds, retiming.letters, retiming.should_pass)
     }
   }
+}
+
+// Two drawings take turns, as in a talking mouth. Each pair has a turn's approved and new length.
+fn flapping(lengths: [(Int, Int)]) -> Report {
+  var approved = "", new = "", holds = List<Hold>()
+  for at, (before, after) in lengths {
+    letter = if at % 2 == 0 { "a" } else { "b" }
+    if after > before {
+      holds.push(Hold { first: approved.size + 1, last: approved.size + after })
+    }
+
+    approved.add(letter.repeat(before))
+    new.add(letter.repeat(after))
+  }
+
+  drawings = reel.frames("ab")
+  Report.of(delivery_of(approved, drawings), delivery_of(new, drawings), holds)
+}
+
+test "a cycle with forty right holds isn't taken for one with a swap" {
+  shot = "aabbababbaababbaabababbabaabbaababbabaabbababbabbabaabbaab"
+  lengths = shot.bytes.chunks_by(letter => letter).map(run => (Int(run.size), run.size + 1))
+  expect flapping(lengths).text.lines().last() == "PASS: 40 held, 58 identical"
+}
+
+test "a long cycle passes with most of its drawings a frame longer" (seed: u16) {
+  var rng = random.new(seed)
+  lengths = List.filled_by(120, _ => {
+    before = 1 + rng.below(2)
+    (before, before + Int(rng.below(10) > 0))
+  })
+
+  (matched, held) = (lengths.sum(pair => pair.0), lengths.sum(pair => pair.1 - pair.0))
+  expect flapping(lengths).text.lines().last() == "PASS: {held} held, {matched} identical"
 }

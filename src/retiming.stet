@@ -1,0 +1,26 @@
+// Recognizes a new delivery that's the approved one, with some drawings staying on screen longer.
+
+import ./frame { Frame }
+import ./likeness
+
+// A turn is a run of exact copies. These say which turn each frame is in.
+pub data Turns { approved: List<Size>, new: List<Size> }
+
+// Returns none unless the same drawings play in turn, none for fewer frames and some for more.
+pub fn Turns.of(approved: [Frame], new: [Frame]) -> Turns? {
+  if new.size <= approved.size { return none }
+  (before, after) = (runs_of_copies(approved), runs_of_copies(new))
+  if before.size != after.size { return none }
+
+  var turns = Turns { approved: [], new: [] }
+  for at, run in before {
+    is_same_drawing = likeness.of_frames(run[0], after[at][0]) is :identical
+    if not is_same_drawing or after[at].size < run.size { return none }
+    turns.approved.grow_by(run.size, at)
+    turns.new.grow_by(after[at].size, at)
+  }
+
+  turns
+}
+
+fn runs_of_copies(frames: [Frame]) -> List<[Frame]> { frames.chunks_by(frame => frame.checksum()) }
