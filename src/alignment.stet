@@ -64,7 +64,6 @@ fn align_from(slots: Slots, first_margin: Size, pair_cost: fn(Size, Size) -> Cos
   loop {
     var row = Row(slots, margin), checkpoints = List<Row>()
     for at, block in reverse parts {
-      invariant checkpoints.size == parts.size - at
       invariant if is_free(slots, pair_cost) {
         row.is_sound() and (at == parts.size or row.is_free()) and are_free(checkpoints)
       }
@@ -150,7 +149,6 @@ fn Row.move_up(edit self, slots: Slots, i: Size, pair_cost: fn(Size, Size) -> Co
   (n, m) = (slots.approved.size, slots.new.size)
   var adding = unreachable
   for j in reverse max(i + @lowest, 0)..min(i + @lowest + @cells.size - 2, m + 1) {
-    invariant @lowest == old @lowest and @cells.size == old @cells.size
     invariant if is_ready {
       @is_sound() and adding >= 0 and ((i == n and j > i) or @is_free())
     }
@@ -227,7 +225,6 @@ fn walk(
 
   var places = List<Place>(), i: Size = 0, open_gap: Step? = none
   for done, block in parts {
-    invariant checkpoints.size == parts.size - done
     invariant if is_unchanged {
       are_free(checkpoints)
         and is_diagonal(places)
@@ -239,7 +236,6 @@ fn walk(
     var row = checkpoints.pop() else panic("each block has a checkpoint")
     var choices = List<List<Choice>>()
     for at in reverse block.start..block.end {
-      invariant choices.size == block.end - at
       invariant if is_unchanged {
         row.is_sound()
           and (at > slots.approved.size or row.is_free())

@@ -239,16 +239,11 @@ pub fn screen_times(new: [Frame], holds: [Hold?], matches: Matching) -> List<Scr
   for end in 1..new.size + 1 {
     invariant times.size < end and not continues(new, holds, times.size)
     invariant every k in times.size + 1..end { continues(new, holds, k) }
-    invariant every j, time in times { is_time_of(time, j, new, holds, matches) }
 
     stays = end < new.size
       and holds[end] == holds[end - 1]
       and likeness.of_frames(new[end - 1], new[end]) is not :different
     if stays { continue }
-
-    prove every k in times.size + 1..end {
-      is_joined(k, holds, matches) == is_joined(k - 1, holds, matches)
-    }
 
     prove every k in times.size..end {
       holds[k] == holds[times.size]
@@ -303,7 +298,6 @@ fn cut_off_frames(holds: [Hold?], matches: Matching) -> List<Bool> {
 
   var found = List<Bool>(), current: Hold? = none, anchor: Size? = none
   for j, hold in holds {
-    invariant found.size <= j
     invariant found.size == 0 or (found.size < j and holds[found.size] == current)
     invariant every k in found.size..j { not parts(k, current, holds, matches) }
     invariant every k in 0..found.size {
@@ -318,26 +312,18 @@ fn cut_off_frames(holds: [Hold?], matches: Matching) -> List<Bool> {
       every k in found.size..j { matches.of_new[k] is none }
     }
 
+    // The flags are final up to the current stretch, whose latest matched frame is `anchor`.
     invariant every k, is_cut_off in found {
       holds[k] is none or is_cut_off == not is_joined(k, holds, matches)
     }
 
     is_matched = matches.of_new[j] is not none
     if hold != current and (is_matched or hold is not none) {
-      prove parts(j, current, holds, matches)
-      prove every k in found.size..j {
-        holds[k] is none or (anchor is none) == not is_joined(k, holds, matches)
-      }
-
       found.grow_to(j, anchor is none)
       (current, anchor) = (hold, none)
     }
 
     if is_matched { anchor = j }
-  }
-
-  prove every k in found.size..holds.size {
-    holds[k] is none or (anchor is none) == not is_joined(k, holds, matches)
   }
 
   found.grow_to(holds.size, anchor is none)

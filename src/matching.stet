@@ -183,24 +183,17 @@ pub fn Matching.neighbors(self) -> List<List<Neighbor>> {
   var found = List.filled(@of_new.size, List<Neighbor>())
   var before: Neighbor? = none, after: Neighbor? = none
   for j, matched in @of_new {
-    invariant found.size == @of_new.size
     invariant if before is some(pair) {
       pair.new < j and @of_new[pair.new]?.approved == pair.approved
     }
 
     invariant every k in (before?.new else -1) + 1..j { @of_new[k] is none }
-    invariant every k, pairs in found {
-      every pair: Neighbor {
-        pairs.has(pair) == (pair.new < k < j and @is_beside(pair, k))
-      }
-    }
 
     if before is some(neighbor) { found[j].push(neighbor) }
     if matched is some(m) { before = Neighbor { approved: m.approved, new: j } }
   }
 
   for j, matched in reverse @of_new {
-    invariant found.size == @of_new.size
     invariant if after is some(pair) {
       j <= pair.new < @of_new.size and @of_new[pair.new]?.approved == pair.approved
     }

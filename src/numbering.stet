@@ -17,13 +17,7 @@ pub fn shift(approved: [Frame], new: [Frame]) -> Int {
   if approved.is_empty() or new.is_empty() { return 0 }
   candidate = new[0].number - approved[0].number
   (as_is, shifted) = (missing(approved, new, 0), missing(approved, new, candidate))
-  prove if is_renumbered {
-    every i, slot in shifted {
-      new[i].number == approved[i].number + candidate and slot is none
-    }
-  }
 
-  prove if is_renumbered and candidate > 0 { as_is[0] is not none }
   prove if is_renumbered and candidate < 0 {
     new[new.size - 1].number < approved[new.size - 1].number and as_is[new.size - 1] is not none
   }

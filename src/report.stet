@@ -126,6 +126,8 @@ fn runs_of(entries: [Entry], approved: [Frame], new: [Frame]) -> List<Run> {
   var runs = List<Run>()
   for done, entry in entries {
     invariant every run in runs { run.count >= 1 }
+
+    // The runs so far have each frame as often as the entries so far do.
     invariant every i in 0..approved.size {
       runs.count(run => spans(run.approved, run.count, i))
         == continuity.approved_mentions(entries[..done], i)

@@ -29,9 +29,7 @@ pub fn find(entries: [Entry], approved: [Frame], new: [Frame], shift: Int) -> Li
   }
 
   var stretches = List<Slip>(), frames_held = 0
-  for done, entry in entries {
-    invariant (every stretch in stretches { stretch.delay == 0 })
-      == are_on_time(entries[..done], approved, new, shift)
+  for entry in entries {
     invariant if not any other in entries { other is :unmatched(_) } {
       frames_held == 0
         and every stretch in stretches { stretch.is_intended == (stretch.delay == 0) }

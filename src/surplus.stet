@@ -86,8 +86,6 @@ pub fn holds_by_frame(approved: [Frame], holds: [Hold], matches: Matching) -> Li
   }
 
   for order in [playing, playing.reversed()] {
-    invariant if is_whole { are_in_place(found, approved, approved) }
-
     for at in 1..order.size {
       invariant if is_whole { are_in_place(found, approved, approved) }
 

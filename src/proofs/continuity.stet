@@ -108,12 +108,5 @@ proof fn nothing_added(approved: [Frame], new: [Frame], places: [Size]) {
   require passing.plays_in_order(approved, new, places), every j in 0..new.size { places.has(j) }
   claim passing.are_same(approved, new)
 
-  prove every i in 0..places.size { places[i] >= i }
-  prove every i in 1..places.size {
-    places.has(places[i - 1] + 1) and places[i] == places[i - 1] + 1
-  }
-
-  prove places.is_empty() or (places.has(0) and places[0] == 0)
   prove every i in 0..places.size { places[i] == i }
-  prove not places.has(places.size)
 }

@@ -63,17 +63,12 @@ proof fn gap_has_no_turn(facts: Evidence, a: Int, b: Int) {
 
   claim turn(new, b) == turn(new, a) + Int(not likeness.have_same_checksum(new[a], new[b]))
 
-  prove every k in 0..=a { turn(new, k) <= turn(new, a) } by { turns_compare(new, k, a) }
-  prove every k in b..new.size { turn(new, b) <= turn(new, k) } by { turns_compare(new, b, k) }
+  prove every k in b..new.size { turn(new, b) <= turn(new, k) }
+
+  // Each frame of the gap shares its turn with a matched frame outside it.
   prove every k in a..=b {
     shares_turn(facts, k) and (turn(new, k) <= turn(new, a) or turn(new, b) <= turn(new, k))
   }
-
-  if turn(new, b) > turn(new, a) + 1 {
-    prove every k in a..=b { turn(new, k) <= turn(new, a) }
-  }
-
-  turns_compare(new, a, b)
 }
 
 proof fn match_keeps_turn(facts: Evidence, i: Int) {
@@ -115,7 +110,6 @@ proof fn has_copied_neighbor(facts: Evidence, j: Int, k: Int) {
   } else if facts.matches.of_new[k] is some(m) {
     pair = Neighbor { approved: m.approved, new: k }
     prove facts.matches.is_beside(pair, j) and facts.neighbors[j].has(pair)
-    prove surplus.copies(facts.frames, pair, j)
   }
 }
 
@@ -153,14 +147,10 @@ proof fn turns_are_kept(facts: Evidence) {
   claim hold_length.starts_in_place(facts.frames, facts.matches, facts.reasons)
 
   (approved, new) = (facts.frames.approved, facts.frames.new)
-  prove hold_length.only_adds_copies(
-    facts.frames, facts.matches, facts.reasons, facts.approved_holds,
-  )
   prove every j, found in facts.matches.of_new { shares_turn(facts, j) } by {
     if found is none { joined_frame_shares_turn(facts, j) }
   }
 
-  prove adds_no_turn(facts)
   prove every j, found in facts.matches.of_new {
     if found is some(m) { turn(new, j) == turn(approved, m.approved) }
   } by {
