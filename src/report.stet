@@ -42,7 +42,7 @@ pub fn Report.of(approved: [Frame], new: [Frame], holds: [Hold]) -> Report {
 
   // The report begins with a table that has every frame of both deliveries in exactly one row.
   claim any table: Text {
-    result.text.starts_with(table) and any runs: List<Run> {
+    result.text.starts_with(table + "\n") and any runs: List<Run> {
       is_table_of(table, runs, approved, new) and has_each_frame_once(runs, approved, new)
     }
   }
@@ -75,7 +75,7 @@ pub fn Report.of(approved: [Frame], new: [Frame], holds: [Hold]) -> Report {
   counts = totals(entries, approved.size, new.size)
   details = if timing.is_empty() { "{rows}\n" } else { "{rows}\n{timing}\n" }
   text = "{details}{counts}{last_line(has_passed, runs, found_slips)}"
-  prove text.starts_with(rows),
+  prove text.starts_with(rows + "\n"),
     appears_at(text, counts + if has_passed { "PASS" } else { "FAIL" }, details.size)
   Report { text, has_passed }
 }
@@ -89,7 +89,8 @@ spec fn spans(start: Size?, count: Int, at: Int) -> Bool {
 }
 
 spec fn has_each_frame_once(runs: [Run], approved: [Frame], new: [Frame]) -> Bool {
-  (every i in 0..approved.size { runs.count(run => spans(run.approved, run.count, i)) == 1 })
+  (every run in runs { run.count >= 1 })
+    and (every i in 0..approved.size { runs.count(run => spans(run.approved, run.count, i)) == 1 })
     and every j in 0..new.size { runs.count(run => spans(run.new, run.count, j)) == 1 }
 }
 
