@@ -3,9 +3,12 @@
 ## Open questions about the spec
 - **If a drawing comes back within its hold's numbers, may the later copy be the one that's held?**
   Today it may, since the held drawing includes its exact copies. With approved `b c b` and hold
-  `1-3`, new `b c b b b` passes.
+  `1-3`, new `b c b b b` passes, and so does `b b b c b b b`, which holds both.
 - **What if two holds are on the same run of one drawing?** Today each is measured on its own share
   of the frames, and only if frames were added to it. So `2-3` and `4-6` pass on five frames.
+  Of two holds that start on the same number, only the one that's higher on the sheet counts.
+- **Should a delivery fail if it leaves out a hold that the approved one doesn't have yet?** Today
+  it passes, as it's unchanged: approved and new `a b c`, with hold `2-4`.
 
 ## Settled by the owner
 - **Whose frame numbers does the hold sheet use?** The approved delivery's, so that a slip earlier
@@ -49,6 +52,9 @@
   delivery's numbering. With the wrong count, it only gives the count.
 - If a listed frame is shown again away from its hold, or isn't the hold's first drawing, it's
   `extra`. So is a run of just the sheet's length that another drawing cuts off from its hold.
+- An added frame between two holds goes to the one whose drawing it's an exact copy of.
+- If the new delivery only lengthens drawings, each frame is matched within its own run of copies,
+  even in a cycle.
 - Inside a hold, missing file numbers say which frames were dropped. With none, it's the last ones,
   or in a noisy render those that fit worst.
 - A copy or lookalike of some approved frame is never called corrupted, unless the approved frame in

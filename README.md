@@ -68,31 +68,59 @@ Only frames that read just `identical` or `held` pass, and only slips that the s
 Frames are matched by their pictures, so a delivery may be renumbered or rendered again. Regions
 are in pixels from the top left, to the nearest grid cell.
 
+If a long cycle has dozens of lengthened holds, and the delivery also has a real fault, the report
+may list swaps and mistimed holds in that cycle too. Mend the fault and check again.
+
 ## Speed
 Each picture is read once, in strips, and 1.5 KB is kept of it. On four cores, HD frames that the
 system has cached go at about 1,800 a second, in 13 MB. Aligning 30,000 frames takes a few seconds.
-If the deliveries have nothing in common the time is quadratic: two minutes for 30,000.
+If the deliveries have nothing in common the time is quadratic: two minutes for 30,000. It also
+grows with the difference in length: 15 seconds if 15,000 frames are each held for two.
 
 ## What's proved, and what's tested
-Proved, for any fingerprints and any holds:
-- No frame is called a repeat of an approved frame that a hold covers. Working out which approved
-  frame it shows is only tested.
-- Each frame of both deliveries gets exactly one verdict. Merging those into the printed rows is
-  only tested.
+These are proved for any fingerprints and any holds, whenever the check finishes.
+src/passing.stet defines a pass, in terms of the frames and the sheet alone.
+
+**If a delivery passes:**
+- Each approved frame has an exact copy of its own in it, and they're in the approved order.
+- Every other new frame is an exact copy of a listed hold's drawing. It only lengthens an approved
+  run of that drawing which the hold covers, at least in part.
+- There the drawing is on just as many consecutive frame numbers as the sheet says. It can only stay
+  longer if a second hold is on the same run, and then the total length isn't proved.
+
+**What has to pass:**
+- An unchanged delivery with no damaged file passes, even if it's renumbered. With no sheet, nothing
+  else does.
+- The added frames of a hold that has the sheet's length are called `held`, provided that its
+  matched frames are its own, and there's at least one. The proof also needs the frames on either
+  side to look different, and no other hold to be of the same drawing. That a whole delivery with
+  lengthened holds passes is only tested.
+
+**In every report:**
+- No frame is called a repeat of an approved frame that a hold covers. Nor is an exact copy of such
+  a frame called a repeat of anything, if it plays next to that frame's match.
+- A repeat is an exact copy of the frame that it names. If it's a copy of no approved frame, it
+  looks like the named one, or like that one's match. What looks alike is only tested.
+- Each frame of both deliveries is in exactly one printed row, and the printed totals add up to each
+  delivery's count. The text in the RESULT column and the counts on the last line are only tested.
 - A matched pair is called identical exactly when both frames are readable and their checksums are
   equal.
-- A delivery only passes if it has a frame with each approved frame's checksum, and no frame with
-  any other.
-- A new frame's verdict is a fault unless it's an exact copy of the approved frame that it's matched
-  with, or of the drawing of a hold on the sheet. Working out which hold is only tested.
-- No bytes can crash the parser of picture headers or of the sheet.
+- The pairs that aren't called swapped or moved are in the same order in both deliveries.
+- `compare` prints that report. It says PASS and exits with 0, or says FAIL and exits with 1.
+
+It's also proved that no bytes can crash the parser of picture headers or of the sheet.
 
 Only tested:
 - The tile checksums and brightness, and the alignment's cost, each against a plain version.
-- That repeats, swaps and slips fail a delivery, and that faults and regions get the right names,
-  on generated deliveries and on a shot of 3,000 frames that's copied, rendered again and regraded.
-- That a lengthened hold passes at the sheet's length, in its place and on consecutive numbers, and
-  not otherwise, however little the drawings around it differ.
-- That damaged pictures are reported, and that large ones are read once and never held whole.
+- That file names, picture headers and the sheet are read rightly.
+- That right holds pass: on every small retiming of a dozen short shots, on long cycles, and however
+  little the drawings around them differ.
+- That a slip which the sheet doesn't explain fails a delivery that has a sheet.
+- That faults and regions get the right names, on generated deliveries and on a shot of 3,000 frames
+  that's copied, rendered again and regraded.
+- That a damaged picture is reported, and that a file which changes as it's read stops the check.
+- That each picture is read once, that none is kept, and that a large one is never held whole.
+- That the rest of the check finishes and doesn't crash. Indexes and sums that aren't proved safe
+  are checked at run time.
 
 The checksum is built on the 64-bit xxHash. It catches accidents, not deliberate forgery.
