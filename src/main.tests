@@ -324,3 +324,13 @@ test "a right hold passes before slow motion" with scenarios {
       """,
   })
 }
+
+test "a hold after a comment is read, though lines end as on an old Mac" with scenarios {
+  with_tool(() => {
+    deliver("a", "abc")
+    deliver("b", "abbc")
+    write_file("holds", "# Scene 12\r2-3\r")
+    expect run_command("compare a b --holds holds").stdout.lines().last()
+      == "PASS: 1 held, 3 identical"
+  })
+}
