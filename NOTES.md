@@ -39,7 +39,7 @@
 - Hidden files are ignored. Other files that aren't pictures are skipped, with a warning.
 - A file with bytes after its last pixel is damaged. `list` exits with 1 if any frame is damaged.
 - A sheet with a line that can't be read stops the check. A hold that covers no approved frame gets
-  a warning.
+  a warning. Any kind of line break ends a line, even a carriage return alone.
 - Where holds overlap, a frame belongs to the one that starts last. A hold also takes in exact
   copies that play just before or after it. It takes copies of its own drawing even if a hold of
   another drawing covers them.

@@ -30,13 +30,30 @@ pub fn parse(text: Str) -> List<Hold> fails BadLine {
   var holds = List<Hold>()
 
   // Some editors begin a file with a byte-order mark.
-  for index, line in text.trim_prefix("\u{feff}").lines() {
+  for index, line in lines_of(text.trim_prefix("\u{feff}")) {
     (entry, _comment) = line.cut('#')
     if entry.is_blank() { continue }
     holds.push(parse_hold(entry) else fail BadLine { line_number: index + 1 })
   }
 
   holds
+}
+
+// Any of Unicode's line breaks ends a line, so that a comment can't hide what an editor shows
+// below.
+fn lines_of(text: Str) -> List<Text> {
+  var lines = List<Text>(), line = "", previous: Char = ' '
+  for c in text.chars {
+    match c {
+      '\n' if previous == '\r' => {}
+      '\n'..='\r' | '\u{85}' | '\u{2028}' | '\u{2029}' => lines.push(replace(edit line, ""))
+      else => line.push_char(c)
+    }
+
+    previous = c
+  }
+
+  lines + [line]
 }
 
 fn parse_hold(entry: Str) -> Hold? {
