@@ -157,3 +157,14 @@ test "two right holds pass, though the first one's numbers cover a copy of the s
   expect report_of("abbbc", "aabbbbc", "1-2\n4-7").has_passed
   expect not report_of("abbc", "aabbbbc", "1-2\n3-5").has_passed
 }
+
+test "a hold doesn't excuse a freeze where its drawing comes back" {
+  report = report_of("bcb", each("bbbcbbb", "bcbbb"), "1-3")
+  expect not report.has_passed
+  expect report.text.contains("extra: shows approved 3 where no hold asks for it")
+}
+
+test "a hold has all of its own run, though an earlier hold of that drawing covers the start" {
+  length = each(3, 4)
+  expect report_of("abaa", "aaab" + "a".repeat(length), "1-3\n4-6").has_passed == (length == 3)
+}
