@@ -54,7 +54,12 @@ pub spec fn covers_turn(hold: Hold, wanted: Int, approved: [Frame]) -> Bool {
   }
 }
 
-// New frame j shows the hold's drawing, at the point of the shot where the sheet puts the hold.
+// This is the turn that the hold starts in, and not a later one in which its drawing comes back.
+pub spec fn starts_in_turn(hold: Hold, wanted: Int, approved: [Frame]) -> Bool {
+  drawing(hold, approved) is some(i) and turn(approved, i) == wanted
+}
+
+// New frame j shows the hold's drawing, at a point of the shot that the hold covers.
 pub spec fn belongs(j: Int, hold: Hold, approved: [Frame], new: [Frame]) -> Bool {
   new.get(j) is some(frame)
     and shows_drawing(frame, hold, approved)
@@ -98,7 +103,9 @@ pub spec fn is_faithful(approved: [Frame], new: [Frame], holds: [Hold], places: 
     and keeps_turns(approved, new, places)
     and every j in 0..new.size {
       places.has(j) or any hold in holds {
-        belongs(j, hold, approved, new) and is_timed(hold, j, approved, new, holds)
+        belongs(j, hold, approved, new)
+          and starts_in_turn(hold, turn(new, j), approved)
+          and is_timed(hold, j, approved, new, holds)
       }
     }
 }

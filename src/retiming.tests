@@ -14,15 +14,11 @@ test "only a delivery that just lengthens drawings has turns" {
 
 // Returns whether a drawing that was approved on the frames from `first` to `last` may stay for
 // `length` frames, or none if that's one of the open questions in NOTES.md.
-fn may_stay(shot: Str, holds: [Hold], first: Int, last: Int, length: Int) -> Bool? {
+fn may_stay(holds: [Hold], first: Int, last: Int, length: Int) -> Bool? {
   if length == last - first + 1 { return true }
-  own = holds.filter(hold => {
-    hold.first <= last and hold.last >= first and shot[hold.first - 1] == shot[first - 1]
-  })
-
-  match own {
+  match holds.filter(hold => first <= hold.first <= last) {
     [] => false
-    [hold] if hold.first >= first => length == hold.last - hold.first + 1
+    [hold] => length == hold.last - hold.first + 1
     else => none
   }
 }
@@ -35,7 +31,7 @@ fn retimings(shot: Str, holds: [Hold]) -> List<Retiming> {
   for run in shot.bytes.chunks_by(letter => letter) {
     var longer = List<Retiming>()
     for length in run.size..=run.size + 2 {
-      is_right = may_stay(shot, holds, first, first + run.size - 1, length) else continue
+      is_right = may_stay(holds, first, first + run.size - 1, length) else continue
       longer.append(found.map(start => Retiming {
         letters: start.letters + shot[first - 1..first].repeat(length),
         should_pass: start.should_pass and is_right,
