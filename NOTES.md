@@ -1,9 +1,6 @@
 # Notes
 
 ## Open questions about the spec
-- **If a drawing comes back within its hold's numbers, may the later copy be the one that's held?**
-  Today it may, since the held drawing includes its exact copies. With approved `b c b` and hold
-  `1-3`, new `b c b b b` passes, and so does `b b b c b b b`, which holds both.
 - **What if two holds are on the same run of one drawing?** Today each is measured on its own share
   of the frames, and only if frames were added to it. So `2-3` and `4-6` pass on five frames.
   Of two holds that start on the same number, only the one that's higher on the sheet counts.
@@ -41,8 +38,8 @@
 - A sheet with a line that can't be read stops the check. A hold that covers no approved frame gets
   a warning. Any kind of line break ends a line, even a carriage return alone.
 - Where holds overlap, a frame belongs to the one that starts last. A hold also takes in exact
-  copies that play just before or after it. It takes copies of its own drawing even if a hold of
-  another drawing covers them.
+  copies that play just before or after it. It takes the whole run that it starts in, even if a hold
+  that started before that run covers some of it.
 - A hold's length on screen is its run of frames that each look like the one before. A frame that's
   matched with another drawing, or is an exact copy of one, ends the run. An approved frame that
   can't be read doesn't count as another drawing.
@@ -51,7 +48,8 @@
 - A mistimed hold with the right count of frames names the first number that it skips, in the new
   delivery's numbering. With the wrong count, it only gives the count.
 - If a listed frame is shown again away from its hold, or isn't the hold's first drawing, it's
-  `extra`. So is a run of just the sheet's length that another drawing cuts off from its hold.
+  `extra`. So is a run of just the sheet's length that another drawing cuts off from its hold, and a
+  frame that's added where the drawing comes back, as after the second b of `b c b` with hold `1-3`.
 - An added frame between two holds goes to the one whose drawing it's an exact copy of.
 - If the new delivery only lengthens drawings, each frame is matched within its own run of copies,
   even in a cycle.

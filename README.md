@@ -83,8 +83,8 @@ src/passing.stet defines a pass, in terms of the frames and the sheet alone.
 
 **If a delivery passes:**
 - Each approved frame has an exact copy of its own in it, and they're in the approved order.
-- Every other new frame is an exact copy of a listed hold's drawing. It only lengthens an approved
-  run of that drawing which the hold covers, at least in part.
+- Every other new frame is an exact copy of a listed hold's drawing. It only lengthens the
+  approved run that the hold starts in, and never a later run of the same drawing.
 - There the drawing is on just as many consecutive frame numbers as the sheet says. It can only stay
   longer if a second hold is on the same run, and then the total length isn't proved.
 
@@ -92,9 +92,9 @@ src/passing.stet defines a pass, in terms of the frames and the sheet alone.
 - An unchanged delivery with no damaged file passes, even if it's renumbered. With no sheet, nothing
   else does.
 - The added frames of a hold that has the sheet's length are called `held`, provided that its
-  matched frames are its own, and there's at least one. The proof also needs the frames on either
-  side to look different, and no other hold to be of the same drawing. That a whole delivery with
-  lengthened holds passes is only tested.
+  matched frames are its own, from the run that it starts in, and there's at least one. The proof
+  also needs the frames on either side to look different, and no other hold to be of the same
+  drawing. That a whole delivery with lengthened holds passes is only tested.
 
 **In every report:**
 - No frame is called a repeat of an approved frame that a hold covers. Nor is an exact copy of such

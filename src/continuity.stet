@@ -110,7 +110,7 @@ spec fn is_matched_with(
   (any entry in entries { entry is :matched(pair) and start <= pair.new < end })
     and every entry in entries {
       if entry is :matched(pair) and start <= pair.new < end {
-        approved.get(pair.approved) is some(frame) and passing.owns(hold, frame, approved, holds)
+        passing.owns(hold, pair.approved, approved, holds)
       }
     }
 }

@@ -36,6 +36,15 @@ pub spec fn shows_drawing(frame: Frame, hold: Hold, approved: [Frame]) -> Bool {
   drawing(hold, approved) is some(i) and have_same_checksum(approved[i], frame)
 }
 
+// Approved frame i shows the hold's drawing again, after another drawing that the hold covers.
+pub spec fn returns_at(i: Int, hold: Hold, approved: [Frame]) -> Bool {
+  0 <= i < approved.size and shows_drawing(approved[i], hold, approved) and any k in 0..i {
+    hold.first <= approved[k].number <= hold.last
+      and approved[k].content is :readable(_)
+      and not shows_drawing(approved[k], hold, approved)
+  }
+}
+
 // A turn is a run of exact copies. This counts the turns that end before the frame at `at`.
 pub spec fn turn(frames: [Frame], at: Int) -> Int {
   if at <= 0 or at >= frames.size { return 0 }
@@ -110,11 +119,13 @@ pub spec fn is_faithful(approved: [Frame], new: [Frame], holds: [Hold], places: 
     }
 }
 
-// The approved frame is a copy of the hold's drawing, and of the holds that cover it, this one
+// Approved frame i is in the run that the hold starts in, and of the holds that cover it, this one
 // starts last.
-pub spec fn owns(hold: Hold, frame: Frame, approved: [Frame], holds: [Hold]) -> Bool {
+pub spec fn owns(hold: Hold, i: Int, approved: [Frame], holds: [Hold]) -> Bool {
+  frame = approved.get(i) else return false
   hold.first <= frame.number <= hold.last
     and shows_drawing(frame, hold, approved)
+    and not returns_at(i, hold, approved)
     and every other in holds {
       other == hold or not (hold.first <= other.first <= frame.number <= other.last)
     }

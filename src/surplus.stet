@@ -57,9 +57,9 @@ pub spec fn follows_sheet(
     and (every listed in found {
       if listed is some(hold) { holds.has(hold) }
     })
-    and (every i, frame in approved {
+    and (every i in 0..approved.size {
       every hold in holds {
-        if passing.owns(hold, frame, approved, holds) { found[i] == hold }
+        if passing.owns(hold, i, approved, holds) { found[i] == hold }
       }
     })
     and (matches.of_approved.has(none) or are_in_place(found, approved, approved))
@@ -67,8 +67,8 @@ pub spec fn follows_sheet(
 
 // Returns the hold that each approved frame is part of. Where holds overlap, that's the one that
 // starts last. A hold also takes in the exact copies that play just before or after it, since
-// nothing can tell which of those a new frame repeats. It takes copies of its own drawing even from
-// a hold of another.
+// nothing can tell which of those a new frame repeats. It takes the run that it starts in even from
+// a hold that starts in another.
 pub fn holds_by_frame(approved: [Frame], holds: [Hold], matches: Matching) -> List<Hold?> {
   proved require numbers_rise(approved), matches.of_approved.size == approved.size
   claim follows_sheet(result, approved, holds, matches)
@@ -90,13 +90,13 @@ pub fn holds_by_frame(approved: [Frame], holds: [Hold], matches: Matching) -> Li
       invariant if is_whole { are_in_place(found, approved, approved) }
 
       (from, to) = (order[at - 1], order[at])
-      if not is_copy(approved[from], approved[to]) { continue }
+      if found[from] == found[to] or not is_copy(approved[from], approved[to]) { continue }
       prove if is_whole {
         (from - to).abs() == 1 and turn(approved, from) == turn(approved, to)
       }
 
-      takes_over = is_hold_of(found[from], approved, approved[to])
-        and not is_hold_of(found[to], approved, approved[to])
+      takes_over =
+        may_lengthen(found[from], approved, to) and not may_lengthen(found[to], approved, to)
       if found[to] is none or takes_over { found[to] = found[from] }
     }
   }
@@ -113,6 +113,25 @@ pub fn is_hold_of(listed: Hold?, approved: [Frame], frame: Frame) -> Bool {
   }
 
   listed is some(hold) and is_copy(approved[drawing_of(hold, approved)], frame)
+}
+
+// Whether approved frame i brings the hold's drawing back, after another that the hold covers.
+fn comes_back(hold: Hold, approved: [Frame], i: Size) -> Bool {
+  claim if numbers_rise(approved) and has_drawing(hold, approved) {
+    result == passing.returns_at(i, hold, approved)
+  }
+
+  drawing = drawing_of(hold, approved)
+  drawing < i and is_copy(approved[drawing], approved[i]) and approved[drawing..i].any(frame => {
+    hold.covers(frame.number) and is_another_drawing(approved[drawing], frame)
+  })
+}
+
+// Whether there's a hold, and approved frame i is in the run of copies that it starts in.
+fn may_lengthen(listed: Hold?, approved: [Frame], i: Size) -> Bool {
+  listed is some(hold)
+    and is_hold_of(hold, approved, approved[i])
+    and not comes_back(hold, approved, i)
 }
 
 // `holds` has an item for each approved frame, and each hold in it has a drawing.
@@ -156,7 +175,7 @@ pub spec fn is_accident(
     }
 }
 
-// If new frame j is an exact copy of any neighbor, one that it copies is in this hold.
+// If new frame j is an exact copy of any neighbor, one that it copies is in this hold's own run.
 pub spec fn follows_neighbor(
   frames: Pairing,
   holds: [Hold?],
@@ -165,8 +184,11 @@ pub spec fn follows_neighbor(
   j: Int,
 ) -> Bool {
   holds.size == frames.approved.size
-    and ((every pair in neighbors { not copies(frames, pair, j) })
-      or any pair in neighbors { copies(frames, pair, j) and holds[pair.approved] == hold })
+    and ((every pair in neighbors { not copies(frames, pair, j) }) or any pair in neighbors {
+      copies(frames, pair, j)
+        and holds[pair.approved] == hold
+        and not passing.returns_at(pair.approved, hold, frames.approved)
+    })
 }
 
 // New frame j is an exact copy of a neighbor, and of the drawing of that neighbor's hold.
@@ -180,6 +202,7 @@ pub spec fn is_beside_its_hold(
     copies(frames, pair, j)
       and holds[pair.approved] is some(hold)
       and passing.shows_drawing(frames.new[j], hold, frames.approved)
+      and not passing.returns_at(pair.approved, hold, frames.approved)
   }
 }
 
@@ -213,6 +236,7 @@ pub fn explain(frames: Pairing, holds: [Hold?], neighbors: [Neighbor], j: Size) 
   i = source(frames, holds, neighbors, j) else return :extra
   hold = holds[i] else return :repeated(i)
   is_in_place = neighbors.any(neighbor => holds[neighbor.approved] == hold)
+    and not comes_back(hold, frames.approved, i)
   drawing = drawing_of(hold, frames.approved)
   looks_like_drawing = i == drawing
     or likeness.of_frames(frames.approved[drawing], frames.approved[i]) is not :different
@@ -267,11 +291,14 @@ fn source(frames: Pairing, holds: [Hold?], neighbors: [Neighbor], j: Size) -> Si
     result is some(i)
       and holds[i] is some(hold)
       and passing.shows_drawing(frames.new[j], hold, frames.approved)
+      and not passing.returns_at(i, hold, frames.approved)
   }
 
   repeated = neighbors.filter(neighbor => neighbor.is_repeated_by(frames, j))
   held = repeated.first_where(neighbor => {
-    is_hold_of(holds[neighbor.approved], frames.approved, frames.new[j])
+    holds[neighbor.approved] is some(hold)
+      and is_hold_of(hold, frames.approved, frames.new[j])
+      and not comes_back(hold, frames.approved, neighbor.approved)
   })
 
   listed = repeated.first_where(neighbor => holds[neighbor.approved] is not none)

@@ -24,9 +24,11 @@ pub proof fn clean_is_faithful(facts: Evidence) {
     if found is none and facts.reasons[j] is some(:held(held)) {
       facts.holds.has(held.hold)
         and passing.belongs(j, held.hold, approved, new)
+        and passing.starts_in_turn(held.hold, turn(new, j), approved)
         and passing.is_timed(held.hold, j, approved, new, facts.holds)
     }
   } by {
+    held_frame_is_in_place(facts, j)
     run_is_timed(facts, j)
   }
 }

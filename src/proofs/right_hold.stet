@@ -10,7 +10,7 @@ pub spec fn is_matched_run(facts: Evidence, hold: Hold, start: Int) -> Bool {
     and (any k in start..end { facts.matches.of_new[k] is not none })
     and every k in start..end {
       if facts.matches.of_new[k] is some(m) {
-        passing.owns(hold, approved[m.approved], approved, facts.holds)
+        passing.owns(hold, m.approved, approved, facts.holds)
       }
     }
 }

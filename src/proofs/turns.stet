@@ -113,6 +113,30 @@ proof fn has_copied_neighbor(facts: Evidence, j: Int, k: Int) {
   }
 }
 
+// Of the turns that a hold covers, its drawing has only come back in those after the first.
+proof fn first_run_is_first_turn(hold: Hold, approved: [Frame], i: Int) {
+  require frame.numbers_rise(approved), are_readable(approved), 0 <= i < approved.size
+  require passing.shows_drawing(approved[i], hold, approved),
+    not passing.returns_at(i, hold, approved)
+  require passing.covers_turn(hold, turn(approved, i), approved)
+  claim passing.starts_in_turn(hold, turn(approved, i), approved)
+
+  first = passing.drawing(hold, approved) else return
+  prove every k, covered in approved {
+    if hold.first <= covered.number <= hold.last and turn(approved, k) == turn(approved, i) {
+      turn(approved, first) == turn(approved, i)
+    }
+  } by {
+    turns_compare(approved, first, k)
+    if i <= first {
+      turns_compare(approved, i, first)
+    } else {
+      prove every at in first..=min(i, k) { passing.shows_drawing(approved[at], hold, approved) }
+      prove every at in first..=min(i, k) { turn(approved, at) == turn(approved, first) }
+    }
+  }
+}
+
 proof fn held_frame_is_in_place(facts: Evidence, j: Int) {
   spec new = facts.frames.new
 
@@ -120,6 +144,8 @@ proof fn held_frame_is_in_place(facts: Evidence, j: Int) {
 
   claim if facts.reasons[j] is some(:held(held)) {
     passing.covers_turn(held.hold, turn(new, j), facts.frames.approved)
+      and (held.likeness is not :identical
+        or passing.starts_in_turn(held.hold, turn(new, j), facts.frames.approved))
   }
 
   prove shares_turn(facts, j)
@@ -140,11 +166,29 @@ proof fn held_frame_is_in_place(facts: Evidence, j: Int) {
     gap_has_no_turn(facts, min(pair.new, j), max(pair.new, j))
     match_keeps_turn(facts, pair.approved)
   }
+
+  some(:held(held)) = facts.reasons[j] else return
+  approved = facts.frames.approved
+  prove passing.covers_turn(held.hold, turn(new, j), approved)
+  prove every i, frame in approved {
+    facts.matches.of_approved[i] is not none and frame.content is :readable(_)
+  }
+
+  prove every pair in facts.neighbors[j] {
+    if held.likeness is :identical
+        and surplus.copies(facts.frames, pair, j)
+        and not passing.returns_at(pair.approved, held.hold, approved) {
+      passing.starts_in_turn(held.hold, turn(new, j), approved)
+    }
+  } by {
+    first_run_is_first_turn(held.hold, approved, pair.approved)
+  }
 }
 
 proof fn turns_are_kept(facts: Evidence) {
   require facts.is_clean()
   claim hold_length.starts_in_place(facts.frames, facts.matches, facts.reasons)
+  claim adds_no_turn(facts)
 
   (approved, new) = (facts.frames.approved, facts.frames.new)
   prove every j, found in facts.matches.of_new { shares_turn(facts, j) } by {
