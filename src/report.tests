@@ -168,3 +168,14 @@ test "a hold has all of its own run, though an earlier hold of that drawing cove
   length = each(3, 4)
   expect report_of("abaa", "aaab" + "a".repeat(length), "1-3\n4-6").has_passed == (length == 3)
 }
+
+test "a short hold inside a longer one doesn't change the longer one's length" {
+  length = each(5, 8)
+  expect report_of("abbbbc", "a{"b".repeat(length)}c", "2-6\n3-4").has_passed == (length == 5)
+}
+
+test "of two holds that start together, the longer counts, whichever line it's on" {
+  sheet_text = each("2-3\n2-5", "2-5\n2-3")
+  expect not report_of("abc", "abbc", sheet_text).has_passed
+  expect report_of("abc", "abbbbc", sheet_text).has_passed
+}
