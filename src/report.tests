@@ -179,3 +179,11 @@ test "of two holds that start together, the longer counts, whichever line it's o
   expect not report_of("abc", "abbc", sheet_text).has_passed
   expect report_of("abc", "abbbbc", sheet_text).has_passed
 }
+
+test "the order of the sheet's lines doesn't matter" (seed: u16) {
+  var rng = random.new(seed)
+  for _ in 0..20 {
+    retake = random_retake(edit rng)
+    expect Retake { ..retake, holds: retake.holds.reversed() }.report() == retake.report()
+  }
+}

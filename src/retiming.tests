@@ -16,11 +16,13 @@ test "only a delivery that just lengthens drawings has turns" {
 // `length` frames, or none if that's one of the open questions in NOTES.md.
 fn may_stay(holds: [Hold], first: Int, last: Int, length: Int) -> Bool? {
   if length == last - first + 1 { return true }
-  match holds.filter(hold => first <= hold.first <= last) {
-    [] => false
-    [hold] => length == hold.last - hold.first + 1
-    else => none
-  }
+  own = holds.filter(hold => first <= hold.first <= last)
+  (some(start), some(end)) =
+    (own.map(hold => hold.first).min(), own.map(hold => hold.last).max()) else return false
+
+  // Between them, the holds ask for the drawing on every frame from `start` to `end`.
+  if start > first and not own.has(Hold { first: start, last: end }) { return none }
+  length == end - start + 1
 }
 
 data Retiming { letters: Text, should_pass: Bool }
@@ -45,9 +47,9 @@ fn retimings(shot: Str, holds: [Hold]) -> List<Retiming> {
   found
 }
 
-// Returns every sheet of up to two holds, of two or three frames each.
+// Returns every sheet of up to two holds, of up to three frames each.
 fn sheets(frame_count: Int) -> List<List<Hold>> {
-  holds = List.filled_by(2 * frame_count, k => Hold { first: k / 2 + 1, last: k / 2 + 2 + k % 2 })
+  holds = List.filled_by(3 * frame_count, k => Hold { first: k / 3 + 1, last: k / 3 + 1 + k % 3 })
   var found: List<List<Hold>> = [[]]
   for at, hold in holds {
     found.push([hold])
