@@ -1,9 +1,9 @@
 # Notes
 
 ## Open questions about the spec
-- **What if two holds are on the same run of one drawing?** Today each is measured on its own share
-  of the frames, and only if frames were added to it. So `2-3` and `4-6` pass on five frames.
-  Of two holds that start on the same number, only the one that's higher on the sheet counts.
+- **Should two overlapping holds on one run of a drawing stop the check?** Today the drawing may stay
+  until the last of them ends, and one that's inside another adds nothing. So if `2-5` is revised to
+  `2-3` and both lines are left in, four frames pass and two fail.
 - **Should a delivery fail if it leaves out a hold that the approved one doesn't have yet?** Today
   it passes, as it's unchanged: approved and new `a b c`, with hold `2-4`.
 
@@ -37,9 +37,9 @@
 - A file with bytes after its last pixel is damaged. `list` exits with 1 if any frame is damaged.
 - A sheet with a line that can't be read stops the check. A hold that covers no approved frame gets
   a warning. Any kind of line break ends a line, even a carriage return alone.
-- Where holds overlap, a frame belongs to the one that starts last. A hold also takes in exact
-  copies that play just before or after it. It takes the whole run that it starts in, even if a hold
-  that started before that run covers some of it.
+- Where holds overlap, a frame belongs to the longest of those that start last. A hold also takes in
+  exact copies that play just before or after it. It has the whole run that it starts in, unless
+  another starts there too and isn't inside it. So `2-3` and `4-6` on one run pass on five frames.
 - A hold's length on screen is its run of frames that each look like the one before. A frame that's
   matched with another drawing, or is an exact copy of one, ends the run. An approved frame that
   can't be read doesn't count as another drawing.

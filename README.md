@@ -86,7 +86,7 @@ src/passing.stet defines a pass, in terms of the frames and the sheet alone.
 - Every other new frame is an exact copy of a listed hold's drawing. It only lengthens the
   approved run that the hold starts in, and never a later run of the same drawing.
 - There the drawing is on just as many consecutive frame numbers as the sheet says. It can only stay
-  longer if a second hold is on the same run, and then the total length isn't proved.
+  longer if a second hold is on the same run, and then the total length is only tested.
 
 **What has to pass:**
 - An unchanged delivery with no damaged file passes, even if it's renumbered. With no sheet, nothing

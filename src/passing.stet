@@ -119,15 +119,17 @@ pub spec fn is_faithful(approved: [Frame], new: [Frame], holds: [Hold], places: 
     }
 }
 
-// Approved frame i is in the run that the hold starts in, and of the holds that cover it, this one
-// starts last.
+// Approved frame i is in the run that the hold starts in. Any other hold that covers it starts
+// earlier, and is of another drawing.
 pub spec fn owns(hold: Hold, i: Int, approved: [Frame], holds: [Hold]) -> Bool {
   frame = approved.get(i) else return false
   hold.first <= frame.number <= hold.last
     and shows_drawing(frame, hold, approved)
     and not returns_at(i, hold, approved)
     and every other in holds {
-      other == hold or not (hold.first <= other.first <= frame.number <= other.last)
+      other == hold
+        or not (other.first <= frame.number <= other.last)
+        or (other.first < hold.first and not shows_drawing(frame, other, approved))
     }
 }
 

@@ -15,6 +15,7 @@ Hold is Shown {
 }
 
 pub fn Hold.covers(self, number: FrameNumber) -> Bool { @first <= number <= @last }
+pub fn Hold.contains(self, other: Hold) -> Bool { @first <= other.first and other.last <= @last }
 pub fn Hold.length(self) -> Int { @last - @first + 1 }
 
 pub data BadLine { line_number: Int }

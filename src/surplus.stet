@@ -65,16 +65,15 @@ pub spec fn follows_sheet(
     and (matches.of_approved.has(none) or are_in_place(found, approved, approved))
 }
 
-// Returns the hold that each approved frame is part of. Where holds overlap, that's the one that
-// starts last. A hold also takes in the exact copies that play just before or after it, since
-// nothing can tell which of those a new frame repeats. It takes the run that it starts in even from
-// a hold that starts in another.
+// Returns the hold that each approved frame is part of. Where holds overlap, that's the longest of
+// those that start last. A hold also takes in the exact copies that play just before or after it,
+// since nothing can tell which of those a new frame repeats.
 pub fn holds_by_frame(approved: [Frame], holds: [Hold], matches: Matching) -> List<Hold?> {
   proved require numbers_rise(approved), matches.of_approved.size == approved.size
   claim follows_sheet(result, approved, holds, matches)
 
   var found: List<Hold?> = approved.map(frame => {
-    holds.filter(hold => hold.covers(frame.number)).max_by(hold => hold.first)
+    holds.filter(hold => hold.covers(frame.number)).max_by(hold => (hold.first, hold.last))
   })
 
   playing = List
@@ -95,13 +94,20 @@ pub fn holds_by_frame(approved: [Frame], holds: [Hold], matches: Matching) -> Li
         (from - to).abs() == 1 and turn(approved, from) == turn(approved, to)
       }
 
-      takes_over =
-        may_lengthen(found[from], approved, to) and not may_lengthen(found[to], approved, to)
-      if found[to] is none or takes_over { found[to] = found[from] }
+      if takes_over(found[from], found[to], approved, to) { found[to] = found[from] }
     }
   }
 
   found
+}
+
+// Whether the hold of the copy beside approved frame i takes that frame from its `owner`. A hold
+// has all of the run that it starts in, unless another starts there too and isn't inside it.
+fn takes_over(beside: Hold?, owner: Hold?, approved: [Frame], i: Size) -> Bool {
+  other = owner else return true
+  beside is some(hold)
+    and may_lengthen(hold, approved, i)
+    and (hold.contains(other) or not may_lengthen(other, approved, i))
 }
 
 fn is_copy(a: Frame, b: Frame) -> Bool { likeness.of_frames(a, b) is :identical }
@@ -127,11 +133,9 @@ fn comes_back(hold: Hold, approved: [Frame], i: Size) -> Bool {
   })
 }
 
-// Whether there's a hold, and approved frame i is in the run of copies that it starts in.
-fn may_lengthen(listed: Hold?, approved: [Frame], i: Size) -> Bool {
-  listed is some(hold)
-    and is_hold_of(hold, approved, approved[i])
-    and not comes_back(hold, approved, i)
+// Whether approved frame i is in the run of copies that the hold starts in.
+fn may_lengthen(hold: Hold, approved: [Frame], i: Size) -> Bool {
+  is_hold_of(hold, approved, approved[i]) and not comes_back(hold, approved, i)
 }
 
 // `holds` has an item for each approved frame, and each hold in it has a drawing.
