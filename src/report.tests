@@ -187,3 +187,9 @@ test "the order of the sheet's lines doesn't matter" (seed: u16) {
     expect Retake { ..retake, holds: retake.holds.reversed() }.report() == retake.report()
   }
 }
+
+test "a hold that starts early, on numbers that the approved delivery skips, is a slip" {
+  report = report_of("a__bc", "abbbc", "4-6")
+  expect not report.has_passed
+  expect report.text.contains("slip: 2 frames early at approved 4\n")
+}
