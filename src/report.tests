@@ -193,3 +193,15 @@ test "a hold that starts early, on numbers that the approved delivery skips, is 
   expect not report.has_passed
   expect report.text.contains("slip: 2 frames early at approved 4\n")
 }
+
+test "a lengthened hold passes only if it starts on time, and the next drawing follows it" {
+  (approved_gap, gap_before, gap_after) = (each(0..3), each(0..3), each(0..3))
+  first_number = each(1, 1001)
+  for (was, length) in [(1, 2), (1, 3), (2, 3), (2, 4)] {
+    approved = "a" + "_".repeat(approved_gap) + "b".repeat(was) + "c"
+    new = "a" + "_".repeat(gap_before) + "b".repeat(length) + "_".repeat(gap_after) + "c"
+    hold = "{approved_gap + 2}-{approved_gap + 1 + length}"
+    expect report_of(approved, new, hold, first_number).has_passed
+      == (gap_before == approved_gap and gap_after == 0)
+  }
+}
