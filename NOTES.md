@@ -52,7 +52,7 @@
   frame that's added where the drawing comes back, as after the second b of `b c b` with hold `1-3`.
 - An added frame between two holds goes to the one whose drawing it's an exact copy of.
 - If the new delivery only lengthens drawings, each frame is matched within its own run of copies,
-  even in a cycle.
+  even in a cycle. A run's first frames are matched, so a drawing that starts early is a slip.
 - Inside a hold, missing file numbers say which frames were dropped. With none, it's the last ones,
   or in a noisy render those that fit worst.
 - A copy or lookalike of some approved frame is never called corrupted, unless the approved frame in

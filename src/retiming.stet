@@ -23,4 +23,12 @@ pub fn Turns.of(approved: [Frame], new: [Frame]) -> Turns? {
   turns
 }
 
+// A frame belongs with its own turn. The turn's first frames belong together, so that a drawing
+// which starts early is a slip, even if it's still on screen at its approved number.
+pub fn Turns.can_match(self, i: Size, j: Size) -> Bool {
+  @approved[i] == @new[j] and starts_turn(@approved, i) == starts_turn(@new, j)
+}
+
+fn starts_turn(turns: [Size], at: Size) -> Bool { at == 0 or turns[at - 1] != turns[at] }
+
 fn runs_of_copies(frames: [Frame]) -> List<[Frame]> { frames.chunks_by(frame => frame.checksum()) }
