@@ -205,3 +205,13 @@ test "a lengthened hold passes only if it starts on time, and the next drawing f
       == (gap_before == approved_gap and gap_after == 0)
   }
 }
+
+test "a right hold passes in a shot that's renumbered from 0" {
+  expect report_of("abc", "abbc", "2-3", 0).text.lines().last() == "PASS: 1 held, 3 identical"
+}
+
+test "a missing first file and a closing hold aren't a renumbering and a slip" {
+  text = report_of("abcd", "_bcdd", "4-5").text
+  expect text.lines().last() == "FAIL: 1 dropped, 1 held, 3 identical"
+  expect not text.contains("renumbered")
+}
