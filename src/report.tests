@@ -215,3 +215,20 @@ test "a missing first file and a closing hold aren't a renumbering and a slip" {
   expect text.lines().last() == "FAIL: 1 dropped, 1 held, 3 identical"
   expect not text.contains("renumbered")
 }
+
+test "whether a delivery passes doesn't depend on the number that it starts from" (seed: u16) {
+  var rng = random.new(seed)
+  for _ in 0..5 {
+    retake = random_retake(edit rng)
+    for first_number in [0, 2, 3, 1001] {
+      (approved, new) = (reel.frames(retake.approved), reel.frames(retake.new, first_number))
+      expect Report.of(approved, new, retake.holds).has_passed == retake.report().has_passed
+    }
+  }
+}
+
+test "frames that keep their numbers aren't renumbered, whatever is cut or added at the ends" {
+  (cut, added) = (each(0..3), each(0..4))
+  text = report_of("abcde", "_".repeat(cut) + "abcde"[cut..] + "e".repeat(added)).text
+  expect not text.contains("renumbered") and not text.contains("slip")
+}
