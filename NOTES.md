@@ -60,4 +60,5 @@
 - A frame that's both corrupted and out of order is a drop and an extra. If every frame is visibly
   changed, as by a new grade, swaps are only reported as corrupted frames.
 - Slips go by frame number, so a missing file alone isn't one, and a jump in the numbers is. A new
-  first number counts as renumbering, which passes, if that makes more of the numbers agree.
+  first number counts as renumbering, which passes, if that puts the first frame that's matched in
+  order on time. If that frame is off either way, it counts if it makes more of the numbers agree.

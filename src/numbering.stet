@@ -5,7 +5,7 @@ import ./alignment { Slots }
 import ./frame { Frame, numbers_rise }
 import ./passing
 
-// Returns what was added to every number, as when a shot is delivered from 1001 and not from 1. A
+// Guesses what was added to every number, as when a shot is delivered from 1001 and not from 1. A
 // delivery that only lacks its first files isn't renumbered, since no more numbers would agree.
 pub fn shift(approved: [Frame], new: [Frame]) -> Int {
   spec is_renumbered =

@@ -3,7 +3,6 @@
 import ./continuity { Entry }
 import ./frame { Frame }
 import ./likeness
-import ./numbering
 import ./passing
 import ./sheet { Hold }
 import ./slips { Slip }
@@ -55,7 +54,7 @@ pub fn Report.of(approved: [Frame], new: [Frame], holds: [Hold]) -> Report {
   }
 
   entries = continuity.check(approved, new, holds)
-  shift = numbering.shift(approved, new)
+  shift = slips.renumbering(entries, approved, new)
   found_slips = slips.find(entries, approved, new, shift)
   runs = runs_of(entries, approved, new)
   has_passed =

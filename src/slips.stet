@@ -3,6 +3,7 @@
 import ./continuity { Entry }
 import ./frame { Frame }
 import ./frame_number { FrameNumber }
+import ./numbering
 
 // The approved frames from `first` to `last` come `delay` frames late, or early if it's negative.
 // That's intended if it all comes from holds that were lengthened as the sheet asks.
@@ -17,6 +18,18 @@ pub spec fn are_on_time(entries: [Entry], approved: [Frame], new: [Frame], shift
         and new[pair.new].number == approved[pair.approved].number + shift
     }
   }
+}
+
+// Returns what renumbering added to every frame's number. The numbers alone can mislead if the shot
+// has changed its length, so this prefers the reading in which its first match is on time.
+pub fn renumbering(entries: [Entry], approved: [Frame], new: [Frame]) -> Int {
+  opening = entries.first_where(entry => entry is :matched(pair) and pair.order is :in_order)
+  if opening is some(:matched(pair)) {
+    added = new[pair.new].number - approved[pair.approved].number
+    if added == 0 or added == new[0].number - approved[0].number { return added }
+  }
+
+  numbering.shift(approved, new)
 }
 
 // `shift` is what renumbering added to every frame's number, which isn't a slip.
