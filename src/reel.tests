@@ -32,6 +32,14 @@ pub fn frames(letters: Str, first_number: Int = 1) -> List<Frame> {
   reel
 }
 
+// Every picture has noise, as the capitals do.
+pub fn rendered_again(letters: Str, first_number: Int = 1) -> List<Frame> {
+  List.filled_by(letters.size, at => {
+    number = first_number + at
+    picture(letters[at], number).lit(number % 32, 0, 1, 1, 1).frame(number)
+  })
+}
+
 // With so few drawings, random deliveries are full of holds, cycles and ties.
 pub table Picture | letter: Str {
   a               | "a"

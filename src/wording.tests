@@ -119,3 +119,8 @@ test "a copy counts toward a hold if a dropped frame of another hold leaves it t
   expect worded(reel.frames("abcbd"), reel.frames("abbbd"), "1-3\n4-5")
     .has("mistimed: hold 4-5 stays for 3 frames, not 2")
 }
+
+test "in a new render of slow motion, a repeat isn't blamed on the last frame" {
+  expect worded(reel.frames("b13579"), reel.rendered_again("b113579"))
+    .has("repeated: shows approved 2 again")
+}
