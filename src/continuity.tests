@@ -94,3 +94,16 @@ test "a cycle passes if each drawing stays for as long as the sheet says" (seed:
 
   expect not check(reel.frames(before), reel.frames(after), holds).any(entry => entry.is_fault())
 }
+
+test "if the pictures can tell, a drop or a repeat is found where it is, anywhere in the shot" {
+  shot = "b13579"
+  (at, copies, first_number) = (each(0..6), each(0, 2, 3), each(0, 1, 1001))
+  new = shot[..at] + shot[at..at + 1].repeat(copies) + shot[at + 1..]
+  for entry in check(reel.frames(shot), reel.rendered_again(new, first_number), []) {
+    match entry {
+      :matched(pair) => expect shot[pair.approved] == new[pair.new]
+      :dropped(i) => expect i == at and copies == 0
+      :unmatched(frame) => expect frame.reason == :repeated(at)
+    }
+  }
+}
