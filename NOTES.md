@@ -54,7 +54,7 @@
 - If the new delivery only lengthens drawings, each frame is matched within its own run of copies,
   even in a cycle. A run's first frames are matched, so a drawing that starts early is a slip.
 - Inside a hold, missing file numbers say which frames were dropped. With none, it's the last ones,
-  or in a noisy render those that fit worst.
+  or in a noisy render those that fit worst. Numbers past the end of a delivery say nothing.
 - A copy or lookalike of some approved frame is never called corrupted, unless the approved frame in
   its place can't be read. So a frozen frame is a repeat and a drop.
 - A frame that's both corrupted and out of order is a drop and an extra. If every frame is visibly

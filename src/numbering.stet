@@ -27,16 +27,22 @@ pub fn shift(approved: [Frame], new: [Frame]) -> Int {
   if shifted_missing_count < missing_count { candidate } else { 0 }
 }
 
+// Numbers past the other delivery's end get no slot, and nor do new ones before the approved start.
+// They only show that the length has changed, wherever that happened.
 pub fn slots(approved: [Frame], new: [Frame]) -> Slots {
   added = shift(approved, new)
   Slots {
-    approved: first_of_each_gap(missing(approved, new, added)),
-    new: first_of_each_gap(missing(new, approved, -added)),
+    approved: only_between(first_of_each_gap(missing(approved, new, added)), 0, new.size),
+    new: only_between(first_of_each_gap(missing(new, approved, -added)), 1, approved.size),
   }
 }
 
+fn only_between(slots: [Size?], start: Size, end: Size) -> List<Size?> {
+  slots.map(slot => if slot is some(at) and start <= at < end { slot } else { none })
+}
+
 // A slot makes a gap cheaper. If every frame of a long gap had one, that would outweigh the
-// pictures, and pull a long hold or cut to the end of the shot, where its numbers are missing.
+// pictures, and pull a long hold or cut to wherever numbers are missing.
 fn first_of_each_gap(slots: [Size?]) -> List<Size?> {
   List.filled_by(slots.size, at => if at > 0 and slots[at - 1] == slots[at] {
     none
