@@ -7,6 +7,7 @@
 //   !        a file that's cut short
 //   _        no file
 
+import random
 import ./canvas { Canvas }
 import ./frame { Frame }
 
@@ -37,6 +38,16 @@ pub fn rendered_again(letters: Str, first_number: Int = 1) -> List<Frame> {
   List.filled_by(letters.size, at => {
     number = first_number + at
     picture(letters[at], number).lit(number % 32, 0, 1, 1, 1).frame(number)
+  })
+}
+
+// This grain hides the difference between the drawings of slow motion.
+pub fn grainy(letters: Str, seed: u16) -> List<Frame> {
+  var rng = random.new(seed)
+  List.filled_by(letters.size, at => {
+    var drawn = picture(letters[at], at + 1)
+    for edit pixel in drawn.pixels { pixel = u8(Int(pixel) + rng.below(3) - 1) }
+    drawn.frame(at + 1)
   })
 }
 

@@ -78,7 +78,8 @@ test "a retimed shot passes exactly when the sheet asks for each longer drawing"
 }
 
 // Two drawings take turns, as in a talking mouth. Each pair has a turn's approved and new length.
-fn flapping(lengths: [(Int, Int)]) -> Report {
+// `ending` has the approved and the new frames that follow the cycle.
+fn flapping(lengths: [(Int, Int)], ending: (Str, Str) = ("", "")) -> Report {
   var approved = "", new = "", holds = List<Hold>()
   for at, (before, after) in lengths {
     letter = if at % 2 == 0 { "a" } else { "b" }
@@ -90,14 +91,20 @@ fn flapping(lengths: [(Int, Int)]) -> Report {
     new.add(letter.repeat(after))
   }
 
-  drawings = reel.frames("ab")
-  Report.of(delivery_of(approved, drawings), delivery_of(new, drawings), holds)
+  drawings = reel.frames("abcde")
+  Report.of(
+    delivery_of(approved + ending.0, drawings),
+    delivery_of(new + ending.1, drawings),
+    holds,
+  )
 }
 
 test "a cycle with forty right holds isn't taken for one with a swap" {
   shot = "aabbababbaababbaabababbabaabbaababbabaabbababbabbabaabbaab"
   lengths = shot.bytes.chunks_by(letter => letter).map(run => (Int(run.size), run.size + 1))
   expect flapping(lengths).text.lines().last() == "PASS: 40 held, 58 identical"
+  expect flapping(lengths, ("c", "d")).text.lines().last()
+    == "FAIL: 1 corrupted, 40 held, 58 identical"
 }
 
 test "a long cycle passes with most of its drawings a frame longer" (seed: u16) {

@@ -63,3 +63,8 @@ test "a drawing that comes back later" {
   expect surplus_of("abcd", "abcad") == "repeated 1"
   expect surplus_of("abcd", "abcad", "1-1") == "stray 1"
 }
+
+test "a listed hold isn't a repeat of the slow motion after it, when grain hides the difference" {
+  expect explained(reel.frames("ab12345c"), reel.grainy("abb12345c", each(1, 2, 3)), "2-3")
+    == "held 2-3"
+}
