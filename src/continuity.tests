@@ -107,3 +107,27 @@ test "if the pictures can tell, a drop or a repeat is found where it is, anywher
     }
   }
 }
+
+test "a listed hold is never a repeat in a new render, however slow the motion" (seed: u16) {
+  var rng = random.new(seed), before = "", after = "", holds = List<Hold>()
+  for drawing in "b123456789".chars {
+    length = 1 + rng.below(2)
+    new_length = length + if rng.below(4) == 0 { 1 + rng.below(3) } else { 0 }
+    if new_length > length {
+      holds.push(Hold { first: before.size + 1, last: before.size + new_length })
+    }
+
+    before.add("{drawing}".repeat(length))
+    after.add("{drawing}".repeat(new_length))
+  }
+
+  for entry in check(reel.frames(before), reel.grainy(after, seed), holds) {
+    expect entry is not :dropped(_)
+    if entry is :unmatched(frame) {
+      expect frame.reason is :held(_)
+
+      // The pictures can't say how several holds share the added frames.
+      expect frame.is_intended() or holds.size > 1
+    }
+  }
+}

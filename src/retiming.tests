@@ -116,4 +116,14 @@ test "a long cycle passes with most of its drawings a frame longer" (seed: u16) 
 
   (matched, held) = (lengths.sum(pair => pair.0), lengths.sum(pair => pair.1 - pair.0))
   expect flapping(lengths).text.lines().last() == "PASS: {held} held, {matched} identical"
+
+  // A fault after the cycle changes nothing that's said of the cycle.
+  for (ending, fault) in [
+    (("cd", "c"), "dropped"),
+    (("c", "cc"), "repeated"),
+    (("cd", "ce"), "corrupted"),
+  ] {
+    expect flapping(lengths + [(1, 1)], ending).text.lines().last()
+      == "FAIL: 1 {fault}, {held} held, {matched + 2} identical"
+  }
 }
