@@ -68,8 +68,11 @@ Only frames that read just `identical` or `held` pass, and only slips that the s
 Frames are matched by their pictures, so a delivery may be renumbered or rendered again. Regions
 are in pixels from the top left, to the nearest grid cell.
 
-If a long cycle has dozens of lengthened holds, and the delivery also has a real fault, the report
-may list swaps and mistimed holds in that cycle too. Mend the fault and check again.
+Where the pictures allow two readings, a failing report may give the wrong one:
+- In a cycle of two drawings, a lost frame and a held one nearby can read as a swap. With hold
+  `3-4`, `b a b` becomes `a b b` either way.
+- If a new render's grain hides the motion, a drop or a repeat is only placed roughly. Added frames
+  go to a hold that the sheet lengthens there, but several such holds may read as `mistimed`.
 
 ## Speed
 Each picture is read once, in strips, and 1.5 KB is kept of it. On four cores, HD frames that the

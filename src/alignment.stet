@@ -16,9 +16,16 @@ pub const opening_cost = 256
 // A frame that's left out at its slot costs only this, and opens its gap for free.
 pub const known_gap_cost = 896
 
-// There's an item for each frame. If the other delivery's numbers have a gap that starts with this
-// frame's, the item is that gap's position there.
-pub data Slots { approved: List<Size?>, new: List<Size?> }
+// Says where gaps are expected.
+pub data Slots {
+  // These have an item for each frame. If the other delivery's numbers have a gap that starts with
+  // this frame's, the item is that gap's position there.
+  approved: List<Size?>,
+  new: List<Size?>,
+
+  // Frames that are added just before one of these approved positions open their gap for free.
+  hold_ends: Set<Size> = Set(),
+}
 
 pub type Cost = Int where it >= 0
 
@@ -147,6 +154,7 @@ fn Row.move_up(edit self, slots: Slots, i: Size, pair_cost: fn(Size, Size) -> Co
   claim if is_ready { @is_sound() and @is_free() }
 
   (n, m) = (slots.approved.size, slots.new.size)
+  is_after_hold = slots.hold_ends.has(i)
   var adding = unreachable
   for j in reverse max(i + @lowest, 0)..min(i + @lowest + @cells.size - 2, m + 1) {
     invariant if is_ready {
@@ -175,7 +183,7 @@ fn Row.move_up(edit self, slots: Slots, i: Size, pair_cost: fn(Size, Size) -> Co
     }
 
     if j < m {
-      (opening, each_frame) = gap_costs(slots.new[j] == i)
+      (opening, each_frame) = gap_costs(slots.new[j] == i, is_after_hold)
       choice.keep_adding = adding <= right.best and j + 1 < m
       adding = each_frame + min(adding, right.best)
       if opening + adding < cell.best { (cell.best, choice.step) = (opening + adding, :add) }
@@ -185,8 +193,9 @@ fn Row.move_up(edit self, slots: Slots, i: Size, pair_cost: fn(Size, Size) -> Co
   }
 }
 
-fn gap_costs(is_known: Bool) -> (Int, Int) {
-  if is_known { (0, known_gap_cost) } else { (opening_cost, gap_cost) }
+fn gap_costs(is_known: Bool, is_after_hold: Bool = false) -> (Int, Int) {
+  if is_known { return (0, known_gap_cost) }
+  (if is_after_hold { 0 } else { opening_cost }, gap_cost)
 }
 
 data Block { start: Size, end: Size }

@@ -37,8 +37,8 @@ test "a gap in a hold or a cycle stays whole, and comes last unless the numbers 
 }
 
 // The cost of a whole gap, which drops or adds the frames from `start` up to `end`.
-fn plain_gap(slots: [Size?], start: Int, end: Int, at: Int) -> Int {
-  (if slots[start] == at { 0 } else { 256 })
+fn plain_gap(slots: [Size?], start: Int, end: Int, at: Int, is_held: Bool = false) -> Int {
+  (if is_held or slots[start] == at { 0 } else { 256 })
     + slots[start..end].sum(slot => if slot == at { 896 } else { 1024 })
 }
 
@@ -58,7 +58,10 @@ fn plain_cost(slots: Slots, pair: fn(Size, Size) -> Int) -> Int {
         ways.push(plain_gap(slots.approved, i, end, j) + best[end][j])
       }
 
-      for end in j + 1..=m { ways.push(plain_gap(slots.new, j, end, i) + best[i][end]) }
+      for end in j + 1..=m {
+        ways.push(plain_gap(slots.new, j, end, i, slots.hold_ends.has(i)) + best[i][end])
+      }
+
       best[i][j] = ways.min() else 0
     }
   }
@@ -91,6 +94,7 @@ test "the band finds what a full search does" (n: Count, m: Count, seed: u16) {
   slots = Slots {
     approved: List.filled_by(n, _ => if rng.below(3) == 0 { rng.below(m + 1) } else { none }),
     new: List.filled_by(m, _ => if rng.below(3) == 0 { rng.below(n + 1) } else { none }),
+    hold_ends: Set.of(List.filled_by(rng.below(4), _ => Size(rng.below(n + 1)))),
   }
 
   places = align_from(slots, 1, (i, j) => costs[i * m + j])

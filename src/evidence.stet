@@ -46,7 +46,7 @@ pub fn Evidence.of(approved: [Frame], new: [Frame], holds: [Hold]) -> Evidence {
   claim identical((result.frames.approved, result.frames.new, result.holds), (approved, new, holds))
 
   frames = Pairing.of(approved, new)
-  matches = Matching.of(frames)
+  matches = Matching.of(frames, surplus.hold_ends(frames, holds))
   approved_holds = surplus.holds_by_frame(approved, holds, matches)
   neighbors = matches.neighbors()
   reasons: List<Surplus?> = List.filled_by(new.size, j => {

@@ -1,6 +1,6 @@
 // Matches new frames with approved ones, one to one.
 
-import ./alignment { Place }
+import ./alignment { Place, Slots }
 import ./likeness
 import ./numbering
 import ./pairing { Pairing }
@@ -59,11 +59,12 @@ pub spec fn Matching.is_diagonal(self) -> Bool {
 // Each approved frame's new position, if they all have one.
 pub spec fn Matching.places(self) -> [Size] { @of_approved.map(found => found else 0) }
 
-pub fn Matching.of(frames: Pairing) -> Matching {
+// `hold_ends` has the approved positions before which the sheet asks for more frames.
+pub fn Matching.of(frames: Pairing, hold_ends: Set<Size>) -> Matching {
   claim result.is_of(frames)
   claim if passing.are_same(frames.approved, frames.new) { result.is_diagonal() }
 
-  slots = numbering.slots(frames.approved, frames.new)
+  slots = Slots { ..numbering.slots(frames.approved, frames.new), hold_ends }
   places = alignment.align(slots, (i, j) => frames.cost(i, j))
   var matching = Matching {
     of_new: List.filled(frames.new.size, none),

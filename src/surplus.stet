@@ -265,6 +265,39 @@ pub fn drawing_of(hold: Hold, approved: [Frame]) -> Size {
   approved.partition_point(frame => frame.number < hold.first)
 }
 
+// Returns the position just after each approved run that a hold asks to lengthen. A drawing that
+// has both copies and lookalikes in the new delivery is left out, so that it's matched with the
+// copies.
+pub fn hold_ends(frames: Pairing, holds: [Hold]) -> Set<Size> {
+  delivered = Set.of(frames.new.filter_map(frame => frame.checksum()))
+  changed = List.filled_by(frames.new.size, j => Size(j)).filter(j => not frames.is_copy(j))
+  var ends = Set<Size>()
+  for hold in holds {
+    start = drawing_of(hold, frames.approved)
+    drawing = frames.approved.get(start) else continue
+    if not hold.covers(drawing.number) { continue }
+
+    is_copied = drawing.checksum() is some(checksum) and delivered.has(checksum)
+    if is_copied and changed.any(j => frames.fits(start, j)) { continue }
+
+    length = run_length(hold, frames.approved[start..])
+    if length < hold.length() { ends.add(start + length) }
+  }
+
+  ends
+}
+
+// Counts the frames for which the first one stays. Within the hold, a damaged one doesn't end that.
+fn run_length(hold: Hold, frames: [Frame]) -> Size {
+  frames.find_where(frame => {
+    if hold.covers(frame.number) {
+      is_another_drawing(frames[0], frame)
+    } else {
+      not is_copy(frames[0], frame)
+    }
+  }) else frames.size
+}
+
 // Pictures can't tell grain from slow motion, so an approved frame with another checksum is another
 // drawing, however alike. One that can't be read has no checksum, and may be the same.
 pub fn is_another_drawing(drawing: Frame, frame: Frame) -> Bool {

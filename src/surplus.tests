@@ -3,8 +3,9 @@ import ./reel
 
 fn explained(approved: [Frame], new: [Frame], sheet_text: Str) -> Text {
   frames = Pairing.of(approved, new)
-  matches = Matching.of(frames)
-  holds = holds_by_frame(approved, sheet.parse(sheet_text), matches)
+  listed = sheet.parse(sheet_text)
+  matches = Matching.of(frames, hold_ends(frames, listed))
+  holds = holds_by_frame(approved, listed, matches)
   var words = List<Text>()
   for j, neighbors in matches.neighbors() {
     if matches.of_new[j] is not none { continue }

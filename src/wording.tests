@@ -124,3 +124,9 @@ test "in a new render of slow motion, a repeat isn't blamed on the last frame" {
   expect worded(reel.frames("b13579"), reel.rendered_again("b113579"))
     .has("repeated: shows approved 2 again")
 }
+
+test "a hold's blemished frame is the added one, wherever it is in the hold" {
+  at = each(0..3)
+  new = reel.frames("a" + "b".repeat(at) + "B" + "b".repeat(2 - at) + "c")
+  expect worded(reel.frames("abbc"), new, "2-4")[at + 1].starts_with("held, alike: hold 2-4")
+}
