@@ -10,6 +10,11 @@ CUT = "unreadable: the file ends inside its header"
 
 # Each file has a start, a filler that's repeated, and an end.
 CASES = [
+    (b"P5", b" ", b"1 1 255\na", "1x1 gray/255"),
+    (b"P5 1", b"#\n", b"1 255\na", "1x1 gray/255"),
+    (b"P5 1 1 ", b"0", b"255\na", "1x1 gray/255"),
+    (b"P5 1 1 255#", b"x", b"\na", "1x1 gray/255"),
+    (b"P5 ", b"9", b" 1 255\na", "unreadable: the header has an impossible size or white level"),
     (b"P6\n# made by", b"\0", b"", CUT),
 ]
 
