@@ -40,35 +40,6 @@ Shape is Shown {
   fn text(self) -> Text { "{@width}x{@height} {@color.name}/{@white}" }
 }
 
-// Reads the header from the start of a file. If that fails with `header_cut`, more of the file may
-// complete it.
-pub fn parse_header(bytes: [u8]) -> Header fails Damage {
-  claim if succeeds { result.size <= bytes.size }
-
-  color: Color = match bytes {
-    [] => fail :empty
-    ['P'] => fail :header_cut
-    ['P', '5', ..] => :gray
-    ['P', '6', ..] => :rgb
-    else => fail :wrong_format
-  }
-
-  (width, after_width) = read_number(bytes, 2)
-  (height, after_height) = read_number(bytes, after_width)
-  (white, after_white) = read_number(bytes, after_height)
-  shape = Shape {
-    width: Side.of(width) else fail :bad_header,
-    height: Side.of(height) else fail :bad_header,
-    color,
-    white: White.of(white) else fail :bad_header,
-  }
-
-  // Only one blank is skipped, because the first sample may have a blank's value.
-  last = if bytes[after_white] == '#' { comment_end(bytes, after_white) } else { after_white }
-  if not blanks.has(bytes[last]) { fail :bad_header }
-  Header { shape, size: last + 1 }
-}
-
 // Checks that a file of this size has exactly the pixels that its header promises.
 pub fn Header.check_file_size(self, file_size: Size) fails Damage {
   claim succeeds == (file_size == @size + @shape.height * @shape.row_bytes())
@@ -79,29 +50,51 @@ pub fn Header.check_file_size(self, file_size: Size) fails Damage {
 }
 
 const blanks = ascii_set_where(c => c is ' ' | 9..=13)
-const digits = ascii_set("0123456789")
-const line_ends = ascii_set("\r\n")
 
-// Skips the blanks and comments at `from`, and returns the next number and the offset after it.
-fn read_number(bytes: [u8], from: Size) -> (Int, Size) fails Damage {
-  require from <= bytes.size
-  claim if succeeds { result.1 < bytes.size }
+// No number in a header can be larger than a side.
+type Number = Int where 0 <= it < 1 << 31
+type Place = start | after_p | after_format | in_blanks | in_comment | in_number(Number)
 
-  var start: Size = bytes.skip(from, blanks)
-  while start < bytes.size and bytes[start] == '#' {
-    start = bytes.skip(comment_end(bytes, start), blanks)
+// Comments can make a header any length, so this reads it a byte at a time and keeps none of them.
+pub type HeaderReader { place: Place, color: Color = :gray, numbers: List<Number> = [] }
+
+pub fn HeaderReader.new() -> HeaderReader { HeaderReader { place: :start } }
+
+// Takes the file's next byte, and returns the picture's shape if that byte ends the header.
+pub fn HeaderReader.add(edit self, byte: u8) -> Shape? fails Damage {
+  @place = match (@place, byte) {
+    (:start, 'P') => :after_p
+    (:after_p, '5' | '6') => {
+      @color = if byte == '6' { :rgb } else { :gray }
+      :after_format
+    }
+    (:start | :after_p, _) => fail :wrong_format
+    (:in_comment, '\r' | '\n') => :in_blanks
+    (:in_comment, _) => :in_comment
+    (:in_blanks, '0'..='9') => :in_number(with_digit(0, byte))
+    (:in_number(number), '0'..='9') => :in_number(with_digit(number, byte))
+    (:in_number(number), _) => {
+      @numbers.push(number)
+      separator(byte)
+    }
+    (:after_format | :in_blanks, _) => separator(byte)
   }
 
-  end = bytes.skip(start, digits)
-  if end == bytes.size { fail :header_cut }
-  if start == from { fail :bad_header }
-  (bytes[start..end].to_int() else fail :bad_header, end)
+  // Only one blank follows the last number, because the first sample may have a blank's value.
+  if @place is not :in_blanks { return none }
+  [width, height, white] = @numbers else return none
+  Shape {
+    width: Side.of(width) else fail :bad_header,
+    height: Side.of(height) else fail :bad_header,
+    color: @color,
+    white: White.of(white) else fail :bad_header,
+  }
 }
 
-// Returns the offset of the line break that ends the comment at `from`.
-fn comment_end(bytes: [u8], from: Size) -> Size fails Damage {
-  require from <= bytes.size
-  claim if succeeds { result < bytes.size }
+fn with_digit(number: Number, digit: u8) -> Number fails Damage {
+  Number.of(10 * number + Int(digit) - Int('0')) else fail :bad_header
+}
 
-  from + (bytes[from..].find_in(line_ends) else fail :header_cut)
+fn separator(byte: u8) -> Place fails Damage {
+  if byte == '#' { :in_comment } else if blanks.has(byte) { :in_blanks } else { fail :bad_header }
 }

@@ -1,3 +1,13 @@
+// Returns none if the header needs more bytes.
+fn parse_header(bytes: [u8]) -> Header? {
+  var reader = HeaderReader()
+  for at, byte in bytes {
+    if reader.add(byte) is some(shape) { return Header { shape, size: at + 1 } }
+  }
+
+  none
+}
+
 test "a header reads back, whatever follows it" (shape: Shape, pixels: List<u8>) {
   magic = if shape.color is :rgb { "P6" } else { "P5" }
   text = "{magic}\n{shape.width} {shape.height}\n{shape.white}\n"
@@ -13,11 +23,10 @@ test "comments and blanks may come between the numbers" {
 }
 
 test "a header that's cut anywhere asks for more" {
-  for size in 1..commented.size { expect parse_header(commented[..size]) fails :header_cut }
+  for size in 0..commented.size { expect parse_header(commented[..size]) is none }
 }
 
 test "what isn't a raw picture is refused" {
-  expect parse_header("") fails :empty
   expect parse_header(each("P3 1 1 255\n", "GIF89a", "x")) fails :wrong_format
   expect parse_header(
     each(
@@ -35,11 +44,11 @@ test "what isn't a raw picture is refused" {
 }
 
 test "a file has to be the size that its header promises" {
-  header = parse_header("P6 2 3 255\n")
+  header = parse_header("P6 2 3 255\n") else panic("the header is whole")
   header.check_file_size(11 + 18)
   expect header.check_file_size(11 + 17) fails :pixels_cut
   expect header.check_file_size(11 + 19) fails :trailing_bytes
 
-  largest = parse_header("P6 2147483647 2147483647 65535\n")
+  largest = parse_header("P6 2147483647 2147483647 65535\n") else panic("the header is whole")
   expect largest.check_file_size(1 << 40) fails :pixels_cut
 }

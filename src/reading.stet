@@ -38,17 +38,21 @@ fn read_fingerprint(file: io.File) -> Fingerprint {
   Fingerprint.of_bands(header.shape, bands)
 }
 
-// Comments can make a header any length, so this reads more until it's complete.
+// The pieces start small, so that few pixels are read along with an ordinary header.
 fn read_header(file: io.File, file_size: Size) -> Header {
-  var start = List<u8>()
-  loop {
-    more = min(max(start.size, 32), file_size - start.size)
-    start.append(file.read_exact(start.size, more) else fail file.error(:changed))
-    return picture.parse_header(start) catch damage {
-      if damage is :header_cut and start.size < file_size { continue }
-      fail damage
+  if file_size == 0 { fail Damage.empty }
+
+  var reader = picture.HeaderReader(), at: Size = 0
+  while at < file_size {
+    piece_size = min(at.clamp(32, strip_bytes), file_size - at)
+    piece = file.read_exact(at, piece_size) else fail file.error(:changed)
+    for byte in piece {
+      at += 1
+      if reader.add(byte) is some(shape) { return Header { shape, size: at } }
     }
   }
+
+  fail Damage.header_cut
 }
 
 fn read_band(file: io.File, header: Header, part: Int) -> List<Tile> {
