@@ -5,7 +5,14 @@
   until the last of them ends, and one that's inside another adds nothing. So if `2-5` is revised to
   `2-3` and both lines are left in, four frames pass and two fail.
 - **Should a delivery fail if it leaves out a hold that the approved one doesn't have yet?** Today
-  it passes, as it's unchanged: approved and new `a b c`, with hold `2-4`.
+  it passes, as it's unchanged: approved and new `a b c`, with hold `2-4`. It also passes if it
+  lengthens some holds and leaves out others. The alternative is to call such a hold `mistimed`.
+- **Does a drawing stay on screen through numbers that the approved delivery skips?** Today only
+  files count. With approved `a b _ c` (no file 3) and hold `2-4`, new `a b b b _ c` passes, and
+  `a b b b c` fails as a slip. If it does stay, as in a shot on twos, those answers should swap.
+- **Should a ruined frame among a hold's added ones count toward its length?** Today it's `extra` if
+  it's unreadable or unlike the hold's matched frames, and it splits the hold, which reads
+  `mistimed`. The alternative is `held, corrupted`. The delivery fails either way.
 
 ## Settled by the owner
 - **Whose frame numbers does the hold sheet use?** The approved delivery's, so that a slip earlier

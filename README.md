@@ -69,6 +69,7 @@ Frames are matched by their pictures, so a delivery may be renumbered or rendere
 are in pixels from the top left, to the nearest grid cell.
 
 Where the pictures allow two readings, a failing report may give the wrong one:
+- A swap that's next to a hold or another fault can come with a `moved` or a `dropped` frame.
 - In a cycle of two drawings, a lost frame and a held one nearby can read as a swap. With hold
   `3-4`, `b a b` becomes `a b b` either way.
 - If a new render's grain hides the motion, a drop or a repeat is only placed roughly. Added frames
@@ -101,7 +102,8 @@ src/passing.stet defines a pass, in terms of the frames and the sheet alone.
 
 **In every report:**
 - No frame is called a repeat of an approved frame that a hold covers. Nor is an exact copy of such
-  a frame called a repeat of anything, if it plays next to that frame's match.
+  a frame called a repeat of anything, if it plays next to that frame's match. That a hold's frames
+  are matched with the right drawing is only tested.
 - A repeat is an exact copy of the frame that it names. If it's a copy of no approved frame, it
   looks like the named one, or like that one's match. What looks alike is only tested.
 - Each frame of both deliveries is in exactly one printed row, and the printed totals add up to each
@@ -119,6 +121,8 @@ Only tested:
 - That right holds pass: on every small retiming of a dozen short shots, on long cycles, and however
   little the drawings around them differ.
 - That a slip which the sheet doesn't explain fails a delivery that has a sheet.
+- That a hold starts on time, and that renumbering doesn't change the verdict on a lengthened shot.
+- That `compare` makes its report from the folders and the sheet that it was given.
 - That faults and regions get the right names, on generated deliveries and on a shot of 3,000 frames
   that's copied, rendered again and regraded.
 - That a damaged picture is reported, and that a file which changes as it's read stops the check.
