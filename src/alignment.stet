@@ -234,6 +234,7 @@ fn walk(
 
   var places = List<Place>(), i: Size = 0, open_gap: Step? = none
   for done, block in parts {
+    // An unchanged delivery enters each block on the diagonal, with no gap open.
     invariant if is_unchanged {
       are_free(checkpoints)
         and is_diagonal(places)

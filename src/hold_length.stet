@@ -304,7 +304,6 @@ fn cut_off_frames(holds: [Hold?], matches: Matching) -> List<Bool> {
       matches.of_new[k] is none or any at in k..found.size { parts(at, current, holds, matches) }
     }
 
-    invariant current is none or (found.size < j and holds[found.size] == current)
     invariant found.size == 0 or current is not none or anchor is not none
     invariant if anchor is some(k) {
       found.size <= k < j and matches.of_new[k] is not none

@@ -56,6 +56,7 @@ proof fn run_is_timed(facts: Evidence, j: Int) {
       facts.new_holds[k] == facts.new_holds[start]
     }
 
+    // The drawing fills the run, and stops at both of its ends.
     prove passing.fills(hold, start, approved, new)
     prove passing.is_over(hold, start - 1, approved, new, facts.holds)
     prove passing.is_over(hold, start + time.frame_count, approved, new, facts.holds)

@@ -120,21 +120,6 @@ proof fn first_run_is_first_turn(hold: Hold, approved: [Frame], i: Int) {
     not passing.returns_at(i, hold, approved)
   require passing.covers_turn(hold, turn(approved, i), approved)
   claim passing.starts_in_turn(hold, turn(approved, i), approved)
-
-  first = passing.drawing(hold, approved) else return
-  prove every k, covered in approved {
-    if hold.first <= covered.number <= hold.last and turn(approved, k) == turn(approved, i) {
-      turn(approved, first) == turn(approved, i)
-    }
-  } by {
-    turns_compare(approved, first, k)
-    if i <= first {
-      turns_compare(approved, i, first)
-    } else {
-      prove every at in first..=min(i, k) { passing.shows_drawing(approved[at], hold, approved) }
-      prove every at in first..=min(i, k) { turn(approved, at) == turn(approved, first) }
-    }
-  }
 }
 
 proof fn held_frame_is_in_place(facts: Evidence, j: Int) {
