@@ -208,6 +208,7 @@ test "a lengthened hold passes only if it starts on time, and the next drawing f
 
 test "a right hold passes in a shot that's renumbered from 0" {
   expect report_of("abc", "abbc", "2-3", 0).text.lines().last() == "PASS: 1 held, 3 identical"
+  expect report_of("b_ba", "bbbaa", "1-3\n4-5", 0).has_passed
 }
 
 test "a missing first file and a closing hold aren't a renumbering and a slip" {
