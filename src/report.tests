@@ -233,3 +233,11 @@ test "frames that keep their numbers aren't renumbered, whatever is cut or added
   text = report_of("abcde", "_".repeat(cut) + "abcde"[cut..] + "e".repeat(added)).text
   expect not text.contains("renumbered") and not text.contains("slip")
 }
+
+test "renumbering doesn't change the verdict, wherever the approved numbers have a gap" {
+  (shot, gap, added) = ("aaabbbc", each(1..6), each(0..3))
+  approved = shot[..gap] + "_" + shot[gap + 1..]
+  (new, sheet_text) = (shot + "c".repeat(added), "1-3\n4-6\n7-{7 + added}")
+  expect report_of(approved, new, sheet_text, each(0, 2, 1001)).has_passed
+    == report_of(approved, new, sheet_text).has_passed
+}
