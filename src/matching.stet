@@ -64,7 +64,14 @@ pub fn Matching.of(frames: Pairing, hold_ends: Set<Size>) -> Matching {
   claim result.is_of(frames)
   claim if passing.are_same(frames.approved, frames.new) { result.is_diagonal() }
 
-  slots = Slots { ..numbering.slots(frames.approved, frames.new), hold_ends }
+  (approved, new) = (frames.approved, frames.new)
+  shift = if frames.is_retimed() {
+    new[0].number - approved[0].number
+  } else {
+    numbering.shift(approved, new)
+  }
+
+  slots = Slots { ..numbering.slots(approved, new, shift), hold_ends }
   places = alignment.align(slots, (i, j) => frames.cost(i, j))
   var matching = Matching {
     of_new: List.filled(frames.new.size, none),

@@ -28,9 +28,8 @@ pub fn shift(approved: [Frame], new: [Frame]) -> Int {
 }
 
 // Numbers past the other delivery's end get no slot, and nor do new ones before the approved start.
-// They only show that the length has changed, wherever that happened.
-pub fn slots(approved: [Frame], new: [Frame]) -> Slots {
-  added = shift(approved, new)
+// They only show that the length has changed, wherever that happened. `added` is the shift.
+pub fn slots(approved: [Frame], new: [Frame], added: Int) -> Slots {
   Slots {
     approved: only_between(first_of_each_gap(missing(approved, new, added)), 0, new.size),
     new: only_between(first_of_each_gap(missing(new, approved, -added)), 1, approved.size),

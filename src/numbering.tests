@@ -15,9 +15,9 @@ test "a new start is told from a missing or an added first file" {
 }
 
 test "a missing number has a slot in the other delivery" {
-  expect slots(numbered([1, 2, 3, 4]), numbered([101, 103, 104, 105]))
+  expect slots(numbered([1, 2, 3, 4]), numbered([101, 103, 104, 105]), 100)
     == Slots { approved: [none, 1, none, none], new: [none, none, none, none] }
-  expect slots(numbered([1, 2, 4, 5]), numbered([0, 1, 2, 3, 4, 5])).new
+  expect slots(numbered([1, 2, 4, 5]), numbered([0, 1, 2, 3, 4, 5]), 0).new
     == [none, none, none, 2, none, none]
-  expect slots(numbered([1, 2, 3, 4]), numbered([1, 4])).approved == [none, 1, none, none]
+  expect slots(numbered([1, 2, 3, 4]), numbered([1, 4]), 0).approved == [none, 1, none, none]
 }

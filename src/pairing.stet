@@ -36,6 +36,9 @@ pub fn Pairing.of(approved: [Frame], new: [Frame]) -> Pairing {
   Pairing { approved, new, best, turns: Turns.of(approved, new) }
 }
 
+// Whether the new delivery only lengthens drawings, so that the two first frames belong together.
+pub fn Pairing.is_retimed(self) -> Bool { @turns is not none }
+
 // Whether new frame j looks like no approved frame.
 pub fn Pairing.is_stranger(self, j: Size) -> Bool { @best[j] is :different }
 
