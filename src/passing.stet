@@ -119,6 +119,53 @@ pub spec fn is_faithful(approved: [Frame], new: [Frame], holds: [Hold], places: 
     }
 }
 
+// Returns the position of the first frame in this frame's turn.
+pub spec fn turn_start(frames: [Frame], at: Int) -> Int {
+  claim turn(frames, result) == turn(frames, at)
+
+  is_copy = 0 < at < frames.size and have_same_checksum(frames[at - 1], frames[at])
+  if is_copy { turn_start(frames, at - 1) } else { at }
+}
+
+// Counts the numbers from this frame's, with or without files. They end just before the first frame
+// that doesn't look like the one before it, or at the last file.
+pub spec fn still_length(frames: [Frame], at: Int) -> Int {
+  decreases frames.size - at
+
+  frame = frames.get(at) else return 0
+  next = frames.get(at + 1) else return 1
+  has_moved = likeness.of_frames(frame, next) is :different
+  next.number - frame.number + if has_moved { 0 } else { still_length(frames, at + 1) }
+}
+
+// The hold's drawing is in the approved turn that begins at `start`.
+pub spec fn is_on_turn(hold: Hold, start: Int, approved: [Frame]) -> Bool {
+  drawing(hold, approved) is some(i) and turn_start(approved, i) == start
+}
+
+// Between them, the holds on the turn that begins at `start` ask for more than was approved.
+pub spec fn is_short(start: Int, approved: [Frame], holds: [Hold]) -> Bool {
+  any opening in holds {
+    is_on_turn(opening, start, approved) and any closing in holds {
+      is_on_turn(closing, start, approved)
+        and still_length(approved, start) < closing.last - opening.first + 1
+    }
+  }
+}
+
+pub spec fn has_short_turn(approved: [Frame], holds: [Hold]) -> Bool {
+  any start in 0..approved.size { is_short(start, approved, holds) }
+}
+
+// The new delivery adds a frame to each approved turn that's short of what the sheet asks.
+pub spec fn misses_no_hold(approved: [Frame], new: [Frame], holds: [Hold], places: [Size]) -> Bool {
+  every start in 0..approved.size {
+    if is_short(start, approved, holds) {
+      any j in 0..new.size { not places.has(j) and turn(new, j) == turn(approved, start) }
+    }
+  }
+}
+
 // Approved frame i is in the run that the hold starts in. Any other hold that covers it starts
 // earlier, and is of another drawing.
 pub spec fn owns(hold: Hold, i: Int, approved: [Frame], holds: [Hold]) -> Bool {

@@ -28,15 +28,22 @@ pub fn Report.of(approved: [Frame], new: [Frame], holds: [Hold]) -> Report {
     }
   }
 
-  // Nor one that has lost one of two equal frames, changed the order, or added a frame that
-  // no hold asks for.
+  // Nor one that has lost one of two equal frames, changed the order, added a frame that no hold
+  // asks for, or left out a hold.
   claim if result.has_passed {
-    any places: List<Size> { passing.is_faithful(approved, new, holds, places) }
+    any places: List<Size> {
+      passing.is_faithful(approved, new, holds, places)
+        and passing.misses_no_hold(approved, new, holds, places)
+    }
   }
 
-  // An unchanged delivery always passes, even if it's renumbered. With no sheet, no other does.
+  // An unchanged delivery passes, even if it's renumbered, unless the sheet asks for a change. With
+  // no sheet, no other does.
   spec is_unchanged = passing.are_same(approved, new) and passing.have_same_timing(approved, new)
-  claim if is_unchanged { result.has_passed }
+  claim if is_unchanged {
+    result.has_passed == not passing.has_short_turn(approved, holds)
+  }
+
   claim if holds.is_empty() and result.has_passed { is_unchanged }
 
   // The report begins with a table that has every frame of both deliveries in exactly one row.

@@ -13,14 +13,15 @@ test "only a delivery that just lengthens drawings has turns" {
 }
 
 // Returns whether a drawing that was approved on the frames from `first` to `last` may stay for
-// `length` frames, or none if that's one of the open questions in NOTES.md.
+// `length` frames, or none if several holds lengthen it and they all start after its first frame.
 fn may_stay(holds: [Hold], first: Int, last: Int, length: Int) -> Bool? {
-  if length == last - first + 1 { return true }
+  is_unchanged = length == last - first + 1
   own = holds.filter(hold => first <= hold.first <= last)
   (some(start), some(end)) =
-    (own.map(hold => hold.first).min(), own.map(hold => hold.last).max()) else return false
+    (own.map(hold => hold.first).min(), own.map(hold => hold.last).max()) else return is_unchanged
 
   // Between them, the holds ask for the drawing on every frame from `start` to `end`.
+  if is_unchanged { return length >= end - start + 1 }
   if start > first and not own.has(Hold { first: start, last: end }) { return none }
   length == end - start + 1
 }
@@ -64,7 +65,7 @@ fn delivery_of(letters: Str, drawings: [Frame]) -> List<Frame> {
   List.filled_by(letters.size, at => Frame { ..drawings[letters[at] - 'a'], number: at + 1 })
 }
 
-test "a retimed shot passes exactly when the sheet asks for each longer drawing" {
+test "a retimed shot passes exactly when each drawing stays as the sheet asks" {
   shot = each("a", "aa", "ab", "aab", "aba", "abb", "abc", "aabb", "abaa", "abab", "abbb", "abbc")
   drawings = reel.frames("abc")
   approved = delivery_of(shot, drawings)
