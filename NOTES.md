@@ -4,9 +4,6 @@
 - **Should two overlapping holds on one run of a drawing stop the check?** Today the drawing may stay
   until the last of them ends, and one that's inside another adds nothing. So if `2-5` is revised to
   `2-3` and both lines are left in, four frames pass and two fail.
-- **Should a delivery fail if it leaves out a hold that the approved one doesn't have yet?** Today
-  it passes, as it's unchanged: approved and new `a b c`, with hold `2-4`. It also passes if it
-  lengthens some holds and leaves out others. The alternative is to call such a hold `mistimed`.
 - **Does a drawing stay on screen through numbers that the approved delivery skips?** Today only
   files count. With approved `a b _ c` (no file 3) and hold `2-4`, new `a b b b _ c` passes, and
   `a b b b c` fails as a slip. If it does stay, as in a shot on twos, those answers should swap.
@@ -36,6 +33,8 @@
    matched with, or of the drawing that it holds.
 8. A lengthened hold only passes if its drawing is on just as many consecutive frame numbers as the
    sheet says.
+9. A delivery with a missing hold never passes.
+10. An unchanged, undamaged delivery passes if no hold is missing, even if it's renumbered.
 
 ## Other rules
 - A folder with no pictures, a picture with no number, or two with the same number stops the check.
@@ -50,8 +49,9 @@
 - A hold's length on screen is its run of frames that each look like the one before. A frame that's
   matched with another drawing, or is an exact copy of one, ends the run. An approved frame that
   can't be read doesn't count as another drawing.
-- The length is only checked if frames were added to the hold, since a shortened hold shows up as
-  dropped frames.
+- The length on screen is only checked if frames were added to the hold, since a shortened hold shows
+  up as dropped frames. It's missing too if its approved length was already less than the sheet's.
+- An approved frame that can't be read looks like no other, so it ends a hold's approved length.
 - A mistimed hold with the right count of frames names the first number that it skips, in the new
   delivery's numbering. With the wrong count, it only gives the count.
 - If a listed frame is shown again away from its hold, or isn't the hold's first drawing, it's

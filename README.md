@@ -50,7 +50,8 @@ the hold's length. This has a limit: **a grainy hold that's lengthened by loopin
 fails,** as `mistimed` or `extra`, though never as `repeated`.
 
 ## What it reports
-Only frames that read just `identical` or `held` pass, and only slips that the sheet intends.
+Only frames that read just `identical` or `held` pass, and only slips that the sheet intends. A
+missing hold fails too.
 
 | Result | Meaning |
 |-|-|
@@ -67,6 +68,17 @@ Only frames that read just `identical` or `held` pass, and only slips that the s
 
 Frames are matched by their pictures, so a delivery may be renumbered or rendered again. Regions
 are in pixels from the top left, to the nearest grid cell.
+
+A hold is **missing** if it gets no `held` or `mistimed` frame, and its approved length is less than
+the sheet's. Each has a line after the slips:
+
+    missing hold: 2-4 wasn't lengthened from 1 frame to 3
+
+The approved length counts frame numbers, with or without files. It starts with the drawing's run of
+exact copies, and goes on through frames that each look like the one before. So a grainy hold that
+was approved passes unchanged. This has a limit: **a hold that's left out of motion too slow to see
+passes.** For this rule, holds that start in the same run count as one, from their lowest first frame
+to their highest last.
 
 Where the pictures allow two readings, a failing report may give the wrong one:
 - A swap that's next to a hold or another fault can come with a `moved` or a `dropped` frame.
@@ -91,10 +103,12 @@ src/passing.stet defines a pass, in terms of the frames and the sheet alone.
   approved run that the hold starts in, and never a later run of the same drawing.
 - There the drawing is on just as many consecutive frame numbers as the sheet says. It can only stay
   longer if a second hold is on the same run, and then the total length is only tested.
+- No hold is missing: it adds a frame to each run whose approved length is less than the sheet's.
+  That length depends on what looks alike, which is only tested.
 
 **What has to pass:**
-- An unchanged delivery with no damaged file passes, even if it's renumbered. With no sheet, nothing
-  else does.
+- An unchanged delivery with no damaged file passes if no hold is missing, even if it's renumbered.
+  With no sheet, nothing else does.
 - The added frames of a hold that has the sheet's length are called `held`, provided that its
   matched frames are its own, from the run that it starts in, and there's at least one. The proof
   also needs the frames on either side to look different, and no other hold to be of the same
@@ -120,6 +134,7 @@ Only tested:
 - That file names, picture headers and the sheet are read rightly.
 - That right holds pass: on every small retiming of a dozen short shots, on long cycles, and however
   little the drawings around them differ.
+- Which holds a failing report lists as missing, and with what lengths.
 - That a slip which the sheet doesn't explain fails a delivery that has a sheet.
 - That a hold starts on time, and that renumbering doesn't change the verdict on a lengthened shot.
 - That `compare` makes its report from the folders and the sheet that it was given.

@@ -35,6 +35,13 @@ pub fn Entry.new_position(self) -> Size? {
   }
 }
 
+// If the entry is of a `held` or a `mistimed` frame, returns the position of its hold's drawing.
+pub fn Entry.held_drawing(self) -> Size? {
+  :unmatched(frame) = self else return none
+  :held(held) = frame.reason else return none
+  if frame.screen_time.timing(held.hold) is :cut_off { none } else { held.drawing }
+}
+
 // Whether this frame lengthens a hold to just what the sheet asks for. It may still be blemished.
 pub fn Unmatched.is_intended(self) -> Bool {
   @reason is :held(held) and @screen_time.timing(held.hold) is :as_listed
@@ -152,6 +159,20 @@ spec fn is_exact_copy(entry: Entry, approved: [Frame], new: [Frame], holds: [Hol
   }
 }
 
+// A held frame is one that's added to the turn of its hold's drawing.
+pub spec fn lengthens_its_turn(
+  entry: Entry,
+  approved: [Frame],
+  new: [Frame],
+  places: [Size],
+) -> Bool {
+  :unmatched(added) = entry else return true
+  :held(held) = added.reason else return true
+  added.new < new.size
+    and not places.has(added.new)
+    and passing.turn(new, added.new) == passing.turn(approved, held.drawing)
+}
+
 // If both entries are pairs that are called in order, neither has overtaken the other.
 spec fn keep_order(first: Entry, second: Entry) -> Bool {
   (:matched(a), :matched(b)) = (first, second) else return true
@@ -212,7 +233,10 @@ pub fn check(approved: [Frame], new: [Frame], holds: [Hold]) -> List<Entry> {
   }
 
   claim if has_no_fault(result) {
-    any places: List<Size> { passing.is_faithful(approved, new, holds, places) }
+    any places: List<Size> {
+      passing.is_faithful(approved, new, holds, places)
+        and every entry in result { lengthens_its_turn(entry, approved, new, places) }
+    }
   }
 
   claim if passing.are_same(approved, new) {
@@ -248,6 +272,14 @@ pub fn check(approved: [Frame], new: [Frame], holds: [Hold]) -> List<Entry> {
     passing.is_faithful(approved, new, holds, facts.matches.places())
   } by {
     evidence.clean_is_faithful(facts)
+  }
+
+  prove every entry in entries {
+    if has_no_fault(entries) {
+      lengthens_its_turn(entry, approved, new, facts.matches.places())
+    }
+  } by {
+    if has_no_fault(entries) { held_frame_is_added(entry, facts) }
   }
 
   prove if holds.is_empty() and has_no_fault(entries) { passing.are_same(approved, new) } by {

@@ -3,6 +3,7 @@
 import ./continuity { Entry }
 import ./frame { Frame }
 import ./likeness
+import ./missing_holds { MissingHold }
 import ./passing
 import ./sheet { Hold }
 import ./slips { Slip }
@@ -63,9 +64,18 @@ pub fn Report.of(approved: [Frame], new: [Frame], holds: [Hold]) -> Report {
   entries = continuity.check(approved, new, holds)
   shift = slips.renumbering(entries, approved, new)
   found_slips = slips.find(entries, approved, new, shift)
+  missing = missing_holds.find(entries, approved, holds)
   runs = runs_of(entries, approved, new)
-  has_passed =
-    not entries.any(entry => entry.is_fault()) and found_slips.all(slip => slip.is_intended)
+  has_passed = not entries.any(entry => entry.is_fault())
+    and found_slips.all(slip => slip.is_intended)
+    and missing.is_empty()
+
+  prove every places: List<Size> {
+    if missing.is_empty()
+        and every entry in entries { continuity.lengthens_its_turn(entry, approved, new, places) } {
+      passing.misses_no_hold(approved, new, holds, places)
+    }
+  }
 
   prove if is_unchanged { slips.are_on_time(entries, approved, new, shift) }
   prove if holds.is_empty() and has_passed { is_unchanged } by {
@@ -77,10 +87,10 @@ pub fn Report.of(approved: [Frame], new: [Frame], holds: [Hold]) -> Report {
   }
 
   rows = frame_table(runs, approved, new)
-  timing = timing_lines(shift, found_slips)
+  timing = timing_lines(shift, found_slips, missing)
   counts = totals(entries, approved.size, new.size)
   details = if timing.is_empty() { "{rows}\n" } else { "{rows}\n{timing}\n" }
-  text = "{details}{counts}{last_line(has_passed, runs, found_slips)}"
+  text = "{details}{counts}{last_line(has_passed, runs, found_slips, missing)}"
   prove text.starts_with(rows + "\n"),
     appears_at(text, counts + if has_passed { "PASS" } else { "FAIL" }, details.size)
   Report { text, has_passed }
@@ -229,7 +239,7 @@ fn number_range(first: FrameNumber, last: FrameNumber) -> Text {
   if first == last { "{first}" } else { "{first}-{last}" }
 }
 
-fn timing_lines(shift: Int, found_slips: [Slip]) -> Text {
+fn timing_lines(shift: Int, found_slips: [Slip], missing: [MissingHold]) -> Text {
   var text = ""
   if shift != 0 {
     text.add(
@@ -243,6 +253,13 @@ fn timing_lines(shift: Int, found_slips: [Slip]) -> Text {
     excuse = if slip.is_intended { ", as the sheet intends" } else { "" }
     text.add(
       "slip: {amount} {direction} at approved {number_range(slip.first, slip.last)}{excuse}\n"
+    )
+  }
+
+  for found in missing {
+    length = found.approved_length.with_noun("frame", "frames")
+    text.add(
+      "missing hold: {found.hold} wasn't lengthened from {length} to {found.hold.length()}\n"
     )
   }
 
@@ -266,7 +283,7 @@ fn totals(entries: [Entry], approved_count: Size, new_count: Size) -> Text {
     + "new frames: {new_count} ({matched} matched, {unmatched} unmatched)\n"
 }
 
-fn last_line(has_passed: Bool, runs: [Run], found_slips: [Slip]) -> Text {
+fn last_line(has_passed: Bool, runs: [Run], found_slips: [Slip], missing: [MissingHold]) -> Text {
   claim result.starts_with(if has_passed { "PASS" } else { "FAIL" })
 
   var counts = List<Text>()
@@ -277,5 +294,9 @@ fn last_line(has_passed: Bool, runs: [Run], found_slips: [Slip]) -> Text {
 
   slip_count = found_slips.count(slip => not slip.is_intended)
   if slip_count > 0 { counts.push(slip_count.with_noun("slip", "slips")) }
+  if missing.size > 0 {
+    counts.push(missing.size.with_noun("missing hold", "missing holds"))
+  }
+
   "{if has_passed { "PASS" } else { "FAIL" }}: {counts.join(", ")}\n"
 }

@@ -121,13 +121,27 @@ test "whatever the sheet says, a delivery that passes plays the same drawings in
   }
 }
 
-test "the report is the same however little the drawings differ" (seed: u16) {
+test "but for missing holds, the report is the same however little the drawings differ" (
+  seed: u16,
+) {
   var rng = random.new(seed)
   for _ in 0..20 {
     retake = random_retake(edit rng)
     slow = Retake { ..retake, approved: slowed(retake.approved), new: slowed(retake.new) }
-    expect slow.report() == retake.report()
+    (slow_report, report) = (slow.report(), retake.report())
+    expect without_missing_holds(slow_report) == without_missing_holds(report)
+
+    // Slow motion can hide a missing hold, but it never makes one up.
+    if not report.text.contains("missing hold") { expect slow_report == report }
   }
+}
+
+// Returns the report's other lines, and the other counts on its last line.
+fn without_missing_holds(report: Report) -> List<Text> {
+  parts = report.text.replace("FAIL: ", "").replace("PASS: ", "").replace(", ", "\n")
+  parts.lines()
+    .filter(part => not part.is_empty() and not part.contains("missing hold"))
+    .map(part => "{part}")
 }
 
 fn slowed(letters: Str) -> Text { letters.replace("a", "1").replace("c", "2") }

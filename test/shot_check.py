@@ -38,6 +38,12 @@ new[1200] = shot.paint(bytearray(new[1200]), 100, 30, 20, 12, (0, 255, 0))
 
 shot.deliver("approved", approved.values())
 code, lines = compare("approved", "approved", "--holds", "holds")
+assert (code, lines[-1]) == (1, "FAIL: 3000 identical, 1 missing hold"), lines
+expect_lines(lines, ["missing hold: 1500-1524 wasn't lengthened from 21 frames to 25"])
+
+with open("approved-holds", "w") as file:
+    file.write("1500-1520\n")
+code, lines = compare("approved", "approved", "--holds", "approved-holds")
 assert (code, lines[-1]) == (0, "PASS: 3000 identical"), lines
 
 shot.deliver("copied", new)

@@ -52,6 +52,13 @@ proof fn right_hold_is_no_fault(entry: Entry, entries: [Entry], facts: Evidence)
   }
 }
 
+proof fn held_frame_is_added(entry: Entry, facts: Evidence) {
+  require records(entry, facts), facts.is_clean()
+  claim lengthens_its_turn(entry, facts.frames.approved, facts.frames.new, facts.matches.places())
+
+  if entry is :unmatched(added) { evidence.held_frame_is_in_its_turn(facts, added.new) }
+}
+
 spec fn approved_below(entries: [Entry], end: Int) -> Int {
   entries.count(entry => entry.approved() is some(i) and i < end)
 }

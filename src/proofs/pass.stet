@@ -33,6 +33,17 @@ pub proof fn clean_is_faithful(facts: Evidence) {
   }
 }
 
+pub proof fn held_frame_is_in_its_turn(facts: Evidence, j: Int) {
+  require facts.is_clean(), 0 <= j < facts.frames.new.size, facts.matches.of_new[j] is none
+  claim facts.reasons[j] is some(:held(held))
+    and turn(facts.frames.new, j) == turn(facts.frames.approved, held.drawing)
+
+  turns_are_kept(facts)
+  held_frame_is_in_place(facts, j)
+  some(:held(held)) = facts.reasons[j] else return
+  prove passing.drawing(held.hold, facts.frames.approved) == held.drawing
+}
+
 // Where holds are made of exact copies, a run that measures right is right.
 proof fn run_is_timed(facts: Evidence, j: Int) {
   require hold_length.only_adds_copies(
