@@ -405,3 +405,41 @@ test "a hold that was approved with grain, or on skipped numbers, isn't missing"
       """,
   })
 }
+
+test "a hold that only fills skipped numbers excuses no delay" with scenarios {
+  expect_comparison("(( PP __ __ xx", "(( PP PP PP __ __ xx", "2-4", CommandResult {
+    exit_code: 1,
+    stdout: """
+      APPROVED  NEW  RESULT
+      1-2       1-2  identical
+      -         3-4  held: hold 2-4, as the sheet intends
+      5         7    identical
+
+      slip: 2 frames late at approved 5
+
+      approved frames: 3 (3 matched, 0 unmatched)
+      new frames: 5 (3 matched, 2 unmatched)
+      FAIL: 2 held, 3 identical, 1 slip
+
+      """,
+  })
+}
+
+test "a hold on twos delays the next drawing by just the numbers that it gains" with scenarios {
+  expect_comparison("(( PP __ xx", "(( PP PP PP xx", "2-4", CommandResult {
+    exit_code: 0,
+    stdout: """
+      APPROVED  NEW  RESULT
+      1-2       1-2  identical
+      -         3-4  held: hold 2-4, as the sheet intends
+      4         5    identical
+
+      slip: 1 frame late at approved 4, as the sheet intends
+
+      approved frames: 3 (3 matched, 0 unmatched)
+      new frames: 5 (3 matched, 2 unmatched)
+      PASS: 2 held, 3 identical
+
+      """,
+  })
+}
