@@ -128,3 +128,56 @@ test "a long cycle passes with most of its drawings a frame longer" (seed: u16) 
       == "FAIL: 1 {fault}, {held} held, {matched + 2} identical"
   }
 }
+
+// Each # is a file of one drawing, and each _ a number that's skipped while it's on screen.
+const exposures: List<Text> = [
+  "#", "##", "#_", "#__", "#____", "##_", "#_#", "#_#_", "#__#", "#_#_#_",
+]
+
+// `new` has each drawing's part of the right delivery.
+data Shot { approved: Text = "", new: List<Text> = [], holds: List<Hold> = [] }
+
+// Adds a drawing. Unless `added` is 0, a hold asks for that many more files of it.
+fn Shot.expose(edit self, letter: Str, exposure: Str, added: Int) {
+  (first, length) = (@approved.size + 1, exposure.count("#") + added)
+  as_approved = exposure.replace("#", letter)
+  @approved.add(as_approved)
+  if added == 0 {
+    @new.push(as_approved)
+  } else {
+    @holds.push(Hold { first, last: first + length - 1 })
+    @new.push(letter.repeat(length).pad_end(exposure.size, '_'))
+  }
+}
+
+// Tries the drawing after the one at `at` on each free number, up to six after the right one.
+fn Shot.expect_one_timing(self, at: Size, first_number: Int) {
+  approved = reel.frames(@approved)
+  right_gap = @new[at].size - @new[at].trim_chars("_").size
+  before = @new[..at + 1].join("").trim_chars("_") + ""
+  for gap in 0..=right_gap + 6 {
+    new = before + "_".repeat(gap) + @new[at + 1..].join("")
+    has_passed = Report.of(approved, reel.frames(new, first_number), @holds).has_passed
+    expect "{@approved} {@holds} {new} {has_passed}"
+      == "{@approved} {@holds} {new} {gap == right_gap}"
+  }
+}
+
+test "the drawing after a lengthened hold passes on just one number" {
+  var shot = Shot {}
+  shot.expose("a", "#_", each(0, 1, 3))
+  shot.expose("b", exposures[each(0..exposures.size)], each(1..5))
+  shot.expose("c", "#", 0)
+  shot.expect_one_timing(1, each(1, 1001))
+}
+
+test "in a shot with gaps and several holds, each drawing passes on just one number" (seed: u16) {
+  var rng = random.new(seed), shot = Shot {}, drawing = 0
+  for _ in 0..6 {
+    drawing = (drawing + 1 + rng.below(2)) % 3
+    exposure = exposures[rng.below(exposures.size)]
+    shot.expose("abc"[drawing..drawing + 1], exposure, rng.below(2) * (1 + rng.below(4)))
+  }
+
+  shot.expect_one_timing(rng.below(5), [0, 1, 1001][rng.below(3)])
+}
