@@ -4,9 +4,9 @@
 - **Should two overlapping holds on one run of a drawing stop the check?** Today the drawing may stay
   until the last of them ends, and one that's inside another adds nothing. So if `2-5` is revised to
   `2-3` and both lines are left in, four frames pass and two fail.
-- **Does a drawing stay on screen through numbers that the approved delivery skips?** Today only
-  files count. With approved `a b _ c` (no file 3) and hold `2-4`, new `a b b b _ c` passes, and
-  `a b b b c` fails as a slip. If it does stay, as in a shot on twos, those answers should swap.
+- **May a later drawing go back to its approved number after a hold?** Today it may not, as any delay
+  but the intended one is a slip, even none. With approved `a b _ c _ d` (`_` has no file) and hold
+  `2-4`, new `a b b b c d` fails, with d `0 frames late`. The alternative passes, with c cut short.
 - **Should a ruined frame among a hold's added ones count toward its length?** Today it's `extra` if
   it's unreadable or unlike the hold's matched frames, and it splits the hold, which reads
   `mistimed`. The alternative is `held, corrupted`. The delivery fails either way.
@@ -35,6 +35,7 @@
    sheet says.
 9. A delivery with a missing hold never passes.
 10. An unchanged, undamaged delivery passes if no hold is missing, even if it's renumbered.
+11. Renumbering aside, the drawing after a lengthened hold passes on just one frame number.
 
 ## Other rules
 - A folder with no pictures, a picture with no number, or two with the same number stops the check.
@@ -69,3 +70,7 @@
 - Slips go by frame number, so a missing file alone isn't one, and a jump in the numbers is. A new
   first number counts as renumbering, which passes, if that puts the first frame that's matched in
   order on time. If that frame is off either way, it counts if it makes more of the numbers agree.
+- Only a hold whose added frames read `held` is meant to delay anything. The sum of those delays is
+  intended whatever slips came earlier. Of two holds on one run, each is measured from its own part.
+- A lengthened hold is timed by its first frame. Filling the gaps inside its run isn't a slip.
+- A report with a dropped, swapped or moved frame lists no slip of `0 frames`.

@@ -69,6 +69,12 @@ missing hold fails too.
 Frames are matched by their pictures, so a delivery may be renumbered or rendered again. Regions
 are in pixels from the top left, to the nearest grid cell.
 
+A drawing stays on screen through numbers that the approved delivery skips, as in a shot on twos. So
+a lengthened hold is meant to delay what follows by the sheet's length, less the numbers that its run
+had up to the next drawing, or by zero if that's negative. The delays of several holds add up. Any
+other delay is a plain **slip**, which reads `0 frames late` if a drawing should have been delayed
+and wasn't. A lengthened hold still needs a file on each of its numbers.
+
 A hold is **missing** if it gets no `held` or `mistimed` frame, and its approved length is less than
 the sheet's. Each has a line after the slips:
 
@@ -86,6 +92,9 @@ Where the pictures allow two readings, a failing report may give the wrong one:
   `3-4`, `b a b` becomes `a b b` either way.
 - If a new render's grain hides the motion, a drop or a repeat is only placed roughly. Added frames
   go to a hold that the sheet lengthens there, but several such holds may read as `mistimed`.
+
+If two holds share a run that skips numbers between its files, filling those numbers can fail as
+`mistimed`, though the total is right. List them as one hold.
 
 ## Speed
 Each picture is read once, in strips, and 1.5 KB is kept of it. On four cores, HD frames that the
@@ -135,7 +144,8 @@ Only tested:
 - That right holds pass: on every small retiming of a dozen short shots, on long cycles, and however
   little the drawings around them differ.
 - Which holds a failing report lists as missing, and with what lengths.
-- That a slip which the sheet doesn't explain fails a delivery that has a sheet.
+- That a slip which the sheet doesn't explain fails a delivery that has a sheet, and that the drawing
+  after a lengthened hold passes on just one number, with or without gaps in the approved numbers.
 - That a hold starts on time, and that renumbering doesn't change the verdict on a lengthened shot.
 - That `compare` makes its report from the folders and the sheet that it was given.
 - That faults and regions get the right names, on generated deliveries and on a shot of 3,000 frames

@@ -47,6 +47,12 @@ pub fn Unmatched.is_intended(self) -> Bool {
   @reason is :held(held) and @screen_time.timing(held.hold) is :as_listed
 }
 
+// Returns the hold, if the entry is of a frame that lengthens it as intended.
+pub fn Entry.intended_hold(self) -> surplus.Held? {
+  :unmatched(frame) = self else return none
+  if frame.is_intended() and frame.reason is :held(held) { held } else { none }
+}
+
 pub fn Entry.is_fault(self) -> Bool {
   match self {
     :matched(pair) => pair.likeness is not :identical or pair.order is not :in_order

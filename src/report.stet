@@ -249,7 +249,7 @@ fn timing_lines(shift: Int, found_slips: [Slip], missing: [MissingHold]) -> Text
 
   for slip in found_slips {
     amount = slip.delay.abs().with_noun("frame", "frames")
-    direction = if slip.delay > 0 { "late" } else { "early" }
+    direction = if slip.delay >= 0 { "late" } else { "early" }
     excuse = if slip.is_intended { ", as the sheet intends" } else { "" }
     text.add(
       "slip: {amount} {direction} at approved {number_range(slip.first, slip.last)}{excuse}\n"

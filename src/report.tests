@@ -255,3 +255,9 @@ test "renumbering doesn't change the verdict, wherever the approved numbers have
   expect report_of(approved, new, sheet_text, each(0, 2, 1001)).has_passed
     == report_of(approved, new, sheet_text).has_passed
 }
+
+test "a delivery fails if it takes a hold's delay back out of a later drawing" {
+  report = report_of("ab_c_d", "abbbcd", "2-4")
+  expect report.text.contains("slip: 0 frames late at approved 6\n")
+  expect report.text.lines().last() == "FAIL: 2 held, 4 identical, 1 slip"
+}

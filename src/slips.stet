@@ -4,9 +4,10 @@ import ./continuity { Entry }
 import ./frame { Frame }
 import ./frame_number { FrameNumber }
 import ./numbering
+import ./surplus { Held }
 
 // The approved frames from `first` to `last` come `delay` frames late, or early if it's negative.
-// That's intended if it all comes from holds that were lengthened as the sheet asks.
+// That's intended if it's just the delay that the lengthened holds before them add up to.
 pub data Slip { first: FrameNumber, last: FrameNumber, delay: Int, is_intended: Bool }
 
 // No pair that's in order plays early or late.
@@ -34,21 +35,22 @@ pub fn renumbering(entries: [Entry], approved: [Frame], new: [Frame]) -> Int {
 
 // `shift` is what renumbering added to every frame's number, which isn't a slip.
 pub fn find(entries: [Entry], approved: [Frame], new: [Frame], shift: Int) -> List<Slip> {
-  claim result.is_empty() == are_on_time(entries, approved, new, shift)
-
-  // Only added frames can excuse a slip.
-  claim if not any entry in entries { entry is :unmatched(_) } {
-    every slip in result { not slip.is_intended }
+  // Only a lengthened hold can excuse a delay, or ask for one.
+  claim if lengthens_no_hold(entries) {
+    result.is_empty() == are_on_time(entries, approved, new, shift)
+      and every slip in result { not slip.is_intended }
   }
 
-  var stretches = List<Slip>(), frames_held = 0
+  lengthened = lengthened_holds(entries, approved.size)
+  var intended = intended_delays(lengthened, approved), stretches = List<Slip>()
   for entry in entries {
-    invariant if not any other in entries { other is :unmatched(_) } {
-      frames_held == 0
+    invariant if lengthens_no_hold(entries) {
+      (every delay in intended { delay == 0 })
         and every stretch in stretches { stretch.is_intended == (stretch.delay == 0) }
     }
 
-    if entry is :unmatched(frame) and frame.is_intended() { frames_held += 1 }
+    // If a hold opens with a blemished frame, its first match is that much later.
+    if entry.intended_hold() is some(held) { intended[held.run.start] += 1 }
     :matched(pair) = entry else continue
     if pair.order is not :in_order { continue }
 
@@ -59,15 +61,72 @@ pub fn find(entries: [Entry], approved: [Frame], new: [Frame], shift: Int) -> Li
       none => (0, true)
     }
 
-    if delay == delay_before and not stretches.is_empty() {
-      stretches[stretches.size - 1].last = number
-    } else {
-      is_intended = delay == 0 or (was_intended and delay == delay_before + frames_held)
-      stretches.push(Slip { first: number, last: number, delay, is_intended })
+    // A lengthened run is timed by its first frame, as the others may be matched with any copy. If
+    // the run skipped numbers, that can give them a delay that says nothing of the hold.
+    var is_intended = delay == intended[pair.approved]
+    if lengthened[pair.approved] is some(held) and pair.approved > held.run.start {
+      if not (delay_before <= delay <= delay_before + delay_from(held, approved)) { continue }
+      is_intended = was_intended
     }
 
-    frames_held = 0
+    if (delay, is_intended) == (delay_before, was_intended) and not stretches.is_empty() {
+      stretches[stretches.size - 1].last = number
+    } else {
+      stretches.push(Slip { first: number, last: number, delay, is_intended })
+    }
   }
 
-  stretches.filter(stretch => stretch.delay != 0)
+  // Frames that ignore a hold's delay are a slip too, unless a lost or misplaced frame explains it.
+  is_recut = entries.any(entry => {
+    entry is :dropped(_) or (entry is :matched(pair) and pair.order is not :in_order)
+  })
+
+  stretches.filter(stretch => stretch.delay != 0 or not (stretch.is_intended or is_recut))
+}
+
+spec fn lengthens_no_hold(entries: [Entry]) -> Bool {
+  every entry in entries { entry.intended_hold() is none }
+}
+
+// For each approved frame, gives the hold that lengthens its run as the sheet asks.
+fn lengthened_holds(entries: [Entry], approved_count: Size) -> List<Held?> {
+  claim if lengthens_no_hold(entries) {
+    every held in result { held is none }
+  }
+
+  var found: List<Held?> = List.filled(approved_count, none)
+  for entry in entries {
+    held = entry.intended_hold() else continue
+    if found[held.run.start] is not none { continue }
+    for i in held.run.start..held.run.end { found[i] = held }
+  }
+
+  found
+}
+
+// For each approved frame, adds up the delays from the lengthened holds that end before it.
+fn intended_delays(lengthened: [Held?], approved: [Frame]) -> List<Int> {
+  claim if every held in lengthened { held is none } {
+    every delay in result { delay == 0 }
+  }
+
+  var delays = List<Int>(), total = 0
+  for i, found in lengthened {
+    delays.push(total)
+    if found is some(held) and held.run.end == i + 1 { total += delay_from(held, approved) }
+  }
+
+  delays
+}
+
+// A drawing stays on screen through numbers that the approved delivery skips. So a hold only delays
+// what follows by the numbers that its run didn't have yet.
+fn delay_from(held: Held, approved: [Frame]) -> Int {
+  next = if approved.get(held.run.end) is some(frame) {
+    frame.number
+  } else {
+    approved[held.run.end - 1].number + 1
+  }
+
+  max(held.hold.length() - (next - approved[held.run.start].number), 0)
 }

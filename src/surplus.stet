@@ -8,8 +8,11 @@ import ./passing { turn }
 import ./sheet { Hold }
 
 // `drawing` is the position of the hold's first approved frame, and `likeness` compares the new
-// frame with that one.
-pub data Held { hold: Hold, drawing: Size, likeness: Likeness }
+// frame with that one. `run` has the approved frames that the hold lengthens.
+pub data Held { hold: Hold, drawing: Size, likeness: Likeness, run: Span }
+
+// The positions from `start` up to `end`.
+pub data Span { start: Size, end: Size }
 
 // Each Size is the position of the approved frame that's shown again.
 pub type Surplus =
@@ -252,7 +255,21 @@ pub fn explain(frames: Pairing, holds: [Hold?], neighbors: [Neighbor], j: Size) 
     hold,
     drawing,
     likeness: likeness.of_frames(frames.approved[drawing], frames.new[j]),
+    run: own_run(hold, frames.approved, holds, drawing),
   })
+}
+
+// Returns the run that the hold starts in, or its own part of it if another starts there too.
+fn own_run(hold: Hold, approved: [Frame], holds: [Hold?], drawing: Size) -> Span {
+  var start = drawing, end: Size = drawing + 1
+  while start > 0 and holds[start - 1] == hold { start -= 1 }
+  while end < holds.size
+      and holds[end] == hold
+      and not is_another_drawing(approved[drawing], approved[end]) {
+    end += 1
+  }
+
+  Span { start, end }
 }
 
 // If the approved delivery doesn't have the hold yet, the hold's numbers also cover the drawings
