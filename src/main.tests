@@ -443,3 +443,12 @@ test "a hold on twos delays the next drawing by just the numbers that it gains" 
       """,
   })
 }
+
+test "two lengths for one hold stop the check" with scenarios {
+  expect_comparison(
+    "(( PP xx",
+    "(( PP PP PP PP xx",
+    "2-5\n2-3",
+    refused("holds: line 1 and line 2 give one hold two lengths, 2-5 and 2-3"),
+  )
+}
