@@ -26,8 +26,17 @@ BadLine is Shown {
   }
 }
 
+// No two holds have the same first frame, so each has just one length.
+spec fn start_apart(holds: [Hold]) -> Bool {
+  every at, later in holds {
+    every earlier in 0..at { holds[earlier].first != later.first }
+  }
+}
+
 // A line that can't be read fails the whole sheet, or its hold would be reported as a repeat.
 pub fn parse(text: Str) -> List<Hold> fails BadLine {
+  claim if succeeds { start_apart(result) }
+
   var holds = List<Hold>()
 
   // Some editors begin a file with a byte-order mark.
