@@ -1,9 +1,6 @@
 # Notes
 
 ## Open questions about the spec
-- **Should two overlapping holds on one run of a drawing stop the check?** Today the drawing may stay
-  until the last of them ends, and one that's inside another adds nothing. So if `2-5` is revised to
-  `2-3` and both lines are left in, four frames pass and two fail.
 - **May a later drawing go back to its approved number after a hold?** Today it may not, as any delay
   but the intended one is a slip, even none. With approved `a b _ c _ d` (`_` has no file) and hold
   `2-4`, new `a b b b c d` fails, with d `0 frames late`. The alternative passes, with c cut short.

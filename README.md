@@ -41,7 +41,8 @@ It exits with 0 for PASS, 1 for FAIL, and 2 if it couldn't make the check.
 - **A delivery** is a folder of raw PPM or PGM pictures (P6 or P5, 8 or 16 bits), named `.ppm`,
   `.pgm` or `.pnm`. The last digits in a name are its frame number.
 - **The hold sheet** is optional, and has a line for each hold. `40-43` means that the drawing at
-  approved frame 40 stays on screen for four frames. `#` starts a comment.
+  approved frame 40 stays on screen for four frames. `#` starts a comment. Two lines with the same
+  first frame and different last frames stop the check. The same hold listed twice counts once.
 
 The held drawing is the first approved frame that the hold covers, with its exact copies. Pictures
 can't tell grain from slow motion, so an approved frame with another checksum is another drawing,
@@ -136,11 +137,13 @@ src/passing.stet defines a pass, in terms of the frames and the sheet alone.
 - The pairs that aren't called swapped or moved are in the same order in both deliveries.
 - `compare` prints that report. It says PASS and exits with 0, or says FAIL and exits with 1.
 
-It's also proved that no bytes can crash the parser of picture headers or of the sheet.
+It's also proved that no bytes can crash the parser of picture headers or of the sheet, and that
+no two holds which are read from a sheet have the same first frame.
 
 Only tested:
 - The tile checksums and brightness, and the alignment's cost, each against a plain version.
-- That file names, picture headers and the sheet are read rightly.
+- That file names, picture headers and the sheet are read rightly, and that two lengths for one hold
+  stop the check.
 - That right holds pass: on every small retiming of a dozen short shots, on long cycles, and however
   little the drawings around them differ.
 - Which holds a failing report lists as missing, and with what lengths.

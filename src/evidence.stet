@@ -48,10 +48,11 @@ pub fn Evidence.of(approved: [Frame], new: [Frame], holds: [Hold]) -> Evidence {
   frames = Pairing.of(approved, new)
   matches = Matching.of(frames, surplus.hold_ends(frames, holds))
   approved_holds = surplus.holds_by_frame(approved, holds, matches)
+  runs = surplus.own_runs(approved, approved_holds)
   neighbors = matches.neighbors()
   reasons: List<Surplus?> = List.filled_by(new.size, j => {
     if matches.of_new[j] is none {
-      surplus.explain(frames, approved_holds, neighbors[j], j)
+      surplus.explain(frames, approved_holds, runs, neighbors[j], j)
     } else {
       none
     }

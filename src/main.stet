@@ -55,9 +55,8 @@ fn list(folder: cli.File) -> u8 {
 }
 
 fn read_sheet(file: cli.File) -> List<Hold> {
-  sheet.parse(io.read(file.path()).utf8_lossy()) catch sheet.BadLine(problem) {
-    fail Trouble { message: "{file.text()}: {problem}" }
-  }
+  text = io.read(file.path()).utf8_lossy()
+  sheet.parse(text) catch problem { fail Trouble { message: "{file.text()}: {problem}" } }
 }
 
 fn compare(approved_folder: cli.File, new_folder: cli.File, options: Compare) -> u8 {

@@ -188,12 +188,6 @@ test "a short hold inside a longer one doesn't change the longer one's length" {
   expect report_of("abbbbc", "a{"b".repeat(length)}c", "2-6\n3-4").has_passed == (length == 5)
 }
 
-test "of two holds that start together, the longer counts, whichever line it's on" {
-  sheet_text = each("2-3\n2-5", "2-5\n2-3")
-  expect not report_of("abc", "abbc", sheet_text).has_passed
-  expect report_of("abc", "abbbbc", sheet_text).has_passed
-}
-
 test "the order of the sheet's lines doesn't matter" (seed: u16) {
   var rng = random.new(seed)
   for _ in 0..20 {

@@ -26,6 +26,18 @@ BadLine is Shown {
   }
 }
 
+pub data ListedHold { hold: Hold, line_number: Int }
+
+// Two lines have the same first frame and different last frames.
+pub data TwoLengths { earlier: ListedHold, later: ListedHold }
+
+TwoLengths is Shown {
+  fn text(self) -> Text {
+    "line {@earlier.line_number} and line {@later.line_number} give one hold two lengths, "
+      + "{@earlier.hold} and {@later.hold}"
+  }
+}
+
 // No two holds have the same first frame, so each has just one length.
 spec fn start_apart(holds: [Hold]) -> Bool {
   every at, later in holds {
@@ -33,20 +45,28 @@ spec fn start_apart(holds: [Hold]) -> Bool {
   }
 }
 
-// A line that can't be read fails the whole sheet, or its hold would be reported as a repeat.
-pub fn parse(text: Str) -> List<Hold> fails BadLine {
+// A line that can't be read fails the whole sheet, or its hold would be reported as a repeat. A
+// hold that's listed twice is returned once.
+pub fn parse(text: Str) -> List<Hold> fails BadLine | TwoLengths {
   claim if succeeds { start_apart(result) }
 
-  var holds = List<Hold>()
+  var by_first_frame = Map<FrameNumber, ListedHold>()
 
   // Some editors begin a file with a byte-order mark.
   for index, line in lines_of(text.trim_prefix("\u{feff}")) {
+    invariant every first, listed in by_first_frame { listed.hold.first == first }
+
     (entry, _comment) = line.cut('#')
     if entry.is_blank() { continue }
-    holds.push(parse_hold(entry) else fail BadLine { line_number: index + 1 })
+
+    line_number = index + 1
+    hold = parse_hold(entry) else fail BadLine { line_number }
+    later = ListedHold { hold, line_number }
+    earlier = by_first_frame.get_or_insert(hold.first, later)
+    if earlier.hold != hold { fail TwoLengths { earlier, later } }
   }
 
-  holds
+  by_first_frame.values().map(listed => listed.hold)
 }
 
 // Any of Unicode's line breaks ends a line, so that a comment can't hide what an editor shows

@@ -4,8 +4,33 @@ test "a sheet may have comments, blank lines and Windows line ends" {
   expect parse("") == []
 }
 
-test "every hold reads back" (holds: List<Hold>) {
-  expect parse(holds.map(hold => "{hold}").join("\n")) == holds
+fn has_two_lengths(holds: [Hold]) -> Bool {
+  holds.any(a => holds.any(b => a.first == b.first and a.last != b.last))
+}
+
+// `text` lists these holds.
+fn expect_reading(text: Str, holds: [Hold]) {
+  if has_two_lengths(holds) {
+    expect parse(text) fails TwoLengths { .. }
+  } else {
+    expect parse(text) == Set.of(holds).keys()
+  }
+}
+
+test "every hold reads back once, unless one has two lengths" (holds: List<Hold>) {
+  expect_reading(holds.map(hold => "{hold}").join("\n"), holds)
+}
+
+test "two lengths for one hold are refused by both line numbers, wherever they are" {
+  (before, after) = each((5, 3), (3, 5))
+  expect parse("# Scene 12\n2-{before}\n7-9\n2-{before}\n\n002 - {after}") fails TwoLengths {
+    earlier: ListedHold { line_number: 2, .. },
+    later: ListedHold { line_number: 6, .. },
+  }
+}
+
+test "the same hold twice counts once, and other overlaps are read" {
+  expect parse("2-5\n3-5\n02-05\n1-9").map(hold => "{hold}") == ["2-5", "3-5", "1-9"]
 }
 
 test "a line that isn't a hold is refused by its number" {
@@ -27,9 +52,14 @@ const line_breaks: List<Text> = [
 
 test "a comment never hides the next line, however lines end" (holds: List<(Hold, Bool)>) {
   lines = holds.map(((hold, has_comment)) => if has_comment { "{hold} # a beat" } else { "{hold}" })
+  listed = holds.map(pair => pair.0)
   for end in line_breaks {
     text = "# Scene 12{end}" + lines.map(line => line + end).join("")
-    expect parse(text) == holds.map(pair => pair.0)
-    expect parse(text + "ten") fails BadLine { line_number: holds.size + 2 }
+    expect_reading(text, listed)
+    if has_two_lengths(listed) {
+      expect parse(text + "ten") fails TwoLengths { .. }
+    } else {
+      expect parse(text + "ten") fails BadLine { line_number: holds.size + 2 }
+    }
   }
 }

@@ -236,7 +236,13 @@ pub spec fn explains(
 }
 
 // Explains new frame j, given the matched frames on either side of it.
-pub fn explain(frames: Pairing, holds: [Hold?], neighbors: [Neighbor], j: Size) -> Surplus {
+pub fn explain(
+  frames: Pairing,
+  holds: [Hold?],
+  runs: Map<Hold, Span>,
+  neighbors: [Neighbor],
+  j: Size,
+) -> Surplus {
   proved require are_holds_of(holds, frames.approved), j < frames.new.size
   claim explains(result, frames, holds, neighbors, j)
 
@@ -255,12 +261,23 @@ pub fn explain(frames: Pairing, holds: [Hold?], neighbors: [Neighbor], j: Size) 
     hold,
     drawing,
     likeness: likeness.of_frames(frames.approved[drawing], frames.new[j]),
-    run: own_run(hold, frames.approved, holds, drawing),
+    run: runs.get(hold) else panic("each frame's hold has a run"),
   })
 }
 
-// Returns the run that the hold starts in, or its own part of it if another starts there too.
-fn own_run(hold: Hold, approved: [Frame], holds: [Hold?], drawing: Size) -> Span {
+// Gives each hold the run that it starts in, or its own part of it if another starts there too.
+// `holds` has each approved frame's.
+pub fn own_runs(approved: [Frame], holds: [Hold?]) -> Map<Hold, Span> {
+  var runs = Map<Hold, Span>()
+  for listed in holds {
+    if listed is some(hold) and not runs.has(hold) { runs[hold] = own_run(hold, approved, holds) }
+  }
+
+  runs
+}
+
+fn own_run(hold: Hold, approved: [Frame], holds: [Hold?]) -> Span {
+  drawing = drawing_of(hold, approved)
   var start = drawing, end: Size = drawing + 1
   while start > 0 and holds[start - 1] == hold { start -= 1 }
   while end < holds.size

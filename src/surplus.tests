@@ -9,7 +9,7 @@ fn explained(approved: [Frame], new: [Frame], sheet_text: Str) -> Text {
   var words = List<Text>()
   for j, neighbors in matches.neighbors() {
     if matches.of_new[j] is not none { continue }
-    words.push(match explain(frames, holds, neighbors, j) {
+    words.push(match explain(frames, holds, own_runs(approved, holds), neighbors, j) {
       :repeated(i) => "repeated {approved[i].number}"
       :held(held) => "held {held.hold}"
       :stray(i) => "stray {approved[i].number}"
