@@ -107,9 +107,14 @@ fn random_retake(edit rng: random.Rng) -> Retake {
   Retake { approved, new, holds }
 }
 
+// Many retakes lengthen one hold and leave out another, so a missing hold is overlooked here.
 fn passing_retakes(seed: u16) -> List<Retake> {
   var rng = random.new(seed)
-  List.filled_by(100, _ => random_retake(edit rng)).filter(retake => retake.report().has_passed)
+  List.filled_by(100, _ => random_retake(edit rng)).filter(retake => {
+    summary = retake.report().text.trim().cut_last('\n').1 else panic("a report has several lines")
+    summary.split(',')
+      .all(count => ["held", "identical", "missing"].any(word => count.contains(word)))
+  })
 }
 
 // Splits a delivery wherever the drawing changes.
