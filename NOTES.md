@@ -4,9 +4,9 @@
 - **May a later drawing go back to its approved number after a hold?** Today it may not, as any delay
   but the intended one is a slip, even none. With approved `a b _ c _ d` (`_` has no file) and hold
   `2-4`, new `a b b b c d` fails, with d `0 frames late`. The alternative passes, with c cut short.
-- **Should a ruined frame among a hold's added ones count toward its length?** Today it's `extra` if
-  it's unreadable or unlike the hold's matched frames, and it splits the hold, which reads
-  `mistimed`. The alternative is `held, corrupted`. The delivery fails either way.
+- **Should a `held` frame of one hold stand for another on the same run?** Today it does, as they
+  count as one when looking for missing holds. So approved `a b _ b c` with `2-3` and `4-6` passes as
+  `a b b b c`, which only fills in `2-3`. The alternative is to call `4-6` missing.
 
 ## Settled by the owner
 - **Whose frame numbers does the hold sheet use?** The approved delivery's, so that a slip earlier
@@ -17,6 +17,10 @@
   was approved that way, and only differences between the deliveries are reported.
 - **Does a frame pass if it looks alike but has another checksum?** No. A dead pixel and harmless
   render noise look the same to a coarse hash, so a person has to decide.
+- **Does a ruined frame among a hold's added ones count toward its length?** No. It's `extra` if it's
+  unreadable or unlike the hold's matched frames, and it splits the hold, which reads `mistimed`.
+- **Do overlapping holds stop the check?** Only if they start on the same frame and end on different
+  ones. A hold only lengthens the run that it starts in, and one inside another there adds nothing.
 - **Which "simple raw pictures"?** Raw Netpbm: PGM (P5) and PPM (P6), at 8 or 16 bits.
 
 ## Rules that must always hold
@@ -41,7 +45,7 @@
 - A file with bytes after its last pixel is damaged. `list` exits with 1 if any frame is damaged.
 - A sheet with a line that can't be read stops the check. A hold that covers no approved frame gets
   a warning. Any kind of line break ends a line, even a carriage return alone.
-- Where holds overlap, a frame belongs to the longest of those that start last. A hold also takes in
+- Where holds overlap, a frame belongs to the one that starts last. A hold also takes in
   exact copies that play just before or after it. It has the whole run that it starts in, unless
   another starts there too and isn't inside it. So `2-3` and `4-6` on one run pass on five frames.
 - A hold's length on screen is its run of frames that each look like the one before. A frame that's
