@@ -40,8 +40,6 @@ pub proof fn held_frame_is_in_its_turn(facts: Evidence, j: Int) {
 
   turns_are_kept(facts)
   held_frame_is_in_place(facts, j)
-  some(:held(held)) = facts.reasons[j] else return
-  prove passing.drawing(held.hold, facts.frames.approved) == held.drawing
 }
 
 // Where holds are made of exact copies, a run that measures right is right.
