@@ -1,14 +1,18 @@
 # Notes
 
 ## Open questions about the spec
-- **May a later drawing go back to its approved number after a hold?** Today it may not, as any delay
-  but the intended one is a slip, even none. With approved `a b _ c _ d` (`_` has no file) and hold
-  `2-4`, new `a b b b c d` fails, with d `0 frames late`. The alternative passes, with c cut short.
-- **Should a `held` frame of one hold stand for another on the same run?** Today it does, as they
-  count as one when looking for missing holds. So approved `a b _ b c` with `2-3` and `4-6` passes as
-  `a b b b c`, which only fills in `2-3`. The alternative is to call `4-6` missing.
+- **Is a retake missing if all of its frames are cut?** Today it isn't, as the cut wins, and it only
+  gets a warning. The alternative is to call it missing, so that no delivery can pass that sheet.
+- **May a hold put back the very frames that a cut takes out?** Today they read `held` if that gives
+  the hold its listed length, as when `2-4` and `cut 3-4` turn `a b b c d` into `a b b b d`. But an
+  unchanged delivery has made no cut, so `a b b b d` can't pass that sheet. The alternative passes it.
+- **Should a cut frame fail if its approved file is damaged?** Today it reads `cut` and passes, and
+  a warning names the damage. The alternative is to fail, since nobody can tell whether it still plays.
 
 ## Settled by the owner
+- **May a later drawing go back to its approved number after a hold?** No. That takes a listed cut.
+- **Does a `held` frame of one hold stand for another on the same run?** Yes. They count as one when
+  looking for missing holds.
 - **Whose frame numbers does the hold sheet use?** The approved delivery's, so that a slip earlier
   in the new delivery can't move a hold off its drawing.
 - **What if a listed hold runs longer than the sheet says?** It's still never called a repeat, but
@@ -27,23 +31,29 @@
 1. A hold listed on the sheet is never reported as an accidental repeat.
 2. Every frame in both deliveries is matched or listed as unmatched exactly once.
 3. Frames that look alike but have different exact checksums are never called identical.
-4. A delivery with a dropped, repeated, swapped or corrupted frame never passes.
+4. A delivery with a dropped, repeated, swapped or corrupted frame never passes. A listed cut isn't
+   a drop, and a new picture in a listed retake isn't corrupted.
 5. A damaged picture is reported, and never crashes the check or hides the other frames.
 6. Each picture is read once, and no more than one frame is in memory at a time.
 7. In a delivery that passes, every new frame is an exact copy of the approved frame that it's
-   matched with, or of the drawing that it holds.
+   matched with, or of the drawing that it holds, or else it's a retake's new picture.
 8. A lengthened hold only passes if its drawing is on just as many consecutive frame numbers as the
    sheet says.
-9. A delivery with a missing hold never passes.
-10. An unchanged, undamaged delivery passes if no hold is missing, even if it's renumbered.
+9. A delivery with a missing hold or a missing retake never passes.
+10. An unchanged, undamaged delivery passes if no hold is missing, even if it's renumbered. But it
+    fails if it ignores a cut or a retake.
 11. Renumbering aside, the drawing after a lengthened hold passes on just one frame number.
+12. A cut or a retake excuses only its own frames. In a passing delivery, no cut frame still plays in
+    its place, and every other approved frame plays in order, as an exact copy unless it's in a retake.
+13. An undamaged delivery with just the listed cuts made, and no holds or retakes listed, always
+    passes, even in a cycle or renumbered.
 
 ## Other rules
 - A folder with no pictures, a picture with no number, or two with the same number stops the check.
   So does a file that can't be opened or changes as it's read, or a link that leaves its folder.
 - Hidden files are ignored. Other files that aren't pictures are skipped, with a warning.
 - A file with bytes after its last pixel is damaged. `list` exits with 1 if any frame is damaged.
-- A sheet with a line that can't be read stops the check. A hold that covers no approved frame gets
+- A sheet with a line that can't be read stops the check. A hold that covers no kept frame gets
   a warning. Any kind of line break ends a line, even a carriage return alone.
 - Where holds overlap, a frame belongs to the one that starts last. A hold also takes in
   exact copies that play just before or after it. It has the whole run that it starts in, unless
@@ -75,3 +85,7 @@
   intended whatever slips came earlier. Of two holds on one run, each is measured from its own part.
 - A lengthened hold is timed by its first frame. Filling the gaps inside its run isn't a slip.
 - A report with a dropped, swapped or moved frame lists no slip of `0 frames`.
+- A cut with an `uncut` frame is meant to move nothing. Holds are still measured as if it were made.
+- A cut frame that plays out of its place reads `cut`, and the new frame is `repeated` or `extra`.
+- If a cut joins the runs of two holds, they count as one, less any cut that lies between them.
+- A hold's approved length goes by the approved pictures, even if they're retaken.
