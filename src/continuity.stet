@@ -8,7 +8,7 @@ import ./likeness { Likeness }
 import ./matching { Matching, Neighbor, Order }
 import ./pairing
 import ./passing
-import ./sheet { Hold }
+import ./sheet { Hold, Sheet }
 import ./surplus { Surplus }
 import ./hold_length
 
@@ -211,7 +211,9 @@ pub spec fn adds_up(entries: [Entry], approved_count: Int, new_count: Int) -> Bo
 }
 
 // The entries are in the new delivery's order, with each dropped frame where it should have been.
-pub fn check(approved: [Frame], new: [Frame], holds: [Hold]) -> List<Entry> {
+pub fn check(approved: [Frame], new: [Frame], orders: Sheet) -> List<Entry> {
+  spec holds = orders.holds
+
   proved require frame.numbers_rise(approved), frame.numbers_rise(new)
   claim every entry in result { respects_holds(entry, approved, holds) }
   claim every entry in result { names_its_source(entry, result, approved, new) }
@@ -251,7 +253,7 @@ pub fn check(approved: [Frame], new: [Frame], holds: [Hold]) -> List<Entry> {
 
   claim if holds.is_empty() and has_no_fault(result) { passing.are_same(approved, new) }
 
-  facts = Evidence.of(approved, new, holds)
+  facts = Evidence.of(approved, new, orders.holds)
   entries = list_entries(facts)
   proof mentions_add_up(entries, facts)
   prove if passing.are_same(approved, new) {

@@ -2,7 +2,7 @@ import random
 import ./reel { Pictures, frames_of }
 
 test "dropped frames are listed where they should have been" {
-  entries = check(reel.frames("abcde"), reel.frames("bbd"), [])
+  entries = check(reel.frames("abcde"), reel.frames("bbd"), Sheet {})
   expect entries.map(entry => (entry.approved(), entry.new_position()))
     == [(none, 0), (0, none), (1, 1), (2, none), (3, 2), (4, none)]
 }
@@ -10,7 +10,7 @@ test "dropped frames are listed where they should have been" {
 test "a hold passes at the sheet's length, and no other" {
   length = each(2..6)
   new = reel.frames("a" + "b".repeat(length) + "c")
-  entries = check(reel.frames("abc"), new, [Hold { first: 2, last: 5 }])
+  entries = check(reel.frames("abc"), new, sheet.parse("2-5"))
   expect entries.any(entry => entry.is_fault()) == (length != 4)
 }
 
@@ -23,7 +23,7 @@ test "with no sheet, only the same pictures in the same order pass" (
   new = if is_unchanged { approved } else { frames_of(after) }
   is_same = approved.map(frame => frame.content) == new.map(frame => frame.content)
     and new.all(frame => frame.content is :readable(_))
-  expect check(approved, new, []).any(entry => entry.is_fault()) == not is_same
+  expect check(approved, new, Sheet {}).any(entry => entry.is_fault()) == not is_same
 }
 
 test "the order of each pair is true, and no copy is called corrupted" (
@@ -31,7 +31,8 @@ test "the order of each pair is true, and no copy is called corrupted" (
   after: Pictures,
 ) {
   (approved, new) = (frames_of(before), frames_of(after))
-  pairs = check(approved, new, []).filter_map(entry => if entry is :matched(p) { p } else { none })
+  pairs =
+    check(approved, new, Sheet {}).filter_map(entry => if entry is :matched(p) { p } else { none })
   expect pairs.filter(pair => pair.order is :in_order).map(pair => pair.approved).is_sorted()
   for pair in pairs {
     if pair.order is not :in_order {
@@ -63,18 +64,17 @@ test "lengthening listed holds never makes a repeat, whatever is dropped" (
   }
 
   new = reel.frames(if is_noisy { after.upper_ascii() } else { after })
-  for entry in check(reel.frames(before), new, holds) {
+  for entry in check(reel.frames(before), new, Sheet { holds }) {
     if entry is :unmatched(frame) { expect frame.reason is :held(_) }
     if entry is :matched(pair) { expect pair.order is :in_order }
   }
 }
 
 test "a long gap just before the end of a shot is found where it is" {
-  held =
-    check(reel.frames("abc"), reel.frames("a".repeat(100) + "bc"), [Hold { first: 1, last: 100 }])
+  held = check(reel.frames("abc"), reel.frames("a".repeat(100) + "bc"), sheet.parse("1-100"))
   expect not held.any(entry => entry.is_fault())
 
-  cut = check(reel.frames("a" + "x".repeat(100) + "bc"), reel.frames("abc"), [])
+  cut = check(reel.frames("a" + "x".repeat(100) + "bc"), reel.frames("abc"), Sheet {})
   expect cut.count(entry => entry.is_fault()) == 100
 }
 
@@ -92,14 +92,15 @@ test "a cycle passes if each drawing stays for as long as the sheet says" (seed:
     after.add(letter.repeat(length))
   }
 
-  expect not check(reel.frames(before), reel.frames(after), holds).any(entry => entry.is_fault())
+  expect not check(reel.frames(before), reel.frames(after), Sheet { holds })
+    .any(entry => entry.is_fault())
 }
 
 test "if the pictures can tell, a drop or a repeat is found where it is, anywhere in the shot" {
   shot = "b13579"
   (at, copies, first_number) = (each(0..6), each(0, 2, 3), each(0, 1, 1001))
   new = shot[..at] + shot[at..at + 1].repeat(copies) + shot[at + 1..]
-  for entry in check(reel.frames(shot), reel.rendered_again(new, first_number), []) {
+  for entry in check(reel.frames(shot), reel.rendered_again(new, first_number), Sheet {}) {
     match entry {
       :matched(pair) => expect shot[pair.approved] == new[pair.new]
       :dropped(i) => expect i == at and copies == 0
@@ -121,7 +122,7 @@ test "a listed hold is never a repeat in a new render, however slow the motion" 
     after.add("{drawing}".repeat(new_length))
   }
 
-  for entry in check(reel.frames(before), reel.grainy(after, seed), holds) {
+  for entry in check(reel.frames(before), reel.grainy(after, seed), Sheet { holds }) {
     expect entry is not :dropped(_)
     if entry is :unmatched(frame) {
       expect frame.reason is :held(_)

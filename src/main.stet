@@ -4,7 +4,7 @@ import system
 import ./delivery { Listing }
 import ./frame { Frame }
 import ./report { Report }
-import ./sheet { Hold }
+import ./sheet { Sheet }
 
 // Checks the continuity of rendered frames. A delivery is a folder of numbered PPM or PGM files.
 data Options { command: Command }
@@ -54,7 +54,7 @@ fn list(folder: cli.File) -> u8 {
   if frames.all(frame => frame.content is :readable(_)) { exit_passed } else { exit_faults }
 }
 
-fn read_sheet(file: cli.File) -> List<Hold> {
+fn read_sheet(file: cli.File) -> Sheet {
   text = io.read(file.path()).utf8_lossy()
   sheet.parse(text) catch problem { fail Trouble { message: "{file.text()}: {problem}" } }
 }
@@ -68,10 +68,10 @@ fn compare(approved_folder: cli.File, new_folder: cli.File, options: Compare) ->
   }
 
   // Mistakes in the sheet and the names are found first, as the frames may take minutes to read.
-  holds = if options.holds is some(file) { read_sheet(file) } else { List<Hold>() }
+  orders = if options.holds is some(file) { read_sheet(file) } else { Sheet {} }
   approved = open_delivery(approved_folder)
   new = open_delivery(new_folder)
-  for hold in holds {
+  for hold in orders.holds {
     if not approved.frames.any(file => hold.covers(file.number)) {
       say("hold {hold} has no frame in the approved delivery")
     }
@@ -80,7 +80,7 @@ fn compare(approved_folder: cli.File, new_folder: cli.File, options: Compare) ->
   outcome = Report.of(
     approved.read_frames(approved_folder.path()),
     new.read_frames(new_folder.path()),
-    holds,
+    orders,
   )
 
   io.write_stdout(outcome.text)

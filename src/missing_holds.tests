@@ -1,8 +1,8 @@
 import ./reel
 
 fn missing(before: Str, after: Str, sheet_text: Str) -> Text {
-  (approved, holds) = (reel.frames(before), sheet.parse(sheet_text))
-  find(continuity.check(approved, reel.frames(after), holds), approved, holds)
+  (approved, orders) = (reel.frames(before), sheet.parse(sheet_text))
+  find(continuity.check(approved, reel.frames(after), orders), approved, orders.holds)
     .map(found => "{found.hold} from {found.approved_length}")
     .join(", ")
 }

@@ -5,14 +5,16 @@ import ./frame { Frame }
 import ./likeness
 import ./missing_holds { MissingHold }
 import ./passing
-import ./sheet { Hold }
+import ./sheet { Sheet }
 import ./slips { Slip }
 import ./wording { Finding, Verdict }
 import ./frame_number { FrameNumber }
 
 pub data Report { text: Text, has_passed: Bool }
 
-pub fn Report.of(approved: [Frame], new: [Frame], holds: [Hold]) -> Report {
+pub fn Report.of(approved: [Frame], new: [Frame], orders: Sheet) -> Report {
+  spec holds = orders.holds
+
   proved require frame.numbers_rise(approved), frame.numbers_rise(new)
 
   // A delivery that has lost or changed an approved picture never passes, whatever the sheet says.
@@ -61,10 +63,10 @@ pub fn Report.of(approved: [Frame], new: [Frame], holds: [Hold]) -> Report {
     )
   }
 
-  entries = continuity.check(approved, new, holds)
+  entries = continuity.check(approved, new, orders)
   shift = slips.renumbering(entries, approved, new)
   found_slips = slips.find(entries, approved, new, shift)
-  missing = missing_holds.find(entries, approved, holds)
+  missing = missing_holds.find(entries, approved, orders.holds)
   runs = runs_of(entries, approved, new)
   has_passed = not entries.any(entry => entry.is_fault())
     and found_slips.all(slip => slip.is_intended)

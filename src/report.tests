@@ -1,5 +1,6 @@
 import random
 import ./reel
+import ./sheet { Hold }
 import ./frame_number { FrameNumber }
 
 fn report_of(approved: Str, new: Str, sheet_text: Str = "", first_number: Int = 1) -> Report {
@@ -77,18 +78,20 @@ test "the printed table names every frame once" (
   has_hold: Bool,
 ) {
   (approved, new) = (reel.frames_of(before), reel.frames_of(after))
-  text = Report.of(approved, new, if has_hold { [Hold { first: 2, last: 4 }] } else { [] }).text
+  text = Report.of(approved, new, sheet.parse(if has_hold { "2-4" } else { "" })).text
   expect numbers_in_column(text, 0, approved).sorted() == approved.map(frame => frame.number)
   expect numbers_in_column(text, 1, new) == new.map(frame => frame.number)
 }
 
 // A short shot, its sheet, and a new delivery, with a letter for each frame.
-data Retake { approved: Text, new: Text, holds: List<Hold> }
+data Attempt { approved: Text, new: Text, holds: List<Hold> }
 
-fn Retake.report(self) -> Report { Report.of(reel.frames(@approved), reel.frames(@new), @holds) }
+fn Attempt.report(self) -> Report {
+  Report.of(reel.frames(@approved), reel.frames(@new), Sheet { holds: @holds })
+}
 
 // Adds a run of frames for some of the holds, often of the wrong drawing, place or length.
-fn random_retake(edit rng: random.Rng) -> Retake {
+fn random_attempt(edit rng: random.Rng) -> Attempt {
   drawings = "abc"
   var approved = "", holds = List<Hold>()
   for _ in 0..2 + rng.below(5) { approved.push(drawings[rng.below(drawings.size)]) }
@@ -104,14 +107,14 @@ fn random_retake(edit rng: random.Rng) -> Retake {
     new.insert(place, approved[shown..shown + 1].repeat(length - rng.below(2)))
   }
 
-  Retake { approved, new, holds }
+  Attempt { approved, new, holds }
 }
 
-// Many retakes lengthen one hold and leave out another, so a missing hold is overlooked here.
-fn passing_retakes(seed: u16) -> List<Retake> {
+// Many attempts lengthen one hold and leave out another, so a missing hold is overlooked here.
+fn passing_attempts(seed: u16) -> List<Attempt> {
   var rng = random.new(seed)
-  List.filled_by(100, _ => random_retake(edit rng)).filter(retake => {
-    summary = retake.report().text.trim().cut_last('\n').1 else panic("a report has several lines")
+  List.filled_by(100, _ => random_attempt(edit rng)).filter(attempt => {
+    summary = attempt.report().text.trim().cut_last('\n').1 else panic("a report has several lines")
     summary.split(',')
       .all(count => ["held", "identical", "missing"].any(word => count.contains(word)))
   })
@@ -121,8 +124,9 @@ fn passing_retakes(seed: u16) -> List<Retake> {
 fn exposures(letters: Str) -> List<[u8]> { letters.bytes.chunks_by(letter => letter) }
 
 test "whatever the sheet says, a delivery that passes plays the same drawings in turn" (seed: u16) {
-  for retake in passing_retakes(seed) {
-    expect exposures(retake.new).map(run => run[0]) == exposures(retake.approved).map(run => run[0])
+  for attempt in passing_attempts(seed) {
+    expect exposures(attempt.new).map(run => run[0])
+      == exposures(attempt.approved).map(run => run[0])
   }
 }
 
@@ -131,9 +135,9 @@ test "but for missing holds, the report is the same however little the drawings 
 ) {
   var rng = random.new(seed)
   for _ in 0..20 {
-    retake = random_retake(edit rng)
-    slow = Retake { ..retake, approved: slowed(retake.approved), new: slowed(retake.new) }
-    (slow_report, report) = (slow.report(), retake.report())
+    attempt = random_attempt(edit rng)
+    slow = Attempt { ..attempt, approved: slowed(attempt.approved), new: slowed(attempt.new) }
+    (slow_report, report) = (slow.report(), attempt.report())
     expect without_missing_holds(slow_report) == without_missing_holds(report)
 
     // Slow motion can hide a missing hold, but it never makes one up.
@@ -152,13 +156,13 @@ fn without_missing_holds(report: Report) -> List<Text> {
 fn slowed(letters: Str) -> Text { letters.replace("a", "1").replace("c", "2") }
 
 test "a lengthened drawing only passes if it stays for as long as its hold says" (seed: u16) {
-  for retake in passing_retakes(seed) {
+  for attempt in passing_attempts(seed) {
     var first = 1
-    for at, approved in exposures(retake.approved) {
-      length = exposures(retake.new)[at].size
-      holds = retake.holds.filter(hold => {
+    for at, approved in exposures(attempt.approved) {
+      length = exposures(attempt.new)[at].size
+      holds = attempt.holds.filter(hold => {
         covers_some = hold.first < first + approved.size and hold.last >= first
-        covers_some and retake.approved[hold.first - 1] == approved[0]
+        covers_some and attempt.approved[hold.first - 1] == approved[0]
       })
 
       first += approved.size
@@ -196,8 +200,8 @@ test "a short hold inside a longer one doesn't change the longer one's length" {
 test "the order of the sheet's lines doesn't matter" (seed: u16) {
   var rng = random.new(seed)
   for _ in 0..20 {
-    retake = random_retake(edit rng)
-    expect Retake { ..retake, holds: retake.holds.reversed() }.report() == retake.report()
+    attempt = random_attempt(edit rng)
+    expect Attempt { ..attempt, holds: attempt.holds.reversed() }.report() == attempt.report()
   }
 }
 
@@ -233,10 +237,11 @@ test "a missing first file and a closing hold aren't a renumbering and a slip" {
 test "whether a delivery passes doesn't depend on the number that it starts from" (seed: u16) {
   var rng = random.new(seed)
   for _ in 0..5 {
-    retake = random_retake(edit rng)
+    attempt = random_attempt(edit rng)
     for first_number in [0, 2, 3, 1001] {
-      (approved, new) = (reel.frames(retake.approved), reel.frames(retake.new, first_number))
-      expect Report.of(approved, new, retake.holds).has_passed == retake.report().has_passed
+      (approved, new) = (reel.frames(attempt.approved), reel.frames(attempt.new, first_number))
+      expect Report.of(approved, new, Sheet { holds: attempt.holds }).has_passed
+        == attempt.report().has_passed
     }
   }
 }

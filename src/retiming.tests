@@ -3,7 +3,7 @@
 import random
 import ./reel
 import ./report { Report }
-import ./sheet { Hold }
+import ./sheet { Hold, Sheet }
 
 test "only a delivery that just lengthens drawings has turns" {
   approved = reel.frames("abba")
@@ -71,7 +71,8 @@ test "a retimed shot passes exactly when each drawing stays as the sheet asks" {
   approved = delivery_of(shot, drawings)
   for holds in sheets(shot.size) {
     for retiming in retimings(shot, holds) {
-      has_passed = Report.of(approved, delivery_of(retiming.letters, drawings), holds).has_passed
+      has_passed =
+        Report.of(approved, delivery_of(retiming.letters, drawings), Sheet { holds }).has_passed
       expect (holds, retiming.letters, has_passed)
         == (holds, retiming.letters, retiming.should_pass)
     }
@@ -96,7 +97,7 @@ fn flapping(lengths: [(Int, Int)], ending: (Str, Str) = ("", "")) -> Report {
   Report.of(
     delivery_of(approved + ending.0, drawings),
     delivery_of(new + ending.1, drawings),
-    holds,
+    Sheet { holds },
   )
 }
 
@@ -157,7 +158,8 @@ fn Shot.expect_one_timing(self, at: Size, first_number: Int) {
   before = @new[..at + 1].join("").trim_chars("_") + ""
   for gap in 0..=right_gap + 6 {
     new = before + "_".repeat(gap) + @new[at + 1..].join("")
-    has_passed = Report.of(approved, reel.frames(new, first_number), @holds).has_passed
+    has_passed =
+      Report.of(approved, reel.frames(new, first_number), Sheet { holds: @holds }).has_passed
     expect "{@approved} {@holds} {new} {has_passed}"
       == "{@approved} {@holds} {new} {gap == right_gap}"
   }

@@ -8,15 +8,20 @@ must not panic
 
 import ./frame_number { FrameNumber }
 
-pub data Hold { first: FrameNumber, last: FrameNumber } where first <= last
+// The approved frame numbers from `first` to `last`, with or without files.
+pub data Range { first: FrameNumber, last: FrameNumber } where first <= last
 
-Hold is Shown {
+Range is Shown {
   fn text(self) -> Text { "{@first}-{@last}" }
 }
 
-pub fn Hold.covers(self, number: FrameNumber) -> Bool { @first <= number <= @last }
-pub fn Hold.contains(self, other: Hold) -> Bool { @first <= other.first and other.last <= @last }
-pub fn Hold.length(self) -> Int { @last - @first + 1 }
+pub fn Range.covers(self, number: FrameNumber) -> Bool { @first <= number <= @last }
+pub fn Range.contains(self, other: Range) -> Bool { @first <= other.first and other.last <= @last }
+pub fn Range.length(self) -> Int { @last - @first + 1 }
+
+pub type Hold = Range
+
+pub data Sheet { holds: List<Hold> = [] }
 
 pub data BadLine { line_number: Int }
 
@@ -47,8 +52,8 @@ spec fn start_apart(holds: [Hold]) -> Bool {
 
 // A line that can't be read fails the whole sheet, or its hold would be reported as a repeat. A
 // hold that's listed twice is returned once.
-pub fn parse(text: Str) -> List<Hold> fails BadLine | TwoLengths {
-  claim if succeeds { start_apart(result) }
+pub fn parse(text: Str) -> Sheet fails BadLine | TwoLengths {
+  claim if succeeds { start_apart(result.holds) }
 
   var by_first_frame = Map<FrameNumber, ListedHold>()
 
@@ -66,7 +71,7 @@ pub fn parse(text: Str) -> List<Hold> fails BadLine | TwoLengths {
     if earlier.hold != hold { fail TwoLengths { earlier, later } }
   }
 
-  by_first_frame.values().map(listed => listed.hold)
+  Sheet { holds: by_first_frame.values().map(listed => listed.hold) }
 }
 
 // Any of Unicode's line breaks ends a line, so that a comment can't hide what an editor shows

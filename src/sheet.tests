@@ -1,7 +1,7 @@
 test "a sheet may have comments, blank lines and Windows line ends" {
-  expect parse("\u{feff}# Scene 12\r\n0030 - 33\r\n\r\n\t10-15  # a stare - long\r\n")
+  expect parse("\u{feff}# Scene 12\r\n0030 - 33\r\n\r\n\t10-15  # a stare - long\r\n").holds
     == [Hold { first: 30, last: 33 }, Hold { first: 10, last: 15 }]
-  expect parse("") == []
+  expect parse("") == Sheet {}
 }
 
 fn has_two_lengths(holds: [Hold]) -> Bool {
@@ -13,7 +13,7 @@ fn expect_reading(text: Str, holds: [Hold]) {
   if has_two_lengths(holds) {
     expect parse(text) fails TwoLengths { .. }
   } else {
-    expect parse(text) == Set.of(holds).keys()
+    expect parse(text) == Sheet { holds: Set.of(holds).keys() }
   }
 }
 
@@ -30,7 +30,7 @@ test "two lengths for one hold are refused by both line numbers, wherever they a
 }
 
 test "the same hold twice counts once, and other overlaps are read" {
-  expect parse("2-5\n3-5\n02-05\n1-9").map(hold => "{hold}") == ["2-5", "3-5", "1-9"]
+  expect parse("2-5\n3-5\n02-05\n1-9").holds.map(hold => "{hold}") == ["2-5", "3-5", "1-9"]
 }
 
 test "a line that isn't a hold is refused by its number" {

@@ -3,7 +3,7 @@ import ./reel
 
 fn explained(approved: [Frame], new: [Frame], sheet_text: Str) -> Text {
   frames = Pairing.of(approved, new)
-  listed = sheet.parse(sheet_text)
+  listed = sheet.parse(sheet_text).holds
   matches = Matching.of(frames, hold_ends(frames, listed))
   holds = holds_by_frame(approved, listed, matches)
   var words = List<Text>()
@@ -52,7 +52,7 @@ test "a grainy hold that's lengthened by looping fails, but isn't a repeat" {
   new = [0, 1, 2, 3, 1, 2, 4].map(i => approved[i])
   renumbered = List.filled_by(new.size, j => Frame { ..new[j], number: j + 1 })
   expect explained(approved, renumbered, "2-4") == "held 2-4, stray 3"
-  entries = continuity.check(approved, renumbered, [Hold { first: 2, last: each(4, 6) }])
+  entries = continuity.check(approved, renumbered, sheet.parse(each("2-4", "2-6")))
   expect entries.count(entry => entry.is_fault()) == 2
 }
 
