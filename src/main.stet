@@ -15,7 +15,7 @@ type Command =
   | list(folder: cli.File)  // print each frame's checksum and perceptual hash
 
 data Compare {
-  holds: cli.File?,  // the sheet of intended holds, with a line such as 10-15 for each
+  holds: cli.File?,  // the sheet, with lines such as 10-15 (a hold), cut 20-25, retake 30-35
 }
 
 Options is cli.Cli { command as "COMMAND" }

@@ -452,3 +452,22 @@ test "two lengths for one hold stop the check" with scenarios {
     refused("holds: line 1 and line 2 give one hold two lengths, 2-5 and 2-3"),
   )
 }
+
+test "a cut that covers a hold's first number stops the check" with scenarios {
+  expect_comparison(
+    "(( 22 << FF PP",
+    "(( FF PP",
+    "3-5\ncut 2-3\n",
+    refused("holds: line 1 and line 2 list hold 3-5 and cut 2-3, but the hold starts in the cut"),
+  )
+}
+
+test "two cuts or two retakes that overlap stop the check" with scenarios {
+  word = each("cut", "retake")
+  expect_comparison(
+    "(( 22 <<",
+    "((",
+    "{word} 2-3\n{word} 3-3\n",
+    refused("holds: line 1 and line 2 list {word} 2-3 and {word} 3-3, but they overlap"),
+  )
+}
