@@ -10,6 +10,8 @@ pub fn Frame.checksum(self) -> u64? {
   if @content is :readable(print) { print.checksum } else { none }
 }
 
+pub fn numbers(frames: [Frame]) -> List<Int> { frames.map(frame => Int(frame.number)) }
+
 // A delivery's frames go by their numbers, and no two share one.
 pub spec fn numbers_rise(frames: [Frame]) -> Bool {
   every at, later in frames {

@@ -1,6 +1,7 @@
 // Matches new frames with approved ones, one to one.
 
 import ./alignment { Place, Slots }
+import ./frame
 import ./likeness
 import ./numbering
 import ./pairing { Pairing }
@@ -64,12 +65,8 @@ pub fn Matching.of(frames: Pairing, hold_ends: Set<Size>) -> Matching {
   claim result.is_of(frames)
   claim if passing.are_same(frames.approved, frames.new) { result.is_diagonal() }
 
-  (approved, new) = (frames.approved, frames.new)
-  shift = if frames.is_retimed() {
-    new[0].number - approved[0].number
-  } else {
-    numbering.shift(approved, new)
-  }
+  (approved, new) = (frame.numbers(frames.approved), frame.numbers(frames.new))
+  shift = if frames.is_retimed() { new[0] - approved[0] } else { numbering.shift(approved, new) }
 
   slots = Slots { ..numbering.slots(approved, new, shift), hold_ends }
   places = alignment.align(slots, (i, j) => frames.cost(i, j))

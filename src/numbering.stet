@@ -2,24 +2,30 @@
 // numbers can tell which frame of a hold is missing.
 
 import ./alignment { Slots }
-import ./frame { Frame, numbers_rise }
-import ./passing
+
+spec fn rise(numbers: [Int]) -> Bool {
+  every at, later in numbers {
+    every earlier in 0..at { numbers[earlier] < later }
+  }
+}
 
 // Guesses what was added to every number, as when a shot is delivered from 1001 and not from 1. A
 // delivery that only lacks its first files isn't renumbered, since no more numbers would agree.
-pub fn shift(approved: [Frame], new: [Frame]) -> Int {
-  spec is_renumbered =
-    numbers_rise(approved) and numbers_rise(new) and passing.have_same_timing(approved, new)
+pub fn shift(approved: [Int], new: [Int]) -> Int {
+  spec is_renumbered = rise(approved)
+    and rise(new)
+    and approved.size == new.size
+    and every i, number in approved { new[i] - new[0] == number - approved[0] }
   claim if is_renumbered {
-    every i, frame in approved { new[i].number == frame.number + result }
+    every i, number in approved { new[i] == number + result }
   }
 
   if approved.is_empty() or new.is_empty() { return 0 }
-  candidate = new[0].number - approved[0].number
+  candidate = new[0] - approved[0]
   (as_is, shifted) = (missing(approved, new, 0), missing(approved, new, candidate))
 
   prove if is_renumbered and candidate < 0 {
-    new[new.size - 1].number < approved[new.size - 1].number and as_is[new.size - 1] is not none
+    new[new.size - 1] < approved[new.size - 1] and as_is[new.size - 1] is not none
   }
 
   missing_count = as_is.count(slot => slot is not none)
@@ -29,7 +35,7 @@ pub fn shift(approved: [Frame], new: [Frame]) -> Int {
 
 // Numbers past the other delivery's end get no slot, and nor do new ones before the approved start.
 // They only show that the length has changed, wherever that happened. `added` is the shift.
-pub fn slots(approved: [Frame], new: [Frame], added: Int) -> Slots {
+pub fn slots(approved: [Int], new: [Int], added: Int) -> Slots {
   Slots {
     approved: only_between(first_of_each_gap(missing(approved, new, added)), 0, new.size),
     new: only_between(first_of_each_gap(missing(new, approved, -added)), 1, approved.size),
@@ -50,17 +56,17 @@ fn first_of_each_gap(slots: [Size?]) -> List<Size?> {
   })
 }
 
-// For each frame whose number plus `added` isn't among the others, gives where it would go.
-fn missing(frames: [Frame], others: [Frame], added: Int) -> List<Size?> {
-  claim result.size == frames.size
-  claim if numbers_rise(others) {
-    every i, frame in frames {
-      (result[i] is none) == any other in others { other.number == frame.number + added }
+// For each number that isn't among the others once `added` is added, gives where it would go.
+fn missing(numbers: [Int], others: [Int], added: Int) -> List<Size?> {
+  claim result.size == numbers.size
+  claim if rise(others) {
+    every i, number in numbers {
+      (result[i] is none) == any other in others { other == number + added }
     }
   }
 
-  frames.map(frame => {
-    at = others.partition_point(other => other.number < frame.number + added)
-    if others.get(at)?.number == frame.number + added { none } else { Size(at) }
+  numbers.map(number => {
+    at = others.partition_point(other => other < number + added)
+    if others.get(at) == number + added { none } else { Size(at) }
   })
 }

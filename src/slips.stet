@@ -30,7 +30,7 @@ pub fn renumbering(entries: [Entry], approved: [Frame], new: [Frame]) -> Int {
     if added == 0 or added == new[0].number - approved[0].number { return added }
   }
 
-  numbering.shift(approved, new)
+  numbering.shift(frame.numbers(approved), frame.numbers(new))
 }
 
 // `shift` is what renumbering added to every frame's number, which isn't a slip.
