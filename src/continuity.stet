@@ -2,11 +2,13 @@
 
 part proofs/continuity
 
+import ./cuts
+import ./edits
 import ./evidence { Evidence }
 import ./frame { Frame }
 import ./likeness { Likeness }
 import ./matching { Matching, Neighbor, Order }
-import ./pairing
+import ./pairing { Pairing }
 import ./passing
 import ./sheet { Hold, Sheet }
 import ./surplus { Surplus }
@@ -17,12 +19,12 @@ pub data Pair { approved: Size, new: Size, likeness: Likeness, order: Order }
 // `screen_time` says how long the drawing stays, if it's part of a hold.
 pub data Unmatched { new: Size, reason: Surplus, screen_time: hold_length.ScreenTime }
 
-pub type Entry = matched(Pair) | dropped(Size) | unmatched(Unmatched)
+pub type Entry = matched(Pair) | dropped(Size) | cut(Size) | unmatched(Unmatched)
 
 pub fn Entry.approved(self) -> Size? {
   match self {
     :matched(pair) => pair.approved
-    :dropped(i) => i
+    :dropped(i) | :cut(i) => i
     :unmatched(_) => none
   }
 }
@@ -30,7 +32,7 @@ pub fn Entry.approved(self) -> Size? {
 pub fn Entry.new_position(self) -> Size? {
   match self {
     :matched(pair) => pair.new
-    :dropped(_) => none
+    :dropped(_) | :cut(_) => none
     :unmatched(frame) => frame.new
   }
 }
@@ -57,6 +59,7 @@ pub fn Entry.is_fault(self) -> Bool {
   match self {
     :matched(pair) => pair.likeness is not :identical or pair.order is not :in_order
     :dropped(_) => true
+    :cut(_) => false
     :unmatched(frame) =>
       not (frame.is_intended() and frame.reason is :held(held) and held.likeness is :identical)
   }
@@ -158,7 +161,7 @@ spec fn respects_checksums(entry: Entry, approved: [Frame], new: [Frame]) -> Boo
 spec fn is_exact_copy(entry: Entry, approved: [Frame], new: [Frame], holds: [Hold]) -> Bool {
   match entry {
     :matched(pair) => likeness.have_same_checksum(approved[pair.approved], new[pair.new])
-    :dropped(_) => false
+    :dropped(_) | :cut(_) => false
     :unmatched(frame) => frame.reason is :held(held)
       and holds.has(held.hold)
       and surplus.copies_drawing(held, approved, new, frame.new)
@@ -206,7 +209,7 @@ pub spec fn new_mentions(entries: [Entry], j: Int) -> Int {
 // The matched and the unmatched frames add up to each delivery's count.
 pub spec fn adds_up(entries: [Entry], approved_count: Int, new_count: Int) -> Bool {
   pairs = entries.count(entry => entry is :matched(_))
-  pairs + entries.count(entry => entry is :dropped(_)) == approved_count
+  pairs + entries.count(entry => entry is :dropped(_) | :cut(_)) == approved_count
     and pairs + entries.count(entry => entry is :unmatched(_)) == new_count
 }
 
@@ -253,7 +256,9 @@ pub fn check(approved: [Frame], new: [Frame], orders: Sheet) -> List<Entry> {
 
   claim if holds.is_empty() and has_no_fault(result) { passing.are_same(approved, new) }
 
-  facts = Evidence.of(approved, new, orders.holds)
+  frames = Pairing.of(approved, new)
+  matches = cuts.matching(frames, orders)
+  facts = Evidence.of(frames, orders.holds, matches)
   entries = list_entries(facts)
   proof mentions_add_up(entries, facts)
   prove if passing.are_same(approved, new) {
@@ -294,7 +299,7 @@ pub fn check(approved: [Frame], new: [Frame], orders: Sheet) -> List<Entry> {
     nothing_added(approved, new, facts.matches.places())
   }
 
-  entries
+  if orders.has_edits() { edits.apply(entries, facts, orders) } else { entries }
 }
 
 // The entry says just what was found out about its frames.
@@ -305,6 +310,7 @@ spec fn records(entry: Entry, facts: Evidence) -> Bool {
       and matches.of_new[pair.new] is some(m)
       and (m.approved, m.order) == (pair.approved, pair.order)
     :dropped(i) => i < approved.size and matches.of_approved[i] is none
+    :cut(_) => false
     :unmatched(frame) => frame.new < new.size
       and matches.of_new[frame.new] is none
       and facts.reasons[frame.new] == frame.reason

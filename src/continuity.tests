@@ -104,6 +104,7 @@ test "if the pictures can tell, a drop or a repeat is found where it is, anywher
     match entry {
       :matched(pair) => expect shot[pair.approved] == new[pair.new]
       :dropped(i) => expect i == at and copies == 0
+      :cut(_) => panic("the sheet has no cut")
       :unmatched(frame) => expect frame.reason == :repeated(at)
     }
   }

@@ -25,7 +25,6 @@ pub type Evidence {
 }
   // These carry each stage's claims to the lemmas that put them together.
   claim @matches.is_of(@frames)
-  claim if passing.are_same(@frames.approved, @frames.new) { @matches.is_diagonal() }
   claim surplus.follows_sheet(@approved_holds, @frames.approved, @holds, @matches)
   claim @neighbors.size == @reasons.size == @screen_times.size == @frames.new.size
   claim every j, pairs in @neighbors { @matches.are_neighbors(pairs, j) }
@@ -41,12 +40,12 @@ pub type Evidence {
     hold_length.is_time_of(time, j, @frames.new, @new_holds, @matches)
   }
 
-pub fn Evidence.of(approved: [Frame], new: [Frame], holds: [Hold]) -> Evidence {
-  proved require frame.numbers_rise(approved), frame.numbers_rise(new)
-  claim identical((result.frames.approved, result.frames.new, result.holds), (approved, new, holds))
+pub fn Evidence.of(take frames: Pairing, holds: [Hold], take matches: Matching) -> Evidence {
+  proved require frame.numbers_rise(frames.approved), frame.numbers_rise(frames.new)
+  proved require matches.is_of(frames)
+  claim identical((result.frames, result.holds, result.matches), (old frames, holds, old matches))
 
-  frames = Pairing.of(approved, new)
-  matches = Matching.of(frames, surplus.hold_ends(frames, holds))
+  (approved, new) = (frames.approved, frames.new)
   approved_holds = surplus.holds_by_frame(approved, holds, matches)
   runs = surplus.own_runs(approved, approved_holds)
   neighbors = matches.neighbors()

@@ -1,8 +1,10 @@
 import cli
 import io
 import system
+import ./cuts
 import ./delivery { Listing }
 import ./frame { Frame }
+import ./frame_number { FrameNumber }
 import ./report { Report }
 import ./sheet { Sheet }
 
@@ -59,6 +61,31 @@ fn read_sheet(file: cli.File) -> Sheet {
   sheet.parse(text) catch problem { fail Trouble { message: "{file.text()}: {problem}" } }
 }
 
+// `numbers` has the approved delivery's, and there's at least one.
+fn warn_of_unused_lines(orders: Sheet, numbers: [FrameNumber]) {
+  for hold in orders.holds {
+    if not numbers.any(number => hold.covers(number)) {
+      say("hold {hold} has no frame in the approved delivery")
+    }
+  }
+
+  // A cut of numbers without files still moves what follows it.
+  for cut in orders.cuts {
+    if cut.last < numbers[0] or numbers[numbers.size - 1] < cut.first {
+      say("cut {cut} has no frame in the approved delivery")
+    }
+  }
+}
+
+// Every other damaged picture is named in its row of the report.
+fn warn_of_cut_damage(orders: Sheet, approved: [Frame]) {
+  for frame in approved {
+    if frame.content is :damaged(damage) and cuts.is_cut(frame.number, orders.cuts) {
+      say("approved frame {frame.number} is cut, and can't be read, as {damage.description}")
+    }
+  }
+}
+
 fn compare(approved_folder: cli.File, new_folder: cli.File, options: Compare) -> u8 {
   // What's printed is the report, and the exit code is its verdict.
   claim if succeeds {
@@ -71,17 +98,11 @@ fn compare(approved_folder: cli.File, new_folder: cli.File, options: Compare) ->
   orders = if options.holds is some(file) { read_sheet(file) } else { Sheet {} }
   approved = open_delivery(approved_folder)
   new = open_delivery(new_folder)
-  for hold in orders.holds {
-    if not approved.frames.any(file => hold.covers(file.number)) {
-      say("hold {hold} has no frame in the approved delivery")
-    }
-  }
+  warn_of_unused_lines(orders, approved.frames.map(file => file.number))
 
-  outcome = Report.of(
-    approved.read_frames(approved_folder.path()),
-    new.read_frames(new_folder.path()),
-    orders,
-  )
+  approved_frames = approved.read_frames(approved_folder.path())
+  outcome = Report.of(approved_frames, new.read_frames(new_folder.path()), orders)
+  warn_of_cut_damage(orders, approved_frames)
 
   io.write_stdout(outcome.text)
   if outcome.has_passed { exit_passed } else { exit_faults }

@@ -471,3 +471,32 @@ test "two cuts or two retakes that overlap stop the check" with scenarios {
     refused("holds: line 1 and line 2 list {word} 2-3 and {word} 3-3, but they overlap"),
   )
 }
+
+test "a cut outside the approved delivery only gets a warning" with scenarios {
+  with_tool(() => {
+    deliver("a", "ab")
+    write_file("holds", "cut 0-0\ncut 3-9\n")
+    expect run_command("compare a a --holds holds") == CommandResult {
+      stdout: run_command("compare a a").stdout,
+      stderr: "framecheck: cut 0-0 has no frame in the approved delivery\n"
+        + "framecheck: cut 3-9 has no frame in the approved delivery\n",
+    }
+  })
+}
+
+test "a damaged approved frame can be cut, and its damage is still named" with scenarios {
+  expect_comparison("(( 2", "((", "cut 2-2", CommandResult {
+    stdout: """
+      APPROVED  NEW  RESULT
+      1         1    identical
+      2         -    cut: as the sheet intends
+
+      approved frames: 2 (1 matched, 1 unmatched)
+      new frames: 1 (1 matched, 0 unmatched)
+      PASS: 1 cut, 1 identical
+
+      """,
+    stderr: "framecheck: approved frame 2 is cut, and can't be read, "
+      + "as the file ends before its last pixel\n",
+  })
+}

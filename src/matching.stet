@@ -65,7 +65,16 @@ pub fn Matching.of(frames: Pairing, hold_ends: Set<Size>) -> Matching {
   claim result.is_of(frames)
   claim if passing.are_same(frames.approved, frames.new) { result.is_diagonal() }
 
-  (approved, new) = (frame.numbers(frames.approved), frame.numbers(frames.new))
+  Matching.numbered(frames, frame.numbers(frames.approved), hold_ends)
+}
+
+// `approved` has the number on which each approved frame is expected, renumbering aside.
+pub fn Matching.numbered(frames: Pairing, approved: [Int], hold_ends: Set<Size>) -> Matching {
+  require approved.size == frames.approved.size
+  claim result.is_of(frames)
+  claim if passing.are_same(frames.approved, frames.new) { result.is_diagonal() }
+
+  new = frame.numbers(frames.new)
   shift = if frames.is_retimed() { new[0] - approved[0] } else { numbering.shift(approved, new) }
 
   slots = Slots { ..numbering.slots(approved, new, shift), hold_ends }
@@ -79,6 +88,14 @@ pub fn Matching.of(frames: Pairing, hold_ends: Set<Size>) -> Matching {
   matching.link_distant_swaps(frames, places)
   matching.link_moved(frames)
   matching
+}
+
+// Turns a matching of just the approved frames at `positions` into one of all `count` of them.
+pub fn Matching.widened(self, positions: [Size], count: Size) -> Matching {
+  var of_approved: List<Size?> = List.filled(count, none)
+  for k, i in positions { of_approved[i] = @of_approved[k] }
+  of_new = @of_new.map(found => found.map(m => Match { ..m, approved: positions[m.approved] }))
+  Matching { of_new, of_approved }
 }
 
 fn Matching.link(edit self, i: Size, j: Size, order: Order) {

@@ -279,9 +279,9 @@ fn totals(entries: [Entry], approved_count: Size, new_count: Size) -> Text {
     == totals_text(entries.count(entry => entry is :matched(_)), approved_count, new_count)
 
   matched = entries.count(entry => entry is :matched(_))
-  dropped = entries.count(entry => entry is :dropped(_))
+  gone = entries.count(entry => entry is :dropped(_) | :cut(_))
   unmatched = entries.count(entry => entry is :unmatched(_))
-  "approved frames: {approved_count} ({matched} matched, {dropped} unmatched)\n"
+  "approved frames: {approved_count} ({matched} matched, {gone} unmatched)\n"
     + "new frames: {new_count} ({matched} matched, {unmatched} unmatched)\n"
 }
 

@@ -28,6 +28,8 @@ pub type Retake = Range
 
 pub data Sheet { holds: List<Hold> = [], cuts: List<Cut> = [], retakes: List<Retake> = [] }
 
+pub fn Sheet.has_edits(self) -> Bool { not @cuts.is_empty() or not @retakes.is_empty() }
+
 pub table Kind | example: Str {
   hold         | "10-15"
   cut          | "cut 10-15"

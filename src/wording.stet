@@ -18,6 +18,7 @@ pub type Finding =
   | mistimed
   | alike
   | held
+  | cut
   | identical
 
 // A frame can have two findings, such as `swapped` and `alike`.
@@ -35,8 +36,8 @@ pub fn verdict(entry: Entry, approved: [Frame], new: [Frame]) -> Verdict {
   claim result.findings.has(:repeated)
     == (entry is :unmatched(frame) and frame.reason is :repeated(_))
 
-  // The frames that pass are those that read just `identical` or just `held`.
-  claim entry.is_fault() == (result.findings is not [:identical] | [:held])
+  // The frames that pass are those that read just `identical`, `held` or `cut`.
+  claim entry.is_fault() == (result.findings is not [:identical] | [:held] | [:cut])
 
   match entry {
     :matched(pair) => Verdict {
@@ -48,6 +49,7 @@ pub fn verdict(entry: Entry, approved: [Frame], new: [Frame]) -> Verdict {
       },
     }
     :dropped(i) => Verdict { findings: [:dropped], details: damage("approved", approved[i]) }
+    :cut(_) => brief(:cut, "as the sheet intends")
     :unmatched(frame) => unmatched_verdict(frame, approved, new)
   }
 }

@@ -1,0 +1,14 @@
+// Amends the verdicts that the pictures give, where the sheet orders a cut or a retake.
+
+import ./continuity { Entry }
+import ./cuts
+import ./evidence { Evidence }
+import ./sheet { Sheet }
+
+pub fn apply(entries: [Entry], facts: Evidence, orders: Sheet) -> List<Entry> {
+  approved = facts.frames.approved
+  entries.map(entry => match entry {
+    :dropped(i) if cuts.is_cut(approved[i].number, orders.cuts) => :cut(i)
+    else => entry
+  })
+}
