@@ -23,9 +23,9 @@ pub fn length_between(cuts: [Cut], before: Int, after: Int) -> Int {
   cuts.sum(cut => if before < cut.first and cut.last < after { cut.length() } else { 0 })
 }
 
-// Gives each frame's number once the cuts have brought it forward. The first frame stays put.
-pub fn closed_up(frames: [Frame], cuts: [Cut]) -> List<Int> {
-  frames.map(frame => frame.number - length_between(cuts, frames[0].number, frame.number))
+// Gives each frame's number, once the cuts that come after `origin` have brought it forward.
+pub fn closed_up(frames: [Frame], cuts: [Cut], origin: FrameNumber) -> List<Int> {
+  frames.map(frame => frame.number - length_between(cuts, origin, frame.number))
 }
 
 // Matches the new frames with the kept ones, so the sheet says which of several equal frames went.
@@ -37,7 +37,7 @@ pub fn matching(frames: Pairing, orders: Sheet) -> Matching {
   positions = kept_positions(frames.approved, orders.cuts)
   kept_frames = positions.map(i => frames.approved[i])
   kept = Pairing.of(kept_frames, frames.new)
-  numbers = closed_up(kept_frames, orders.cuts)
+  numbers = closed_up(kept_frames, orders.cuts, kept_frames.first()?.number else 0)
   matches = Matching.numbered(kept, numbers, surplus.hold_ends(kept, orders.holds))
   matches.widened(positions, frames.approved.size)
 }

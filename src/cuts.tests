@@ -1,3 +1,4 @@
+import random
 import ./reel
 import ./report { Report }
 
@@ -45,4 +46,28 @@ test "frames may be swapped across a cut" {
 test "a sheet may cut every frame, but then nothing passes" {
   expect rows("ab", "x", "cut 0-999999999999999999")
     == ["- 1 extra", "1-2 - cut: as the sheet intends"]
+}
+
+test "renumbering is measured from the first kept frame" {
+  expect not report_of("abcde", "__ce", "cut 1-2\ncut 4-4").text.contains("renumbered")
+  expect report_of("abcde", "ce", "cut 1-2\ncut 4-4", 1001).text.contains("start 998 higher\n")
+}
+
+test "with its cuts made, a shot passes on just one timing" (seed: u16) {
+  var rng = random.new(seed), approved = "", new = "", lines = ""
+  for _ in 0..1 + rng.below(8) {
+    var part = ""
+    for _ in 0..1 + rng.below(3) { part.push("aab_"[rng.below(4)]) }
+    if rng.below(2) == 0 {
+      lines.add("cut {approved.size + 1}-{approved.size + part.size}\n")
+    } else {
+      new.add(part)
+    }
+
+    approved.add(part)
+  }
+
+  first_number = [0, 1, 2, 1001][rng.below(4)]
+  expect report_of(approved + "cd", new + "cd", lines, first_number).has_passed
+  expect not report_of(approved + "cd", new + "c_d", lines, first_number).has_passed
 }

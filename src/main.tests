@@ -500,3 +500,39 @@ test "a damaged approved frame can be cut, and its damage is still named" with s
       + "as the file ends before its last pixel\n",
   })
 }
+
+test "a cycle passes with its first round cut" with scenarios {
+  expect_comparison("(( 22 << (( 22 << FF", "(( 22 << FF", "cut 1-3\ncut 1-3\n", CommandResult {
+    stdout: """
+      APPROVED  NEW  RESULT
+      1-3       -    cut: as the sheet intends
+      4-7       1-4  identical
+
+      renumbered: the new numbers start 3 lower
+
+      approved frames: 7 (4 matched, 3 unmatched)
+      new frames: 4 (4 matched, 0 unmatched)
+      PASS: 3 cut, 4 identical
+
+      """,
+  })
+}
+
+test "a cut that leaves its numbers empty is a slip" with scenarios {
+  expect_comparison("(( __ 22 __ << __ FF", "(( __ __ __ << __ FF", "cut 3-4\n", CommandResult {
+    exit_code: 1,
+    stdout: """
+      APPROVED  NEW  RESULT
+      1         1    identical
+      3         -    cut: as the sheet intends
+      5-7       5-7  identical
+
+      slip: 0 frames late at approved 5-7
+
+      approved frames: 4 (3 matched, 1 unmatched)
+      new frames: 3 (3 matched, 0 unmatched)
+      FAIL: 1 cut, 3 identical, 1 slip
+
+      """,
+  })
+}

@@ -64,8 +64,8 @@ pub fn Report.of(approved: [Frame], new: [Frame], orders: Sheet) -> Report {
   }
 
   entries = continuity.check(approved, new, orders)
-  shift = slips.renumbering(entries, approved, new)
-  found_slips = slips.find(entries, approved, new, shift)
+  shift = slips.renumbering(entries, approved, new, orders.cuts)
+  found_slips = slips.find(entries, approved, new, orders.cuts, shift)
   missing = missing_holds.find(entries, approved, orders.holds)
   runs = runs_of(entries, approved, new)
   has_passed = not entries.any(entry => entry.is_fault())
@@ -79,7 +79,10 @@ pub fn Report.of(approved: [Frame], new: [Frame], orders: Sheet) -> Report {
     }
   }
 
-  prove if is_unchanged { slips.are_on_time(entries, approved, new, shift) }
+  prove if is_unchanged {
+    slips.are_on_time(entries, slips.due_numbers(approved, orders.cuts), new, shift)
+  }
+
   prove if holds.is_empty() and has_passed { is_unchanged } by {
     prove passing.are_same(approved, new)
     prove found_slips.is_empty()

@@ -1,52 +1,76 @@
 // Finds the stretches of the new delivery that play early or late, going by the frame numbers.
 
 import ./continuity { Entry }
+import ./cuts
 import ./frame { Frame }
 import ./frame_number { FrameNumber }
 import ./numbering
+import ./sheet { Cut }
 import ./surplus { Held }
 
 // The approved frames from `first` to `last` come `delay` frames late, or early if it's negative.
-// That's intended if it's just the delay that the lengthened holds before them add up to.
+// That's intended if it's just what the lengthened holds and the cuts before them add up to.
 pub data Slip { first: FrameNumber, last: FrameNumber, delay: Int, is_intended: Bool }
 
-// No pair that's in order plays early or late.
-pub spec fn are_on_time(entries: [Entry], approved: [Frame], new: [Frame], shift: Int) -> Bool {
+// Each pair that's in order plays on the number where its approved frame is due, plus `shift`.
+pub spec fn are_on_time(entries: [Entry], due: [Int], new: [Frame], shift: Int) -> Bool {
   every entry in entries {
     if entry is :matched(pair) and pair.order is :in_order {
-      pair.approved < approved.size
+      pair.approved < due.size
         and pair.new < new.size
-        and new[pair.new].number == approved[pair.approved].number + shift
+        and new[pair.new].number == due[pair.approved] + shift
     }
   }
 }
 
+// Gives the number that the cuts bring each approved frame forward to. A cut with no kept frame
+// before it moves nothing.
+pub fn due_numbers(approved: [Frame], listed: [Cut]) -> List<Int> {
+  first_kept = approved.first_where(frame => not cuts.is_cut(frame.number, listed))
+    else return frame.numbers(approved)
+  cuts.closed_up(approved, listed, first_kept.number)
+}
+
 // Returns what renumbering added to every frame's number. The numbers alone can mislead if the shot
 // has changed its length, so this prefers the reading in which its first match is on time.
-pub fn renumbering(entries: [Entry], approved: [Frame], new: [Frame]) -> Int {
+pub fn renumbering(entries: [Entry], approved: [Frame], new: [Frame], listed: [Cut]) -> Int {
+  due = due_numbers(approved, listed)
+  kept = cuts.kept_positions(approved, listed).map(i => due[i])
   opening = entries.first_where(entry => entry is :matched(pair) and pair.order is :in_order)
   if opening is some(:matched(pair)) {
-    added = new[pair.new].number - approved[pair.approved].number
-    if added == 0 or added == new[0].number - approved[0].number { return added }
+    added = new[pair.new].number - due[pair.approved]
+    if added == 0 or added == new[0].number - kept[0] { return added }
   }
 
-  numbering.shift(frame.numbers(approved), frame.numbers(new))
+  numbering.shift(kept, frame.numbers(new))
 }
 
 // `shift` is what renumbering added to every frame's number, which isn't a slip.
-pub fn find(entries: [Entry], approved: [Frame], new: [Frame], shift: Int) -> List<Slip> {
-  // Only a lengthened hold can excuse a delay, or ask for one.
-  claim if lengthens_no_hold(entries) {
-    result.is_empty() == are_on_time(entries, approved, new, shift)
-      and every slip in result { not slip.is_intended }
+pub fn find(
+  entries: [Entry],
+  approved: [Frame],
+  new: [Frame],
+  listed: [Cut],
+  shift: Int,
+) -> List<Slip> {
+  // Only a lengthened hold or a cut can excuse a delay, or ask for one.
+  claim if lengthens_no_hold(entries) and (listed.is_empty() or not is_rearranged(entries)) {
+    result.all(slip => slip.is_intended)
+      == are_on_time(entries, due_numbers(approved, listed), new, shift)
   }
 
+  claim if lengthens_no_hold(entries) and listed.is_empty() {
+    every slip in result { not slip.is_intended }
+  }
+
+  due = due_numbers(approved, listed)
   lengthened = lengthened_holds(entries, approved.size)
-  var intended = intended_delays(lengthened, approved), stretches = List<Slip>()
+  var intended = intended_delays(lengthened, approved), stretches = List<Slip>(), lag_before = 0
   for entry in entries {
     invariant if lengthens_no_hold(entries) {
-      (every delay in intended { delay == 0 })
-        and every stretch in stretches { stretch.is_intended == (stretch.delay == 0) }
+      (every delay in intended { delay == 0 }) and every stretch in stretches {
+        if listed.is_empty() { stretch.is_intended == (stretch.delay == 0) }
+      }
     }
 
     // If a hold opens with a blemished frame, its first match is that much later.
@@ -54,8 +78,10 @@ pub fn find(entries: [Entry], approved: [Frame], new: [Frame], shift: Int) -> Li
     :matched(pair) = entry else continue
     if pair.order is not :in_order { continue }
 
+    // The delay goes by the approved number, and the lag by where the cuts leave the frame.
     number = approved[pair.approved].number
     delay = new[pair.new].number - number - shift
+    lag = new[pair.new].number - due[pair.approved] - shift
     (delay_before, was_intended) = match stretches.last() {
       some(stretch) => (stretch.delay, stretch.is_intended)
       none => (0, true)
@@ -63,12 +89,13 @@ pub fn find(entries: [Entry], approved: [Frame], new: [Frame], shift: Int) -> Li
 
     // A lengthened run is timed by its first frame, as the others may be matched with any copy. If
     // the run skipped numbers, that can give them a delay that says nothing of the hold.
-    var is_intended = delay == intended[pair.approved]
+    var is_intended = lag == intended[pair.approved]
     if lengthened[pair.approved] is some(held) and pair.approved > held.run.start {
-      if not (delay_before <= delay <= delay_before + delay_from(held, approved)) { continue }
+      if not (lag_before <= lag <= lag_before + delay_from(held, approved)) { continue }
       is_intended = was_intended
     }
 
+    lag_before = lag
     if (delay, is_intended) == (delay_before, was_intended) and not stretches.is_empty() {
       stretches[stretches.size - 1].last = number
     } else {
@@ -76,12 +103,16 @@ pub fn find(entries: [Entry], approved: [Frame], new: [Frame], shift: Int) -> Li
     }
   }
 
-  // Frames that ignore a hold's delay are a slip too, unless a lost or misplaced frame explains it.
-  is_recut = entries.any(entry => {
+  // Frames that ignore an intended delay are a slip too, unless a lost or misplaced frame explains
+  // it.
+  is_explained = is_rearranged(entries)
+  stretches.filter(stretch => stretch.delay != 0 or not (stretch.is_intended or is_explained))
+}
+
+pub fn is_rearranged(entries: [Entry]) -> Bool {
+  entries.any(entry => {
     entry is :dropped(_) or (entry is :matched(pair) and pair.order is not :in_order)
   })
-
-  stretches.filter(stretch => stretch.delay != 0 or not (stretch.is_intended or is_recut))
 }
 
 spec fn lengthens_no_hold(entries: [Entry]) -> Bool {

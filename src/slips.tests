@@ -3,8 +3,8 @@ import ./sheet
 
 fn slips_of(before: Str, after: Str, sheet_text: Str = "", shift: Int = 0) -> Text {
   (approved, new) = (reel.frames(before), reel.frames(after, 1 + shift))
-  entries = continuity.check(approved, new, sheet.parse(sheet_text))
-  find(entries, approved, new, shift)
+  orders = sheet.parse(sheet_text)
+  find(continuity.check(approved, new, orders), approved, new, orders.cuts, shift)
     .map(
       slip => "{slip.first}-{slip.last} by {slip.delay}" + if slip.is_intended { " ok" } else { "" }
     )
@@ -67,4 +67,25 @@ test "a hold's blemished frame doesn't make a plain slip, wherever it is" {
   expect slips_of("abbc", "aBbbc", "2-4") == "2-4 by 1 ok"
   expect slips_of("abbc", "abBbc", "2-4") == "3-4 by 1 ok"
   expect slips_of("abbc", "abbBc", "2-4") == "4-4 by 1 ok"
+}
+
+test "a cut is meant to bring what follows forward by its length, with or without files" {
+  expect slips_of("abcdef", "adf", "cut 2-3\ncut 5-5", each(0, 1000))
+    == "4-4 by -2 ok, 6-6 by -3 ok"
+  expect slips_of("a_b_c", "a_c", "cut 3-4") == "5-5 by -2 ok"
+  expect slips_of("a__b", "ab", "cut 2-3") == "4-4 by -2 ok"
+}
+
+test "any other timing after a cut is a plain slip, even none" {
+  expect slips_of("abcd", "a_d", "cut 2-3") == "4-4 by -1"
+  expect slips_of(each("abcd", "a__d"), "a__d", "cut 2-3") == "4-4 by 0"
+}
+
+test "a cut with no kept frame before it moves nothing" {
+  expect slips_of("abcd", "__cd", each("cut 1-2", "cut 0-1\ncut 2-2")) == ""
+}
+
+test "cuts add up with the delays of holds" {
+  expect slips_of("abcde", "abbbce", "2-4\ncut 4-4") == "3-3 by 2 ok, 5-5 by 1 ok"
+  expect slips_of("abcde", "acddde", "cut 2-2\n4-6") == "3-4 by -1 ok, 5-5 by 1 ok"
 }
