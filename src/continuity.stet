@@ -14,7 +14,17 @@ import ./sheet { Hold, Sheet }
 import ./surplus { Surplus }
 import ./hold_length
 
-pub data Pair { approved: Size, new: Size, likeness: Likeness, order: Order }
+// What the sheet makes of a matched pair.
+pub type Ruling =
+  | uncut  // The approved frame is cut, and still plays.
+
+pub data Pair {
+  approved: Size,
+  new: Size,
+  likeness: Likeness,
+  order: Order,
+  ruling: Ruling? = none,
+}
 
 // `screen_time` says how long the drawing stays, if it's part of a hold.
 pub data Unmatched { new: Size, reason: Surplus, screen_time: hold_length.ScreenTime }
@@ -37,6 +47,11 @@ pub fn Entry.new_position(self) -> Size? {
   }
 }
 
+// Returns the pair, if the entry is of a cut frame that still plays.
+pub fn Entry.uncut(self) -> Pair? {
+  if self is :matched(pair) and pair.ruling is some(:uncut) { pair } else { none }
+}
+
 // If the entry is of a `held` or a `mistimed` frame, returns the position of its hold's drawing.
 pub fn Entry.held_drawing(self) -> Size? {
   :unmatched(frame) = self else return none
@@ -57,7 +72,8 @@ pub fn Entry.intended_hold(self) -> surplus.Held? {
 
 pub fn Entry.is_fault(self) -> Bool {
   match self {
-    :matched(pair) => pair.likeness is not :identical or pair.order is not :in_order
+    :matched(pair) =>
+      pair.likeness is not :identical or pair.order is not :in_order or pair.ruling is not none
     :dropped(_) => true
     :cut(_) => false
     :unmatched(frame) =>

@@ -1,9 +1,12 @@
 // Makes the sheet's cuts in the approved delivery. A frame that no cut covers is kept.
 
+import ./evidence { Evidence }
 import ./frame { Frame }
 import ./frame_number { FrameNumber }
+import ./likeness
 import ./matching { Matching }
 import ./pairing { Pairing }
+import ./passing
 import ./sheet { Cut, Sheet }
 import ./surplus
 
@@ -29,8 +32,10 @@ pub fn closed_up(frames: [Frame], cuts: [Cut], origin: FrameNumber) -> List<Int>
 }
 
 // Matches the new frames with the kept ones, so the sheet says which of several equal frames went.
+// The cut frames only join in if that leaves a new frame that may be one of them.
 pub fn matching(frames: Pairing, orders: Sheet) -> Matching {
-  if orders.cuts.is_empty() {
+  // An unchanged delivery has made no cut, even if a hold could have put the same frames back.
+  if orders.cuts.is_empty() or is_unchanged(frames.approved, frames.new) {
     return Matching.of(frames, surplus.hold_ends(frames, orders.holds))
   }
 
@@ -39,5 +44,36 @@ pub fn matching(frames: Pairing, orders: Sheet) -> Matching {
   kept = Pairing.of(kept_frames, frames.new)
   numbers = closed_up(kept_frames, orders.cuts, kept_frames.first()?.number else 0)
   matches = Matching.numbered(kept, numbers, surplus.hold_ends(kept, orders.holds))
-  matches.widened(positions, frames.approved.size)
+  facts = Evidence.of(kept, orders.holds, matches)
+
+  cut = Set.of(List.filled_by(frames.approved.size, i => Size(i))).difference(Set.of(positions))
+  for j in 0..frames.new.size {
+    is_explained = expected_frame(facts, j) is some(k) and frames.fits(positions[k], j)
+    if not is_explained and cut.any(i => frames.fits(i, j)) {
+      return Matching.of(frames.with_cuts(cut), surplus.hold_ends(frames, orders.holds))
+    }
+  }
+
+  facts.matches.widened(positions, frames.approved.size)
+}
+
+fn is_unchanged(approved: [Frame], new: [Frame]) -> Bool {
+  claim result == passing.are_same(approved, new)
+
+  if approved.size != new.size { return false }
+  for i, frame in approved {
+    if likeness.of_frames(frame, new[i]) is not :identical { return false }
+  }
+
+  true
+}
+
+// Returns the frame in whose place new frame j plays, or the drawing that it holds as intended.
+fn expected_frame(facts: Evidence, j: Size) -> Size? {
+  if facts.matches.of_new[j] is some(m) {
+    return if m.order is :in_order { m.approved } else { none }
+  }
+
+  some(:held(held)) = facts.reasons[j] else return none
+  if facts.screen_times[j].timing(held.hold) is :as_listed { held.drawing } else { none }
 }

@@ -71,3 +71,62 @@ test "with its cuts made, a shot passes on just one timing" (seed: u16) {
   expect report_of(approved + "cd", new + "cd", lines, first_number).has_passed
   expect not report_of(approved + "cd", new + "c_d", lines, first_number).has_passed
 }
+
+test "a cut frame that still plays is uncut, even in a new render" {
+  expect rows("abc", "abc", "cut 2-2")[1] == "2 2 uncut, identical"
+  expect rows("abc", "aBc", "cut 2-2")[1] == "2 2 uncut, alike: pixels differ at x 2-3 y 0-1"
+  expect rows("a12c", "a1c", "cut 2-2")[1..3] == ["2 2 uncut, identical", "3 - dropped"]
+}
+
+test "in a cycle, the cut that was ignored is told from the one that was made" {
+  expect rows("abababcd", "abababd", "cut 1-2\ncut 7-7") == [
+    "1-2 1-2 uncut, identical",
+    "3-6 3-6 identical",
+    "7 - cut: as the sheet intends",
+    "8 7 identical",
+  ]
+  expect rows("abababcd", "ababcd", "cut 1-2\ncut 7-7") == [
+    "1-2 - cut: as the sheet intends",
+    "3-6 1-4 identical",
+    "7 5 uncut, identical",
+    "8 6 identical",
+  ]
+}
+
+test "a cut frame isn't taken for an equal one that was dropped elsewhere" {
+  expect rows("abcdbe", "abcde", "cut 2-2")[1..4]
+    == ["2 2 uncut, identical", "3-4 3-4 identical", "5 - dropped"]
+}
+
+test "a cut frame out of its place is never matched" {
+  found = rows("abcde", each("acbde", "acdeb", "adcbe", "acbe"), "cut 2-2")
+  expect found.has("2 - cut: as the sheet intends")
+  expect found.any(row => row.ends_with("repeated: shows approved 2 again"))
+}
+
+test "an unchanged delivery has just its uncut frames against it, even if it's renumbered" {
+  (first, shot) = (each(1..5), each("abcde", "aaaaa", "ababa"))
+  text = report_of(shot, shot, "cut {first}-{first + 1}", each(0, 1, 1001)).text
+  expect text.lines().last() == "FAIL: 2 uncut, 5 identical"
+}
+
+test "a new render of a cycle or of slow motion has no uncut frame if its cut is made" {
+  shot = each("ababab", "b13579")
+  new = reel.rendered_again(shot[..2] + shot[4..])
+  expect Report.of(reel.frames(shot), new, sheet.parse("cut 3-4")).text.lines().last()
+    == "FAIL: 4 alike, 2 cut"
+}
+
+test "a cut frame is only ever matched in order, with a copy or a lookalike" (
+  before: reel.Pictures,
+  after: reel.Pictures,
+) {
+  (approved, new) = (reel.frames_of(before), reel.frames_of(after))
+  orders = sheet.parse("cut 2-3\ncut 6-6")
+  for j, found in matching(Pairing.of(approved, new), orders).of_new {
+    if found is some(m) and approved[m.approved].number is 2 | 3 | 6 {
+      expect m.order is :in_order
+      expect likeness.of_frames(approved[m.approved], new[j]) is not :different
+    }
+  }
+}

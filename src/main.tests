@@ -536,3 +536,24 @@ test "a cut that leaves its numbers empty is a slip" with scenarios {
       """,
   })
 }
+
+test "a cut that's made in the wrong place fails" with scenarios {
+  expect_comparison("(( 22 << FF PP ZZ", "(( 22 << ZZ", "cut 3-4\n", CommandResult {
+    exit_code: 1,
+    stdout: """
+      APPROVED  NEW  RESULT
+      1-2       1-2  identical
+      3         3    uncut, identical
+      4         -    cut: as the sheet intends
+      5         -    dropped
+      6         4    identical
+
+      slip: 2 frames early at approved 6
+
+      approved frames: 6 (4 matched, 2 unmatched)
+      new frames: 4 (4 matched, 0 unmatched)
+      FAIL: 1 dropped, 1 uncut, 1 cut, 4 identical, 1 slip
+
+      """,
+  })
+}

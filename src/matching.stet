@@ -63,7 +63,9 @@ pub spec fn Matching.places(self) -> [Size] { @of_approved.map(found => found el
 // `hold_ends` has the approved positions before which the sheet asks for more frames.
 pub fn Matching.of(frames: Pairing, hold_ends: Set<Size>) -> Matching {
   claim result.is_of(frames)
-  claim if passing.are_same(frames.approved, frames.new) { result.is_diagonal() }
+  claim if passing.are_same(frames.approved, frames.new) and frames.cut.is_empty() {
+    result.is_diagonal()
+  }
 
   Matching.numbered(frames, frame.numbers(frames.approved), hold_ends)
 }
@@ -72,7 +74,9 @@ pub fn Matching.of(frames: Pairing, hold_ends: Set<Size>) -> Matching {
 pub fn Matching.numbered(frames: Pairing, approved: [Int], hold_ends: Set<Size>) -> Matching {
   require approved.size == frames.approved.size
   claim result.is_of(frames)
-  claim if passing.are_same(frames.approved, frames.new) { result.is_diagonal() }
+  claim if passing.are_same(frames.approved, frames.new) and frames.cut.is_empty() {
+    result.is_diagonal()
+  }
 
   new = frame.numbers(frames.new)
   shift = if frames.is_retimed() { new[0] - approved[0] } else { numbering.shift(approved, new) }
@@ -111,6 +115,7 @@ fn Matching.link(edit self, i: Size, j: Size, order: Order) {
 fn Matching.link_in_place(edit self, frames: Pairing, places: [Place]) {
   proved require alignment.never_cross(places), every found in @of_new { found is none }
   spec is_unchanged = passing.are_same(frames.approved, frames.new)
+    and frames.cut.is_empty()
     and alignment.is_diagonal(places)
     and places.size == frames.new.size
     and (old self).is_of(frames)
@@ -145,7 +150,9 @@ fn Matching.link_distant_swaps(edit self, frames: Pairing, places: [Place]) {
   for at, (i, j) in misplaced {
     if @of_new[j] is not none { continue }
     for (other_i, other_j) in misplaced[at + 1..] {
-      if @of_new[other_j] is none and frames.fits(other_i, j) and frames.fits(i, other_j) {
+      if @of_new[other_j] is none
+          and frames.fits_elsewhere(other_i, j)
+          and frames.fits_elsewhere(i, other_j) {
         @link(other_i, j, :swapped)
         @link(i, other_j, :swapped)
         break
@@ -164,7 +171,7 @@ fn Matching.link_moved(edit self, frames: Pairing) {
     if @of_new[j] is not none or frames.is_stranger(j) { continue }
     if neighbors.any(neighbor => neighbor.is_repeated_by(frames, j)) { continue }
     i = pairing.nearest(@of_approved.size, expected, i => {
-      @of_approved[i] is none and frames.fits(i, j)
+      @of_approved[i] is none and frames.fits_elsewhere(i, j)
     }) else continue
 
     @link(i, j, :moved)

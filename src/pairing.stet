@@ -13,6 +13,8 @@ pub type Pairing {
   pub readonly new: [Frame],
   best: List<Likeness>,  // This has an item for each new frame.
   turns: Turns?,
+  // These are the positions of the approved frames that are cut.
+  pub readonly cut: Set<Size> = Set(),
 }
   claim @best.size == @new.size
   claim @turns is none or @new.size > @approved.size
@@ -23,7 +25,7 @@ pub spec fn has_copy(frames: [Frame], frame: Frame) -> Bool {
 }
 
 pub fn Pairing.of(approved: [Frame], new: [Frame]) -> Pairing {
-  claim identical(result.approved, approved), identical(result.new, new)
+  claim identical(result.approved, approved), identical(result.new, new), result.cut.is_empty()
 
   checksums = Set.of(approved.filter_map(frame => frame.checksum()))
   best = List.filled_by(new.size, j => {
@@ -34,6 +36,12 @@ pub fn Pairing.of(approved: [Frame], new: [Frame]) -> Pairing {
   })
 
   Pairing { approved, new, best, turns: Turns.of(approved, new) }
+}
+
+pub fn Pairing.with_cuts(self, take cut: Set<Size>) -> Pairing {
+  claim identical(result.approved, @approved), identical(result.new, @new)
+
+  Pairing { ..self, cut }
 }
 
 // Whether the new delivery only lengthens drawings, so that the two first frames belong together.
@@ -59,20 +67,34 @@ pub fn Pairing.fits(self, i: Size, j: Size) -> Bool {
   }
 }
 
+// Whether the two frames may be matched out of order. A cut frame only matches in its place.
+pub fn Pairing.fits_elsewhere(self, i: Size, j: Size) -> Bool { @fits(i, j) and not @cut.has(i) }
+
 // Two frames that can't be a match cost as much as two gaps, but don't have to open them.
 pub const mismatch_cost = 2 * alignment.gap_cost
 
 // This is dearer than a gap, so that a frame that fits is worth stepping aside for.
 const corrupted_cost = alignment.gap_cost + alignment.opening_cost + 20
 
+// A match with a cut frame costs this much more, as if leaving it out were free. So among equal
+// frames, the cut ones go.
+const uncut_cost = alignment.gap_cost
+
 // Returns less than `mismatch_cost` if the frames can be matched where they stand. Besides a frame
-// that fits, that's a stranger, as the corrupted version of the frame in whose place it is.
+// that fits, that's a stranger, as the corrupted version of the frame in whose place it is. A cut
+// frame has no corrupted version.
 pub fn Pairing.cost(self, i: Size, j: Size) -> alignment.Cost {
   claim if max(i, j) < @approved.size == @new.size
-      and likeness.have_same_checksum(@approved[i], @new[j]) {
+      and likeness.have_same_checksum(@approved[i], @new[j])
+      and @cut.is_empty() {
     result == 0
   }
 
+  if @cut.is_empty() or not @cut.has(i) { return @picture_cost(i, j) }
+  uncut_cost + if @fits(i, j) { @picture_cost(i, j) } else { mismatch_cost }
+}
+
+fn Pairing.picture_cost(self, i: Size, j: Size) -> alignment.Cost {
   unreadable_cost = corrupted_cost + likeness.distance_limit
   :readable(approved) = @approved[i].content else return unreadable_cost
   :readable(new) = @new[j].content else return unreadable_cost

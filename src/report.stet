@@ -80,7 +80,7 @@ pub fn Report.of(approved: [Frame], new: [Frame], orders: Sheet) -> Report {
   }
 
   prove if is_unchanged {
-    slips.are_on_time(entries, slips.due_numbers(approved, orders.cuts), new, shift)
+    slips.are_on_time(entries, slips.due_numbers(entries, approved, orders.cuts), new, shift)
   }
 
   prove if holds.is_empty() and has_passed { is_unchanged } by {

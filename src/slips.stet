@@ -23,26 +23,34 @@ pub spec fn are_on_time(entries: [Entry], due: [Int], new: [Frame], shift: Int) 
   }
 }
 
-// Gives the number that the cuts bring each approved frame forward to. A cut with no kept frame
-// before it moves nothing.
-pub fn due_numbers(approved: [Frame], listed: [Cut]) -> List<Int> {
+// Gives the number that the cuts bring each approved frame forward to. A cut moves nothing if it
+// has an `uncut` frame, or no kept frame before it.
+pub fn due_numbers(entries: [Entry], approved: [Frame], listed: [Cut]) -> List<Int> {
   first_kept = approved.first_where(frame => not cuts.is_cut(frame.number, listed))
     else return frame.numbers(approved)
-  cuts.closed_up(approved, listed, first_kept.number)
+  uncut = entries.filter_map(entry => entry.uncut()).map(pair => approved[pair.approved].number)
+  made = listed.filter(cut => not uncut.any(number => cut.covers(number)))
+  cuts.closed_up(approved, made, first_kept.number)
 }
 
-// Returns what renumbering added to every frame's number. The numbers alone can mislead if the shot
-// has changed its length, so this prefers the reading in which its first match is on time.
+// Returns what renumbering added to every frame's number, going by the kept frames. The numbers
+// alone can mislead if the shot has changed its length, so this prefers the reading in which its
+// first match is on time.
 pub fn renumbering(entries: [Entry], approved: [Frame], new: [Frame], listed: [Cut]) -> Int {
-  due = due_numbers(approved, listed)
+  due = due_numbers(entries, approved, listed)
   kept = cuts.kept_positions(approved, listed).map(i => due[i])
-  opening = entries.first_where(entry => entry is :matched(pair) and pair.order is :in_order)
+  uncut = Set.of(entries.filter_map(entry => entry.uncut()).map(pair => Int(new[pair.new].number)))
+  delivered = frame.numbers(new).filter(number => not uncut.has(number))
+  opening = entries.first_where(entry => {
+    entry is :matched(pair) and pair.order is :in_order and entry.uncut() is none
+  })
+
   if opening is some(:matched(pair)) {
     added = new[pair.new].number - due[pair.approved]
-    if added == 0 or added == new[0].number - kept[0] { return added }
+    if added == 0 or added == delivered[0] - kept[0] { return added }
   }
 
-  numbering.shift(kept, frame.numbers(new))
+  numbering.shift(kept, delivered)
 }
 
 // `shift` is what renumbering added to every frame's number, which isn't a slip.
@@ -56,14 +64,14 @@ pub fn find(
   // Only a lengthened hold or a cut can excuse a delay, or ask for one.
   claim if lengthens_no_hold(entries) and (listed.is_empty() or not is_rearranged(entries)) {
     result.all(slip => slip.is_intended)
-      == are_on_time(entries, due_numbers(approved, listed), new, shift)
+      == are_on_time(entries, due_numbers(entries, approved, listed), new, shift)
   }
 
   claim if lengthens_no_hold(entries) and listed.is_empty() {
     every slip in result { not slip.is_intended }
   }
 
-  due = due_numbers(approved, listed)
+  due = due_numbers(entries, approved, listed)
   lengthened = lengthened_holds(entries, approved.size)
   var intended = intended_delays(lengthened, approved), stretches = List<Slip>(), lag_before = 0
   for entry in entries {

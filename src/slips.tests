@@ -89,3 +89,8 @@ test "cuts add up with the delays of holds" {
   expect slips_of("abcde", "abbbce", "2-4\ncut 4-4") == "3-3 by 2 ok, 5-5 by 1 ok"
   expect slips_of("abcde", "acddde", "cut 2-2\n4-6") == "3-4 by -1 ok, 5-5 by 1 ok"
 }
+
+test "a cut with an uncut frame is meant to move nothing" {
+  expect slips_of("abcdef", "abcdf", "cut 2-3\ncut 5-5") == "6-6 by -1 ok"
+  expect slips_of("abcde", "acde", "cut 2-3") == "3-5 by -1"
+}

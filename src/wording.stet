@@ -16,6 +16,7 @@ pub type Finding =
   | corrupted
   | extra
   | mistimed
+  | uncut
   | alike
   | held
   | cut
@@ -61,6 +62,7 @@ fn pair_findings(pair: Pair) -> List<Finding> {
     :different => :corrupted
   }
 
+  if pair.ruling is some(:uncut) { return [:uncut, look] }
   match pair.order {
     :in_order => [look]
     :swapped => [:swapped, look]
