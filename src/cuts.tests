@@ -130,3 +130,26 @@ test "a cut frame is only ever matched in order, with a copy or a lookalike" (
     }
   }
 }
+
+test "a hold's added frames aren't uncut, though the cut took copies of its drawing" {
+  expect report_of(each("abcde", "abbce", "abcbe"), "abbbe", "2-4\ncut 3-4").text.lines().last()
+    == "PASS: 2 held, 2 cut, 3 identical"
+}
+
+test "an unchanged delivery has made no cut, whatever a hold would put back" {
+  expect rows("abbbe", "abbbe", "2-4\ncut 3-4")[1] == "3-4 3-4 uncut, identical"
+}
+
+test "a cut that shortens a hold, and is only partly made, is uncut and not mistimed" {
+  expect rows("abbbbc", "abbbc", "2-3\ncut 4-5")[1..3]
+    == ["4 4 uncut, identical", "5 - cut: as the sheet intends"]
+}
+
+test "a hold has all of a run that a cut joins to its own" {
+  length = each(3..6)
+  expect report_of("abcbd", "a{"b".repeat(length)}d", "2-5\ncut 3-3").has_passed == (length == 4)
+}
+
+test "a hold keeps its approved numbers, and doesn't cover what a cut brings forward" {
+  expect rows("abcde", "abbbee", "2-4\ncut 3-4").last() == "- 6 repeated: shows approved 5 again"
+}

@@ -557,3 +557,29 @@ test "a cut that's made in the wrong place fails" with scenarios {
       """,
   })
 }
+
+test "a hold takes the place of the frames that are cut after it" with scenarios {
+  expect_comparison(
+    "(( 22 << FF PP ZZ dd",
+    "(( 22 22 22 PP dd",
+    "2-4\ncut 3-4\ncut 6-6  # the blink\n",
+    CommandResult {
+      stdout: """
+        APPROVED  NEW  RESULT
+        1-2       1-2  identical
+        -         3-4  held: hold 2-4, as the sheet intends
+        3-4       -    cut: as the sheet intends
+        5         5    identical
+        6         -    cut: as the sheet intends
+        7         6    identical
+
+        slip: 1 frame early at approved 7, as the sheet intends
+
+        approved frames: 7 (4 matched, 3 unmatched)
+        new frames: 6 (4 matched, 2 unmatched)
+        PASS: 2 held, 3 cut, 4 identical
+
+        """,
+    },
+  )
+}

@@ -102,6 +102,16 @@ pub fn Matching.widened(self, positions: [Size], count: Size) -> Matching {
   Matching { of_new, of_approved }
 }
 
+// Keeps the matches of just the approved frames at `positions`, as if there were no others.
+pub fn Matching.narrowed(self, positions: [Size]) -> Matching {
+  var of_new: List<Match?> = List.filled(@of_new.size, none)
+  for k, i in positions {
+    if @of_approved[i] is some(j) { of_new[j] = @of_new[j].map(m => Match { ..m, approved: k }) }
+  }
+
+  Matching { of_new, of_approved: positions.map(i => @of_approved[i]) }
+}
+
 fn Matching.link(edit self, i: Size, j: Size, order: Order) {
   require @of_approved[i] is none, @of_new[j] is none
   proved require every k, found in @of_new {

@@ -6,7 +6,7 @@ import ./frame { Frame }
 import ./frame_number { FrameNumber }
 import ./numbering
 import ./sheet { Cut }
-import ./surplus { Held }
+import ./surplus { Held, Span }
 
 // The approved frames from `first` to `last` come `delay` frames late, or early if it's negative.
 // That's intended if it's just what the lengthened holds and the cuts before them add up to.
@@ -72,8 +72,8 @@ pub fn find(
   }
 
   due = due_numbers(entries, approved, listed)
-  lengthened = lengthened_holds(entries, approved.size)
-  var intended = intended_delays(lengthened, approved), stretches = List<Slip>(), lag_before = 0
+  lengthened = lengthened_runs(entries, approved, listed)
+  var intended = intended_delays(lengthened), stretches = List<Slip>(), lag_before = 0
   for entry in entries {
     invariant if lengthens_no_hold(entries) {
       (every delay in intended { delay == 0 }) and every stretch in stretches {
@@ -98,8 +98,8 @@ pub fn find(
     // A lengthened run is timed by its first frame, as the others may be matched with any copy. If
     // the run skipped numbers, that can give them a delay that says nothing of the hold.
     var is_intended = lag == intended[pair.approved]
-    if lengthened[pair.approved] is some(held) and pair.approved > held.run.start {
-      if not (lag_before <= lag <= lag_before + delay_from(held, approved)) { continue }
+    if lengthened[pair.approved] is some(hold) and pair.approved > hold.run.start {
+      if not (lag_before <= lag <= lag_before + hold.delay) { continue }
       is_intended = was_intended
     }
 
@@ -127,45 +127,51 @@ spec fn lengthens_no_hold(entries: [Entry]) -> Bool {
   every entry in entries { entry.intended_hold() is none }
 }
 
-// For each approved frame, gives the hold that lengthens its run as the sheet asks.
-fn lengthened_holds(entries: [Entry], approved_count: Size) -> List<Held?> {
+// A run of approved frames that a hold lengthens as the sheet asks, so delaying what follows.
+data Lengthened { run: Span, delay: Int }
+
+// For each approved frame, gives the lengthened run that it's in.
+fn lengthened_runs(entries: [Entry], approved: [Frame], listed: [Cut]) -> List<Lengthened?> {
   claim if lengthens_no_hold(entries) {
-    every held in result { held is none }
+    every found in result { found is none }
   }
 
-  var found: List<Held?> = List.filled(approved_count, none)
+  var found: List<Lengthened?> = List.filled(approved.size, none)
   for entry in entries {
     held = entry.intended_hold() else continue
     if found[held.run.start] is not none { continue }
-    for i in held.run.start..held.run.end { found[i] = held }
+    lengthened = Lengthened { run: held.run, delay: delay_from(held, approved, listed) }
+    for i in held.run.start..held.run.end { found[i] = lengthened }
   }
 
   found
 }
 
-// For each approved frame, adds up the delays from the lengthened holds that end before it.
-fn intended_delays(lengthened: [Held?], approved: [Frame]) -> List<Int> {
-  claim if every held in lengthened { held is none } {
+// For each approved frame, adds up the delays from the lengthened runs that end before it.
+fn intended_delays(lengthened: [Lengthened?]) -> List<Int> {
+  claim if every found in lengthened { found is none } {
     every delay in result { delay == 0 }
   }
 
   var delays = List<Int>(), total = 0
   for i, found in lengthened {
     delays.push(total)
-    if found is some(held) and held.run.end == i + 1 { total += delay_from(held, approved) }
+    if found is some(hold) and hold.run.end == i + 1 { total += hold.delay }
   }
 
   delays
 }
 
 // A drawing stays on screen through numbers that the approved delivery skips. So a hold only delays
-// what follows by the numbers that its run didn't have yet.
-fn delay_from(held: Held, approved: [Frame]) -> Int {
-  next = if approved.get(held.run.end) is some(frame) {
+// what follows by the numbers that its run didn't have yet, once the cuts are made.
+fn delay_from(held: Held, approved: [Frame], listed: [Cut]) -> Int {
+  first = approved[held.run.start].number
+  next_kept = approved[held.run.end..].first_where(frame => not cuts.is_cut(frame.number, listed))
+  next: Int = if next_kept is some(frame) {
     frame.number
   } else {
     approved[held.run.end - 1].number + 1
   }
 
-  max(held.hold.length() - (next - approved[held.run.start].number), 0)
+  max(held.hold.length() - (next - first - cuts.length_between(listed, first, next)), 0)
 }

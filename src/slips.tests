@@ -94,3 +94,10 @@ test "a cut with an uncut frame is meant to move nothing" {
   expect slips_of("abcdef", "abcdf", "cut 2-3\ncut 5-5") == "6-6 by -1 ok"
   expect slips_of("abcde", "acde", "cut 2-3") == "3-5 by -1"
 }
+
+test "a hold's delay is measured with the cuts made" {
+  expect slips_of(each("abcde", "ab__e", "abb_e"), "abbbe", "2-4\ncut 3-4") == ""
+  expect slips_of("ab_c_d", "abbbd", "2-4\ncut 4-4") == "6-6 by -1 ok"
+  expect slips_of("abcbd", "abbbd", "2-4\ncut 3-3") == "4-4 by -1 ok"
+  expect slips_of("abcde", "abbbcde", "2-4\ncut 3-4") == "3-5 by 2 ok"
+}
