@@ -52,11 +52,11 @@ pub fn Entry.uncut(self) -> Pair? {
   if self is :matched(pair) and pair.ruling is some(:uncut) { pair } else { none }
 }
 
-// If the entry is of a `held` or a `mistimed` frame, returns the position of its hold's drawing.
-pub fn Entry.held_drawing(self) -> Size? {
+// Returns the hold, if the entry is of a `held` or a `mistimed` frame.
+pub fn Entry.lengthened_hold(self) -> Hold? {
   :unmatched(frame) = self else return none
   :held(held) = frame.reason else return none
-  if frame.screen_time.timing(held.hold) is :cut_off { none } else { held.drawing }
+  if frame.screen_time.timing(held.hold) is :cut_off { none } else { held.hold }
 }
 
 // Whether this frame lengthens a hold to just what the sheet asks for. It may still be blemished.

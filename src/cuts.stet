@@ -21,6 +21,10 @@ pub fn kept_positions(approved: [Frame], cuts: [Cut]) -> List<Size> {
   positions
 }
 
+pub fn kept_frames(approved: [Frame], cuts: [Cut]) -> List<Frame> {
+  approved.filter(frame => not is_cut(frame.number, cuts))
+}
+
 // Adds up the lengths of the cuts that lie wholly between two numbers.
 pub fn length_between(cuts: [Cut], before: Int, after: Int) -> Int {
   cuts.sum(cut => if before < cut.first and cut.last < after { cut.length() } else { 0 })
@@ -40,9 +44,9 @@ pub fn matching(frames: Pairing, orders: Sheet) -> Matching {
   }
 
   positions = kept_positions(frames.approved, orders.cuts)
-  kept_frames = positions.map(i => frames.approved[i])
-  kept = Pairing.of(kept_frames, frames.new)
-  numbers = closed_up(kept_frames, orders.cuts, kept_frames.first()?.number else 0)
+  shot = kept_frames(frames.approved, orders.cuts)
+  kept = Pairing.of(shot, frames.new)
+  numbers = closed_up(shot, orders.cuts, shot.first()?.number else 0)
   matches = Matching.numbered(kept, numbers, surplus.hold_ends(kept, orders.holds))
   facts = Evidence.of(kept, orders.holds, matches)
 

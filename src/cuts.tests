@@ -153,3 +153,8 @@ test "a hold has all of a run that a cut joins to its own" {
 test "a hold keeps its approved numbers, and doesn't cover what a cut brings forward" {
   expect rows("abcde", "abbbee", "2-4\ncut 3-4").last() == "- 6 repeated: shows approved 5 again"
 }
+
+test "holds that a cut joins are missing by the length that they ask for" {
+  expect report_of("bbcbb", "bbbb", "1-2\ncut 3-3\n4-6").text
+    .contains("missing hold: 1-6 wasn't lengthened from 4 frames to 5\n")
+}

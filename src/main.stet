@@ -63,10 +63,13 @@ fn read_sheet(file: cli.File) -> Sheet {
 
 // `numbers` has the approved delivery's, and there's at least one.
 fn warn_of_unused_lines(orders: Sheet, numbers: [FrameNumber]) {
+  kept = numbers.filter(number => not cuts.is_cut(number, orders.cuts))
   for hold in orders.holds {
-    if not numbers.any(number => hold.covers(number)) {
-      say("hold {hold} has no frame in the approved delivery")
-    }
+    if kept.any(number => hold.covers(number)) { continue }
+    is_all_cut = numbers.any(number => hold.covers(number))
+    say(
+      "hold {hold} has no frame {if is_all_cut { "that isn't cut" } else { "in the approved delivery" }}"
+    )
   }
 
   // A cut of numbers without files still moves what follows it.

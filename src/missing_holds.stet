@@ -1,41 +1,57 @@
 // Finds the holds that the sheet asks for, and that neither delivery has.
 
 import ./continuity { Entry }
+import ./cuts
 import ./frame { Frame, numbers_rise }
 import ./likeness
 import ./passing
-import ./sheet { Hold }
+import ./sheet { Cut, Hold, Sheet }
 import ./surplus
 
 // `hold` spans all of the sheet's holds that start in one run of exact copies.
-pub data MissingHold { hold: Hold, approved_length: Int }
+pub data MissingHold { hold: Hold, approved_length: Int, listed_length: Int }
 
 // A `held` or a `mistimed` frame goes to a hold on the run that begins at `start`.
 pub spec fn is_lengthened(start: Int, entries: [Entry], approved: [Frame]) -> Bool {
   any entry in entries {
-    entry.held_drawing() is some(i) and passing.turn_start(approved, i) == start
+    entry.lengthened_hold() is some(hold) and passing.is_on_turn(hold, start, approved)
   }
 }
 
-// The result is in frame order.
-pub fn find(entries: [Entry], approved: [Frame], holds: [Hold]) -> List<MissingHold> {
-  proved require numbers_rise(approved)
-  claim result.is_empty() == every start in 0..approved.size {
-    if passing.is_short(start, approved, holds) { is_lengthened(start, entries, approved) }
+// `kept` is the approved delivery with the cuts made. The result is in frame order.
+pub fn find(entries: [Entry], kept: [Frame], orders: Sheet) -> List<MissingHold> {
+  proved require numbers_rise(kept)
+  claim result.is_empty() == every start in 0..kept.size {
+    if passing.is_short(start, kept, orders) { is_lengthened(start, entries, kept) }
   }
 
-  starts = run_starts(approved)
-  lengthened = Set.of(entries.filter_map(entry => entry.held_drawing()).map(i => starts[i]))
-  lengths = still_lengths(approved)
+  starts = run_starts(kept)
+  lengthened =
+    Set.of(entries.filter_map(entry => run_of(try entry.lengthened_hold(), kept, starts)))
+  lengths = still_lengths(kept, orders.cuts)
   var missing = List<MissingHold>()
-  for start, listed in holds_by_run(approved, holds, starts) {
+  for start, listed in holds_by_run(kept, orders.holds, starts) {
     hold = listed else continue
-    if lengths[start] < hold.length() and not lengthened.has(start) {
-      missing.push(MissingHold { hold, approved_length: lengths[start] })
+    listed_length = joined_length(hold, orders)
+    if lengths[start] < listed_length and not lengthened.has(start) {
+      missing.push(MissingHold { hold, approved_length: lengths[start], listed_length })
     }
   }
 
   missing
+}
+
+// A cut can join the runs of two holds, and then neither asks for its numbers. One that starts
+// inside a hold leaves that hold's length as listed.
+fn joined_length(joined: Hold, orders: Sheet) -> Int {
+  claim result == passing.asked_length(joined.first, joined.last, orders)
+
+  joined.length() - orders.cuts.sum(cut => {
+    is_between_holds = joined.first < cut.first
+      and cut.last < joined.last
+      and not orders.holds.any(hold => joined.first <= hold.first and hold.covers(cut.first))
+    if is_between_holds { cut.length() } else { 0 }
+  })
 }
 
 spec fn are_run_starts(starts: [Size], frames: [Frame]) -> Bool {
@@ -58,15 +74,16 @@ fn run_starts(frames: [Frame]) -> List<Size> {
 
 // For each frame, counts the numbers from its own until the picture visibly moves. Lookalikes
 // count, since a hold may have been approved with grain.
-fn still_lengths(frames: [Frame]) -> List<Int> {
+fn still_lengths(frames: [Frame], listed: [Cut]) -> List<Int> {
   claim result.size == frames.size
-  claim every at, length in result { length == passing.still_length(frames, at) }
+  claim every at, length in result { length == passing.still_length(frames, at, listed) }
 
   var lengths = List.filled(frames.size, 1)
   for at in reverse 1..frames.size {
     has_moved = likeness.of_frames(frames[at - 1], frames[at]) is :different
     rest = if has_moved { 0 } else { lengths[at] }
-    lengths[at - 1] = frames[at].number - frames[at - 1].number + rest
+    (number, next) = (frames[at - 1].number, frames[at].number)
+    lengths[at - 1] = next - number - cuts.length_between(listed, number, next) + rest
   }
 
   lengths
@@ -96,16 +113,22 @@ fn holds_by_run(approved: [Frame], holds: [Hold], starts: [Size]) -> List<Hold?>
   for done, hold in holds {
     invariant every start, joined in found { joins_holds(joined, start, approved, holds[..done]) }
 
-    i = surplus.drawing_of(hold, approved)
-    drawing = approved.get(i) else continue
-    if not hold.covers(drawing.number) { continue }
-
-    other = found[starts[i]] else hold
-    found[starts[i]] = Hold {
-      first: min(hold.first, other.first),
-      last: max(hold.last, other.last),
-    }
+    start = run_of(hold, approved, starts) else continue
+    other = found[start] else hold
+    found[start] = Hold { first: min(hold.first, other.first), last: max(hold.last, other.last) }
   }
 
   found
+}
+
+// Returns where the run that the hold starts in begins, unless the hold covers no frame.
+fn run_of(hold: Hold, approved: [Frame], starts: [Size]) -> Size? {
+  proved require numbers_rise(approved), are_run_starts(starts, approved)
+  claim every start: Int {
+    (result is some(at) and at == start) == passing.is_on_turn(hold, start, approved)
+  }
+
+  i = surplus.drawing_of(hold, approved)
+  drawing = try approved.get(i)
+  if hold.covers(drawing.number) { starts[i] } else { none }
 }

@@ -2,7 +2,11 @@ import ./reel
 
 fn missing(before: Str, after: Str, sheet_text: Str) -> Text {
   (approved, orders) = (reel.frames(before), sheet.parse(sheet_text))
-  find(continuity.check(approved, reel.frames(after), orders), approved, orders.holds)
+  find(
+    continuity.check(approved, reel.frames(after), orders),
+    cuts.kept_frames(approved, orders.cuts),
+    orders,
+  )
     .map(found => "{found.hold} from {found.approved_length}")
     .join(", ")
 }
@@ -47,4 +51,16 @@ test "a hold that's shortened, or covers no approved frame, isn't missing" {
 
 test "a hold may be as long as frame numbers go" {
   expect missing_if_unchanged("ab", "0-999999999999999999") == "0-999999999999999999 from 1"
+}
+
+test "the approved length is measured with the cuts made" {
+  expect missing(each("abbbc", "ab__c"), "abc", "2-4\ncut 3-4") == "2-4 from 1"
+  expect missing_if_unchanged("abbbc", "2-4\ncut 3-3") == "2-4 from 2"
+  expect missing("abcbbd", "abbbd", "2-4\ncut 3-3") == ""
+}
+
+test "a cut between two holds of one drawing is no part of their length" {
+  expect missing("bbcbb", "bbbb", "1-2\ncut 3-3\n4-5") == ""
+  expect missing("bbcbb", "bbbb", "1-2\ncut 3-3\n4-6") == "1-6 from 4"
+  expect missing("bbbbb", "bbbb", "1-3\ncut 2-2\n4-5") == "1-5 from 4"
 }

@@ -3,7 +3,25 @@
 
 import ./frame { Frame }
 import ./likeness { have_same_checksum }
-import ./sheet { Hold }
+import ./sheet { Cut, Hold, Sheet }
+
+pub spec fn is_listed(frame: Frame, ranges: [sheet.Range]) -> Bool {
+  any range in ranges { range.first <= frame.number <= range.last }
+}
+
+// The approved delivery with the cuts made. Its frames keep their numbers.
+pub spec fn kept(approved: [Frame], cuts: [Cut]) -> [Frame] {
+  approved.filter(frame => not is_listed(frame, cuts))
+}
+
+// Counts the numbers that are cut between two that aren't.
+pub spec fn cut_between(cuts: [Cut], before: Int, after: Int) -> Int {
+  cuts.sum(cut => if before < cut.first and cut.last < after {
+    cut.last - cut.first + 1
+  } else {
+    0
+  })
+}
 
 // The two deliveries have the same pictures in the same order, and all of them can be read.
 pub spec fn are_same(approved: [Frame], new: [Frame]) -> Bool {
@@ -127,15 +145,16 @@ pub spec fn turn_start(frames: [Frame], at: Int) -> Int {
   if is_copy { turn_start(frames, at - 1) } else { at }
 }
 
-// Counts the numbers from this frame's, with or without files. They end just before the first frame
-// that doesn't look like the one before it, or at the last file.
-pub spec fn still_length(frames: [Frame], at: Int) -> Int {
+// Counts the numbers from this frame's, with or without files, unless they're cut. They end just
+// before the first frame that doesn't look like the one before it, or at the last file.
+pub spec fn still_length(frames: [Frame], at: Int, cuts: [Cut]) -> Int {
   decreases frames.size - at
 
   frame = frames.get(at) else return 0
   next = frames.get(at + 1) else return 1
   has_moved = likeness.of_frames(frame, next) is :different
-  next.number - frame.number + if has_moved { 0 } else { still_length(frames, at + 1) }
+  own = next.number - frame.number - cut_between(cuts, frame.number, next.number)
+  own + if has_moved { 0 } else { still_length(frames, at + 1, cuts) }
 }
 
 // The hold's drawing is in the approved turn that begins at `start`.
@@ -143,24 +162,42 @@ pub spec fn is_on_turn(hold: Hold, start: Int, approved: [Frame]) -> Bool {
   drawing(hold, approved) is some(i) and turn_start(approved, i) == start
 }
 
+// Counts the numbers from one hold's first to another's last, less the cuts that lie between holds.
+pub spec fn asked_length(first: Int, last: Int, orders: Sheet) -> Int {
+  last - first + 1 - orders.cuts.sum(cut => {
+    is_in_hold = any hold in orders.holds { first <= hold.first <= cut.first <= hold.last }
+    if first < cut.first and cut.last < last and not is_in_hold {
+      cut.last - cut.first + 1
+    } else {
+      0
+    }
+  })
+}
+
 // Between them, the holds on the turn that begins at `start` ask for more than was approved.
-pub spec fn is_short(start: Int, approved: [Frame], holds: [Hold]) -> Bool {
-  any opening in holds {
-    is_on_turn(opening, start, approved) and any closing in holds {
+pub spec fn is_short(start: Int, approved: [Frame], orders: Sheet) -> Bool {
+  any opening in orders.holds {
+    is_on_turn(opening, start, approved) and any closing in orders.holds {
       is_on_turn(closing, start, approved)
-        and still_length(approved, start) < closing.last - opening.first + 1
+        and (every hold in orders.holds {
+          if is_on_turn(hold, start, approved) {
+            opening.first <= hold.first and hold.last <= closing.last
+          }
+        })
+        and still_length(approved, start, orders.cuts)
+          < asked_length(opening.first, closing.last, orders)
     }
   }
 }
 
-pub spec fn has_short_turn(approved: [Frame], holds: [Hold]) -> Bool {
-  any start in 0..approved.size { is_short(start, approved, holds) }
+pub spec fn has_short_turn(approved: [Frame], orders: Sheet) -> Bool {
+  any start in 0..approved.size { is_short(start, approved, orders) }
 }
 
 // The new delivery adds a frame to each approved turn that's short of what the sheet asks.
-pub spec fn misses_no_hold(approved: [Frame], new: [Frame], holds: [Hold], places: [Size]) -> Bool {
+pub spec fn misses_no_hold(approved: [Frame], new: [Frame], orders: Sheet, places: [Size]) -> Bool {
   every start in 0..approved.size {
-    if is_short(start, approved, holds) {
+    if is_short(start, approved, orders) {
       any j in 0..new.size { not places.has(j) and turn(new, j) == turn(approved, start) }
     }
   }

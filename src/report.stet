@@ -1,6 +1,7 @@
 // Compares two deliveries, and lays out the result for a person to read.
 
 import ./continuity { Entry }
+import ./cuts
 import ./frame { Frame }
 import ./likeness
 import ./missing_holds { MissingHold }
@@ -36,7 +37,7 @@ pub fn Report.of(approved: [Frame], new: [Frame], orders: Sheet) -> Report {
   claim if result.has_passed {
     any places: List<Size> {
       passing.is_faithful(approved, new, holds, places)
-        and passing.misses_no_hold(approved, new, holds, places)
+        and passing.misses_no_hold(approved, new, orders, places)
     }
   }
 
@@ -44,7 +45,7 @@ pub fn Report.of(approved: [Frame], new: [Frame], orders: Sheet) -> Report {
   // no sheet, no other does.
   spec is_unchanged = passing.are_same(approved, new) and passing.have_same_timing(approved, new)
   claim if is_unchanged {
-    result.has_passed == not passing.has_short_turn(approved, holds)
+    result.has_passed == not passing.has_short_turn(approved, orders)
   }
 
   claim if holds.is_empty() and result.has_passed { is_unchanged }
@@ -66,7 +67,12 @@ pub fn Report.of(approved: [Frame], new: [Frame], orders: Sheet) -> Report {
   entries = continuity.check(approved, new, orders)
   shift = slips.renumbering(entries, approved, new, orders.cuts)
   found_slips = slips.find(entries, approved, new, orders.cuts, shift)
-  missing = missing_holds.find(entries, approved, orders.holds)
+  missing = if orders.cuts.is_empty() {
+    missing_holds.find(entries, approved, orders)
+  } else {
+    missing_holds.find(entries, cuts.kept_frames(approved, orders.cuts), orders)
+  }
+
   runs = runs_of(entries, approved, new)
   has_passed = not entries.any(entry => entry.is_fault())
     and found_slips.all(slip => slip.is_intended)
@@ -75,7 +81,7 @@ pub fn Report.of(approved: [Frame], new: [Frame], orders: Sheet) -> Report {
   prove every places: List<Size> {
     if missing.is_empty()
         and every entry in entries { continuity.lengthens_its_turn(entry, approved, new, places) } {
-      passing.misses_no_hold(approved, new, holds, places)
+      passing.misses_no_hold(approved, new, orders, places)
     }
   }
 
@@ -264,7 +270,7 @@ fn timing_lines(shift: Int, found_slips: [Slip], missing: [MissingHold]) -> Text
   for found in missing {
     length = found.approved_length.with_noun("frame", "frames")
     text.add(
-      "missing hold: {found.hold} wasn't lengthened from {length} to {found.hold.length()}\n"
+      "missing hold: {found.hold} wasn't lengthened from {length} to {found.listed_length}\n"
     )
   }
 
