@@ -16,7 +16,9 @@ import ./hold_length
 
 // What the sheet makes of a matched pair.
 pub type Ruling =
-  | uncut  // The approved frame is cut, and still plays.
+  | uncut    // The approved frame is cut, and still plays.
+  | retaken  // A retake has a new picture here.
+  | frozen   // It would be retaken, but the picture stays where the approved one moved on.
 
 pub data Pair {
   approved: Size,
@@ -24,7 +26,7 @@ pub data Pair {
   likeness: Likeness,
   order: Order,
   ruling: Ruling? = none,
-}
+} where ruling is none | some(:uncut) or (likeness is not :identical and order is :in_order)
 
 // `screen_time` says how long the drawing stays, if it's part of a hold.
 pub data Unmatched { new: Size, reason: Surplus, screen_time: hold_length.ScreenTime }
@@ -72,8 +74,10 @@ pub fn Entry.intended_hold(self) -> surplus.Held? {
 
 pub fn Entry.is_fault(self) -> Bool {
   match self {
-    :matched(pair) =>
-      pair.likeness is not :identical or pair.order is not :in_order or pair.ruling is not none
+    :matched(pair) => match pair.ruling {
+      none => pair.likeness is not :identical or pair.order is not :in_order
+      some(ruling) => ruling is not :retaken
+    }
     :dropped(_) => true
     :cut(_) => false
     :unmatched(frame) =>

@@ -1,8 +1,10 @@
 // Amends the verdicts that the pictures give, where the sheet orders a cut or a retake.
 
-import ./continuity { Entry, Pair, Unmatched }
+import ./continuity { Entry, Pair, Ruling, Unmatched }
 import ./cuts
 import ./evidence { Evidence }
+import ./frame { Frame }
+import ./likeness
 import ./pairing { Pairing }
 import ./sheet { Sheet }
 import ./surplus { Held, Span, Surplus }
@@ -17,11 +19,35 @@ pub fn apply(entries: [Entry], facts: Evidence, orders: Sheet) -> List<Entry> {
 
   entries.map(entry => match entry {
     :dropped(i) if cuts.is_cut(approved[i].number, orders.cuts) => :cut(i)
-    :matched(pair) if cuts.is_cut(approved[pair.approved].number, orders.cuts) =>
-      :matched(Pair { ..pair, ruling: :uncut })
+    :matched(pair) =>
+      :matched(Pair { ..pair, ruling: ruling(facts, orders, positions, pair.approved) })
     :unmatched(frame) => :unmatched(measured_again(frame, ordered, positions))
     else => entry
   })
+}
+
+// Rules on the match of approved frame i, if it has one. `positions` has the kept frames'.
+fn ruling(facts: Evidence, orders: Sheet, positions: [Size], i: Size) -> Ruling? {
+  (approved, new) = (facts.frames.approved, facts.frames.new)
+  j = try facts.matches.of_approved[i]
+  if cuts.is_cut(approved[i].number, orders.cuts) { return :uncut }
+
+  is_retaken = facts.matches.of_new[j]?.order == :in_order
+    and is_new_picture(approved[i], new[j])
+    and orders.retakes.any(retake => retake.covers(approved[i].number))
+  if not is_retaken { return none }
+
+  kept_before = positions[..positions.partition_point(at => at < i)].last()
+  stays = j > 0 and likeness.of_frames(new[j - 1], new[j]) is :identical
+  stayed = kept_before is some(at) and likeness.of_frames(approved[at], approved[i]) is :identical
+  if stays and not stayed { :frozen } else { :retaken }
+}
+
+fn is_new_picture(approved: Frame, new: Frame) -> Bool {
+  approved.content is :readable(before)
+    and new.content is :readable(after)
+    and before.shape == after.shape
+    and before.checksum != after.checksum
 }
 
 // The shot as it was ordered says which frames are held. Any other keeps the reason that it had.

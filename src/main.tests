@@ -583,3 +583,24 @@ test "a hold takes the place of the frames that are cut after it" with scenarios
     },
   )
 }
+
+test "a retake doesn't excuse a frozen or a damaged frame, or one past its end" with scenarios {
+  expect_comparison("(( 22 << FF PP ZZ dd", "(( nn nn n PP Z[ de", "retake 2-6\n", CommandResult {
+    exit_code: 1,
+    stdout: """
+      APPROVED  NEW  RESULT
+      1         1    identical
+      2         2    retaken: looks different across the frame
+      3         3    frozen: the same picture as the frame before
+      4         4    corrupted: can't read the new frame, as the file ends before its last pixel
+      5         5    identical
+      6         6    retaken: pixels differ at x 1-1 y 0-0
+      7         7    alike: pixels differ at x 1-1 y 0-0
+
+      approved frames: 7 (7 matched, 0 unmatched)
+      new frames: 7 (7 matched, 0 unmatched)
+      FAIL: 1 corrupted, 1 frozen, 1 alike, 2 retaken, 2 identical
+
+      """,
+  })
+}

@@ -17,9 +17,11 @@ pub type Finding =
   | extra
   | mistimed
   | uncut
+  | frozen
   | alike
   | held
   | cut
+  | retaken
   | identical
 
 // A frame can have two findings, such as `swapped` and `alike`.
@@ -37,10 +39,12 @@ pub fn verdict(entry: Entry, approved: [Frame], new: [Frame]) -> Verdict {
   claim result.findings.has(:repeated)
     == (entry is :unmatched(frame) and frame.reason is :repeated(_))
 
-  // The frames that pass are those that read just `identical`, `held` or `cut`.
-  claim entry.is_fault() == (result.findings is not [:identical] | [:held] | [:cut])
+  // The frames that pass are those that read just `identical`, `held`, `cut` or `retaken`.
+  claim entry.is_fault() == (result.findings is not [:identical] | [:held] | [:cut] | [:retaken])
 
   match entry {
+    :matched(pair) if pair.ruling is some(:frozen) =>
+      brief(:frozen, "the same picture as the frame before")
     :matched(pair) => Verdict {
       findings: pair_findings(pair),
       details: if pair.likeness is :identical {
@@ -63,6 +67,7 @@ fn pair_findings(pair: Pair) -> List<Finding> {
   }
 
   if pair.ruling is some(:uncut) { return [:uncut, look] }
+  if pair.ruling is some(:retaken) { return [:retaken] }
   match pair.order {
     :in_order => [look]
     :swapped => [:swapped, look]

@@ -1,0 +1,57 @@
+import ./canvas { Canvas }
+import ./reel
+import ./wording
+
+fn worded(approved: [Frame], new: [Frame], sheet_text: Str) -> List<Text> {
+  entries = continuity.check(approved, new, sheet.parse(sheet_text))
+  entries.map(entry => "{wording.verdict(entry, approved, new)}")
+}
+
+// Returns the findings of each row, without their details.
+fn findings(approved: Str, new: Str, sheet_text: Str) -> Text {
+  worded(reel.frames(approved), reel.frames(new), sheet_text)
+    .map(words => words.cut(':').0.replace(", ", "+"))
+    .join(" ")
+}
+
+test "a retake excuses a new picture on its own frames, and no others" {
+  expect findings("abcde", "AxcDy", "retake 2-4") == "alike retaken identical retaken corrupted"
+}
+
+test "a retaken frame has to be readable, and of the approved size and format" {
+  expect findings("ab!d", "a!xd", "retake 2-3") == "identical corrupted corrupted identical"
+  expect worded([Canvas(100).frame(1)], [Canvas(100, 64, 48).frame(1)], "retake 1-1")
+    == ["alike: is 64x48 gray/255, and was 32x32 gray/255"]
+}
+
+test "a retake doesn't excuse a drop, a repeat or a swap" {
+  expect findings("abcd", "aBd", "retake 1-4") == "identical retaken dropped identical"
+  expect findings("abc", "axxc", "retake 1-3") == "identical retaken repeated identical"
+  expect findings("abcd", "aCBd", "retake 1-4") == "identical swapped+alike swapped+alike identical"
+}
+
+test "a retaken picture is frozen if it stays, unless the approved one stayed too" {
+  expect findings("abcd", "axxd", "retake 2-3") == "identical retaken frozen identical"
+  expect findings("abcd", "axxd", "retake 3-3") == "identical corrupted frozen identical"
+  expect findings("abbd", "axxd", "retake 2-3") == "identical retaken retaken identical"
+  expect findings("ab1d", "axxd", "retake 2-3") == "identical retaken frozen identical"
+}
+
+test "whether the approved picture stayed goes by the kept frame before it" {
+  expect findings("abcbd", "axxd", "retake 2-4\ncut 3-3")
+    == "identical retaken cut retaken identical"
+  expect findings("abccd", "axxd", "retake 2-4\ncut 3-3")
+    == "identical retaken cut frozen identical"
+}
+
+test "a cut wins over a retake" {
+  expect findings("abcd", "aBCd", "retake 2-3\ncut 2-2")
+    == "identical uncut+alike retaken identical"
+  expect findings("abcd", "axyd", "retake 2-3\ncut 2-2").contains("extra")
+}
+
+test "a cut frame's picture can't pass as the retake of another" {
+  expect findings("abcd", "abd", "cut 2-2\nretake 3-3")
+    == "identical uncut+identical dropped identical"
+  expect not findings("abcde", "acbe", "cut 2-2\nretake 4-4").contains("retaken")
+}
