@@ -28,8 +28,12 @@ pub data Pair {
   ruling: Ruling? = none,
 } where ruling is none | some(:uncut) or (likeness is not :identical and order is :in_order)
 
-// `screen_time` says how long the drawing stays, if it's part of a hold.
-pub data Unmatched { new: Size, reason: Surplus, screen_time: hold_length.ScreenTime }
+pub data Unmatched {
+  new: Size,
+  reason: Surplus,
+  screen_time: hold_length.ScreenTime,  // This is how long the drawing stays, if it's in a hold.
+  retaken_drawing: Size? = none,        // This new frame has the hold's drawing, if it's retaken.
+}
 
 pub type Entry = matched(Pair) | dropped(Size) | cut(Size) | unmatched(Unmatched)
 

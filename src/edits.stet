@@ -11,19 +11,40 @@ import ./surplus { Held, Span, Surplus }
 
 pub fn apply(entries: [Entry], facts: Evidence, orders: Sheet) -> List<Entry> {
   (approved, new) = (facts.frames.approved, facts.frames.new)
-
-  // Holds are measured against the shot as it was ordered, which has only the kept frames.
   positions = cuts.kept_positions(approved, orders.cuts)
-  revised = positions.map(i => approved[i])
-  ordered = Evidence.of(Pairing.of(revised, new), orders.holds, facts.matches.narrowed(positions))
+  rulings = List.filled_by(approved.size, i => ruling(facts, orders, positions, i))
 
+  // Holds are measured against the shot as it was ordered: the kept frames, with their new
+  // pictures.
+  revised = positions.map(i => match retaken_by(facts, rulings, i) {
+    some(j) => Frame { number: approved[i].number, content: new[j].content }
+    none => approved[i]
+  })
+
+  ordered = Evidence.of(Pairing.of(revised, new), orders.holds, facts.matches.narrowed(positions))
   entries.map(entry => match entry {
     :dropped(i) if cuts.is_cut(approved[i].number, orders.cuts) => :cut(i)
-    :matched(pair) =>
-      :matched(Pair { ..pair, ruling: ruling(facts, orders, positions, pair.approved) })
-    :unmatched(frame) => :unmatched(measured_again(frame, ordered, positions))
-    else => entry
+    :dropped(_) | :cut(_) => entry
+    :matched(pair) => :matched(Pair { ..pair, ruling: rulings[pair.approved] })
+    :unmatched(frame) => {
+      reason = revised_reason(frame, ordered, positions)
+      :unmatched(Unmatched {
+        new: frame.new,
+        reason,
+        screen_time: ordered.screen_times[frame.new],
+        retaken_drawing: if reason is :held(held) {
+          retaken_by(facts, rulings, held.drawing)
+        } else {
+          none
+        },
+      })
+    }
   })
+}
+
+// Returns the new frame that has approved frame i's new picture, if it's retaken.
+fn retaken_by(facts: Evidence, rulings: [Ruling?], i: Size) -> Size? {
+  if rulings[i] is some(:retaken) { facts.matches.of_approved[i] } else { none }
 }
 
 // Rules on the match of approved frame i, if it has one. `positions` has the kept frames'.
@@ -52,8 +73,8 @@ fn is_new_picture(approved: Frame, new: Frame) -> Bool {
 
 // The shot as it was ordered says which frames are held. Any other keeps the reason that it had.
 // `positions` says where each frame of that shot is in the approved delivery.
-fn measured_again(frame: Unmatched, ordered: Evidence, positions: [Size]) -> Unmatched {
-  reason: Surplus = match ordered.reasons[frame.new] {
+fn revised_reason(frame: Unmatched, ordered: Evidence, positions: [Size]) -> Surplus {
+  match ordered.reasons[frame.new] {
     some(:held(held)) => :held(Held {
       ..held,
       drawing: positions[held.drawing],
@@ -63,6 +84,4 @@ fn measured_again(frame: Unmatched, ordered: Evidence, positions: [Size]) -> Unm
     some(:stray(k)) => :stray(positions[k])
     else => :extra
   }
-
-  Unmatched { new: frame.new, reason, screen_time: ordered.screen_times[frame.new] }
 }

@@ -55,3 +55,23 @@ test "a cut frame's picture can't pass as the retake of another" {
     == "identical uncut+identical dropped identical"
   expect not findings("abcde", "acbe", "cut 2-2\nretake 4-4").contains("retaken")
 }
+
+test "a hold whose drawing is retaken holds the new picture, for the sheet's length" {
+  sheet_text = "2-4\nretake 2-3"
+  expect findings("abc", "axxxc", sheet_text) == "identical retaken held held identical"
+  expect findings("abbc", "axxxc", sheet_text) == "identical retaken retaken held identical"
+  expect findings("abc", "axxc", sheet_text) == "identical retaken mistimed identical"
+  expect findings("abc", "axxyc", sheet_text) == "identical retaken mistimed extra identical"
+}
+
+test "a held frame is compared with the new picture, and not with the approved one" {
+  expect worded(reel.frames("abc"), reel.frames("aeeEc"), "2-4\nretake 2-2")[3]
+    == "held, alike: hold 2-4, as the sheet intends; pixels differ at x 4-5 y 0-1"
+  expect findings("abc", "a111c", "2-4\nretake 2-2") == "identical retaken held held identical"
+}
+
+test "a retake doesn't excuse a hold that has another picture than its drawing's" {
+  expect findings("abbc", "axyyc", "2-4\nretake 2-3") == "identical retaken retaken extra identical"
+  expect findings("abc", "axxxc", "2-4\nretake 3-3")
+    == "identical corrupted held+corrupted held+corrupted identical"
+}

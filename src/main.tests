@@ -604,3 +604,23 @@ test "a retake doesn't excuse a frozen or a damaged frame, or one past its end" 
       """,
   })
 }
+
+test "a retaken drawing is held with its new picture" with scenarios {
+  expect_comparison("(( 22 << FF PP", "(( nn nn nn <= FF PP", "retake 2-4\n2-4\n", CommandResult {
+    stdout: """
+      APPROVED  NEW  RESULT
+      1         1    identical
+      2         2    retaken: looks different across the frame
+      -         3-4  held: hold 2-4, as the sheet intends
+      3         5    retaken: pixels differ at x 1-1 y 0-0
+      4-5       6-7  identical
+
+      slip: 2 frames late at approved 3-5, as the sheet intends
+
+      approved frames: 5 (5 matched, 0 unmatched)
+      new frames: 7 (5 matched, 2 unmatched)
+      PASS: 2 held, 2 retaken, 3 identical
+
+      """,
+  })
+}

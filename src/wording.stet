@@ -79,7 +79,10 @@ fn unmatched_verdict(frame: Unmatched, approved: [Frame], new: [Frame]) -> Verdi
   match frame.reason {
     :repeated(i) => brief(:repeated, "shows approved {approved[i].number} again")
     :held(held) => match frame.screen_time.timing(held.hold) {
-      :as_listed => held_verdict(held, approved[held.drawing], new[frame.new])
+      :as_listed => match frame.retaken_drawing {
+        some(j) => held_verdict(held, new[j], new[frame.new])
+        none => held_verdict(held, approved[held.drawing], new[frame.new])
+      }
       :wrong_count(count) => brief(
         :mistimed,
         "hold {held.hold} stays for {count.with_noun("frame", "frames")}, not {held.hold.length()}",
