@@ -58,6 +58,11 @@ pub fn Entry.uncut(self) -> Pair? {
   if self is :matched(pair) and pair.ruling is some(:uncut) { pair } else { none }
 }
 
+// Returns the pair, if the entry is of a retake's new picture.
+pub fn Entry.retaken(self) -> Pair? {
+  if self is :matched(pair) and pair.ruling is some(:retaken) { pair } else { none }
+}
+
 // Returns the hold, if the entry is of a `held` or a `mistimed` frame.
 pub fn Entry.lengthened_hold(self) -> Hold? {
   :unmatched(frame) = self else return none

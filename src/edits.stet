@@ -6,7 +6,7 @@ import ./evidence { Evidence }
 import ./frame { Frame }
 import ./likeness
 import ./pairing { Pairing }
-import ./sheet { Sheet }
+import ./sheet { Retake, Sheet }
 import ./surplus { Held, Span, Surplus }
 
 pub fn apply(entries: [Entry], facts: Evidence, orders: Sheet) -> List<Entry> {
@@ -84,4 +84,13 @@ fn revised_reason(frame: Unmatched, ordered: Evidence, positions: [Size]) -> Sur
     some(:stray(k)) => :stray(positions[k])
     else => :extra
   }
+}
+
+// Returns the retakes that have a kept frame and no `retaken` one, in frame order.
+pub fn missing_retakes(entries: [Entry], approved: [Frame], orders: Sheet) -> List<Retake> {
+  kept = cuts.kept_positions(approved, orders.cuts).map(i => approved[i].number)
+  retaken = entries.filter_map(entry => entry.retaken()).map(pair => approved[pair.approved].number)
+  orders.retakes
+    .filter(retake => retake.covers_any(kept) and not retake.covers_any(retaken))
+    .sorted_by(retake => retake.first)
 }

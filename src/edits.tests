@@ -1,5 +1,6 @@
 import ./canvas { Canvas }
 import ./reel
+import ./report { Report }
 import ./wording
 
 fn worded(approved: [Frame], new: [Frame], sheet_text: Str) -> List<Text> {
@@ -74,4 +75,27 @@ test "a retake doesn't excuse a hold that has another picture than its drawing's
   expect findings("abbc", "axyyc", "2-4\nretake 2-3") == "identical retaken retaken extra identical"
   expect findings("abc", "axxxc", "2-4\nretake 3-3")
     == "identical corrupted held+corrupted held+corrupted identical"
+}
+
+fn report_of(approved: Str, new: Str, sheet_text: Str) -> Report {
+  Report.of(reel.frames(approved), reel.frames(new), sheet.parse(sheet_text))
+}
+
+test "each retake needs a new picture of its own, and the missing ones are in frame order" {
+  text = report_of("abcdef", "abxdef", "retake 5-9\nretake 3-4\nretake 1-2").text
+  expect text.contains(
+    "\n\nmissing retake: 1-2 has no new picture\nmissing retake: 5-9 has no new picture\n\n"
+  )
+
+  expect text.lines().last() == "FAIL: 1 retaken, 5 identical, 2 missing retakes"
+}
+
+test "a frozen, damaged or dropped frame is no new picture" {
+  new = each("axxd", "ax!d", "ax_d")
+  expect report_of("abcd", new, "retake 2-2\nretake 3-3").text.ends_with(", 1 missing retake\n")
+}
+
+test "a hold's approved length goes by the approved pictures, even if they're retaken" {
+  expect report_of("abbc", "axyc", "2-3\nretake 2-3").has_passed
+  expect report_of("abcd", "aeEd", "2-3\nretake 2-3").text.ends_with(", 1 missing hold\n")
 }

@@ -6,7 +6,7 @@ import ./delivery { Listing }
 import ./frame { Frame }
 import ./frame_number { FrameNumber }
 import ./report { Report }
-import ./sheet { Sheet }
+import ./sheet { Kind, Sheet }
 
 // Checks the continuity of rendered frames. A delivery is a folder of numbered PPM or PGM files.
 data Options { command: Command }
@@ -64,12 +64,14 @@ fn read_sheet(file: cli.File) -> Sheet {
 // `numbers` has the approved delivery's, and there's at least one.
 fn warn_of_unused_lines(orders: Sheet, numbers: [FrameNumber]) {
   kept = numbers.filter(number => not cuts.is_cut(number, orders.cuts))
-  for hold in orders.holds {
-    if kept.any(number => hold.covers(number)) { continue }
-    is_all_cut = numbers.any(number => hold.covers(number))
-    say(
-      "hold {hold} has no frame {if is_all_cut { "that isn't cut" } else { "in the approved delivery" }}"
-    )
+  for (kind, ranges) in [(Kind.hold, orders.holds[..]), (Kind.retake, orders.retakes[..])] {
+    for range in ranges {
+      if not range.covers_any(numbers) {
+        say("{kind.name} {range} has no frame in the approved delivery")
+      } else if not range.covers_any(kept) {
+        say("{kind.name} {range} has no frame that isn't cut")
+      }
+    }
   }
 
   // A cut of numbers without files still moves what follows it.

@@ -624,3 +624,37 @@ test "a retaken drawing is held with its new picture" with scenarios {
       """,
   })
 }
+
+test "a swap is no retake, and a missing retake comes after a missing hold" with scenarios {
+  expect_comparison("(( 22 << FF PP ZZ", "(( 22 FF << PP ZZ", "retake 3-4\n5-6\n", CommandResult {
+    exit_code: 1,
+    stdout: """
+      APPROVED  NEW  RESULT
+      1-2       1-2  identical
+      4         3    swapped, identical
+      3         4    swapped, identical
+      5-6       5-6  identical
+
+      missing hold: 5-6 wasn't lengthened from 1 frame to 2
+      missing retake: 3-4 has no new picture
+
+      approved frames: 6 (6 matched, 0 unmatched)
+      new frames: 6 (6 matched, 0 unmatched)
+      FAIL: 2 swapped, 6 identical, 1 missing hold, 1 missing retake
+
+      """,
+  })
+}
+
+test "a retake with no approved frame, or with only cut ones, only gets a warning" with scenarios {
+  with_tool(() => {
+    deliver("a", "ab")
+    deliver("b", "a")
+    write_file("holds", "retake 3-4\nretake 2-2\ncut 2-2\n")
+    result = run_command("compare a b --holds holds")
+    expect result.exit_code == 0 and result.stdout.ends_with("PASS: 1 cut, 1 identical\n")
+    expect result.stderr
+      == "framecheck: retake 3-4 has no frame in the approved delivery\n"
+        + "framecheck: retake 2-2 has no frame that isn't cut\n"
+  })
+}

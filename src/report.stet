@@ -2,11 +2,12 @@
 
 import ./continuity { Entry }
 import ./cuts
+import ./edits
 import ./frame { Frame }
 import ./likeness
 import ./missing_holds { MissingHold }
 import ./passing
-import ./sheet { Sheet }
+import ./sheet { Retake, Sheet }
 import ./slips { Slip }
 import ./wording { Finding, Verdict }
 import ./frame_number { FrameNumber }
@@ -73,10 +74,12 @@ pub fn Report.of(approved: [Frame], new: [Frame], orders: Sheet) -> Report {
     missing_holds.find(entries, cuts.kept_frames(approved, orders.cuts), orders)
   }
 
+  missing_retakes = edits.missing_retakes(entries, approved, orders)
   runs = runs_of(entries, approved, new)
   has_passed = not entries.any(entry => entry.is_fault())
     and found_slips.all(slip => slip.is_intended)
     and missing.is_empty()
+    and missing_retakes.is_empty()
 
   prove every places: List<Size> {
     if missing.is_empty()
@@ -98,10 +101,10 @@ pub fn Report.of(approved: [Frame], new: [Frame], orders: Sheet) -> Report {
   }
 
   rows = frame_table(runs, approved, new)
-  timing = timing_lines(shift, found_slips, missing)
+  timing = timing_lines(shift, found_slips, missing, missing_retakes)
   counts = totals(entries, approved.size, new.size)
   details = if timing.is_empty() { "{rows}\n" } else { "{rows}\n{timing}\n" }
-  text = "{details}{counts}{last_line(has_passed, runs, found_slips, missing)}"
+  text = "{details}{counts}{last_line(has_passed, runs, found_slips, missing, missing_retakes)}"
   prove text.starts_with(rows + "\n"),
     appears_at(text, counts + if has_passed { "PASS" } else { "FAIL" }, details.size)
   Report { text, has_passed }
@@ -250,7 +253,12 @@ fn number_range(first: FrameNumber, last: FrameNumber) -> Text {
   if first == last { "{first}" } else { "{first}-{last}" }
 }
 
-fn timing_lines(shift: Int, found_slips: [Slip], missing: [MissingHold]) -> Text {
+fn timing_lines(
+  shift: Int,
+  found_slips: [Slip],
+  missing: [MissingHold],
+  missing_retakes: [Retake],
+) -> Text {
   var text = ""
   if shift != 0 {
     text.add(
@@ -274,6 +282,8 @@ fn timing_lines(shift: Int, found_slips: [Slip], missing: [MissingHold]) -> Text
     )
   }
 
+  for retake in missing_retakes { text.add("missing retake: {retake} has no new picture\n") }
+
   text
 }
 
@@ -294,7 +304,13 @@ fn totals(entries: [Entry], approved_count: Size, new_count: Size) -> Text {
     + "new frames: {new_count} ({matched} matched, {unmatched} unmatched)\n"
 }
 
-fn last_line(has_passed: Bool, runs: [Run], found_slips: [Slip], missing: [MissingHold]) -> Text {
+fn last_line(
+  has_passed: Bool,
+  runs: [Run],
+  found_slips: [Slip],
+  missing: [MissingHold],
+  missing_retakes: [Retake],
+) -> Text {
   claim result.starts_with(if has_passed { "PASS" } else { "FAIL" })
 
   var counts = List<Text>()
@@ -307,6 +323,10 @@ fn last_line(has_passed: Bool, runs: [Run], found_slips: [Slip], missing: [Missi
   if slip_count > 0 { counts.push(slip_count.with_noun("slip", "slips")) }
   if missing.size > 0 {
     counts.push(missing.size.with_noun("missing hold", "missing holds"))
+  }
+
+  if missing_retakes.size > 0 {
+    counts.push(missing_retakes.size.with_noun("missing retake", "missing retakes"))
   }
 
   "{if has_passed { "PASS" } else { "FAIL" }}: {counts.join(", ")}\n"

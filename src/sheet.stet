@@ -18,6 +18,11 @@ Range is Shown {
 }
 
 pub fn Range.covers(self, number: FrameNumber) -> Bool { @first <= number <= @last }
+
+pub fn Range.covers_any(self, numbers: [FrameNumber]) -> Bool {
+  numbers.any(number => @covers(number))
+}
+
 pub fn Range.contains(self, other: Range) -> Bool { @first <= other.first and other.last <= @last }
 pub fn Range.overlaps(self, other: Range) -> Bool { @first <= other.last and other.first <= @last }
 pub fn Range.length(self) -> Int { @last - @first + 1 }

@@ -29,7 +29,7 @@ pub fn due_numbers(entries: [Entry], approved: [Frame], listed: [Cut]) -> List<I
   first_kept = approved.first_where(frame => not cuts.is_cut(frame.number, listed))
     else return frame.numbers(approved)
   uncut = entries.filter_map(entry => entry.uncut()).map(pair => approved[pair.approved].number)
-  made = listed.filter(cut => not uncut.any(number => cut.covers(number)))
+  made = listed.filter(cut => not cut.covers_any(uncut))
   cuts.closed_up(approved, made, first_kept.number)
 }
 
