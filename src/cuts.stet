@@ -62,11 +62,12 @@ pub fn matching(frames: Pairing, orders: Sheet) -> Matching {
 }
 
 fn is_unchanged(approved: [Frame], new: [Frame]) -> Bool {
-  claim result == passing.are_same(approved, new)
+  claim result == (passing.are_same(approved, new) and passing.have_same_timing(approved, new))
 
   if approved.size != new.size { return false }
   for i, frame in approved {
     if likeness.of_frames(frame, new[i]) is not :identical { return false }
+    if new[i].number - new[0].number != frame.number - approved[0].number { return false }
   }
 
   true

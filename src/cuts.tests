@@ -138,6 +138,7 @@ test "a hold's added frames aren't uncut, though the cut took copies of its draw
 
 test "an unchanged delivery has made no cut, whatever a hold would put back" {
   expect rows("abbbe", "abbbe", "2-4\ncut 3-4")[1] == "3-4 3-4 uncut, identical"
+  expect report_of("abb_e", "abbe", "2-3\ncut 3-4").has_passed
 }
 
 test "a cut that shortens a hold, and is only partly made, is uncut and not mistimed" {
