@@ -285,7 +285,7 @@ pub fn check(approved: [Frame], new: [Frame], orders: Sheet) -> List<Entry> {
 
   claim if holds.is_empty() and has_no_fault(result) { passing.are_same(approved, new) }
 
-  frames = Pairing.of(approved, new)
+  frames = Pairing.of(approved, new).with_retakes(orders)
   matches = cuts.matching(frames, orders)
   facts = Evidence.of(frames, orders.holds, matches)
   entries = list_entries(facts)

@@ -99,3 +99,10 @@ test "a hold's approved length goes by the approved pictures, even if they're re
   expect report_of("abbc", "axyc", "2-3\nretake 2-3").has_passed
   expect report_of("abcd", "aeEd", "2-3\nretake 2-3").text.ends_with(", 1 missing hold\n")
 }
+
+test "a retaken hold passes beside another hold" {
+  expect findings("abc", "aaxxxc", "1-2\n2-4\nretake 2-2")
+    == "identical held retaken held held identical"
+  expect findings("abc", "yyxxxc", "1-2\n2-4\nretake 1-2")
+    == "retaken held retaken held held identical"
+}

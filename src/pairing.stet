@@ -7,6 +7,8 @@ import ./alignment
 import ./frame { Frame }
 import ./likeness { Likeness }
 import ./retiming { Turns }
+import ./sheet { Sheet }
+import ./surplus
 
 pub type Pairing {
   pub readonly approved: [Frame],
@@ -36,6 +38,21 @@ pub fn Pairing.of(approved: [Frame], new: [Frame]) -> Pairing {
   })
 
   Pairing { approved, new, best, turns: Turns.of(approved, new) }
+}
+
+// A retaken drawing has no copy to place it by, so the pictures can't say which of its frames the
+// hold added. If the delivery only retakes and lengthens listed drawings, their turns can.
+pub fn Pairing.with_retakes(take self, orders: Sheet) -> Pairing {
+  claim identical((result.approved, result.new, result.cut), old (@approved, @new, @cut))
+
+  if orders.retakes.is_empty() or @is_retimed() { return self }
+  drawings = Set.of(orders.holds.map(hold => surplus.drawing_of(hold, @approved)))
+  turns = Turns.of_retake(@approved, @new, drawings, (i, j) => {
+    (@is_stranger(j) or @fits(i, j))
+      and orders.retakes.any(retake => retake.covers(@approved[i].number))
+  })
+
+  Pairing { ..self, turns }
 }
 
 pub fn Pairing.with_cuts(self, take cut: Set<Size>) -> Pairing {
@@ -99,9 +116,10 @@ fn Pairing.picture_cost(self, i: Size, j: Size) -> alignment.Cost {
   :readable(approved) = @approved[i].content else return unreadable_cost
   :readable(new) = @new[j].content else return unreadable_cost
   match @best[j] {
+    _ if @is_out_of_turn(i, j) => mismatch_cost
     :different => corrupted_cost + likeness.distance(approved, new)
     _ if not @fits(i, j) => mismatch_cost
-    :identical => if @is_out_of_turn(i, j) { mismatch_cost } else { 0 }
+    :identical => 0
     :alike => likeness.distance(approved, new)
   }
 }

@@ -23,6 +23,40 @@ pub fn Turns.of(approved: [Frame], new: [Frame]) -> Turns? {
   turns
 }
 
+// The same, where a retake may also have changed drawings, or split a run into several pictures.
+// `may_retake` takes an approved and a new position, and `drawings` has the positions of the
+// holds'. Returns none unless some picture is new, and each turn that's longer has a hold.
+pub fn Turns.of_retake(
+  approved: [Frame],
+  new: [Frame],
+  drawings: Set<Size>,
+  may_retake: fn(Size, Size) -> Bool,
+) -> Turns? {
+  claim result is none or new.size > approved.size
+
+  if new.size <= approved.size { return none }
+
+  var turns = Turns { approved: [], new: [] }, has_new_picture = false
+  for at, run in runs_of_copies(new) {
+    (start, j) = (turns.approved.size, turns.new.size)
+    var has_hold = false
+    for i in start..min(start + run.size, approved.size) {
+      is_copy = likeness.of_frames(approved[i], run[0]) is :identical
+      if likeness.of_frames(approved[start], approved[i]) is not :identical { break }
+      if not is_copy and not may_retake(i, j) { break }
+
+      turns.approved.push(at)
+      has_new_picture = has_new_picture or not is_copy
+      has_hold = has_hold or drawings.has(i)
+    }
+
+    if turns.approved.size - start < run.size and not has_hold { return none }
+    turns.new.grow_by(run.size, at)
+  }
+
+  if has_new_picture and turns.approved.size == approved.size { turns } else { none }
+}
+
 // A frame belongs with its own turn. The turn's first frames belong together, so that a drawing
 // which starts early is a slip, even if it's still on screen at its approved number.
 pub fn Turns.can_match(self, i: Size, j: Size) -> Bool {
