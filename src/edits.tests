@@ -1,3 +1,4 @@
+import random
 import ./canvas { Canvas }
 import ./reel
 import ./report { Report }
@@ -105,4 +106,85 @@ test "a retaken hold passes beside another hold" {
     == "identical held retaken held held identical"
   expect findings("abc", "yyxxxc", "1-2\n2-4\nretake 1-2")
     == "retaken held retaken held held identical"
+}
+
+// A shot, its sheet, and the delivery that an animator would make from them.
+data Job {
+  approved: Text = "",
+  lines: Text = "",
+  new: Text = "",
+
+  // A hold that only fills skipped numbers may be left out. Each of these starts such a delivery.
+  unfilled: List<Text> = [],
+}
+
+// Each # is a file of one drawing, and each _ a number that's skipped while it's on screen.
+const exposures: List<Text> = ["#", "#", "##", "#_", "###", "#_#", "##_"]
+
+// The shot is a cycle of three drawings, each of which may be cut, or be retaken and held.
+fn random_job(edit rng: random.Rng) -> Job {
+  var job = Job {}, last_kept = 0
+  for at in 0..1 + rng.below(8) {
+    is_cut = rng.below(4) == 0
+    drawing = if is_cut { rng.below(3) } else { (last_kept + 1 + rng.below(2)) % 3 }
+    (first, exposure) = (job.approved.size + 1, exposures[rng.below(exposures.size)])
+    var letter: Text = "abc"[drawing..drawing + 1]
+    job.approved.add(exposure.replace("#", letter))
+    if is_cut {
+      job.lines.add("cut {first}-{job.approved.size}\n")
+      continue
+    }
+
+    last_kept = drawing
+    if rng.below(3) == 0 {
+      job.lines.add("retake {first}-{job.approved.size}\n")
+      letter = "defghijk"[at..at + 1]
+    }
+
+    if rng.below(3) == 0 {
+      length = exposure.count("#") + 1 + rng.below(3)
+      job.lines.add("{first}-{first + length - 1}\n")
+      if length <= exposure.size { job.unfilled.push(job.new + exposure.replace("#", letter)) }
+      job.new.add(letter.repeat(length).pad_end(exposure.size, '_'))
+    } else {
+      job.new.add(exposure.replace("#", letter))
+    }
+  }
+
+  Job { ..job, approved: job.approved + "op", new: job.new + "op" }
+}
+
+fn Job.expect_verdict(self, new: Str, should_pass: Bool, first_number: Int = 1) {
+  frames = reel.frames(new, first_number)
+  has_passed = Report.of(reel.frames(@approved), frames, sheet.parse(@lines)).has_passed
+  expect "{self} {new} {has_passed}" == "{self} {new} {should_pass}"
+}
+
+test "a delivery passes if it makes the sheet's cuts, retakes and holds, and not if it's unchanged" (
+  seed: u16,
+) {
+  var rng = random.new(seed)
+  for _ in 0..10 {
+    job = random_job(edit rng)
+    first_number = [0, 1, 1001][rng.below(3)]
+    job.expect_verdict(job.approved, job.lines.count("\n") == job.unfilled.size, first_number)
+    if job.new != job.approved { job.expect_verdict(job.new, true, first_number) }
+  }
+}
+
+test "with any one frame lost, repeated, damaged or late, that delivery fails" (seed: u16) {
+  var rng = random.new(seed)
+  job = random_job(edit rng)
+  for at, letter in job.new.bytes {
+    if letter == '_' { continue }
+    (before, frame, after) = (job.new[..at], job.new[at..at + 1], job.new[at + 1..])
+    for fault in ["", "!", frame.repeat(2)] { job.expect_verdict(before + fault + after, false) }
+
+    lost = before + "_" + after
+    job.expect_verdict(lost, job.unfilled.any(start => lost == start + job.new[start.size..]))
+
+    // A late first frame is a renumbering.
+    if at > 0 { job.expect_verdict(before + "_" + frame + after, false) }
+    if letter is 'a'..='c' | 'o' | 'p' { job.expect_verdict(before + "x" + after, false) }
+  }
 }
