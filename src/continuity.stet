@@ -208,7 +208,7 @@ pub spec fn lengthens_its_turn(
   :held(held) = added.reason else return true
   added.new < new.size
     and not places.has(added.new)
-    and passing.turn(new, added.new) == passing.turn(approved, held.drawing)
+    and passing.starts_in_turn(held.hold, passing.turn(new, added.new), approved)
 }
 
 // If both entries are pairs that are called in order, neither has overtaken the other.
@@ -219,8 +219,59 @@ spec fn keep_order(first: Entry, second: Entry) -> Bool {
     or (a.approved < b.approved) == (a.new < b.new)
 }
 
-pub spec fn is_unchanged(entry: Entry) -> Bool {
-  entry is :matched(pair) and pair.approved == pair.new and not entry.is_fault()
+// A `retaken` frame is one whose picture the revision has changed.
+pub spec fn changes_its_frame(
+  entry: Entry,
+  approved: [Frame],
+  kept: [Frame],
+  revised: [Frame],
+) -> Bool {
+  pair = entry.retaken() else return true
+  pair.approved < approved.size and revised.size == kept.size and any k, frame in kept {
+    frame.number == approved[pair.approved].number and passing.is_new_picture(frame, revised[k])
+  }
+}
+
+// The new delivery is the revised one, apart from right holds, and the entries agree with that.
+pub spec fn agree_with(
+  entries: [Entry],
+  approved: [Frame],
+  new: [Frame],
+  orders: Sheet,
+  revised: [Frame],
+  places: [Size],
+) -> Bool {
+  kept = passing.kept(approved, orders.cuts)
+  passing.is_revision(revised, kept, orders.retakes)
+    and passing.is_faithful(revised, new, orders.holds, places)
+    and every entry in entries {
+      lengthens_its_turn(entry, revised, new, places)
+        and changes_its_frame(entry, approved, kept, revised)
+        and (entry.lengthened_hold() is none
+          or (entry.lengthened_hold() is some(hold) and orders.holds.has(hold)))
+    }
+}
+
+// The entry is of a cut frame, or of a kept one that plays unchanged in its own position.
+pub spec fn is_as_cut(entry: Entry, approved: [Frame], kept: [Frame]) -> Bool {
+  :matched(pair) = entry else return entry is :cut(_)
+  pair.approved < approved.size
+    and pair.new < kept.size
+    and approved[pair.approved] == kept[pair.new]
+    and pair.ruling is none
+    and not entry.is_fault()
+}
+
+// The second entry is of the same frames as the first, and of no repeat that the first wasn't.
+pub spec fn is_amended(before: Entry, after: Entry) -> Bool {
+  match (before, after) {
+    (:matched(a), :matched(b)) =>
+      (a.approved, a.new, a.likeness, a.order) == (b.approved, b.new, b.likeness, b.order)
+    (:dropped(i), :dropped(same) | :cut(same)) => i == same
+    (:unmatched(a), :unmatched(b)) =>
+      a.new == b.new and (b.reason is not :repeated(_) or b.reason == a.reason)
+    else => false
+  }
 }
 
 pub spec fn has_no_fault(entries: [Entry]) -> Bool {
@@ -242,68 +293,86 @@ pub spec fn adds_up(entries: [Entry], approved_count: Int, new_count: Int) -> Bo
     and pairs + entries.count(entry => entry is :unmatched(_)) == new_count
 }
 
-// The entries are in the new delivery's order, with each dropped frame where it should have been.
+// Every frame in both deliveries is matched or listed as unmatched exactly once.
+pub spec fn has_each_once(entries: [Entry], approved_count: Int, new_count: Int) -> Bool {
+  (every i in 0..approved_count { approved_mentions(entries, i) == 1 })
+    and every j in 0..new_count { new_mentions(entries, j) == 1 }
+}
+
+// This holds of any report, whatever the sheet orders.
+spec fn is_sound(entries: [Entry], approved: [Frame], new: [Frame], holds: [Hold]) -> Bool {
+  has_each_once(entries, approved.size, new.size)
+    and adds_up(entries, approved.size, new.size)
+    and every entry in entries {
+      respects_holds(entry, approved, holds)
+        and names_its_source(entry, entries, approved, new)
+        and not hides_hold(entry, entries, approved, new, holds)
+        and respects_checksums(entry, approved, new)
+        and every other in entries { keep_order(entry, other) }
+    }
+}
+
+// The entries are in the new delivery's order, with each dropped or cut frame where it was.
 pub fn check(approved: [Frame], new: [Frame], orders: Sheet) -> List<Entry> {
   spec holds = orders.holds
+  spec kept = passing.kept(approved, orders.cuts)
 
   proved require frame.numbers_rise(approved), frame.numbers_rise(new)
-  claim every entry in result { respects_holds(entry, approved, holds) }
-  claim every entry in result { names_its_source(entry, result, approved, new) }
+  claim is_sound(result, approved, new, holds)
 
-  // Nor can a hold be passed off as a repeat of some unlisted frame with the same picture.
-  claim every entry in result { not hides_hold(entry, result, approved, new, holds) }
-
-  // Nor is a right hold called extra, or mistimed.
-  claim every entry in result {
-    if is_rightly_held(entry, result, approved, new, holds) { not entry.is_fault() }
-  }
-
-  claim every entry in result { respects_checksums(entry, approved, new) }
-  claim every entry in result {
-    entry.is_fault() or is_exact_copy(entry, approved, new, holds)
-  }
-
-  // Every frame in both deliveries is matched or listed as unmatched exactly once.
-  claim every i in 0..approved.size { approved_mentions(result, i) == 1 }
-  claim every j in 0..new.size { new_mentions(result, j) == 1 }
-  claim adds_up(result, approved.size, new.size)
-
-  claim every first in result {
-    every second in result { keep_order(first, second) }
-  }
-
-  claim if has_no_fault(result) {
-    any places: List<Size> {
-      passing.is_faithful(approved, new, holds, places)
-        and every entry in result { lengthens_its_turn(entry, approved, new, places) }
+  // With a sheet of holds alone, a right hold is never called extra, or mistimed.
+  claim if not orders.has_edits() {
+    every entry in result {
+      if is_rightly_held(entry, result, approved, new, holds) { not entry.is_fault() }
     }
   }
 
-  claim if passing.are_same(approved, new) {
-    every entry in result { is_unchanged(entry) }
+  claim if not orders.has_edits() {
+    every entry in result {
+      entry.is_fault() or is_exact_copy(entry, approved, new, holds)
+    }
   }
 
-  claim if holds.is_empty() and has_no_fault(result) { passing.are_same(approved, new) }
+  claim if has_no_fault(result) {
+    any revised: List<Frame> {
+      any places: List<Size> { agree_with(result, approved, new, orders, revised, places) }
+    }
+  }
+
+  claim if passing.are_same(kept, new) {
+    every entry in result { is_as_cut(entry, approved, kept) }
+  }
+
+  // An unchanged delivery makes no cut, and has no new picture.
+  claim if passing.is_unchanged(approved, new) {
+    every entry in result { entry is :matched(pair) and pair.likeness is :identical }
+  }
+
+  claim if has_no_fault(result) {
+    every entry in result {
+      if entry is :matched(pair) { not passing.is_listed(approved[pair.approved], orders.cuts) }
+    }
+  }
 
   frames = Pairing.of(approved, new).with_retakes(orders)
-  matches = cuts.matching(frames, orders)
+  matches = cuts.match_frames(frames, orders)
   facts = Evidence.of(frames, orders.holds, matches)
   entries = list_entries(facts)
-  proof mentions_add_up(entries, facts)
-  prove if passing.are_same(approved, new) {
-    every entry in entries { is_unchanged(entry) }
+  proof entries_are_sound(entries, facts)
+  prove if passing.are_same(approved, new) and facts.matches.is_diagonal() {
+    every entry in entries { is_as_cut(entry, approved, approved) }
   } by {
     same_frames_are_paired(entries, facts)
   }
 
-  proof order_is_kept(entries, facts.matches)
-  prove every entry in entries {
-    names_its_source(entry, entries, approved, new)
-      and not hides_hold(entry, entries, approved, new, holds)
-  } by {
-    repeat_is_accident(entry, entries, facts)
+  if orders.has_edits() {
+    amended = edits.apply(entries, facts, orders)
+    proof amended_entries_are_sound(entries, amended, approved, new, holds)
+    return amended
   }
 
+  prove kept == approved
+  prove if passing.are_same(approved, new) { facts.matches.is_diagonal() }
   prove every entry in entries {
     if is_rightly_held(entry, entries, approved, new, holds) { not entry.is_fault() }
   } by {
@@ -311,33 +380,30 @@ pub fn check(approved: [Frame], new: [Frame], orders: Sheet) -> List<Entry> {
   }
 
   prove if has_no_fault(entries) {
-    passing.is_faithful(approved, new, holds, facts.matches.places())
+    agree_with(entries, approved, new, orders, approved, facts.matches.places())
   } by {
     evidence.clean_is_faithful(facts)
-  }
-
-  prove every entry in entries {
-    if has_no_fault(entries) {
+    prove every entry in entries {
       lengthens_its_turn(entry, approved, new, facts.matches.places())
+    } by {
+      held_frame_is_added(entry, facts)
     }
-  } by {
-    if has_no_fault(entries) { held_frame_is_added(entry, facts) }
   }
 
-  prove if holds.is_empty() and has_no_fault(entries) { passing.are_same(approved, new) } by {
-    nothing_added(approved, new, facts.matches.places())
-  }
+  entries
+}
 
-  if orders.has_edits() { edits.apply(entries, facts, orders) } else { entries }
+pub spec fn records_pair(pair: Pair, facts: Evidence) -> Bool {
+  respects_checksums(:matched(pair), facts.frames.approved, facts.frames.new)
+    and facts.matches.of_new[pair.new] is some(m)
+    and (m.approved, m.order) == (pair.approved, pair.order)
 }
 
 // The entry says just what was found out about its frames.
-spec fn records(entry: Entry, facts: Evidence) -> Bool {
+pub spec fn records(entry: Entry, facts: Evidence) -> Bool {
   (approved, new, matches) = (facts.frames.approved, facts.frames.new, facts.matches)
   match entry {
-    :matched(pair) => respects_checksums(entry, approved, new)
-      and matches.of_new[pair.new] is some(m)
-      and (m.approved, m.order) == (pair.approved, pair.order)
+    :matched(pair) => records_pair(pair, facts) and pair.ruling is none
     :dropped(i) => i < approved.size and matches.of_approved[i] is none
     :cut(_) => false
     :unmatched(frame) => frame.new < new.size

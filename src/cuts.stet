@@ -12,9 +12,22 @@ import ./surplus
 
 pub fn is_cut(number: FrameNumber, cuts: [Cut]) -> Bool { cuts.any(cut => cut.covers(number)) }
 
+// These are the positions of the kept frames, in order.
+pub spec fn are_kept(positions: [Size], approved: [Frame], cuts: [Cut]) -> Bool {
+  kept = passing.kept(approved, cuts)
+  matching.are_in_order(positions, approved.size)
+    and positions.size == kept.size
+    and (every k, i in positions { kept[k] == approved[i] })
+    and every i, frame in approved { positions.has(i) == not passing.is_listed(frame, cuts) }
+}
+
 pub fn kept_positions(approved: [Frame], cuts: [Cut]) -> List<Size> {
+  claim are_kept(result, approved, cuts)
+
   var positions = List<Size>()
   for i, frame in approved {
+    invariant are_kept(positions, approved[..i], cuts)
+
     if not is_cut(frame.number, cuts) { positions.push(i) }
   }
 
@@ -22,22 +35,46 @@ pub fn kept_positions(approved: [Frame], cuts: [Cut]) -> List<Size> {
 }
 
 pub fn kept_frames(approved: [Frame], cuts: [Cut]) -> List<Frame> {
+  claim result == passing.kept(approved, cuts)
+
   approved.filter(frame => not is_cut(frame.number, cuts))
 }
 
 // Adds up the lengths of the cuts that lie wholly between two numbers.
 pub fn length_between(cuts: [Cut], before: Int, after: Int) -> Int {
+  claim result == passing.cut_between(cuts, before, after)
+
   cuts.sum(cut => if before < cut.first and cut.last < after { cut.length() } else { 0 })
 }
 
 // Gives each frame's number, once the cuts that come after `origin` have brought it forward.
 pub fn closed_up(frames: [Frame], cuts: [Cut], origin: FrameNumber) -> List<Int> {
+  claim result.size == frames.size
+  claim every i, frame in frames {
+    result[i] == frame.number - passing.cut_between(cuts, origin, frame.number)
+  }
+
   frames.map(frame => frame.number - length_between(cuts, origin, frame.number))
+}
+
+// Each new frame is matched, in order, with the kept frame in the same position.
+pub spec fn pairs_kept(matches: Matching, approved: [Frame], kept: [Frame]) -> Bool {
+  matches.of_new.size == kept.size and every j, found in matches.of_new {
+    matching.in_order_match(found) is some(i) and i < approved.size and approved[i] == kept[j]
+  }
 }
 
 // Matches the new frames with the kept ones, so the sheet says which of several equal frames went.
 // The cut frames only join in if that leaves a new frame that may be one of them.
-pub fn matching(frames: Pairing, orders: Sheet) -> Matching {
+pub fn match_frames(frames: Pairing, orders: Sheet) -> Matching {
+  proved require frame.numbers_rise(frames.approved),
+    frame.numbers_rise(frames.new),
+    frames.cut.is_empty()
+  spec left = passing.kept(frames.approved, orders.cuts)
+  claim result.is_of(frames)
+  claim if passing.are_same(left, frames.new) { pairs_kept(result, frames.approved, left) }
+  claim if passing.is_unchanged(frames.approved, frames.new) { result.is_diagonal() }
+
   // An unchanged delivery has made no cut, even if a hold could have put the same frames back.
   if orders.cuts.is_empty() or is_unchanged(frames.approved, frames.new) {
     return Matching.of(frames, surplus.hold_ends(frames, orders.holds))
@@ -62,7 +99,7 @@ pub fn matching(frames: Pairing, orders: Sheet) -> Matching {
 }
 
 fn is_unchanged(approved: [Frame], new: [Frame]) -> Bool {
-  claim result == (passing.are_same(approved, new) and passing.have_same_timing(approved, new))
+  claim result == passing.is_unchanged(approved, new)
 
   if approved.size != new.size { return false }
   for i, frame in approved {

@@ -123,7 +123,7 @@ test "a cut frame is only ever matched in order, with a copy or a lookalike" (
 ) {
   (approved, new) = (reel.frames_of(before), reel.frames_of(after))
   orders = sheet.parse("cut 2-3\ncut 6-6")
-  for j, found in matching(Pairing.of(approved, new), orders).of_new {
+  for j, found in match_frames(Pairing.of(approved, new), orders).of_new {
     if found is some(m) and approved[m.approved].number is 2 | 3 | 6 {
       expect m.order is :in_order
       expect likeness.of_frames(approved[m.approved], new[j]) is not :different

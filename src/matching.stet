@@ -60,6 +60,29 @@ pub spec fn Matching.is_diagonal(self) -> Bool {
 // Each approved frame's new position, if they all have one.
 pub spec fn Matching.places(self) -> [Size] { @of_approved.map(found => found else 0) }
 
+// This has the matches that `whole` has for the approved frames at `positions`.
+pub spec fn Matching.is_part_of(self, whole: Matching, positions: [Size]) -> Bool {
+  @of_new.size == whole.of_new.size
+    and @of_approved.size == positions.size
+    and (every k, i in positions {
+      i < whole.of_approved.size and @of_approved[k] == whole.of_approved[i]
+    })
+    and every j, found in @of_new {
+      if found is some(m) {
+        whole.of_new[j] is some(same)
+          and same.approved == positions[m.approved]
+          and same.order == m.order
+      }
+    }
+}
+
+// The positions rise, and are all below `count`.
+pub spec fn are_in_order(positions: [Size], count: Int) -> Bool {
+  every k, i in positions {
+    i < count and every earlier in 0..k { positions[earlier] < i }
+  }
+}
+
 // `hold_ends` has the approved positions before which the sheet asks for more frames.
 pub fn Matching.of(frames: Pairing, hold_ends: Set<Size>) -> Matching {
   claim result.is_of(frames)
@@ -96,16 +119,41 @@ pub fn Matching.numbered(frames: Pairing, approved: [Int], hold_ends: Set<Size>)
 
 // Turns a matching of just the approved frames at `positions` into one of all `count` of them.
 pub fn Matching.widened(self, positions: [Size], count: Size) -> Matching {
+  proved require are_in_order(positions, count), positions.size == @of_approved.size
+  claim result.of_approved.size == count, @is_part_of(result, positions)
+
   var of_approved: List<Size?> = List.filled(count, none)
-  for k, i in positions { of_approved[i] = @of_approved[k] }
+  for k, i in positions {
+    invariant every done in 0..k { of_approved[positions[done]] == @of_approved[done] }
+    invariant every at, found in of_approved { found is none or positions[..k].has(at) }
+
+    of_approved[i] = @of_approved[k]
+  }
+
   of_new = @of_new.map(found => found.map(m => Match { ..m, approved: positions[m.approved] }))
   Matching { of_new, of_approved }
 }
 
 // Keeps the matches of just the approved frames at `positions`, as if there were no others.
 pub fn Matching.narrowed(self, positions: [Size]) -> Matching {
+  proved require are_in_order(positions, @of_approved.size)
+  claim result.is_part_of(self, positions)
+
   var of_new: List<Match?> = List.filled(@of_new.size, none)
   for k, i in positions {
+    invariant every j, found in of_new {
+      if found is some(m) {
+        m.approved < k
+          and @of_new[j] is some(same)
+          and same.approved == positions[m.approved]
+          and same.order == m.order
+      }
+    }
+
+    invariant every done in 0..k {
+      if @of_approved[positions[done]] is some(j) { of_new[j]?.approved == done }
+    }
+
     if @of_approved[i] is some(j) { of_new[j] = @of_new[j].map(m => Match { ..m, approved: k }) }
   }
 

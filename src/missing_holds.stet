@@ -18,16 +18,19 @@ pub spec fn is_lengthened(start: Int, entries: [Entry], approved: [Frame]) -> Bo
   }
 }
 
+pub spec fn misses_none(entries: [Entry], kept: [Frame], orders: Sheet) -> Bool {
+  every start in 0..kept.size {
+    if passing.is_short(start, kept, orders) { is_lengthened(start, entries, kept) }
+  }
+}
+
 // `kept` is the approved delivery with the cuts made. The result is in frame order.
 pub fn find(entries: [Entry], kept: [Frame], orders: Sheet) -> List<MissingHold> {
   proved require numbers_rise(kept)
-  claim result.is_empty() == every start in 0..kept.size {
-    if passing.is_short(start, kept, orders) { is_lengthened(start, entries, kept) }
-  }
+  claim result.is_empty() == misses_none(entries, kept, orders)
 
   starts = run_starts(kept)
-  lengthened =
-    Set.of(entries.filter_map(entry => run_of(try entry.lengthened_hold(), kept, starts)))
+  lengthened = lengthened_runs(entries, kept, starts)
   lengths = still_lengths(kept, orders.cuts)
   var missing = List<MissingHold>()
   for start, listed in holds_by_run(kept, orders.holds, starts) {
@@ -39,6 +42,23 @@ pub fn find(entries: [Entry], kept: [Frame], orders: Sheet) -> List<MissingHold>
   }
 
   missing
+}
+
+fn lengthened_runs(entries: [Entry], kept: [Frame], starts: [Size]) -> Set<Size> {
+  proved require numbers_rise(kept), are_run_starts(starts, kept)
+  claim every start in 0..kept.size { result.has(start) == is_lengthened(start, entries, kept) }
+
+  var found = Set<Size>()
+  for done, entry in entries {
+    invariant every start in 0..kept.size {
+      found.has(start) == is_lengthened(start, entries[..done], kept)
+    }
+
+    hold = entry.lengthened_hold() else continue
+    if run_of(hold, kept, starts) is some(start) { found.add(start) }
+  }
+
+  found
 }
 
 // A cut can join the runs of two holds, and then neither asks for its numbers. One that starts

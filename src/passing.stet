@@ -3,7 +3,7 @@
 
 import ./frame { Frame }
 import ./likeness { have_same_checksum }
-import ./sheet { Cut, Hold, Sheet }
+import ./sheet { Cut, Hold, Retake, Sheet }
 
 pub spec fn is_listed(frame: Frame, ranges: [sheet.Range]) -> Bool {
   any range in ranges { range.first <= frame.number <= range.last }
@@ -12,6 +12,35 @@ pub spec fn is_listed(frame: Frame, ranges: [sheet.Range]) -> Bool {
 // The approved delivery with the cuts made. Its frames keep their numbers.
 pub spec fn kept(approved: [Frame], cuts: [Cut]) -> [Frame] {
   approved.filter(frame => not is_listed(frame, cuts))
+}
+
+// Both can be read, and they have one size and format, but they aren't the same picture.
+pub spec fn is_new_picture(approved: Frame, new: Frame) -> Bool {
+  approved.content is :readable(a)
+    and new.content is :readable(b)
+    and a.shape == b.shape
+    and a.checksum != b.checksum
+}
+
+// `revised` has just the kept frames, though those in a retake may have new pictures.
+pub spec fn is_revision(revised: [Frame], kept: [Frame], retakes: [Retake]) -> Bool {
+  revised.size == kept.size and every k, frame in kept {
+    revised[k] == frame
+      or (revised[k].number == frame.number
+        and is_listed(frame, retakes)
+        and is_new_picture(frame, revised[k]))
+  }
+}
+
+// Each retake that covers a kept frame has a new picture for one.
+pub spec fn misses_no_retake(revised: [Frame], kept: [Frame], retakes: [Retake]) -> Bool {
+  revised.size == kept.size and every retake in retakes {
+    if any frame in kept { retake.first <= frame.number <= retake.last } {
+      any k, frame in kept {
+        retake.first <= frame.number <= retake.last and is_new_picture(frame, revised[k])
+      }
+    }
+  }
 }
 
 // Counts the numbers that are cut between two that aren't.
@@ -32,6 +61,27 @@ pub spec fn are_same(approved: [Frame], new: [Frame]) -> Bool {
 pub spec fn have_same_timing(approved: [Frame], new: [Frame]) -> Bool {
   approved.size == new.size and every i, frame in approved {
     new[i].number - new[0].number == frame.number - approved[0].number
+  }
+}
+
+pub spec fn is_unchanged(approved: [Frame], new: [Frame]) -> Bool {
+  are_same(approved, new) and have_same_timing(approved, new)
+}
+
+// No cut or retake covers an approved frame.
+pub spec fn edits_nothing(approved: [Frame], orders: Sheet) -> Bool {
+  every frame in approved {
+    not is_listed(frame, orders.cuts) and not is_listed(frame, orders.retakes)
+  }
+}
+
+// The new delivery is the approved one with just the cuts made. Each frame comes forward by the
+// cuts since the first kept one, which may have any number.
+pub spec fn only_makes_cuts(approved: [Frame], new: [Frame], cuts: [Cut]) -> Bool {
+  left = kept(approved, cuts)
+  are_same(left, new) and every k, frame in left {
+    new[k].number - new[0].number
+      == frame.number - left[0].number - cut_between(cuts, left[0].number, frame.number)
   }
 }
 
@@ -194,12 +244,45 @@ pub spec fn has_short_turn(approved: [Frame], orders: Sheet) -> Bool {
   any start in 0..approved.size { is_short(start, approved, orders) }
 }
 
-// The new delivery adds a frame to each approved turn that's short of what the sheet asks.
-pub spec fn misses_no_hold(approved: [Frame], new: [Frame], orders: Sheet, places: [Size]) -> Bool {
-  every start in 0..approved.size {
-    if is_short(start, approved, orders) {
-      any j in 0..new.size { not places.has(j) and turn(new, j) == turn(approved, start) }
+// For each kept turn that's short of what the sheet asks, the new delivery adds a frame to the
+// drawing of a hold on that turn.
+pub spec fn misses_no_hold(
+  revised: [Frame],
+  kept: [Frame],
+  new: [Frame],
+  orders: Sheet,
+  places: [Size],
+) -> Bool {
+  every start in 0..kept.size {
+    if is_short(start, kept, orders) {
+      any hold in orders.holds {
+        is_on_turn(hold, start, kept) and any j in 0..new.size {
+          not places.has(j) and starts_in_turn(hold, turn(new, j), revised)
+        }
+      }
     }
+  }
+}
+
+// The new delivery has the kept frames, with new pictures only in retakes, and nothing else but
+// right holds. It leaves out no hold and no retake.
+pub spec fn follows_sheet(
+  approved: [Frame],
+  new: [Frame],
+  orders: Sheet,
+  revised: [Frame],
+  places: [Size],
+) -> Bool {
+  left = kept(approved, orders.cuts)
+  is_revision(revised, left, orders.retakes)
+    and is_faithful(revised, new, orders.holds, places)
+    and misses_no_hold(revised, left, new, orders, places)
+    and misses_no_retake(revised, left, orders.retakes)
+}
+
+pub spec fn is_as_ordered(approved: [Frame], new: [Frame], orders: Sheet) -> Bool {
+  any revised: List<Frame> {
+    any places: List<Size> { follows_sheet(approved, new, orders, revised, places) }
   }
 }
 

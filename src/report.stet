@@ -1,5 +1,7 @@
 // Compares two deliveries, and lays out the result for a person to read.
 
+part proofs/report
+
 import ./continuity { Entry }
 import ./cuts
 import ./edits
@@ -15,41 +17,43 @@ import ./frame_number { FrameNumber }
 pub data Report { text: Text, has_passed: Bool }
 
 pub fn Report.of(approved: [Frame], new: [Frame], orders: Sheet) -> Report {
-  spec holds = orders.holds
+  spec kept = passing.kept(approved, orders.cuts)
 
   proved require frame.numbers_rise(approved), frame.numbers_rise(new)
 
-  // A delivery that has lost or changed an approved picture never passes, whatever the sheet says.
+  // A delivery never passes if it has lost or changed a picture that no cut or retake covers.
   claim if result.has_passed {
     every wanted in approved {
-      any given in new { likeness.have_same_checksum(wanted, given) }
+      passing.is_listed(wanted, orders.cuts)
+        or passing.is_listed(wanted, orders.retakes)
+        or any given in new { likeness.have_same_checksum(wanted, given) }
     }
   }
 
-  // Nor does one with a picture that nobody approved.
-  claim if result.has_passed {
+  // Nor, with no retake, if it has a picture that nobody approved, or that only cut frames had.
+  claim if result.has_passed and orders.retakes.is_empty() {
     every given in new {
-      any wanted in approved { likeness.have_same_checksum(wanted, given) }
+      any wanted in kept { likeness.have_same_checksum(wanted, given) }
     }
   }
 
-  // Nor one that has lost one of two equal frames, changed the order, added a frame that no hold
-  // asks for, or left out a hold.
-  claim if result.has_passed {
-    any places: List<Size> {
-      passing.is_faithful(approved, new, holds, places)
-        and passing.misses_no_hold(approved, new, orders, places)
-    }
+  // Nor if it has lost one of two equal frames, changed the order, added a frame that no hold asks
+  // for, or left out a hold or a retake.
+  claim if result.has_passed { passing.is_as_ordered(approved, new, orders) }
+
+  // A delivery that just makes the cuts passes, even if it's renumbered, unless the sheet asks for
+  // more. With no holds or retakes, no other does. With no cuts, that's the unchanged delivery.
+  spec is_as_cut = passing.only_makes_cuts(approved, new, orders.cuts)
+  claim if is_as_cut and orders.retakes.is_empty() {
+    result.has_passed == not passing.has_short_turn(kept, orders)
   }
 
-  // An unchanged delivery passes, even if it's renumbered, unless the sheet asks for a change. With
-  // no sheet, no other does.
-  spec is_unchanged = passing.are_same(approved, new) and passing.have_same_timing(approved, new)
-  claim if is_unchanged {
-    result.has_passed == not passing.has_short_turn(approved, orders)
-  }
+  claim if orders.holds.is_empty() and orders.retakes.is_empty() { result.has_passed == is_as_cut }
 
-  claim if holds.is_empty() and result.has_passed { is_unchanged }
+  // An unchanged delivery fails if a cut or a retake covers any of its frames.
+  claim if passing.is_unchanged(approved, new) and result.has_passed {
+    passing.edits_nothing(approved, orders)
+  }
 
   // The report begins with a table that has every frame of both deliveries in exactly one row.
   claim any table: Text {
@@ -65,41 +69,10 @@ pub fn Report.of(approved: [Frame], new: [Frame], orders: Sheet) -> Report {
     )
   }
 
-  entries = continuity.check(approved, new, orders)
-  shift = slips.renumbering(entries, approved, new, orders.cuts)
-  found_slips = slips.find(entries, approved, new, orders.cuts, shift)
-  missing = if orders.cuts.is_empty() {
-    missing_holds.find(entries, approved, orders)
-  } else {
-    missing_holds.find(entries, cuts.kept_frames(approved, orders.cuts), orders)
-  }
-
-  missing_retakes = edits.missing_retakes(entries, approved, orders)
+  Outcome { entries, shift, found_slips, missing, missing_retakes, has_passed } =
+    Outcome.of(approved, new, orders)
+  proof pass_keeps_pictures(approved, new, orders)
   runs = runs_of(entries, approved, new)
-  has_passed = not entries.any(entry => entry.is_fault())
-    and found_slips.all(slip => slip.is_intended)
-    and missing.is_empty()
-    and missing_retakes.is_empty()
-
-  prove every places: List<Size> {
-    if missing.is_empty()
-        and every entry in entries { continuity.lengthens_its_turn(entry, approved, new, places) } {
-      passing.misses_no_hold(approved, new, orders, places)
-    }
-  }
-
-  prove if is_unchanged {
-    slips.are_on_time(entries, slips.due_numbers(entries, approved, orders.cuts), new, shift)
-  }
-
-  prove if holds.is_empty() and has_passed { is_unchanged } by {
-    prove passing.are_same(approved, new)
-    prove found_slips.is_empty()
-    prove every i, frame in approved {
-      continuity.approved_mentions(entries, i) == 1 and new[i].number == frame.number + shift
-    }
-  }
-
   rows = frame_table(runs, approved, new)
   timing = timing_lines(shift, found_slips, missing, missing_retakes)
   counts = totals(entries, approved.size, new.size)
@@ -108,6 +81,84 @@ pub fn Report.of(approved: [Frame], new: [Frame], orders: Sheet) -> Report {
   prove text.starts_with(rows + "\n"),
     appears_at(text, counts + if has_passed { "PASS" } else { "FAIL" }, details.size)
   Report { text, has_passed }
+}
+
+// All that's found out about a delivery.
+data Outcome {
+  entries: List<Entry>,
+  shift: Int,
+  found_slips: List<Slip>,
+  missing: List<MissingHold>,
+  missing_retakes: List<Retake>,
+  has_passed: Bool,
+}
+
+fn Outcome.of(approved: [Frame], new: [Frame], orders: Sheet) -> Outcome {
+  spec kept = passing.kept(approved, orders.cuts)
+  spec is_as_cut = passing.only_makes_cuts(approved, new, orders.cuts)
+
+  proved require frame.numbers_rise(approved), frame.numbers_rise(new)
+  claim continuity.has_each_once(result.entries, approved.size, new.size)
+  claim continuity.adds_up(result.entries, approved.size, new.size)
+  claim if result.has_passed { passing.is_as_ordered(approved, new, orders) }
+  claim if is_as_cut and orders.retakes.is_empty() {
+    result.has_passed == not passing.has_short_turn(kept, orders)
+  }
+
+  claim if orders.holds.is_empty() and orders.retakes.is_empty() and result.has_passed { is_as_cut }
+  claim if passing.is_unchanged(approved, new) and result.has_passed {
+    passing.edits_nothing(approved, orders)
+  }
+
+  entries = continuity.check(approved, new, orders)
+  shift = slips.renumbering(entries, approved, new, orders.cuts)
+  found_slips = slips.find(entries, approved, new, orders.cuts, shift)
+  missing = if orders.cuts.is_empty() {
+    prove kept == approved
+    missing_holds.find(entries, approved, orders)
+  } else {
+    missing_holds.find(entries, cuts.kept_frames(approved, orders.cuts), orders)
+  }
+
+  missing_retakes = edits.missing_retakes(entries, approved, orders)
+  has_passed = not entries.any(entry => entry.is_fault())
+    and found_slips.all(slip => slip.is_intended)
+    and missing.is_empty()
+    and missing_retakes.is_empty()
+
+  prove missing.is_empty() == missing_holds.misses_none(entries, kept, orders)
+  prove if has_passed { passing.is_as_ordered(approved, new, orders) } by {
+    clean_entries_follow_sheet(entries, approved, new, orders)
+  }
+
+  prove if passing.are_same(kept, new) {
+    found_slips.all(slip => slip.is_intended) == is_as_cut
+  } by {
+    spec due = slips.due_numbers(entries, approved, orders.cuts)
+    prove every entry in entries { entry.uncut() is none and entry.intended_hold() is none }
+    prove not slips.is_rearranged(entries)
+    cuts_are_on_time(entries, approved, new, orders, due, shift)
+  }
+
+  prove if passing.are_same(kept, new) {
+    missing.is_empty() == not passing.has_short_turn(kept, orders)
+  } by {
+    prove every entry in entries { entry.lengthened_hold() is none }
+  }
+
+  prove if orders.holds.is_empty() and orders.retakes.is_empty() and has_passed {
+    passing.are_same(kept, new)
+  } by {
+    cuts_alone_change_nothing_else(approved, new, orders)
+  }
+
+  prove if passing.is_unchanged(approved, new) and has_passed {
+    passing.edits_nothing(approved, orders)
+  } by {
+    unchanged_frames_are_unlisted(entries, approved, new, orders)
+  }
+
+  Outcome { entries, shift, found_slips, missing, missing_retakes, has_passed }
 }
 
 // Frames that follow each other in their deliveries and have the same verdict share a row.

@@ -5,6 +5,7 @@ import ./cuts
 import ./frame { Frame }
 import ./frame_number { FrameNumber }
 import ./numbering
+import ./passing
 import ./sheet { Cut }
 import ./surplus { Held, Span }
 
@@ -23,9 +24,21 @@ pub spec fn are_on_time(entries: [Entry], due: [Int], new: [Frame], shift: Int) 
   }
 }
 
+// These are the approved numbers, with every cut made after the first kept frame.
+pub spec fn are_closed_up(due: [Int], approved: [Frame], listed: [Cut]) -> Bool {
+  first = passing.kept(approved, listed).first() else return true
+  due.size == approved.size and every i, frame in approved {
+    due[i] == frame.number - passing.cut_between(listed, first.number, frame.number)
+  }
+}
+
 // Gives the number that the cuts bring each approved frame forward to. A cut moves nothing if it
 // has an `uncut` frame, or no kept frame before it.
 pub fn due_numbers(entries: [Entry], approved: [Frame], listed: [Cut]) -> List<Int> {
+  claim if every entry in entries { entry.uncut() is none } {
+    are_closed_up(result, approved, listed)
+  }
+
   first_kept = approved.first_where(frame => not cuts.is_cut(frame.number, listed))
     else return frame.numbers(approved)
   uncut = entries.filter_map(entry => entry.uncut()).map(pair => approved[pair.approved].number)
@@ -37,16 +50,29 @@ pub fn due_numbers(entries: [Entry], approved: [Frame], listed: [Cut]) -> List<I
 // alone can mislead if the shot has changed its length, so this prefers the reading in which its
 // first match is on time.
 pub fn renumbering(entries: [Entry], approved: [Frame], new: [Frame], listed: [Cut]) -> Int {
+  spec left = passing.kept(approved, listed)
+  spec is_as_cut = passing.only_makes_cuts(approved, new, listed)
+    and (every entry in entries { continuity.is_as_cut(entry, approved, left) })
+    and any entry in entries { entry is :matched(_) }
+  claim if is_as_cut { result == new[0].number - left[0].number }
+
   due = due_numbers(entries, approved, listed)
   kept = cuts.kept_positions(approved, listed).map(i => due[i])
   uncut = Set.of(entries.filter_map(entry => entry.uncut()).map(pair => Int(new[pair.new].number)))
   delivered = frame.numbers(new).filter(number => not uncut.has(number))
+  prove if is_as_cut { kept[0] == left[0].number and delivered[0] == new[0].number } by {
+    prove every entry in entries { entry.uncut() is none }
+    prove uncut.is_empty() and are_closed_up(due, approved, listed)
+    prove passing.cut_between(listed, left[0].number, left[0].number) == 0
+  }
+
   opening = entries.first_where(entry => {
     entry is :matched(pair) and pair.order is :in_order and entry.uncut() is none
   })
 
   if opening is some(:matched(pair)) {
     added = new[pair.new].number - due[pair.approved]
+    prove if is_as_cut { added == new[0].number - left[0].number }
     if added == 0 or added == delivered[0] - kept[0] { return added }
   }
 

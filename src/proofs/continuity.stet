@@ -102,18 +102,70 @@ proof fn mentions_add_up(entries: [Entry], facts: Evidence) {
 }
 
 proof fn same_frames_are_paired(entries: [Entry], facts: Evidence) {
-  require passing.are_same(facts.frames.approved, facts.frames.new)
+  require passing.are_same(facts.frames.approved, facts.frames.new), facts.matches.is_diagonal()
   require every entry in entries { records(entry, facts) }
-  claim every entry in entries { is_unchanged(entry) }
+  claim every entry in entries {
+    is_as_cut(entry, facts.frames.approved, facts.frames.approved)
+  }
 
   prove every j, found in facts.matches.of_new {
     found is some(m) and m.approved == j and facts.matches.of_approved[j] == j
   }
 }
 
-proof fn nothing_added(approved: [Frame], new: [Frame], places: [Size]) {
+pub proof fn nothing_added(approved: [Frame], new: [Frame], places: [Size]) {
   require passing.plays_in_order(approved, new, places), every j in 0..new.size { places.has(j) }
   claim passing.are_same(approved, new)
 
   prove every i in 0..places.size { places[i] == i }
+}
+
+proof fn entries_are_sound(entries: [Entry], facts: Evidence) {
+  spec approved = facts.frames.approved
+  spec new = facts.frames.new
+
+  require every entry in entries { records(entry, facts) }
+  require lists_matches(entries, facts.matches), has_each_once(entries, approved.size, new.size)
+
+  claim is_sound(entries, approved, new, facts.holds)
+
+  mentions_add_up(entries, facts)
+  order_is_kept(entries, facts.matches)
+  prove every entry in entries {
+    names_its_source(entry, entries, approved, new)
+      and not hides_hold(entry, entries, approved, new, facts.holds)
+  } by {
+    repeat_is_accident(entry, entries, facts)
+  }
+}
+
+pub spec fn are_amended(before: [Entry], after: [Entry]) -> Bool {
+  before.size == after.size and every at, entry in before { is_amended(entry, after[at]) }
+}
+
+pub proof fn amended_entries_add_up(before: [Entry], after: [Entry], n: Int, m: Int) {
+  require are_amended(before, after), has_each_once(before, n, m)
+  claim has_each_once(after, n, m), adds_up(after, n, m) == adds_up(before, n, m)
+}
+
+proof fn amended_entries_are_sound(
+  before: [Entry],
+  after: [Entry],
+  approved: [Frame],
+  new: [Frame],
+  holds: [Hold],
+) {
+  require are_amended(before, after), is_sound(before, approved, new, holds)
+  claim is_sound(after, approved, new, holds)
+
+  amended_entries_add_up(before, after, approved.size, new.size)
+  prove every at, entry in after {
+    names_its_source(before[at], before, approved, new)
+      and names_its_source(entry, after, approved, new)
+  }
+
+  prove every at, entry in after {
+    not hides_hold(before[at], before, approved, new, holds)
+      and not hides_hold(entry, after, approved, new, holds)
+  }
 }

@@ -36,7 +36,8 @@ pub proof fn clean_is_faithful(facts: Evidence) {
 pub proof fn held_frame_is_in_its_turn(facts: Evidence, j: Int) {
   require facts.is_clean(), 0 <= j < facts.frames.new.size, facts.matches.of_new[j] is none
   claim facts.reasons[j] is some(:held(held))
-    and turn(facts.frames.new, j) == turn(facts.frames.approved, held.drawing)
+    and facts.holds.has(held.hold)
+    and passing.starts_in_turn(held.hold, turn(facts.frames.new, j), facts.frames.approved)
 
   turns_are_kept(facts)
   held_frame_is_in_place(facts, j)
