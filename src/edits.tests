@@ -188,3 +188,16 @@ test "with any one frame lost, repeated, damaged or late, that delivery fails" (
     if letter is 'a'..='c' | 'o' | 'p' { job.expect_verdict(before + "x" + after, false) }
   }
 }
+
+test "a drop in a regraded retake is found, though a hold elsewhere is lengthened" {
+  approved =
+    List.filled_by(32, at => Canvas(50).lit(at % 8 * 4, at / 8 * 8, 4, 8, 90).frame(at + 1))
+  shown = [0, 0, 1] + List.filled_by(29, k => k + 3) + [31]
+  new = List.filled_by(shown.size, j => {
+    grade = if shown[j] == 0 { 50 } else { 60 + j % 2 }
+    Canvas(u8(grade)).lit(shown[j] % 8 * 4, shown[j] / 8 * 8, 4, 8, 90).frame(j + 1)
+  })
+
+  drop = worded(approved, new, "1-2").find("dropped")
+  expect drop is not none and worded(approved, new, "1-2\nretake 2-32").find("dropped") == drop
+}

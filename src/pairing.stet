@@ -127,7 +127,10 @@ fn Pairing.picture_cost(self, i: Size, j: Size) -> alignment.Cost {
 // If drawings have only been lengthened, each frame belongs with its own turn. In a cycle, slipping
 // to another could save so many gaps that it would pay for a swap that isn't there.
 fn Pairing.is_out_of_turn(self, i: Size, j: Size) -> Bool {
-  @turns is some(turns) and not turns.can_match(i, j)
+  turns = @turns else return false
+
+  // Outside a hold, a retaken frame goes by its picture, so that a drop in the retake is found.
+  (@is_copy(j) or turns.retaken_holds.has(turns.new[j])) and not turns.can_match(i, j)
 }
 
 // Returns the position below `count` that passes the test and is nearest to `from`.

@@ -4,7 +4,11 @@ import ./frame { Frame }
 import ./likeness
 
 // A turn is a run of exact copies. These say which turn each frame is in.
-pub data Turns { approved: List<Size>, new: List<Size> }
+pub data Turns {
+  approved: List<Size>,
+  new: List<Size>,
+  retaken_holds: Set<Size> = Set(),  // These turns are longer, and have a new picture.
+}
 
 // Returns none unless the same drawings play in turn, none for fewer frames and some for more.
 pub fn Turns.of(approved: [Frame], new: [Frame]) -> Turns? {
@@ -39,18 +43,21 @@ pub fn Turns.of_retake(
   var turns = Turns { approved: [], new: [] }, has_new_picture = false
   for at, run in runs_of_copies(new) {
     (start, j) = (turns.approved.size, turns.new.size)
-    var has_hold = false
+    var has_hold = false, is_retaken = false
     for i in start..min(start + run.size, approved.size) {
       is_copy = likeness.of_frames(approved[i], run[0]) is :identical
       if likeness.of_frames(approved[start], approved[i]) is not :identical { break }
       if not is_copy and not may_retake(i, j) { break }
 
       turns.approved.push(at)
-      has_new_picture = has_new_picture or not is_copy
+      is_retaken = is_retaken or not is_copy
       has_hold = has_hold or drawings.has(i)
     }
 
-    if turns.approved.size - start < run.size and not has_hold { return none }
+    is_longer = turns.approved.size - start < run.size
+    if is_longer and not has_hold { return none }
+    if is_longer and is_retaken { turns.retaken_holds.add(at) }
+    has_new_picture = has_new_picture or is_retaken
     turns.new.grow_by(run.size, at)
   }
 
