@@ -102,3 +102,17 @@ expect_lines(lines, [
     "2801-2850 - dropped",
     "FAIL: 51 dropped, 1 repeated, 2953 corrupted, 4 held, 2 slips",
 ])
+
+# The sheet cuts 50 frames and the end of the hold, and regrades 200 frames, one of them held.
+with open("orders", "w") as file:
+    file.write("cut 101-150\ncut 1511-1520\nretake 2001-2200\n2100-2103\n")
+ordered = [n for n in approved if not (101 <= n <= 150 or 1511 <= n <= 1520)]
+ordered[ordered.index(2100) : ordered.index(2100)] = [2100] * 3
+retaken = approved | {n: approved[n].translate(grade) for n in range(2001, 2201)}
+shot.deliver("ordered", (retaken[n] for n in ordered), 1001)
+code, lines = compare("approved", "ordered", "--holds", "orders")
+assert (code, lines[-1]) == (0, "PASS: 3 held, 60 cut, 200 retaken, 2740 identical"), lines
+
+code, lines = compare("approved", "approved", "--holds", "orders")
+assert code == 1
+assert lines[-1] == "FAIL: 60 uncut, 3000 identical, 1 missing hold, 1 missing retake", lines
