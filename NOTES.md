@@ -5,9 +5,11 @@
   gets a warning. The alternative is to call it missing, so that no delivery can pass that sheet.
 - **May a hold put back the very frames that a cut takes out?** Today they read `held` if that gives
   the hold its listed length, as when `2-4` and `cut 3-4` turn `a b b c d` into `a b b b d`. But an
-  unchanged delivery has made no cut, so `a b b b d` can't pass that sheet. The alternative passes it.
+  unchanged delivery has made no cut, so `a b b b d` can't pass that sheet. The alternative passes
+  it.
 - **Should a cut frame fail if its approved file is damaged?** Today it reads `cut` and passes, and
-  a warning names the damage. The alternative is to fail, since nobody can tell whether it still plays.
+  a warning names the damage. The alternative is to fail, since nobody can tell whether it still
+  plays.
 
 ## Settled by the owner
 - **May a later drawing go back to its approved number after a hold?** No. That takes a listed cut.
@@ -21,8 +23,9 @@
   was approved that way, and only differences between the deliveries are reported.
 - **Does a frame pass if it looks alike but has another checksum?** No. A dead pixel and harmless
   render noise look the same to a coarse hash, so a person has to decide.
-- **Does a ruined frame among a hold's added ones count toward its length?** No. It's `extra` if it's
-  unreadable or unlike the hold's matched frames, and it splits the hold, which reads `mistimed`.
+- **Does a ruined frame among a hold's added ones count toward its length?** No. It's `extra` if
+  it's unreadable or unlike the hold's matched frames, and it splits the hold, which reads
+  `mistimed`.
 - **Do overlapping holds stop the check?** Only if they start on the same frame and end on different
   ones. A hold only lengthens the run that it starts in, and one inside another there adds nothing.
 - **Which "simple raw pictures"?** Raw Netpbm: PGM (P5) and PPM (P6), at 8 or 16 bits.
@@ -43,8 +46,9 @@
 10. An unchanged, undamaged delivery passes if no hold is missing, even if it's renumbered. But it
     fails if it ignores a cut or a retake.
 11. Renumbering aside, the drawing after a lengthened hold passes on just one frame number.
-12. A cut or a retake excuses only its own frames. In a passing delivery, no cut frame still plays in
-    its place, and every other approved frame plays in order, as an exact copy unless it's in a retake.
+12. A cut or a retake excuses only its own frames. In a passing delivery, no cut frame still plays
+    in its place, and every other approved frame plays in order, as an exact copy unless it's in a
+    retake.
 13. An undamaged delivery with just the listed cuts made, and no holds or retakes listed, always
     passes, even in a cycle or renumbered.
 
@@ -61,8 +65,9 @@
 - A hold's length on screen is its run of frames that each look like the one before. A frame that's
   matched with another drawing, or is an exact copy of one, ends the run. An approved frame that
   can't be read doesn't count as another drawing.
-- The length on screen is only checked if frames were added to the hold, since a shortened hold shows
-  up as dropped frames. It's missing too if its approved length was already less than the sheet's.
+- The length on screen is only checked if frames were added to the hold, since a shortened hold
+  shows up as dropped frames. It's missing too if its approved length was already less than the
+  sheet's.
 - An approved frame that can't be read looks like no other, so it ends a hold's approved length.
 - A mistimed hold with the right count of frames names the first number that it skips, in the new
   delivery's numbering. With the wrong count, it only gives the count.
@@ -72,6 +77,8 @@
 - An added frame between two holds goes to the one whose drawing it's an exact copy of.
 - If the new delivery only lengthens drawings, each frame is matched within its own run of copies,
   even in a cycle. A run's first frames are matched, so a drawing that starts early is a slip.
+- If it only retakes drawings and lengthens listed holds, a retaken hold's first frames are matched
+  too.
 - Inside a hold, missing file numbers say which frames were dropped. With none, it's the last ones,
   or in a noisy render those that fit worst. Numbers past the end of a delivery say nothing.
 - A copy or lookalike of some approved frame is never called corrupted, unless the approved frame in
@@ -81,8 +88,9 @@
 - Slips go by frame number, so a missing file alone isn't one, and a jump in the numbers is. A new
   first number counts as renumbering, which passes, if that puts the first frame that's matched in
   order on time. If that frame is off either way, it counts if it makes more of the numbers agree.
-- Only a hold whose added frames read `held` is meant to delay anything. The sum of those delays is
-  intended whatever slips came earlier. Of two holds on one run, each is measured from its own part.
+- Only a hold whose added frames read `held` is meant to delay anything. The sum of those delays,
+  less the cuts, is intended whatever slips came earlier. Of two holds on one run, each is measured
+  from its own part.
 - A lengthened hold is timed by its first frame. Filling the gaps inside its run isn't a slip.
 - A report with a dropped, swapped or moved frame lists no slip of `0 frames`.
 - A cut with an `uncut` frame is meant to move nothing. Holds are still measured as if it were made.

@@ -40,9 +40,19 @@ It exits with 0 for PASS, 1 for FAIL, and 2 if it couldn't make the check.
 ## What it reads
 - **A delivery** is a folder of raw PPM or PGM pictures (P6 or P5, 8 or 16 bits), named `.ppm`,
   `.pgm` or `.pnm`. The last digits in a name are its frame number.
-- **The hold sheet** is optional, and has a line for each hold. `40-43` means that the drawing at
-  approved frame 40 stays on screen for four frames. `#` starts a comment. Two lines with the same
-  first frame and different last frames stop the check. The same hold listed twice counts once.
+- **The sheet** is optional, and has a line for each hold, cut or retake, in approved numbers. `#`
+  starts a comment, and the same line twice counts once.
+
+| Line | Meaning |
+|-|-|
+| `40-43` | A hold: the drawing at approved frame 40 stays on screen for four frames |
+| `cut 10-15` | These frames go. The frames that no cut covers are *kept* |
+| `retake 20-25` | These frames may have new pictures, and at least one has to |
+
+The check stops, naming both lines, if two holds have the same first frame and different last
+frames, two cuts or two retakes overlap, or a cut covers a hold's first number. A cut wins over a
+retake. A cut that's wholly before or after the approved delivery only gets a warning, as does a
+hold or a retake with no kept frame.
 
 The held drawing is the first approved frame that the hold covers, with its exact copies. Pictures
 can't tell grain from slow motion, so an approved frame with another checksum is another drawing,
@@ -51,8 +61,8 @@ the hold's length. This has a limit: **a grainy hold that's lengthened by loopin
 fails,** as `mistimed` or `extra`, though never as `repeated`.
 
 ## What it reports
-Only frames that read just `identical` or `held` pass, and only slips that the sheet intends. A
-missing hold fails too.
+Only frames that read just `identical`, `held`, `cut` or `retaken` pass, and only slips that the
+sheet intends. A missing hold or a missing retake fails too.
 
 | Result | Meaning |
 |-|-|
@@ -60,7 +70,11 @@ missing hold fails too.
 | alike | Another checksum, but each cell of a 16 by 16 grid is as bright, to 2 levels in 255 |
 | corrupted | In an approved frame's place, but like no approved frame. Or one of the two can't be read |
 | swapped, moved | Out of order: it has traded places with another frame, or moved by itself |
-| dropped | An approved frame with no match |
+| dropped | A kept frame with no match |
+| cut | A cut frame that's gone |
+| uncut, identical; uncut, alike | A cut frame that still plays in its place |
+| retaken | In a retake, a frame in order that would be `alike` or `corrupted`. Both pictures have to be readable, and of one size and format |
+| frozen | It would be `retaken`, but it's an exact copy of the frame before, and its approved frame isn't a copy of the kept one before |
 | repeated | An approved frame shown again, with no hold on the sheet |
 | held | An added frame of a listed hold, which now has the sheet's length |
 | held, alike; held, corrupted | A held frame without the drawing's checksum. It fails, but counts toward the hold's length |
@@ -71,10 +85,10 @@ Frames are matched by their pictures, so a delivery may be renumbered or rendere
 are in pixels from the top left, to the nearest grid cell.
 
 A drawing stays on screen through numbers that the approved delivery skips, as in a shot on twos. So
-a lengthened hold is meant to delay what follows by the sheet's length, less the numbers that its run
-had up to the next drawing, or by zero if that's negative. The delays of several holds add up. Any
-other delay is a plain **slip**, which reads `0 frames late` if a drawing should have been delayed
-and wasn't. A lengthened hold still needs a file on each of its numbers.
+a lengthened hold is meant to delay what follows by the sheet's length, less the numbers that its
+run had up to the next drawing, or by zero if that's negative. The delays of several holds add up.
+Any other delay is a plain **slip**, which reads `0 frames late` if a drawing should have been
+delayed and wasn't. A lengthened hold still needs a file on each of its numbers.
 
 A hold is **missing** if it gets no `held` or `mistimed` frame, and its approved length is less than
 the sheet's. Each has a line after the slips:
@@ -84,8 +98,25 @@ the sheet's. Each has a line after the slips:
 The approved length counts frame numbers, with or without files. It starts with the drawing's run of
 exact copies, and goes on through frames that each look like the one before. So a grainy hold that
 was approved passes unchanged. This has a limit: **a hold that's left out of motion too slow to see
-passes.** For this rule, holds that start in the same run count as one, from their lowest first frame
-to their highest last.
+passes.** For this rule, holds that start in the same run count as one, from their lowest first
+frame to their highest last. So **lengthening one of them can hide that the other was left out.**
+List them as one hold.
+
+A **cut** is meant to bring what follows forward by its length, counting numbers with or without
+files, and that adds up with the holds' delays. Any other timing is a plain slip, even
+`0 frames late`. A cut moves nothing if it has an `uncut` frame, or no kept frame before it, and
+renumbering is measured from the first kept frame. Among equal frames, as in a cycle, the sheet says
+which went. Holds keep their approved numbers and listed lengths, but are measured with the cuts
+made. So `2-4` with `cut 3-4` turns `a b c d e` into `a b b b e`.
+
+**Retaken frames still need watching, since a wrong new picture passes.** A retake excuses no drop,
+repeat, swap or slip that the check finds, and a hold whose drawing is retaken holds the new
+picture. A retake with no `retaken` frame has a line after any missing holds:
+
+    missing retake: 3-4 has no new picture
+
+Retaken frames are matched by their pictures too. So a right retake can fail, with `dropped` frames,
+if it copies or looks like other approved frames, or is long and unlike the frames that it replaces.
 
 Where the pictures allow two readings, a failing report may give the wrong one:
 - A swap that's next to a hold or another fault can come with a `moved` or a `dropped` frame.
@@ -101,28 +132,36 @@ If two holds share a run that skips numbers between its files, filling those num
 Each picture is read once, in strips, and 1.5 KB is kept of it. On four cores, HD frames that the
 system has cached go at about 1,800 a second, in 13 MB. Aligning 30,000 frames takes a few seconds.
 If the deliveries have nothing in common the time is quadratic: two minutes for 30,000. It also
-grows with the difference in length: 15 seconds if 15,000 frames are each held for two.
+grows with the difference in length: 15 seconds if 15,000 frames are each held for two. With
+15,000 cuts it takes 3 seconds, or 26 if some are made and some are ignored.
 
 ## What's proved, and what's tested
-These are proved for any fingerprints and any holds, whenever the check finishes.
+These are proved for any fingerprints and any sheet, whenever the check finishes.
 src/passing.stet defines a pass, in terms of the frames and the sheet alone.
 
 **If a delivery passes:**
-- Each approved frame has an exact copy of its own in it, and they're in the approved order.
-- Every other new frame is an exact copy of a listed hold's drawing. It only lengthens the
-  approved run that the hold starts in, and never a later run of the same drawing.
+- Each kept frame plays in it, on a frame of its own, and they're in the approved order. That's an
+  exact copy, unless a retake covers it. Then it's at least readable, and of the same size and
+  format.
+- Every other new frame is an exact copy of a listed hold's drawing, or of its retake. So no frame
+  is left over to play a cut one. It only lengthens the run that the hold starts in, with the cuts
+  and retakes made, and never a later run of the same drawing.
 - There the drawing is on just as many consecutive frame numbers as the sheet says. It can only stay
   longer if a second hold is on the same run, and then the total length is only tested.
-- No hold is missing: it adds a frame to each run whose approved length is less than the sheet's.
-  That length depends on what looks alike, which is only tested.
+- No hold is missing: it lengthens a hold on each run whose approved length is less than the
+  sheet's. That length depends on what looks alike, which is only tested.
+- No retake is missing: each that covers a kept frame has a new picture for one.
+- It isn't the unchanged delivery, if a cut or a retake covers an approved frame.
 
 **What has to pass:**
-- An unchanged delivery with no damaged file passes if no hold is missing, even if it's renumbered.
-  With no sheet, nothing else does.
-- The added frames of a hold that has the sheet's length are called `held`, provided that its
-  matched frames are its own, from the run that it starts in, and there's at least one. The proof
-  also needs the frames on either side to look different, and no other hold to be of the same
-  drawing. That a whole delivery with lengthened holds passes is only tested.
+- If no retake is listed and no hold is missing, an undamaged delivery with just the listed cuts
+  made passes, even in a cycle or renumbered. With no cuts, that's the unchanged delivery. If the
+  sheet has no holds or retakes, nothing else passes.
+- With a sheet of holds alone, the added frames of a hold that has the sheet's length are called
+  `held`, provided that its matched frames are its own, from the run that it starts in, and there's
+  at least one. The proof also needs the frames on either side to look different, and no other hold
+  to be of the same drawing. That a whole delivery with lengthened holds or retakes passes is only
+  tested.
 
 **In every report:**
 - No frame is called a repeat of an approved frame that a hold covers. Nor is an exact copy of such
@@ -142,17 +181,20 @@ no two holds which are read from a sheet have the same first frame.
 
 Only tested:
 - The tile checksums and brightness, and the alignment's cost, each against a plain version.
-- That file names, picture headers and the sheet are read rightly, and that two lengths for one hold
+- That file names, picture headers and the sheet are read rightly, and that two lines which clash
   stop the check.
 - That right holds pass: on every small retiming of a dozen short shots, on long cycles, and however
   little the drawings around them differ.
-- Which holds a failing report lists as missing, and with what lengths.
-- That a slip which the sheet doesn't explain fails a delivery that has a sheet, and that the drawing
-  after a lengthened hold passes on just one number, with or without gaps in the approved numbers.
+- Which holds and retakes a failing report lists as missing, and with what lengths.
+- Which frames a failing report calls `uncut`, that a cut frame's picture doesn't pass as the retake
+  of another, and that a frozen frame fails.
+- That a slip which the sheet doesn't explain fails a delivery with holds or retakes, and that the
+  drawing after a lengthened hold passes on just one number, with or without gaps in the approved
+  numbers.
 - That a hold starts on time, and that renumbering doesn't change the verdict on a lengthened shot.
 - That `compare` makes its report from the folders and the sheet that it was given.
 - That faults and regions get the right names, on generated deliveries and on a shot of 3,000 frames
-  that's copied, rendered again and regraded.
+  that's copied, rendered again, regraded, cut and retaken.
 - That a damaged picture is reported, and that a file which changes as it's read stops the check.
 - That each picture is read once, that none is kept, and that a large one is never held whole.
 - That the rest of the check finishes and doesn't crash. Indexes and sums that aren't proved safe
