@@ -26,8 +26,6 @@ pub fn kept_positions(approved: [Frame], cuts: [Cut]) -> List<Size> {
 
   var positions = List<Size>()
   for i, frame in approved {
-    invariant are_kept(positions, approved[..i], cuts)
-
     if not is_cut(frame.number, cuts) { positions.push(i) }
   }
 

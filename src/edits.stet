@@ -7,7 +7,6 @@ import ./cuts
 import ./evidence { Evidence }
 import ./frame { Frame }
 import ./likeness
-import ./matching
 import ./pairing { Pairing }
 import ./passing
 import ./sheet { Retake, Sheet }
@@ -76,7 +75,6 @@ pub fn apply(entries: [Entry], facts: Evidence, orders: Sheet) -> List<Entry> {
     }
   })
 
-  prove continuity.are_amended(entries, amended)
   prove every entry in amended { reflects(entry, ordered, facts, orders, rulings) }
   proof continuity.amended_entries_add_up(entries, amended, approved.size, new.size)
   prove if continuity.has_no_fault(amended) {

@@ -123,12 +123,7 @@ pub fn Matching.widened(self, positions: [Size], count: Size) -> Matching {
   claim result.of_approved.size == count, @is_part_of(result, positions)
 
   var of_approved: List<Size?> = List.filled(count, none)
-  for k, i in positions {
-    invariant every done in 0..k { of_approved[positions[done]] == @of_approved[done] }
-    invariant every at, found in of_approved { found is none or positions[..k].has(at) }
-
-    of_approved[i] = @of_approved[k]
-  }
+  for k, i in positions { of_approved[i] = @of_approved[k] }
 
   of_new = @of_new.map(found => found.map(m => Match { ..m, approved: positions[m.approved] }))
   Matching { of_new, of_approved }
@@ -148,10 +143,6 @@ pub fn Matching.narrowed(self, positions: [Size]) -> Matching {
           and same.approved == positions[m.approved]
           and same.order == m.order
       }
-    }
-
-    invariant every done in 0..k {
-      if @of_approved[positions[done]] is some(j) { of_new[j]?.approved == done }
     }
 
     if @of_approved[i] is some(j) { of_new[j] = @of_new[j].map(m => Match { ..m, approved: k }) }

@@ -130,9 +130,7 @@ fn holds_by_run(approved: [Frame], holds: [Hold], starts: [Size]) -> List<Hold?>
   claim every start, joined in result { joins_holds(joined, start, approved, holds) }
 
   var found: List<Hold?> = List.filled(approved.size, none)
-  for done, hold in holds {
-    invariant every start, joined in found { joins_holds(joined, start, approved, holds[..done]) }
-
+  for hold in holds {
     start = run_of(hold, approved, starts) else continue
     other = found[start] else hold
     found[start] = Hold { first: min(hold.first, other.first), last: max(hold.last, other.last) }

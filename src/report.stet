@@ -126,7 +126,6 @@ fn Outcome.of(approved: [Frame], new: [Frame], orders: Sheet) -> Outcome {
     and missing.is_empty()
     and missing_retakes.is_empty()
 
-  prove missing.is_empty() == missing_holds.misses_none(entries, kept, orders)
   prove if has_passed { passing.is_as_ordered(approved, new, orders) } by {
     clean_entries_follow_sheet(entries, approved, new, orders)
   }
@@ -135,7 +134,6 @@ fn Outcome.of(approved: [Frame], new: [Frame], orders: Sheet) -> Outcome {
     found_slips.all(slip => slip.is_intended) == is_as_cut
   } by {
     spec due = slips.due_numbers(entries, approved, orders.cuts)
-    prove every entry in entries { entry.uncut() is none and entry.intended_hold() is none }
     prove not slips.is_rearranged(entries)
     cuts_are_on_time(entries, approved, new, orders, due, shift)
   }

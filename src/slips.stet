@@ -63,7 +63,6 @@ pub fn renumbering(entries: [Entry], approved: [Frame], new: [Frame], listed: [C
   prove if is_as_cut { kept[0] == left[0].number and delivered[0] == new[0].number } by {
     prove every entry in entries { entry.uncut() is none }
     prove uncut.is_empty() and are_closed_up(due, approved, listed)
-    prove passing.cut_between(listed, left[0].number, left[0].number) == 0
   }
 
   opening = entries.first_where(entry => {
@@ -72,7 +71,6 @@ pub fn renumbering(entries: [Entry], approved: [Frame], new: [Frame], listed: [C
 
   if opening is some(:matched(pair)) {
     added = new[pair.new].number - due[pair.approved]
-    prove if is_as_cut { added == new[0].number - left[0].number }
     if added == 0 or added == delivered[0] - kept[0] { return added }
   }
 

@@ -159,10 +159,6 @@ proof fn amended_entries_are_sound(
   claim is_sound(after, approved, new, holds)
 
   amended_entries_add_up(before, after, approved.size, new.size)
-  prove every at, entry in after {
-    names_its_source(before[at], before, approved, new)
-      and names_its_source(entry, after, approved, new)
-  }
 
   prove every at, entry in after {
     not hides_hold(before[at], before, approved, new, holds)

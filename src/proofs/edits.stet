@@ -154,8 +154,4 @@ proof fn kept_frames_are_paired(
   require passing.are_same(kept, facts.frames.new), cuts.pairs_kept(facts.matches, approved, kept)
 
   claim continuity.is_as_cut(entry, approved, kept)
-
-  prove every k, i in positions {
-    matching.in_order_match(facts.matches.of_new[k]) == i and facts.matches.of_approved[i] == k
-  }
 }

@@ -22,7 +22,6 @@ proof fn nothing_is_left_out(
 
   kept = passing.kept(approved, orders.cuts)
   prove passing.misses_no_hold(revised, kept, new, orders, places)
-  prove passing.misses_no_retake(revised, kept, orders.retakes)
 }
 
 proof fn clean_entries_follow_sheet(
@@ -115,7 +114,6 @@ proof fn cuts_are_on_time(
   claim slips.are_on_time(entries, due, new, shift) == is_as_cut
 
   first = kept.first() else return
-  prove passing.cut_between(orders.cuts, first.number, first.number) == 0
   prove every k, frame in kept {
     if slips.are_on_time(entries, due, new, shift) {
       new[k].number
@@ -123,7 +121,6 @@ proof fn cuts_are_on_time(
     }
   } by {
     prove continuity.new_mentions(entries, k) == 1
-    prove any entry in entries { entry.new_position() == k }
   }
 }
 
@@ -143,12 +140,4 @@ proof fn unchanged_frames_are_unlisted(
   }
 
   claim passing.edits_nothing(approved, orders)
-
-  prove every i, frame in approved { not passing.is_listed(frame, orders.cuts) } by {
-    prove continuity.approved_mentions(entries, i) == 1
-    prove any entry in entries { entry.approved() == i }
-  }
-
-  prove passing.kept(approved, orders.cuts) == approved
-  prove every entry in entries { entry.retaken() is none }
 }
