@@ -143,8 +143,8 @@ src/passing.stet defines a pass, in terms of the frames and the sheet alone.
 - Each kept frame plays in it, on a frame of its own, and they're in the approved order. That's an
   exact copy, unless a retake covers it. Then it's at least readable, and of the same size and
   format.
-- Every other new frame is an exact copy of a listed hold's drawing, or of its retake. So no frame
-  is left over to play a cut one. It only lengthens the run that the hold starts in, with the cuts
+- Every other new frame is an exact copy of a listed hold's drawing, or of its retake, so a cut
+  frame has no frame of its own. It only lengthens the run that the hold starts in, with the cuts
   and retakes made, and never a later run of the same drawing.
 - There the drawing is on just as many consecutive frame numbers as the sheet says. It can only stay
   longer if a second hold is on the same run, and then the total length is only tested.
