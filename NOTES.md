@@ -1,17 +1,16 @@
 # Notes
 
 ## Open questions about the spec
-- **Is a retake missing if all of its frames are cut?** Today it isn't, as the cut wins, and it only
-  gets a warning. The alternative is to call it missing, so that no delivery can pass that sheet.
-- **May a hold put back the very frames that a cut takes out?** Today they read `held` if that gives
-  the hold its listed length, as when `2-4` and `cut 3-4` turn `a b b c d` into `a b b b d`. But an
-  unchanged delivery has made no cut, so `a b b b d` can't pass that sheet. The alternative passes
-  it.
-- **Should a cut frame fail if its approved file is damaged?** Today it reads `cut` and passes, and
-  a warning names the damage. The alternative is to fail, since nobody can tell whether it still
-  plays.
+- **Should `--short` fold a frame that can't be read into a stretch of `corrupted` ones?** It reads
+  just `corrupted`, but it has no regions, and rule 5 says that its damage is reported. So today it
+  keeps its text, and splits the stretch. The alternative is one row, with the damage in a warning.
 
 ## Settled by the owner
+- **Is a retake missing if all of its frames are cut?** No. It only gets a warning.
+- **Has an unchanged delivery made a cut, if a hold would put the same frames back?** No. So
+  `a b b b d` can't pass `2-4` with `cut 3-4`, though `a b b c d` may become `a b b b d`.
+- **Does a cut frame fail if its approved file is damaged?** No. It reads `cut` and passes, and a
+  warning names the damage.
 - **May a later drawing go back to its approved number after a hold?** No. That takes a listed cut.
 - **Does a `held` frame of one hold stand for another on the same run?** Yes. They count as one when
   looking for missing holds.
@@ -51,6 +50,8 @@
     retake.
 13. An undamaged delivery with just the listed cuts made, and no holds or retakes listed, always
     passes, even in a cycle or renumbered.
+14. `--short` never changes the verdict, the exit code or any count.
+15. With `--short`, a row's box contains every region that the full report gives for its frames.
 
 ## Other rules
 - A folder with no pictures, a picture with no number, or two with the same number stops the check.
@@ -97,3 +98,7 @@
 - A cut frame that plays out of its place reads `cut`, and the new frame is `repeated` or `extra`.
 - If a cut joins the runs of two holds, they count as one, less any cut that lies between them.
 - A hold's approved length goes by the approved pictures, even if they're retaken.
+- With `--short`, a frame is "of another size or format" if it differs in that from its approved
+  frame. A stretch runs on where both deliveries change size together.
+- If the checksum shows a change that no cell does, the full report gives no region, and the box for
+  `--short` is the whole frame.
