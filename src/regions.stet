@@ -29,6 +29,22 @@ pub fn exactly_changed(approved: Fingerprint, new: Fingerprint) -> List<Region> 
   around(new.shape, cell => approved.cell_checksums[cell] != new.cell_checksums[cell])
 }
 
+// The smallest rectangle around the regions of both kinds, for two pictures that differ.
+pub fn box(approved: Fingerprint, new: Fingerprint) -> Region {
+  require approved.shape == new.shape
+
+  changed = visibly_changed(approved, new) + exactly_changed(approved, new)
+
+  // If the cells' short checksums have missed the change, it could be anywhere.
+  var bounds = changed.first() else return whole(new.shape)
+  for region in changed { bounds = cover(bounds, region) }
+  bounds
+}
+
+fn whole(shape: Shape) -> Region {
+  Region { x: Span { start: 0, end: shape.width }, y: Span { start: 0, end: shape.height } }
+}
+
 // Returns a rectangle around each group of changed cells that touch, even at a corner.
 fn around(shape: Shape, is_changed: fn(Int) -> Bool) -> List<Region> {
   var unclaimed = List.filled_by(grid.cell_count, is_changed), regions = List<Region>()
