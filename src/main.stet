@@ -18,10 +18,11 @@ type Command =
 
 data Compare {
   holds: cli.File?,  // the sheet, with lines such as 10-15 (a hold), cut 20-25, retake 30-35
+  is_short: Bool,    // give a stretch of changed frames one row, with a box around the changes
 }
 
 Options is cli.Cli { command as "COMMAND" }
-Compare is cli.Cli { holds as "--holds SHEET" }
+Compare is cli.Cli { holds as "--holds SHEET", is_short as "--short" }
 
 const exit_passed: u8 = 0
 const exit_faults: u8 = 1
@@ -94,7 +95,7 @@ fn warn_of_cut_damage(orders: Sheet, approved: [Frame]) {
 fn compare(approved_folder: cli.File, new_folder: cli.File, options: Compare) -> u8 {
   // What's printed is the report, and the exit code is its verdict.
   claim if succeeds {
-    any Report.of(_, _, _) returned made {
+    any Report.of(_, _, _, _) returned made {
       io.printed() == made.text.bytes and result == if made.has_passed { 0 } else { 1 }
     }
   }
@@ -106,7 +107,7 @@ fn compare(approved_folder: cli.File, new_folder: cli.File, options: Compare) ->
   warn_of_unused_lines(orders, approved.frames.map(file => file.number))
 
   approved_frames = approved.read_frames(approved_folder.path())
-  outcome = Report.of(approved_frames, new.read_frames(new_folder.path()), orders)
+  outcome = Report.of(approved_frames, new.read_frames(new_folder.path()), orders, options.is_short)
   warn_of_cut_damage(orders, approved_frames)
 
   io.write_stdout(outcome.text)

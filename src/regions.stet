@@ -15,6 +15,13 @@ pub fn Region.is_all_of(self, shape: Shape) -> Bool {
   @x.size() == shape.width and @y.size() == shape.height
 }
 
+pub spec fn contains(outer: Region, inner: Region) -> Bool {
+  outer.x.start <= inner.x.start
+    and inner.x.end <= outer.x.end
+    and outer.y.start <= inner.y.start
+    and inner.y.end <= outer.y.end
+}
+
 // The regions whose brightness has changed by more than the tolerance.
 pub fn visibly_changed(approved: Fingerprint, new: Fingerprint) -> List<Region> {
   around(new.shape, cell => {
@@ -76,7 +83,7 @@ fn cell_region(shape: Shape, cell: Int) -> Region {
   }
 }
 
-fn cover(a: Region, b: Region) -> Region {
+pub fn cover(a: Region, b: Region) -> Region {
   Region {
     x: Span { start: min(a.x.start, b.x.start), end: max(a.x.end, b.x.end) },
     y: Span { start: min(a.y.start, b.y.start), end: max(a.y.end, b.y.end) },

@@ -16,7 +16,7 @@ import ./frame_number { FrameNumber }
 
 pub data Report { text: Text, has_passed: Bool }
 
-pub fn Report.of(approved: [Frame], new: [Frame], orders: Sheet) -> Report {
+pub fn Report.of(approved: [Frame], new: [Frame], orders: Sheet, is_short: Bool = false) -> Report {
   spec kept = passing.kept(approved, orders.cuts)
 
   proved require frame.numbers_rise(approved), frame.numbers_rise(new)
@@ -72,7 +72,7 @@ pub fn Report.of(approved: [Frame], new: [Frame], orders: Sheet) -> Report {
   Outcome { entries, shift, found_slips, missing, missing_retakes, has_passed } =
     Outcome.of(approved, new, orders)
   proof pass_keeps_pictures(approved, new, orders)
-  runs = runs_of(entries, approved, new)
+  runs = runs_of(entries, approved, new, is_short)
   rows = frame_table(runs, approved, new)
   timing = timing_lines(shift, found_slips, missing, missing_retakes)
   counts = totals(entries, approved.size, new.size)
@@ -159,7 +159,8 @@ fn Outcome.of(approved: [Frame], new: [Frame], orders: Sheet) -> Outcome {
   Outcome { entries, shift, found_slips, missing, missing_retakes, has_passed }
 }
 
-// Frames that follow each other in their deliveries and have the same verdict share a row.
+// Frames that follow each other in their deliveries share a row if they have the same verdict,
+// apart from its box.
 data Run { approved: Size?, new: Size?, count: Int, verdict: Verdict }
 
 // Whether `count` positions from `start` include this one.
@@ -184,7 +185,15 @@ spec fn is_at(position: Size?, start: Size?, k: Int) -> Bool {
   if start is some(first) { position is some(at) and at == first + k } else { position is none }
 }
 
-fn runs_of(entries: [Entry], approved: [Frame], new: [Frame]) -> List<Run> {
+fn frame_verdict(entry: Entry, approved: [Frame], new: [Frame], is_short: Bool) -> Verdict {
+  if is_short {
+    wording.short_verdict(entry, approved, new)
+  } else {
+    wording.verdict(entry, approved, new)
+  }
+}
+
+fn runs_of(entries: [Entry], approved: [Frame], new: [Frame], is_short: Bool) -> List<Run> {
   claim every i in 0..approved.size {
     result.count(run => spans(run.approved, run.count, i))
       == continuity.approved_mentions(entries, i)
@@ -196,10 +205,11 @@ fn runs_of(entries: [Entry], approved: [Frame], new: [Frame]) -> List<Run> {
 
   claim every run in result { run.count >= 1 }
 
-  // A frame only shares a row that has its own verdict.
+  // A frame only shares a row that has its own verdict, though the row's box may be larger.
   claim every entry in entries {
     any run in result {
-      has_entry(run, entry) and run.verdict == wording.verdict(entry, approved, new)
+      has_entry(run, entry)
+        and wording.stands_for(run.verdict, frame_verdict(entry, approved, new, is_short))
     }
   }
 
@@ -217,12 +227,13 @@ fn runs_of(entries: [Entry], approved: [Frame], new: [Frame]) -> List<Run> {
       runs.count(run => spans(run.new, run.count, j)) == continuity.new_mentions(entries[..done], j)
     }
 
-    verdict = wording.verdict(entry, approved, new)
+    verdict = frame_verdict(entry, approved, new, is_short)
     if edit runs.last() is some(run) {
-      if run.verdict == verdict
+      if run.verdict.joined(verdict) is some(joined)
           and entry.approved() == run.approved.map(i => i + run.count)
           and entry.new_position() == run.new.map(j => j + run.count) {
         run.count += 1
+        run.verdict = joined
         continue
       }
     }

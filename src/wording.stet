@@ -25,12 +25,37 @@ pub type Finding =
   | identical
 
 // A frame can have two findings, such as `swapped` and `alike`.
-pub data Verdict { findings: List<Finding>, details: List<Text> }
+pub data Verdict {
+  findings: List<Finding>,
+  details: List<Text>,
+  box: Region? = none,  // In the short report, this can take the place of the details.
+}
 
 Verdict is Shown {
   fn text(self) -> Text {
     names = @findings.map(finding => finding.name).join(", ")
+    if @box is some(box) { return "{names}: changed within {box}" }
     if @details.is_empty() { names } else { "{names}: {@details.join("; ")}" }
+  }
+}
+
+// A row's verdict is the frame's own, except that its box may be larger.
+pub spec fn stands_for(row: Verdict, own: Verdict) -> Bool {
+  row.findings == own.findings and row.details == own.details and match (row.box, own.box) {
+    (none, none) => true
+    (some(outer), some(inner)) => regions.contains(outer, inner)
+    else => false
+  }
+}
+
+// Returns the verdict for a row with the frames of both, if they differ in no more than their
+// boxes.
+pub fn Verdict.joined(self, next: Verdict) -> Verdict? {
+  if @findings != next.findings or @details != next.details { return none }
+  match (@box, next.box) {
+    (none, none) => self
+    (some(a), some(b)) => Verdict { ..self, box: regions.cover(a, b) }
+    else => none
   }
 }
 
@@ -56,6 +81,21 @@ pub fn verdict(entry: Entry, approved: [Frame], new: [Frame]) -> Verdict {
     :dropped(i) => Verdict { findings: [:dropped], details: damage("approved", approved[i]) }
     :cut(_) => brief(:cut, "as the sheet intends")
     :unmatched(frame) => unmatched_verdict(frame, approved, new)
+  }
+}
+
+// For the short report, a frame that reads just `alike`, `corrupted` or `retaken` gets one box. It
+// keeps its details if they name a damaged file, or another size or format.
+pub fn short_verdict(entry: Entry, approved: [Frame], new: [Frame]) -> Verdict {
+  full = verdict(entry, approved, new)
+  if full.findings is [:alike] | [:corrupted] | [:retaken]
+      and entry is :matched(pair)
+      and approved[pair.approved].content is :readable(before)
+      and new[pair.new].content is :readable(after)
+      and before.shape == after.shape {
+    Verdict { findings: full.findings, details: [], box: regions.box(before, after) }
+  } else {
+    full
   }
 }
 

@@ -20,6 +20,8 @@ expect_text() {
 
 expect_exit 0 --help
 expect_text out usage
+expect_exit 0 compare --help
+expect_text out --short
 
 # Renderers often deliver a hold as links to its first frame.
 mkdir linked
