@@ -1,4 +1,7 @@
 import random
+import ./canvas { Canvas }
+import ./fingerprint { Fingerprint }
+import ./picture { Shape }
 import ./reel
 import ./sheet { Hold }
 import ./frame_number { FrameNumber }
@@ -264,4 +267,130 @@ test "a delivery fails if it takes a hold's delay back out of a later drawing" {
   report = report_of("ab_c_d", "abbbcd", "2-4")
   expect report.text.contains("slip: 0 frames late at approved 6\n")
   expect report.text.lines().last() == "FAIL: 2 held, 4 identical, 1 slip"
+}
+
+// A printed row. Each column has its first and last frame number, or nothing for a dash.
+data PrintedRow { approved: List<Int>, new: List<Int>, result: Text }
+
+fn range_ends(range: Str) -> List<Int> {
+  if range == "-" { return [] }
+  ends = range.trim_suffix(",").trim_suffix(";").split('-').filter_map(end => end.to_int())
+  [ends[0], ends[ends.size - 1]]
+}
+
+fn printed_rows(report: Report) -> List<PrintedRow> {
+  report.text.cut_text("\n\n").0.lines()[1..].map(line => {
+    words = line.words().list()
+    PrintedRow {
+      approved: range_ends(words[0]),
+      new: range_ends(words[1]),
+      result: words[2..].join(" "),
+    }
+  })
+}
+
+// Returns every coordinate that a row gives on this axis, for pictures of 32 by 32.
+fn coordinates(result: Str, axis: Str) -> List<Int> {
+  if result.contains("across the frame") { return [0, 31] }
+  words = result.words().list()
+  var found = List<Int>()
+  for at, word in words {
+    if word == axis { found.extend(range_ends(words[at + 1])) }
+  }
+
+  found
+}
+
+// The text of a short row, for frames whose rows in the full report have these results.
+fn boxed(word: Str, results: Str) -> Text {
+  (xs, ys) = (coordinates(results, "x").sorted(), coordinates(results, "y").sorted())
+  "{word}: changed within x {xs[0]}-{xs[xs.size - 1]} y {ys[0]}-{ys[ys.size - 1]}"
+}
+
+// Whether no frame lies between two ranges of a column.
+fn is_next(before: [Int], after: [Int], frames: [Frame]) -> Bool {
+  before[1] < after[0] and not frames.any(frame => before[1] < frame.number < after[0])
+}
+
+// A plain model of --short, which goes by the text of the full report.
+fn shortened(full: [PrintedRow], approved: [Frame], new: [Frame]) -> List<PrintedRow> {
+  var rows = List<PrintedRow>()
+  for row in full {
+    word = row.result.cut(':').0
+    if word is not "alike" | "corrupted" | "retaken"
+        or row.result.contains("can't read")
+        or row.result.contains("and was") {
+      rows.push(row)
+      continue
+    }
+
+    if edit rows.last() is some(last) {
+      if last.result.starts_with("{word}: changed within")
+          and is_next(last.approved, row.approved, approved)
+          and is_next(last.new, row.new, new) {
+        last.approved[1] = row.approved[1]
+        last.new[1] = row.new[1]
+        last.result = boxed(word, "{last.result} {row.result}")
+        continue
+      }
+    }
+
+    rows.push(PrintedRow { ..row, result: boxed(word, row.result) })
+  }
+
+  rows
+}
+
+// Repaints most frames, faintly, plainly or both, and resizes a few.
+fn repainted(letters: Str, edit rng: random.Rng) -> List<Frame> {
+  reel.frames(letters).map(frame => {
+    if frame.content is :damaged(_) { return frame }
+    if rng.below(12) == 0 { return Canvas(100, 16, 16).frame(frame.number) }
+    var picture = reel.picture(letters[frame.number - 1], frame.number)
+    for _ in 0..rng.below(4) {
+      change = if rng.below(3) == 0 { 20 } else { 1 }
+      picture =
+        picture.lit(rng.below(29), rng.below(29), 1 + rng.below(4), 1 + rng.below(4), change)
+    }
+
+    picture.frame(frame.number)
+  })
+}
+
+test "the short report is the full one with each stretch boxed, and the same lines below" (
+  seed: u16,
+) {
+  var rng = random.new(seed)
+  approved = reel.frames("abc_defgh_ijkl")
+  deliveries = ["abc_defgh_ijkl", "abcdefghijkl", "abbbcd!fhgijk", "abdefcghh_ixkl"]
+  sheets = ["", "retake 2-6\nretake 7-12", "2-4\nretake 1-8\ncut 11-12"]
+  for letters in deliveries {
+    new = repainted(letters, edit rng)
+    orders = sheet.parse(sheets[rng.below(sheets.size)])
+    (full, short) =
+      (Report.of(approved, new, orders), Report.of(approved, new, orders, is_short: true))
+    expect printed_rows(short) == shortened(printed_rows(full), approved, new)
+    expect short.text.cut_text("\n\n").1 == full.text.cut_text("\n\n").1
+    expect short.has_passed == full.has_passed
+  }
+}
+
+test "a stretch runs on where both deliveries change size, but not through a new format" {
+  (small, large) = (Canvas(40, 4, 2), Canvas(80, 8, 8))
+  approved = [small.frame(1), large.frame(2), Canvas(120).frame(3)]
+  flat = Canvas(120).fingerprint()
+  in_color = Fingerprint {
+    ..flat,
+    shape: Shape { ..flat.shape, color: :rgb },
+    checksum: ~flat.checksum,
+  }
+
+  new = [
+    small.lit(1, 0, 1, 1, 1).frame(1),
+    large.lit(6, 7, 1, 1, 1).frame(2),
+    Frame { number: 3, content: :readable(in_color) },
+  ]
+
+  expect printed_rows(Report.of(approved, new, Sheet {}, is_short: true)).map(row => row.result)
+    == ["alike: changed within x 1-6 y 0-7", "alike: is 32x32 rgb/255, and was 32x32 gray/255"]
 }

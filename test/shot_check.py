@@ -116,3 +116,28 @@ assert (code, lines[-1]) == (0, "PASS: 3 held, 60 cut, 200 retaken, 2740 identic
 code, lines = compare("approved", "approved", "--holds", "orders")
 assert code == 1
 assert lines[-1] == "FAIL: 60 uncut, 3000 identical, 1 missing hold, 1 missing retake", lines
+
+# With --short, only the held frames split the retake, and the lines under the table stay.
+full_code, full = compare("approved", "ordered", "--holds", "orders")
+code, lines = compare("approved", "ordered", "--holds", "orders", "--short")
+assert (code, lines[lines.index("") :]) == (full_code, full[full.index("") :]), lines
+assert [line for line in lines if "retaken:" in line] == [
+    "2001-2100 2941-3040 retaken: changed within x 0-159 y 0-95",
+    "2101-2200 3044-3143 retaken: changed within x 0-159 y 0-95",
+], lines
+
+# A figure that's repainted as it moves keeps starting new rows, unless the report is short.
+with open("repaint", "w") as file:
+    file.write("retake 101-340\n")
+moving = {n: shot.paint(shot.draw(n), n // 2 - 30, 30, 10, 12, (0, 255, 0)) for n in range(101, 341)}
+shot.deliver("repainted", (approved | moving).values())
+code, lines = compare("approved", "repainted", "--holds", "repaint", "--short")
+assert code == 0
+assert lines == """APPROVED NEW RESULT
+1-100 1-100 identical
+101-340 101-340 retaken: changed within x 20-149 y 30-41
+341-3000 341-3000 identical
+
+approved frames: 3000 (3000 matched, 0 unmatched)
+new frames: 3000 (3000 matched, 0 unmatched)
+PASS: 240 retaken, 2760 identical""".splitlines(), "\n".join(lines)
