@@ -39,6 +39,8 @@ pub fn exactly_changed(approved: Fingerprint, new: Fingerprint) -> List<Region> 
 // The smallest rectangle around the regions of both kinds, for two pictures that differ.
 pub fn box(approved: Fingerprint, new: Fingerprint) -> Region {
   require approved.shape == new.shape
+  claim every region in visibly_changed(approved, new) { contains(result, region) }
+  claim every region in exactly_changed(approved, new) { contains(result, region) }
 
   changed = visibly_changed(approved, new) + exactly_changed(approved, new)
 

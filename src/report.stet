@@ -55,10 +55,14 @@ pub fn Report.of(approved: [Frame], new: [Frame], orders: Sheet, is_short: Bool 
     passing.edits_nothing(approved, orders)
   }
 
-  // The report begins with a table that has every frame of both deliveries in exactly one row.
+  // The report begins with a table that has every frame of both deliveries in exactly one row. If
+  // a row has a box, that has every region of its frames.
+  spec outcome = Outcome.of(approved, new, orders)
   claim any table: Text {
     result.text.starts_with(table + "\n") and any runs: List<Run> {
-      is_table_of(table, runs, approved, new) and has_each_frame_once(runs, approved, new)
+      is_table_of(table, runs, approved, new)
+        and has_each_frame_once(runs, approved, new)
+        and boxes_have_regions(runs, outcome.entries, approved, new)
     }
   }
 
@@ -69,6 +73,17 @@ pub fn Report.of(approved: [Frame], new: [Frame], orders: Sheet, is_short: Bool 
     )
   }
 
+  // Neither the verdict nor any count depends on `is_short`.
+  claim result.has_passed == outcome.has_passed
+  claim any tally: List<Int> {
+    is_tally_of(tally, outcome.entries, approved, new)
+      and result.text.ends_with(
+        totals(outcome.entries, approved.size, new.size) + last_line(
+          outcome.has_passed, tally, outcome.found_slips, outcome.missing, outcome.missing_retakes,
+        )
+      )
+  }
+
   Outcome { entries, shift, found_slips, missing, missing_retakes, has_passed } =
     Outcome.of(approved, new, orders)
   proof pass_keeps_pictures(approved, new, orders)
@@ -77,7 +92,8 @@ pub fn Report.of(approved: [Frame], new: [Frame], orders: Sheet, is_short: Bool 
   timing = timing_lines(shift, found_slips, missing, missing_retakes)
   counts = totals(entries, approved.size, new.size)
   details = if timing.is_empty() { "{rows}\n" } else { "{rows}\n{timing}\n" }
-  text = "{details}{counts}{last_line(has_passed, runs, found_slips, missing, missing_retakes)}"
+  tally = tally_of(runs)
+  text = "{details}{counts}{last_line(has_passed, tally, found_slips, missing, missing_retakes)}"
   prove text.starts_with(rows + "\n"),
     appears_at(text, counts + if has_passed { "PASS" } else { "FAIL" }, details.size)
   Report { text, has_passed }
@@ -185,6 +201,23 @@ spec fn is_at(position: Size?, start: Size?, k: Int) -> Bool {
   if start is some(first) { position is some(at) and at == first + k } else { position is none }
 }
 
+spec fn boxes_have_regions(runs: [Run], entries: [Entry], approved: [Frame], new: [Frame]) -> Bool {
+  every entry in entries {
+    any run in runs {
+      has_entry(run, entry)
+        and if run.verdict.box is some(box) { wording.has_every_region(box, entry, approved, new) }
+    }
+  }
+}
+
+spec fn frames_with(finding: Finding, entries: [Entry], approved: [Frame], new: [Frame]) -> Int {
+  entries.count(entry => wording.verdict(entry, approved, new).findings.has(finding))
+}
+
+spec fn frames_in_runs(finding: Finding, runs: [Run]) -> Int {
+  runs.sum(run => if run.verdict.findings.has(finding) { run.count } else { 0 })
+}
+
 fn frame_verdict(entry: Entry, approved: [Frame], new: [Frame], is_short: Bool) -> Verdict {
   if is_short {
     wording.short_verdict(entry, approved, new)
@@ -213,6 +246,14 @@ fn runs_of(entries: [Entry], approved: [Frame], new: [Frame], is_short: Bool) ->
     }
   }
 
+  // So a row's box has every region of its frames.
+  claim boxes_have_regions(result, entries, approved, new)
+
+  // Short or not, the rows give each finding to as many frames as have it.
+  claim every finding: Finding {
+    frames_in_runs(finding, result) == frames_with(finding, entries, approved, new)
+  }
+
   var runs = List<Run>()
   for done, entry in entries {
     invariant every run in runs { run.count >= 1 }
@@ -225,6 +266,17 @@ fn runs_of(entries: [Entry], approved: [Frame], new: [Frame], is_short: Bool) ->
 
     invariant every j in 0..new.size {
       runs.count(run => spans(run.new, run.count, j)) == continuity.new_mentions(entries[..done], j)
+    }
+
+    invariant every finding: Finding {
+      frames_in_runs(finding, runs) == frames_with(finding, entries[..done], approved, new)
+    }
+
+    invariant every earlier in entries[..done] {
+      any run in runs {
+        has_entry(run, earlier)
+          and wording.stands_for(run.verdict, frame_verdict(earlier, approved, new, is_short))
+      }
     }
 
     verdict = frame_verdict(entry, approved, new, is_short)
@@ -364,9 +416,27 @@ fn totals(entries: [Entry], approved_count: Size, new_count: Size) -> Text {
     + "new frames: {new_count} ({matched} matched, {unmatched} unmatched)\n"
 }
 
+spec fn is_tally_of(tally: [Int], entries: [Entry], approved: [Frame], new: [Frame]) -> Bool {
+  tally.size == Finding.all.size and every at, finding in Finding.all {
+    tally[at] == frames_with(finding, entries, approved, new)
+  }
+}
+
+// Counts the frames with each finding, in the order of `Finding.all`.
+fn tally_of(runs: [Run]) -> List<Int> {
+  claim result.size == Finding.all.size
+  claim every at, finding in Finding.all { result[at] == frames_in_runs(finding, runs) }
+
+  Finding.all.map(finding => runs.sum(run => if run.verdict.findings.has(finding) {
+    run.count
+  } else {
+    0
+  }))
+}
+
 fn last_line(
   has_passed: Bool,
-  runs: [Run],
+  tally: [Int],
   found_slips: [Slip],
   missing: [MissingHold],
   missing_retakes: [Retake],
@@ -374,9 +444,8 @@ fn last_line(
   claim result.starts_with(if has_passed { "PASS" } else { "FAIL" })
 
   var counts = List<Text>()
-  for finding in Finding.all {
-    count = runs.sum(run => if run.verdict.findings.has(finding) { run.count } else { 0 })
-    if count > 0 { counts.push("{count} {finding.name}") }
+  for at, finding in Finding.all {
+    if tally[at] > 0 { counts.push("{tally[at]} {finding.name}") }
   }
 
   slip_count = found_slips.count(slip => not slip.is_intended)

@@ -84,9 +84,23 @@ pub fn verdict(entry: Entry, approved: [Frame], new: [Frame]) -> Verdict {
   }
 }
 
+// The entry is of two pictures that can be compared, and all of their regions are in the box.
+pub spec fn has_every_region(box: Region, entry: Entry, approved: [Frame], new: [Frame]) -> Bool {
+  :matched(pair) = entry else return false
+  (some(first), some(second)) = (approved.get(pair.approved), new.get(pair.new)) else return false
+  (:readable(before), :readable(after)) = (first.content, second.content) else return false
+  before.shape == after.shape
+    and (every region in regions.visibly_changed(before, after) { regions.contains(box, region) })
+    and every region in regions.exactly_changed(before, after) { regions.contains(box, region) }
+}
+
 // For the short report, a frame that reads just `alike`, `corrupted` or `retaken` gets one box. It
 // keeps its details if they name a damaged file, or another size or format.
 pub fn short_verdict(entry: Entry, approved: [Frame], new: [Frame]) -> Verdict {
+  claim result.findings == verdict(entry, approved, new).findings
+  claim result.box is not none or result == verdict(entry, approved, new)
+  claim if result.box is some(box) { has_every_region(box, entry, approved, new) }
+
   full = verdict(entry, approved, new)
   if full.findings is [:alike] | [:corrupted] | [:retaken]
       and entry is :matched(pair)
