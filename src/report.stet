@@ -268,6 +268,7 @@ fn runs_of(entries: [Entry], approved: [Frame], new: [Frame], is_short: Bool) ->
       runs.count(run => spans(run.new, run.count, j)) == continuity.new_mentions(entries[..done], j)
     }
 
+    // Joining a frame to a run changes no count, and a run's box only grows.
     invariant every finding: Finding {
       frames_in_runs(finding, runs) == frames_with(finding, entries[..done], approved, new)
     }
