@@ -37,6 +37,21 @@ FAIL: 1 dropped, 1 repeated, 2 swapped, 2 corrupted, 1 alike, 3 held, 44 identic
 It exits with 0 for PASS, 1 for FAIL, and 2 if it couldn't make the check.
 `tmp/framecheck list tmp/demo/new` prints each frame's number, checksum, perceptual hash and format.
 
+## The short report
+A figure that's repainted as it moves starts a new row whenever its regions shift. With
+`compare --short`, a stretch of frames that all read just `alike`, just `corrupted` or just
+`retaken` takes one row, wherever each frame changed:
+
+    101-340   101-340   retaken: changed within x 20-149 y 30-41
+
+That's the smallest box around all of their regions, both where they look different and where only
+pixels differ. It's always in numbers, even for the whole frame, and a stretch of one frame has the
+same form. A row runs on through numbers that have no file, and may span two retakes that adjoin.
+
+A frame keeps its full text if it has another size or format than its approved frame, or if either
+can't be read. So do rows with other words, such as `swapped, alike`. The lines under the table and
+the exit code are the same as without `--short`.
+
 ## What it reads
 - **A delivery** is a folder of raw PPM or PGM pictures (P6 or P5, 8 or 16 bits), named `.ppm`,
   `.pgm` or `.pnm`. The last digits in a name are its frame number.
@@ -163,14 +178,17 @@ src/passing.stet defines a pass, in terms of the frames and the sheet alone.
   to be of the same drawing. That a whole delivery with lengthened holds or retakes passes is only
   tested.
 
-**In every report:**
+**In every report, short or full:**
 - No frame is called a repeat of an approved frame that a hold covers. Nor is an exact copy of such
   a frame called a repeat of anything, if it plays next to that frame's match. That a hold's frames
   are matched with the right drawing is only tested.
 - A repeat is an exact copy of the frame that it names. If it's a copy of no approved frame, it
   looks like the named one, or like that one's match. What looks alike is only tested.
 - Each frame of both deliveries is in exactly one printed row, and the printed totals add up to each
-  delivery's count. The text in the RESULT column and the counts on the last line are only tested.
+  delivery's count. The text in the RESULT column and the wording of the last line are only tested.
+- The verdict and all of the counts are the same with and without `--short`.
+- A row's box contains every region that's found for its frames. That the regions are right, that
+  the box is the smallest, and how both are printed are only tested.
 - A matched pair is called identical exactly when both frames are readable and their checksums are
   equal.
 - The pairs that aren't called swapped or moved are in the same order in both deliveries.
@@ -192,7 +210,9 @@ Only tested:
   drawing after a lengthened hold passes on just one number, with or without gaps in the approved
   numbers.
 - That a hold starts on time, and that renumbering doesn't change the verdict on a lengthened shot.
-- That `compare` makes its report from the folders and the sheet that it was given.
+- That `compare` makes its report from the folders, the sheet and the options that it was given.
+- Which frames share a row with `--short`, and that the lines on timing and on what's missing stay
+  the same, against a plain version that works from the full report's text.
 - That faults and regions get the right names, on generated deliveries and on a shot of 3,000 frames
   that's copied, rendered again, regraded, cut and retaken.
 - That a damaged picture is reported, and that a file which changes as it's read stops the check.
