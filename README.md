@@ -152,40 +152,46 @@ grows with the difference in length: 15 seconds if 15,000 frames are each held f
 
 ## What's proved, and what's tested
 These are proved for any fingerprints and any sheet, whenever the check finishes.
-src/passing.stet defines a pass, in terms of the frames and the sheet alone.
+src/passing.stet defines a pass, in terms of the frames and the sheet alone. An *exact copy* has the
+same checksum, and a *run* is a stretch of exact copies. Two things are only tested throughout:
+which pictures look alike, and the wording of the RESULT column and of the last line.
 
 **If a delivery passes:**
-- Each kept frame plays in it, on a frame of its own, and they're in the approved order. That's an
-  exact copy, unless a retake covers it. Then it's at least readable, and of the same size and
-  format.
+- Each kept frame has a new frame of its own, in the approved order. Outside a retake, that's an
+  exact copy. Inside one, it's only proved to be readable, and of the same size and format. So
+  **a retake's new pictures can be out of order or repeated, and still pass.**
 - Every other new frame is an exact copy of a listed hold's drawing, or of its retake, so a cut
-  frame has no frame of its own. It only lengthens the run that the hold starts in, with the cuts
-  and retakes made, and never a later run of the same drawing.
-- There the drawing is on just as many consecutive frame numbers as the sheet says. It can only stay
-  longer if a second hold is on the same run, and then the total length is only tested.
-- No hold is missing: it lengthens a hold on each run whose approved length is less than the
-  sheet's. That length depends on what looks alike, which is only tested.
-- No retake is missing: each that covers a kept frame has a new picture for one.
+  frame has no frame of its own. A hold only lengthens the run that it starts in, with the cuts and
+  retakes made, and never a later run of the same drawing.
+- If a hold was lengthened, its drawing is on just as many consecutive frame numbers as the sheet
+  says. It can only stay longer if a second hold is on the same run, and then the total length is
+  only tested.
+- No hold is missing: wherever the approved length is less than the sheet's, a hold was lengthened.
+  A hold that was long enough already isn't measured again. So it may be longer than the sheet says,
+  and **a retake may replace it with pictures that move.**
+- No retake is missing: each that covers a kept frame has changed at least one, if only by a pixel.
 - It isn't the unchanged delivery, if a cut or a retake covers an approved frame.
 
 **What has to pass:**
 - If no retake is listed and no hold is missing, an undamaged delivery with just the listed cuts
   made passes, even in a cycle or renumbered. With no cuts, that's the unchanged delivery. If the
   sheet has no holds or retakes, nothing else passes.
-- With a sheet of holds alone, the added frames of a hold that has the sheet's length are called
-  `held`, provided that its matched frames are its own, from the run that it starts in, and there's
-  at least one. The proof also needs the frames on either side to look different, and no other hold
-  to be of the same drawing. That a whole delivery with lengthened holds or retakes passes is only
-  tested.
+- The exact copies that bring a hold to the sheet's length are called `held`. That's proved where
+  the sheet has only holds, no other is of the same drawing, the frames on either side look
+  different, and the hold has been matched with its own approved frames.
+
+That a whole delivery with lengthened holds or retakes passes is only tested, and REVIEWS.md has
+right ones that fail.
 
 **In every report, short or full:**
 - No frame is called a repeat of an approved frame that a hold covers. Nor is an exact copy of such
-  a frame called a repeat of anything, if it plays next to that frame's match. That a hold's frames
-  are matched with the right drawing is only tested.
+  a frame called a repeat of anything, if it plays next to that frame's match. Matching a hold's
+  frames with the right drawing is only tested, and REVIEWS.md has a retaken hold that's called a
+  repeat of the drawing before it.
 - A repeat is an exact copy of the frame that it names. If it's a copy of no approved frame, it
-  looks like the named one, or like that one's match. What looks alike is only tested.
+  looks like the named one, or like that one's match.
 - Each frame of both deliveries is in exactly one printed row, and the printed totals add up to each
-  delivery's count. The text in the RESULT column and the wording of the last line are only tested.
+  delivery's count.
 - The verdict and all of the counts are the same with and without `--short`.
 - A row's box contains every region that's found for its frames. That the regions are right, that
   the box is the smallest, and how both are printed are only tested.
@@ -204,8 +210,8 @@ Only tested:
 - That right holds pass: on every small retiming of a dozen short shots, on long cycles, and however
   little the drawings around them differ.
 - Which holds and retakes a failing report lists as missing, and with what lengths.
-- Which frames a failing report calls `uncut`, that a cut frame's picture doesn't pass as the retake
-  of another, and that a frozen frame fails.
+- Which frames a failing report calls `uncut`, that an exact copy of a cut frame doesn't pass as the
+  retake of another, and that a frozen frame fails.
 - That a slip which the sheet doesn't explain fails a delivery with holds or retakes, and that the
   drawing after a lengthened hold passes on just one number, with or without gaps in the approved
   numbers.
