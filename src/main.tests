@@ -852,3 +852,20 @@ test "the short report still names a damaged file, in either delivery" with scen
     }
   })
 }
+
+test "a second sheet stops the check, though a flag may be given twice" with scenarios {
+  options = each(
+    "--holds cuts.txt --holds holds.txt",
+    "--holds=holds.txt --short --holds holds.txt",
+    "--holds cuts.txt --holds missing.txt --holds holds.txt",
+  )
+  with_tool(() => {
+    deliver("a", "abc")
+    write_file("cuts.txt", "cut 2-2\n")
+    write_file("holds.txt", "# no holds in this shot\n")
+    result = run_command("compare a a {options}")
+    expect (result.exit_code, result.stdout) == (2, "")
+    expect result.stderr.lines()[0].contains("--holds")
+    expect run_command("compare a a --short --holds holds.txt --short").exit_code == 0
+  })
+}
