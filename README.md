@@ -56,7 +56,7 @@ the exit code are the same as without `--short`.
 - **A delivery** is a folder of raw PPM or PGM pictures (P6 or P5, 8 or 16 bits), named `.ppm`,
   `.pgm` or `.pnm`. The last digits in a name are its frame number.
 - **The sheet** is optional, and has a line for each hold, cut or retake, in approved numbers. `#`
-  starts a comment, and the same line twice counts once.
+  starts a comment, and the same line twice counts once. A second `--holds` stops the check.
 
 | Line | Meaning |
 |-|-|

@@ -17,12 +17,12 @@ type Command =
   | list(folder: cli.File)  // print each frame's checksum and perceptual hash
 
 data Compare {
-  holds: cli.File?,  // the sheet, with lines such as 10-15 (a hold), cut 20-25, retake 30-35
-  is_short: Bool,    // give a stretch of changed frames one row, with a box around the changes
+  holds: cli.File?,   // the sheet, with lines such as 10-15 (a hold), cut 20-25, retake 30-35
+  short: List<Bool>,  // give a stretch of changed frames one row, with a box around the changes
 }
 
 Options is cli.Cli { command as "COMMAND" }
-Compare is cli.Cli { holds as "--holds SHEET", is_short as "--short" }
+Compare is cli.Cli { holds as "--holds SHEET" }
 
 const exit_passed: u8 = 0
 const exit_faults: u8 = 1
@@ -107,7 +107,8 @@ fn compare(approved_folder: cli.File, new_folder: cli.File, options: Compare) ->
   warn_of_unused_lines(orders, approved.frames.map(file => file.number))
 
   approved_frames = approved.read_frames(approved_folder.path())
-  outcome = Report.of(approved_frames, new.read_frames(new_folder.path()), orders, options.is_short)
+  is_short = not options.short.is_empty()
+  outcome = Report.of(approved_frames, new.read_frames(new_folder.path()), orders, is_short)
   warn_of_cut_damage(orders, approved_frames)
 
   io.write_stdout(outcome.text)
@@ -124,7 +125,8 @@ fn run(command: Command) -> u8 {
 fn say(message: Str) { Log.line("framecheck: {system.unquoted_line(message)}") }
 
 fn main() -> u8 {
-  options = cli.read<Options>("framecheck") catch e { return cli.report(e) }
+  // A second sheet would otherwise replace the first.
+  options = cli.read<Options>("framecheck", reject_repeats: true) catch e { return cli.report(e) }
   run(options.command) catch failure {
     match failure {
       Trouble(trouble) => say(trouble.message)
