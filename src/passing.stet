@@ -264,8 +264,26 @@ pub spec fn misses_no_hold(
   }
 }
 
+// Kept frame k is one that the hold covers, in its drawing's turn.
+pub spec fn is_held(k: Int, hold: Hold, kept: [Frame]) -> Bool {
+  kept.get(k) is some(frame)
+    and hold.first <= frame.number <= hold.last
+    and is_on_turn(hold, turn_start(kept, k), kept)
+}
+
+// The frames that a hold keeps still have one picture between them, whatever is retaken.
+pub spec fn breaks_no_hold(revised: [Frame], kept: [Frame], holds: [Hold]) -> Bool {
+  every hold in holds {
+    every k, frame in revised {
+      every at, other in revised {
+        if is_held(k, hold, kept) and is_held(at, hold, kept) { have_same_checksum(frame, other) }
+      }
+    }
+  }
+}
+
 // The new delivery has the kept frames, with new pictures only in retakes, and nothing else but
-// right holds. It leaves out no hold and no retake.
+// right holds. It leaves out no hold and no retake, and breaks no hold.
 pub spec fn follows_sheet(
   approved: [Frame],
   new: [Frame],
@@ -277,6 +295,7 @@ pub spec fn follows_sheet(
   is_revision(revised, left, orders.retakes)
     and is_faithful(revised, new, orders.holds, places)
     and misses_no_hold(revised, left, new, orders, places)
+    and breaks_no_hold(revised, left, orders.holds)
     and misses_no_retake(revised, left, orders.retakes)
 }
 
