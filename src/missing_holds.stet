@@ -6,7 +6,7 @@ import ./frame { Frame, numbers_rise }
 import ./likeness
 import ./passing
 import ./sheet { Cut, Hold, Sheet }
-import ./surplus
+import ./hold_runs
 
 // `hold` spans all of the sheet's holds that start in one run of exact copies.
 pub data MissingHold { hold: Hold, approved_length: Int, listed_length: Int }
@@ -29,7 +29,7 @@ pub fn find(entries: [Entry], kept: [Frame], orders: Sheet) -> List<MissingHold>
   proved require numbers_rise(kept)
   claim result.is_empty() == misses_none(entries, kept, orders)
 
-  starts = run_starts(kept)
+  starts = hold_runs.run_starts(kept)
   lengthened = lengthened_runs(entries, kept, starts)
   lengths = still_lengths(kept, orders.cuts)
   var missing = List<MissingHold>()
@@ -45,7 +45,7 @@ pub fn find(entries: [Entry], kept: [Frame], orders: Sheet) -> List<MissingHold>
 }
 
 fn lengthened_runs(entries: [Entry], kept: [Frame], starts: [Size]) -> Set<Size> {
-  proved require numbers_rise(kept), are_run_starts(starts, kept)
+  proved require numbers_rise(kept), hold_runs.are_run_starts(starts, kept)
   claim every start in 0..kept.size { result.has(start) == is_lengthened(start, entries, kept) }
 
   var found = Set<Size>()
@@ -55,7 +55,7 @@ fn lengthened_runs(entries: [Entry], kept: [Frame], starts: [Size]) -> Set<Size>
     }
 
     hold = entry.lengthened_hold() else continue
-    if run_of(hold, kept, starts) is some(start) { found.add(start) }
+    if hold_runs.run_of(hold, kept, starts) is some(start) { found.add(start) }
   }
 
   found
@@ -72,24 +72,6 @@ fn joined_length(joined: Hold, orders: Sheet) -> Int {
       and not orders.holds.any(hold => joined.first <= hold.first and hold.covers(cut.first))
     if is_between_holds { cut.length() } else { 0 }
   })
-}
-
-spec fn are_run_starts(starts: [Size], frames: [Frame]) -> Bool {
-  starts.size == frames.size
-    and every at, start in starts { start == passing.turn_start(frames, at) }
-}
-
-// For each frame, gives the position at which its run of exact copies starts.
-fn run_starts(frames: [Frame]) -> List<Size> {
-  claim are_run_starts(result, frames)
-
-  var starts = List<Size>()
-  for at, frame in frames {
-    is_copy = at > 0 and likeness.of_frames(frames[at - 1], frame) is :identical
-    starts.push(if is_copy { starts[at - 1] } else { at })
-  }
-
-  starts
 }
 
 // For each frame, counts the numbers from its own until the picture visibly moves. Lookalikes
@@ -125,28 +107,16 @@ spec fn joins_holds(joined: Hold?, start: Int, approved: [Frame], holds: [Hold])
 
 // Joins the holds that start in each run into one, at the position of the run's first frame.
 fn holds_by_run(approved: [Frame], holds: [Hold], starts: [Size]) -> List<Hold?> {
-  proved require numbers_rise(approved), are_run_starts(starts, approved)
+  proved require numbers_rise(approved), hold_runs.are_run_starts(starts, approved)
   claim result.size == approved.size
   claim every start, joined in result { joins_holds(joined, start, approved, holds) }
 
   var found: List<Hold?> = List.filled(approved.size, none)
   for hold in holds {
-    start = run_of(hold, approved, starts) else continue
+    start = hold_runs.run_of(hold, approved, starts) else continue
     other = found[start] else hold
     found[start] = Hold { first: min(hold.first, other.first), last: max(hold.last, other.last) }
   }
 
   found
-}
-
-// Returns where the run that the hold starts in begins, unless the hold covers no frame.
-fn run_of(hold: Hold, approved: [Frame], starts: [Size]) -> Size? {
-  proved require numbers_rise(approved), are_run_starts(starts, approved)
-  claim every start: Int {
-    (result is some(at) and at == start) == passing.is_on_turn(hold, start, approved)
-  }
-
-  i = surplus.drawing_of(hold, approved)
-  drawing = try approved.get(i)
-  if hold.covers(drawing.number) { starts[i] } else { none }
 }
