@@ -41,7 +41,7 @@
    matched with, or of the drawing that it holds, or else it's a retake's new picture.
 8. A lengthened hold only passes if its drawing is on just as many consecutive frame numbers as the
    sheet says.
-9. A delivery with a missing hold or a missing retake never passes.
+9. A delivery with a missing hold, a broken hold or a missing retake never passes.
 10. An unchanged, undamaged delivery passes if no hold is missing, even if it's renumbered. But it
     fails if it ignores a cut or a retake.
 11. Renumbering aside, the drawing after a lengthened hold passes on just one frame number.
@@ -98,6 +98,8 @@
 - A cut frame that plays out of its place reads `cut`, and the new frame is `repeated` or `extra`.
 - If a cut joins the runs of two holds, they count as one, less any cut that lies between them.
 - A hold's approved length goes by the approved pictures, even if they're retaken.
+- A broken hold's run is taken with the cuts made. Each of two holds on one run is checked by
+  itself, and gets its own line.
 - With `--short`, a frame is "of another size or format" if it differs in that from its approved
   frame. A stretch runs on where both deliveries change size together.
 - If the checksum shows a change that no cell does, the full report gives no region, and the box for

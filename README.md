@@ -77,7 +77,7 @@ fails,** as `mistimed` or `extra`, though never as `repeated`.
 
 ## What it reports
 Only frames that read just `identical`, `held`, `cut` or `retaken` pass, and only slips that the
-sheet intends. A missing hold or a missing retake fails too.
+sheet intends. A missing hold, a broken hold or a missing retake fails too.
 
 | Result | Meaning |
 |-|-|
@@ -117,6 +117,13 @@ passes.** For this rule, holds that start in the same run count as one, from the
 frame to their highest last. So **lengthening one of them can hide that the other was left out.**
 List them as one hold.
 
+A hold is **broken** if a retake changes its picture partway. Take the approved frames that it covers
+within its drawing's run of exact copies, and that read just `identical` or `retaken`. Their new
+frames all have to be exact copies of the first. So with `2-4` and `retake 2-4`, `a b b b c` may
+become `a X X X c`, but not `a X b b c`. A line after the missing holds names the first that differs:
+
+    broken hold: 2-4 changes picture at new frame 3
+
 A **cut** is meant to bring what follows forward by its length, counting numbers with or without
 files, and that adds up with the holds' delays. Any other timing is a plain slip, even
 `0 frames late`. A cut moves nothing if it has an `uncut` frame, or no kept frame before it, and
@@ -126,7 +133,7 @@ made. So `2-4` with `cut 3-4` turns `a b c d e` into `a b b b e`.
 
 **Retaken frames still need watching, since a wrong new picture passes.** A retake excuses no drop,
 repeat, swap or slip that the check finds, and a hold whose drawing is retaken holds the new
-picture. A retake with no `retaken` frame has a line after any missing holds:
+picture. A retake with no `retaken` frame has a line after any missing or broken holds:
 
     missing retake: 3-4 has no new picture
 
@@ -167,8 +174,9 @@ which pictures look alike, and the wording of the RESULT column and of the last 
   says. It can only stay longer if a second hold is on the same run, and then the total length is
   only tested.
 - No hold is missing: wherever the approved length is less than the sheet's, a hold was lengthened.
-  A hold that was long enough already isn't measured again. So it may be longer than the sheet says,
-  and **a retake may replace it with pictures that move.**
+  A hold that was long enough already isn't measured again. So it may be longer than the sheet says.
+- No hold is broken: the frames that it covers in its drawing's run still have one picture. A hold
+  that was approved with grain has no such run, so **a retake may give it pictures that move.**
 - No retake is missing: each that covers a kept frame has changed at least one, if only by a pixel.
 - It isn't the unchanged delivery, if a cut or a retake covers an approved frame.
 
@@ -209,7 +217,7 @@ Only tested:
   stop the check.
 - That right holds pass: on every small retiming of a dozen short shots, on long cycles, and however
   little the drawings around them differ.
-- Which holds and retakes a failing report lists as missing, and with what lengths.
+- Which holds and retakes a failing report lists as missing or broken, and with what numbers.
 - Which frames a failing report calls `uncut`, that an exact copy of a cut frame doesn't pass as the
   retake of another, and that a frozen frame fails.
 - That a slip which the sheet doesn't explain fails a delivery with holds or retakes, and that the

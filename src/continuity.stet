@@ -94,6 +94,11 @@ pub fn Entry.is_fault(self) -> Bool {
   }
 }
 
+// Returns the pair, if the entry reads just `identical` or `retaken`.
+pub fn Entry.passing_pair(self) -> Pair? {
+  if self is :matched(pair) and not @is_fault() { pair } else { none }
+}
+
 // A hold listed on the sheet is never reported as an accidental repeat.
 spec fn respects_holds(entry: Entry, approved: [Frame], holds: [Hold]) -> Bool {
   if entry is :unmatched(frame) and frame.reason is :repeated(i) {
@@ -232,6 +237,16 @@ pub spec fn changes_its_frame(
   }
 }
 
+// Some pair that passes has this frame's number, and its picture in the new delivery.
+pub spec fn is_played(frame: Frame, entries: [Entry], approved: [Frame], new: [Frame]) -> Bool {
+  any entry in entries {
+    entry.passing_pair() is some(pair)
+      and approved.get(pair.approved)?.number == frame.number
+      and pair.new < new.size
+      and likeness.have_same_checksum(frame, new[pair.new])
+  }
+}
+
 // The new delivery is the revised one, apart from right holds, and the entries agree with that.
 pub spec fn agree_with(
   entries: [Entry],
@@ -244,6 +259,7 @@ pub spec fn agree_with(
   kept = passing.kept(approved, orders.cuts)
   passing.is_revision(revised, kept, orders.retakes)
     and passing.is_faithful(revised, new, orders.holds, places)
+    and (every frame in revised { is_played(frame, entries, approved, new) })
     and every entry in entries {
       lengthens_its_turn(entry, revised, new, places)
         and changes_its_frame(entry, approved, kept, revised)
@@ -383,6 +399,7 @@ pub fn check(approved: [Frame], new: [Frame], orders: Sheet) -> List<Entry> {
     agree_with(entries, approved, new, orders, approved, facts.matches.places())
   } by {
     evidence.clean_is_faithful(facts)
+    clean_frames_are_played(entries, facts)
     prove every entry in entries {
       lengthens_its_turn(entry, approved, new, facts.matches.places())
     } by {

@@ -97,7 +97,8 @@ test "a frozen, damaged or dropped frame is no new picture" {
 }
 
 test "a hold's approved length goes by the approved pictures, even if they're retaken" {
-  expect report_of("abbc", "axyc", "2-3\nretake 2-3").has_passed
+  expect report_of("abbc", "axyc", "2-3\nretake 2-3").text.lines().last()
+    == "FAIL: 2 retaken, 2 identical, 1 broken hold"
   expect report_of("abcd", "aeEd", "2-3\nretake 2-3").text.ends_with(", 1 missing hold\n")
 }
 

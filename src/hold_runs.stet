@@ -1,18 +1,21 @@
 // Finds the run of exact copies that each hold starts in.
 
-import ./frame
+import ./frame { Frame, numbers_rise }
 import ./likeness
 import ./passing
-import ./sheet
+import ./sheet { Hold, Range }
 import ./surplus
 
-pub spec fn are_run_starts(starts: [Size], frames: [frame.Frame]) -> Bool {
-  starts.size == frames.size
-    and every at, start in starts { start == passing.turn_start(frames, at) }
+pub spec fn are_run_starts(starts: [Size], frames: [Frame]) -> Bool {
+  starts.size == frames.size and every at, start in starts {
+    start == passing.turn_start(frames, at)
+      and start <= at
+      and every earlier in 0..at { starts[earlier] <= start }
+  }
 }
 
 // For each frame, gives the position at which its run of exact copies starts.
-pub fn run_starts(frames: [frame.Frame]) -> List<Size> {
+pub fn run_starts(frames: [Frame]) -> List<Size> {
   claim are_run_starts(result, frames)
 
   var starts = List<Size>()
@@ -25,8 +28,8 @@ pub fn run_starts(frames: [frame.Frame]) -> List<Size> {
 }
 
 // Returns where the run that the hold starts in begins, unless the hold covers no frame.
-pub fn run_of(hold: sheet.Hold, approved: [frame.Frame], starts: [Size]) -> Size? {
-  proved require frame.numbers_rise(approved), are_run_starts(starts, approved)
+pub fn run_of(hold: Hold, approved: [Frame], starts: [Size]) -> Size? {
+  proved require numbers_rise(approved), are_run_starts(starts, approved)
   claim every start: Int {
     (result is some(at) and at == start) == passing.is_on_turn(hold, start, approved)
   }
@@ -34,4 +37,25 @@ pub fn run_of(hold: sheet.Hold, approved: [frame.Frame], starts: [Size]) -> Size
   i = surplus.drawing_of(hold, approved)
   drawing = try approved.get(i)
   if hold.covers(drawing.number) { starts[i] } else { none }
+}
+
+// The hold has begun by this number, and has yet to pass the last frame that it covers in its run.
+pub spec fn is_still_at(number: Int, hold: Hold, approved: [Frame]) -> Bool {
+  any k, frame in approved {
+    passing.is_held(k, hold, approved) and hold.first <= number <= frame.number
+  }
+}
+
+// Returns the hold's numbers as far as the last frame that it covers in its drawing's run.
+pub fn still_part(hold: Hold, approved: [Frame], starts: [Size]) -> Range? {
+  proved require numbers_rise(approved), are_run_starts(starts, approved)
+  claim every number: Int {
+    (result is some(part) and part.first <= number <= part.last)
+      == is_still_at(number, hold, approved)
+  }
+
+  start = try run_of(hold, approved, starts)
+  run_end = starts.partition_point(other => other <= start)
+  hold_end = approved.partition_point(frame => frame.number <= hold.last)
+  Range { first: hold.first, last: approved[min(run_end, hold_end) - 1].number }
 }

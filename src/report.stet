@@ -2,6 +2,7 @@
 
 part proofs/report
 
+import ./broken_holds { BrokenHold }
 import ./continuity { Entry }
 import ./cuts
 import ./edits
@@ -38,7 +39,7 @@ pub fn Report.of(approved: [Frame], new: [Frame], orders: Sheet, is_short: Bool 
   }
 
   // Nor if it has lost one of two equal frames, changed the order, added a frame that no hold asks
-  // for, or left out a hold or a retake.
+  // for, left out a hold or a retake, or broken a hold.
   claim if result.has_passed { passing.is_as_ordered(approved, new, orders) }
 
   // A delivery that just makes the cuts passes, even if it's renumbered, unless the sheet asks for
@@ -79,21 +80,23 @@ pub fn Report.of(approved: [Frame], new: [Frame], orders: Sheet, is_short: Bool 
     is_tally_of(tally, outcome.entries, approved, new)
       and result.text.ends_with(
         totals(outcome.entries, approved.size, new.size) + last_line(
-          outcome.has_passed, tally, outcome.found_slips, outcome.missing, outcome.missing_retakes,
+          outcome.has_passed, tally, outcome.found_slips, outcome.missing, outcome.broken,
+          outcome.missing_retakes,
         )
       )
   }
 
-  Outcome { entries, shift, found_slips, missing, missing_retakes, has_passed } =
+  Outcome { entries, shift, found_slips, missing, broken, missing_retakes, has_passed } =
     Outcome.of(approved, new, orders)
   proof pass_keeps_pictures(approved, new, orders)
   runs = runs_of(entries, approved, new, is_short)
   rows = frame_table(runs, approved, new)
-  timing = timing_lines(shift, found_slips, missing, missing_retakes)
+  timing = timing_lines(shift, found_slips, missing, broken, missing_retakes)
   counts = totals(entries, approved.size, new.size)
   details = if timing.is_empty() { "{rows}\n" } else { "{rows}\n{timing}\n" }
   tally = tally_of(runs)
-  text = "{details}{counts}{last_line(has_passed, tally, found_slips, missing, missing_retakes)}"
+  text =
+    "{details}{counts}{last_line(has_passed, tally, found_slips, missing, broken, missing_retakes)}"
   prove text.starts_with(rows + "\n"),
     appears_at(text, counts + if has_passed { "PASS" } else { "FAIL" }, details.size)
   Report { text, has_passed }
@@ -105,6 +108,7 @@ data Outcome {
   shift: Int,
   found_slips: List<Slip>,
   missing: List<MissingHold>,
+  broken: List<BrokenHold>,
   missing_retakes: List<Retake>,
   has_passed: Bool,
 }
@@ -129,17 +133,23 @@ fn Outcome.of(approved: [Frame], new: [Frame], orders: Sheet) -> Outcome {
   entries = continuity.check(approved, new, orders)
   shift = slips.renumbering(entries, approved, new, orders.cuts)
   found_slips = slips.find(entries, approved, new, orders.cuts, shift)
-  missing = if orders.cuts.is_empty() {
-    prove kept == approved
-    missing_holds.find(entries, approved, orders)
+
+  // The frames are only copied if some are cut.
+  shortened: List<Frame> = if orders.cuts.is_empty() {
+    []
   } else {
-    missing_holds.find(entries, cuts.kept_frames(approved, orders.cuts), orders)
+    cuts.kept_frames(approved, orders.cuts)
   }
 
+  shot = if orders.cuts.is_empty() { approved } else { shortened[..] }
+  prove shot == kept
+  missing = missing_holds.find(entries, shot, orders)
+  broken = broken_holds.find(entries, approved, new, shot, orders.holds)
   missing_retakes = edits.missing_retakes(entries, approved, orders)
   has_passed = not entries.any(entry => entry.is_fault())
     and found_slips.all(slip => slip.is_intended)
     and missing.is_empty()
+    and broken.is_empty()
     and missing_retakes.is_empty()
 
   prove if has_passed { passing.is_as_ordered(approved, new, orders) } by {
@@ -160,6 +170,14 @@ fn Outcome.of(approved: [Frame], new: [Frame], orders: Sheet) -> Outcome {
     prove every entry in entries { entry.lengthened_hold() is none }
   }
 
+  prove if passing.are_same(kept, new) { broken.is_empty() } by {
+    prove every hold in orders.holds {
+      broken_holds.keeps_picture(hold, entries, approved, new, kept)
+    } by {
+      broken_holds.copies_keep_picture(hold, entries, approved, new, kept)
+    }
+  }
+
   prove if orders.holds.is_empty() and orders.retakes.is_empty() and has_passed {
     passing.are_same(kept, new)
   } by {
@@ -172,7 +190,7 @@ fn Outcome.of(approved: [Frame], new: [Frame], orders: Sheet) -> Outcome {
     unchanged_frames_are_unlisted(entries, approved, new, orders)
   }
 
-  Outcome { entries, shift, found_slips, missing, missing_retakes, has_passed }
+  Outcome { entries, shift, found_slips, missing, broken, missing_retakes, has_passed }
 }
 
 // Frames that follow each other in their deliveries share a row if they have the same verdict,
@@ -370,6 +388,7 @@ fn timing_lines(
   shift: Int,
   found_slips: [Slip],
   missing: [MissingHold],
+  broken: [BrokenHold],
   missing_retakes: [Retake],
 ) -> Text {
   var text = ""
@@ -393,6 +412,10 @@ fn timing_lines(
     text.add(
       "missing hold: {found.hold} wasn't lengthened from {length} to {found.listed_length}\n"
     )
+  }
+
+  for found in broken {
+    text.add("broken hold: {found.hold} changes picture at new frame {found.changes_at}\n")
   }
 
   for retake in missing_retakes { text.add("missing retake: {retake} has no new picture\n") }
@@ -440,6 +463,7 @@ fn last_line(
   tally: [Int],
   found_slips: [Slip],
   missing: [MissingHold],
+  broken: [BrokenHold],
   missing_retakes: [Retake],
 ) -> Text {
   claim result.starts_with(if has_passed { "PASS" } else { "FAIL" })
@@ -453,6 +477,10 @@ fn last_line(
   if slip_count > 0 { counts.push(slip_count.with_noun("slip", "slips")) }
   if missing.size > 0 {
     counts.push(missing.size.with_noun("missing hold", "missing holds"))
+  }
+
+  if broken.size > 0 {
+    counts.push(broken.size.with_noun("broken hold", "broken holds"))
   }
 
   if missing_retakes.size > 0 {

@@ -59,6 +59,21 @@ proof fn held_frame_is_added(entry: Entry, facts: Evidence) {
   if entry is :unmatched(added) { evidence.held_frame_is_in_its_turn(facts, added.new) }
 }
 
+proof fn clean_frames_are_played(entries: [Entry], facts: Evidence) {
+  spec approved = facts.frames.approved
+  spec new = facts.frames.new
+
+  require has_no_fault(entries), has_each_once(entries, approved.size, new.size)
+  require every entry in entries { records(entry, facts) }
+
+  claim every frame in approved { is_played(frame, entries, approved, new) }
+
+  prove every i, frame in approved { is_played(frame, entries, approved, new) } by {
+    prove approved_mentions(entries, i) == 1
+    prove any entry in entries { entry.approved() == i }
+  }
+}
+
 spec fn approved_below(entries: [Entry], end: Int) -> Int {
   entries.count(entry => entry.approved() is some(i) and i < end)
 }

@@ -108,6 +108,30 @@ proof fn clean_entries_are_clean_evidence(
   }
 }
 
+proof fn clean_frames_are_played(
+  entries: [Entry],
+  ordered: Evidence,
+  facts: Evidence,
+  orders: Sheet,
+  positions: [Size],
+  rulings: [Ruling?],
+) {
+  spec approved = facts.frames.approved
+  spec new = facts.frames.new
+  spec revised = ordered.frames.approved
+
+  require revises(ordered, facts, orders, positions, rulings), continuity.has_no_fault(entries)
+  require continuity.has_each_once(entries, approved.size, new.size)
+  require every entry in entries { reflects(entry, ordered, facts, orders, rulings) }
+
+  claim every frame in revised { continuity.is_played(frame, entries, approved, new) }
+
+  prove every k, frame in revised { continuity.is_played(frame, entries, approved, new) } by {
+    prove continuity.approved_mentions(entries, positions[k]) == 1
+    prove any entry in entries { entry.approved() == positions[k] }
+  }
+}
+
 proof fn clean_entries_are_as_ordered(
   entries: [Entry],
   ordered: Evidence,
@@ -130,6 +154,7 @@ proof fn clean_entries_are_as_ordered(
   kept = passing.kept(approved, orders.cuts)
   clean_entries_are_clean_evidence(entries, ordered, facts, orders, positions, rulings)
   evidence.clean_is_faithful(ordered)
+  clean_frames_are_played(entries, ordered, facts, orders, positions, rulings)
   prove passing.is_revision(revised, kept, orders.retakes)
   prove every entry in entries { continuity.lengthens_its_turn(entry, revised, new, places) } by {
     if entry is :unmatched(added) { evidence.held_frame_is_in_its_turn(ordered, added.new) }

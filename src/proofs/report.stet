@@ -2,10 +2,13 @@
 
 part of report
 
-spec fn misses_nothing(entries: [Entry], approved: [Frame], orders: Sheet) -> Bool {
+spec fn misses_nothing(entries: [Entry], approved: [Frame], new: [Frame], orders: Sheet) -> Bool {
   kept = passing.kept(approved, orders.cuts)
   missing_holds.misses_none(entries, kept, orders)
     and edits.misses_no_retake(entries, approved, orders)
+    and every hold in orders.holds {
+      broken_holds.keeps_picture(hold, entries, approved, new, kept)
+    }
 }
 
 proof fn nothing_is_left_out(
@@ -17,7 +20,7 @@ proof fn nothing_is_left_out(
   places: [Size],
 ) {
   require continuity.agree_with(entries, approved, new, orders, revised, places)
-  require misses_nothing(entries, approved, orders)
+  require misses_nothing(entries, approved, new, orders)
   claim passing.follows_sheet(approved, new, orders, revised, places)
 
   kept = passing.kept(approved, orders.cuts)
@@ -30,7 +33,7 @@ proof fn clean_entries_follow_sheet(
   new: [Frame],
   orders: Sheet,
 ) {
-  require misses_nothing(entries, approved, orders)
+  require misses_nothing(entries, approved, new, orders)
   require any revised: List<Frame> {
     any places: List<Size> {
       continuity.agree_with(entries, approved, new, orders, revised, places)
