@@ -938,3 +938,38 @@ test "a retake may change the picture where a run goes on past its hold" with sc
       """,
   })
 }
+
+test "a hold is too short at the length of a shorter one inside it" with scenarios {
+  expect_comparison("(( __ 22 __ <<", "(( __ 22 22 <<", "2-6\n3-4\n", CommandResult {
+    exit_code: 1,
+    stdout: """
+      APPROVED  NEW  RESULT
+      1-3       1-3  identical
+      -         4    mistimed: hold 2-6 stays for 2 frames, not 5
+      5         5    identical
+
+      approved frames: 3 (3 matched, 0 unmatched)
+      new frames: 4 (3 matched, 1 unmatched)
+      FAIL: 1 mistimed, 3 identical
+
+      """,
+  })
+}
+
+test "a hold passes at its own length, with a shorter one inside it" with scenarios {
+  expect_comparison("(( __ 22 __ <<", "(( __ 22 22 22 22 22 <<", "2-6\n3-4\n", CommandResult {
+    stdout: """
+      APPROVED  NEW  RESULT
+      1-3       1-3  identical
+      -         4-7  held: hold 2-6, as the sheet intends
+      5         8    identical
+
+      slip: 3 frames late at approved 5, as the sheet intends
+
+      approved frames: 3 (3 matched, 0 unmatched)
+      new frames: 7 (3 matched, 4 unmatched)
+      PASS: 4 held, 3 identical
+
+      """,
+  })
+}

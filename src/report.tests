@@ -200,6 +200,13 @@ test "a short hold inside a longer one doesn't change the longer one's length" {
   expect report_of("abbbbc", "a{"b".repeat(length)}c", "2-6\n3-4").has_passed == (length == 5)
 }
 
+test "nor does it where the longer one starts on a number with no file, or before the shot" {
+  length = each(2..8)
+  held = "b".repeat(length)
+  expect report_of("a__bc", "a__{held}c", "3-5\n4-5").has_passed == (length == 3)
+  expect report_of("_bcd", "_{held}cd", "1-6\n2-3").has_passed == (length == 6)
+}
+
 test "the order of the sheet's lines doesn't matter" (seed: u16) {
   var rng = random.new(seed)
   for _ in 0..20 {
