@@ -212,6 +212,16 @@ pub spec fn is_on_turn(hold: Hold, start: Int, approved: [Frame]) -> Bool {
   drawing(hold, approved) is some(i) and turn_start(approved, i) == start
 }
 
+// The hold lies inside another, whose drawing is in the same turn.
+pub spec fn is_inner(hold: Hold, holds: [Hold], approved: [Frame]) -> Bool {
+  drawing(hold, approved) is some(i) and any outer in holds {
+    outer != hold
+      and outer.first <= hold.first
+      and hold.last <= outer.last
+      and is_on_turn(outer, turn_start(approved, i), approved)
+  }
+}
+
 // Counts the numbers from one hold's first to another's last, less the cuts that lie between holds.
 pub spec fn asked_length(first: Int, last: Int, orders: Sheet) -> Int {
   last - first + 1 - orders.cuts.sum(cut => {

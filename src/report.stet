@@ -10,7 +10,7 @@ import ./frame { Frame }
 import ./likeness
 import ./missing_holds { MissingHold }
 import ./passing
-import ./sheet { Retake, Sheet }
+import ./sheet { Hold, Retake, Sheet }
 import ./slips { Slip }
 import ./wording { Finding, Verdict }
 import ./frame_number { FrameNumber }
@@ -100,6 +100,22 @@ pub fn Report.of(approved: [Frame], new: [Frame], orders: Sheet, is_short: Bool 
   prove text.starts_with(rows + "\n"),
     appears_at(text, counts + if has_passed { "PASS" } else { "FAIL" }, details.size)
   Report { text, has_passed }
+}
+
+// A hold inside another on the same run never changes the report.
+pub proof fn inner_hold_changes_nothing(
+  approved: [Frame],
+  new: [Frame],
+  listed: Sheet,
+  inner: Hold,
+  without: Sheet,
+  is_short: Bool,
+) {
+  require frame.numbers_rise(approved), frame.numbers_rise(new)
+  require passing.is_inner(inner, listed.holds, passing.kept(approved, listed.cuts))
+  require without.holds == listed.holds.filter(hold => hold != inner)
+  require without.cuts == listed.cuts, without.retakes == listed.retakes
+  claim Report.of(approved, new, listed, is_short) == Report.of(approved, new, without, is_short)
 }
 
 // All that's found out about a delivery.
