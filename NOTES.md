@@ -52,6 +52,7 @@
     passes, even in a cycle or renumbered.
 14. `--short` never changes the verdict, the exit code or any count.
 15. With `--short`, a row's box contains every region that the full report gives for its frames.
+16. A hold inside another on the same run never changes the report.
 
 ## Other rules
 - A folder with no pictures, a picture with no number, or two with the same number stops the check.
@@ -96,7 +97,8 @@
 - A report with a dropped, swapped or moved frame lists no slip of `0 frames`.
 - A cut with an `uncut` frame is meant to move nothing. Holds are still measured as if it were made.
 - A cut frame that plays out of its place reads `cut`, and the new frame is `repeated` or `extra`.
-- If a cut joins the runs of two holds, they count as one, less any cut that lies between them.
+- If a cut joins the runs of two holds, they count as one, less any cut that lies between them. If
+  one is inside the other, it's ignored.
 - A hold's approved length goes by the approved pictures, even if they're retaken.
 - A broken hold's run is taken with the cuts made. Each of two holds on one run is checked by
   itself, and gets its own line.

@@ -67,7 +67,8 @@ the exit code are the same as without `--short`.
 The check stops, naming both lines, if two holds have the same first frame and different last
 frames, two cuts or two retakes overlap, or a cut covers a hold's first number. A cut wins over a
 retake. A cut that's wholly before or after the approved delivery only gets a warning, as does a
-hold or a retake with no kept frame.
+hold or a retake with no kept frame. A hold that lies inside another, with its drawing in the same
+run, is ignored once the lines have been checked.
 
 The held drawing is the first approved frame that the hold covers, with its exact copies. Pictures
 can't tell grain from slow motion, so an approved frame with another checksum is another drawing,
@@ -200,6 +201,7 @@ right ones that fail.
   looks like the named one, or like that one's match.
 - Each frame of both deliveries is in exactly one printed row, and the printed totals add up to each
   delivery's count.
+- A hold inside another on the same run changes nothing: the report is the same without its line.
 - The verdict and all of the counts are the same with and without `--short`.
 - A row's box contains every region that's found for its frames. That the regions are right, that
   the box is the smallest, and how both are printed are only tested.

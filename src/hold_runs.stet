@@ -1,9 +1,10 @@
 // Finds the run of exact copies that each hold starts in.
 
+import ./cuts
 import ./frame { Frame, numbers_rise }
 import ./likeness
 import ./passing
-import ./sheet { Hold, Range }
+import ./sheet { Hold, Range, Sheet }
 import ./surplus
 
 pub spec fn are_run_starts(starts: [Size], frames: [Frame]) -> Bool {
@@ -58,4 +59,38 @@ pub fn still_part(hold: Hold, approved: [Frame], starts: [Size]) -> Range? {
   run_end = starts.partition_point(other => other <= start)
   hold_end = approved.partition_point(frame => frame.number <= hold.last)
   Range { first: hold.first, last: approved[min(run_end, hold_end) - 1].number }
+}
+
+// A hold that lies inside another, with its drawing in the same run, asks for nothing of its own.
+pub fn without_inner_holds(listed: Sheet, approved: [Frame]) -> Sheet {
+  spec kept = passing.kept(approved, listed.cuts)
+
+  proved require numbers_rise(approved)
+  claim result.holds == listed.holds.filter(hold => not passing.is_inner(hold, listed.holds, kept))
+  claim result.cuts == listed.cuts, result.retakes == listed.retakes
+
+  holds = if listed.cuts.is_empty() {
+    prove kept == approved
+    outer_holds(listed.holds, approved)
+  } else {
+    outer_holds(listed.holds, cuts.kept_frames(approved, listed.cuts))
+  }
+
+  Sheet { ..listed, holds }
+}
+
+fn outer_holds(holds: [Hold], kept: [Frame]) -> List<Hold> {
+  proved require numbers_rise(kept)
+  claim result == holds.filter(hold => not passing.is_inner(hold, holds, kept))
+
+  starts = run_starts(kept)
+  holds.filter(hold => not is_inner(hold, holds, kept, starts))
+}
+
+fn is_inner(hold: Hold, holds: [Hold], kept: [Frame], starts: [Size]) -> Bool {
+  proved require numbers_rise(kept), are_run_starts(starts, kept)
+  claim result == passing.is_inner(hold, holds, kept)
+
+  run = run_of(hold, kept, starts) else return false
+  holds.any(outer => outer.contains(hold) and outer != hold and run_of(outer, kept, starts) == run)
 }

@@ -7,6 +7,7 @@ import ./continuity { Entry }
 import ./cuts
 import ./edits
 import ./frame { Frame }
+import ./hold_runs
 import ./likeness
 import ./missing_holds { MissingHold }
 import ./passing
@@ -17,7 +18,17 @@ import ./frame_number { FrameNumber }
 
 pub data Report { text: Text, has_passed: Bool }
 
-pub fn Report.of(approved: [Frame], new: [Frame], orders: Sheet, is_short: Bool = false) -> Report {
+pub fn Report.of(approved: [Frame], new: [Frame], listed: Sheet, is_short: Bool = false) -> Report {
+  proved require frame.numbers_rise(approved), frame.numbers_rise(new)
+
+  // So all that's claimed below holds of this report, for the lines that count.
+  claim result
+    == Report.of_orders(approved, new, hold_runs.without_inner_holds(listed, approved), is_short)
+
+  Report.of_orders(approved, new, hold_runs.without_inner_holds(listed, approved), is_short)
+}
+
+fn Report.of_orders(approved: [Frame], new: [Frame], orders: Sheet, is_short: Bool) -> Report {
   spec kept = passing.kept(approved, orders.cuts)
 
   proved require frame.numbers_rise(approved), frame.numbers_rise(new)
@@ -115,7 +126,21 @@ pub proof fn inner_hold_changes_nothing(
   require passing.is_inner(inner, listed.holds, passing.kept(approved, listed.cuts))
   require without.holds == listed.holds.filter(hold => hold != inner)
   require without.cuts == listed.cuts, without.retakes == listed.retakes
-  claim Report.of(approved, new, listed, is_short) == Report.of(approved, new, without, is_short)
+  claim if Report.of(approved, new, listed, is_short) returns report {
+    if Report.of(approved, new, without, is_short) returns other { report == other }
+  }
+
+  // Whatever lies inside the inner hold also lies inside the one around it.
+  kept = passing.kept(approved, listed.cuts)
+  prove every hold in listed.holds {
+    passing.is_inner(hold, listed.holds, kept) == passing.is_inner(hold, without.holds, kept)
+  }
+
+  outer_holds_agree(listed.holds, inner, listed.holds, without.holds, kept)
+  prove identical(
+    hold_runs.without_inner_holds(listed, approved),
+    hold_runs.without_inner_holds(without, approved),
+  )
 }
 
 // All that's found out about a delivery.
