@@ -973,3 +973,46 @@ test "a hold passes at its own length, with a shorter one inside it" with scenar
       """,
   })
 }
+
+// Each word of a delivery is one frame's 8 pixels, ! for an empty file, or _ for no file.
+fn deliver_strips(folder: Str, frames: Str, white: Int = 255) {
+  for at, pixels in frames.words().list() {
+    if pixels == "_" { continue }
+    write_file("{folder}/{at + 1}.pgm", if pixels == "!" { "" } else { "P5 8 1 {white}\n{pixels}" })
+  }
+}
+
+test "a damaged file before a repainted hold is the only fault" with scenarios {
+  with_tool(() => {
+    deliver_strips("approved", "22(((((( (22((((( ((22(((( (((22((( ((((22((")
+    deliver_strips("new", "22(((((( ! ((<<(((( ((<<(((( ((<<(((( (((22((( ((((22((")
+    write_file("holds.txt", "3-5\nretake 3-3\n")
+    expect run_command("compare approved new --holds holds.txt") == CommandResult {
+      exit_code: 1,
+      stdout: """
+        APPROVED  NEW  RESULT
+        1         1    identical
+        2         2    corrupted: can't read the new frame, as the file is empty
+        3         3    retaken: looks different at x 2-3 y 0-0
+        -         4-5  held: hold 3-5, as the sheet intends
+        4-5       6-7  identical
+
+        slip: 2 frames late at approved 4-5, as the sheet intends
+
+        approved frames: 5 (5 matched, 0 unmatched)
+        new frames: 7 (5 matched, 2 unmatched)
+        FAIL: 1 corrupted, 2 held, 1 retaken, 3 identical
+
+        """,
+    }
+
+    write_file("holds.txt", "3-5\n")
+    expect run_command("compare approved new --holds holds.txt").stdout.lines()[3..8] == [
+      "3         3    corrupted: looks different at x 2-3 y 0-0",
+      "-         4-5  held, corrupted: hold 3-5, as the sheet intends; looks different at x 2-3 y 0-0",
+      "4-5       6-7  identical",
+      "",
+      "slip: 2 frames late at approved 4-5, as the sheet intends",
+    ]
+  })
+}
