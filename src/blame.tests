@@ -1,0 +1,102 @@
+// Draws jobs of holds and retakes, and checks that the report only blames what was done wrong.
+
+import random
+import ./canvas { Canvas }
+import ./continuity
+import ./frame { Content, Frame }
+import ./sheet { Range, Sheet }
+import ./wording { Finding }
+
+// How a shot's drawings differ from each other, and from their retakes.
+type Style = repainted | unrelated | faint
+
+fn picture(style: Style, drawing: Int, is_retaken: Bool, edit rng: random.Rng) -> Content {
+  var drawn = Canvas(40, 16, 16)
+  match style {
+    :repainted => drawn = drawn.lit(drawing, 0, 2, 2, if is_retaken { 20 } else { 10 })
+    :unrelated => for edit pixel in drawn.pixels { pixel = u8(rng.below(256)) }
+    :faint => drawn = drawn.lit(drawing, 0, 1, 1, 1).lit(0, 9, 1, 1, Int(is_retaken))
+  }
+
+  :readable(drawn.fingerprint())
+}
+
+// `findings` has what each new frame should read.
+data Job {
+  approved: List<Frame> = [],
+  new: List<Frame> = [],
+  orders: Sheet = Sheet {},
+  findings: List<List<Finding>> = [],
+  outside_holds: List<Size> = [],  // These are positions in `new`.
+}
+
+// Each # is a file of one drawing, and each _ a number that's skipped while it's on screen.
+const exposures: List<Text> = ["#", "#", "##", "###"]
+
+// Any drawing may be held, retaken or both, and the new delivery does just that.
+fn right_job(style: Style, edit rng: random.Rng) -> Job {
+  var job = Job {}, first = 1, new_first = [0, 1, 1, 1001][rng.below(4)]
+  usual = rng.below(exposures.size)
+  for drawing in 0..2 + rng.below(7) {
+    exposure = exposures[if rng.below(4) == 0 { rng.below(exposures.size) } else { usual }]
+    offsets = List.filled_by(exposure.size, k => k).filter(k => exposure[k] == '#')
+    (is_held, is_retaken) = (rng.below(3) == 0, rng.below(2) == 0)
+    before = picture(style, drawing, false, edit rng)
+    after = if is_retaken { picture(style, drawing, true, edit rng) } else { before }
+    for k in offsets {
+      job.approved.push(Frame { number: first + k, content: before })
+    }
+
+    length = offsets.size + if is_held { 1 + rng.below(3) } else { 0 }
+    if is_held {
+      job.orders.holds.push(Range { first, last: first + length - 1 })
+    }
+
+    if is_retaken {
+      job.orders.retakes.push(Range { first, last: first + exposure.size - 1 })
+    }
+
+    matched: Finding = if is_retaken { :retaken } else { :identical }
+    for k in 0..length {
+      if not is_held { job.outside_holds.push(job.new.size) }
+      offset = if is_held { k } else { offsets[k] }
+      job.new.push(Frame { number: new_first + offset, content: after })
+      job.findings.push([if k < offsets.size { matched } else { :held }])
+    }
+
+    first += exposure.size
+    new_first += max(exposure.size, length)
+  }
+
+  job
+}
+
+fn Job.damage(edit self, j: Size) {
+  @new[j].content = :damaged(:pixels_cut)
+  @findings[j] = [:corrupted]
+}
+
+fn Job.reported(self) -> List<List<Finding>> {
+  entries = continuity.check(@approved, @new, @orders)
+  entries.map(entry => wording.verdict(entry, @approved, @new).findings)
+}
+
+test "damaged files outside the holds change nothing that's said of the other frames" (
+  style: Style,
+  seed: u16,
+) {
+  var rng = random.new(seed)
+  for _ in 0..10 {
+    var job = right_job(style, edit rng)
+    for j in copy job.outside_holds {
+      if rng.below(3) == 0 { job.damage(j) }
+    }
+
+    expect job.reported() == job.findings
+
+    // With no retake listed the new pictures are faults, but the same frames are held.
+    job.orders.retakes.clear()
+    expect job.reported().map(words => words.has(:held))
+      == job.findings.map(words => words.has(:held))
+  }
+}
