@@ -79,8 +79,8 @@
 - An added frame between two holds goes to the one whose drawing it's an exact copy of.
 - If the new delivery only lengthens drawings, each frame is matched within its own run of copies,
   even in a cycle. A run's first frames are matched, so a drawing that starts early is a slip.
-- If it only retakes drawings and lengthens listed holds, a retaken hold's first frames are matched
-  too.
+- If only listed holds have changed its timing, a changed hold's first frames are matched too, with
+  or without a retake, and whatever is damaged around it.
 - Inside a hold, missing file numbers say which frames were dropped. With none, it's the last ones,
   or in a noisy render those that fit worst. Numbers past the end of a delivery say nothing.
 - A copy or lookalike of some approved frame is never called corrupted, unless the approved frame in

@@ -80,7 +80,7 @@ pub fn match_frames(frames: Pairing, orders: Sheet) -> Matching {
 
   positions = kept_positions(frames.approved, orders.cuts)
   shot = kept_frames(frames.approved, orders.cuts)
-  kept = Pairing.of(shot, frames.new).with_retakes(orders)
+  kept = Pairing.of(shot, frames.new).with_holds(orders.holds)
   numbers = closed_up(shot, orders.cuts, shot.first()?.number else 0)
   matches = Matching.numbered(kept, numbers, surplus.hold_ends(kept, orders.holds))
   facts = Evidence.of(kept, orders.holds, matches)

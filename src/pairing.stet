@@ -7,7 +7,7 @@ import ./alignment
 import ./frame { Frame }
 import ./likeness { Likeness }
 import ./retiming { Turns }
-import ./sheet { Sheet }
+import ./sheet { Hold }
 import ./surplus
 
 pub type Pairing {
@@ -40,18 +40,14 @@ pub fn Pairing.of(approved: [Frame], new: [Frame]) -> Pairing {
   Pairing { approved, new, best, turns: Turns.of(approved, new) }
 }
 
-// A retaken drawing has no copy to place it by, so the pictures can't say which of its frames the
-// hold added. If the delivery only retakes and lengthens listed drawings, their turns can.
-pub fn Pairing.with_retakes(take self, orders: Sheet) -> Pairing {
+// A changed drawing has no copy to place it by, so the pictures can't say which of its frames the
+// hold added. If only listed holds have changed the timing, the drawings' turns can.
+pub fn Pairing.with_holds(take self, holds: [Hold]) -> Pairing {
   claim identical((result.approved, result.new, result.cut), old (@approved, @new, @cut))
 
-  if orders.retakes.is_empty() or @is_retimed() { return self }
-  drawings = Set.of(orders.holds.map(hold => surplus.drawing_of(hold, @approved)))
-  turns = Turns.of_retake(@approved, @new, drawings, (i, j) => {
-    (@is_stranger(j) or @fits(i, j))
-      and orders.retakes.any(retake => retake.covers(@approved[i].number))
-  })
-
+  if holds.is_empty() or @is_retimed() { return self }
+  drawings = Set.of(holds.map(hold => surplus.drawing_of(hold, @approved)))
+  turns = Turns.of_changed(@approved, @new, drawings, (i, j) => @may_show(i, j))
   Pairing { ..self, turns }
 }
 
@@ -84,6 +80,11 @@ pub fn Pairing.fits(self, i: Size, j: Size) -> Bool {
   }
 }
 
+// Whether new frame j may be approved frame i, changed or not, for all that the pictures say.
+fn Pairing.may_show(self, i: Size, j: Size) -> Bool {
+  @is_stranger(j) or @fits(i, j) or @approved[i].content is :damaged(_)
+}
+
 // Whether the two frames may be matched out of order. A cut frame only matches in its place.
 pub fn Pairing.fits_elsewhere(self, i: Size, j: Size) -> Bool { @fits(i, j) and not @cut.has(i) }
 
@@ -112,11 +113,12 @@ pub fn Pairing.cost(self, i: Size, j: Size) -> alignment.Cost {
 }
 
 fn Pairing.picture_cost(self, i: Size, j: Size) -> alignment.Cost {
+  if @is_out_of_turn(i, j) { return mismatch_cost }
+
   unreadable_cost = corrupted_cost + likeness.distance_limit
   :readable(approved) = @approved[i].content else return unreadable_cost
   :readable(new) = @new[j].content else return unreadable_cost
   match @best[j] {
-    _ if @is_out_of_turn(i, j) => mismatch_cost
     :different => corrupted_cost + likeness.distance(approved, new)
     _ if not @fits(i, j) => mismatch_cost
     :identical => 0
@@ -129,8 +131,8 @@ fn Pairing.picture_cost(self, i: Size, j: Size) -> alignment.Cost {
 fn Pairing.is_out_of_turn(self, i: Size, j: Size) -> Bool {
   turns = @turns else return false
 
-  // Outside a hold, a retaken frame goes by its picture, so that a drop in the retake is found.
-  (@is_copy(j) or turns.retaken_holds.has(turns.new[j])) and not turns.can_match(i, j)
+  // Outside a hold, a changed frame goes by its picture, so that a drop in a retake is found.
+  (@is_copy(j) or turns.changed_holds.has(turns.new[j])) and not turns.can_match(i, j)
 }
 
 // Returns the position below `count` that passes the test and is nearest to `from`.

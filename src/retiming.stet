@@ -7,7 +7,7 @@ import ./likeness
 pub data Turns {
   approved: List<Size>,
   new: List<Size>,
-  retaken_holds: Set<Size> = Set(),  // These turns are longer, and have a new picture.
+  changed_holds: Set<Size> = Set(),  // These turns are longer, and have a new picture.
 }
 
 // Returns none unless the same drawings play in turn, none for fewer frames and some for more.
@@ -27,14 +27,14 @@ pub fn Turns.of(approved: [Frame], new: [Frame]) -> Turns? {
   turns
 }
 
-// The same, where a retake may also have changed drawings, or split a run into several pictures.
-// `may_retake` takes an approved and a new position, and `drawings` has the positions of the
+// The same, where drawings may also be changed or damaged, which can split a run into several.
+// `may_change` takes an approved and a new position, and `drawings` has the positions of the
 // holds'. Returns none unless some picture is new, and each turn that's longer has a hold.
-pub fn Turns.of_retake(
+pub fn Turns.of_changed(
   approved: [Frame],
   new: [Frame],
   drawings: Set<Size>,
-  may_retake: fn(Size, Size) -> Bool,
+  may_change: fn(Size, Size) -> Bool,
 ) -> Turns? {
   claim result is none or new.size > approved.size
 
@@ -43,21 +43,21 @@ pub fn Turns.of_retake(
   var turns = Turns { approved: [], new: [] }, has_new_picture = false
   for at, run in runs_of_copies(new) {
     (start, j) = (turns.approved.size, turns.new.size)
-    var has_hold = false, is_retaken = false
+    var has_hold = false, is_changed = false
     for i in start..min(start + run.size, approved.size) {
       is_copy = likeness.of_frames(approved[i], run[0]) is :identical
-      if likeness.of_frames(approved[start], approved[i]) is not :identical { break }
-      if not is_copy and not may_retake(i, j) { break }
+      if i > start and likeness.of_frames(approved[start], approved[i]) is not :identical { break }
+      if not is_copy and not may_change(i, j) { break }
 
       turns.approved.push(at)
-      is_retaken = is_retaken or not is_copy
+      is_changed = is_changed or not is_copy
       has_hold = has_hold or drawings.has(i)
     }
 
     is_longer = turns.approved.size - start < run.size
     if is_longer and not has_hold { return none }
-    if is_longer and is_retaken { turns.retaken_holds.add(at) }
-    has_new_picture = has_new_picture or is_retaken
+    if is_longer and is_changed { turns.changed_holds.add(at) }
+    has_new_picture = has_new_picture or is_changed
     turns.new.grow_by(run.size, at)
   }
 
@@ -72,4 +72,9 @@ pub fn Turns.can_match(self, i: Size, j: Size) -> Bool {
 
 fn starts_turn(turns: [Size], at: Size) -> Bool { at == 0 or turns[at - 1] != turns[at] }
 
-fn runs_of_copies(frames: [Frame]) -> List<[Frame]> { frames.chunks_by(frame => frame.checksum()) }
+// A file that can't be read is a run by itself.
+fn runs_of_copies(frames: [Frame]) -> List<[Frame]> {
+  frames.chunks_by(
+    frame => (frame.checksum(), if frame.content is :damaged(_) { Int(frame.number) } else { 0 })
+  )
+}
