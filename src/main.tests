@@ -1016,3 +1016,28 @@ test "a damaged file before a repainted hold is the only fault" with scenarios {
     ]
   })
 }
+
+test "on twos, a retake passes where a hold has delayed its drawing to" with scenarios {
+  with_tool(() => {
+    deliver_strips("approved", "PP(P~PPP _ PP~(~(P( _ (~P~~~(P _ (~(~PP~(", 126)
+    deliver_strips("new", "PP(P~PPP PP(P~PPP PP(P~PPP PP~(~(P( _ ~P~(PP~( _ (~(~PP~(", 126)
+    write_file("holds.txt", "1-3\nretake 5-5\n")
+    expect run_command("compare approved new --holds holds.txt") == CommandResult {
+      stdout: """
+        APPROVED  NEW  RESULT
+        1         1    identical
+        -         2-3  held: hold 1-3, as the sheet intends
+        3         4    identical
+        5         6    retaken: looks different across the frame
+        7         8    identical
+
+        slip: 1 frame late at approved 3-7, as the sheet intends
+
+        approved frames: 4 (4 matched, 0 unmatched)
+        new frames: 6 (4 matched, 2 unmatched)
+        PASS: 2 held, 1 retaken, 3 identical
+
+        """,
+    }
+  })
+}
