@@ -4,6 +4,7 @@ import random
 import ./canvas { Canvas }
 import ./continuity
 import ./frame { Content, Frame }
+import ./report { Report }
 import ./sheet { Range, Sheet }
 import ./wording { Finding }
 
@@ -31,7 +32,7 @@ data Job {
 }
 
 // Each # is a file of one drawing, and each _ a number that's skipped while it's on screen.
-const exposures: List<Text> = ["#", "#", "##", "###"]
+const exposures: List<Text> = ["#", "#", "##", "###", "#_", "#_", "#__", "#_#", "#___"]
 
 // Any drawing may be held, retaken or both, and the new delivery does just that.
 fn right_job(style: Style, edit rng: random.Rng) -> Job {
@@ -76,9 +77,25 @@ fn Job.damage(edit self, j: Size) {
   @findings[j] = [:corrupted]
 }
 
+// A run that skipped numbers may be matched with any of its hold's copies, so this lists each
+// picture's matched frames before its added ones.
 fn Job.reported(self) -> List<List<Finding>> {
   entries = continuity.check(@approved, @new, @orders)
+    .chunks_by(entry => entry.new_position().map(j => @new[j].content))
+    .flat_map(run => run.sorted_by(entry => entry is :unmatched(_)))
   entries.map(entry => wording.verdict(entry, @approved, @new).findings)
+}
+
+test "a right job passes, whatever numbers it skips and however new its pictures are" (
+  style: Style,
+  seed: u16,
+) {
+  var rng = random.new(seed)
+  for _ in 0..10 {
+    job = right_job(style, edit rng)
+    expect job.reported() == job.findings
+    expect Report.of(job.approved, job.new, job.orders).has_passed
+  }
 }
 
 test "damaged files outside the holds change nothing that's said of the other frames" (
