@@ -83,6 +83,7 @@
   or without a retake, and whatever is damaged around it.
 - Inside a hold, missing file numbers say which frames were dropped. With none, it's the last ones,
   or in a noisy render those that fit worst. Numbers past the end of a delivery say nothing.
+  Nor, after a listed hold, does a gap that's no wider than the approved delivery's own.
 - A copy or lookalike of some approved frame is never called corrupted, unless the approved frame in
   its place can't be read. So a frozen frame is a repeat and a drop.
 - A frame that's both corrupted and out of order is a drop and an extra. If every frame is visibly

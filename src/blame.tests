@@ -7,6 +7,7 @@ import ./frame { Content, Frame }
 import ./report { Report }
 import ./sheet { Range, Sheet }
 import ./wording { Finding }
+import ./reel
 
 // How a shot's drawings differ from each other, and from their retakes.
 type Style = repainted | unrelated | faint
@@ -116,4 +117,40 @@ test "damaged files outside the holds change nothing that's said of the other fr
     expect job.reported().map(words => words.has(:held))
       == job.findings.map(words => words.has(:held))
   }
+}
+
+// Each letter is a picture that's nothing like any other, and _ is a number with no file.
+fn unrelated(letters: Str) -> List<Frame> {
+  var frames = List<Frame>()
+  for at, letter in letters.bytes {
+    if letter == '_' { continue }
+    var rng = random.new(letter)
+    frames.push(Frame { number: at + 1, content: picture(:unrelated, 0, false, edit rng) })
+  }
+
+  frames
+}
+
+fn summary(approved: [Frame], new: [Frame], sheet_text: Str) -> Text {
+  text = Report.of(approved, new, sheet.parse(sheet_text)).text
+  text.lines().last() else panic("a report has several lines")
+}
+
+test "a retake on twos is found after a hold, though something else is wrong" {
+  (approved, lines) = (unrelated("a_b_c_d_e_f_g"), "1-3\nretake 5-9")
+  expect summary(approved, unrelated("aaab_X_Y_Z_f_g"), lines)
+    == "PASS: 2 held, 3 retaken, 4 identical"
+  expect summary(approved, unrelated("aaab_X_Y_Z_f"), lines)
+    == "FAIL: 1 dropped, 2 held, 3 retaken, 3 identical"
+  expect summary(approved, unrelated("aaab_X_Y_Z_f_g"), "1-3")
+    == "FAIL: 3 corrupted, 2 held, 4 identical"
+  expect summary(approved, unrelated(each("aaabX__Y_Z_f_g", "aaab_X___Z_f_g")), lines)
+    .starts_with("FAIL")
+}
+
+test "on twos, a damaged file just after a hold keeps its place" {
+  expect summary(reel.frames("a_b_c"), reel.frames("xxx!_c"), "1-3\nretake 1-1")
+    == "FAIL: 1 corrupted, 2 held, 1 retaken, 1 identical"
+  expect summary(reel.frames("b_c_d_1"), reel.frames("bbb!_d_2"), "1-3\nretake 7-7")
+    == "FAIL: 1 corrupted, 2 held, 1 retaken, 2 identical"
 }

@@ -104,7 +104,11 @@ pub fn Matching.numbered(frames: Pairing, approved: [Int], hold_ends: Set<Size>)
   new = frame.numbers(frames.new)
   shift = if frames.is_retimed() { new[0] - approved[0] } else { numbering.shift(approved, new) }
 
-  slots = Slots { ..numbering.slots(approved, new, shift), hold_ends }
+  var slots = Slots { ..numbering.slots(approved, new, shift), hold_ends }
+  if frames.first_held is some(i) {
+    slots = numbering.allow_for_delay(slots, approved, new, i + 1)
+  }
+
   places = alignment.align(slots, (i, j) => frames.cost(i, j))
   var matching = Matching {
     of_new: List.filled(frames.new.size, none),

@@ -42,6 +42,30 @@ pub fn slots(approved: [Int], new: [Int], added: Int) -> Slots {
   }
 }
 
+// A hold may have delayed the approved frames from position `first` on. On twos, that can put them
+// all on numbers that the other delivery lacks. So there, a frame is only missing where the new
+// numbers take a longer step than the approved ones, and only added where the two steps differ.
+pub fn allow_for_delay(take found: Slots, approved: [Int], new: [Int], first: Size) -> Slots {
+  require first >= 1
+  claim result.approved.size == (old found).approved.size, result.new.size == (old found).new.size
+
+  for i in first..found.approved.size {
+    if found.approved[i] is some(j) and j > 0 and step_to(new, j) <= step_to(approved, i) {
+      found.approved[i] = none
+    }
+  }
+
+  for j in 1..found.new.size {
+    if found.new[j] is some(i) and i >= first and step_to(new, j) == step_to(approved, i) {
+      found.new[j] = none
+    }
+  }
+
+  found
+}
+
+fn step_to(numbers: [Int], at: Int) -> Int { numbers[at] - numbers[at - 1] }
+
 fn only_between(slots: [Size?], start: Size, end: Size) -> List<Size?> {
   slots.map(slot => if slot is some(at) and start <= at < end { slot } else { none })
 }

@@ -15,6 +15,8 @@ pub type Pairing {
   pub readonly new: [Frame],
   best: List<Likeness>,  // This has an item for each new frame.
   turns: Turns?,
+  // This is the approved position of the earliest hold's drawing.
+  pub readonly first_held: Size? = none,
   // These are the positions of the approved frames that are cut.
   pub readonly cut: Set<Size> = Set(),
 }
@@ -45,8 +47,10 @@ pub fn Pairing.of(approved: [Frame], new: [Frame]) -> Pairing {
 pub fn Pairing.with_holds(take self, holds: [Hold]) -> Pairing {
   claim identical((result.approved, result.new, result.cut), old (@approved, @new, @cut))
 
-  if holds.is_empty() or @is_retimed() { return self }
   drawings = Set.of(holds.map(hold => surplus.drawing_of(hold, @approved)))
+  @first_held = drawings.keys().min()
+  if holds.is_empty() or @is_retimed() { return self }
+
   turns = Turns.of_changed(@approved, @new, drawings, (i, j) => @may_show(i, j))
   Pairing { ..self, turns }
 }
@@ -91,6 +95,9 @@ pub fn Pairing.fits_elsewhere(self, i: Size, j: Size) -> Bool { @fits(i, j) and 
 // Two frames that can't be a match cost as much as two gaps, but don't have to open them.
 pub const mismatch_cost = 2 * alignment.gap_cost
 
+// If the turns are known, such a pair is no way to save an opening.
+const out_of_turn_cost = mismatch_cost + 2 * alignment.opening_cost
+
 // This is dearer than a gap, so that a frame that fits is worth stepping aside for.
 const corrupted_cost = alignment.gap_cost + alignment.opening_cost + 20
 
@@ -113,7 +120,7 @@ pub fn Pairing.cost(self, i: Size, j: Size) -> alignment.Cost {
 }
 
 fn Pairing.picture_cost(self, i: Size, j: Size) -> alignment.Cost {
-  if @is_out_of_turn(i, j) { return mismatch_cost }
+  if @is_out_of_turn(i, j) { return out_of_turn_cost }
 
   unreadable_cost = corrupted_cost + likeness.distance_limit
   :readable(approved) = @approved[i].content else return unreadable_cost

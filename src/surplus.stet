@@ -301,7 +301,7 @@ pub fn drawing_of(hold: Hold, approved: [Frame]) -> Size {
 
 // Returns the position just after each approved run that a hold asks to lengthen. A drawing that
 // has both copies and lookalikes in the new delivery is left out, so that it's matched with the
-// copies.
+// copies, unless its turn sees to that.
 pub fn hold_ends(frames: Pairing, holds: [Hold]) -> Set<Size> {
   delivered = Set.of(frames.new.filter_map(frame => frame.checksum()))
   changed = List.filled_by(frames.new.size, j => Size(j)).filter(j => not frames.is_copy(j))
@@ -312,7 +312,9 @@ pub fn hold_ends(frames: Pairing, holds: [Hold]) -> Set<Size> {
     if not hold.covers(drawing.number) { continue }
 
     is_copied = drawing.checksum() is some(checksum) and delivered.has(checksum)
-    if is_copied and changed.any(j => frames.fits(start, j)) { continue }
+    if is_copied and not frames.is_retimed() and changed.any(j => frames.fits(start, j)) {
+      continue
+    }
 
     length = run_length(hold, frames.approved[start..])
     if length < hold.length() { ends.add(start + length) }
