@@ -154,3 +154,33 @@ test "on twos, a damaged file just after a hold keeps its place" {
   expect summary(reel.frames("b_c_d_1"), reel.frames("bbb!_d_2"), "1-3\nretake 7-7")
     == "FAIL: 1 corrupted, 2 held, 1 retaken, 2 identical"
 }
+
+// The letters are a ball's places, and a capital is a repaint. ! is a damaged file.
+fn repainted(letters: Str) -> List<Frame> {
+  var frames = List<Frame>(), rng = random.new(0)
+  for at, letter in letters.bytes {
+    if letter == '_' { continue }
+    content: Content = if letter == '!' {
+      :damaged(:pixels_cut)
+    } else {
+      picture(:repainted, letter.lower_ascii() - 'a', letter is 'A'..='Z', edit rng)
+    }
+
+    frames.push(Frame { number: at + 1, content })
+  }
+
+  frames
+}
+
+test "a repainted hold isn't a repeat of the drawing before it, though a frame is dropped" {
+  expect summary(repainted("abcde"), repainted("a!CCCd"), "3-5\nretake 3-3")
+    == "FAIL: 1 dropped, 1 corrupted, 2 held, 1 retaken, 2 identical"
+  expect summary(repainted("a_b_cc_d_e"), repainted("a_CC_d_e"), "5-6\nretake 5-6")
+    == "FAIL: 1 dropped, 2 retaken, 3 identical, 1 slip"
+}
+
+test "a hold whose approved drawing can't be read isn't a repeat of an earlier one" {
+  expect summary(reel.frames("abc!"), reel.frames("abcaaa"), "4-6")
+    == "FAIL: 3 corrupted, 2 held, 3 identical"
+  expect not summary(reel.frames("abc!bcde"), reel.frames("abcaaabcde"), "4-6").contains("repeated")
+}
