@@ -73,9 +73,12 @@ fn right_job(style: Style, edit rng: random.Rng) -> Job {
   job
 }
 
-fn Job.damage(edit self, j: Size) {
-  @new[j].content = :damaged(:pixels_cut)
-  @findings[j] = [:corrupted]
+fn Job.damage_some(edit self, edit rng: random.Rng) {
+  for j in @outside_holds {
+    if rng.below(3) > 0 { continue }
+    @new[j].content = :damaged(:pixels_cut)
+    @findings[j] = [:corrupted]
+  }
 }
 
 // A run that skipped numbers may be matched with any of its hold's copies, so this lists each
@@ -106,10 +109,7 @@ test "damaged files outside the holds change nothing that's said of the other fr
   var rng = random.new(seed)
   for _ in 0..10 {
     var job = right_job(style, edit rng)
-    for j in copy job.outside_holds {
-      if rng.below(3) == 0 { job.damage(j) }
-    }
-
+    job.damage_some(edit rng)
     expect job.reported() == job.findings
 
     // With no retake listed the new pictures are faults, but the same frames are held.
@@ -183,4 +183,40 @@ test "a hold whose approved drawing can't be read isn't a repeat of an earlier o
   expect summary(reel.frames("abc!"), reel.frames("abcaaa"), "4-6")
     == "FAIL: 3 corrupted, 2 held, 3 identical"
   expect not summary(reel.frames("abc!bcde"), reel.frames("abcaaabcde"), "4-6").contains("repeated")
+}
+
+test "no right hold is blamed in a damaged job that also has a drop or a repeat elsewhere" (
+  style: Style,
+  seed: u16,
+) {
+  var rng = random.new(seed)
+  ending = reel.frames("opp", 5000)
+  for _ in 0..10 {
+    var job = right_job(style, edit rng)
+    job.damage_some(edit rng)
+    job.approved.extend(ending[..2])
+    job.new.extend(ending[..[1, 3][rng.below(2)]])
+    for entry in continuity.check(job.approved, job.new, job.orders) {
+      if entry.new_position() is some(j) and j < job.findings.size and entry.is_fault() {
+        expect job.outside_holds.has(j)
+      }
+    }
+  }
+}
+
+test "the picture that plays in a hold's place is never a repeat, for as long as it stays" (
+  before: reel.Pictures,
+  after: reel.Pictures,
+) {
+  (approved, new) = (reel.frames_of(before), reel.frames_of(after))
+  for first in 1..=before.size {
+    hold = Range { first, last: first + 1 }
+    entries = continuity.check(approved, new, Sheet { holds: [hold] })
+      .filter(entry => entry.new_position() is not none)
+    for run in entries.chunks_by(entry => entry.new_position().map(j => new[j].content)) {
+      if run.any(entry => entry is :matched(pair) and hold.covers(approved[pair.approved].number)) {
+        expect not run.any(entry => entry is :unmatched(frame) and frame.reason is :repeated(_))
+      }
+    }
+  }
 }
