@@ -80,7 +80,8 @@
 - If the new delivery only lengthens drawings, each frame is matched within its own run of copies,
   even in a cycle. A run's first frames are matched, so a drawing that starts early is a slip.
 - If only listed holds have changed its timing, a changed hold's first frames are matched too, with
-  or without a retake, and whatever is damaged around it.
+  or without a retake, and whatever is damaged around it. The same goes for each stretch between two
+  unchanged drawings that play just once.
 - Inside a hold, missing file numbers say which frames were dropped. With none, it's the last ones,
   or in a noisy render those that fit worst. Numbers past the end of a delivery say nothing.
   Nor, after a listed hold, does a gap that's no wider than the approved delivery's own.

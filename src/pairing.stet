@@ -15,6 +15,7 @@ pub type Pairing {
   pub readonly new: [Frame],
   best: List<Likeness>,  // This has an item for each new frame.
   turns: Turns?,
+  some_turns: Turns? = none,  // These are of the stretches that have turns, if the whole doesn't.
   // This is the approved position of the earliest hold's drawing.
   pub readonly first_held: Size? = none,
   // These are the positions of the approved frames that are cut.
@@ -51,8 +52,11 @@ pub fn Pairing.with_holds(take self, holds: [Hold]) -> Pairing {
   @first_held = drawings.keys().min()
   if holds.is_empty() or @is_retimed() { return self }
 
-  turns = Turns.of_changed(@approved, @new, drawings, (i, j) => @may_show(i, j))
-  Pairing { ..self, turns }
+  turns = Turns.of_changed(@approved, @new, i => drawings.has(i), (i, j) => @may_show(i, j))
+  if turns is not none { return Pairing { ..self, turns } }
+
+  some_turns = Turns.of_stretches(@approved, @new, i => drawings.has(i), (i, j) => @may_show(i, j))
+  Pairing { ..self, some_turns }
 }
 
 pub fn Pairing.with_cuts(self, take cut: Set<Size>) -> Pairing {
@@ -136,10 +140,16 @@ fn Pairing.picture_cost(self, i: Size, j: Size) -> alignment.Cost {
 // If drawings have only been lengthened, each frame belongs with its own turn. In a cycle, slipping
 // to another could save so many gaps that it would pay for a swap that isn't there.
 fn Pairing.is_out_of_turn(self, i: Size, j: Size) -> Bool {
-  turns = @turns else return false
+  if @turns is some(turns) { return @breaks_turn(turns, i, j) }
 
-  // Outside a hold, a changed frame goes by its picture, so that a drop in a retake is found.
-  (@is_copy(j) or turns.changed_holds.has(turns.new[j])) and not turns.can_match(i, j)
+  // Where frames have been lost or moved, an exact copy may belong anywhere.
+  @some_turns is some(known) and @breaks_turn(known, i, j) and not (@is_copy(j) and @fits(i, j))
+}
+
+// Outside a hold, a changed frame goes by its picture, so that a drop in a retake is found.
+fn Pairing.breaks_turn(self, turns: Turns, i: Size, j: Size) -> Bool {
+  turn = turns.new[j] else return false
+  (@is_copy(j) or turns.changed_holds.has(turn)) and not turns.can_match(i, j)
 }
 
 // Returns the position below `count` that passes the test and is nearest to `from`.

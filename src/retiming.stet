@@ -2,11 +2,12 @@
 
 import ./frame { Frame }
 import ./likeness
+import ./surplus { Span }
 
-// A turn is a run of exact copies. These say which turn each frame is in.
+// A turn is a run of exact copies. These say which turn each frame is in, if that's known.
 pub data Turns {
-  approved: List<Size>,
-  new: List<Size>,
+  approved: List<Size?>,
+  new: List<Size?>,
   changed_holds: Set<Size> = Set(),  // These turns are longer, and have a new picture.
 }
 
@@ -28,12 +29,12 @@ pub fn Turns.of(approved: [Frame], new: [Frame]) -> Turns? {
 }
 
 // The same, where drawings may also be changed or damaged, which can split a run into several.
-// `may_change` takes an approved and a new position, and `drawings` has the positions of the
-// holds'. Returns none unless some picture is new, and each turn that's longer has a hold.
+// `may_change` takes an approved and a new position, and `starts_hold` an approved one.
+// Returns none unless some picture is new, and each turn that's longer has a hold.
 pub fn Turns.of_changed(
   approved: [Frame],
   new: [Frame],
-  drawings: Set<Size>,
+  starts_hold: fn(Size) -> Bool,
   may_change: fn(Size, Size) -> Bool,
 ) -> Turns? {
   claim result is none or new.size > approved.size
@@ -51,7 +52,7 @@ pub fn Turns.of_changed(
 
       turns.approved.push(at)
       is_changed = is_changed or not is_copy
-      has_hold = has_hold or drawings.has(i)
+      has_hold = has_hold or starts_hold(i)
     }
 
     is_longer = turns.approved.size - start < run.size
@@ -64,13 +65,70 @@ pub fn Turns.of_changed(
   if has_new_picture and turns.approved.size == approved.size { turns } else { none }
 }
 
+// The same for each stretch from one landmark to the next, so that a drop or a repeat only leaves
+// its own stretch unknown.
+pub fn Turns.of_stretches(
+  approved: [Frame],
+  new: [Frame],
+  starts_hold: fn(Size) -> Bool,
+  may_change: fn(Size, Size) -> Bool,
+) -> Turns {
+  var turns = Turns { approved: List.filled(approved.size, none), new: List.filled(new.size, none) }
+  var i: Size = 0, j: Size = 0
+  for (next_i, next_j) in landmarks(approved, new) + [(approved.size, new.size)] {
+    if i < next_i
+        and Turns.of_changed(
+          approved[i..next_i],
+          new[j..next_j],
+          at => starts_hold(i + at),
+          (a, b) => may_change(i + a, j + b),
+        ) is some(own) {
+      for at, turn in own.approved { turns.approved[i + at] = turn.map(k => j + k) }
+      for at, turn in own.new { turns.new[j + at] = turn.map(k => j + k) }
+      for turn in own.changed_holds { turns.changed_holds.add(j + turn) }
+    }
+
+    (i, j) = (next_i, next_j)
+  }
+
+  turns
+}
+
+// A landmark is a drawing that has just one run in each delivery, and has lost no frame. This gives
+// the two positions at which each starts, in the new delivery's order.
+fn landmarks(approved: [Frame], new: [Frame]) -> List<(Size, Size)> {
+  before = only_runs(approved)
+  only_runs(new).filter_map((checksum, after) => {
+    (some(some(was)), some(run)) = (before.get(checksum), after) else return none
+    if run.size() >= was.size() { (was.start, run.start) } else { none }
+  })
+}
+
+// Gives each drawing's run, unless it has several.
+fn only_runs(frames: [Frame]) -> Map<u64, Span?> {
+  var found = Map<u64, Span?>(), start: Size = 0
+  for run in runs_of_copies(frames) {
+    if run[0].checksum() is some(checksum) {
+      found[checksum] = if found.has(checksum) {
+        none
+      } else {
+        Span { start, end: start + run.size }
+      }
+    }
+
+    start += run.size
+  }
+
+  found
+}
+
 // A frame belongs with its own turn. The turn's first frames belong together, so that a drawing
 // which starts early is a slip, even if it's still on screen at its approved number.
 pub fn Turns.can_match(self, i: Size, j: Size) -> Bool {
   @approved[i] == @new[j] and starts_turn(@approved, i) == starts_turn(@new, j)
 }
 
-fn starts_turn(turns: [Size], at: Size) -> Bool { at == 0 or turns[at - 1] != turns[at] }
+fn starts_turn(turns: [Size?], at: Size) -> Bool { at == 0 or turns[at - 1] != turns[at] }
 
 // A file that can't be read is a run by itself.
 fn runs_of_copies(frames: [Frame]) -> List<[Frame]> {

@@ -14,6 +14,8 @@ pub data Held { hold: Hold, drawing: Size, likeness: Likeness, run: Span }
 // The positions from `start` up to `end`.
 pub data Span { start: Size, end: Size }
 
+pub fn Span.size(self) -> Int { @end - @start }
+
 // Each Size is the position of the approved frame that's shown again.
 pub type Surplus =
   | repeated(Size)  // an accidental repeat
