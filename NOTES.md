@@ -76,6 +76,8 @@
 - If a listed frame is shown again away from its hold, or isn't the hold's first drawing, it's
   `extra`. So is a run of just the sheet's length that another drawing cuts off from its hold, and a
   frame that's added where the drawing comes back, as after the second b of `b c b` with hold `1-3`.
+- If a new frame is matched with a hold's, no exact copy in its run is `repeated`, whatever else it
+  looks like. So a hold whose approved drawing can't be read gives `held, corrupted`.
 - An added frame between two holds goes to the one whose drawing it's an exact copy of.
 - If the new delivery only lengthens drawings, each frame is matched within its own run of copies,
   even in a cycle. A run's first frames are matched, so a drawing that starts early is a slip.

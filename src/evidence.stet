@@ -49,9 +49,10 @@ pub fn Evidence.of(take frames: Pairing, holds: [Hold], take matches: Matching) 
   approved_holds = surplus.holds_by_frame(approved, holds, matches)
   runs = surplus.own_runs(approved, approved_holds)
   neighbors = matches.neighbors()
+  listed_matches = surplus.listed_matches(new, approved_holds, matches)
   reasons: List<Surplus?> = List.filled_by(new.size, j => {
     if matches.of_new[j] is none {
-      surplus.explain(frames, approved_holds, runs, neighbors[j], j)
+      surplus.explain(frames, approved_holds, runs, neighbors[j], j, listed_matches[j])
     } else {
       none
     }

@@ -131,7 +131,7 @@ pub fn Turns.can_match(self, i: Size, j: Size) -> Bool {
 fn starts_turn(turns: [Size?], at: Size) -> Bool { at == 0 or turns[at - 1] != turns[at] }
 
 // A file that can't be read is a run by itself.
-fn runs_of_copies(frames: [Frame]) -> List<[Frame]> {
+pub fn runs_of_copies(frames: [Frame]) -> List<[Frame]> {
   frames.chunks_by(
     frame => (frame.checksum(), if frame.content is :damaged(_) { Int(frame.number) } else { 0 })
   )

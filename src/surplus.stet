@@ -5,6 +5,7 @@ import ./likeness { Likeness }
 import ./matching { Matching, Neighbor }
 import ./pairing { Pairing }
 import ./passing { turn }
+import ./retiming
 import ./sheet { Hold }
 
 // `drawing` is the position of the hold's first approved frame, and `likeness` compares the new
@@ -237,20 +238,26 @@ pub spec fn explains(
   }
 }
 
-// Explains new frame j, given the matched frames on either side of it.
+// Explains new frame j, given the matched frames on either side of it, and its item of
+// `listed_matches`.
 pub fn explain(
   frames: Pairing,
   holds: [Hold?],
   runs: Map<Hold, Span>,
   neighbors: [Neighbor],
   j: Size,
+  listed_match: Size? = none,
 ) -> Surplus {
   proved require are_holds_of(holds, frames.approved), j < frames.new.size
   claim explains(result, frames, holds, neighbors, j)
 
-  i = source(frames, holds, neighbors, j) else return :extra
-  hold = holds[i] else return :repeated(i)
+  shown = source(frames, holds, neighbors, j) else return :extra
+
+  // The picture that's on screen in a hold is that hold's, whatever else it looks like.
+  i = if holds[shown] is none { listed_match else shown } else { shown }
+  hold = holds[i] else return :repeated(shown)
   is_in_place = neighbors.any(neighbor => holds[neighbor.approved] == hold)
+    and (i == shown or not neighbors.any(neighbor => neighbor.approved == shown))
     and not comes_back(hold, frames.approved, i)
   drawing = drawing_of(hold, frames.approved)
   looks_like_drawing = i == drawing
@@ -265,6 +272,17 @@ pub fn explain(
     likeness: likeness.of_frames(frames.approved[drawing], frames.new[j]),
     run: runs.get(hold) else panic("each frame's hold has a run"),
   })
+}
+
+// For each new frame, gives an approved frame of a hold that's matched within its run of copies.
+pub fn listed_matches(new: [Frame], holds: [Hold?], matches: Matching) -> List<Size?> {
+  var found = List<Size?>()
+  for run in retiming.runs_of_copies(new) {
+    own = matches.of_new[found.size..found.size + run.size].filter_map(m => m?.approved)
+    found.grow_by(run.size, own.first_where(i => holds[i] is not none))
+  }
+
+  found
 }
 
 // Gives each hold the run that it starts in, or its own part of it if another starts there too.
@@ -317,6 +335,9 @@ pub fn hold_ends(frames: Pairing, holds: [Hold]) -> Set<Size> {
     if is_copied and not frames.is_retimed() and changed.any(j => frames.fits(start, j)) {
       continue
     }
+
+    // If the drawing can't be read, its run may end at once.
+    if drawing.content is :damaged(_) and hold.length() > 1 { ends.add(start + 1) }
 
     length = run_length(hold, frames.approved[start..])
     if length < hold.length() { ends.add(start + length) }
