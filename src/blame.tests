@@ -220,3 +220,17 @@ test "the picture that plays in a hold's place is never a repeat, for as long as
     }
   }
 }
+
+test "a repainted hold isn't taken for the drawing before it, if that one is lost" {
+  expect summary(reel.frames("a_1_22_d_e"), reel.frames("a_ff_d_e"), "5-6\nretake 5-6")
+    == "FAIL: 1 dropped, 2 retaken, 3 identical, 1 slip"
+}
+
+test "nor if that one is damaged, and the hold has grain" {
+  var new = repainted("a!CCCde")
+  for j in 2..5 {
+    new[j] = Canvas(40, 16, 16).lit(2, 0, 2, 2, 20).lit(j, 9, 1, 1, 1).frame(j + 1)
+  }
+
+  expect summary(repainted("abcde"), new, "3-5") == "FAIL: 4 corrupted, 2 held, 3 identical"
+}
