@@ -234,3 +234,22 @@ test "nor if that one is damaged, and the hold has grain" {
 
   expect summary(repainted("abcde"), new, "3-5") == "FAIL: 4 corrupted, 2 held, 3 identical"
 }
+
+test "a grainy, repainted hold is found at any length, with any damage on either side" {
+  (length, before, after) = (each(2..7), each(0..4), each(0..4))
+  var new = repainted(
+    "abcd"[..4 - before]
+      + "!".repeat(before)
+      + "E".repeat(length)
+      + "!".repeat(after)
+      + "fghi"[after..]
+  )
+
+  for j in 4..4 + length {
+    new[j] = Canvas(40, 16, 16).lit(4, 0, 2, 2, 20).lit(j, 9, 1, 1, 1).frame(j + 1)
+  }
+
+  damaged = before + after
+  expect summary(repainted("abcdefghi"), new, "5-{4 + length}")
+    == "FAIL: {damaged + length} corrupted, {length - 1} held, {8 - damaged} identical"
+}
