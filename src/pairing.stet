@@ -8,6 +8,7 @@ import ./frame { Frame }
 import ./likeness { Likeness }
 import ./retiming { Turns }
 import ./sheet { Hold }
+import ./stays { Stays }
 import ./surplus
 
 pub type Pairing {
@@ -15,7 +16,9 @@ pub type Pairing {
   pub readonly new: [Frame],
   best: List<Likeness>,  // This has an item for each new frame.
   turns: Turns?,
-  some_turns: Turns? = none,  // These are of the stretches that have turns, if the whole doesn't.
+  // These two place the changed holds, if the delivery as a whole has no turns.
+  some_turns: Turns? = none,
+  stays: Stays? = none,
   // This is the approved position of the earliest hold's drawing.
   pub readonly first_held: Size? = none,
   // These are the positions of the approved frames that are cut.
@@ -44,7 +47,8 @@ pub fn Pairing.of(approved: [Frame], new: [Frame]) -> Pairing {
 }
 
 // A changed drawing has no copy to place it by, so the pictures can't say which of its frames the
-// hold added. If only listed holds have changed the timing, the drawings' turns can.
+// hold added. If only listed holds have changed the timing, the drawings' turns can. In a stretch
+// with another fault, the only clue is how long each picture stays.
 pub fn Pairing.with_holds(take self, holds: [Hold]) -> Pairing {
   claim identical((result.approved, result.new, result.cut), old (@approved, @new, @cut))
 
@@ -56,7 +60,7 @@ pub fn Pairing.with_holds(take self, holds: [Hold]) -> Pairing {
   if turns is not none { return Pairing { ..self, turns } }
 
   some_turns = Turns.of_stretches(@approved, @new, i => drawings.has(i), (i, j) => @may_show(i, j))
-  Pairing { ..self, some_turns }
+  Pairing { ..self, some_turns, stays: Stays.of(@approved, @new, holds, j => @is_stranger(j)) }
 }
 
 pub fn Pairing.with_cuts(self, take cut: Set<Size>) -> Pairing {
@@ -105,6 +109,9 @@ const out_of_turn_cost = mismatch_cost + 2 * alignment.opening_cost
 // This is dearer than a gap, so that a frame that fits is worth stepping aside for.
 const corrupted_cost = alignment.gap_cost + alignment.opening_cost + 20
 
+// A hold's changed picture is the last choice for another drawing, even after an unreadable file.
+const spilled_cost = mismatch_cost - 1
+
 // A match with a cut frame costs this much more, as if leaving it out were free. So among equal
 // frames, the cut ones go.
 const uncut_cost = alignment.gap_cost
@@ -130,11 +137,16 @@ fn Pairing.picture_cost(self, i: Size, j: Size) -> alignment.Cost {
   :readable(approved) = @approved[i].content else return unreadable_cost
   :readable(new) = @new[j].content else return unreadable_cost
   match @best[j] {
-    :different => corrupted_cost + likeness.distance(approved, new)
-    _ if not @fits(i, j) => mismatch_cost
+    :identical | :alike if not @fits(i, j) => mismatch_cost
     :identical => 0
+    _ if @spills(i, j) => spilled_cost
+    :different => corrupted_cost + likeness.distance(approved, new)
     :alike => likeness.distance(approved, new)
   }
+}
+
+fn Pairing.spills(self, i: Size, j: Size) -> Bool {
+  @stays is some(found) and found.spills(i, j, held => @may_show(held, j))
 }
 
 // If drawings have only been lengthened, each frame belongs with its own turn. In a cycle, slipping

@@ -1,0 +1,123 @@
+// Says where a new picture stays on screen too long to be an approved frame's, beside a hold that
+// would explain it.
+
+import ./frame { Frame }
+import ./likeness
+import ./sheet { Hold }
+import ./surplus { Span }
+
+// These have an item for each frame. `new` has the frames for which its picture stays.
+pub type Stays { approved: List<ApprovedStay>, new: List<Span> }
+
+data ApprovedStay {
+  run: Span,
+  hold_length: Int?,
+  hold_before: Size? = none,  // These are the nearest frames of other runs that have a hold.
+  hold_after: Size? = none,
+}
+
+pub fn Stays.of(
+  approved: [Frame],
+  new: [Frame],
+  holds: [Hold],
+  is_stranger: fn(Size) -> Bool,
+) -> Stays {
+  changed = changed_holds(approved, new, holds)
+  Stays {
+    approved: approved_stays(approved, changed),
+    new: new_stays(new, grainless_lengths(approved, changed), is_stranger),
+  }
+}
+
+// Whether new frame j's picture would spill out of approved frame i's run, and is long enough to
+// reach a hold that it `may_show`. That takes an approved position.
+pub fn Stays.spills(self, i: Size, j: Size, may_show: fn(Size) -> Bool) -> Bool {
+  (stay, picture) = (@approved[i], @new[j])
+  starts_in_run = j - picture.start <= i - stay.run.start
+  ends_in_run = picture.end - j <= stay.run.end - i
+  is_lengthened = stay.hold_length is some(length) and length > stay.run.size()
+  if starts_in_run and (ends_in_run or is_lengthened) { return false }
+
+  [stay.hold_before, stay.hold_after].any(near => {
+    near is some(at) and (at - i).abs() < picture.size() and may_show(at)
+  })
+}
+
+// Leaves out the holds whose drawing is all there in the new delivery, as its copies place those.
+fn changed_holds(approved: [Frame], new: [Frame], holds: [Hold]) -> List<Hold> {
+  var shortfall = Map<u64?, Int>()
+  for frame in approved { shortfall.increment(frame.checksum()) }
+  for frame in new {
+    if frame.content is :readable(_) { shortfall.get_or_insert(frame.checksum(), 0) -= 1 }
+  }
+
+  holds.filter(hold => {
+    drawing = approved.get(surplus.drawing_of(hold, approved)) else return false
+    hold.covers(drawing.number) and shortfall.get(drawing.checksum()) is some(count) and count > 0
+  })
+}
+
+fn approved_stays(approved: [Frame], holds: [Hold]) -> List<ApprovedStay> {
+  runs = runs_of_copies(approved)
+
+  // Of several holds on one run, the longest counts.
+  lengths = Map.of(holds.sorted_by(hold => hold.length()), hold => {
+    (runs[surplus.drawing_of(hold, approved)].start, hold.length())
+  })
+
+  var stays = runs.map(run => ApprovedStay { run, hold_length: lengths.get(run.start) })
+  for i, run in runs {
+    before = Size.of(run.start - 1) else continue
+    stays[i].hold_before = if stays[before].hold_length is none {
+      stays[before].hold_before
+    } else {
+      before
+    }
+  }
+
+  for i, run in reverse runs {
+    next = stays.get(run.end) else continue
+    stays[i].hold_after = if next.hold_length is none { next.hold_after } else { run.end }
+  }
+
+  stays
+}
+
+// If a hold was approved with grain, each new lookalike has an approved frame of its own.
+fn grainless_lengths(approved: [Frame], holds: [Hold]) -> Set<Int> {
+  grainless = holds.filter(hold => {
+    [drawing, next, ..] = approved[surplus.drawing_of(hold, approved)..] else return true
+    likeness.of_frames(drawing, next) is not :alike
+  })
+
+  Set.of(grainless.map(hold => hold.length()))
+}
+
+// A picture stays through its exact copies. Grain can't be told from slow motion, so lookalikes
+// only count if they're like no approved frame, and have one of the holds' `lengths`.
+fn new_stays(new: [Frame], lengths: Set<Int>, is_stranger: fn(Size) -> Bool) -> List<Span> {
+  copies = runs_of_copies(new)
+  lookalikes = runs_where(new.size, j => {
+    is_stranger(j - 1)
+      and is_stranger(j)
+      and likeness.of_frames(new[j - 1], new[j]) is not :different
+  })
+
+  List.filled_by(new.size, j => {
+    if is_stranger(j) and lengths.has(lookalikes[j].size()) { lookalikes[j] } else { copies[j] }
+  })
+}
+
+fn runs_of_copies(frames: [Frame]) -> List<Span> {
+  runs_where(frames.size, at => likeness.of_frames(frames[at - 1], frames[at]) is :identical)
+}
+
+// Gives each position's run. `continues` says whether a position is in that of the one before it.
+fn runs_where(count: Size, continues: fn(Size) -> Bool) -> List<Span> {
+  var runs = List<Span>()
+  for end in 1..=count {
+    if end == count or not continues(end) { runs.grow_to(end, Span { start: runs.size, end }) }
+  }
+
+  runs
+}
