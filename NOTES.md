@@ -84,8 +84,8 @@
 - If only listed holds have changed its timing, a changed hold's first frames are matched too, with
   or without a retake, and whatever is damaged around it. The same goes for each stretch between two
   unchanged drawings that play just once.
-- Failing that, a changed picture that stays beside a hold is the last choice for another drawing's
-  match, even after an unreadable file.
+- Failing that, a visibly changed picture that stays beside a hold is the last choice for another
+  drawing's match, even after an unreadable file.
 - Inside a hold, missing file numbers say which frames were dropped. With none, it's the last ones,
   or in a noisy render those that fit worst. Numbers past the end of a delivery say nothing.
   Nor, after a listed hold, does a gap that's no wider than the approved delivery's own.

@@ -253,3 +253,7 @@ test "a grainy, repainted hold is found at any length, with any damage on either
   expect summary(repainted("abcdefghi"), new, "5-{4 + length}")
     == "FAIL: {damaged + length} corrupted, {length - 1} held, {8 - damaged} identical"
 }
+
+test "a frozen lookalike beside a hold isn't taken for a swap" {
+  expect not summary(reel.frames("123"), reel.frames("445"), "3-4\nretake 1-3").contains("swapped")
+}

@@ -49,8 +49,13 @@ pub fn Pairing.of(approved: [Frame], new: [Frame]) -> Pairing {
 // A changed drawing has no copy to place it by, so the pictures can't say which of its frames the
 // hold added. If only listed holds have changed the timing, the drawings' turns can. In a stretch
 // with another fault, the only clue is how long each picture stays.
-pub fn Pairing.with_holds(take self, holds: [Hold]) -> Pairing {
+pub fn Pairing.with_holds(take self, listed: [Hold]) -> Pairing {
   claim identical((result.approved, result.new, result.cut), old (@approved, @new, @cut))
+
+  holds = listed.filter(hold => {
+    @approved.get(surplus.drawing_of(hold, @approved)) is some(drawing)
+      and hold.covers(drawing.number)
+  })
 
   drawings = Set.of(holds.map(hold => surplus.drawing_of(hold, @approved)))
   @first_held = drawings.keys().min()
@@ -137,16 +142,12 @@ fn Pairing.picture_cost(self, i: Size, j: Size) -> alignment.Cost {
   :readable(approved) = @approved[i].content else return unreadable_cost
   :readable(new) = @new[j].content else return unreadable_cost
   match @best[j] {
-    :identical | :alike if not @fits(i, j) => mismatch_cost
-    :identical => 0
-    _ if @spills(i, j) => spilled_cost
+    :different if @stays is some(found) and found.spills(i, j) => spilled_cost
     :different => corrupted_cost + likeness.distance(approved, new)
+    _ if not @fits(i, j) => mismatch_cost
+    :identical => 0
     :alike => likeness.distance(approved, new)
   }
-}
-
-fn Pairing.spills(self, i: Size, j: Size) -> Bool {
-  @stays is some(found) and found.spills(i, j, held => @may_show(held, j))
 }
 
 // If drawings have only been lengthened, each frame belongs with its own turn. In a cycle, slipping
@@ -154,8 +155,11 @@ fn Pairing.spills(self, i: Size, j: Size) -> Bool {
 fn Pairing.is_out_of_turn(self, i: Size, j: Size) -> Bool {
   if @turns is some(turns) { return @breaks_turn(turns, i, j) }
 
-  // Where frames have been lost or moved, an exact copy may belong anywhere.
-  @some_turns is some(known) and @breaks_turn(known, i, j) and not (@is_copy(j) and @fits(i, j))
+  // Frames have been lost or moved, so an exact copy may belong outside its stretch.
+  known = @some_turns else return false
+  if known.new[j] is none { return false }
+  if @is_copy(j) and (known.approved[i] is none or @fits(i, j)) { return false }
+  @breaks_turn(known, i, j)
 }
 
 // Outside a hold, a changed frame goes by its picture, so that a drop in a retake is found.

@@ -16,6 +16,7 @@ data ApprovedStay {
   hold_after: Size? = none,
 }
 
+// Each of the holds covers an approved frame.
 pub fn Stays.of(
   approved: [Frame],
   new: [Frame],
@@ -30,8 +31,8 @@ pub fn Stays.of(
 }
 
 // Whether new frame j's picture would spill out of approved frame i's run, and is long enough to
-// reach a hold that it `may_show`. That takes an approved position.
-pub fn Stays.spills(self, i: Size, j: Size, may_show: fn(Size) -> Bool) -> Bool {
+// reach a hold.
+pub fn Stays.spills(self, i: Size, j: Size) -> Bool {
   (stay, picture) = (@approved[i], @new[j])
   starts_in_run = j - picture.start <= i - stay.run.start
   ends_in_run = picture.end - j <= stay.run.end - i
@@ -39,7 +40,7 @@ pub fn Stays.spills(self, i: Size, j: Size, may_show: fn(Size) -> Bool) -> Bool 
   if starts_in_run and (ends_in_run or is_lengthened) { return false }
 
   [stay.hold_before, stay.hold_after].any(near => {
-    near is some(at) and (at - i).abs() < picture.size() and may_show(at)
+    near is some(at) and (at - i).abs() < picture.size()
   })
 }
 
@@ -52,8 +53,8 @@ fn changed_holds(approved: [Frame], new: [Frame], holds: [Hold]) -> List<Hold> {
   }
 
   holds.filter(hold => {
-    drawing = approved.get(surplus.drawing_of(hold, approved)) else return false
-    hold.covers(drawing.number) and shortfall.get(drawing.checksum()) is some(count) and count > 0
+    drawing = approved[surplus.drawing_of(hold, approved)]
+    shortfall.get(drawing.checksum()) is some(count) and count > 0
   })
 }
 
@@ -104,7 +105,7 @@ fn new_stays(new: [Frame], lengths: Set<Int>, is_stranger: fn(Size) -> Bool) -> 
   })
 
   List.filled_by(new.size, j => {
-    if is_stranger(j) and lengths.has(lookalikes[j].size()) { lookalikes[j] } else { copies[j] }
+    if lengths.has(lookalikes[j].size()) { lookalikes[j] } else { copies[j] }
   })
 }
 
