@@ -1,11 +1,15 @@
 # Notes
 
 ## Open questions about the spec
-- **Should `--short` fold a frame that can't be read into a stretch of `corrupted` ones?** It reads
-  just `corrupted`, but it has no regions, and rule 5 says that its damage is reported. So today it
-  keeps its text, and splits the stretch. The alternative is one row, with the damage in a warning.
+- **Should a repeat near a changed hold read `extra`, to be safe?** Rule 1 depends on finding the
+  hold's new picture. If the hold has grain, a frame beside it is lost, or its approved drawing
+  can't be read, that picture can still be matched with another drawing, mostly in motion too slow
+  to see. It then reads `repeated`, in a report that fails anyway. The alternative would also rename
+  real repeats there.
 
 ## Settled by the owner
+- **Does `--short` fold a frame that can't be read into a stretch?** No. It keeps its text, and
+  splits the stretch.
 - **Is a retake missing if all of its frames are cut?** No. It only gets a warning.
 - **Has an unchanged delivery made a cut, if a hold would put the same frames back?** No. So
   `a b b b d` can't pass `2-4` with `cut 3-4`, though `a b b c d` may become `a b b b d`.
@@ -34,7 +38,9 @@
 2. Every frame in both deliveries is matched or listed as unmatched exactly once.
 3. Frames that look alike but have different exact checksums are never called identical.
 4. A delivery with a dropped, repeated, swapped or corrupted frame never passes. A listed cut isn't
-   a drop, and a new picture in a listed retake isn't corrupted.
+   a drop, and a new picture in a listed retake isn't corrupted. This has a limit: among a retake's
+   new pictures, a new performance can't be told from a swap, a wrong cut, or a repeat other than a
+   `frozen` one.
 5. A damaged picture is reported, and never crashes the check or hides the other frames.
 6. Each picture is read once, and no more than one frame is in memory at a time.
 7. In a delivery that passes, every new frame is an exact copy of the approved frame that it's
@@ -47,7 +53,7 @@
 11. Renumbering aside, the drawing after a lengthened hold passes on just one frame number.
 12. A cut or a retake excuses only its own frames. In a passing delivery, no cut frame still plays
     in its place, and every other approved frame plays in order, as an exact copy unless it's in a
-    retake.
+    retake. Rule 4's limit applies here too.
 13. An undamaged delivery with just the listed cuts made, and no holds or retakes listed, always
     passes, even in a cycle or renumbered.
 14. `--short` never changes the verdict, the exit code or any count.

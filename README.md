@@ -138,6 +138,9 @@ picture. A retake with no `retaken` frame has a line after any missing or broken
 
     missing retake: 3-4 has no new picture
 
+This has a limit: **among a retake's new pictures, a swap, a wrong cut, or a repeat other than a
+`frozen` one can pass,** since pictures can't tell those from a new performance.
+
 Retaken frames are matched by their pictures too. So a right retake can fail, with `dropped` frames,
 if it copies or looks like other approved frames, or is long and unlike the frames that it replaces.
 
@@ -147,6 +150,9 @@ Where the pictures allow two readings, a failing report may give the wrong one:
   `3-4`, `b a b` becomes `a b b` either way.
 - If a new render's grain hides the motion, a drop or a repeat is only placed roughly. Added frames
   go to a hold that the sheet lengthens there, but several such holds may read as `mistimed`.
+- A hold with a new picture can be taken for another drawing, and read `repeated` or `frozen`, if it
+  has grain, a frame beside it is lost, or its approved drawing can't be read. That's mostly in
+  motion too slow to see.
 
 If two holds share a run that skips numbers between its files, filling those numbers can fail as
 `mistimed`, though the total is right. List them as one hold.
@@ -189,14 +195,13 @@ which pictures look alike, and the wording of the RESULT column and of the last 
   the sheet has only holds, no other is of the same drawing, the frames on either side look
   different, and the hold has been matched with its own approved frames.
 
-That a whole delivery with lengthened holds or retakes passes is only tested, and REVIEWS.md has
-right ones that fail.
+That a whole delivery with lengthened holds or retakes passes is only tested, within the limits
+above.
 
 **In every report, short or full:**
 - No frame is called a repeat of an approved frame that a hold covers. Nor is an exact copy of such
   a frame called a repeat of anything, if it plays next to that frame's match. Matching a hold's
-  frames with the right drawing is only tested, and REVIEWS.md has a retaken hold that's called a
-  repeat of the drawing before it.
+  frames with the right drawing is only tested, within the limits above.
 - A repeat is an exact copy of the frame that it names. If it's a copy of no approved frame, it
   looks like the named one, or like that one's match.
 - Each frame of both deliveries is in exactly one printed row, and the printed totals add up to each
@@ -215,10 +220,12 @@ no two holds which are read from a sheet have the same first frame.
 
 Only tested:
 - The tile checksums and brightness, and the alignment's cost, each against a plain version.
-- That file names, picture headers and the sheet are read rightly, and that two lines which clash
-  stop the check.
+- That file names, picture headers and the sheet are read rightly, and that two lines which clash,
+  or two sheets, stop the check.
 - That right holds pass: on every small retiming of a dozen short shots, on long cycles, and however
   little the drawings around them differ.
+- That right holds and retakes pass together, on ones or twos, and that damaged files outside the
+  holds change nothing that's said of the other frames.
 - Which holds and retakes a failing report lists as missing or broken, and with what numbers.
 - Which frames a failing report calls `uncut`, that an exact copy of a cut frame doesn't pass as the
   retake of another, and that a frozen frame fails.

@@ -188,3 +188,10 @@ These follow today's rules, or are limits that are already named, but could hurt
   as 1001-1006 with no 1001, the numbers "start 1001 higher" and all that's left is `1 frame early`.
 - **A render that goes black after frame 10 of 30,000 took 153 seconds,** and 18 at 10,000 frames.
   One that sticks on frame 10 of 30,000 took 47.
+
+## Since these reviews
+Bugs 1 to 5 and 7 are fixed, and so is the repeat in bug 6. A second `--holds` now stops the check,
+and a retake that undoes a hold fails. The owner has settled that swaps, repeats and wrong cuts
+inside a retake stay a limit.
+
+Still open: the wrong slip in bug 6, and the other points for the owner.
