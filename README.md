@@ -168,7 +168,8 @@ grows with the difference in length: 15 seconds if 15,000 frames are each held f
 These are proved for any fingerprints and any sheet, whenever the check finishes.
 src/passing.stet defines a pass, in terms of the frames and the sheet alone. An *exact copy* has the
 same checksum, and a *run* is a stretch of exact copies. Two things are only tested throughout:
-which pictures look alike, and the wording of the RESULT column and of the last line.
+which pictures look alike, and the wording of the RESULT column and of the last line. A hold that's
+ignored, as it's inside another, doesn't count as a hold here.
 
 **If a delivery passes:**
 - Each kept frame has a new frame of its own, in the approved order. Outside a retake, that's an

@@ -61,9 +61,7 @@ pub fn find(
   }
 
   var broken = List<BrokenHold>()
-  for done, hold in holds {
-    invariant broken.is_empty() == every earlier in holds[..done] { stays(earlier, played, kept) }
-
+  for hold in holds {
     changes_at = first_change(hold, played, kept, starts) else continue
     broken.push(BrokenHold { hold, changes_at })
   }

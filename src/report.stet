@@ -132,10 +132,6 @@ pub proof fn inner_hold_changes_nothing(
 
   // Whatever lies inside the inner hold also lies inside the one around it.
   kept = passing.kept(approved, listed.cuts)
-  prove every hold in listed.holds {
-    passing.is_inner(hold, listed.holds, kept) == passing.is_inner(hold, without.holds, kept)
-  }
-
   outer_holds_agree(listed.holds, inner, listed.holds, without.holds, kept)
   prove identical(
     hold_runs.without_inner_holds(listed, approved),
@@ -201,7 +197,6 @@ fn Outcome.of(approved: [Frame], new: [Frame], orders: Sheet) -> Outcome {
     found_slips.all(slip => slip.is_intended) == is_as_cut
   } by {
     spec due = slips.due_numbers(entries, approved, orders.cuts)
-    prove not slips.is_rearranged(entries)
     cuts_are_on_time(entries, approved, new, orders, due, shift)
   }
 
@@ -323,6 +318,7 @@ fn runs_of(entries: [Entry], approved: [Frame], new: [Frame], is_short: Bool) ->
         == continuity.approved_mentions(entries[..done], i)
     }
 
+    // The same goes for the new delivery's frames.
     invariant every j in 0..new.size {
       runs.count(run => spans(run.new, run.count, j)) == continuity.new_mentions(entries[..done], j)
     }

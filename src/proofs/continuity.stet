@@ -67,11 +67,6 @@ proof fn clean_frames_are_played(entries: [Entry], facts: Evidence) {
   require every entry in entries { records(entry, facts) }
 
   claim every frame in approved { is_played(frame, entries, approved, new) }
-
-  prove every i, frame in approved { is_played(frame, entries, approved, new) } by {
-    prove approved_mentions(entries, i) == 1
-    prove any entry in entries { entry.approved() == i }
-  }
 }
 
 spec fn approved_below(entries: [Entry], end: Int) -> Int {
