@@ -226,7 +226,7 @@ test "a repainted hold isn't taken for the drawing before it, if that one is los
     == "FAIL: 1 dropped, 2 retaken, 3 identical, 1 slip"
 }
 
-test "nor if that one is damaged, and the hold has grain" {
+test "a grainy, repainted hold isn't taken for the drawing before it, if that one is damaged" {
   var new = repainted("a!CCCde")
   for j in 2..5 {
     new[j] = Canvas(40, 16, 16).lit(2, 0, 2, 2, 20).lit(j, 9, 1, 1, 1).frame(j + 1)

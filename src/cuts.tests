@@ -1,10 +1,7 @@
 import random
+import ./checked { report_of }
 import ./reel
 import ./report { Report }
-
-fn report_of(approved: Str, new: Str, sheet_text: Str, first_number: Int = 1) -> Report {
-  Report.of(reel.frames(approved), reel.frames(new, first_number), sheet.parse(sheet_text))
-}
 
 // Returns the table's rows, with one space between their cells.
 fn rows(approved: Str, new: Str, sheet_text: Str) -> List<Text> {

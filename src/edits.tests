@@ -1,13 +1,8 @@
 import random
 import ./canvas { Canvas }
+import ./checked { report_of, worded }
 import ./reel
 import ./report { Report }
-import ./wording
-
-fn worded(approved: [Frame], new: [Frame], sheet_text: Str) -> List<Text> {
-  entries = continuity.check(approved, new, sheet.parse(sheet_text))
-  entries.map(entry => "{wording.verdict(entry, approved, new)}")
-}
 
 // Returns the findings of each row, without their details.
 fn findings(approved: Str, new: Str, sheet_text: Str) -> Text {
@@ -76,10 +71,6 @@ test "a retake doesn't excuse a hold that has another picture than its drawing's
   expect findings("abbc", "axyyc", "2-4\nretake 2-3") == "identical retaken retaken extra identical"
   expect findings("abc", "axxxc", "2-4\nretake 3-3")
     == "identical corrupted held+corrupted held+corrupted identical"
-}
-
-fn report_of(approved: Str, new: Str, sheet_text: Str) -> Report {
-  Report.of(reel.frames(approved), reel.frames(new), sheet.parse(sheet_text))
 }
 
 test "each retake needs a new picture of its own, and the missing ones are in frame order" {

@@ -79,7 +79,8 @@ test "a folder that isn't a delivery is refused, and other files are mentioned" 
   })
 }
 
-fn deliver(folder: Str, letters: Str) {
+// Each letter is one of the pictures in reel.tests.
+fn deliver_reel(folder: Str, letters: Str) {
   for at, letter in letters.bytes {
     write_file("{folder}/shot.{(at + 1).zero_pad(4)}.pgm", reel.picture(letter, at + 1).file())
   }
@@ -87,8 +88,8 @@ fn deliver(folder: Str, letters: Str) {
 
 test "compare passes a hold only if it's on the sheet" with scenarios {
   with_tool(() => {
-    deliver("a", "abc")
-    deliver("b", "abbc")
+    deliver_reel("a", "abc")
+    deliver_reel("b", "abbc")
     write_file("holds", "2-3  # a beat\n")
     expect run_command("compare a b") == CommandResult {
       exit_code: 1,
@@ -115,7 +116,7 @@ test "compare passes a hold only if it's on the sheet" with scenarios {
 test "a sheet that's missing or wrong stops the check, and an unused hold is mentioned"
     with scenarios {
   with_tool(() => {
-    deliver("a", "ab")
+    deliver_reel("a", "ab")
     expect run_command("compare a a --holds holds") == refused("holds: no such file or folder")
     write_file("holds", "1-2\nten\n")
     expect run_command("compare a a --holds holds")
@@ -129,7 +130,7 @@ test "a sheet that's missing or wrong stops the check, and an unused hold is men
 
 test "a report that can't be written isn't a pass" with scenarios {
   with_tool(() => {
-    deliver("a", "ab")
+    deliver_reel("a", "ab")
     process = start_command("compare a a")
     process.close_output()
     expect process.wait_for_exit(1m) == 2
@@ -139,8 +140,8 @@ test "a report that can't be written isn't a pass" with scenarios {
 test "a file that's cut or changed at any byte fails, and doesn't hide the others" with scenarios {
   whole = each("P5 2 2 255\nabcd", "P6 1 1 32767\naabbcc")
   with_tool(() => {
-    deliver("a", "abc")
-    deliver("b", "abc")
+    deliver_reel("a", "abc")
+    deliver_reel("b", "abc")
     write_file("a/shot.0002.pgm", whole)
     for at in 0..whole.size {
       for damaged in [whole[..at] + "", whole[..at] + "9" + whole[at + 1..]] {
@@ -178,19 +179,20 @@ test "a picture that's rewritten as it's read is never taken for a mix of both" 
   })
 }
 
-// Each word of a delivery is one frame's two pixels, or __ for a number with no file.
-fn deliver_pairs(folder: Str, frames: Str, first_number: Int = 1) {
+// Each word of `frames` is one frame's gray pixels, ! for an empty file, or _ for a number with no
+// file. `format` has the width, the height and the white level.
+fn deliver_pixels(folder: Str, frames: Str, format: Str = "2 1 255", first_number: Int = 1) {
   for at, pixels in frames.words().list() {
-    if pixels != "__" {
-      write_file("{folder}/{first_number + at}.pgm", "P5 2 1 255\n{pixels}")
-    }
+    if pixels == "_" { continue }
+    contents = if pixels == "!" { "" } else { "P5 {format}\n{pixels}" }
+    write_file("{folder}/{first_number + at}.pgm", contents)
   }
 }
 
 fn expect_comparison(approved: Str, new: Str, sheet_text: Str, expected: CommandResult) {
   with_tool(() => {
-    deliver_pairs("approved", approved)
-    deliver_pairs("new", new)
+    deliver_pixels("approved", approved)
+    deliver_pixels("new", new)
     write_file("holds", sheet_text)
     expect run_command("compare approved new --holds holds") == expected
   })
@@ -257,7 +259,7 @@ test "the added frame of a hold that's rendered again is only alike" with scenar
 }
 
 test "a closing hold that skips a number is mistimed" with scenarios {
-  expect_comparison("(( PP xx", "(( PP xx __ xx xx", "3-5", CommandResult {
+  expect_comparison("(( PP xx", "(( PP xx _ xx xx", "3-5", CommandResult {
     exit_code: 1,
     stdout: """
       APPROVED  NEW  RESULT
@@ -332,8 +334,8 @@ test "a right hold passes before slow motion" with scenarios {
 
 test "a hold after a comment is read, though lines end as on an old Mac" with scenarios {
   with_tool(() => {
-    deliver("a", "abc")
-    deliver("b", "abbc")
+    deliver_reel("a", "abc")
+    deliver_reel("b", "abbc")
     write_file("holds", "# Scene 12\r2-3\r")
     expect run_command("compare a b --holds holds").stdout.lines().last()
       == "PASS: 1 held, 3 identical"
@@ -396,7 +398,7 @@ test "missing holds are listed in frame order, and those on one run count as one
 }
 
 test "a hold that was approved with grain, or on skipped numbers, isn't missing" with scenarios {
-  expect_comparison("(( PP PQ xx __ __ ((", "(( PP PQ xx __ __ ((", "2-3\n4-6", CommandResult {
+  expect_comparison("(( PP PQ xx _ _ ((", "(( PP PQ xx _ _ ((", "2-3\n4-6", CommandResult {
     exit_code: 0,
     stdout: """
       APPROVED  NEW  RESULT
@@ -411,7 +413,7 @@ test "a hold that was approved with grain, or on skipped numbers, isn't missing"
 }
 
 test "a hold that only fills skipped numbers excuses no delay" with scenarios {
-  expect_comparison("(( PP __ __ xx", "(( PP PP PP __ __ xx", "2-4", CommandResult {
+  expect_comparison("(( PP _ _ xx", "(( PP PP PP _ _ xx", "2-4", CommandResult {
     exit_code: 1,
     stdout: """
       APPROVED  NEW  RESULT
@@ -430,7 +432,7 @@ test "a hold that only fills skipped numbers excuses no delay" with scenarios {
 }
 
 test "a hold on twos delays the next drawing by just the numbers that it gains" with scenarios {
-  expect_comparison("(( PP __ xx", "(( PP PP PP xx", "2-4", CommandResult {
+  expect_comparison("(( PP _ xx", "(( PP PP PP xx", "2-4", CommandResult {
     exit_code: 0,
     stdout: """
       APPROVED  NEW  RESULT
@@ -478,7 +480,7 @@ test "two cuts or two retakes that overlap stop the check" with scenarios {
 
 test "a cut outside the approved delivery only gets a warning" with scenarios {
   with_tool(() => {
-    deliver("a", "ab")
+    deliver_reel("a", "ab")
     write_file("holds", "cut 0-0\ncut 3-9\n")
     expect run_command("compare a a --holds holds") == CommandResult {
       stdout: run_command("compare a a").stdout,
@@ -523,7 +525,7 @@ test "a cycle passes with its first round cut" with scenarios {
 }
 
 test "a cut that leaves its numbers empty is a slip" with scenarios {
-  expect_comparison("(( __ 22 __ << __ FF", "(( __ __ __ << __ FF", "cut 3-4\n", CommandResult {
+  expect_comparison("(( _ 22 _ << _ FF", "(( _ _ _ << _ FF", "cut 3-4\n", CommandResult {
     exit_code: 1,
     stdout: """
       APPROVED  NEW  RESULT
@@ -652,8 +654,8 @@ test "a swap is no retake, and a missing retake comes after a missing hold" with
 
 test "a retake with no approved frame, or with only cut ones, only gets a warning" with scenarios {
   with_tool(() => {
-    deliver("a", "ab")
-    deliver("b", "a")
+    deliver_reel("a", "ab")
+    deliver_reel("b", "a")
     write_file("holds", "retake 3-4\nretake 2-2\ncut 2-2\n")
     result = run_command("compare a b --holds holds")
     expect result.exit_code == 0 and result.stdout.ends_with("PASS: 1 cut, 1 identical\n")
@@ -663,19 +665,10 @@ test "a retake with no approved frame, or with only cut ones, only gets a warnin
   })
 }
 
-// Each word of a delivery is one frame's 4 by 2 pixels, or _ for a number with no file.
-fn deliver_pixels(folder: Str, frames: Str, first_number: Int = 1) {
-  for at, pixels in frames.words().list() {
-    if pixels != "_" {
-      write_file("{folder}/{first_number + at}.pgm", "P5 4 2 255\n{pixels}")
-    }
-  }
-}
-
 test "a retake whose regions keep shifting takes one row, but only with --short" with scenarios {
   with_tool(() => {
-    deliver_pixels("approved", "(((((((( 22222222 <<<<<<<< FFFFFFFF PPPPPPPP")
-    deliver_pixels("new", "(((((((( 72222222 <A<<<<<< FFFFFFKF PPPPPPPP")
+    deliver_pixels("approved", "(((((((( 22222222 <<<<<<<< FFFFFFFF PPPPPPPP", "4 2 255")
+    deliver_pixels("new", "(((((((( 72222222 <A<<<<<< FFFFFFKF PPPPPPPP", "4 2 255")
     write_file("holds.txt", "retake 2-4\n")
     expect run_command("compare approved new --holds holds.txt --short") == CommandResult {
       stdout: """
@@ -712,8 +705,16 @@ test "a retake whose regions keep shifting takes one row, but only with --short"
 test "a short row's box has both kinds of change, and different words never share a row"
     with scenarios {
   with_tool(() => {
-    deliver_pixels("approved", "(((((((( 22222222 <<<<<<<< FFFFFFFF PPPPPPPP ZZZZZZZZ dddddddd")
-    deliver_pixels("new", "()(((((( 22232222 <<<<A<<= FFFFFKFF PPQPPPPP ZZZZZZZZ dddddded")
+    deliver_pixels(
+      "approved",
+      "(((((((( 22222222 <<<<<<<< FFFFFFFF PPPPPPPP ZZZZZZZZ dddddddd",
+      "4 2 255",
+    )
+    deliver_pixels(
+      "new",
+      "()(((((( 22232222 <<<<A<<= FFFFFKFF PPQPPPPP ZZZZZZZZ dddddded",
+      "4 2 255",
+    )
     expect run_command("compare approved new --short") == CommandResult {
       exit_code: 1,
       stdout: """
@@ -735,8 +736,8 @@ test "a short row's box has both kinds of change, and different words never shar
 
 test "a short row runs through skipped numbers, and over two retakes that adjoin" with scenarios {
   with_tool(() => {
-    deliver_pixels("approved", "(((((((( _ 22222222 _ <<<<<<<< _ FFFFFFFF _ PPPPPPPP")
-    deliver_pixels("new", "(((((((( _ 22222322 _ <<<<<<A< _ FFFFFFFK _ PPPPPPPP", 1001)
+    deliver_pixels("approved", "(((((((( _ 22222222 _ <<<<<<<< _ FFFFFFFF _ PPPPPPPP", "4 2 255")
+    deliver_pixels("new", "(((((((( _ 22222322 _ <<<<<<A< _ FFFFFFFK _ PPPPPPPP", "4 2 255", 1001)
     write_file("holds.txt", "retake 3-5\nretake 6-7\n")
     expect run_command("compare approved new --holds holds.txt --short") == CommandResult {
       stdout: """
@@ -759,8 +760,8 @@ test "a short row runs through skipped numbers, and over two retakes that adjoin
 test "a box is in numbers even for the whole frame, and a frame of another size keeps its text"
     with scenarios {
   with_tool(() => {
-    deliver_pixels("approved", "(((((((( 22222222 <<<<<<<< FFFFFFFF")
-    deliver_pixels("new", "(-(((((( 77777777 <<<<<<<<")
+    deliver_pixels("approved", "(((((((( 22222222 <<<<<<<< FFFFFFFF", "4 2 255")
+    deliver_pixels("new", "(-(((((( 77777777 <<<<<<<<", "4 2 255")
     write_file("new/4.pgm", "P5 2 2 255\nFFFF")
     expect run_command("compare approved new --short") == CommandResult {
       exit_code: 1,
@@ -784,10 +785,12 @@ test "rows with other words aren't shortened" with scenarios {
     deliver_pixels(
       "approved",
       "(((((((( 22222222 <<<<<<<< FFFFFFFF PPPPPPPP ZZZZZZZZ dddddddd nnnnnnnn",
+      "4 2 255",
     )
     deliver_pixels(
       "new",
       ")((((((( 22223222 <<<<<<<< PQPPPPPP FFGFFFFF ZZZZZZZZ dddddddd ddddddde nnnnnnnn",
+      "4 2 255",
     )
     write_file("holds.txt", "7-8\n")
     expect run_command("compare approved new --holds holds.txt --short") == CommandResult {
@@ -815,8 +818,8 @@ test "rows with other words aren't shortened" with scenarios {
 
 test "the columns are only as wide as the short rows need" with scenarios {
   with_tool(() => {
-    deliver_pixels("approved", "(((((((( 22222222 <<<<<<<<", 9)
-    deliver_pixels("new", "((()(((( 22322222 <<<=<<<<", 1009)
+    deliver_pixels("approved", "(((((((( 22222222 <<<<<<<<", "4 2 255", 9)
+    deliver_pixels("new", "((()(((( 22322222 <<<=<<<<", "4 2 255", 1009)
     expect run_command("compare approved new --short") == CommandResult {
       exit_code: 1,
       stdout: """
@@ -836,8 +839,8 @@ test "the columns are only as wide as the short rows need" with scenarios {
 
 test "the short report still names a damaged file, in either delivery" with scenarios {
   with_tool(() => {
-    deliver_pixels("approved", "(((((((( 22222222 <<<<<<<< FFFF PPPPPPPP")
-    deliver_pixels("new", "-((((((( 2222 <A<<<<<< FFFFFFFF PPUPPPPP")
+    deliver_pixels("approved", "(((((((( 22222222 <<<<<<<< FFFF PPPPPPPP", "4 2 255")
+    deliver_pixels("new", "-((((((( 2222 <A<<<<<< FFFFFFFF PPUPPPPP", "4 2 255")
     expect run_command("compare approved new --short") == CommandResult {
       exit_code: 1,
       stdout: """
@@ -864,7 +867,7 @@ test "a second sheet stops the check, though a flag may be given twice" with sce
     "--holds cuts.txt --holds missing.txt --holds holds.txt",
   )
   with_tool(() => {
-    deliver("a", "abc")
+    deliver_reel("a", "abc")
     write_file("cuts.txt", "cut 2-2\n")
     write_file("holds.txt", "# no holds in this shot\n")
     result = run_command("compare a a {options}")
@@ -895,8 +898,8 @@ test "a retake that flashes once breaks a listed hold" with scenarios {
 
 test "broken holds come in frame order, between missing holds and missing retakes" with scenarios {
   with_tool(() => {
-    deliver_pairs("approved", "(( 22 22 22 << FF FF PP ZZ")
-    deliver_pairs("new", "(( nn nn xx << FF FG PP ZZ", 11)
+    deliver_pixels("approved", "(( 22 22 22 << FF FF PP ZZ")
+    deliver_pixels("new", "(( nn nn xx << FF FG PP ZZ", first_number: 11)
     write_file("holds", "retake 9-9\n8-9\n6-7\n2-4\nretake 2-7\n")
     expect run_command("compare approved new --holds holds") == CommandResult {
       exit_code: 1,
@@ -940,7 +943,7 @@ test "a retake may change the picture where a run goes on past its hold" with sc
 }
 
 test "a hold is too short at the length of a shorter one inside it" with scenarios {
-  expect_comparison("(( __ 22 __ <<", "(( __ 22 22 <<", "2-6\n3-4\n", CommandResult {
+  expect_comparison("(( _ 22 _ <<", "(( _ 22 22 <<", "2-6\n3-4\n", CommandResult {
     exit_code: 1,
     stdout: """
       APPROVED  NEW  RESULT
@@ -957,7 +960,7 @@ test "a hold is too short at the length of a shorter one inside it" with scenari
 }
 
 test "a hold passes at its own length, with a shorter one inside it" with scenarios {
-  expect_comparison("(( __ 22 __ <<", "(( __ 22 22 22 22 22 <<", "2-6\n3-4\n", CommandResult {
+  expect_comparison("(( _ 22 _ <<", "(( _ 22 22 22 22 22 <<", "2-6\n3-4\n", CommandResult {
     stdout: """
       APPROVED  NEW  RESULT
       1-3       1-3  identical
@@ -974,18 +977,10 @@ test "a hold passes at its own length, with a shorter one inside it" with scenar
   })
 }
 
-// Each word of a delivery is one frame's 8 pixels, ! for an empty file, or _ for no file.
-fn deliver_strips(folder: Str, frames: Str, white: Int = 255) {
-  for at, pixels in frames.words().list() {
-    if pixels == "_" { continue }
-    write_file("{folder}/{at + 1}.pgm", if pixels == "!" { "" } else { "P5 8 1 {white}\n{pixels}" })
-  }
-}
-
 test "a damaged file before a repainted hold is the only fault" with scenarios {
   with_tool(() => {
-    deliver_strips("approved", "22(((((( (22((((( ((22(((( (((22((( ((((22((")
-    deliver_strips("new", "22(((((( ! ((<<(((( ((<<(((( ((<<(((( (((22((( ((((22((")
+    deliver_pixels("approved", "22(((((( (22((((( ((22(((( (((22((( ((((22((", "8 1 255")
+    deliver_pixels("new", "22(((((( ! ((<<(((( ((<<(((( ((<<(((( (((22((( ((((22((", "8 1 255")
     write_file("holds.txt", "3-5\nretake 3-3\n")
     expect run_command("compare approved new --holds holds.txt") == CommandResult {
       exit_code: 1,
@@ -1019,8 +1014,8 @@ test "a damaged file before a repainted hold is the only fault" with scenarios {
 
 test "on twos, a retake passes where a hold has delayed its drawing to" with scenarios {
   with_tool(() => {
-    deliver_strips("approved", "PP(P~PPP _ PP~(~(P( _ (~P~~~(P _ (~(~PP~(", 126)
-    deliver_strips("new", "PP(P~PPP PP(P~PPP PP(P~PPP PP~(~(P( _ ~P~(PP~( _ (~(~PP~(", 126)
+    deliver_pixels("approved", "PP(P~PPP _ PP~(~(P( _ (~P~~~(P _ (~(~PP~(", "8 1 126")
+    deliver_pixels("new", "PP(P~PPP PP(P~PPP PP(P~PPP PP~(~(P( _ ~P~(PP~( _ (~(~PP~(", "8 1 126")
     write_file("holds.txt", "1-3\nretake 5-5\n")
     expect run_command("compare approved new --holds holds.txt") == CommandResult {
       stdout: """

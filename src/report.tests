@@ -1,14 +1,11 @@
 import random
 import ./canvas { Canvas }
+import ./checked { report_of }
 import ./fingerprint { Fingerprint }
+import ./frame_number { FrameNumber }
 import ./picture { Shape }
 import ./reel
 import ./sheet { Hold }
-import ./frame_number { FrameNumber }
-
-fn report_of(approved: Str, new: Str, sheet_text: Str = "", first_number: Int = 1) -> Report {
-  Report.of(reel.frames(approved), reel.frames(new, first_number), sheet.parse(sheet_text))
-}
 
 test "a report with one of each fault" {
   expect report_of("abcdefghijklmn", "abdeefhgixkLmn") == Report {
@@ -200,7 +197,7 @@ test "a short hold inside a longer one doesn't change the longer one's length" {
   expect report_of("abbbbc", "a{"b".repeat(length)}c", "2-6\n3-4").has_passed == (length == 5)
 }
 
-test "nor does it where the longer one starts on a number with no file, or before the shot" {
+test "a hold with a shorter one inside keeps its length, if it starts in a gap or before the shot" {
   length = each(2..8)
   held = "b".repeat(length)
   expect report_of("a__bc", "a__{held}c", "3-5\n4-5").has_passed == (length == 3)

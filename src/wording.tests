@@ -1,11 +1,6 @@
 import ./canvas { Canvas }
+import ./checked { worded }
 import ./reel
-import ./sheet
-
-fn worded(approved: [Frame], new: [Frame], sheet_text: Str = "") -> List<Text> {
-  entries = continuity.check(approved, new, sheet.parse(sheet_text))
-  entries.map(entry => "{verdict(entry, approved, new)}")
-}
 
 fn change_to(new: Canvas) -> Text { worded([Canvas(100).frame(1)], [new.frame(1)]).join("\n") }
 
