@@ -102,3 +102,23 @@ test "a damaged approved frame can be cut, and its damage is still named" with s
       + "as the file ends before its last pixel\n",
   })
 }
+
+test "cutting a damaged approved frame brings the next one forward" with scenarios {
+  expect_comparison("(( 2 <<", "(( <<", "cut 2-2\n", CommandResult {
+    stdout: """
+      APPROVED  NEW  RESULT
+      1         1    identical
+      2         -    cut: as the sheet intends
+      3         2    identical
+
+      slip: 1 frame early at approved 3, as the sheet intends
+
+      approved frames: 3 (2 matched, 1 unmatched)
+      new frames: 2 (2 matched, 0 unmatched)
+      PASS: 1 cut, 2 identical
+
+      """,
+    stderr: "framecheck: approved frame 2 is cut, and can't be read, "
+      + "as the file ends before its last pixel\n",
+  })
+}

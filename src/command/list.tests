@@ -97,3 +97,22 @@ test "a picture that's rewritten as it's read is never taken for a mix of both" 
     ]
   })
 }
+
+test "a plain-text picture is unreadable, as is an empty, long or too bright one" with scenarios {
+  with_tool(() => {
+    write_file("new/8.pgm", "")
+    write_file("new/9.pgm", "P2 2 1 255\n40 40\n")
+    write_file("new/10.pgm", "P5 2 1 255\n(((")
+    write_file("new/11.pgm", "P5 2 1 50\n(P")
+    expect run_command("list new") == CommandResult {
+      exit_code: 1,
+      stdout: """
+        8 unreadable: the file is empty
+        9 unreadable: the file isn't a raw PGM or PPM picture
+        10 unreadable: the file goes on after its last pixel
+        11 unreadable: a sample is above the header's white level
+
+        """,
+    }
+  })
+}

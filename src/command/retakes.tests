@@ -89,3 +89,31 @@ test "a retaken drawing is held with its new picture" with scenarios {
       """,
   })
 }
+
+test "a drop after a retaken hold turns its intended delay into a plain slip" with scenarios {
+  expect_comparison(
+    "(( 22 << FF PP ZZ",
+    "(( nn nn nn << FF ZZ",
+    "2-4\nretake 2-2\n",
+    CommandResult {
+      exit_code: 1,
+      stdout: """
+        APPROVED  NEW  RESULT
+        1         1    identical
+        2         2    retaken: looks different across the frame
+        -         3-4  held: hold 2-4, as the sheet intends
+        3-4       5-6  identical
+        5         -    dropped
+        6         7    identical
+
+        slip: 2 frames late at approved 3-4, as the sheet intends
+        slip: 1 frame late at approved 6
+
+        approved frames: 6 (5 matched, 1 unmatched)
+        new frames: 7 (5 matched, 2 unmatched)
+        FAIL: 1 dropped, 2 held, 1 retaken, 4 identical, 1 slip
+
+        """,
+    },
+  )
+}

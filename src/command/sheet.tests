@@ -97,3 +97,12 @@ test "a retake with no approved frame, or with only cut ones, only gets a warnin
         + "framecheck: retake 2-2 has no frame that isn't cut\n"
   })
 }
+
+test "a cut that ends before it starts stops the check" with scenarios {
+  expect_comparison(
+    "(( 22 <<",
+    "(( 22 <<",
+    "# Scene 12\ncut 3-2\n",
+    refused("holds: line 2: expected a cut's first and last frame, as in cut 10-15"),
+  )
+}
