@@ -3,6 +3,14 @@
 In the examples, a letter is a drawing, `_` is a number with no file, and frames start at 1. A *run*
 is a stretch of neighboring frames that are exact copies of each other.
 
+## Open questions about the spec
+- **Should a right retake pass where a hold changes which of a drawing's numbers have files?** With
+  `1-4` and `retake 1-6`, `b _ b _ b _ c` fails as `X X X X _ _ c` if `X` is nothing like `b`.
+  Approved 5 reads `dropped`, as the missing file number outweighs so poor a likeness. A small
+  repaint passes, though a damaged file in one can be misplaced in the same way. It has only been
+  seen where a drawing skips two or more numbers between its own files. It looks like a bug, but
+  mending it would change an answer.
+
 ## Rules that must always hold
 1. A hold listed on the sheet is never reported as an accidental repeat. This has a limit: a hold's
    new picture can be matched with another drawing if the hold has grain, a frame beside it is lost,

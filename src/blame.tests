@@ -3,71 +3,80 @@
 import random
 import ./canvas { Canvas }
 import ./continuity
-import ./frame { Content, Frame }
+import ./frame { Frame }
+import ./reel
 import ./report { Report }
 import ./sheet { Range, Sheet }
+import ./shots { Drawing, Shot }
 import ./wording { Finding }
-import ./reel
 
 // How a shot's drawings differ from each other, and from their retakes.
 type Style = repainted | unrelated | faint
 
-fn picture(style: Style, drawing: Int, is_retaken: Bool, edit rng: random.Rng) -> Content {
-  var drawn = Canvas(40, 16, 16)
+// A capital is the retake of its small letter. `seed` chooses the unrelated pictures.
+fn picture(style: Style, letter: u8, seed: Int) -> Canvas {
+  (drawing, is_retaken) = (letter.lower_ascii() - 'a', letter is 'A'..='Z')
+  var drawn = Canvas(40, 16, 16), rng = random.new(u64(256 * seed + letter))
   match style {
     :repainted => drawn = drawn.lit(drawing, 0, 2, 2, if is_retaken { 20 } else { 10 })
     :unrelated => for edit pixel in drawn.pixels { pixel = u8(rng.below(256)) }
     :faint => drawn = drawn.lit(drawing, 0, 1, 1, 1).lit(0, 9, 1, 1, Int(is_retaken))
   }
 
-  :readable(drawn.fingerprint())
+  drawn
+}
+
+fn frames_in(style: Style, letters: Str, first_number: Int = 1, seed: Int = 0) -> List<Frame> {
+  reel.frames_drawn_by(letters, first_number, (letter, _) => picture(style, letter, seed))
 }
 
 // `findings` has what each new frame should read.
 data Job {
-  approved: List<Frame> = [],
-  new: List<Frame> = [],
-  orders: Sheet = Sheet {},
+  approved: List<Frame>,
+  new: List<Frame>,
+  orders: Sheet,
   findings: List<List<Finding>> = [],
   outside_holds: List<Size> = [],  // These are positions in `new`.
 }
 
-// Each # is a file of one drawing, and each _ a number that's skipped while it's on screen.
-const exposures: List<Text> = ["#", "#", "##", "###", "#_", "#_", "#__", "#_#", "#___"]
+// A hold can make these drawings' files look lost or added, which outweighs the poor likeness of an
+// unrelated retake or a damaged file. That's the open question in NOTES.md, and is tested below.
+const sparse_exposures: List<Text> = ["#__#", "#_#_#_"]
 
-// Any drawing may be held, retaken or both, and the new delivery does just that.
+// Any drawing may be held, retaken or both, and most have the same exposure.
+fn random_shot(edit rng: random.Rng) -> Shot {
+  usual = shots.random_exposure(edit rng, sparse_exposures)
+  drawings = List.filled_by(2 + rng.below(7), at => Drawing {
+    letter: "abcdefgh"[at..at + 1],
+    exposure: if rng.below(4) == 0 {
+      shots.random_exposure(edit rng, sparse_exposures)
+    } else {
+      usual
+    },
+    added: if rng.below(3) == 0 { 1 + rng.below(3) } else { 0 },
+    retake: if rng.below(2) == 0 { "ABCDEFGH"[at..at + 1] } else { none },
+  })
+
+  Shot { drawings }
+}
+
+// The new delivery does just what the sheet asks.
 fn right_job(style: Style, edit rng: random.Rng) -> Job {
-  var job = Job {}, first = 1, new_first = [0, 1, 1, 1001][rng.below(4)]
-  usual = rng.below(exposures.size)
-  for drawing in 0..2 + rng.below(7) {
-    exposure = exposures[if rng.below(4) == 0 { rng.below(exposures.size) } else { usual }]
-    offsets = List.filled_by(exposure.size, k => k).filter(k => exposure[k] == '#')
-    (is_held, is_retaken) = (rng.below(3) == 0, rng.below(2) == 0)
-    before = picture(style, drawing, false, edit rng)
-    after = if is_retaken { picture(style, drawing, true, edit rng) } else { before }
-    for k in offsets {
-      job.approved.push(Frame { number: first + k, content: before })
+  (shot, seed) = (random_shot(edit rng), rng.below(1 << 16))
+  var job = Job {
+    approved: frames_in(style, shot.approved(), 1, seed),
+    new: frames_in(style, shot.delivered(), [0, 1, 1, 1001][rng.below(4)], seed),
+    orders: shot.orders(),
+  }
+
+  for drawing in shot.drawings {
+    matched: Finding = if drawing.retake is none { :identical } else { :retaken }
+    for _ in 0..drawing.file_count() {
+      if not drawing.is_held() { job.outside_holds.push(job.findings.size) }
+      job.findings.push([matched])
     }
 
-    length = offsets.size + if is_held { 1 + rng.below(3) } else { 0 }
-    if is_held {
-      job.orders.holds.push(Range { first, last: first + length - 1 })
-    }
-
-    if is_retaken {
-      job.orders.retakes.push(Range { first, last: first + exposure.size - 1 })
-    }
-
-    matched: Finding = if is_retaken { :retaken } else { :identical }
-    for k in 0..length {
-      if not is_held { job.outside_holds.push(job.new.size) }
-      offset = if is_held { k } else { offsets[k] }
-      job.new.push(Frame { number: new_first + offset, content: after })
-      job.findings.push([if k < offsets.size { matched } else { :held }])
-    }
-
-    first += exposure.size
-    new_first += max(exposure.size, length)
+    for _ in 0..drawing.added { job.findings.push([:held]) }
   }
 
   job
@@ -119,17 +128,8 @@ test "damaged files outside the holds change nothing that's said of the other fr
   }
 }
 
-// Each letter is a picture that's nothing like any other, and _ is a number with no file.
-fn unrelated(letters: Str) -> List<Frame> {
-  var frames = List<Frame>()
-  for at, letter in letters.bytes {
-    if letter == '_' { continue }
-    var rng = random.new(letter)
-    frames.push(Frame { number: at + 1, content: picture(:unrelated, 0, false, edit rng) })
-  }
-
-  frames
-}
+// Each letter is a picture that's nothing like any other.
+fn unrelated(letters: Str) -> List<Frame> { frames_in(:unrelated, letters) }
 
 fn summary(approved: [Frame], new: [Frame], sheet_text: Str) -> Text {
   text = Report.of(approved, new, sheet.parse(sheet_text)).text
@@ -148,6 +148,20 @@ test "a retake on twos is found after a hold, though something else is wrong" {
     .starts_with("FAIL")
 }
 
+test "a known fault: with a hold, a right retake of a sparse drawing can be blamed" {
+  expect summary(unrelated("b_b_b_c"), unrelated("XXXX__c"), "1-4\nretake 1-6")
+    == "FAIL: 1 dropped, 2 held, 2 retaken, 1 identical"
+  expect summary(
+    unrelated("a__ab__bc__c"),
+    unrelated("AAAAABBB_CCCC"),
+    "1-5\n5-7\n9-12\nretake 1-12",
+  ) == "FAIL: 1 dropped, 3 extra, 4 held, 5 retaken"
+  expect summary(repainted("b_b_b_c"), repainted("BBBB__c"), "1-4\nretake 1-6")
+    == "PASS: 1 held, 3 retaken, 1 identical"
+  expect summary(repainted("a__ab__bc__cd"), repainted("aaaaaBBB_!__Cd"), "1-5\n5-7\nretake 5-12")
+    == "FAIL: 1 dropped, 1 extra, 4 held, 3 retaken, 3 identical"
+}
+
 test "on twos, a damaged file just after a hold keeps its place" {
   expect summary(reel.frames("a_b_c"), reel.frames("xxx!_c"), "1-3\nretake 1-1")
     == "FAIL: 1 corrupted, 2 held, 1 retaken, 1 identical"
@@ -155,22 +169,8 @@ test "on twos, a damaged file just after a hold keeps its place" {
     == "FAIL: 1 corrupted, 2 held, 1 retaken, 2 identical"
 }
 
-// The letters are a ball's places, and a capital is a repaint. ! is a damaged file.
-fn repainted(letters: Str) -> List<Frame> {
-  var frames = List<Frame>(), rng = random.new(0)
-  for at, letter in letters.bytes {
-    if letter == '_' { continue }
-    content: Content = if letter == '!' {
-      :damaged(:pixels_cut)
-    } else {
-      picture(:repainted, letter.lower_ascii() - 'a', letter is 'A'..='Z', edit rng)
-    }
-
-    frames.push(Frame { number: at + 1, content })
-  }
-
-  frames
-}
+// The letters are a ball's places, and a capital is a repaint.
+fn repainted(letters: Str) -> List<Frame> { frames_in(:repainted, letters) }
 
 test "a repainted hold isn't a repeat of the drawing before it, though a frame is dropped" {
   expect summary(repainted("abcde"), repainted("a!CCCd"), "3-5\nretake 3-3")

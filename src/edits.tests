@@ -3,6 +3,7 @@ import ./canvas { Canvas }
 import ./checked { report_of, worded }
 import ./reel
 import ./report { Report }
+import ./shots { Drawing, Shot }
 
 // Returns the findings of each row, without their details.
 fn findings(approved: Str, new: Str, sheet_text: Str) -> Text {
@@ -100,56 +101,54 @@ test "a retaken hold passes beside another hold" {
     == "retaken held retaken held held identical"
 }
 
-// A shot, its sheet, and the delivery that an animator would make from them.
-data Job {
-  approved: Text = "",
-  lines: Text = "",
-  new: Text = "",
-
-  // A hold that only fills skipped numbers may be left out. Each of these starts such a delivery.
-  unfilled: List<Text> = [],
-}
-
-// Each # is a file of one drawing, and each _ a number that's skipped while it's on screen.
-const exposures: List<Text> = ["#", "#", "##", "#_", "###", "#_#", "##_"]
-
 // The shot is a cycle of three drawings, each of which may be cut, or be retaken and held.
-fn random_job(edit rng: random.Rng) -> Job {
-  var job = Job {}, last_kept = 0
+fn random_cycle(edit rng: random.Rng) -> Shot {
+  var shot = Shot {}, last_kept = 0
   for at in 0..1 + rng.below(8) {
     is_cut = rng.below(4) == 0
-    drawing = if is_cut { rng.below(3) } else { (last_kept + 1 + rng.below(2)) % 3 }
-    (first, exposure) = (job.approved.size + 1, exposures[rng.below(exposures.size)])
-    var letter: Text = "abc"[drawing..drawing + 1]
-    job.approved.add(exposure.replace("#", letter))
-    if is_cut {
-      job.lines.add("cut {first}-{job.approved.size}\n")
-      continue
+    k = if is_cut { rng.below(3) } else { (last_kept + 1 + rng.below(2)) % 3 }
+    exposure = shots.random_exposure(edit rng)
+    var drawing = Drawing { letter: "abc"[k..k + 1], exposure, is_cut }
+    if not is_cut {
+      last_kept = k
+      if rng.below(3) == 0 { drawing.retake = "defghijk"[at..at + 1] }
+      if rng.below(3) == 0 { drawing.added = 1 + rng.below(3) }
     }
 
-    last_kept = drawing
-    if rng.below(3) == 0 {
-      job.lines.add("retake {first}-{job.approved.size}\n")
-      letter = "defghijk"[at..at + 1]
-    }
-
-    if rng.below(3) == 0 {
-      length = exposure.count("#") + 1 + rng.below(3)
-      job.lines.add("{first}-{first + length - 1}\n")
-      if length <= exposure.size { job.unfilled.push(job.new + exposure.replace("#", letter)) }
-      job.new.add(letter.repeat(length).pad_end(exposure.size, '_'))
-    } else {
-      job.new.add(exposure.replace("#", letter))
-    }
+    shot.drawings.push(drawing)
   }
 
-  Job { ..job, approved: job.approved + "op", new: job.new + "op" }
+  for letter in ["o", "p"] { shot.drawings.push(Drawing { letter, exposure: "#" }) }
+  shot
 }
 
-fn Job.expect_verdict(self, new: Str, should_pass: Bool, first_number: Int = 1) {
-  frames = reel.frames(new, first_number)
-  has_passed = Report.of(reel.frames(@approved), frames, sheet.parse(@lines)).has_passed
-  expect "{self} {new} {has_passed}" == "{self} {new} {should_pass}"
+// A hold that only fills skipped numbers may be left out.
+fn has_optional_hold(drawing: Drawing) -> Bool {
+  drawing.is_held() and drawing.held_length() <= drawing.exposure.size
+}
+
+fn needs_work(drawing: Drawing) -> Bool {
+  drawing.is_cut or drawing.retake is not none or drawing.held_length() > drawing.exposure.size
+}
+
+// Returns the deliveries that are right, but for leaving out one optional hold.
+fn unfilled_deliveries(shot: Shot) -> List<Text> {
+  var found = List<Text>()
+  for at, drawing in shot.drawings {
+    if not has_optional_hold(drawing) { continue }
+    var unfilled = copy shot
+    unfilled.drawings[at].added = 0
+    found.push(unfilled.delivered())
+  }
+
+  found
+}
+
+fn expect_verdict(shot: Shot, new: Str, should_pass: Bool, first_number: Int = 1) {
+  (approved, orders) = (shot.approved(), shot.orders())
+  has_passed = Report.of(reel.frames(approved), reel.frames(new, first_number), orders).has_passed
+  job = "{approved} {orders} {new}"
+  expect (job, has_passed) == (job, should_pass)
 }
 
 test "a delivery passes if it makes the sheet's cuts, retakes and holds, and not if it's unchanged" (
@@ -157,27 +156,29 @@ test "a delivery passes if it makes the sheet's cuts, retakes and holds, and not
 ) {
   var rng = random.new(seed)
   for _ in 0..10 {
-    job = random_job(edit rng)
+    shot = random_cycle(edit rng)
+    (approved, new) = (shot.approved(), shot.delivered())
     first_number = [0, 1, 1001][rng.below(3)]
-    job.expect_verdict(job.approved, job.lines.count("\n") == job.unfilled.size, first_number)
-    if job.new != job.approved { job.expect_verdict(job.new, true, first_number) }
+    expect_verdict(shot, approved, not shot.drawings.any(needs_work), first_number)
+    if new != approved { expect_verdict(shot, new, true, first_number) }
   }
 }
 
-test "with any one frame lost, repeated, damaged or late, that delivery fails" (seed: u16) {
+test "a right delivery fails with any one frame lost, repeated, damaged or late" (seed: u16) {
   var rng = random.new(seed)
-  job = random_job(edit rng)
-  for at, letter in job.new.bytes {
+  shot = random_cycle(edit rng)
+  new = shot.delivered()
+  for at, letter in new.bytes {
     if letter == '_' { continue }
-    (before, frame, after) = (job.new[..at], job.new[at..at + 1], job.new[at + 1..])
-    for fault in ["", "!", frame.repeat(2)] { job.expect_verdict(before + fault + after, false) }
+    (before, frame, after) = (new[..at], new[at..at + 1], new[at + 1..])
+    for fault in ["", "!", frame.repeat(2)] { expect_verdict(shot, before + fault + after, false) }
 
     lost = before + "_" + after
-    job.expect_verdict(lost, job.unfilled.any(start => lost == start + job.new[start.size..]))
+    expect_verdict(shot, lost, unfilled_deliveries(shot).has(lost))
 
     // A late first frame is a renumbering.
-    if at > 0 { job.expect_verdict(before + "_" + frame + after, false) }
-    if letter is 'a'..='c' | 'o' | 'p' { job.expect_verdict(before + "x" + after, false) }
+    if at > 0 { expect_verdict(shot, before + "_" + frame + after, false) }
+    if letter is 'a'..='c' | 'o' | 'p' { expect_verdict(shot, before + "x" + after, false) }
   }
 }
 

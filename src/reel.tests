@@ -20,13 +20,22 @@ pub fn picture(letter: u8, number: Int) -> Canvas {
 }
 
 pub fn frames(letters: Str, first_number: Int = 1) -> List<Frame> {
+  frames_drawn_by(letters, first_number, picture)
+}
+
+// `draw` takes a letter and its frame number.
+pub fn frames_drawn_by(
+  letters: Str,
+  first_number: Int,
+  draw: fn(u8, Int) -> Canvas,
+) -> List<Frame> {
   var reel = List<Frame>()
   for at, letter in letters.bytes {
     number = first_number + at
     match letter {
       '_' => {}
       '!' => reel.push(Frame { number, content: :damaged(:pixels_cut) })
-      else => reel.push(picture(letter, number).frame(number))
+      else => reel.push(draw(letter, number).frame(number))
     }
   }
 

@@ -4,6 +4,7 @@ import random
 import ./reel
 import ./report { Report }
 import ./sheet { Hold, Sheet }
+import ./shots { Drawing, Shot, exposures }
 
 test "only a delivery that just lengthens drawings has turns" {
   approved = reel.frames("abba")
@@ -130,56 +131,40 @@ test "a long cycle passes with most of its drawings a frame longer" (seed: u16) 
   }
 }
 
-// Each # is a file of one drawing, and each _ a number that's skipped while it's on screen.
-const exposures: List<Text> = [
-  "#", "##", "#_", "#__", "#____", "##_", "#_#", "#_#_", "#__#", "#_#_#_",
-]
-
-// `new` has each drawing's part of the right delivery.
-data Shot { approved: Text = "", new: List<Text> = [], holds: List<Hold> = [] }
-
-// Adds a drawing. Unless `added` is 0, a hold asks for that many more files of it.
-fn Shot.expose(edit self, letter: Str, exposure: Str, added: Int) {
-  (first, length) = (@approved.size + 1, exposure.count("#") + added)
-  as_approved = exposure.replace("#", letter)
-  @approved.add(as_approved)
-  if added == 0 {
-    @new.push(as_approved)
-  } else {
-    @holds.push(Hold { first, last: first + length - 1 })
-    @new.push(letter.repeat(length).pad_end(exposure.size, '_'))
-  }
-}
-
 // Tries the drawing after the one at `at` on each free number, up to six after the right one.
-fn Shot.expect_one_timing(self, at: Size, first_number: Int) {
-  approved = reel.frames(@approved)
-  right_gap = @new[at].size - @new[at].trim_chars("_").size
-  before = @new[..at + 1].join("").trim_chars("_") + ""
+fn expect_one_timing(shot: Shot, at: Size, first_number: Int) {
+  (approved, orders) = (reel.frames(shot.approved()), shot.orders())
+  parts = shot.drawings.map(drawing => drawing.delivered())
+  right_gap = parts[at].size - parts[at].trim_chars("_").size
+  before = parts[..at + 1].join("").trim_chars("_") + ""
   for gap in 0..=right_gap + 6 {
-    new = before + "_".repeat(gap) + @new[at + 1..].join("")
-    has_passed =
-      Report.of(approved, reel.frames(new, first_number), Sheet { holds: @holds }).has_passed
-    expect "{@approved} {@holds} {new} {has_passed}"
-      == "{@approved} {@holds} {new} {gap == right_gap}"
+    new = before + "_".repeat(gap) + parts[at + 1..].join("")
+    has_passed = Report.of(approved, reel.frames(new, first_number), orders).has_passed
+    job = "{shot.approved()} {orders.holds} {new}"
+    expect (job, has_passed) == (job, gap == right_gap)
   }
 }
 
 test "the drawing after a lengthened hold passes on just one number" {
-  var shot = Shot {}
-  shot.expose("a", "#_", each(0, 1, 3))
-  shot.expose("b", exposures[each(0..exposures.size)], each(1..5))
-  shot.expose("c", "#", 0)
-  shot.expect_one_timing(1, each(1, 1001))
+  drawings: List<Drawing> = [
+    Drawing { letter: "a", exposure: "#_", added: each(0, 1, 3) },
+    Drawing { letter: "b", exposure: exposures[each(0..exposures.size)], added: each(1..5) },
+    Drawing { letter: "c", exposure: "#" },
+  ]
+
+  expect_one_timing(Shot { drawings }, 1, each(1, 1001))
 }
 
 test "in a shot with gaps and several holds, each drawing passes on just one number" (seed: u16) {
   var rng = random.new(seed), shot = Shot {}, drawing = 0
   for _ in 0..6 {
     drawing = (drawing + 1 + rng.below(2)) % 3
-    exposure = exposures[rng.below(exposures.size)]
-    shot.expose("abc"[drawing..drawing + 1], exposure, rng.below(2) * (1 + rng.below(4)))
+    shot.drawings.push(Drawing {
+      letter: "abc"[drawing..drawing + 1],
+      exposure: shots.random_exposure(edit rng),
+      added: rng.below(2) * (1 + rng.below(4)),
+    })
   }
 
-  shot.expect_one_timing(rng.below(5), [0, 1, 1001][rng.below(3)])
+  expect_one_timing(shot, rng.below(5), [0, 1, 1001][rng.below(3)])
 }
