@@ -4,6 +4,7 @@
 import xxh
 import ./grid
 import ./picture { Damage, Shape }
+import ./span { Span }
 
 // Brightness is counted in eighths of an 8-bit level, whatever the picture's own white level is.
 pub const steps_per_level = 8
@@ -17,7 +18,7 @@ pub data Tile { checksum: u64, brightness: Brightness }
 const period = 6
 type ByteSums = [Int; period]
 
-data TileTotals { columns: grid.Span, hash: xxh.Xxh64, light: Int = 0 }
+data TileTotals { columns: Span, hash: xxh.Xxh64, light: Int = 0 }
 
 pub type Scanner { shape: Shape, tiles: List<TileTotals>, rows: Size = 0, scratch: List<u8> = [] }
 

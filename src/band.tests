@@ -1,11 +1,12 @@
 import random
 import ./picture { Color, White }
+import ./span { Span }
 
 type Width = Int where 1 <= it <= 70
 type Height = Int where 1 <= it <= 9
 
 // Works out a tile from one pixel at a time.
-fn plain_tile(shape: Shape, samples: [Int], columns: grid.Span) -> Tile {
+fn plain_tile(shape: Shape, samples: [Int], columns: Span) -> Tile {
   weights: List<Int> = if shape.color is :rgb { [54, 183, 19] } else { [256] }
   var bytes = List<u8>(), light = 0, pixels = 0
   for y in 0..shape.height {

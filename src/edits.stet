@@ -10,7 +10,8 @@ import ./likeness
 import ./pairing { Pairing }
 import ./passing
 import ./sheet { Retake, Sheet }
-import ./surplus { Held, Span, Surplus }
+import ./span { Span }
+import ./surplus { Held, Surplus }
 
 pub fn apply(entries: [Entry], facts: Evidence, orders: Sheet) -> List<Entry> {
   spec kept = passing.kept(facts.frames.approved, orders.cuts)

@@ -5,14 +5,10 @@
 // one tile, though in a tiny picture several cells share it.
 
 import ./picture { Side }
+import ./span { Span }
 
 pub const side = 16
 pub const cell_count = side * side
-
-// The pixels from `start` up to, but not including, `end`.
-pub data Span { start: Size, end: Size }
-
-pub fn Span.size(self) -> Int { @end - @start }
 
 pub fn part_count(length: Side) -> Int { min(length, side) }
 

@@ -1,8 +1,9 @@
 // Finds where two pictures differ, to the nearest cell of the grid.
 
 import ./fingerprint { Fingerprint }
-import ./grid { Span }
+import ./grid
 import ./picture { Shape }
+import ./span { Span }
 
 // A rectangle, in pixels of the new picture from its top left corner.
 pub data Region { x: Span, y: Span }

@@ -2,7 +2,7 @@
 
 import ./frame { Frame }
 import ./likeness
-import ./surplus { Span }
+import ./span { Span }
 
 // A turn is a run of exact copies. These say which turn each frame is in, if that's known.
 pub data Turns {

@@ -7,7 +7,8 @@ import ./frame_number { FrameNumber }
 import ./numbering
 import ./passing
 import ./sheet { Cut }
-import ./surplus { Held, Span }
+import ./span { Span }
+import ./surplus { Held }
 
 // The approved frames from `first` to `last` come `delay` frames late, or early if it's negative.
 // That's intended if it's just what the lengthened holds and the cuts before them add up to.

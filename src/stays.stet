@@ -4,7 +4,8 @@
 import ./frame { Frame }
 import ./likeness
 import ./sheet { Hold }
-import ./surplus { Span }
+import ./span { Span }
+import ./surplus
 
 // These have an item for each frame. `new` has the frames for which its picture stays.
 pub type Stays { approved: List<ApprovedStay>, new: List<Span> }

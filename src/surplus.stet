@@ -7,15 +7,11 @@ import ./pairing { Pairing }
 import ./passing { turn }
 import ./retiming
 import ./sheet { Hold }
+import ./span { Span }
 
 // `drawing` is the position of the hold's first approved frame, and `likeness` compares the new
 // frame with that one. `run` has the approved frames that the hold lengthens.
 pub data Held { hold: Hold, drawing: Size, likeness: Likeness, run: Span }
-
-// The positions from `start` up to `end`.
-pub data Span { start: Size, end: Size }
-
-pub fn Span.size(self) -> Int { @end - @start }
 
 // Each Size is the position of the approved frame that's shown again.
 pub type Surplus =
