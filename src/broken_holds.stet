@@ -91,8 +91,8 @@ fn first_change(hold: Hold, played: [Played], kept: [Frame], starts: [Size]) -> 
 
 proof fn run_has_one_checksum(frames: [Frame], at: Int) {
   require 0 <= at < frames.size
-  claim 0 <= passing.turn_start(frames, at) <= at
-  claim every k in max(passing.turn_start(frames, at), 0)..at {
+  claim 0 <= passing.run_start(frames, at) <= at
+  claim every k in max(passing.run_start(frames, at), 0)..at {
     frames[k].checksum() == frames[at].checksum()
   }
 
@@ -118,7 +118,7 @@ pub proof fn copies_keep_picture(
     }
   } by {
     prove every last in k..kept.size {
-      if passing.turn_start(kept, last) <= drawing <= k {
+      if passing.run_start(kept, last) <= drawing <= k {
         frame.checksum() == kept[drawing].checksum()
       }
     } by {

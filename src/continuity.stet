@@ -202,8 +202,8 @@ spec fn is_exact_copy(entry: Entry, approved: [Frame], new: [Frame], holds: [Hol
   }
 }
 
-// A held frame is one that's added to the turn of its hold's drawing.
-pub spec fn lengthens_its_turn(
+// A held frame is one that's added to the run of its hold's drawing.
+pub spec fn lengthens_its_run(
   entry: Entry,
   approved: [Frame],
   new: [Frame],
@@ -213,7 +213,7 @@ pub spec fn lengthens_its_turn(
   :held(held) = added.reason else return true
   added.new < new.size
     and not places.has(added.new)
-    and passing.starts_in_turn(held.hold, passing.turn(new, added.new), approved)
+    and passing.starts_in_run(held.hold, passing.run_index(new, added.new), approved)
 }
 
 // If both entries are pairs that are called in order, neither has overtaken the other.
@@ -261,7 +261,7 @@ pub spec fn agree_with(
     and passing.is_faithful(revised, new, orders.holds, places)
     and (every frame in revised { is_played(frame, entries, approved, new) })
     and every entry in entries {
-      lengthens_its_turn(entry, revised, new, places)
+      lengthens_its_run(entry, revised, new, places)
         and changes_its_frame(entry, approved, kept, revised)
         and (entry.lengthened_hold() is none
           or (entry.lengthened_hold() is some(hold) and orders.holds.has(hold)))
@@ -401,7 +401,7 @@ pub fn check(approved: [Frame], new: [Frame], orders: Sheet) -> List<Entry> {
     evidence.clean_is_faithful(facts)
     clean_frames_are_played(entries, facts)
     prove every entry in entries {
-      lengthens_its_turn(entry, approved, new, facts.matches.places())
+      lengthens_its_run(entry, approved, new, facts.matches.places())
     } by {
       held_frame_is_added(entry, facts)
     }

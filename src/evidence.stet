@@ -1,12 +1,12 @@
 // Gathers what each stage of the check finds out about the frames.
 
-part proofs/turns, proofs/pass, proofs/right_hold
+part proofs/runs, proofs/pass, proofs/right_hold
 
 import ./frame { Frame }
 import ./likeness
 import ./matching { Matching, Neighbor }
 import ./pairing { Pairing }
-import ./passing { turn }
+import ./passing { run_index }
 import ./sheet { Hold }
 import ./surplus { Surplus }
 import ./hold_length

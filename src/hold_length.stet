@@ -5,7 +5,7 @@ import ./frame_number { FrameNumber }
 import ./likeness
 import ./matching { Matching }
 import ./pairing { Pairing }
-import ./passing { turn }
+import ./passing { run_index }
 import ./sheet { Hold }
 import ./surplus { Surplus }
 
@@ -44,14 +44,14 @@ pub spec fn leaves_no_copy(counted: [Hold?], new: [Frame]) -> Bool {
   }
 }
 
-// Each matched frame has kept its turn, and each held one is in a turn that its hold covers.
+// Each matched frame has kept its run, and each held one is in a run that its hold covers.
 pub spec fn starts_in_place(frames: Pairing, matches: Matching, reasons: [Surplus?]) -> Bool {
   reasons.size == matches.of_new.size and every j, found in matches.of_new {
     if found is some(m) {
-      turn(frames.new, j) == turn(frames.approved, m.approved)
+      run_index(frames.new, j) == run_index(frames.approved, m.approved)
     } else {
       reasons[j] is some(:held(held))
-        and passing.covers_turn(held.hold, turn(frames.new, j), frames.approved)
+        and passing.covers_run(held.hold, run_index(frames.new, j), frames.approved)
     }
   }
 }
@@ -186,7 +186,7 @@ fn hold_of_match(frames: Pairing, holds: [Hold?], i: Size, j: Size) -> Hold? {
   if shows_another { none } else { hold }
 }
 
-// The run of new frames for which a drawing stays on screen within one hold.
+// The stretch of new frames for which a drawing stays on screen within one hold.
 pub data ScreenTime { frame_count: Size, first_skipped: FrameNumber?, is_cut_off: Bool }
 
 pub type Timing = as_listed | wrong_count(Size) | skips(FrameNumber) | cut_off
@@ -204,7 +204,7 @@ pub spec fn continues(new: [Frame], holds: [Hold?], k: Int) -> Bool {
     and likeness.of_frames(new[k - 1], new[k]) is not :different
 }
 
-// `time` is the true measure of a whole run of frames, which begins at `start`.
+// `time` is the true measure of a whole stretch of frames, which begins at `start`.
 pub spec fn measures(time: ScreenTime, start: Int, new: [Frame], holds: [Hold?]) -> Bool {
   end = start + time.frame_count
   0 <= start < end <= new.size
@@ -250,10 +250,10 @@ pub fn screen_times(new: [Frame], holds: [Hold?], matches: Matching) -> List<Scr
         and is_joined(k, holds, matches) == is_joined(times.size, holds, matches)
     }
 
-    run = new[times.size..end]
+    stretch = new[times.size..end]
     times.grow_to(end, ScreenTime {
-      frame_count: run.size,
-      first_skipped: first_skipped(run),
+      frame_count: stretch.size,
+      first_skipped: first_skipped(stretch),
       is_cut_off: cut_off[end - 1],
     })
   }
@@ -261,12 +261,13 @@ pub fn screen_times(new: [Frame], holds: [Hold?], matches: Matching) -> List<Scr
   times
 }
 
-fn first_skipped(run: [Frame]) -> FrameNumber? {
-  claim (result is none) == every at in 1..run.size { run[at].number <= run[at - 1].number + 1 }
+fn first_skipped(stretch: [Frame]) -> FrameNumber? {
+  claim (result is none)
+    == every at in 1..stretch.size { stretch[at].number <= stretch[at - 1].number + 1 }
 
-  for at in 1..run.size {
-    next = run[at - 1].number + 1
-    if run[at].number > next { return next }
+  for at in 1..stretch.size {
+    next = stretch[at - 1].number + 1
+    if stretch[at].number > next { return next }
   }
 
   none

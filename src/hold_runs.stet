@@ -9,7 +9,7 @@ import ./surplus
 
 pub spec fn are_run_starts(starts: [Size], frames: [Frame]) -> Bool {
   starts.size == frames.size and every at, start in starts {
-    start == passing.turn_start(frames, at)
+    start == passing.run_start(frames, at)
       and start <= at
       and every earlier in 0..at { starts[earlier] <= start }
   }
@@ -32,7 +32,7 @@ pub fn run_starts(frames: [Frame]) -> List<Size> {
 pub fn run_of(hold: Hold, approved: [Frame], starts: [Size]) -> Size? {
   proved require numbers_rise(approved), are_run_starts(starts, approved)
   claim every start: Int {
-    (result is some(at) and at == start) == passing.is_on_turn(hold, start, approved)
+    (result is some(at) and at == start) == passing.is_on_run(hold, start, approved)
   }
 
   i = surplus.drawing_of(hold, approved)

@@ -14,7 +14,7 @@ pub data MissingHold { hold: Hold, approved_length: Int, listed_length: Int }
 // A `held` or a `mistimed` frame goes to a hold on the run that begins at `start`.
 pub spec fn is_lengthened(start: Int, entries: [Entry], approved: [Frame]) -> Bool {
   any entry in entries {
-    entry.lengthened_hold() is some(hold) and passing.is_on_turn(hold, start, approved)
+    entry.lengthened_hold() is some(hold) and passing.is_on_run(hold, start, approved)
   }
 }
 
@@ -93,15 +93,15 @@ fn still_lengths(frames: [Frame], listed: [Cut]) -> List<Int> {
 
 // `joined` goes from the lowest first frame of this run's holds to their highest last.
 spec fn joins_holds(joined: Hold?, start: Int, approved: [Frame], holds: [Hold]) -> Bool {
-  whole = joined else return not any hold in holds { passing.is_on_turn(hold, start, approved) }
+  whole = joined else return not any hold in holds { passing.is_on_run(hold, start, approved) }
   (every hold in holds {
-    if passing.is_on_turn(hold, start, approved) { whole.contains(hold) }
+    if passing.is_on_run(hold, start, approved) { whole.contains(hold) }
   })
     and (any hold in holds {
-      passing.is_on_turn(hold, start, approved) and hold.first == whole.first
+      passing.is_on_run(hold, start, approved) and hold.first == whole.first
     })
     and any hold in holds {
-      passing.is_on_turn(hold, start, approved) and hold.last == whole.last
+      passing.is_on_run(hold, start, approved) and hold.last == whole.last
     }
 }
 

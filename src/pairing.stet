@@ -6,7 +6,7 @@
 import ./alignment
 import ./frame { Frame }
 import ./likeness { Likeness }
-import ./retiming { Turns }
+import ./retiming { PairedRuns }
 import ./sheet { Hold }
 import ./stays { Stays }
 import ./surplus
@@ -15,9 +15,9 @@ pub type Pairing {
   pub readonly approved: [Frame],
   pub readonly new: [Frame],
   best: List<Likeness>,  // This has an item for each new frame.
-  turns: Turns?,
-  // These two place the changed holds, if the delivery as a whole has no turns.
-  some_turns: Turns? = none,
+  paired: PairedRuns?,
+  // These two place the changed holds, if the delivery as a whole can't be paired.
+  partly_paired: PairedRuns? = none,
   stays: Stays? = none,
   // This is the approved position of the earliest hold's drawing.
   pub readonly first_held: Size? = none,
@@ -25,7 +25,7 @@ pub type Pairing {
   pub readonly cut: Set<Size> = Set(),
 }
   claim @best.size == @new.size
-  claim @turns is none or @new.size > @approved.size
+  claim @paired is none or @new.size > @approved.size
   claim every j, frame in @new { (@best[j] is :identical) == has_copy(@approved, frame) }
 
 pub spec fn has_copy(frames: [Frame], frame: Frame) -> Bool {
@@ -43,11 +43,11 @@ pub fn Pairing.of(approved: [Frame], new: [Frame]) -> Pairing {
     if twin is not none { Likeness.alike } else { Likeness.different }
   })
 
-  Pairing { approved, new, best, turns: Turns.of(approved, new) }
+  Pairing { approved, new, best, paired: PairedRuns.of(approved, new) }
 }
 
 // A changed drawing has no copy to place it by, so the pictures can't say which of its frames the
-// hold added. If only listed holds have changed the timing, the drawings' turns can. In a stretch
+// hold added. If only listed holds have changed the timing, the drawings' runs can. In a stretch
 // with another fault, the only clue is how long each picture stays.
 pub fn Pairing.with_holds(take self, listed: [Hold]) -> Pairing {
   claim identical((result.approved, result.new, result.cut), old (@approved, @new, @cut))
@@ -61,11 +61,12 @@ pub fn Pairing.with_holds(take self, listed: [Hold]) -> Pairing {
   @first_held = drawings.keys().min()
   if holds.is_empty() or @is_retimed() { return self }
 
-  turns = Turns.of_changed(@approved, @new, i => drawings.has(i), (i, j) => @may_show(i, j))
-  if turns is not none { return Pairing { ..self, turns } }
+  paired = PairedRuns.of_changed(@approved, @new, i => drawings.has(i), (i, j) => @may_show(i, j))
+  if paired is not none { return Pairing { ..self, paired } }
 
-  some_turns = Turns.of_stretches(@approved, @new, i => drawings.has(i), (i, j) => @may_show(i, j))
-  Pairing { ..self, some_turns, stays: Stays.of(@approved, @new, holds, j => @is_stranger(j)) }
+  partly_paired =
+    PairedRuns.of_stretches(@approved, @new, i => drawings.has(i), (i, j) => @may_show(i, j))
+  Pairing { ..self, partly_paired, stays: Stays.of(@approved, @new, holds, j => @is_stranger(j)) }
 }
 
 pub fn Pairing.with_cuts(self, take cut: Set<Size>) -> Pairing {
@@ -75,7 +76,7 @@ pub fn Pairing.with_cuts(self, take cut: Set<Size>) -> Pairing {
 }
 
 // Whether the new delivery only lengthens drawings, so that the two first frames belong together.
-pub fn Pairing.is_retimed(self) -> Bool { @turns is not none }
+pub fn Pairing.is_retimed(self) -> Bool { @paired is not none }
 
 // Whether new frame j looks like no approved frame.
 pub fn Pairing.is_stranger(self, j: Size) -> Bool { @best[j] is :different }
@@ -108,8 +109,8 @@ pub fn Pairing.fits_elsewhere(self, i: Size, j: Size) -> Bool { @fits(i, j) and 
 // Two frames that can't be a match cost as much as two gaps, but don't have to open them.
 pub const mismatch_cost = 2 * alignment.gap_cost
 
-// If the turns are known, such a pair is no way to save an opening.
-const out_of_turn_cost = mismatch_cost + 2 * alignment.opening_cost
+// If the runs are paired, such a pair is no way to save an opening.
+const out_of_run_cost = mismatch_cost + 2 * alignment.opening_cost
 
 // This is dearer than a gap, so that a frame that fits is worth stepping aside for.
 const corrupted_cost = alignment.gap_cost + alignment.opening_cost + 20
@@ -136,7 +137,7 @@ pub fn Pairing.cost(self, i: Size, j: Size) -> alignment.Cost {
 }
 
 fn Pairing.picture_cost(self, i: Size, j: Size) -> alignment.Cost {
-  if @is_out_of_turn(i, j) { return out_of_turn_cost }
+  if @is_out_of_run(i, j) { return out_of_run_cost }
 
   unreadable_cost = corrupted_cost + likeness.distance_limit
   :readable(approved) = @approved[i].content else return unreadable_cost
@@ -150,22 +151,22 @@ fn Pairing.picture_cost(self, i: Size, j: Size) -> alignment.Cost {
   }
 }
 
-// If drawings have only been lengthened, each frame belongs with its own turn. In a cycle, slipping
+// If drawings have only been lengthened, each frame belongs with its own run. In a cycle, slipping
 // to another could save so many gaps that it would pay for a swap that isn't there.
-fn Pairing.is_out_of_turn(self, i: Size, j: Size) -> Bool {
-  if @turns is some(turns) { return @breaks_turn(turns, i, j) }
+fn Pairing.is_out_of_run(self, i: Size, j: Size) -> Bool {
+  if @paired is some(paired) { return @breaks_run(paired, i, j) }
 
   // Frames have been lost or moved, so an exact copy may belong outside its stretch.
-  known = @some_turns else return false
+  known = @partly_paired else return false
   if known.new[j] is none { return false }
   if @is_copy(j) and (known.approved[i] is none or @fits(i, j)) { return false }
-  @breaks_turn(known, i, j)
+  @breaks_run(known, i, j)
 }
 
 // Outside a hold, a changed frame goes by its picture, so that a drop in a retake is found.
-fn Pairing.breaks_turn(self, turns: Turns, i: Size, j: Size) -> Bool {
-  turn = turns.new[j] else return false
-  (@is_copy(j) or turns.changed_holds.has(turn)) and not turns.can_match(i, j)
+fn Pairing.breaks_run(self, paired: PairedRuns, i: Size, j: Size) -> Bool {
+  pair = paired.new[j] else return false
+  (@is_copy(j) or paired.changed_holds.has(pair)) and not paired.can_match(i, j)
 }
 
 // Returns the position below `count` that passes the test and is nearest to `from`.

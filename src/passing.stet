@@ -113,34 +113,34 @@ pub spec fn returns_at(i: Int, hold: Hold, approved: [Frame]) -> Bool {
   }
 }
 
-// A turn is a run of exact copies. This counts the turns that end before the frame at `at`.
-pub spec fn turn(frames: [Frame], at: Int) -> Int {
+// A run is a stretch of exact copies. This counts the runs that end before the frame at `at`.
+pub spec fn run_index(frames: [Frame], at: Int) -> Int {
   if at <= 0 or at >= frames.size { return 0 }
-  turn(frames, at - 1) + Int(not have_same_checksum(frames[at - 1], frames[at]))
+  run_index(frames, at - 1) + Int(not have_same_checksum(frames[at - 1], frames[at]))
 }
 
 // No drawing is cut in between the approved ones.
-pub spec fn keeps_turns(approved: [Frame], new: [Frame], places: [Size]) -> Bool {
-  every i, j in places { turn(new, j) == turn(approved, i) }
+pub spec fn keeps_runs(approved: [Frame], new: [Frame], places: [Size]) -> Bool {
+  every i, j in places { run_index(new, j) == run_index(approved, i) }
 }
 
-// The hold covers a frame of this turn of the approved delivery.
-pub spec fn covers_turn(hold: Hold, wanted: Int, approved: [Frame]) -> Bool {
+// The hold covers a frame of this run of the approved delivery.
+pub spec fn covers_run(hold: Hold, wanted: Int, approved: [Frame]) -> Bool {
   any i, frame in approved {
-    hold.first <= frame.number <= hold.last and turn(approved, i) == wanted
+    hold.first <= frame.number <= hold.last and run_index(approved, i) == wanted
   }
 }
 
-// This is the turn that the hold starts in, and not a later one in which its drawing comes back.
-pub spec fn starts_in_turn(hold: Hold, wanted: Int, approved: [Frame]) -> Bool {
-  drawing(hold, approved) is some(i) and turn(approved, i) == wanted
+// This is the run that the hold starts in, and not a later one in which its drawing comes back.
+pub spec fn starts_in_run(hold: Hold, wanted: Int, approved: [Frame]) -> Bool {
+  drawing(hold, approved) is some(i) and run_index(approved, i) == wanted
 }
 
 // New frame j shows the hold's drawing, at a point of the shot that the hold covers.
 pub spec fn belongs(j: Int, hold: Hold, approved: [Frame], new: [Frame]) -> Bool {
   new.get(j) is some(frame)
     and shows_drawing(frame, hold, approved)
-    and covers_turn(hold, turn(new, j), approved)
+    and covers_run(hold, run_index(new, j), approved)
 }
 
 // The frames from `start` up to `end` skip no number.
@@ -177,22 +177,22 @@ pub spec fn is_timed(hold: Hold, j: Int, approved: [Frame], new: [Frame], holds:
 // The new delivery is the approved one, apart from holds that are lengthened as the sheet says.
 pub spec fn is_faithful(approved: [Frame], new: [Frame], holds: [Hold], places: [Size]) -> Bool {
   plays_in_order(approved, new, places)
-    and keeps_turns(approved, new, places)
+    and keeps_runs(approved, new, places)
     and every j in 0..new.size {
       places.has(j) or any hold in holds {
         belongs(j, hold, approved, new)
-          and starts_in_turn(hold, turn(new, j), approved)
+          and starts_in_run(hold, run_index(new, j), approved)
           and is_timed(hold, j, approved, new, holds)
       }
     }
 }
 
-// Returns the position of the first frame in this frame's turn.
-pub spec fn turn_start(frames: [Frame], at: Int) -> Int {
-  claim turn(frames, result) == turn(frames, at)
+// Returns the position of the first frame in this frame's run.
+pub spec fn run_start(frames: [Frame], at: Int) -> Int {
+  claim run_index(frames, result) == run_index(frames, at)
 
   is_copy = 0 < at < frames.size and have_same_checksum(frames[at - 1], frames[at])
-  if is_copy { turn_start(frames, at - 1) } else { at }
+  if is_copy { run_start(frames, at - 1) } else { at }
 }
 
 // Counts the numbers from this frame's, with or without files, unless they're cut. They end just
@@ -207,18 +207,18 @@ pub spec fn still_length(frames: [Frame], at: Int, cuts: [Cut]) -> Int {
   own + if has_moved { 0 } else { still_length(frames, at + 1, cuts) }
 }
 
-// The hold's drawing is in the approved turn that begins at `start`.
-pub spec fn is_on_turn(hold: Hold, start: Int, approved: [Frame]) -> Bool {
-  drawing(hold, approved) is some(i) and turn_start(approved, i) == start
+// The hold's drawing is in the approved run that begins at `start`.
+pub spec fn is_on_run(hold: Hold, start: Int, approved: [Frame]) -> Bool {
+  drawing(hold, approved) is some(i) and run_start(approved, i) == start
 }
 
-// The hold lies inside another, whose drawing is in the same turn.
+// The hold lies inside another, whose drawing is in the same run.
 pub spec fn is_inner(hold: Hold, holds: [Hold], approved: [Frame]) -> Bool {
   drawing(hold, approved) is some(i) and any outer in holds {
     outer != hold
       and outer.first <= hold.first
       and hold.last <= outer.last
-      and is_on_turn(outer, turn_start(approved, i), approved)
+      and is_on_run(outer, run_start(approved, i), approved)
   }
 }
 
@@ -234,13 +234,13 @@ pub spec fn asked_length(first: Int, last: Int, orders: Sheet) -> Int {
   })
 }
 
-// Between them, the holds on the turn that begins at `start` ask for more than was approved.
+// Between them, the holds on the run that begins at `start` ask for more than was approved.
 pub spec fn is_short(start: Int, approved: [Frame], orders: Sheet) -> Bool {
   any opening in orders.holds {
-    is_on_turn(opening, start, approved) and any closing in orders.holds {
-      is_on_turn(closing, start, approved)
+    is_on_run(opening, start, approved) and any closing in orders.holds {
+      is_on_run(closing, start, approved)
         and (every hold in orders.holds {
-          if is_on_turn(hold, start, approved) {
+          if is_on_run(hold, start, approved) {
             opening.first <= hold.first and hold.last <= closing.last
           }
         })
@@ -250,12 +250,12 @@ pub spec fn is_short(start: Int, approved: [Frame], orders: Sheet) -> Bool {
   }
 }
 
-pub spec fn has_short_turn(approved: [Frame], orders: Sheet) -> Bool {
+pub spec fn has_short_run(approved: [Frame], orders: Sheet) -> Bool {
   any start in 0..approved.size { is_short(start, approved, orders) }
 }
 
-// For each kept turn that's short of what the sheet asks, the new delivery adds a frame to the
-// drawing of a hold on that turn.
+// For each kept run that's short of what the sheet asks, the new delivery adds a frame to the
+// drawing of a hold on that run.
 pub spec fn misses_no_hold(
   revised: [Frame],
   kept: [Frame],
@@ -266,19 +266,19 @@ pub spec fn misses_no_hold(
   every start in 0..kept.size {
     if is_short(start, kept, orders) {
       any hold in orders.holds {
-        is_on_turn(hold, start, kept) and any j in 0..new.size {
-          not places.has(j) and starts_in_turn(hold, turn(new, j), revised)
+        is_on_run(hold, start, kept) and any j in 0..new.size {
+          not places.has(j) and starts_in_run(hold, run_index(new, j), revised)
         }
       }
     }
   }
 }
 
-// Kept frame k is one that the hold covers, in its drawing's turn.
+// Kept frame k is one that the hold covers, in its drawing's run.
 pub spec fn is_held(k: Int, hold: Hold, kept: [Frame]) -> Bool {
   kept.get(k) is some(frame)
     and hold.first <= frame.number <= hold.last
-    and is_on_turn(hold, turn_start(kept, k), kept)
+    and is_on_run(hold, run_start(kept, k), kept)
 }
 
 // The frames that a hold keeps still have one picture between them, whatever is retaken.

@@ -57,7 +57,7 @@ fn Report.of_orders(approved: [Frame], new: [Frame], orders: Sheet, is_short: Bo
   // more. With no holds or retakes, no other does. With no cuts, that's the unchanged delivery.
   spec is_as_cut = passing.only_makes_cuts(approved, new, orders.cuts)
   claim if is_as_cut and orders.retakes.is_empty() {
-    result.has_passed == not passing.has_short_turn(kept, orders)
+    result.has_passed == not passing.has_short_run(kept, orders)
   }
 
   claim if orders.holds.is_empty() and orders.retakes.is_empty() { result.has_passed == is_as_cut }
@@ -71,10 +71,10 @@ fn Report.of_orders(approved: [Frame], new: [Frame], orders: Sheet, is_short: Bo
   // a row has a box, that has every region of its frames.
   spec outcome = Outcome.of(approved, new, orders)
   claim any table: Text {
-    result.text.starts_with(table + "\n") and any runs: List<Run> {
-      is_table_of(table, runs, approved, new)
-        and has_each_frame_once(runs, approved, new)
-        and boxes_have_regions(runs, outcome.entries, approved, new)
+    result.text.starts_with(table + "\n") and any rows: List<Row> {
+      is_table_of(table, rows, approved, new)
+        and has_each_frame_once(rows, approved, new)
+        and boxes_have_regions(rows, outcome.entries, approved, new)
     }
   }
 
@@ -100,15 +100,15 @@ fn Report.of_orders(approved: [Frame], new: [Frame], orders: Sheet, is_short: Bo
   Outcome { entries, shift, found_slips, missing, broken, missing_retakes, has_passed } =
     Outcome.of(approved, new, orders)
   proof pass_keeps_pictures(approved, new, orders)
-  runs = runs_of(entries, approved, new, is_short)
-  rows = frame_table(runs, approved, new)
+  rows = rows_of(entries, approved, new, is_short)
+  listing = frame_table(rows, approved, new)
   timing = timing_lines(shift, found_slips, missing, broken, missing_retakes)
   counts = totals(entries, approved.size, new.size)
-  details = if timing.is_empty() { "{rows}\n" } else { "{rows}\n{timing}\n" }
-  tally = tally_of(runs)
+  details = if timing.is_empty() { "{listing}\n" } else { "{listing}\n{timing}\n" }
+  tally = tally_of(rows)
   text =
     "{details}{counts}{last_line(has_passed, tally, found_slips, missing, broken, missing_retakes)}"
-  prove text.starts_with(rows + "\n"),
+  prove text.starts_with(listing + "\n"),
     appears_at(text, counts + if has_passed { "PASS" } else { "FAIL" }, details.size)
   Report { text, has_passed }
 }
@@ -159,7 +159,7 @@ fn Outcome.of(approved: [Frame], new: [Frame], orders: Sheet) -> Outcome {
   claim continuity.adds_up(result.entries, approved.size, new.size)
   claim if result.has_passed { passing.is_as_ordered(approved, new, orders) }
   claim if is_as_cut and orders.retakes.is_empty() {
-    result.has_passed == not passing.has_short_turn(kept, orders)
+    result.has_passed == not passing.has_short_run(kept, orders)
   }
 
   claim if orders.holds.is_empty() and orders.retakes.is_empty() and result.has_passed { is_as_cut }
@@ -201,7 +201,7 @@ fn Outcome.of(approved: [Frame], new: [Frame], orders: Sheet) -> Outcome {
   }
 
   prove if passing.are_same(kept, new) {
-    missing.is_empty() == not passing.has_short_turn(kept, orders)
+    missing.is_empty() == not passing.has_short_run(kept, orders)
   } by {
     prove every entry in entries { entry.lengthened_hold() is none }
   }
@@ -231,23 +231,23 @@ fn Outcome.of(approved: [Frame], new: [Frame], orders: Sheet) -> Outcome {
 
 // Frames that follow each other in their deliveries share a row if they have the same verdict,
 // apart from its box.
-data Run { approved: Size?, new: Size?, count: Int, verdict: Verdict }
+data Row { approved: Size?, new: Size?, count: Int, verdict: Verdict }
 
 // Whether `count` positions from `start` include this one.
 spec fn spans(start: Size?, count: Int, at: Int) -> Bool {
   start is some(first) and first <= at < first + count
 }
 
-spec fn has_each_frame_once(runs: [Run], approved: [Frame], new: [Frame]) -> Bool {
-  (every run in runs { run.count >= 1 })
-    and (every i in 0..approved.size { runs.count(run => spans(run.approved, run.count, i)) == 1 })
-    and every j in 0..new.size { runs.count(run => spans(run.new, run.count, j)) == 1 }
+spec fn has_each_frame_once(rows: [Row], approved: [Frame], new: [Frame]) -> Bool {
+  (every row in rows { row.count >= 1 })
+    and (every i in 0..approved.size { rows.count(row => spans(row.approved, row.count, i)) == 1 })
+    and every j in 0..new.size { rows.count(row => spans(row.new, row.count, j)) == 1 }
 }
 
-// The run has the entry's frames, across from each other, and no others in their place.
-spec fn has_entry(run: Run, entry: Entry) -> Bool {
-  any k in 0..run.count {
-    is_at(entry.approved(), run.approved, k) and is_at(entry.new_position(), run.new, k)
+// The row has the entry's frames, across from each other, and no others in their place.
+spec fn has_entry(row: Row, entry: Entry) -> Bool {
+  any k in 0..row.count {
+    is_at(entry.approved(), row.approved, k) and is_at(entry.new_position(), row.new, k)
   }
 }
 
@@ -255,11 +255,11 @@ spec fn is_at(position: Size?, start: Size?, k: Int) -> Bool {
   if start is some(first) { position is some(at) and at == first + k } else { position is none }
 }
 
-spec fn boxes_have_regions(runs: [Run], entries: [Entry], approved: [Frame], new: [Frame]) -> Bool {
+spec fn boxes_have_regions(rows: [Row], entries: [Entry], approved: [Frame], new: [Frame]) -> Bool {
   every entry in entries {
-    any run in runs {
-      has_entry(run, entry)
-        and if run.verdict.box is some(box) { wording.has_every_region(box, entry, approved, new) }
+    any row in rows {
+      has_entry(row, entry)
+        and if row.verdict.box is some(box) { wording.has_every_region(box, entry, approved, new) }
     }
   }
 }
@@ -268,8 +268,8 @@ spec fn frames_with(finding: Finding, entries: [Entry], approved: [Frame], new: 
   entries.count(entry => wording.verdict(entry, approved, new).findings.has(finding))
 }
 
-spec fn frames_in_runs(finding: Finding, runs: [Run]) -> Int {
-  runs.sum(run => if run.verdict.findings.has(finding) { run.count } else { 0 })
+spec fn frames_in_rows(finding: Finding, rows: [Row]) -> Int {
+  rows.sum(row => if row.verdict.findings.has(finding) { row.count } else { 0 })
 }
 
 fn frame_verdict(entry: Entry, approved: [Frame], new: [Frame], is_short: Bool) -> Verdict {
@@ -280,23 +280,23 @@ fn frame_verdict(entry: Entry, approved: [Frame], new: [Frame], is_short: Bool) 
   }
 }
 
-fn runs_of(entries: [Entry], approved: [Frame], new: [Frame], is_short: Bool) -> List<Run> {
+fn rows_of(entries: [Entry], approved: [Frame], new: [Frame], is_short: Bool) -> List<Row> {
   claim every i in 0..approved.size {
-    result.count(run => spans(run.approved, run.count, i))
+    result.count(row => spans(row.approved, row.count, i))
       == continuity.approved_mentions(entries, i)
   }
 
   claim every j in 0..new.size {
-    result.count(run => spans(run.new, run.count, j)) == continuity.new_mentions(entries, j)
+    result.count(row => spans(row.new, row.count, j)) == continuity.new_mentions(entries, j)
   }
 
-  claim every run in result { run.count >= 1 }
+  claim every row in result { row.count >= 1 }
 
   // A frame only shares a row that has its own verdict, though the row's box may be larger.
   claim every entry in entries {
-    any run in result {
-      has_entry(run, entry)
-        and wording.stands_for(run.verdict, frame_verdict(entry, approved, new, is_short))
+    any row in result {
+      has_entry(row, entry)
+        and wording.stands_for(row.verdict, frame_verdict(entry, approved, new, is_short))
     }
   }
 
@@ -305,54 +305,54 @@ fn runs_of(entries: [Entry], approved: [Frame], new: [Frame], is_short: Bool) ->
 
   // Short or not, the rows give each finding to as many frames as have it.
   claim every finding: Finding {
-    frames_in_runs(finding, result) == frames_with(finding, entries, approved, new)
+    frames_in_rows(finding, result) == frames_with(finding, entries, approved, new)
   }
 
-  var runs = List<Run>()
+  var rows = List<Row>()
   for done, entry in entries {
-    invariant every run in runs { run.count >= 1 }
+    invariant every row in rows { row.count >= 1 }
 
-    // The runs so far have each frame as often as the entries so far do.
+    // The rows so far have each frame as often as the entries so far do.
     invariant every i in 0..approved.size {
-      runs.count(run => spans(run.approved, run.count, i))
+      rows.count(row => spans(row.approved, row.count, i))
         == continuity.approved_mentions(entries[..done], i)
     }
 
     // The same goes for the new delivery's frames.
     invariant every j in 0..new.size {
-      runs.count(run => spans(run.new, run.count, j)) == continuity.new_mentions(entries[..done], j)
+      rows.count(row => spans(row.new, row.count, j)) == continuity.new_mentions(entries[..done], j)
     }
 
-    // Joining a frame to a run changes no count, and a run's box only grows.
+    // Joining a frame to a row changes no count, and a row's box only grows.
     invariant every finding: Finding {
-      frames_in_runs(finding, runs) == frames_with(finding, entries[..done], approved, new)
+      frames_in_rows(finding, rows) == frames_with(finding, entries[..done], approved, new)
     }
 
     invariant every earlier in entries[..done] {
-      any run in runs {
-        has_entry(run, earlier)
-          and wording.stands_for(run.verdict, frame_verdict(earlier, approved, new, is_short))
+      any row in rows {
+        has_entry(row, earlier)
+          and wording.stands_for(row.verdict, frame_verdict(earlier, approved, new, is_short))
       }
     }
 
     verdict = frame_verdict(entry, approved, new, is_short)
-    if edit runs.last() is some(run) {
-      if run.verdict.joined(verdict) is some(joined)
-          and entry.approved() == run.approved.map(i => i + run.count)
-          and entry.new_position() == run.new.map(j => j + run.count) {
-        run.count += 1
-        run.verdict = joined
+    if edit rows.last() is some(row) {
+      if row.verdict.joined(verdict) is some(joined)
+          and entry.approved() == row.approved.map(i => i + row.count)
+          and entry.new_position() == row.new.map(j => j + row.count) {
+        row.count += 1
+        row.verdict = joined
         continue
       }
     }
 
-    runs.push(Run { approved: entry.approved(), new: entry.new_position(), count: 1, verdict })
+    rows.push(Row { approved: entry.approved(), new: entry.new_position(), count: 1, verdict })
   }
 
-  runs
+  rows
 }
 
-// A cell has the numbers of a run's first and last frames, or just one if they're the same.
+// A cell has the numbers of a row's first and last frames, or just one if they're the same.
 spec fn is_cell_of(text: Str, frames: [Frame], start: Size?, count: Int) -> Bool {
   at = start else return text == "-"
   (some(first), some(last)) =
@@ -360,53 +360,53 @@ spec fn is_cell_of(text: Str, frames: [Frame], start: Size?, count: Int) -> Bool
   text == if first == last { "{first}" } else { "{first}-{last}" }
 }
 
-type Row = (Text, Text, Text)
+type Cells = (Text, Text, Text)
 
-spec fn lines_of(rows: [Row], widths: (Int, Int)) -> [u8] {
-  rows.flat_map(
-    row => row.0.pad_end(widths.0) + "  " + row.1.pad_end(widths.1) + "  " + row.2 + "\n"
+spec fn padded(lines: [Cells], widths: (Int, Int)) -> [u8] {
+  lines.flat_map(
+    line => line.0.pad_end(widths.0) + "  " + line.1.pad_end(widths.1) + "  " + line.2 + "\n"
   )
 }
 
-// After the heading, there's one row for each run.
-spec fn are_rows_of(rows: [Row], runs: [Run], approved: [Frame], new: [Frame]) -> Bool {
-  rows.size == runs.size + 1 and every at, run in runs {
-    is_cell_of(rows[at + 1].0, approved, run.approved, run.count)
-      and is_cell_of(rows[at + 1].1, new, run.new, run.count)
+// After the heading, there's one line for each row.
+spec fn are_cells_of(lines: [Cells], rows: [Row], approved: [Frame], new: [Frame]) -> Bool {
+  lines.size == rows.size + 1 and every at, row in rows {
+    is_cell_of(lines[at + 1].0, approved, row.approved, row.count)
+      and is_cell_of(lines[at + 1].1, new, row.new, row.count)
   }
 }
 
-spec fn is_table_of(text: Str, runs: [Run], approved: [Frame], new: [Frame]) -> Bool {
-  any rows: List<Row> {
-    are_rows_of(rows, runs, approved, new)
-      and any widths: (Int, Int) { text.bytes == lines_of(rows, widths) }
+spec fn is_table_of(text: Str, rows: [Row], approved: [Frame], new: [Frame]) -> Bool {
+  any lines: List<Cells> {
+    are_cells_of(lines, rows, approved, new)
+      and any widths: (Int, Int) { text.bytes == padded(lines, widths) }
   }
 }
 
-fn frame_table(runs: [Run], approved: [Frame], new: [Frame]) -> Text {
-  claim is_table_of(result, runs, approved, new)
+fn frame_table(rows: [Row], approved: [Frame], new: [Frame]) -> Text {
+  claim is_table_of(result, rows, approved, new)
 
-  var rows: List<Row> = [("APPROVED", "NEW", "RESULT")]
-  for done, run in runs {
-    invariant are_rows_of(rows, runs[..done], approved, new)
+  var lines: List<Cells> = [("APPROVED", "NEW", "RESULT")]
+  for done, row in rows {
+    invariant are_cells_of(lines, rows[..done], approved, new)
 
-    rows.push(
-      (cell(approved, run.approved, run.count), cell(new, run.new, run.count), "{run.verdict}")
+    lines.push(
+      (cell(approved, row.approved, row.count), cell(new, row.new, row.count), "{row.verdict}")
     )
   }
 
   var approved_width = 0, new_width = 0
-  for (left, middle, _) in rows {
+  for (left, middle, _) in lines {
     approved_width = max(approved_width, left.size)
     new_width = max(new_width, middle.size)
   }
 
   var text = ""
-  for (left, middle, verdict) in rows {
+  for (left, middle, verdict) in lines {
     text.add("{left.pad_end(approved_width)}  {middle.pad_end(new_width)}  {verdict}\n")
   }
 
-  prove text.bytes == lines_of(rows, (approved_width, new_width))
+  prove text.bytes == padded(lines, (approved_width, new_width))
   text
 }
 
@@ -484,12 +484,12 @@ spec fn is_tally_of(tally: [Int], entries: [Entry], approved: [Frame], new: [Fra
 }
 
 // Counts the frames with each finding, in the order of `Finding.all`.
-fn tally_of(runs: [Run]) -> List<Int> {
+fn tally_of(rows: [Row]) -> List<Int> {
   claim result.size == Finding.all.size
-  claim every at, finding in Finding.all { result[at] == frames_in_runs(finding, runs) }
+  claim every at, finding in Finding.all { result[at] == frames_in_rows(finding, rows) }
 
-  Finding.all.map(finding => runs.sum(run => if run.verdict.findings.has(finding) {
-    run.count
+  Finding.all.map(finding => rows.sum(row => if row.verdict.findings.has(finding) {
+    row.count
   } else {
     0
   }))

@@ -4,94 +4,99 @@ import ./frame { Frame }
 import ./likeness
 import ./span { Span }
 
-// A turn is a run of exact copies. These say which turn each frame is in, if that's known.
-pub data Turns {
+// Says which approved frames each new run stands for. The two sides of a pair share a number, and
+// these lists give each frame that number, if it's known.
+pub data PairedRuns {
   approved: List<Size?>,
   new: List<Size?>,
-  changed_holds: Set<Size> = Set(),  // These turns are longer, and have a new picture.
+  changed_holds: Set<Size> = Set(),  // These pairs are longer, and have a new picture.
 }
 
-// Returns none unless the same drawings play in turn, none for fewer frames and some for more.
-pub fn Turns.of(approved: [Frame], new: [Frame]) -> Turns? {
+// Returns none unless the same drawings play in order, none for fewer frames and some for more.
+pub fn PairedRuns.of(approved: [Frame], new: [Frame]) -> PairedRuns? {
   if new.size <= approved.size { return none }
   (before, after) = (runs_of_copies(approved), runs_of_copies(new))
   if before.size != after.size { return none }
 
-  var turns = Turns { approved: [], new: [] }
+  var paired = PairedRuns { approved: [], new: [] }
   for at, run in before {
     is_same_drawing = likeness.of_frames(run[0], after[at][0]) is :identical
     if not is_same_drawing or after[at].size < run.size { return none }
-    turns.approved.grow_by(run.size, at)
-    turns.new.grow_by(after[at].size, at)
+    paired.approved.grow_by(run.size, at)
+    paired.new.grow_by(after[at].size, at)
   }
 
-  turns
+  paired
 }
 
 // The same, where drawings may also be changed or damaged, which can split a run into several.
 // `may_change` takes an approved and a new position, and `starts_hold` an approved one.
-// Returns none unless some picture is new, and each turn that's longer has a hold.
-pub fn Turns.of_changed(
+// Returns none unless some picture is new, and each run that's longer has a hold.
+pub fn PairedRuns.of_changed(
   approved: [Frame],
   new: [Frame],
   starts_hold: fn(Size) -> Bool,
   may_change: fn(Size, Size) -> Bool,
-) -> Turns? {
+) -> PairedRuns? {
   claim result is none or new.size > approved.size
 
   if new.size <= approved.size { return none }
 
-  var turns = Turns { approved: [], new: [] }, has_new_picture = false
+  var paired = PairedRuns { approved: [], new: [] }, has_new_picture = false
   for at, run in runs_of_copies(new) {
-    (start, j) = (turns.approved.size, turns.new.size)
+    (start, j) = (paired.approved.size, paired.new.size)
     var has_hold = false, is_changed = false
     for i in start..min(start + run.size, approved.size) {
       is_copy = likeness.of_frames(approved[i], run[0]) is :identical
       if i > start and likeness.of_frames(approved[start], approved[i]) is not :identical { break }
       if not is_copy and not may_change(i, j) { break }
 
-      turns.approved.push(at)
+      paired.approved.push(at)
       is_changed = is_changed or not is_copy
       has_hold = has_hold or starts_hold(i)
     }
 
-    is_longer = turns.approved.size - start < run.size
+    is_longer = paired.approved.size - start < run.size
     if is_longer and not has_hold { return none }
-    if is_longer and is_changed { turns.changed_holds.add(at) }
+    if is_longer and is_changed { paired.changed_holds.add(at) }
     has_new_picture = has_new_picture or is_changed
-    turns.new.grow_by(run.size, at)
+    paired.new.grow_by(run.size, at)
   }
 
-  if has_new_picture and turns.approved.size == approved.size { turns } else { none }
+  if has_new_picture and paired.approved.size == approved.size { paired } else { none }
 }
 
 // The same for each stretch from one landmark to the next, so that a drop or a repeat only leaves
 // its own stretch unknown.
-pub fn Turns.of_stretches(
+pub fn PairedRuns.of_stretches(
   approved: [Frame],
   new: [Frame],
   starts_hold: fn(Size) -> Bool,
   may_change: fn(Size, Size) -> Bool,
-) -> Turns {
-  var turns = Turns { approved: List.filled(approved.size, none), new: List.filled(new.size, none) }
+) -> PairedRuns {
+  var paired = PairedRuns {
+    approved: List.filled(approved.size, none),
+    new: List.filled(new.size, none),
+  }
+
   var i: Size = 0, j: Size = 0
   for (next_i, next_j) in landmarks(approved, new) + [(approved.size, new.size)] {
     if i < next_i
-        and Turns.of_changed(
+        and PairedRuns.of_changed(
           approved[i..next_i],
           new[j..next_j],
           at => starts_hold(i + at),
           (a, b) => may_change(i + a, j + b),
         ) is some(own) {
-      for at, turn in own.approved { turns.approved[i + at] = turn.map(k => j + k) }
-      for at, turn in own.new { turns.new[j + at] = turn.map(k => j + k) }
-      for turn in own.changed_holds { turns.changed_holds.add(j + turn) }
+      for at, pair in own.approved { paired.approved[i + at] = pair.map(k => j + k) }
+      for at, pair in own.new { paired.new[j + at] = pair.map(k => j + k) }
+      for pair in own.changed_holds { paired.changed_holds.add(j + pair) }
     }
 
     (i, j) = (next_i, next_j)
   }
 
-  turns
+  paired
 }
 
 // A landmark is a drawing that has just one run in each delivery, and has lost no frame. This gives
@@ -122,13 +127,13 @@ fn only_runs(frames: [Frame]) -> Map<u64, Span?> {
   found
 }
 
-// A frame belongs with its own turn. The turn's first frames belong together, so that a drawing
+// A frame belongs with its own run. The run's first frames belong together, so that a drawing
 // which starts early is a slip, even if it's still on screen at its approved number.
-pub fn Turns.can_match(self, i: Size, j: Size) -> Bool {
-  @approved[i] == @new[j] and starts_turn(@approved, i) == starts_turn(@new, j)
+pub fn PairedRuns.can_match(self, i: Size, j: Size) -> Bool {
+  @approved[i] == @new[j] and starts_run(@approved, i) == starts_run(@new, j)
 }
 
-fn starts_turn(turns: [Size?], at: Size) -> Bool { at == 0 or turns[at - 1] != turns[at] }
+fn starts_run(pairs: [Size?], at: Size) -> Bool { at == 0 or pairs[at - 1] != pairs[at] }
 
 // A file that can't be read is a run by itself.
 pub fn runs_of_copies(frames: [Frame]) -> List<[Frame]> {

@@ -6,11 +6,12 @@ import ./report { Report }
 import ./sheet { Hold, Sheet }
 import ./shots { Drawing, Shot, exposures }
 
-test "only a delivery that just lengthens drawings has turns" {
+test "only a delivery that just lengthens drawings has its runs paired" {
   approved = reel.frames("abba")
-  expect Turns.of(approved, reel.frames("aabbba"))
-    == Turns { approved: [0, 1, 1, 2], new: [0, 0, 1, 1, 1, 2] }
-  expect Turns.of(approved, reel.frames(each("abba", "aaaba", "aabbc", "aabbab", "aabb!"))) is none
+  expect PairedRuns.of(approved, reel.frames("aabbba"))
+    == PairedRuns { approved: [0, 1, 1, 2], new: [0, 0, 1, 1, 1, 2] }
+  expect PairedRuns.of(approved, reel.frames(each("abba", "aaaba", "aabbc", "aabbab", "aabb!")))
+    is none
 }
 
 // Returns whether a drawing that was approved on the frames from `first` to `last` may stay for
@@ -80,7 +81,7 @@ test "a retimed shot passes exactly when each drawing stays as the sheet asks" {
   }
 }
 
-// Two drawings take turns, as in a talking mouth. Each pair has a turn's approved and new length.
+// Two drawings take turns, as in a talking mouth. Each pair has a run's approved and new length.
 // `ending` has the approved and the new frames that follow the cycle.
 fn flapping(lengths: [(Int, Int)], ending: (Str, Str) = ("", "")) -> Report {
   var approved = "", new = "", holds = List<Hold>()

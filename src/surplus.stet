@@ -4,7 +4,7 @@ import ./frame { Frame, numbers_rise }
 import ./likeness { Likeness }
 import ./matching { Matching, Neighbor }
 import ./pairing { Pairing }
-import ./passing { turn }
+import ./passing { run_index }
 import ./retiming
 import ./sheet { Hold }
 import ./span { Span }
@@ -37,15 +37,15 @@ pub spec fn copies_drawing(held: Held, approved: [Frame], new: [Frame], j: Int) 
     and likeness.have_same_checksum(approved[held.drawing], new[j])
 }
 
-// Each of these frames is in a turn that its hold covers.
+// Each of these frames is in a run that its hold covers.
 pub spec fn are_in_place(holds: [Hold?], frames: [Frame], approved: [Frame]) -> Bool {
   every at, listed in holds {
-    if listed is some(hold) { passing.covers_turn(hold, turn(frames, at), approved) }
+    if listed is some(hold) { passing.covers_run(hold, run_index(frames, at), approved) }
   }
 }
 
 // Every listed frame has a hold, and every hold is from the sheet. If nothing is dropped, a hold
-// stays within the turns that it covers.
+// stays within the runs that it covers.
 pub spec fn follows_sheet(
   found: [Hold?],
   approved: [Frame],
@@ -93,7 +93,7 @@ pub fn holds_by_frame(approved: [Frame], holds: [Hold], matches: Matching) -> Li
       (from, to) = (order[at - 1], order[at])
       if found[from] == found[to] or not is_copy(approved[from], approved[to]) { continue }
       prove if is_whole {
-        (from - to).abs() == 1 and turn(approved, from) == turn(approved, to)
+        (from - to).abs() == 1 and run_index(approved, from) == run_index(approved, to)
       }
 
       if takes_over(found[from], found[to], approved, to) { found[to] = found[from] }
@@ -317,7 +317,7 @@ pub fn drawing_of(hold: Hold, approved: [Frame]) -> Size {
 
 // Returns the position just after each approved run that a hold asks to lengthen. A drawing that
 // has both copies and lookalikes in the new delivery is left out, so that it's matched with the
-// copies, unless its turn sees to that.
+// copies, unless its run sees to that.
 pub fn hold_ends(frames: Pairing, holds: [Hold]) -> Set<Size> {
   delivered = Set.of(frames.new.filter_map(frame => frame.checksum()))
   changed = List.filled_by(frames.new.size, j => Size(j)).filter(j => not frames.is_copy(j))

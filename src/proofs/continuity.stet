@@ -54,9 +54,9 @@ proof fn right_hold_is_no_fault(entry: Entry, entries: [Entry], facts: Evidence)
 
 proof fn held_frame_is_added(entry: Entry, facts: Evidence) {
   require records(entry, facts), facts.is_clean()
-  claim lengthens_its_turn(entry, facts.frames.approved, facts.frames.new, facts.matches.places())
+  claim lengthens_its_run(entry, facts.frames.approved, facts.frames.new, facts.matches.places())
 
-  if entry is :unmatched(added) { evidence.held_frame_is_in_its_turn(facts, added.new) }
+  if entry is :unmatched(added) { evidence.held_frame_is_in_its_run(facts, added.new) }
 }
 
 proof fn clean_frames_are_played(entries: [Entry], facts: Evidence) {

@@ -156,8 +156,8 @@ proof fn clean_entries_are_as_ordered(
   evidence.clean_is_faithful(ordered)
   clean_frames_are_played(entries, ordered, facts, orders, positions, rulings)
   prove passing.is_revision(revised, kept, orders.retakes)
-  prove every entry in entries { continuity.lengthens_its_turn(entry, revised, new, places) } by {
-    if entry is :unmatched(added) { evidence.held_frame_is_in_its_turn(ordered, added.new) }
+  prove every entry in entries { continuity.lengthens_its_run(entry, revised, new, places) } by {
+    if entry is :unmatched(added) { evidence.held_frame_is_in_its_run(ordered, added.new) }
   }
 
   prove every entry in entries { continuity.changes_its_frame(entry, approved, kept, revised) }

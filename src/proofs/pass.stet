@@ -15,16 +15,16 @@ pub proof fn clean_is_faithful(facts: Evidence) {
 
   (approved, new, matches) = (facts.frames.approved, facts.frames.new, facts.matches)
   prove hold_length.only_adds_copies(facts.frames, matches, facts.reasons, facts.approved_holds)
-  turns_are_kept(facts)
+  runs_are_kept(facts)
   prove passing.plays_in_order(approved, new, matches.places())
-  prove passing.keeps_turns(approved, new, matches.places())
+  prove passing.keeps_runs(approved, new, matches.places())
   prove surplus.are_in_place(facts.new_holds, new, approved)
   prove every j, found in matches.of_new { found is none or matches.places().has(j) }
   prove every j, found in matches.of_new {
     if found is none and facts.reasons[j] is some(:held(held)) {
       facts.holds.has(held.hold)
         and passing.belongs(j, held.hold, approved, new)
-        and passing.starts_in_turn(held.hold, turn(new, j), approved)
+        and passing.starts_in_run(held.hold, run_index(new, j), approved)
         and passing.is_timed(held.hold, j, approved, new, facts.holds)
     }
   } by {
@@ -33,13 +33,13 @@ pub proof fn clean_is_faithful(facts: Evidence) {
   }
 }
 
-pub proof fn held_frame_is_in_its_turn(facts: Evidence, j: Int) {
+pub proof fn held_frame_is_in_its_run(facts: Evidence, j: Int) {
   require facts.is_clean(), 0 <= j < facts.frames.new.size, facts.matches.of_new[j] is none
   claim facts.reasons[j] is some(:held(held))
     and facts.holds.has(held.hold)
-    and passing.starts_in_turn(held.hold, turn(facts.frames.new, j), facts.frames.approved)
+    and passing.starts_in_run(held.hold, run_index(facts.frames.new, j), facts.frames.approved)
 
-  turns_are_kept(facts)
+  runs_are_kept(facts)
   held_frame_is_in_place(facts, j)
 }
 

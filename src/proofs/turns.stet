@@ -1,196 +1,0 @@
-// Shows that with clean evidence, both deliveries have the same turns, and each hold is in its own.
-
-part of evidence
-
-import ../hold_length
-
-spec fn are_readable(frames: [Frame]) -> Bool {
-  every frame in frames { frame.content is :readable(_) }
-}
-
-// The frames of one turn are exact copies, and those of the next are of another drawing.
-proof fn turns_compare(frames: [Frame], a: Int, b: Int) {
-  require are_readable(frames), 0 <= a <= b < frames.size
-  claim turn(frames, a) <= turn(frames, b)
-  claim if turn(frames, b) <= turn(frames, a) + 1 {
-    (turn(frames, a) == turn(frames, b)) == likeness.have_same_checksum(frames[a], frames[b])
-  }
-
-  if a < b { turns_compare(frames, a, b - 1) }
-}
-
-// New frame j is in the same turn as a matched one.
-spec fn shares_turn(facts: Evidence, j: Int) -> Bool {
-  new = facts.frames.new
-  any k, found in facts.matches.of_new { found is not none and turn(new, k) == turn(new, j) }
-}
-
-spec fn adds_no_turn(facts: Evidence) -> Bool {
-  facts.matches.is_faithful(facts.frames)
-    and are_readable(facts.frames.new)
-    and every j in 0..facts.frames.new.size { shares_turn(facts, j) }
-}
-
-proof fn joined_frame_shares_turn(facts: Evidence, j: Int) {
-  require hold_length.only_adds_copies(
-    facts.frames, facts.matches, facts.reasons, facts.approved_holds,
-  )
-  require hold_length.is_joined(j, facts.new_holds, facts.matches), facts.new_holds[j] is not none
-  claim shares_turn(facts, j)
-
-  (new, holds) = (facts.frames.new, facts.new_holds)
-  prove every k, found in facts.matches.of_new { found is not none or holds[k] is not none }
-  prove every k in 0..holds.size {
-    if every at in min(j, k)..=max(j, k) {
-      not hold_length.parts(at, holds[j], holds, facts.matches)
-    } {
-      turn(new, k) == turn(new, j)
-    }
-  } by {
-    (low, high) = (min(j, k), max(j, k))
-    prove every at in low..=high { holds[at] == holds[j] }
-    prove every at in low + 1..=high { likeness.have_same_checksum(new[at - 1], new[at]) }
-    prove every at in low..=high { turn(new, at) == turn(new, low) }
-  }
-}
-
-// The drawing changes at most once across unmatched frames.
-proof fn gap_has_no_turn(facts: Evidence, a: Int, b: Int) {
-  spec new = facts.frames.new
-
-  require adds_no_turn(facts), 0 <= a < b < new.size
-  require every k in a + 1..b { facts.matches.of_new[k] is none }
-
-  claim turn(new, b) == turn(new, a) + Int(not likeness.have_same_checksum(new[a], new[b]))
-
-  prove every k in b..new.size { turn(new, b) <= turn(new, k) }
-
-  // Each frame of the gap shares its turn with a matched frame outside it.
-  prove every k in a..=b {
-    shares_turn(facts, k) and (turn(new, k) <= turn(new, a) or turn(new, b) <= turn(new, k))
-  }
-}
-
-proof fn match_keeps_turn(facts: Evidence, i: Int) {
-  spec new = facts.frames.new
-
-  require adds_no_turn(facts), 0 <= i < facts.frames.approved.size
-
-  claim facts.matches.of_approved[i] is some(j) and turn(new, j) == turn(facts.frames.approved, i)
-
-  j = facts.matches.of_approved[i] else return
-  if i == 0 {
-    prove every k in 0..j { facts.matches.of_new[k] is none }
-    prove every k in j..new.size { turn(new, j) <= turn(new, k) } by { turns_compare(new, j, k) }
-    prove shares_turn(facts, 0)
-    turns_compare(new, 0, j)
-  } else if facts.matches.of_approved[i - 1] is some(before) {
-    match_keeps_turn(facts, i - 1)
-    gap_has_no_turn(facts, before, j)
-  }
-}
-
-// On the way from j to a matched frame of the same turn, the first match is an exact copy.
-proof fn has_copied_neighbor(facts: Evidence, j: Int, k: Int) {
-  spec new = facts.frames.new
-
-  decreases (j - k).abs()
-  require adds_no_turn(facts), turn(new, k) == turn(new, j)
-  require 0 <= j < new.size, facts.matches.of_new[j] is none
-  require 0 <= k < new.size, facts.matches.of_new[k] is not none
-
-  claim any pair in facts.neighbors[j] { surplus.copies(facts.frames, pair, j) }
-
-  (low, high) = (min(j, k), max(j, k))
-  turns_compare(new, low, high)
-  if facts.matches.of_new[low + 1..high].find_where(found => found is not none) is some(at) {
-    turns_compare(new, low, low + 1 + at)
-    turns_compare(new, low + 1 + at, high)
-    has_copied_neighbor(facts, j, low + 1 + at)
-  } else if facts.matches.of_new[k] is some(m) {
-    pair = Neighbor { approved: m.approved, new: k }
-    prove facts.matches.is_beside(pair, j) and facts.neighbors[j].has(pair)
-  }
-}
-
-// Of the turns that a hold covers, its drawing has only come back in those after the first.
-proof fn first_run_is_first_turn(hold: Hold, approved: [Frame], i: Int) {
-  require frame.numbers_rise(approved), are_readable(approved), 0 <= i < approved.size
-  require passing.shows_drawing(approved[i], hold, approved),
-    not passing.returns_at(i, hold, approved)
-  require passing.covers_turn(hold, turn(approved, i), approved)
-  claim passing.starts_in_turn(hold, turn(approved, i), approved)
-}
-
-proof fn held_frame_is_in_place(facts: Evidence, j: Int) {
-  spec new = facts.frames.new
-
-  require adds_no_turn(facts), 0 <= j < new.size, facts.matches.of_new[j] is none
-
-  claim if facts.reasons[j] is some(:held(held)) {
-    passing.covers_turn(held.hold, turn(new, j), facts.frames.approved)
-      and (held.likeness is not :identical
-        or passing.starts_in_turn(held.hold, turn(new, j), facts.frames.approved))
-  }
-
-  prove shares_turn(facts, j)
-  prove every k, found in facts.matches.of_new {
-    if found is not none and turn(new, k) == turn(new, j) {
-      any pair in facts.neighbors[j] { surplus.copies(facts.frames, pair, j) }
-    }
-  } by {
-    has_copied_neighbor(facts, j, k)
-  }
-
-  prove every pair in facts.neighbors[j] {
-    if surplus.copies(facts.frames, pair, j) {
-      turn(facts.frames.approved, pair.approved) == turn(new, j)
-    }
-  } by {
-    prove facts.matches.is_beside(pair, j)
-    gap_has_no_turn(facts, min(pair.new, j), max(pair.new, j))
-    match_keeps_turn(facts, pair.approved)
-  }
-
-  some(:held(held)) = facts.reasons[j] else return
-  approved = facts.frames.approved
-  prove passing.covers_turn(held.hold, turn(new, j), approved)
-  prove every i, frame in approved {
-    facts.matches.of_approved[i] is not none and frame.content is :readable(_)
-  }
-
-  prove every pair in facts.neighbors[j] {
-    if held.likeness is :identical
-        and surplus.copies(facts.frames, pair, j)
-        and not passing.returns_at(pair.approved, held.hold, approved) {
-      passing.starts_in_turn(held.hold, turn(new, j), approved)
-    }
-  } by {
-    first_run_is_first_turn(held.hold, approved, pair.approved)
-  }
-}
-
-proof fn turns_are_kept(facts: Evidence) {
-  require facts.is_clean()
-  claim hold_length.starts_in_place(facts.frames, facts.matches, facts.reasons)
-  claim adds_no_turn(facts)
-
-  (approved, new) = (facts.frames.approved, facts.frames.new)
-  prove every j, found in facts.matches.of_new { shares_turn(facts, j) } by {
-    if found is none { joined_frame_shares_turn(facts, j) }
-  }
-
-  prove every j, found in facts.matches.of_new {
-    if found is some(m) { turn(new, j) == turn(approved, m.approved) }
-  } by {
-    if found is some(m) { match_keeps_turn(facts, m.approved) }
-  }
-
-  prove every j, reason in facts.reasons {
-    if facts.matches.of_new[j] is none and reason is some(:held(held)) {
-      passing.covers_turn(held.hold, turn(new, j), approved)
-    }
-  } by {
-    held_frame_is_in_place(facts, j)
-  }
-}
