@@ -5,7 +5,9 @@ import ./frame { Frame, numbers_rise }
 import ./frame_number { FrameNumber }
 import ./hold_runs
 import ./passing
+import ./runs
 import ./sheet { Hold }
+import ./span { Span }
 
 // `changes_at` is the number of the first new frame that differs.
 pub data BrokenHold { hold: Hold, changes_at: FrameNumber }
@@ -55,14 +57,14 @@ pub fn find(
     checksum: new[pair.new].checksum(),
   })
 
-  starts = hold_runs.run_starts(kept)
+  frame_runs = runs.by_frame(kept)
   prove every hold in holds {
     stays(hold, played, kept) == keeps_picture(hold, entries, approved, new, kept)
   }
 
   var broken = List<BrokenHold>()
   for hold in holds {
-    changes_at = first_change(hold, played, kept, starts) else continue
+    changes_at = first_change(hold, played, kept, frame_runs) else continue
     broken.push(BrokenHold { hold, changes_at })
   }
 
@@ -80,11 +82,11 @@ spec fn stays(hold: Hold, played: [Played], kept: [Frame]) -> Bool {
   }
 }
 
-fn first_change(hold: Hold, played: [Played], kept: [Frame], starts: [Size]) -> FrameNumber? {
-  proved require numbers_rise(kept), hold_runs.are_run_starts(starts, kept)
+fn first_change(hold: Hold, played: [Played], kept: [Frame], frame_runs: [Span]) -> FrameNumber? {
+  proved require numbers_rise(kept), runs.are_runs_of(frame_runs, kept)
   claim (result is none) == stays(hold, played, kept)
 
-  still = try hold_runs.still_part(hold, kept, starts)
+  still = try hold_runs.still_part(hold, kept, frame_runs)
   held = played.filter(frame => still.covers(frame.approved))
   held.first_where(frame => frame.checksum != held[0].checksum)?.new
 }

@@ -2,42 +2,24 @@
 
 import ./cuts
 import ./frame { Frame, numbers_rise }
-import ./likeness
 import ./passing
+import ./runs
 import ./sheet { Hold, Range, Sheet }
+import ./span { Span }
 import ./surplus
 
-pub spec fn are_run_starts(starts: [Size], frames: [Frame]) -> Bool {
-  starts.size == frames.size and every at, start in starts {
-    start == passing.run_start(frames, at)
-      and start <= at
-      and every earlier in 0..at { starts[earlier] <= start }
-  }
-}
-
-// For each frame, gives the position at which its run of exact copies starts.
-pub fn run_starts(frames: [Frame]) -> List<Size> {
-  claim are_run_starts(result, frames)
-
-  var starts = List<Size>()
-  for at, frame in frames {
-    is_copy = at > 0 and likeness.of_frames(frames[at - 1], frame) is :identical
-    starts.push(if is_copy { starts[at - 1] } else { at })
-  }
-
-  starts
-}
-
-// Returns where the run that the hold starts in begins, unless the hold covers no frame.
-pub fn run_of(hold: Hold, approved: [Frame], starts: [Size]) -> Size? {
-  proved require numbers_rise(approved), are_run_starts(starts, approved)
+// Returns the run that the hold starts in, unless the hold covers no frame.
+pub fn run_of(hold: Hold, approved: [Frame], frame_runs: [Span]) -> Span? {
+  proved require numbers_rise(approved), runs.are_runs_of(frame_runs, approved)
   claim every start: Int {
-    (result is some(at) and at == start) == passing.is_on_run(hold, start, approved)
+    (result is some(run) and run.start == start) == passing.is_on_run(hold, start, approved)
   }
+
+  claim if result is some(run) { frame_runs.has(run) }
 
   i = surplus.drawing_of(hold, approved)
   drawing = try approved.get(i)
-  if hold.covers(drawing.number) { starts[i] } else { none }
+  if hold.covers(drawing.number) { frame_runs[i] } else { none }
 }
 
 // The hold has begun by this number, and has yet to pass the last frame that it covers in its run.
@@ -48,17 +30,16 @@ pub spec fn is_still_at(number: Int, hold: Hold, approved: [Frame]) -> Bool {
 }
 
 // Returns the hold's numbers as far as the last frame that it covers in its drawing's run.
-pub fn still_part(hold: Hold, approved: [Frame], starts: [Size]) -> Range? {
-  proved require numbers_rise(approved), are_run_starts(starts, approved)
+pub fn still_part(hold: Hold, approved: [Frame], frame_runs: [Span]) -> Range? {
+  proved require numbers_rise(approved), runs.are_runs_of(frame_runs, approved)
   claim every number: Int {
     (result is some(part) and part.first <= number <= part.last)
       == is_still_at(number, hold, approved)
   }
 
-  start = try run_of(hold, approved, starts)
-  run_end = starts.partition_point(other => other <= start)
+  run = try run_of(hold, approved, frame_runs)
   hold_end = approved.partition_point(frame => frame.number <= hold.last)
-  Range { first: hold.first, last: approved[min(run_end, hold_end) - 1].number }
+  Range { first: hold.first, last: approved[min(run.end, hold_end) - 1].number }
 }
 
 // A hold that lies inside another, with its drawing in the same run, asks for nothing of its own.
@@ -83,14 +64,16 @@ fn outer_holds(holds: [Hold], kept: [Frame]) -> List<Hold> {
   proved require numbers_rise(kept)
   claim result == holds.filter(hold => not passing.is_inner(hold, holds, kept))
 
-  starts = run_starts(kept)
-  holds.filter(hold => not is_inner(hold, holds, kept, starts))
+  frame_runs = runs.by_frame(kept)
+  holds.filter(hold => not is_inner(hold, holds, kept, frame_runs))
 }
 
-fn is_inner(hold: Hold, holds: [Hold], kept: [Frame], starts: [Size]) -> Bool {
-  proved require numbers_rise(kept), are_run_starts(starts, kept)
+fn is_inner(hold: Hold, holds: [Hold], kept: [Frame], frame_runs: [Span]) -> Bool {
+  proved require numbers_rise(kept), runs.are_runs_of(frame_runs, kept)
   claim result == passing.is_inner(hold, holds, kept)
 
-  run = run_of(hold, kept, starts) else return false
-  holds.any(outer => outer.contains(hold) and outer != hold and run_of(outer, kept, starts) == run)
+  run = run_of(hold, kept, frame_runs) else return false
+  holds.any(
+    outer => outer.contains(hold) and outer != hold and run_of(outer, kept, frame_runs) == run
+  )
 }

@@ -16,6 +16,12 @@ pub fn of_frames(first: Frame, second: Frame) -> Likeness {
   if a.checksum == b.checksum { :identical } else if look_alike(a, b) { :alike } else { :different }
 }
 
+pub fn are_copies(first: Frame, second: Frame) -> Bool {
+  claim result == have_same_checksum(first, second)
+
+  first.checksum() is some(checksum) and second.checksum() == checksum
+}
+
 pub spec fn have_same_checksum(first: Frame, second: Frame) -> Bool {
   first.content is :readable(a) and second.content is :readable(b) and a.checksum == b.checksum
 }

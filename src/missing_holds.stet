@@ -3,10 +3,12 @@
 import ./continuity { Entry }
 import ./cuts
 import ./frame { Frame, numbers_rise }
+import ./hold_runs
 import ./likeness
 import ./passing
+import ./runs
 import ./sheet { Cut, Hold, Sheet }
-import ./hold_runs
+import ./span { Span }
 
 // `hold` spans all of the sheet's holds that start in one run of exact copies.
 pub data MissingHold { hold: Hold, approved_length: Int, listed_length: Int }
@@ -29,11 +31,11 @@ pub fn find(entries: [Entry], kept: [Frame], orders: Sheet) -> List<MissingHold>
   proved require numbers_rise(kept)
   claim result.is_empty() == misses_none(entries, kept, orders)
 
-  starts = hold_runs.run_starts(kept)
-  lengthened = lengthened_runs(entries, kept, starts)
+  frame_runs = runs.by_frame(kept)
+  lengthened = lengthened_runs(entries, kept, frame_runs)
   lengths = still_lengths(kept, orders.cuts)
   var missing = List<MissingHold>()
-  for start, listed in holds_by_run(kept, orders.holds, starts) {
+  for start, listed in holds_by_run(kept, orders.holds, frame_runs) {
     hold = listed else continue
     listed_length = joined_length(hold, orders)
     if lengths[start] < listed_length and not lengthened.has(start) {
@@ -44,8 +46,8 @@ pub fn find(entries: [Entry], kept: [Frame], orders: Sheet) -> List<MissingHold>
   missing
 }
 
-fn lengthened_runs(entries: [Entry], kept: [Frame], starts: [Size]) -> Set<Size> {
-  proved require numbers_rise(kept), hold_runs.are_run_starts(starts, kept)
+fn lengthened_runs(entries: [Entry], kept: [Frame], frame_runs: [Span]) -> Set<Size> {
+  proved require numbers_rise(kept), runs.are_runs_of(frame_runs, kept)
   claim every start in 0..kept.size { result.has(start) == is_lengthened(start, entries, kept) }
 
   var found = Set<Size>()
@@ -55,7 +57,7 @@ fn lengthened_runs(entries: [Entry], kept: [Frame], starts: [Size]) -> Set<Size>
     }
 
     hold = entry.lengthened_hold() else continue
-    if hold_runs.run_of(hold, kept, starts) is some(start) { found.add(start) }
+    if hold_runs.run_of(hold, kept, frame_runs) is some(run) { found.add(run.start) }
   }
 
   found
@@ -106,14 +108,14 @@ spec fn joins_holds(joined: Hold?, start: Int, approved: [Frame], holds: [Hold])
 }
 
 // Joins the holds that start in each run into one, at the position of the run's first frame.
-fn holds_by_run(approved: [Frame], holds: [Hold], starts: [Size]) -> List<Hold?> {
-  proved require numbers_rise(approved), hold_runs.are_run_starts(starts, approved)
+fn holds_by_run(approved: [Frame], holds: [Hold], frame_runs: [Span]) -> List<Hold?> {
+  proved require numbers_rise(approved), runs.are_runs_of(frame_runs, approved)
   claim result.size == approved.size
   claim every start, joined in result { joins_holds(joined, start, approved, holds) }
 
   var found: List<Hold?> = List.filled(approved.size, none)
   for hold in holds {
-    start = hold_runs.run_of(hold, approved, starts) else continue
+    start = hold_runs.run_of(hold, approved, frame_runs)?.start else continue
     other = found[start] else hold
     found[start] = Hold { first: min(hold.first, other.first), last: max(hold.last, other.last) }
   }

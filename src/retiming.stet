@@ -2,6 +2,7 @@
 
 import ./frame { Frame }
 import ./likeness
+import ./runs
 import ./span { Span }
 
 // Says which approved frames each new run stands for. The two sides of a pair share a number, and
@@ -15,15 +16,15 @@ pub data PairedRuns {
 // Returns none unless the same drawings play in order, none for fewer frames and some for more.
 pub fn PairedRuns.of(approved: [Frame], new: [Frame]) -> PairedRuns? {
   if new.size <= approved.size { return none }
-  (before, after) = (runs_of_copies(approved), runs_of_copies(new))
+  (before, after) = (runs.in_order(approved), runs.in_order(new))
   if before.size != after.size { return none }
 
   var paired = PairedRuns { approved: [], new: [] }
   for at, run in before {
-    is_same_drawing = likeness.of_frames(run[0], after[at][0]) is :identical
-    if not is_same_drawing or after[at].size < run.size { return none }
-    paired.approved.grow_by(run.size, at)
-    paired.new.grow_by(after[at].size, at)
+    is_same_drawing = likeness.are_copies(approved[run.start], new[after[at].start])
+    if not is_same_drawing or after[at].size() < run.size() { return none }
+    paired.approved.grow_by(run.size(), at)
+    paired.new.grow_by(after[at].size(), at)
   }
 
   paired
@@ -43,24 +44,24 @@ pub fn PairedRuns.of_changed(
   if new.size <= approved.size { return none }
 
   var paired = PairedRuns { approved: [], new: [] }, has_new_picture = false
-  for at, run in runs_of_copies(new) {
-    (start, j) = (paired.approved.size, paired.new.size)
+  for at, run in runs.in_order(new) {
+    start = paired.approved.size
     var has_hold = false, is_changed = false
-    for i in start..min(start + run.size, approved.size) {
-      is_copy = likeness.of_frames(approved[i], run[0]) is :identical
-      if i > start and likeness.of_frames(approved[start], approved[i]) is not :identical { break }
-      if not is_copy and not may_change(i, j) { break }
+    for i in start..min(start + run.size(), approved.size) {
+      is_copy = likeness.are_copies(approved[i], new[run.start])
+      if i > start and not likeness.are_copies(approved[start], approved[i]) { break }
+      if not is_copy and not may_change(i, run.start) { break }
 
       paired.approved.push(at)
       is_changed = is_changed or not is_copy
       has_hold = has_hold or starts_hold(i)
     }
 
-    is_longer = paired.approved.size - start < run.size
+    is_longer = paired.approved.size - start < run.size()
     if is_longer and not has_hold { return none }
     if is_longer and is_changed { paired.changed_holds.add(at) }
     has_new_picture = has_new_picture or is_changed
-    paired.new.grow_by(run.size, at)
+    paired.new.grow_by(run.size(), at)
   }
 
   if has_new_picture and paired.approved.size == approved.size { paired } else { none }
@@ -111,17 +112,10 @@ fn landmarks(approved: [Frame], new: [Frame]) -> List<(Size, Size)> {
 
 // Gives each drawing's run, unless it has several.
 fn only_runs(frames: [Frame]) -> Map<u64, Span?> {
-  var found = Map<u64, Span?>(), start: Size = 0
-  for run in runs_of_copies(frames) {
-    if run[0].checksum() is some(checksum) {
-      found[checksum] = if found.has(checksum) {
-        none
-      } else {
-        Span { start, end: start + run.size }
-      }
-    }
-
-    start += run.size
+  var found = Map<u64, Span?>()
+  for run in runs.in_order(frames) {
+    checksum = frames[run.start].checksum() else continue
+    found[checksum] = if found.has(checksum) { none } else { run }
   }
 
   found
@@ -134,10 +128,3 @@ pub fn PairedRuns.can_match(self, i: Size, j: Size) -> Bool {
 }
 
 fn starts_run(pairs: [Size?], at: Size) -> Bool { at == 0 or pairs[at - 1] != pairs[at] }
-
-// A file that can't be read is a run by itself.
-pub fn runs_of_copies(frames: [Frame]) -> List<[Frame]> {
-  frames.chunks_by(
-    frame => (frame.checksum(), if frame.content is :damaged(_) { Int(frame.number) } else { 0 })
-  )
-}

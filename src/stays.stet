@@ -3,6 +3,7 @@
 
 import ./frame { Frame }
 import ./likeness
+import ./runs
 import ./sheet { Hold }
 import ./span { Span }
 import ./surplus
@@ -60,15 +61,15 @@ fn changed_holds(approved: [Frame], new: [Frame], holds: [Hold]) -> List<Hold> {
 }
 
 fn approved_stays(approved: [Frame], holds: [Hold]) -> List<ApprovedStay> {
-  runs = runs_of_copies(approved)
+  frame_runs = runs.by_frame(approved)
 
   // Of several holds on one run, the longest counts.
   lengths = Map.of(holds.sorted_by(hold => hold.length()), hold => {
-    (runs[surplus.drawing_of(hold, approved)].start, hold.length())
+    (frame_runs[surplus.drawing_of(hold, approved)].start, hold.length())
   })
 
-  var stays = runs.map(run => ApprovedStay { run, hold_length: lengths.get(run.start) })
-  for i, run in runs {
+  var stays = frame_runs.map(run => ApprovedStay { run, hold_length: lengths.get(run.start) })
+  for i, run in frame_runs {
     before = Size.of(run.start - 1) else continue
     stays[i].hold_before = if stays[before].hold_length is none {
       stays[before].hold_before
@@ -77,7 +78,7 @@ fn approved_stays(approved: [Frame], holds: [Hold]) -> List<ApprovedStay> {
     }
   }
 
-  for i, run in reverse runs {
+  for i, run in reverse frame_runs {
     next = stays.get(run.end) else continue
     stays[i].hold_after = if next.hold_length is none { next.hold_after } else { run.end }
   }
@@ -98,8 +99,8 @@ fn grainless_lengths(approved: [Frame], holds: [Hold]) -> Set<Int> {
 // A picture stays through its exact copies. Grain can't be told from slow motion, so lookalikes
 // only count if they're like no approved frame, and have one of the holds' `lengths`.
 fn new_stays(new: [Frame], lengths: Set<Int>, is_stranger: fn(Size) -> Bool) -> List<Span> {
-  copies = runs_of_copies(new)
-  lookalikes = runs_where(new.size, j => {
+  copies = runs.by_frame(new)
+  lookalikes = span.around_each(new.size, j => {
     is_stranger(j - 1)
       and is_stranger(j)
       and likeness.of_frames(new[j - 1], new[j]) is not :different
@@ -108,18 +109,4 @@ fn new_stays(new: [Frame], lengths: Set<Int>, is_stranger: fn(Size) -> Bool) -> 
   List.filled_by(new.size, j => {
     if lengths.has(lookalikes[j].size()) { lookalikes[j] } else { copies[j] }
   })
-}
-
-fn runs_of_copies(frames: [Frame]) -> List<Span> {
-  runs_where(frames.size, at => likeness.of_frames(frames[at - 1], frames[at]) is :identical)
-}
-
-// Gives each position's run. `continues` says whether a position is in that of the one before it.
-fn runs_where(count: Size, continues: fn(Size) -> Bool) -> List<Span> {
-  var runs = List<Span>()
-  for end in 1..=count {
-    if end == count or not continues(end) { runs.grow_to(end, Span { start: runs.size, end }) }
-  }
-
-  runs
 }

@@ -5,7 +5,7 @@ import ./likeness { Likeness }
 import ./matching { Matching, Neighbor }
 import ./pairing { Pairing }
 import ./passing { run_index }
-import ./retiming
+import ./runs
 import ./sheet { Hold }
 import ./span { Span }
 
@@ -91,7 +91,10 @@ pub fn holds_by_frame(approved: [Frame], holds: [Hold], matches: Matching) -> Li
       invariant if is_whole { are_in_place(found, approved, approved) }
 
       (from, to) = (order[at - 1], order[at])
-      if found[from] == found[to] or not is_copy(approved[from], approved[to]) { continue }
+      if found[from] == found[to] or not likeness.are_copies(approved[from], approved[to]) {
+        continue
+      }
+
       prove if is_whole {
         (from - to).abs() == 1 and run_index(approved, from) == run_index(approved, to)
       }
@@ -112,15 +115,13 @@ fn takes_over(beside: Hold?, owner: Hold?, approved: [Frame], i: Size) -> Bool {
     and (hold.contains(other) or not may_lengthen(other, approved, i))
 }
 
-fn is_copy(a: Frame, b: Frame) -> Bool { likeness.of_frames(a, b) is :identical }
-
 // Whether there's a hold, and the frame is an exact copy of its drawing.
 pub fn is_hold_of(listed: Hold?, approved: [Frame], frame: Frame) -> Bool {
   claim if listed is some(hold) and numbers_rise(approved) and has_drawing(hold, approved) {
     result == passing.shows_drawing(frame, hold, approved)
   }
 
-  listed is some(hold) and is_copy(approved[drawing_of(hold, approved)], frame)
+  listed is some(hold) and likeness.are_copies(approved[drawing_of(hold, approved)], frame)
 }
 
 // Whether approved frame i brings the hold's drawing back, after another that the hold covers.
@@ -130,9 +131,11 @@ fn comes_back(hold: Hold, approved: [Frame], i: Size) -> Bool {
   }
 
   drawing = drawing_of(hold, approved)
-  drawing < i and is_copy(approved[drawing], approved[i]) and approved[drawing..i].any(frame => {
-    hold.covers(frame.number) and is_another_drawing(approved[drawing], frame)
-  })
+  drawing < i
+    and likeness.are_copies(approved[drawing], approved[i])
+    and approved[drawing..i].any(frame => {
+      hold.covers(frame.number) and is_another_drawing(approved[drawing], frame)
+    })
 }
 
 // Whether approved frame i is in the run of copies that the hold starts in.
@@ -239,7 +242,7 @@ pub spec fn explains(
 pub fn explain(
   frames: Pairing,
   holds: [Hold?],
-  runs: Map<Hold, Span>,
+  held_runs: Map<Hold, Span>,
   neighbors: [Neighbor],
   j: Size,
   listed_match: Size? = none,
@@ -266,16 +269,16 @@ pub fn explain(
     hold,
     drawing,
     likeness: likeness.of_frames(frames.approved[drawing], frames.new[j]),
-    run: runs.get(hold) else panic("each frame's hold has a run"),
+    run: held_runs.get(hold) else panic("each frame's hold has a run"),
   })
 }
 
 // For each new frame, gives an approved frame of a hold that's matched within its run of copies.
 pub fn listed_matches(new: [Frame], holds: [Hold?], matches: Matching) -> List<Size?> {
   var found = List<Size?>()
-  for run in retiming.runs_of_copies(new) {
-    own = matches.of_new[found.size..found.size + run.size].filter_map(m => m?.approved)
-    found.grow_by(run.size, own.first_where(i => holds[i] is not none))
+  for run in runs.in_order(new) {
+    own = matches.of_new[run.start..run.end].filter_map(m => m?.approved)
+    found.grow_to(run.end, own.first_where(i => holds[i] is not none))
   }
 
   found
@@ -284,12 +287,14 @@ pub fn listed_matches(new: [Frame], holds: [Hold?], matches: Matching) -> List<S
 // Gives each hold the run that it starts in, or its own part of it if another starts there too.
 // `holds` has each approved frame's.
 pub fn own_runs(approved: [Frame], holds: [Hold?]) -> Map<Hold, Span> {
-  var runs = Map<Hold, Span>()
+  var held_runs = Map<Hold, Span>()
   for listed in holds {
-    if listed is some(hold) and not runs.has(hold) { runs[hold] = own_run(hold, approved, holds) }
+    if listed is some(hold) and not held_runs.has(hold) {
+      held_runs[hold] = own_run(hold, approved, holds)
+    }
   }
 
-  runs
+  held_runs
 }
 
 fn own_run(hold: Hold, approved: [Frame], holds: [Hold?]) -> Span {
@@ -348,7 +353,7 @@ fn run_length(hold: Hold, frames: [Frame]) -> Size {
     if hold.covers(frame.number) {
       is_another_drawing(frames[0], frame)
     } else {
-      not is_copy(frames[0], frame)
+      not likeness.are_copies(frames[0], frame)
     }
   }) else frames.size
 }
