@@ -1,5 +1,6 @@
 // Measures how long each hold's drawing stays on screen in the new delivery.
 
+import ./drawings { drawing_of }
 import ./frame { Frame, numbers_rise }
 import ./frame_number { FrameNumber }
 import ./likeness
@@ -168,7 +169,7 @@ spec fn keeps(before: [Hold?], after: [Hold?]) -> Bool {
 // Whether new frame j is matched with an exact copy of the hold's drawing.
 fn joins(hold: Hold?, frames: Pairing, matches: Matching, j: Size) -> Bool {
   matches.of_new[j] is some(m)
-    and surplus.is_hold_of(hold, frames.approved, frames.approved[m.approved])
+    and drawings.is_hold_of(hold, frames.approved, frames.approved[m.approved])
 }
 
 fn hold_of_match(frames: Pairing, holds: [Hold?], i: Size, j: Size) -> Hold? {
@@ -180,9 +181,9 @@ fn hold_of_match(frames: Pairing, holds: [Hold?], i: Size, j: Size) -> Hold? {
   }
 
   hold = try holds[i]
-  drawing = surplus.drawing_of(hold, frames.approved)
-  shows_another = surplus.is_another_drawing(frames.approved[drawing], frames.approved[i])
-    or surplus.copies_another_drawing(frames, drawing, j)
+  drawing = drawing_of(hold, frames.approved)
+  shows_another = drawings.is_another_drawing(frames.approved[drawing], frames.approved[i])
+    or frames.copies_another_drawing(drawing, j)
   if shows_another { none } else { hold }
 }
 

@@ -1,12 +1,12 @@
 // Finds the run of exact copies that each hold starts in.
 
 import ./cuts
+import ./drawings { find_drawing }
 import ./frame { Frame, numbers_rise }
 import ./passing
 import ./runs
 import ./sheet { Hold, Range, Sheet }
 import ./span { Span }
-import ./surplus
 
 // Returns the run that the hold starts in, unless the hold covers no frame.
 pub fn run_of(hold: Hold, approved: [Frame], frame_runs: [Span]) -> Span? {
@@ -17,9 +17,7 @@ pub fn run_of(hold: Hold, approved: [Frame], frame_runs: [Span]) -> Span? {
 
   claim if result is some(run) { frame_runs.has(run) }
 
-  i = surplus.drawing_of(hold, approved)
-  drawing = try approved.get(i)
-  if hold.covers(drawing.number) { frame_runs[i] } else { none }
+  frame_runs[try find_drawing(hold, approved)]
 }
 
 // The hold has begun by this number, and has yet to pass the last frame that it covers in its run.

@@ -4,12 +4,12 @@
 // frame is never taken for a changed version of the next, however little the drawing has moved.
 
 import ./alignment
+import ./drawings { drawing_of, find_drawing }
 import ./frame { Frame }
 import ./likeness { Likeness }
 import ./retiming { PairedRuns }
 import ./sheet { Hold }
 import ./stays { Stays }
-import ./surplus
 
 pub type Pairing {
   pub readonly approved: [Frame],
@@ -52,20 +52,16 @@ pub fn Pairing.of(approved: [Frame], new: [Frame]) -> Pairing {
 pub fn Pairing.with_holds(take self, listed: [Hold]) -> Pairing {
   claim identical((result.approved, result.new, result.cut), old (@approved, @new, @cut))
 
-  holds = listed.filter(hold => {
-    @approved.get(surplus.drawing_of(hold, @approved)) is some(drawing)
-      and hold.covers(drawing.number)
-  })
-
-  drawings = Set.of(holds.map(hold => surplus.drawing_of(hold, @approved)))
-  @first_held = drawings.keys().min()
+  holds = listed.filter(hold => find_drawing(hold, @approved) is not none)
+  held = Set.of(holds.map(hold => drawing_of(hold, @approved)))
+  @first_held = held.keys().min()
   if holds.is_empty() or @is_retimed() { return self }
 
-  paired = PairedRuns.of_changed(@approved, @new, i => drawings.has(i), (i, j) => @may_show(i, j))
+  paired = PairedRuns.of_changed(@approved, @new, i => held.has(i), (i, j) => @may_show(i, j))
   if paired is not none { return Pairing { ..self, paired } }
 
   partly_paired =
-    PairedRuns.of_stretches(@approved, @new, i => drawings.has(i), (i, j) => @may_show(i, j))
+    PairedRuns.of_stretches(@approved, @new, i => held.has(i), (i, j) => @may_show(i, j))
   Pairing { ..self, partly_paired, stays: Stays.of(@approved, @new, holds, j => @is_stranger(j)) }
 }
 
@@ -83,6 +79,11 @@ pub fn Pairing.is_stranger(self, j: Size) -> Bool { @best[j] is :different }
 
 // Whether new frame j is an exact copy of some approved frame.
 pub fn Pairing.is_copy(self, j: Size) -> Bool { @best[j] is :identical }
+
+// Whether new frame j is an exact copy of an approved drawing other than the one at i.
+pub fn Pairing.copies_another_drawing(self, i: Size, j: Size) -> Bool {
+  @is_copy(j) and drawings.is_another_drawing(@approved[i], @new[j])
+}
 
 // Whether new frame j shows approved frame i, as faithfully as it shows any.
 pub fn Pairing.fits(self, i: Size, j: Size) -> Bool {

@@ -1,12 +1,12 @@
 // Says where a new picture stays on screen too long to be an approved frame's, beside a hold that
 // would explain it.
 
+import ./drawings { drawing_of }
 import ./frame { Frame }
 import ./likeness
 import ./runs
 import ./sheet { Hold }
 import ./span { Span }
-import ./surplus
 
 // These have an item for each frame. `new` has the frames for which its picture stays.
 pub type Stays { approved: List<ApprovedStay>, new: List<Span> }
@@ -55,7 +55,7 @@ fn changed_holds(approved: [Frame], new: [Frame], holds: [Hold]) -> List<Hold> {
   }
 
   holds.filter(hold => {
-    drawing = approved[surplus.drawing_of(hold, approved)]
+    drawing = approved[drawing_of(hold, approved)]
     shortfall.get(drawing.checksum()) is some(count) and count > 0
   })
 }
@@ -65,7 +65,7 @@ fn approved_stays(approved: [Frame], holds: [Hold]) -> List<ApprovedStay> {
 
   // Of several holds on one run, the longest counts.
   lengths = Map.of(holds.sorted_by(hold => hold.length()), hold => {
-    (frame_runs[surplus.drawing_of(hold, approved)].start, hold.length())
+    (frame_runs[drawing_of(hold, approved)].start, hold.length())
   })
 
   var stays = frame_runs.map(run => ApprovedStay { run, hold_length: lengths.get(run.start) })
@@ -89,7 +89,7 @@ fn approved_stays(approved: [Frame], holds: [Hold]) -> List<ApprovedStay> {
 // If a hold was approved with grain, each new lookalike has an approved frame of its own.
 fn grainless_lengths(approved: [Frame], holds: [Hold]) -> Set<Int> {
   grainless = holds.filter(hold => {
-    [drawing, next, ..] = approved[surplus.drawing_of(hold, approved)..] else return true
+    [drawing, next, ..] = approved[drawing_of(hold, approved)..] else return true
     likeness.of_frames(drawing, next) is not :alike
   })
 

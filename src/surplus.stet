@@ -1,5 +1,6 @@
 // Explains the new frames that have no match, with the help of the hold sheet.
 
+import ./drawings { drawing_of, find_drawing }
 import ./frame { Frame, numbers_rise }
 import ./likeness { Likeness }
 import ./matching { Matching, Neighbor }
@@ -22,10 +23,6 @@ pub type Surplus =
 
 pub spec fn is_listed(frame: Frame, holds: [Hold]) -> Bool {
   any hold in holds { hold.first <= frame.number <= hold.last }
-}
-
-pub spec fn has_drawing(hold: Hold, approved: [Frame]) -> Bool {
-  any frame in approved { hold.first <= frame.number <= hold.last }
 }
 
 // New frame j is an exact copy of the approved frame at which the numbers reach the hold's first.
@@ -115,38 +112,15 @@ fn takes_over(beside: Hold?, owner: Hold?, approved: [Frame], i: Size) -> Bool {
     and (hold.contains(other) or not may_lengthen(other, approved, i))
 }
 
-// Whether there's a hold, and the frame is an exact copy of its drawing.
-pub fn is_hold_of(listed: Hold?, approved: [Frame], frame: Frame) -> Bool {
-  claim if listed is some(hold) and numbers_rise(approved) and has_drawing(hold, approved) {
-    result == passing.shows_drawing(frame, hold, approved)
-  }
-
-  listed is some(hold) and likeness.are_copies(approved[drawing_of(hold, approved)], frame)
-}
-
-// Whether approved frame i brings the hold's drawing back, after another that the hold covers.
-fn comes_back(hold: Hold, approved: [Frame], i: Size) -> Bool {
-  claim if numbers_rise(approved) and has_drawing(hold, approved) {
-    result == passing.returns_at(i, hold, approved)
-  }
-
-  drawing = drawing_of(hold, approved)
-  drawing < i
-    and likeness.are_copies(approved[drawing], approved[i])
-    and approved[drawing..i].any(frame => {
-      hold.covers(frame.number) and is_another_drawing(approved[drawing], frame)
-    })
-}
-
 // Whether approved frame i is in the run of copies that the hold starts in.
 fn may_lengthen(hold: Hold, approved: [Frame], i: Size) -> Bool {
-  is_hold_of(hold, approved, approved[i]) and not comes_back(hold, approved, i)
+  drawings.is_hold_of(hold, approved, approved[i]) and not drawings.comes_back(hold, approved, i)
 }
 
 // `holds` has an item for each approved frame, and each hold in it has a drawing.
 pub spec fn are_holds_of(holds: [Hold?], approved: [Frame]) -> Bool {
   numbers_rise(approved) and holds.size == approved.size and every listed in holds {
-    if listed is some(hold) { has_drawing(hold, approved) }
+    if listed is some(hold) { drawings.has_drawing(hold, approved) }
   }
 }
 
@@ -257,11 +231,11 @@ pub fn explain(
   hold = holds[i] else return :repeated(shown)
   is_in_place = neighbors.any(neighbor => holds[neighbor.approved] == hold)
     and (i == shown or not neighbors.any(neighbor => neighbor.approved == shown))
-    and not comes_back(hold, frames.approved, i)
+    and not drawings.comes_back(hold, frames.approved, i)
   drawing = drawing_of(hold, frames.approved)
   looks_like_drawing = i == drawing
     or likeness.of_frames(frames.approved[drawing], frames.approved[i]) is not :different
-  if not is_in_place or not looks_like_drawing or copies_another_drawing(frames, drawing, j) {
+  if not is_in_place or not looks_like_drawing or frames.copies_another_drawing(drawing, j) {
     return :stray(i)
   }
 
@@ -303,21 +277,11 @@ fn own_run(hold: Hold, approved: [Frame], holds: [Hold?]) -> Span {
   while start > 0 and holds[start - 1] == hold { start -= 1 }
   while end < holds.size
       and holds[end] == hold
-      and not is_another_drawing(approved[drawing], approved[end]) {
+      and not drawings.is_another_drawing(approved[drawing], approved[end]) {
     end += 1
   }
 
   Span { start, end }
-}
-
-// If the approved delivery doesn't have the hold yet, the hold's numbers also cover the drawings
-// that come next. The sheet only asks for the first to stay.
-pub fn drawing_of(hold: Hold, approved: [Frame]) -> Size {
-  claim if numbers_rise(approved) and has_drawing(hold, approved) {
-    passing.drawing(hold, approved) == result
-  }
-
-  approved.partition_point(frame => frame.number < hold.first)
 }
 
 // Returns the position just after each approved run that a hold asks to lengthen. A drawing that
@@ -328,10 +292,8 @@ pub fn hold_ends(frames: Pairing, holds: [Hold]) -> Set<Size> {
   changed = List.filled_by(frames.new.size, j => Size(j)).filter(j => not frames.is_copy(j))
   var ends = Set<Size>()
   for hold in holds {
-    start = drawing_of(hold, frames.approved)
-    drawing = frames.approved.get(start) else continue
-    if not hold.covers(drawing.number) { continue }
-
+    start = find_drawing(hold, frames.approved) else continue
+    drawing = frames.approved[start]
     is_copied = drawing.checksum() is some(checksum) and delivered.has(checksum)
     if is_copied and not frames.is_retimed() and changed.any(j => frames.fits(start, j)) {
       continue
@@ -351,21 +313,11 @@ pub fn hold_ends(frames: Pairing, holds: [Hold]) -> Set<Size> {
 fn run_length(hold: Hold, frames: [Frame]) -> Size {
   frames.find_where(frame => {
     if hold.covers(frame.number) {
-      is_another_drawing(frames[0], frame)
+      drawings.is_another_drawing(frames[0], frame)
     } else {
       not likeness.are_copies(frames[0], frame)
     }
   }) else frames.size
-}
-
-// Pictures can't tell grain from slow motion, so an approved frame with another checksum is another
-// drawing, however alike. One that can't be read has no checksum, and may be the same.
-pub fn is_another_drawing(drawing: Frame, frame: Frame) -> Bool {
-  drawing.content is :readable(a) and frame.content is :readable(b) and a.checksum != b.checksum
-}
-
-pub fn copies_another_drawing(frames: Pairing, drawing: Size, j: Size) -> Bool {
-  frames.is_copy(j) and is_another_drawing(frames.approved[drawing], frames.new[j])
 }
 
 // Returns the approved frame that new frame j shows again. If it looks like the frames on both
@@ -394,8 +346,8 @@ fn source(frames: Pairing, holds: [Hold?], neighbors: [Neighbor], j: Size) -> Si
   repeated = neighbors.filter(neighbor => neighbor.is_repeated_by(frames, j))
   held = repeated.first_where(neighbor => {
     holds[neighbor.approved] is some(hold)
-      and is_hold_of(hold, frames.approved, frames.new[j])
-      and not comes_back(hold, frames.approved, neighbor.approved)
+      and drawings.is_hold_of(hold, frames.approved, frames.new[j])
+      and not drawings.comes_back(hold, frames.approved, neighbor.approved)
   })
 
   listed = repeated.first_where(neighbor => holds[neighbor.approved] is not none)
