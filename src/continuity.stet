@@ -102,7 +102,7 @@ pub fn Entry.passing_pair(self) -> Pair? {
 // A hold listed on the sheet is never reported as an accidental repeat.
 spec fn respects_holds(entry: Entry, approved: [Frame], holds: [Hold]) -> Bool {
   if entry is :unmatched(frame) and frame.reason is :repeated(i) {
-    i < approved.size and not surplus.is_listed(approved[i], holds)
+    i < approved.size and not passing.is_listed(approved[i], holds)
   } else {
     true
   }
@@ -136,7 +136,7 @@ spec fn hides_hold(
   added.reason is :repeated(_) and added.new < new.size and any other in entries {
     other is :matched(pair)
       and pair.approved < approved.size
-      and surplus.is_listed(approved[pair.approved], holds)
+      and passing.is_listed(approved[pair.approved], holds)
       and likeness.have_same_checksum(approved[pair.approved], new[added.new])
       and is_next_match(pair, added.new, entries)
   }

@@ -3,13 +3,14 @@
 part proofs/runs, proofs/pass, proofs/right_hold
 
 import ./frame { Frame }
+import ./hold_frames
+import ./hold_length
 import ./likeness
 import ./matching { Matching, Neighbor }
 import ./pairing { Pairing }
 import ./passing { run_index }
 import ./sheet { Hold }
 import ./surplus { Surplus }
-import ./hold_length
 
 pub type Evidence {
   pub readonly frames: Pairing,
@@ -25,7 +26,7 @@ pub type Evidence {
 }
   // These carry each stage's claims to the lemmas that put them together.
   claim @matches.is_of(@frames)
-  claim surplus.follows_sheet(@approved_holds, @frames.approved, @holds, @matches)
+  claim hold_frames.are_shared_out(@approved_holds, @frames.approved, @holds, @matches)
   claim @neighbors.size == @reasons.size == @screen_times.size == @frames.new.size
   claim every j, pairs in @neighbors { @matches.are_neighbors(pairs, j) }
   claim every j, found in @reasons {
@@ -46,8 +47,8 @@ pub fn Evidence.of(take frames: Pairing, holds: [Hold], take matches: Matching) 
   claim identical((result.frames, result.holds, result.matches), (old frames, holds, old matches))
 
   (approved, new) = (frames.approved, frames.new)
-  approved_holds = surplus.holds_by_frame(approved, holds, matches)
-  runs = surplus.own_runs(approved, approved_holds)
+  approved_holds = hold_frames.holds_by_frame(approved, holds, matches)
+  runs = hold_frames.own_runs(approved, approved_holds)
   neighbors = matches.neighbors()
   listed_matches = surplus.listed_matches(new, approved_holds, matches)
   reasons: List<Surplus?> = List.filled_by(new.size, j => {

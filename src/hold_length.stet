@@ -3,6 +3,7 @@
 import ./drawings { drawing_of }
 import ./frame { Frame, numbers_rise }
 import ./frame_number { FrameNumber }
+import ./hold_frames
 import ./likeness
 import ./matching { Matching }
 import ./pairing { Pairing }
@@ -82,10 +83,10 @@ pub spec fn are_counted(
     })
     and if only_adds_copies(frames, matches, reasons, holds) {
       is_placed = starts_in_place(frames, matches, reasons)
-        and surplus.are_in_place(holds, frames.approved, frames.approved)
+        and hold_frames.are_in_place(holds, frames.approved, frames.approved)
       counts_copies(counted, frames, holds)
         and leaves_no_copy(counted, frames.new)
-        and (not is_placed or surplus.are_in_place(counted, frames.new, frames.approved))
+        and (not is_placed or hold_frames.are_in_place(counted, frames.new, frames.approved))
     } else {
       true
     }
@@ -98,14 +99,14 @@ pub fn holds_in_new(
   reasons: [Surplus?],
   holds: [Hold?],
 ) -> List<Hold?> {
-  proved require surplus.are_holds_of(holds, frames.approved)
+  proved require hold_frames.are_holds_of(holds, frames.approved)
   proved require matches.is_of(frames), reasons.size == frames.new.size
   claim are_counted(result, frames, matches, reasons, holds)
 
   spec is_clean = only_adds_copies(frames, matches, reasons, holds)
   spec is_placed = is_clean
     and starts_in_place(frames, matches, reasons)
-    and surplus.are_in_place(holds, frames.approved, frames.approved)
+    and hold_frames.are_in_place(holds, frames.approved, frames.approved)
   var found: List<Hold?> = List.filled_by(reasons.size, j => {
     if matches.of_new[j] is some(m) { return hold_of_match(frames, holds, m.approved, j) }
     if reasons[j] is some(:held(held)) { held.hold } else { none }
@@ -121,7 +122,7 @@ pub fn holds_in_new(
 
   for j in 1..found.size {
     invariant keeps(own, found)
-    invariant if is_placed { surplus.are_in_place(found, frames.new, frames.approved) }
+    invariant if is_placed { hold_frames.are_in_place(found, frames.new, frames.approved) }
     invariant if is_clean { counts_copies(found, frames, holds) }
     invariant if is_clean {
       every k in 1..min(j, found.size) {
@@ -137,7 +138,7 @@ pub fn holds_in_new(
 
   for j in reverse 1..found.size {
     invariant keeps(own, found)
-    invariant if is_placed { surplus.are_in_place(found, frames.new, frames.approved) }
+    invariant if is_placed { hold_frames.are_in_place(found, frames.new, frames.approved) }
     invariant if is_clean { counts_copies(found, frames, holds) }
     invariant if is_clean {
       every k in 1..found.size {
@@ -173,7 +174,7 @@ fn joins(hold: Hold?, frames: Pairing, matches: Matching, j: Size) -> Bool {
 }
 
 fn hold_of_match(frames: Pairing, holds: [Hold?], i: Size, j: Size) -> Hold? {
-  proved require surplus.are_holds_of(holds, frames.approved), j < frames.new.size
+  proved require hold_frames.are_holds_of(holds, frames.approved), j < frames.new.size
   claim result is none or result == holds[i]
   claim if result is some(hold) and likeness.have_same_checksum(frames.approved[i], frames.new[j]) {
     passing.shows_drawing(frames.new[j], hold, frames.approved)

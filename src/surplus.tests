@@ -5,11 +5,11 @@ fn explained(approved: [Frame], new: [Frame], sheet_text: Str) -> Text {
   frames = Pairing.of(approved, new)
   listed = sheet.parse(sheet_text).holds
   matches = Matching.of(frames, hold_ends(frames, listed))
-  holds = holds_by_frame(approved, listed, matches)
+  holds = hold_frames.holds_by_frame(approved, listed, matches)
   var words = List<Text>()
   for j, neighbors in matches.neighbors() {
     if matches.of_new[j] is not none { continue }
-    words.push(match explain(frames, holds, own_runs(approved, holds), neighbors, j) {
+    words.push(match explain(frames, holds, hold_frames.own_runs(approved, holds), neighbors, j) {
       :repeated(i) => "repeated {approved[i].number}"
       :held(held) => "held {held.hold}"
       :stray(i) => "stray {approved[i].number}"

@@ -18,7 +18,7 @@ pub proof fn clean_is_faithful(facts: Evidence) {
   runs_are_kept(facts)
   prove passing.plays_in_order(approved, new, matches.places())
   prove passing.keeps_runs(approved, new, matches.places())
-  prove surplus.are_in_place(facts.new_holds, new, approved)
+  prove hold_frames.are_in_place(facts.new_holds, new, approved)
   prove every j, found in matches.of_new { found is none or matches.places().has(j) }
   prove every j, found in matches.of_new {
     if found is none and facts.reasons[j] is some(:held(held)) {
@@ -48,7 +48,7 @@ proof fn run_is_timed(facts: Evidence, j: Int) {
   require hold_length.only_adds_copies(
     facts.frames, facts.matches, facts.reasons, facts.approved_holds,
   )
-  require surplus.are_in_place(facts.new_holds, facts.frames.new, facts.frames.approved)
+  require hold_frames.are_in_place(facts.new_holds, facts.frames.new, facts.frames.approved)
   require 0 <= j < facts.frames.new.size
   claim if facts.new_holds[j] is some(hold) and facts.screen_times[j].timing(hold) is :as_listed {
     passing.is_timed(hold, j, facts.frames.approved, facts.frames.new, facts.holds)
