@@ -29,13 +29,7 @@ pub type Evidence {
   claim hold_frames.are_shared_out(@approved_holds, @frames.approved, @holds, @matches)
   claim @neighbors.size == @reasons.size == @screen_times.size == @frames.new.size
   claim every j, pairs in @neighbors { @matches.are_neighbors(pairs, j) }
-  claim every j, found in @reasons {
-    if found is some(reason) {
-      surplus.explains(reason, @frames, @approved_holds, @neighbors[j], j)
-    } else {
-      @matches.of_new[j] is not none
-    }
-  }
+  claim surplus.are_explained(@reasons, @frames, @matches, @neighbors, @approved_holds)
   claim hold_length.are_counted(@new_holds, @frames, @matches, @reasons, @approved_holds)
   claim every j, time in @screen_times {
     hold_length.is_time_of(time, j, @frames.new, @new_holds, @matches)
@@ -48,17 +42,8 @@ pub fn Evidence.of(take frames: Pairing, holds: [Hold], take matches: Matching) 
 
   (approved, new) = (frames.approved, frames.new)
   approved_holds = hold_frames.holds_by_frame(approved, holds, matches)
-  runs = hold_frames.own_runs(approved, approved_holds)
   neighbors = matches.neighbors()
-  listed_matches = surplus.listed_matches(new, approved_holds, matches)
-  reasons: List<Surplus?> = List.filled_by(new.size, j => {
-    if matches.of_new[j] is none {
-      surplus.explain(frames, approved_holds, runs, neighbors[j], j, listed_matches[j])
-    } else {
-      none
-    }
-  })
-
+  reasons = surplus.explain(frames, matches, neighbors, approved_holds)
   new_holds = hold_length.holds_in_new(frames, matches, reasons, approved_holds)
   screen_times = hold_length.screen_times(new, new_holds, matches)
   Evidence { frames, holds, matches, approved_holds, neighbors, reasons, new_holds, screen_times }

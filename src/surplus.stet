@@ -118,26 +118,80 @@ pub spec fn explains(
   }
 }
 
-// Explains new frame j, given the matched frames on either side of it, and its item of
-// `listed_matches`.
+// Each new frame has a match, or a reason that explains it.
+pub spec fn are_explained(
+  reasons: [Surplus?],
+  frames: Pairing,
+  matches: Matching,
+  neighbors: [List<Neighbor>],
+  holds: [Hold?],
+) -> Bool {
+  reasons.size == neighbors.size == matches.of_new.size and every j, found in reasons {
+    if found is some(reason) {
+      explains(reason, frames, holds, neighbors[j], j)
+    } else {
+      matches.of_new[j] is not none
+    }
+  }
+}
+
+// Gives each new frame a reason, unless it's matched. `neighbors` has the matched frames on either
+// side of each new frame, and `holds` has each approved frame's hold.
 pub fn explain(
   frames: Pairing,
+  matches: Matching,
+  neighbors: [List<Neighbor>],
   holds: [Hold?],
-  held_runs: Map<Hold, Span>,
+) -> List<Surplus?> {
+  proved require hold_frames.are_holds_of(holds, frames.approved)
+  proved require matches.is_of(frames), neighbors.size == frames.new.size
+  claim are_explained(result, frames, matches, neighbors, holds)
+
+  own_runs = hold_frames.own_runs(frames.approved, holds)
+  listed = listed_matches(frames.new, holds, matches)
+  List.filled_by(frames.new.size, j => {
+    if matches.of_new[j] is not none { return none }
+    reason_for(frames, holds, own_runs, neighbors[j], listed[j], j)
+  })
+}
+
+// New frame j can be part of a hold in two ways: it shows one of the hold's frames again, or an
+// exact copy in its run is matched with one, which is `listed_match`.
+fn reason_for(
+  frames: Pairing,
+  holds: [Hold?],
+  own_runs: Map<Hold, Span>,
   neighbors: [Neighbor],
+  listed_match: Size?,
   j: Size,
-  listed_match: Size? = none,
 ) -> Surplus {
   proved require hold_frames.are_holds_of(holds, frames.approved), j < frames.new.size
   claim explains(result, frames, holds, neighbors, j)
 
   shown = source(frames, holds, neighbors, j) else return :extra
+  if holds[shown] is not none {
+    return held_or_stray(frames, holds, own_runs, neighbors, shown, j)
+  }
 
-  // The picture that's on screen in a hold is that hold's, whatever else it looks like.
-  i = if holds[shown] is none { listed_match else shown } else { shown }
-  hold = holds[i] else return :repeated(shown)
+  // The picture that's on screen in a hold is never a repeat, whatever else it looks like. But it
+  // doesn't lengthen the hold if it shows a neighbor outside it.
+  listed = listed_match else return :repeated(shown)
+  if neighbors.any(neighbor => neighbor.approved == shown) { return :stray(listed) }
+  held_or_stray(frames, holds, own_runs, neighbors, listed, j)
+}
+
+// New frame j goes with approved frame i, which is in a hold. It only lengthens that hold if it
+// plays beside it, and shows its drawing.
+fn held_or_stray(
+  frames: Pairing,
+  holds: [Hold?],
+  own_runs: Map<Hold, Span>,
+  neighbors: [Neighbor],
+  i: Size,
+  j: Size,
+) -> Surplus {
+  hold = holds[i] else panic("the frame is in a hold")
   is_in_place = neighbors.any(neighbor => holds[neighbor.approved] == hold)
-    and (i == shown or not neighbors.any(neighbor => neighbor.approved == shown))
     and not drawings.comes_back(hold, frames.approved, i)
   drawing = drawing_of(hold, frames.approved)
   looks_like_drawing = i == drawing
@@ -150,12 +204,12 @@ pub fn explain(
     hold,
     drawing,
     likeness: likeness.of_frames(frames.approved[drawing], frames.new[j]),
-    run: held_runs.get(hold) else panic("each frame's hold has a run"),
+    run: own_runs.get(hold) else panic("each frame's hold has a run"),
   })
 }
 
 // For each new frame, gives an approved frame of a hold that's matched within its run of copies.
-pub fn listed_matches(new: [Frame], holds: [Hold?], matches: Matching) -> List<Size?> {
+fn listed_matches(new: [Frame], holds: [Hold?], matches: Matching) -> List<Size?> {
   var found = List<Size?>()
   for run in runs.in_order(new) {
     own = matches.of_new[run.start..run.end].filter_map(m => m?.approved)

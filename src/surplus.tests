@@ -2,14 +2,10 @@ import ./continuity
 import ./reel
 
 fn explained(approved: [Frame], new: [Frame], sheet_text: Str) -> Text {
-  frames = Pairing.of(approved, new)
-  listed = sheet.parse(sheet_text).holds
-  matches = Matching.of(frames, hold_ends(frames, listed))
-  holds = hold_frames.holds_by_frame(approved, listed, matches)
   var words = List<Text>()
-  for j, neighbors in matches.neighbors() {
-    if matches.of_new[j] is not none { continue }
-    words.push(match explain(frames, holds, hold_frames.own_runs(approved, holds), neighbors, j) {
+  for entry in continuity.check(approved, new, sheet.parse(sheet_text)) {
+    :unmatched(frame) = entry else continue
+    words.push(match frame.reason {
       :repeated(i) => "repeated {approved[i].number}"
       :held(held) => "held {held.hold}"
       :stray(i) => "stray {approved[i].number}"
