@@ -370,7 +370,7 @@ pub fn check(approved: [Frame], new: [Frame], orders: Sheet) -> List<Entry> {
     }
   }
 
-  frames = Pairing.of(approved, new).with_holds(orders.holds)
+  frames = Pairing.of(approved, new)
   matches = cuts.match_frames(frames, orders)
   facts = Evidence.of(frames, orders.holds, matches)
   entries = list_entries(facts)

@@ -8,7 +8,6 @@ import ./matching { Matching }
 import ./pairing { Pairing }
 import ./passing
 import ./sheet { Cut, Sheet }
-import ./surplus
 
 pub fn is_cut(number: FrameNumber, cuts: [Cut]) -> Bool { cuts.any(cut => cut.covers(number)) }
 
@@ -75,21 +74,21 @@ pub fn match_frames(frames: Pairing, orders: Sheet) -> Matching {
 
   // An unchanged delivery has made no cut, even if a hold could have put the same frames back.
   if orders.cuts.is_empty() or is_unchanged(frames.approved, frames.new) {
-    return Matching.of(frames, surplus.hold_ends(frames, orders.holds))
+    return Matching.of(frames, orders.holds)
   }
 
   positions = kept_positions(frames.approved, orders.cuts)
   shot = kept_frames(frames.approved, orders.cuts)
-  kept = Pairing.of(shot, frames.new).with_holds(orders.holds)
+  kept = Pairing.of(shot, frames.new)
   numbers = closed_up(shot, orders.cuts, shot.first()?.number else 0)
-  matches = Matching.numbered(kept, numbers, surplus.hold_ends(kept, orders.holds))
+  matches = Matching.numbered(kept, numbers, orders.holds)
   facts = Evidence.of(kept, orders.holds, matches)
 
   cut = Set.of(List.filled_by(frames.approved.size, i => Size(i))).difference(Set.of(positions))
   for j in 0..frames.new.size {
     is_explained = expected_frame(facts, j) is some(k) and frames.fits(positions[k], j)
     if not is_explained and cut.any(i => frames.fits(i, j)) {
-      return Matching.of(frames.with_cuts(cut), surplus.hold_ends(frames, orders.holds))
+      return Matching.of(frames.with_cuts(cut), orders.holds)
     }
   }
 

@@ -1,11 +1,13 @@
 // Matches new frames with approved ones, one to one.
 
-import ./alignment { Place, Slots }
+import ./alignment { Place }
+import ./clues { Clues }
+import ./costs
 import ./frame
 import ./likeness
-import ./numbering
 import ./pairing { Pairing }
 import ./passing
+import ./sheet { Hold }
 
 // A `swapped` frame has changed places with another, and a `moved` one is out of order by itself.
 pub type Order = in_order | swapped | moved
@@ -83,39 +85,31 @@ pub spec fn are_in_order(positions: [Size], count: Int) -> Bool {
   }
 }
 
-// `hold_ends` has the approved positions before which the sheet asks for more frames.
-pub fn Matching.of(frames: Pairing, hold_ends: Set<Size>) -> Matching {
+pub fn Matching.of(frames: Pairing, holds: [Hold]) -> Matching {
   claim result.is_of(frames)
   claim if passing.are_same(frames.approved, frames.new) and frames.cut.is_empty() {
     result.is_diagonal()
   }
 
-  Matching.numbered(frames, frame.numbers(frames.approved), hold_ends)
+  Matching.numbered(frames, frame.numbers(frames.approved), holds)
 }
 
-// `approved` has the number on which each approved frame is expected, renumbering aside.
-pub fn Matching.numbered(frames: Pairing, approved: [Int], hold_ends: Set<Size>) -> Matching {
-  require approved.size == frames.approved.size
+// `due` has the number on which each approved frame is expected, renumbering aside.
+pub fn Matching.numbered(frames: Pairing, due: [Int], holds: [Hold]) -> Matching {
+  require due.size == frames.approved.size
   claim result.is_of(frames)
   claim if passing.are_same(frames.approved, frames.new) and frames.cut.is_empty() {
     result.is_diagonal()
   }
 
-  new = frame.numbers(frames.new)
-  shift = if frames.is_retimed() { new[0] - approved[0] } else { numbering.shift(approved, new) }
-
-  var slots = Slots { ..numbering.slots(approved, new, shift), hold_ends }
-  if frames.first_held is some(i) {
-    slots = numbering.allow_for_delay(slots, approved, new, i + 1)
-  }
-
-  places = alignment.align(slots, (i, j) => frames.cost(i, j))
+  clues = Clues.of(frames, due, holds)
+  places = alignment.align(clues.gaps, (i, j) => costs.of_pair(frames, clues, i, j))
   var matching = Matching {
     of_new: List.filled(frames.new.size, none),
     of_approved: List.filled(frames.approved.size, none),
   }
 
-  matching.link_in_place(frames, places)
+  matching.link_in_place(frames, clues, places)
   matching.link_distant_swaps(frames, places)
   matching.link_moved(frames)
   matching
@@ -165,7 +159,8 @@ fn Matching.link(edit self, i: Size, j: Size, order: Order) {
   @of_new[j] = Match { approved: i, order }
 }
 
-fn Matching.link_in_place(edit self, frames: Pairing, places: [Place]) {
+fn Matching.link_in_place(edit self, frames: Pairing, clues: Clues, places: [Place]) {
+  proved require clues.are_for(frames)
   proved require alignment.never_cross(places), every found in @of_new { found is none }
   spec is_unchanged = passing.are_same(frames.approved, frames.new)
     and frames.cut.is_empty()
@@ -184,7 +179,9 @@ fn Matching.link_in_place(edit self, frames: Pairing, places: [Place]) {
     }
 
     match place {
-      :across(i) => if frames.cost(i, j) < pairing.mismatch_cost { @link(i, j, :in_order) }
+      :across(i) => if costs.of_pair(frames, clues, i, j) < costs.mismatch_cost {
+        @link(i, j, :in_order)
+      }
       :swapped(i) => @link(i, j, :swapped)
       :between => {}
     }

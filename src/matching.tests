@@ -3,7 +3,7 @@ import ./reel
 // Shows the approved number that each new frame is matched with: ~ is swapped, and > is moved.
 fn matched(approved_letters: Str, new_letters: Str, first_number: Int = 1) -> Text {
   (approved, new) = (reel.frames(approved_letters), reel.frames(new_letters, first_number))
-  Matching.of(Pairing.of(approved, new), Set()).of_new
+  Matching.of(Pairing.of(approved, new), []).of_new
     .map(found => {
       m = found else return "-"
       mark = match m.order {

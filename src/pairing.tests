@@ -10,13 +10,6 @@ test "a frame only fits the best kind of match that it has" {
   expect not fitting[3].has(true) and pairing.is_stranger(3)
 }
 
-test "a copy is cheapest, then a lookalike, a stranger, an unreadable file and a mismatch" {
-  (approved, new) = (reel.frames("ab"), reel.frames("aAx!b"))
-  pairing = Pairing.of(approved, new)
-  for j in 1..5 { expect pairing.cost(0, j - 1) < pairing.cost(0, j) }
-  expect pairing.cost(0, 4) == mismatch_cost
-}
-
 test "the nearest is found on either side, and from past the end" {
   expect nearest(9, 4, i => i is 0 | 6) == 6
   expect nearest(9, 4, i => i is 3 | 8) == 3

@@ -8,10 +8,12 @@ import ./shots { Drawing, Shot, exposures }
 
 test "only a delivery that just lengthens drawings has its runs paired" {
   approved = reel.frames("abba")
-  expect PairedRuns.of(approved, reel.frames("aabbba"))
+  expect PairedRuns.of_copies(approved, reel.frames("aabbba"))
     == PairedRuns { approved: [0, 1, 1, 2], new: [0, 0, 1, 1, 1, 2] }
-  expect PairedRuns.of(approved, reel.frames(each("abba", "aaaba", "aabbc", "aabbab", "aabb!")))
-    is none
+  expect PairedRuns.of_copies(
+    approved,
+    reel.frames(each("abba", "aaaba", "aabbc", "aabbab", "aabb!")),
+  ) is none
 }
 
 // Returns whether a drawing that was approved on the frames from `first` to `last` may stay for

@@ -4,6 +4,7 @@
 import ./drawings { drawing_of }
 import ./frame { Frame }
 import ./likeness
+import ./pairing { Pairing }
 import ./runs
 import ./sheet { Hold }
 import ./span { Span }
@@ -19,16 +20,11 @@ data ApprovedStay {
 }
 
 // Each of the holds covers an approved frame.
-pub fn Stays.of(
-  approved: [Frame],
-  new: [Frame],
-  holds: [Hold],
-  is_stranger: fn(Size) -> Bool,
-) -> Stays {
-  changed = changed_holds(approved, new, holds)
+pub fn Stays.of(frames: Pairing, holds: [Hold]) -> Stays {
+  changed = changed_holds(frames.approved, frames.new, holds)
   Stays {
-    approved: approved_stays(approved, changed),
-    new: new_stays(new, grainless_lengths(approved, changed), is_stranger),
+    approved: approved_stays(frames.approved, changed),
+    new: new_stays(frames, grainless_lengths(frames.approved, changed)),
   }
 }
 
@@ -98,11 +94,12 @@ fn grainless_lengths(approved: [Frame], holds: [Hold]) -> Set<Int> {
 
 // A picture stays through its exact copies. Grain can't be told from slow motion, so lookalikes
 // only count if they're like no approved frame, and have one of the holds' `lengths`.
-fn new_stays(new: [Frame], lengths: Set<Int>, is_stranger: fn(Size) -> Bool) -> List<Span> {
+fn new_stays(frames: Pairing, lengths: Set<Int>) -> List<Span> {
+  new = frames.new
   copies = runs.by_frame(new)
   lookalikes = span.around_each(new.size, j => {
-    is_stranger(j - 1)
-      and is_stranger(j)
+    frames.is_stranger(j - 1)
+      and frames.is_stranger(j)
       and likeness.of_frames(new[j - 1], new[j]) is not :different
   })
 

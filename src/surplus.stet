@@ -1,6 +1,6 @@
 // Explains the new frames that have no match, with the help of the hold sheet.
 
-import ./drawings { drawing_of, find_drawing }
+import ./drawings { drawing_of }
 import ./frame { Frame }
 import ./hold_frames
 import ./likeness { Likeness }
@@ -217,42 +217,6 @@ fn listed_matches(new: [Frame], holds: [Hold?], matches: Matching) -> List<Size?
   }
 
   found
-}
-
-// Returns the position just after each approved run that a hold asks to lengthen. A drawing that
-// has both copies and lookalikes in the new delivery is left out, so that it's matched with the
-// copies, unless its run sees to that.
-pub fn hold_ends(frames: Pairing, holds: [Hold]) -> Set<Size> {
-  delivered = Set.of(frames.new.filter_map(frame => frame.checksum()))
-  changed = List.filled_by(frames.new.size, j => Size(j)).filter(j => not frames.is_copy(j))
-  var ends = Set<Size>()
-  for hold in holds {
-    start = find_drawing(hold, frames.approved) else continue
-    drawing = frames.approved[start]
-    is_copied = drawing.checksum() is some(checksum) and delivered.has(checksum)
-    if is_copied and not frames.is_retimed() and changed.any(j => frames.fits(start, j)) {
-      continue
-    }
-
-    // If the drawing can't be read, its run may end at once.
-    if drawing.content is :damaged(_) and hold.length() > 1 { ends.add(start + 1) }
-
-    length = run_length(hold, frames.approved[start..])
-    if length < hold.length() { ends.add(start + length) }
-  }
-
-  ends
-}
-
-// Counts the frames for which the first one stays. Within the hold, a damaged one doesn't end that.
-fn run_length(hold: Hold, frames: [Frame]) -> Size {
-  frames.find_where(frame => {
-    if hold.covers(frame.number) {
-      drawings.is_another_drawing(frames[0], frame)
-    } else {
-      not likeness.are_copies(frames[0], frame)
-    }
-  }) else frames.size
 }
 
 // Returns the approved frame that new frame j shows again. If it looks like the frames on both

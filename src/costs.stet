@@ -1,0 +1,52 @@
+// Says what it costs the alignment to match two frames, going by their pictures and the clues.
+
+import ./alignment
+import ./clues { Clues }
+import ./likeness
+import ./pairing { Pairing }
+
+// Two frames that can't be a match cost as much as two gaps, but don't have to open them.
+pub const mismatch_cost = 2 * alignment.gap_cost
+
+// If the runs are paired, such a pair is no way to save an opening.
+const out_of_run_cost = mismatch_cost + 2 * alignment.opening_cost
+
+// This is dearer than a gap, so that a frame that fits is worth stepping aside for.
+const corrupted_cost = alignment.gap_cost + alignment.opening_cost + 20
+
+// A hold's changed picture is the last choice for another drawing, even after an unreadable file.
+const spilled_cost = mismatch_cost - 1
+
+// A match with a cut frame costs this much more, as if leaving it out were free. So among equal
+// frames, the cut ones go.
+const uncut_cost = alignment.gap_cost
+
+// Returns less than `mismatch_cost` if the frames can be matched where they stand. Besides a frame
+// that fits, that's a stranger, as the corrupted version of the frame in whose place it is. A cut
+// frame has no corrupted version.
+pub fn of_pair(frames: Pairing, clues: Clues, i: Size, j: Size) -> alignment.Cost {
+  claim if clues.are_for(frames)
+      and max(i, j) < frames.approved.size == frames.new.size
+      and likeness.have_same_checksum(frames.approved[i], frames.new[j])
+      and frames.cut.is_empty() {
+    result == 0
+  }
+
+  if frames.cut.is_empty() or not frames.cut.has(i) { return picture_cost(frames, clues, i, j) }
+  uncut_cost + if frames.fits(i, j) { picture_cost(frames, clues, i, j) } else { mismatch_cost }
+}
+
+fn picture_cost(frames: Pairing, clues: Clues, i: Size, j: Size) -> alignment.Cost {
+  if clues.is_out_of_run(frames, i, j) { return out_of_run_cost }
+
+  unreadable_cost = corrupted_cost + likeness.distance_limit
+  :readable(approved) = frames.approved[i].content else return unreadable_cost
+  :readable(new) = frames.new[j].content else return unreadable_cost
+  match frames.best[j] {
+    :different if clues.spills(i, j) => spilled_cost
+    :different => corrupted_cost + likeness.distance(approved, new)
+    _ if not frames.fits(i, j) => mismatch_cost
+    :identical => 0
+    :alike => likeness.distance(approved, new)
+  }
+}

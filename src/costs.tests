@@ -1,0 +1,13 @@
+import ./frame
+import ./reel
+
+test "a copy is cheapest, then a lookalike, a stranger, an unreadable file and a mismatch" {
+  (approved, new) = (reel.frames("ab"), reel.frames("aAx!b"))
+  frames = Pairing.of(approved, new)
+  clues = Clues.of(frames, frame.numbers(approved), [])
+  for j in 1..5 {
+    expect of_pair(frames, clues, 0, j - 1) < of_pair(frames, clues, 0, j)
+  }
+
+  expect of_pair(frames, clues, 0, 4) == mismatch_cost
+}
