@@ -3,7 +3,7 @@ import ./reel
 
 fn broken(before: Str, after: Str, sheet_text: Str) -> Text {
   (approved, new, orders) = (reel.frames(before), reel.frames(after), sheet.parse(sheet_text))
-  kept = cuts.kept_frames(approved, orders.cuts)
+  kept = cuts.Kept.of(approved, orders.cuts).frames()
   find(continuity.check(approved, new, orders), approved, new, kept, orders.holds)
     .map(found => "{found.hold} at {found.changes_at}")
     .join(", ")

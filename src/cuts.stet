@@ -31,10 +31,21 @@ pub fn kept_positions(approved: [Frame], cuts: [Cut]) -> List<Size> {
   positions
 }
 
-pub fn kept_frames(approved: [Frame], cuts: [Cut]) -> List<Frame> {
-  claim result == passing.kept(approved, cuts)
+// The approved delivery with the cuts made. Its frames are only copied if the sheet has a cut.
+pub type Kept = all([Frame]) | part(List<Frame>)
 
-  approved.filter(frame => not is_cut(frame.number, cuts))
+pub fn Kept.of(approved: [Frame], cuts: [Cut]) -> Kept {
+  claim result.frames() == passing.kept(approved, cuts)
+
+  if cuts.is_empty() { return :all(approved) }
+  :part(approved.filter(frame => not is_cut(frame.number, cuts)))
+}
+
+pub fn Kept.frames(self) -> [Frame] {
+  match self {
+    :all(frames) => frames
+    :part(frames) => frames[..]
+  }
 }
 
 // Adds up the lengths of the cuts that lie wholly between two numbers.
@@ -67,9 +78,9 @@ pub fn match_frames(frames: Pairing, orders: Sheet) -> Matching {
   proved require frame.numbers_rise(frames.approved),
     frame.numbers_rise(frames.new),
     frames.cut.is_empty()
-  spec left = passing.kept(frames.approved, orders.cuts)
+  spec kept = passing.kept(frames.approved, orders.cuts)
   claim result.is_of(frames)
-  claim if passing.are_same(left, frames.new) { pairs_kept(result, frames.approved, left) }
+  claim if passing.are_same(kept, frames.new) { pairs_kept(result, frames.approved, kept) }
   claim if passing.is_unchanged(frames.approved, frames.new) { result.is_diagonal() }
 
   // An unchanged delivery has made no cut, even if a hold could have put the same frames back.
@@ -78,11 +89,11 @@ pub fn match_frames(frames: Pairing, orders: Sheet) -> Matching {
   }
 
   positions = kept_positions(frames.approved, orders.cuts)
-  shot = kept_frames(frames.approved, orders.cuts)
-  kept = Pairing.of(shot, frames.new)
-  numbers = closed_up(shot, orders.cuts, shot.first()?.number else 0)
-  matches = Matching.numbered(kept, numbers, orders.holds)
-  facts = Evidence.of(kept, orders.holds, matches)
+  kept_frames = Kept.of(frames.approved, orders.cuts).frames()
+  with_kept = Pairing.of(kept_frames, frames.new)
+  due = closed_up(kept_frames, orders.cuts, kept_frames.first()?.number else 0)
+  matches = Matching.numbered(with_kept, due, orders.holds)
+  facts = Evidence.of(with_kept, orders.holds, matches)
 
   cut = Set.of(List.filled_by(frames.approved.size, i => Size(i))).difference(Set.of(positions))
   for j in 0..frames.new.size {

@@ -157,9 +157,9 @@ pub spec fn misses_no_retake(entries: [Entry], approved: [Frame], orders: Sheet)
 pub fn missing_retakes(entries: [Entry], approved: [Frame], orders: Sheet) -> List<Retake> {
   claim result.is_empty() == misses_no_retake(entries, approved, orders)
 
-  kept = cuts.kept_positions(approved, orders.cuts).map(i => approved[i].number)
+  kept_numbers = cuts.kept_positions(approved, orders.cuts).map(i => approved[i].number)
   retaken = entries.filter_map(entry => entry.retaken()).map(pair => approved[pair.approved].number)
   orders.retakes
-    .filter(retake => retake.covers_any(kept) and not retake.covers_any(retaken))
+    .filter(retake => retake.covers_any(kept_numbers) and not retake.covers_any(retaken))
     .sorted_by(retake => retake.first)
 }

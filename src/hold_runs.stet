@@ -1,6 +1,6 @@
 // Finds the run of exact copies that each hold starts in.
 
-import ./cuts
+import ./cuts { Kept }
 import ./drawings { find_drawing }
 import ./frame { Frame, numbers_rise }
 import ./passing
@@ -48,14 +48,7 @@ pub fn without_inner_holds(listed: Sheet, approved: [Frame]) -> Sheet {
   claim result.holds == listed.holds.filter(hold => not passing.is_inner(hold, listed.holds, kept))
   claim result.cuts == listed.cuts, result.retakes == listed.retakes
 
-  holds = if listed.cuts.is_empty() {
-    prove kept == approved
-    outer_holds(listed.holds, approved)
-  } else {
-    outer_holds(listed.holds, cuts.kept_frames(approved, listed.cuts))
-  }
-
-  Sheet { ..listed, holds }
+  Sheet { ..listed, holds: outer_holds(listed.holds, Kept.of(approved, listed.cuts).frames()) }
 }
 
 fn outer_holds(holds: [Hold], kept: [Frame]) -> List<Hold> {

@@ -64,12 +64,12 @@ fn read_sheet(file: cli.File) -> Sheet {
 
 // `numbers` has the approved delivery's, and there's at least one.
 fn warn_of_unused_lines(orders: Sheet, numbers: [FrameNumber]) {
-  kept = numbers.filter(number => not cuts.is_cut(number, orders.cuts))
+  kept_numbers = numbers.filter(number => not cuts.is_cut(number, orders.cuts))
   for (kind, ranges) in [(Kind.hold, orders.holds[..]), (Kind.retake, orders.retakes[..])] {
     for range in ranges {
       if not range.covers_any(numbers) {
         say("{kind.name} {range} has no frame in the approved delivery")
-      } else if not range.covers_any(kept) {
+      } else if not range.covers_any(kept_numbers) {
         say("{kind.name} {range} has no frame that isn't cut")
       }
     }

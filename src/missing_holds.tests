@@ -4,7 +4,7 @@ fn missing(before: Str, after: Str, sheet_text: Str) -> Text {
   (approved, orders) = (reel.frames(before), sheet.parse(sheet_text))
   find(
     continuity.check(approved, reel.frames(after), orders),
-    cuts.kept_frames(approved, orders.cuts),
+    cuts.Kept.of(approved, orders.cuts).frames(),
     orders,
   )
     .map(found => "{found.hold} from {found.approved_length}")

@@ -78,10 +78,12 @@ pub spec fn edits_nothing(approved: [Frame], orders: Sheet) -> Bool {
 // The new delivery is the approved one with just the cuts made. Each frame comes forward by the
 // cuts since the first kept one, which may have any number.
 pub spec fn only_makes_cuts(approved: [Frame], new: [Frame], cuts: [Cut]) -> Bool {
-  left = kept(approved, cuts)
-  are_same(left, new) and every k, frame in left {
+  kept_frames = kept(approved, cuts)
+  are_same(kept_frames, new) and every k, frame in kept_frames {
     new[k].number - new[0].number
-      == frame.number - left[0].number - cut_between(cuts, left[0].number, frame.number)
+      == frame.number
+        - kept_frames[0].number
+        - cut_between(cuts, kept_frames[0].number, frame.number)
   }
 }
 
@@ -301,12 +303,12 @@ pub spec fn follows_sheet(
   revised: [Frame],
   places: [Size],
 ) -> Bool {
-  left = kept(approved, orders.cuts)
-  is_revision(revised, left, orders.retakes)
+  kept_frames = kept(approved, orders.cuts)
+  is_revision(revised, kept_frames, orders.retakes)
     and is_faithful(revised, new, orders.holds, places)
-    and misses_no_hold(revised, left, new, orders, places)
-    and breaks_no_hold(revised, left, orders.holds)
-    and misses_no_retake(revised, left, orders.retakes)
+    and misses_no_hold(revised, kept_frames, new, orders, places)
+    and breaks_no_hold(revised, kept_frames, orders.holds)
+    and misses_no_retake(revised, kept_frames, orders.retakes)
 }
 
 pub spec fn is_as_ordered(approved: [Frame], new: [Frame], orders: Sheet) -> Bool {

@@ -4,9 +4,10 @@ part proofs/report
 
 import ./broken_holds { BrokenHold }
 import ./continuity { Entry }
-import ./cuts
+import ./cuts { Kept }
 import ./edits
 import ./frame { Frame }
+import ./frame_number { FrameNumber }
 import ./hold_runs
 import ./likeness
 import ./missing_holds { MissingHold }
@@ -14,7 +15,6 @@ import ./passing
 import ./sheet { Hold, Retake, Sheet }
 import ./slips { Slip }
 import ./wording { Finding, Verdict }
-import ./frame_number { FrameNumber }
 
 pub data Report { text: Text, has_passed: Bool }
 
@@ -170,18 +170,9 @@ fn Outcome.of(approved: [Frame], new: [Frame], orders: Sheet) -> Outcome {
   entries = continuity.check(approved, new, orders)
   shift = slips.renumbering(entries, approved, new, orders.cuts)
   found_slips = slips.find(entries, approved, new, orders.cuts, shift)
-
-  // The frames are only copied if some are cut.
-  shortened: List<Frame> = if orders.cuts.is_empty() {
-    []
-  } else {
-    cuts.kept_frames(approved, orders.cuts)
-  }
-
-  shot = if orders.cuts.is_empty() { approved } else { shortened[..] }
-  prove shot == kept
-  missing = missing_holds.find(entries, shot, orders)
-  broken = broken_holds.find(entries, approved, new, shot, orders.holds)
+  kept_frames = Kept.of(approved, orders.cuts).frames()
+  missing = missing_holds.find(entries, kept_frames, orders)
+  broken = broken_holds.find(entries, approved, new, kept_frames, orders.holds)
   missing_retakes = edits.missing_retakes(entries, approved, orders)
   has_passed = not entries.any(entry => entry.is_fault())
     and found_slips.all(slip => slip.is_intended)

@@ -51,17 +51,19 @@ pub fn due_numbers(entries: [Entry], approved: [Frame], listed: [Cut]) -> List<I
 // alone can mislead if the shot has changed its length, so this prefers the reading in which its
 // first match is on time.
 pub fn renumbering(entries: [Entry], approved: [Frame], new: [Frame], listed: [Cut]) -> Int {
-  spec left = passing.kept(approved, listed)
+  spec kept = passing.kept(approved, listed)
   spec is_as_cut = passing.only_makes_cuts(approved, new, listed)
-    and (every entry in entries { continuity.is_as_cut(entry, approved, left) })
+    and (every entry in entries { continuity.is_as_cut(entry, approved, kept) })
     and any entry in entries { entry is :matched(_) }
-  claim if is_as_cut { result == new[0].number - left[0].number }
+  claim if is_as_cut { result == new[0].number - kept[0].number }
 
   due = due_numbers(entries, approved, listed)
-  kept = cuts.kept_positions(approved, listed).map(i => due[i])
+  kept_due = cuts.kept_positions(approved, listed).map(i => due[i])
   uncut = Set.of(entries.filter_map(entry => entry.uncut()).map(pair => Int(new[pair.new].number)))
   delivered = frame.numbers(new).filter(number => not uncut.has(number))
-  prove if is_as_cut { kept[0] == left[0].number and delivered[0] == new[0].number } by {
+  prove if is_as_cut {
+    kept_due[0] == kept[0].number and delivered[0] == new[0].number
+  } by {
     prove every entry in entries { entry.uncut() is none }
     prove uncut.is_empty() and are_closed_up(due, approved, listed)
   }
@@ -72,10 +74,10 @@ pub fn renumbering(entries: [Entry], approved: [Frame], new: [Frame], listed: [C
 
   if opening is some(:matched(pair)) {
     added = new[pair.new].number - due[pair.approved]
-    if added == 0 or added == delivered[0] - kept[0] { return added }
+    if added == 0 or added == delivered[0] - kept_due[0] { return added }
   }
 
-  numbering.shift(kept, delivered)
+  numbering.shift(kept_due, delivered)
 }
 
 // `shift` is what renumbering added to every frame's number, which isn't a slip.
