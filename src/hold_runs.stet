@@ -68,3 +68,24 @@ fn is_inner(hold: Hold, holds: [Hold], kept: [Frame], frame_runs: [Span]) -> Boo
     outer => outer.contains(hold) and outer != hold and run_of(outer, kept, frame_runs) == run
   )
 }
+
+// If two sheets agree on which of these holds are inner, leaving one of those out changes nothing.
+pub proof fn outer_holds_agree(
+  holds: [Hold],
+  inner: Hold,
+  listed: [Hold],
+  without: [Hold],
+  kept: [Frame],
+) {
+  require passing.is_inner(inner, listed, kept)
+  require every hold in holds {
+    passing.is_inner(hold, listed, kept) == passing.is_inner(hold, without, kept)
+  }
+
+  claim holds.filter(hold => not passing.is_inner(hold, listed, kept))
+    == holds.filter(hold => hold != inner).filter(hold => not passing.is_inner(hold, without, kept))
+
+  if holds.size > 0 {
+    outer_holds_agree(holds[..holds.size - 1], inner, listed, without, kept)
+  }
+}

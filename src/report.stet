@@ -1,19 +1,12 @@
-// Compares two deliveries, and lays out the result for a person to read.
+// Lays out the outcome of a comparison for a person to read.
 
-part proofs/report
-
-import ./broken_holds { BrokenHold }
 import ./continuity { Entry }
-import ./cuts { Kept }
-import ./edits
 import ./frame { Frame }
 import ./frame_number { FrameNumber }
 import ./hold_runs
-import ./likeness
-import ./missing_holds { MissingHold }
+import ./outcome { Outcome }
 import ./passing
-import ./sheet { Hold, Retake, Sheet }
-import ./slips { Slip }
+import ./sheet { Hold, Sheet }
 import ./wording { Finding, Verdict }
 
 pub data Report { text: Text, has_passed: Bool }
@@ -21,55 +14,18 @@ pub data Report { text: Text, has_passed: Bool }
 pub fn Report.of(approved: [Frame], new: [Frame], listed: Sheet, is_short: Bool = false) -> Report {
   proved require frame.numbers_rise(approved), frame.numbers_rise(new)
 
-  // So all that's claimed below holds of this report, for the lines that count.
-  claim result
-    == Report.of_orders(approved, new, hold_runs.without_inner_holds(listed, approved), is_short)
+  // So all that's claimed of the outcome, and of its layout below, holds of this report.
+  claim result == Report.of_outcome(Outcome.of(approved, new, listed), approved, new, is_short)
 
-  Report.of_orders(approved, new, hold_runs.without_inner_holds(listed, approved), is_short)
+  Report.of_outcome(Outcome.of(approved, new, listed), approved, new, is_short)
 }
 
-fn Report.of_orders(approved: [Frame], new: [Frame], orders: Sheet, is_short: Bool) -> Report {
-  spec kept = passing.kept(approved, orders.cuts)
-
-  proved require frame.numbers_rise(approved), frame.numbers_rise(new)
-
-  // A delivery never passes if it has lost or changed a picture that no cut or retake covers.
-  claim if result.has_passed {
-    every wanted in approved {
-      passing.is_listed(wanted, orders.cuts)
-        or passing.is_listed(wanted, orders.retakes)
-        or any given in new { likeness.have_same_checksum(wanted, given) }
-    }
-  }
-
-  // Nor, with no retake, if it has a picture that nobody approved, or that only cut frames had.
-  claim if result.has_passed and orders.retakes.is_empty() {
-    every given in new {
-      any wanted in kept { likeness.have_same_checksum(wanted, given) }
-    }
-  }
-
-  // Nor if it has lost one of two equal frames, changed the order, added a frame that no hold asks
-  // for, left out a hold or a retake, or broken a hold.
-  claim if result.has_passed { passing.is_as_ordered(approved, new, orders) }
-
-  // A delivery that just makes the cuts passes, even if it's renumbered, unless the sheet asks for
-  // more. With no holds or retakes, no other does. With no cuts, that's the unchanged delivery.
-  spec is_as_cut = passing.only_makes_cuts(approved, new, orders.cuts)
-  claim if is_as_cut and orders.retakes.is_empty() {
-    result.has_passed == not passing.has_short_run(kept, orders)
-  }
-
-  claim if orders.holds.is_empty() and orders.retakes.is_empty() { result.has_passed == is_as_cut }
-
-  // An unchanged delivery fails if a cut or a retake covers any of its frames.
-  claim if passing.is_unchanged(approved, new) and result.has_passed {
-    passing.edits_nothing(approved, orders)
-  }
+fn Report.of_outcome(outcome: Outcome, approved: [Frame], new: [Frame], is_short: Bool) -> Report {
+  proved require continuity.has_each_once(outcome.entries, approved.size, new.size)
+  proved require continuity.adds_up(outcome.entries, approved.size, new.size)
 
   // The report begins with a table that has every frame of both deliveries in exactly one row. If
   // a row has a box, that has every region of its frames.
-  spec outcome = Outcome.of(approved, new, orders)
   claim any table: Text {
     result.text.starts_with(table + "\n") and any rows: List<Row> {
       is_table_of(table, rows, approved, new)
@@ -90,27 +46,20 @@ fn Report.of_orders(approved: [Frame], new: [Frame], orders: Sheet, is_short: Bo
   claim any tally: List<Int> {
     is_tally_of(tally, outcome.entries, approved, new)
       and result.text.ends_with(
-        totals(outcome.entries, approved.size, new.size) + last_line(
-          outcome.has_passed, tally, outcome.found_slips, outcome.missing, outcome.broken,
-          outcome.missing_retakes,
-        )
+        totals(outcome.entries, approved.size, new.size) + last_line(outcome, tally)
       )
   }
 
-  Outcome { entries, shift, found_slips, missing, broken, missing_retakes, has_passed } =
-    Outcome.of(approved, new, orders)
-  proof pass_keeps_pictures(approved, new, orders)
-  rows = rows_of(entries, approved, new, is_short)
+  rows = rows_of(outcome.entries, approved, new, is_short)
   listing = frame_table(rows, approved, new)
-  timing = timing_lines(shift, found_slips, missing, broken, missing_retakes)
-  counts = totals(entries, approved.size, new.size)
-  details = if timing.is_empty() { "{listing}\n" } else { "{listing}\n{timing}\n" }
+  remarks = timing_lines(outcome) + unmet_order_lines(outcome)
+  details = if remarks.is_empty() { "{listing}\n" } else { "{listing}\n{remarks}\n" }
+  counts = totals(outcome.entries, approved.size, new.size)
   tally = tally_of(rows)
-  text =
-    "{details}{counts}{last_line(has_passed, tally, found_slips, missing, broken, missing_retakes)}"
+  text = "{details}{counts}{last_line(outcome, tally)}"
   prove text.starts_with(listing + "\n"),
-    appears_at(text, counts + if has_passed { "PASS" } else { "FAIL" }, details.size)
-  Report { text, has_passed }
+    appears_at(text, counts + if outcome.has_passed { "PASS" } else { "FAIL" }, details.size)
+  Report { text, has_passed: outcome.has_passed }
 }
 
 // A hold inside another on the same run never changes the report.
@@ -132,92 +81,11 @@ pub proof fn inner_hold_changes_nothing(
 
   // Whatever lies inside the inner hold also lies inside the one around it.
   kept = passing.kept(approved, listed.cuts)
-  outer_holds_agree(listed.holds, inner, listed.holds, without.holds, kept)
+  hold_runs.outer_holds_agree(listed.holds, inner, listed.holds, without.holds, kept)
   prove identical(
     hold_runs.without_inner_holds(listed, approved),
     hold_runs.without_inner_holds(without, approved),
   )
-}
-
-// All that's found out about a delivery.
-data Outcome {
-  entries: List<Entry>,
-  shift: Int,
-  found_slips: List<Slip>,
-  missing: List<MissingHold>,
-  broken: List<BrokenHold>,
-  missing_retakes: List<Retake>,
-  has_passed: Bool,
-}
-
-fn Outcome.of(approved: [Frame], new: [Frame], orders: Sheet) -> Outcome {
-  spec kept = passing.kept(approved, orders.cuts)
-  spec is_as_cut = passing.only_makes_cuts(approved, new, orders.cuts)
-
-  proved require frame.numbers_rise(approved), frame.numbers_rise(new)
-  claim continuity.has_each_once(result.entries, approved.size, new.size)
-  claim continuity.adds_up(result.entries, approved.size, new.size)
-  claim if result.has_passed { passing.is_as_ordered(approved, new, orders) }
-  claim if is_as_cut and orders.retakes.is_empty() {
-    result.has_passed == not passing.has_short_run(kept, orders)
-  }
-
-  claim if orders.holds.is_empty() and orders.retakes.is_empty() and result.has_passed { is_as_cut }
-  claim if passing.is_unchanged(approved, new) and result.has_passed {
-    passing.edits_nothing(approved, orders)
-  }
-
-  entries = continuity.check(approved, new, orders)
-  shift = slips.renumbering(entries, approved, new, orders.cuts)
-  found_slips = slips.find(entries, approved, new, orders.cuts, shift)
-  kept_frames = Kept.of(approved, orders.cuts).frames()
-  missing = missing_holds.find(entries, kept_frames, orders)
-  broken = broken_holds.find(entries, approved, new, kept_frames, orders.holds)
-  missing_retakes = edits.missing_retakes(entries, approved, orders)
-  has_passed = not entries.any(entry => entry.is_fault())
-    and found_slips.all(slip => slip.is_intended)
-    and missing.is_empty()
-    and broken.is_empty()
-    and missing_retakes.is_empty()
-
-  prove if has_passed { passing.is_as_ordered(approved, new, orders) } by {
-    clean_entries_follow_sheet(entries, approved, new, orders)
-  }
-
-  prove if passing.are_same(kept, new) {
-    found_slips.all(slip => slip.is_intended) == is_as_cut
-  } by {
-    spec due = slips.due_numbers(entries, approved, orders.cuts)
-    cuts_are_on_time(entries, approved, new, orders, due, shift)
-  }
-
-  prove if passing.are_same(kept, new) {
-    missing.is_empty() == not passing.has_short_run(kept, orders)
-  } by {
-    prove every entry in entries { entry.lengthened_hold() is none }
-  }
-
-  prove if passing.are_same(kept, new) { broken.is_empty() } by {
-    prove every hold in orders.holds {
-      broken_holds.keeps_picture(hold, entries, approved, new, kept)
-    } by {
-      broken_holds.copies_keep_picture(hold, entries, approved, new, kept)
-    }
-  }
-
-  prove if orders.holds.is_empty() and orders.retakes.is_empty() and has_passed {
-    passing.are_same(kept, new)
-  } by {
-    cuts_alone_change_nothing_else(approved, new, orders)
-  }
-
-  prove if passing.is_unchanged(approved, new) and has_passed {
-    passing.edits_nothing(approved, orders)
-  } by {
-    unchanged_frames_are_unlisted(entries, approved, new, orders)
-  }
-
-  Outcome { entries, shift, found_slips, missing, broken, missing_retakes, has_passed }
 }
 
 // Frames that follow each other in their deliveries share a row if they have the same verdict,
@@ -412,21 +280,14 @@ fn number_range(first: FrameNumber, last: FrameNumber) -> Text {
   if first == last { "{first}" } else { "{first}-{last}" }
 }
 
-fn timing_lines(
-  shift: Int,
-  found_slips: [Slip],
-  missing: [MissingHold],
-  broken: [BrokenHold],
-  missing_retakes: [Retake],
-) -> Text {
+fn timing_lines(outcome: Outcome) -> Text {
   var text = ""
-  if shift != 0 {
-    text.add(
-      "renumbered: the new numbers start {shift.abs()} {if shift > 0 { "higher" } else { "lower" }}\n"
-    )
+  if outcome.shift != 0 {
+    direction = if outcome.shift > 0 { "higher" } else { "lower" }
+    text.add("renumbered: the new numbers start {outcome.shift.abs()} {direction}\n")
   }
 
-  for slip in found_slips {
+  for slip in outcome.slips {
     amount = slip.delay.abs().with_noun("frame", "frames")
     direction = if slip.delay >= 0 { "late" } else { "early" }
     excuse = if slip.is_intended { ", as the sheet intends" } else { "" }
@@ -435,18 +296,26 @@ fn timing_lines(
     )
   }
 
-  for found in missing {
+  text
+}
+
+// Lists the holds and retakes that the delivery hasn't made as the sheet asks.
+fn unmet_order_lines(outcome: Outcome) -> Text {
+  var text = ""
+  for found in outcome.missing_holds {
     length = found.approved_length.with_noun("frame", "frames")
     text.add(
       "missing hold: {found.hold} wasn't lengthened from {length} to {found.listed_length}\n"
     )
   }
 
-  for found in broken {
+  for found in outcome.broken_holds {
     text.add("broken hold: {found.hold} changes picture at new frame {found.changes_at}\n")
   }
 
-  for retake in missing_retakes { text.add("missing retake: {retake} has no new picture\n") }
+  for retake in outcome.missing_retakes {
+    text.add("missing retake: {retake} has no new picture\n")
+  }
 
   text
 }
@@ -486,34 +355,24 @@ fn tally_of(rows: [Row]) -> List<Int> {
   }))
 }
 
-fn last_line(
-  has_passed: Bool,
-  tally: [Int],
-  found_slips: [Slip],
-  missing: [MissingHold],
-  broken: [BrokenHold],
-  missing_retakes: [Retake],
-) -> Text {
-  claim result.starts_with(if has_passed { "PASS" } else { "FAIL" })
+fn last_line(outcome: Outcome, tally: [Int]) -> Text {
+  claim result.starts_with(if outcome.has_passed { "PASS" } else { "FAIL" })
 
   var counts = List<Text>()
   for at, finding in Finding.all {
     if tally[at] > 0 { counts.push("{tally[at]} {finding.name}") }
   }
 
-  slip_count = found_slips.count(slip => not slip.is_intended)
-  if slip_count > 0 { counts.push(slip_count.with_noun("slip", "slips")) }
-  if missing.size > 0 {
-    counts.push(missing.size.with_noun("missing hold", "missing holds"))
+  other_faults: List<(Int, Str)> = [
+    (outcome.slips.count(slip => not slip.is_intended), "slip"),
+    (outcome.missing_holds.size, "missing hold"),
+    (outcome.broken_holds.size, "broken hold"),
+    (outcome.missing_retakes.size, "missing retake"),
+  ]
+
+  for (count, noun) in other_faults {
+    if count > 0 { counts.push(count.with_noun(noun, "{noun}s")) }
   }
 
-  if broken.size > 0 {
-    counts.push(broken.size.with_noun("broken hold", "broken holds"))
-  }
-
-  if missing_retakes.size > 0 {
-    counts.push(missing_retakes.size.with_noun("missing retake", "missing retakes"))
-  }
-
-  "{if has_passed { "PASS" } else { "FAIL" }}: {counts.join(", ")}\n"
+  "{if outcome.has_passed { "PASS" } else { "FAIL" }}: {counts.join(", ")}\n"
 }

@@ -1,6 +1,6 @@
 // Carries what's known of the entries over to the two deliveries.
 
-part of report
+part of outcome
 
 spec fn misses_nothing(entries: [Entry], approved: [Frame], new: [Frame], orders: Sheet) -> Bool {
   kept = passing.kept(approved, orders.cuts)
@@ -143,25 +143,4 @@ proof fn unchanged_frames_are_unlisted(
   }
 
   claim passing.edits_nothing(approved, orders)
-}
-
-// If two sheets agree on which of these holds are inner, leaving one of those out changes nothing.
-proof fn outer_holds_agree(
-  holds: [Hold],
-  inner: Hold,
-  listed: [Hold],
-  without: [Hold],
-  kept: [Frame],
-) {
-  require passing.is_inner(inner, listed, kept)
-  require every hold in holds {
-    passing.is_inner(hold, listed, kept) == passing.is_inner(hold, without, kept)
-  }
-
-  claim holds.filter(hold => not passing.is_inner(hold, listed, kept))
-    == holds.filter(hold => hold != inner).filter(hold => not passing.is_inner(hold, without, kept))
-
-  if holds.size > 0 {
-    outer_holds_agree(holds[..holds.size - 1], inner, listed, without, kept)
-  }
 }
