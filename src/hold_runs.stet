@@ -64,9 +64,9 @@ fn is_inner(hold: Hold, holds: [Hold], kept: [Frame], frame_runs: [Span]) -> Boo
   claim result == passing.is_inner(hold, holds, kept)
 
   run = run_of(hold, kept, frame_runs) else return false
-  holds.any(
-    outer => outer.contains(hold) and outer != hold and run_of(outer, kept, frame_runs) == run
-  )
+  holds.any(outer => {
+    outer.contains(hold) and outer != hold and run_of(outer, kept, frame_runs)?.start == run.start
+  })
 }
 
 // If two sheets agree on which of these holds are inner, leaving one of those out changes nothing.

@@ -150,8 +150,11 @@ pub fn explain(
   own_runs = hold_frames.own_runs(frames.approved, holds)
   listed = listed_matches(frames.new, holds, matches)
   List.filled_by(frames.new.size, j => {
-    if matches.of_new[j] is not none { return none }
-    reason_for(frames, holds, own_runs, neighbors[j], listed[j], j)
+    if matches.of_new[j] is none {
+      reason_for(frames, holds, own_runs, neighbors[j], listed[j], j)
+    } else {
+      none
+    }
   })
 }
 
