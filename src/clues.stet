@@ -15,27 +15,24 @@ import ./retiming { PairedRuns }
 import ./sheet { Hold }
 import ./stays { Stays }
 
-pub type Clues { placement: Placement, pub readonly gaps: Slots }
+pub type Clues { pub readonly frames: Pairing, placement: Placement, pub readonly gaps: Slots }
+  claim @gaps.approved.size == @frames.approved.size and @gaps.new.size == @frames.new.size
+  claim @placement is not :whole_shot(_) or @frames.new.size > @frames.approved.size
 
 type Placement =
   | whole_shot(PairedRuns)         // Every run is paired.
   | by_stretch(PairedRuns, Stays)  // Only some are, if any.
   | pictures_alone
 
-pub spec fn Clues.are_for(self, frames: Pairing) -> Bool {
-  @gaps.approved.size == frames.approved.size
-    and @gaps.new.size == frames.new.size
-    and (@placement is not :whole_shot(_) or frames.new.size > frames.approved.size)
-}
-
 // `due` has the number on which each approved frame is expected, renumbering aside.
 pub fn Clues.of(frames: Pairing, due: [Int], listed: [Hold]) -> Clues {
   require due.size == frames.approved.size
-  claim result.are_for(frames)
+  claim identical(result.frames, frames)
 
   holds = listed.filter(hold => find_drawing(hold, frames.approved) is not none)
   found = placement(frames, holds)
-  Clues { placement: found, gaps: expected_gaps(frames, due, holds, found is :whole_shot(_)) }
+  gaps = expected_gaps(frames, due, holds, found is :whole_shot(_))
+  Clues { frames, placement: found, gaps }
 }
 
 // Tries the surest clue first, and stops at one that accounts for the whole delivery.
@@ -117,13 +114,13 @@ fn run_length(hold: Hold, frames: [Frame]) -> Size {
 }
 
 // Whether the paired runs say that new frame j doesn't belong with approved frame i.
-pub fn Clues.is_out_of_run(self, frames: Pairing, i: Size, j: Size) -> Bool {
+pub fn Clues.is_out_of_run(self, i: Size, j: Size) -> Bool {
   match @placement {
-    :whole_shot(paired) => paired.separates(frames, i, j)
+    :whole_shot(paired) => paired.separates(@frames, i, j)
 
     // Frames have been lost or moved, so an exact copy may belong outside its stretch.
-    :by_stretch(paired, _) => paired.separates(frames, i, j)
-      and not (frames.is_copy(j) and (paired.approved[i] is none or frames.fits(i, j)))
+    :by_stretch(paired, _) => paired.separates(@frames, i, j)
+      and not (@frames.is_copy(j) and (paired.approved[i] is none or @frames.fits(i, j)))
     :pictures_alone => false
   }
 }

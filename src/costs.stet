@@ -3,7 +3,6 @@
 import ./alignment
 import ./clues { Clues }
 import ./likeness
-import ./pairing { Pairing }
 
 // Two frames that can't be a match cost as much as two gaps, but don't have to open them.
 pub const mismatch_cost = 2 * alignment.gap_cost
@@ -24,21 +23,22 @@ const uncut_cost = alignment.gap_cost
 // Returns less than `mismatch_cost` if the frames can be matched where they stand. Besides a frame
 // that fits, that's a stranger, as the corrupted version of the frame in whose place it is. A cut
 // frame has no corrupted version.
-pub fn of_pair(frames: Pairing, clues: Clues, i: Size, j: Size) -> alignment.Cost {
-  claim if clues.are_for(frames)
-      and max(i, j) < frames.approved.size == frames.new.size
-      and likeness.have_same_checksum(frames.approved[i], frames.new[j])
-      and frames.cut.is_empty() {
+pub fn of_pair(clues: Clues, i: Size, j: Size) -> alignment.Cost {
+  claim if max(i, j) < clues.frames.approved.size == clues.frames.new.size
+      and likeness.have_same_checksum(clues.frames.approved[i], clues.frames.new[j])
+      and clues.frames.cut.is_empty() {
     result == 0
   }
 
-  if frames.cut.is_empty() or not frames.cut.has(i) { return picture_cost(frames, clues, i, j) }
-  uncut_cost + if frames.fits(i, j) { picture_cost(frames, clues, i, j) } else { mismatch_cost }
+  frames = clues.frames
+  if frames.cut.is_empty() or not frames.cut.has(i) { return picture_cost(clues, i, j) }
+  uncut_cost + if frames.fits(i, j) { picture_cost(clues, i, j) } else { mismatch_cost }
 }
 
-fn picture_cost(frames: Pairing, clues: Clues, i: Size, j: Size) -> alignment.Cost {
-  if clues.is_out_of_run(frames, i, j) { return out_of_run_cost }
+fn picture_cost(clues: Clues, i: Size, j: Size) -> alignment.Cost {
+  if clues.is_out_of_run(i, j) { return out_of_run_cost }
 
+  frames = clues.frames
   unreadable_cost = corrupted_cost + likeness.distance_limit
   :readable(approved) = frames.approved[i].content else return unreadable_cost
   :readable(new) = frames.new[j].content else return unreadable_cost

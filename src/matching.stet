@@ -103,13 +103,13 @@ pub fn Matching.numbered(frames: Pairing, due: [Int], holds: [Hold]) -> Matching
   }
 
   clues = Clues.of(frames, due, holds)
-  places = alignment.align(clues.gaps, (i, j) => costs.of_pair(frames, clues, i, j))
+  places = alignment.align(clues.gaps, (i, j) => costs.of_pair(clues, i, j))
   var matching = Matching {
     of_new: List.filled(frames.new.size, none),
     of_approved: List.filled(frames.approved.size, none),
   }
 
-  matching.link_in_place(frames, clues, places)
+  matching.link_in_place(clues, places)
   matching.link_distant_swaps(frames, places)
   matching.link_moved(frames)
   matching
@@ -159,8 +159,9 @@ fn Matching.link(edit self, i: Size, j: Size, order: Order) {
   @of_new[j] = Match { approved: i, order }
 }
 
-fn Matching.link_in_place(edit self, frames: Pairing, clues: Clues, places: [Place]) {
-  proved require clues.are_for(frames)
+fn Matching.link_in_place(edit self, clues: Clues, places: [Place]) {
+  spec frames = clues.frames
+
   proved require alignment.never_cross(places), every found in @of_new { found is none }
   spec is_unchanged = passing.are_same(frames.approved, frames.new)
     and frames.cut.is_empty()
@@ -179,9 +180,7 @@ fn Matching.link_in_place(edit self, frames: Pairing, clues: Clues, places: [Pla
     }
 
     match place {
-      :across(i) => if costs.of_pair(frames, clues, i, j) < costs.mismatch_cost {
-        @link(i, j, :in_order)
-      }
+      :across(i) => if costs.of_pair(clues, i, j) < costs.mismatch_cost { @link(i, j, :in_order) }
       :swapped(i) => @link(i, j, :swapped)
       :between => {}
     }
