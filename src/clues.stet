@@ -17,12 +17,15 @@ import ./stays { Stays }
 
 pub type Clues { pub readonly frames: Pairing, placement: Placement, pub readonly gaps: Slots }
   claim @gaps.approved.size == @frames.approved.size and @gaps.new.size == @frames.new.size
-  claim @placement is not :whole_shot(_) or @frames.new.size > @frames.approved.size
+  claim not @placement.is_all_paired() or @frames.new.size > @frames.approved.size
 
 type Placement =
-  | whole_shot(PairedRuns)         // Every run is paired.
-  | by_stretch(PairedRuns, Stays)  // Only some are, if any.
+  | only_lengthened(PairedRuns)    // Every run is paired with its exact copies.
+  | counted_off(PairedRuns)        // Every run is paired, and some have changed.
+  | by_stretch(PairedRuns, Stays)  // Only some runs are paired, if any.
   | pictures_alone
+
+fn Placement.is_all_paired(self) -> Bool { self is :only_lengthened(_) | :counted_off(_) }
 
 // `due` has the number on which each approved frame is expected, renumbering aside.
 pub fn Clues.of(frames: Pairing, due: [Int], listed: [Hold]) -> Clues {
@@ -31,7 +34,7 @@ pub fn Clues.of(frames: Pairing, due: [Int], listed: [Hold]) -> Clues {
 
   holds = listed.filter(hold => find_drawing(hold, frames.approved) is not none)
   found = placement(frames, holds)
-  gaps = expected_gaps(frames, due, holds, found is :whole_shot(_))
+  gaps = expected_gaps(frames, due, holds, found.is_all_paired())
   Clues { frames, placement: found, gaps }
 }
 
@@ -42,7 +45,7 @@ fn placement(frames: Pairing, holds: [Hold]) -> Placement {
   // 1. If drawings have only been lengthened, each frame belongs with its own run, whatever the
   // sheet says. In a cycle, slipping to another could save so many gaps that it would pay for a
   // swap that isn't there.
-  if PairedRuns.of_copies(approved, new) is some(paired) { return :whole_shot(paired) }
+  if PairedRuns.of_copies(approved, new) is some(paired) { return :only_lengthened(paired) }
 
   // The other clues are only for placing a changed hold.
   if holds.is_empty() { return :pictures_alone }
@@ -50,7 +53,7 @@ fn placement(frames: Pairing, holds: [Hold]) -> Placement {
 
   // 2. If only listed holds have changed the timing, counting off the runs places a changed one,
   // whatever is damaged around it.
-  if PairedRuns.of_changed(frames, held) is some(paired) { return :whole_shot(paired) }
+  if PairedRuns.of_changed(frames, held) is some(paired) { return :counted_off(paired) }
 
   // 3. A drop or a repeat throws that count out, so it starts again at each drawing that can't be
   // mistaken. That leaves only the stretches with such a fault unpaired.
@@ -116,7 +119,8 @@ fn run_length(hold: Hold, frames: [Frame]) -> Size {
 // Whether the paired runs say that new frame j doesn't belong with approved frame i.
 pub fn Clues.is_out_of_run(self, i: Size, j: Size) -> Bool {
   match @placement {
-    :whole_shot(paired) => paired.separates(@frames, i, j)
+    :only_lengthened(paired) => not paired.can_match(i, j)
+    :counted_off(paired) => paired.separates(@frames, i, j)
 
     // Frames have been lost or moved, so an exact copy may belong outside its stretch.
     :by_stretch(paired, _) => paired.separates(@frames, i, j)

@@ -31,13 +31,14 @@ pub fn of_pair(clues: Clues, i: Size, j: Size) -> alignment.Cost {
   }
 
   frames = clues.frames
-  if frames.cut.is_empty() or not frames.cut.has(i) { return picture_cost(clues, i, j) }
-  uncut_cost + if frames.fits(i, j) { picture_cost(clues, i, j) } else { mismatch_cost }
+  is_cut = not frames.cut.is_empty() and frames.cut.has(i)
+  if is_cut and not frames.fits(i, j) { return uncut_cost + mismatch_cost }
+
+  cost = if clues.is_out_of_run(i, j) { out_of_run_cost } else { picture_cost(clues, i, j) }
+  if is_cut { uncut_cost + cost } else { cost }
 }
 
 fn picture_cost(clues: Clues, i: Size, j: Size) -> alignment.Cost {
-  if clues.is_out_of_run(i, j) { return out_of_run_cost }
-
   frames = clues.frames
   unreadable_cost = corrupted_cost + likeness.distance_limit
   :readable(approved) = frames.approved[i].content else return unreadable_cost
@@ -45,8 +46,8 @@ fn picture_cost(clues: Clues, i: Size, j: Size) -> alignment.Cost {
   match frames.best[j] {
     :different if clues.spills(i, j) => spilled_cost
     :different => corrupted_cost + likeness.distance(approved, new)
-    _ if not frames.fits(i, j) => mismatch_cost
-    :identical => 0
-    :alike => likeness.distance(approved, new)
+    :identical if approved.checksum == new.checksum => 0
+    :alike if frames.fits(i, j) => likeness.distance(approved, new)
+    :identical | :alike => mismatch_cost
   }
 }

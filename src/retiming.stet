@@ -133,7 +133,7 @@ pub fn PairedRuns.separates(self, frames: Pairing, i: Size, j: Size) -> Bool {
 
 // A frame belongs with its own run. The run's first frames belong together, so that a drawing
 // which starts early is a slip, even if it's still on screen at its approved number.
-fn PairedRuns.can_match(self, i: Size, j: Size) -> Bool {
+pub fn PairedRuns.can_match(self, i: Size, j: Size) -> Bool {
   @approved[i] == @new[j] and starts_run(@approved, i) == starts_run(@new, j)
 }
 
