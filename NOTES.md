@@ -46,7 +46,12 @@ is a stretch of neighboring frames that are exact copies of each other.
 - Hidden files are ignored. Other files that aren't pictures are skipped, with a warning.
 - A file with bytes after its last pixel is damaged. `list` exits with 1 if any frame is damaged.
 - A sheet with a line that can't be read stops the check. Any kind of line break ends a line, even a
-  carriage return alone.
+  carriage return alone. The same line twice counts once.
+- A second `--holds` stops the check.
+- The check stops, naming both lines, if two holds have the same first frame and different last
+  frames, two cuts or two retakes overlap, or a cut covers a hold's first number.
+- A cut that's wholly before or after the approved delivery only gets a warning, as does a hold or a
+  retake with no kept frame.
 
 ### Matching frames
 - A drawing that stays on screen in both deliveries isn't a repeat, even if the sheet omits it.
@@ -66,6 +71,8 @@ is a stretch of neighboring frames that are exact copies of each other.
   Nor, after a listed hold, does a gap that's no wider than the approved delivery's own.
 
 ### A hold's frames
+- The held drawing is the first approved frame that the hold covers, with its exact copies. Pictures
+  can't tell grain from slow motion, so an approved frame with another checksum is another drawing.
 - Where holds overlap, a frame belongs to the one that starts last. A hold also takes in
   exact copies that play just before or after it. It has the whole run that it starts in, unless
   another starts there too and isn't inside it. So `2-3` and `4-6` on one run pass on five frames.
@@ -86,15 +93,26 @@ is a stretch of neighboring frames that are exact copies of each other.
   shows up as dropped frames.
 - A mistimed hold with too many or too few frames gives its length on screen beside the sheet's.
   With the right count, it names the first number that it skips, in the new delivery's numbering.
-- A hold's approved length goes by the approved pictures, even if they're retaken. One that can't be
-  read looks like no other, so it ends that length.
-- A broken hold's run is taken with the cuts made. Each of two holds on one run is checked by
-  itself, and gets its own line.
+- A hold is missing if it gets no `held` or `mistimed` frame, and its approved length is less than
+  the sheet's. For this, holds that start in the same run count as one, from their lowest first
+  frame to their highest last.
+- The approved length counts frame numbers, with or without files. It starts with the drawing's run,
+  and goes on through frames that each look like the one before. It goes by the approved pictures,
+  even if they're retaken, and one that can't be read ends it.
+- A hold is broken if a retake changes its picture partway. Take the approved frames that it covers
+  in its drawing's run, and that read just `identical` or `retaken`. Their new frames all have to be
+  exact copies of the first, and the report names the first that isn't. So with `2-4` and
+  `retake 2-4`, `a b b b c` may become `a X X X c`, but not `a X b b c`. Each of two holds on one
+  run is checked by itself, and gets its own line.
 
 ### Cuts and retakes
+- A cut wins over a retake. A hold whose drawing is retaken holds the new picture.
+- A retake is missing if it has a kept frame, and none reads `retaken`.
+- Among equal frames, as in a cycle, the sheet says which were cut.
 - A cut frame that's gone passes even if its approved file is damaged. A warning names the damage.
 - A cut frame that plays out of its place reads `cut`, and the new frame is `repeated` or `extra`.
-- Holds are measured as if a cut were made, even if it has an `uncut` frame.
+- Holds keep their approved numbers and listed lengths. Their runs are measured with every cut made,
+  even one with an `uncut` frame. So `2-4` with `cut 3-4` turns `a b c d e` into `a b b b e`.
 - If a cut joins the runs of two holds, they count as one, less any cut that lies between them. If
   one is inside the other, it's ignored.
 
@@ -102,13 +120,28 @@ is a stretch of neighboring frames that are exact copies of each other.
 - Slips go by frame number, so a missing file alone isn't one, and a jump in the numbers is. A new
   first number counts as renumbering, which passes, if that puts the first frame that's matched in
   order on time. If that frame is off either way, it counts if it makes more of the numbers agree.
-- Only a hold whose added frames read `held` is meant to delay anything. The sum of those delays,
-  less the cuts, is intended whatever slips came earlier. Of two holds on one run, each is measured
-  from its own part.
+- A drawing stays on screen through numbers that the approved delivery skips. So a hold whose added
+  frames read `held` is meant to delay what follows by the sheet's length, less the numbers that its
+  run had up to the next drawing, or by zero if that's negative. Of two holds on one run, each is
+  measured from its own part. No other hold is meant to delay anything.
+- A cut is meant to bring what follows forward by its length, counting numbers with or without
+  files. It moves nothing if it has an `uncut` frame, or no kept frame before it, and renumbering is
+  measured from the first kept frame.
+- The sum of the holds' delays, less the cuts, is intended whatever slips came earlier. Any other
+  timing is a plain slip. It reads `0 frames late` if a drawing is on its approved number, but
+  should have moved.
 - A lengthened hold is timed by its first frame. Filling the gaps inside its run isn't a slip.
 - A report with a dropped, swapped or moved frame lists no slip of `0 frames`.
 
-### Regions and the short report
-- With `--short`, a stretch goes on where both deliveries change size together.
+### The report
+- Under the table come any renumbering, slips, missing holds, broken holds and missing retakes, in
+  that order. They're the same with `--short`.
+- With `--short`, a box covers both where frames look different and where only pixels differ. It's
+  always in numbers, even for the whole frame or a stretch of one frame.
+- A short row goes on through numbers that have no file, over two retakes that adjoin, and where
+  both deliveries change size together.
+- With `--short`, a frame keeps its full text, and splits the stretch, if it has another size or
+  format than its approved frame, or if either can't be read. So do rows with other words, such as
+  `swapped, alike`.
 - If the checksum shows a change that no cell does, the full report gives no region, and the box for
   `--short` is the whole frame.
