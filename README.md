@@ -154,6 +154,8 @@ read, and frames start at 1.
 - If a hold's approved drawing can't be read, the slip after it can be wrong. With `4-6`,
   `a b c ! e f g h` delivered as `a b c d d d e f g h` delays approved 5-8 just as intended. But the
   report gives an unintended slip at 7-8, and none at 5-6.
+- After a hold, a damaged file can read `extra`, with a `dropped` frame, if its drawing skips
+  several numbers between its files.
 - A swap that's next to a hold or another fault can come with a `moved` or a `dropped` frame.
 - In a cycle of two drawings, a lost frame and a held one nearby can read as a swap. With hold
   `3-4`, `b a b` becomes `a b b` either way.
