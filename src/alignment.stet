@@ -257,6 +257,7 @@ fn walk(
     }
 
     while i < block.end and places.size < slots.new.size {
+      // An unchanged delivery stays on the diagonal through the block too.
       invariant if is_unchanged {
         is_diagonal(places)
           and open_gap is none

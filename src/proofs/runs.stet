@@ -51,6 +51,8 @@ proof fn joined_frame_shares_run(facts: Evidence, j: Int) {
     }
   } by {
     (low, high) = (min(j, k), max(j, k))
+
+    // Each frame on the way counts toward the same hold, so they're all copies of its drawing.
     prove every at in low..=high { holds[at] == holds[j] }
     prove every at in low + 1..=high { likeness.have_same_checksum(new[at - 1], new[at]) }
     prove every at in low..=high { run_index(new, at) == run_index(new, low) }
